@@ -10,11 +10,13 @@ import server/http
 import server/members
 import server/saved_state
 import ./accounts
-import ./state { admin_role, database }
+import ./people
+import ./state { admin_role, database, Person }
 import ./subjects
 
 fn add_routes(edit router: http.Router<Text>) {
   accounts.add_routes(edit router)
+  people.add_routes(edit router)
   subjects.add_routes(edit router)
   router.health("/healthz", () => true)
 }
@@ -32,7 +34,16 @@ pub fn main() {
   // Check the settings first, since opening the data may upgrade it, and that can't be undone.
   http_config.validate(host)
   with saved_state.Store = database.open() {
-    members.add_admin_from_env("ADMIN_NAME", "ADMIN_PASSWORD", database, admin_role)
+    members.add_admin_from_env_with(
+      "ADMIN_NAME",
+      "ADMIN_PASSWORD",
+      database,
+      admin_role,
+      (draft, admin) => {
+        draft.state.people.insert(admin.id, Person { name: admin.name })
+      },
+    )
+
     cores.each(config.core_count(port), _ => {
       http.serve(
         host,

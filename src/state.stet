@@ -1,4 +1,5 @@
 // The stored data, and the rules that every change to it follows.
+import error
 import server/saved_state { Tx }
 import server/store
 
@@ -12,8 +13,26 @@ pub type SubjectName = Text
 pub type Keyword = Text where not it.is_blank() and it.size <= 100, "must have 1 to 100 bytes"
 pub type Keywords = List<Keyword> where it.size <= 200, "must have at most 200 keywords"
 
-pub type State { pub subjects: store.Table<Text, Keywords> = store.Table() }
+// This subject always exists, and takes the questions that fit no other.
+pub const general: SubjectName = "general"
+
+pub type Subjects = List<SubjectName> where it.size <= 200, "must have at most 200 subjects"
+
+// An expert is someone who has subjects.
+pub data Person { name: Text, is_salesperson: Bool = false, subjects: Subjects = [] }
+
+pub type State {
+  pub subjects: store.Table<Text, Keywords> = store.Table(),
+  pub people: store.Table<Text, Person> = store.Table(),  // by account id
+}
+
 pub State is store.Tables
+
+pub fn State.check_subject(self, subject: Str) {
+  if subject != general and not @subjects.has(subject) {
+    fail error.bad_request("There is no such subject.", code: "unknown_subject")
+  }
+}
 
 pub const database = saved_state.Database<State>.new()
 
@@ -22,9 +41,11 @@ pub State is saved_state.Stored {
 
   fn rules(before: State, after: State, edit tx: Tx) {
     // A new table won't compile until it's listed here.
-    State { subjects } = after
+    State { subjects, people } = after
 
-    by_admin = subjects.all_changes(before.subjects, (_, _, _) => tx.role >= admin_role)
-    tx.guard_rule("only the admin edits subjects", by_admin)
+    is_admin = tx.role >= admin_role
+    by_admin = subjects.all_changes(before.subjects, (_, _, _) => is_admin)
+      and people.all_changes(before.people, (_, _, _) => is_admin)
+    tx.guard_rule("only the admin edits people and subjects", by_admin)
   }
 }

@@ -3,7 +3,7 @@ import error
 import json { Json }
 import server/http { Request, Response, SignedIn, Staff }
 import server/verbs { Verbs }
-import ./state { database, Keywords, SubjectName }
+import ./state { database, general, Keywords, SubjectName }
 
 pub fn add_routes(edit router: http.Router<Text>) {
   router.read("GET /subjects", list)
@@ -15,8 +15,12 @@ data SubjectList is Json { subjects: List<SubjectView> }
 
 fn list(_: SignedIn<Text>, request: Request) -> SubjectList {
   database.read(request, state => {
-    subjects =
+    var subjects =
       state.subjects.all().map(row => SubjectView { name: row.key(), keywords: row.value() })
+    if not state.subjects.has(general) {
+      subjects.push(SubjectView { name: general, keywords: [] })
+    }
+
     SubjectList { subjects }
   })
 }

@@ -12,7 +12,7 @@ test "the admin's subjects survive a crash, and strangers can't see them" {
     kill()
     start([])
     expect admin.get("/subjects").json_at("subjects")
-      == `[{"name":"security","keywords":["encryption"]}]`
+      == `[{"name":"security","keywords":["encryption"]},{"name":"general","keywords":[]}]`
     expect anonymous().get("/subjects").status() == 401
   })
 }
