@@ -1,5 +1,5 @@
 // A queue that shares out the questions in buyers' questionnaires among a company's experts.
-// NOTES.md lists what must always hold, and `State.rules` in state.stet enforces it.
+// NOTES.md lists what must always hold, and rules.stet enforces it.
 
 import cores
 import settings
@@ -11,6 +11,7 @@ import server/members
 import server/saved_state
 import ./accounts
 import ./people
+import ./questionnaires
 import ./state { admin_role, database, Person }
 import ./subjects
 
@@ -18,6 +19,7 @@ fn add_routes(edit router: http.Router<Text>) {
   accounts.add_routes(edit router)
   people.add_routes(edit router)
   subjects.add_routes(edit router)
+  questionnaires.add_routes(edit router)
   router.health("/healthz", () => true)
 }
 

@@ -35,3 +35,53 @@ pub fn person_id(client: TestClient, name: Str) -> Text {
 
   panic("nobody has that name")
 }
+
+pub fn salesperson(admin: TestClient, name: Str) -> TestClient { hire(admin, name, true, []) }
+
+// Sam sells. Eve and Fay are both experts in the subjects "general" and "security".
+pub data Office { admin: TestClient, sam: TestClient, eve: TestClient, fay: TestClient }
+
+pub fn with_office(scene: fn(Office)) {
+  with_server(() => {
+    admin = log_in("admin")
+    expect admin.put("/subjects/security", `{"keywords":["encryption","access control"]}`).status()
+      == 204
+    subjects: List<Text> = ["general", "security"]
+    scene(Office {
+      admin,
+      sam: salesperson(admin, "sam"),
+      eve: expert(admin, "eve", subjects),
+      fay: expert(admin, "fay", subjects),
+    })
+  })
+}
+
+data Line is json.Json { number: Text, text: Text }
+
+// The questions are numbered Q1, Q2 and so on.
+pub fn upload_form(questions: [Text], product: Str = "cloud", region: Str = "eu") -> Text {
+  lines = List.filled_by(questions.size, i => Line { number: "Q{i + 1}", text: questions[i] })
+  json.object()
+    .put("buyer", "Acme")
+    .put("product", product)
+    .put("region", region)
+    .put("questions", lines)
+    .finish()
+}
+
+// Returns the new questionnaire's id.
+pub fn Office.upload(self, questions: [Text], product: Str = "cloud", region: Str = "eu") -> Text {
+  @sam.post("/questionnaires", upload_form(questions, product, region)).text_at("id")
+}
+
+// One field of each item in a list.
+pub fn pluck(reply: Reply, list: Str, field: Str) -> List<Text> {
+  var values = List<Text>()
+  for i in 0..reply.int_at("{list}.size") { values.push(reply.text_at("{list}.{i}.{field}")) }
+  values
+}
+
+// One field of each of a questionnaire's tasks.
+pub fn Office.column(self, questionnaire_id: Str, field: Str) -> List<Text> {
+  pluck(@sam.get("/questionnaires/{questionnaire_id}"), "tasks", field)
+}

@@ -1,7 +1,10 @@
-// The stored data, and the rules that every change to it follows.
+// The stored data. rules.stet has the rules that every change to it follows.
 import error
+import unicode
 import server/saved_state { Tx }
 import server/store
+import ./rules
+import ./task { Task }
 
 // The role that server/members gives the admin.
 pub const admin_role = 1
@@ -21,9 +24,39 @@ pub type Subjects = List<SubjectName> where it.size <= 200, "must have at most 2
 // An expert is someone who has subjects.
 pub data Person { name: Text, is_salesperson: Bool = false, subjects: Subjects = [] }
 
+// What a buyer, a product, a region or a question is called.
+pub type Name = Text
+  where not unicode.trim(it).is_empty() and it.size <= 200,
+    "must have 1 to 200 bytes, and not be blank"
+
+pub type QuestionText = Text
+  where not unicode.trim(it).is_empty() and it.size <= 4_000,
+    "must have 1 to 4,000 bytes, and not be blank"
+
+// What a question is about, and so where its answer applies.
+pub data Scope { product: Text, region: Text }
+
+pub data Questionnaire { owner_id: Text, buyer: Text, scope: Scope, uploaded_at: Moment }
+
+// A question exactly as the buyer wrote it.
+pub data Question { number: Text, text: Text }
+
+pub data TaskIndexes {
+  question: store.Index<(Text, Int)>,  // by questionnaire and position
+}
+
+pub TaskIndexes is store.Indexes<Text, Task> {
+  fn add_keys(edit self, _id: Text, task: Task) {
+    @question.add((task.questionnaire_id, task.position))
+  }
+}
+
 pub type State {
   pub subjects: store.Table<Text, Keywords> = store.Table(),
   pub people: store.Table<Text, Person> = store.Table(),  // by account id
+  pub questionnaires: store.Table<Text, Questionnaire> = store.Table(),
+  pub question_lists: store.Table<Text, List<Question>> = store.Table(),  // by questionnaire
+  pub tasks: store.Table<Text, Task, store.InMemory, TaskIndexes> = store.Table(),
 }
 
 pub State is store.Tables
@@ -34,18 +67,28 @@ pub fn State.check_subject(self, subject: Str) {
   }
 }
 
+pub fn State.name_of(self, person_id: Str) -> Text {
+  @people.get(person_id)?.name else panic("a person is never removed")
+}
+
+pub fn State.is_salesperson(self, person_id: Str) -> Bool {
+  @people.get(person_id) is some(person) and person.is_salesperson
+}
+
+// The ids of a questionnaire's tasks, in the order of the buyer's questions.
+pub fn State.task_ids_of(self, questionnaire_id: Str) -> List<Text> {
+  @tasks.all_by(it => it.question).under(questionnaire_id).keys()
+}
+
+pub fn State.question_of(self, task: Task) -> Question {
+  @question_lists.read(task.questionnaire_id, questions => questions[task.position])
+    else panic("a task is deleted with its questionnaire")
+}
+
 pub const database = saved_state.Database<State>.new()
 
 pub State is saved_state.Stored {
   keeps_members = true
 
-  fn rules(before: State, after: State, edit tx: Tx) {
-    // A new table won't compile until it's listed here.
-    State { subjects, people } = after
-
-    is_admin = tx.role >= admin_role
-    by_admin = subjects.all_changes(before.subjects, (_, _, _) => is_admin)
-      and people.all_changes(before.people, (_, _, _) => is_admin)
-    tx.guard_rule("only the admin edits people and subjects", by_admin)
-  }
+  fn rules(before: State, after: State, edit tx: Tx) { rules.check(before, after, edit tx) }
 }

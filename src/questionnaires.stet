@@ -1,0 +1,93 @@
+// Uploading a buyer's questionnaire, following its progress, and deleting it.
+import json { Json }
+import server/http { Created, Reply, Request, Response, SignedIn }
+import server/saved_state { Tx }
+import server/verbs { Verbs }
+import ./access
+import ./state {
+  database, general, Name, Question, Questionnaire, QuestionText, Scope, State, SubjectName,
+}
+import ./task { Task }
+import ./views { Paging, QuestionnaireView, TaskView }
+import ./wording
+
+pub fn add_routes(edit router: http.Router<Text>) {
+  router.read("GET /questionnaires", list)
+  router.with(http.Options { max_body: 16 << 20, cpu: 10s }, group => {
+    group.write("POST /questionnaires", upload)
+    group.read("GET /questionnaires/:id", show)
+    group.write("DELETE /questionnaires/:id", delete)
+  })
+}
+
+data NewQuestion { number: Name, text: QuestionText, subject: SubjectName? = none }
+
+type NewQuestions = List<NewQuestion> where 1 <= it.size <= 2_000, "must have 1 to 2,000 questions"
+
+data Upload is Json { buyer: Name, product: Name, region: Name, questions: NewQuestions }
+
+fn upload(caller: SignedIn<Text>, request: Request, form: Upload) -> Response {
+  database.write(request, caller, (state, tx) => {
+    access.check_salesperson(state, tx.user_id)
+    id = add(edit state, edit tx, form)
+    Created(views.questionnaire(state, id)).respond()
+  })
+}
+
+// Saves the buyer's list, with a task for each question. Returns the questionnaire's id.
+fn add(edit state: State, edit tx: Tx, form: Upload) -> Text {
+  id = tx.new_id()
+  scope = Scope { product: wording.label(form.product), region: wording.label(form.region) }
+  state.questionnaires.insert(id, Questionnaire {
+    owner_id: tx.user_id,
+    buyer: form.buyer,
+    scope,
+    uploaded_at: tx.now,
+  })
+
+  state.question_lists.insert(id, form.questions.map(new => Question {
+    number: new.number,
+    text: new.text,
+  }))
+
+  for position, question in form.questions {
+    subject = question.subject else general
+    state.check_subject(subject)
+    task = Task { questionnaire_id: id, position, wording: wording.tidy(question.text), subject }
+    state.tasks.insert(tx.new_id(), task)
+  }
+
+  id
+}
+
+data QuestionnairePage { questionnaires: List<QuestionnaireView>, next: Text? }
+QuestionnairePage is Json { writes_null = true }
+
+// The newest come first.
+fn list(_: SignedIn<Text>, request: Request, paging: Paging) -> QuestionnairePage {
+  database.read(request, state => {
+    rows = state.questionnaires.all().reversed()
+    page = rows.page(paging.from, paging.limit, (id, _) => views.questionnaire(state, id))
+    QuestionnairePage { questionnaires: page.items, next: page.next }
+  })
+}
+
+data Progress is Json { questionnaire: QuestionnaireView, tasks: List<TaskView> }
+
+fn show(_: SignedIn<Text>, request: Request, id: Str) -> Progress {
+  database.read(request, state => {
+    questionnaire = views.questionnaire(state, id)
+    tasks = state.task_ids_of(id).map(task_id => views.task(state, task_id))
+    Progress { questionnaire, tasks }
+  })
+}
+
+fn delete(caller: SignedIn<Text>, request: Request, id: Str) -> Response {
+  database.write(request, caller, (state, tx) => {
+    _ = access.own_questionnaire(state, tx, id)
+    for task_id in state.task_ids_of(id) { state.tasks.remove(task_id) }
+    state.question_lists.remove(id)
+    state.questionnaires.remove(id)
+    http.empty(204)
+  })
+}

@@ -1,0 +1,74 @@
+// These tests break each rule on purpose. The routes never do, so nothing else
+// would notice if a rule were weakened or removed.
+import ./state { Person, Question, Questionnaire, Scope }
+import ./task { Task }
+
+const cloud_in_eu = Scope { product: "cloud", region: "eu" }
+
+fn questionnaire_of(owner_id: Str) -> Questionnaire {
+  Questionnaire { owner_id, buyer: "Acme", scope: cloud_in_eu, uploaded_at: Moment.epoch() }
+}
+
+fn new_task() -> Task {
+  Task { questionnaire_id: "acme", position: 0, wording: "Why?", subject: "general" }
+}
+
+fn sample_state() -> State {
+  var sample = State {}
+  sample.people.insert("sam", Person { name: "sam", is_salesperson: true })
+  for name in ["eve", "fay"] {
+    sample.people.insert(name, Person { name, subjects: ["general"] })
+  }
+
+  sample.questionnaires.insert("acme", questionnaire_of("sam"))
+  sample.question_lists.insert("acme", [Question { number: "1", text: "Why?" }])
+  sample.tasks.insert("waiting", new_task())
+  sample
+}
+
+// Returns the name of the rule that this edit of the sample breaks, if any.
+fn broken_rule(user_id: Str, make_edit: fn(edit State)) -> Text? {
+  before = sample_state()
+  role = if user_id == "admin" { admin_role } else { 0 }
+  var after = copy before, tx = saved_state.fake_tx(user_id, Moment.epoch(), role)
+  make_edit(edit after)
+  saved_state.run_rules(before, after, edit tx)
+  tx.broken_rule.map(rule => "{rule.text()}")
+}
+
+test "only the admin edits people and subjects" {
+  rule = "only the admin edits people and subjects"
+  expect broken_rule("admin", state => state.subjects.put("legal", [])) is none
+  expect broken_rule("eve", state => state.subjects.put("legal", [])) == rule
+  expect broken_rule("eve", state => state.people.put("eve", Person { name: "eve" })) == rule
+}
+
+test "a questionnaire is only added or deleted, by its salesperson" {
+  rule = "a questionnaire is only added or deleted, by its salesperson"
+  expect broken_rule("sam", state => state.questionnaires.put("new", questionnaire_of("sam")))
+    is none
+  expect broken_rule("eve", state => state.questionnaires.put("new", questionnaire_of("eve")))
+    == rule
+  expect broken_rule("eve", state => state.questionnaires.remove("acme")) == rule
+  expect broken_rule("sam", state => _ =
+      state.questionnaires.update("acme", it => { it.scope.region = "us" }))
+    == rule
+}
+
+test "the buyer's list never changes" {
+  rule = "the buyer's list never changes"
+  expect broken_rule("sam", state => state.question_lists.put("acme", [])) == rule
+  expect broken_rule("sam", state => state.question_lists.remove("acme")) == rule
+}
+
+// Returns the rule that's broken by this edit of one of the sample's tasks.
+fn broken_by_edit(user_id: Str, task_id: Str, make_edit: fn(edit Task)) -> Text? {
+  broken_rule(user_id, state => { expect state.tasks.update(task_id, make_edit) })
+}
+
+test "a task stays with its question" {
+  rule = "a task stays with its question"
+  expect broken_rule("sam", state => state.tasks.remove("waiting")) == rule
+  expect broken_by_edit("sam", "waiting", it => { it.position = 1 }) == rule
+  expect broken_by_edit("sam", "waiting", it => { it.wording = "How?" }) == rule
+}

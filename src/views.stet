@@ -1,0 +1,51 @@
+// The records that several routes send to clients. They're kept apart from the stored rows, so that
+// a new stored field isn't sent by accident.
+import error
+import json { Json }
+import server/http
+import ./state { State }
+
+pub type PageSize = Int where 1 <= it <= 200
+pub data Paging is http.Query { from: Text = "", limit: PageSize = 50 }
+
+pub data QuestionnaireView is Json {
+  id: Text,
+  buyer: Text,
+  product: Text,
+  region: Text,
+  salesperson: Text,
+  uploaded_at: Moment,
+}
+
+// Fails with 404 if there's no such questionnaire.
+pub fn questionnaire(state: State, id: Str) -> QuestionnaireView {
+  stored = error.found(state.questionnaires.get(id))
+  QuestionnaireView {
+    id,
+    buyer: stored.buyer,
+    product: stored.scope.product,
+    region: stored.scope.region,
+    salesperson: state.name_of(stored.owner_id),
+    uploaded_at: stored.uploaded_at,
+  }
+}
+
+pub data TaskView is Json {
+  id: Text,
+  questionnaire_id: Text,
+  number: Text,
+  question: Text,
+  subject: Text,
+}
+
+// Fails with 404 if there's no such task.
+pub fn task(state: State, id: Str) -> TaskView {
+  stored = error.found(state.tasks.get(id))
+  TaskView {
+    id,
+    questionnaire_id: stored.questionnaire_id,
+    number: state.question_of(stored).number,
+    question: stored.wording,
+    subject: stored.subject,
+  }
+}
