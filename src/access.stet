@@ -2,6 +2,7 @@
 import error
 import server/saved_state { Tx }
 import ./state { admin_role, Questionnaire, State }
+import ./task { Task }
 
 pub fn check_salesperson(state: State, person_id: Str) {
   if not state.is_salesperson(person_id) {
@@ -18,4 +19,21 @@ pub fn own_questionnaire(state: State, tx: Tx, id: Str) -> Questionnaire {
   }
 
   questionnaire
+}
+
+pub fn check_expert(state: State, person_id: Str, subject: Str) {
+  if not state.is_expert(person_id, subject) {
+    fail error.forbidden("You aren't an expert in that subject.", code: "not_an_expert")
+  }
+}
+
+// Returns a task that the caller may work on.
+pub fn held_task(state: State, tx: Tx, id: Str) -> Task {
+  task = error.found(state.tasks.get(id))
+  check_expert(state, tx.user_id, task.subject)
+  if not task.is_held_by(tx.user_id) {
+    fail error.conflict("You don't hold that question.", code: "not_held")
+  }
+
+  task
 }

@@ -12,6 +12,7 @@ import server/saved_state
 import ./accounts
 import ./people
 import ./questionnaires
+import ./queue
 import ./state { admin_role, database, Person }
 import ./subjects
 
@@ -20,6 +21,7 @@ fn add_routes(edit router: http.Router<Text>) {
   people.add_routes(edit router)
   subjects.add_routes(edit router)
   questionnaires.add_routes(edit router)
+  queue.add_routes(edit router)
   router.health("/healthz", () => true)
 }
 

@@ -85,3 +85,9 @@ pub fn pluck(reply: Reply, list: Str, field: Str) -> List<Text> {
 pub fn Office.column(self, questionnaire_id: Str, field: Str) -> List<Text> {
   pluck(@sam.get("/questionnaires/{questionnaire_id}"), "tasks", field)
 }
+
+// Claims a bundle, and returns the ids of its tasks.
+pub fn claim_ids(client: TestClient, subject: Str = "general", limit: Int = 25) -> List<Text> {
+  form = json.object().put("subject", subject).put("limit", limit)
+  pluck(client.post("/bundles", form.finish()), "tasks", "id")
+}

@@ -6,6 +6,7 @@ import server/http { Created, Reply, Request, Response, SignedIn, Staff }
 import server/members
 import server/password_reset
 import server/verbs { Verbs }
+import ./queue
 import ./state { database, Person, State, Subjects }
 
 pub fn add_routes(edit router: http.Router<Text>) {
@@ -97,4 +98,5 @@ fn assign(edit state: State, id: Str, duties: Duties) {
   person.is_salesperson = duties.is_salesperson
   person.subjects = duties.subjects
   state.people.put(id, person)
+  queue.release_lost_subjects(edit state, id)
 }

@@ -75,9 +75,10 @@ fn list(_: SignedIn<Text>, request: Request, paging: Paging) -> QuestionnairePag
 data Progress is Json { questionnaire: QuestionnaireView, tasks: List<TaskView> }
 
 fn show(_: SignedIn<Text>, request: Request, id: Str) -> Progress {
+  now = Clock.now()
   database.read(request, state => {
     questionnaire = views.questionnaire(state, id)
-    tasks = state.task_ids_of(id).map(task_id => views.task(state, task_id))
+    tasks = state.task_ids_of(id).map(task_id => views.task(state, task_id, now))
     Progress { questionnaire, tasks }
   })
 }

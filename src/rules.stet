@@ -1,41 +1,72 @@
 // The rules that every change to the stored data follows, whichever route makes it. A change that
 // breaks one saves nothing. Those with a `proved require` are also proved of every route.
-import server/saved_state { Tx }
-import ./state { admin_role, State }
+part of state
 
-pub fn check(before: State, after: State, edit tx: Tx) {
-  // A new table won't compile until it's listed here.
-  State { subjects, people, questionnaires, question_lists, tasks } = after
+pub State is saved_state.Stored {
+  keeps_members = true
 
-  is_admin = tx.role >= admin_role
-  by_admin = subjects.all_changes(before.subjects, (_, _, _) => is_admin)
-    and people.all_changes(before.people, (_, _, _) => is_admin)
-  tx.guard_rule("only the admin edits people and subjects", by_admin)
+  fn rules(before: State, after: State, edit tx: Tx) {
+    // A new table won't compile until it's listed here.
+    State { subjects, people, questionnaires, question_lists, tasks } = after
 
-  by_owner = questionnaires.all_changes(before.questionnaires, (_, was, now) => match (was, now) {
-    (none, some(added)) => added.owner_id == tx.user_id and before.is_salesperson(tx.user_id)
-    (some(deleted), none) => deleted.owner_id == tx.user_id or is_admin
-    else => was == now
-  })
+    is_admin = tx.role >= admin_role
+    by_admin = subjects.all_changes(before.subjects, (_, _, _) => is_admin)
+      and people.all_changes(before.people, (_, _, _) => is_admin)
+    tx.guard_rule("only the admin edits people and subjects", by_admin)
 
-  kept_by_owner =
-    tx.keeps_rule("a questionnaire is only added or deleted, by its salesperson", by_owner)
-  proved require kept_by_owner
+    by_owner = questionnaires.all_changes(before.questionnaires, (_, was, now) => match (was, now) {
+      (none, some(added)) => added.owner_id == tx.user_id and before.is_salesperson(tx.user_id)
+      (some(deleted), none) => deleted.owner_id == tx.user_id or is_admin
+      else => was == now
+    })
 
-  list_is_fixed = question_lists.all_changes(before.question_lists, (id, was, _) => {
-    was is none or not questionnaires.has(id)
-  })
+    kept_by_owner =
+      tx.keeps_rule("a questionnaire is only added or deleted, by its salesperson", by_owner)
+    proved require kept_by_owner
 
-  kept_list_is_fixed = tx.keeps_rule("the buyer's list never changes", list_is_fixed)
-  proved require kept_list_is_fixed
+    list_is_fixed = question_lists.all_changes(before.question_lists, (id, was, _) => {
+      was is none or not questionnaires.has(id)
+    })
 
-  task_stays = tasks.all_changes(before.tasks, (_, was, now) => match (was, now) {
-    (some(deleted), none) => not questionnaires.has(deleted.questionnaire_id)
-    (some(old_task), some(task)) => old_task.questionnaire_id == task.questionnaire_id
-      and old_task.position == task.position
-      and old_task.wording == task.wording
-    (none, _) => true
-  })
+    kept_list_is_fixed = tx.keeps_rule("the buyer's list never changes", list_is_fixed)
+    proved require kept_list_is_fixed
 
-  tx.guard_rule("a task stays with its question", task_stays)
+    task_stays = tasks.all_changes(before.tasks, (_, was, now) => match (was, now) {
+      (some(deleted), none) => not questionnaires.has(deleted.questionnaire_id)
+      (some(old_task), some(task)) => old_task.questionnaire_id == task.questionnaire_id
+        and old_task.position == task.position
+        and old_task.wording == task.wording
+      (none, _) => true
+    })
+
+    tx.guard_rule("a task stays with its question", task_stays)
+
+    by_expert = tasks.all_changes(before.tasks, (_, was, now) => {
+      if now is some(task) and task.status is :held(hold) and was?.status != task.status {
+        hold.expert_id == tx.user_id and before.is_expert(tx.user_id, task.subject)
+      } else {
+        true
+      }
+    })
+
+    kept_by_expert = tx.keeps_rule("only an expert in its subject claims a task", by_expert)
+    proved require kept_by_expert
+
+    holds_last = tasks.all_changes(before.tasks, (_, was, now) => {
+      was is none
+        or now is none
+        or was == now
+        or (was is some(task) and is_open_to(after, tx, task))
+    })
+
+    kept_holds_last = tx.keeps_rule("nobody takes a task from its holder", holds_last)
+    proved require kept_holds_last
+  }
+}
+
+fn is_open_to(after: State, tx: Tx, task: Task) -> Bool {
+  :held(hold) = task.status else return true
+  hold.expert_id == tx.user_id
+    or tx.now >= hold.until
+    or not after.is_expert(hold.expert_id, task.subject)
 }

@@ -1,7 +1,6 @@
 // These tests break each rule on purpose. The routes never do, so nothing else
 // would notice if a rule were weakened or removed.
-import ./state { Person, Question, Questionnaire, Scope }
-import ./task { Task }
+import ./task { Hold, Status }
 
 const cloud_in_eu = Scope { product: "cloud", region: "eu" }
 
@@ -13,6 +12,8 @@ fn new_task() -> Task {
   Task { questionnaire_id: "acme", position: 0, wording: "Why?", subject: "general" }
 }
 
+fn held_by(expert_id: Str) -> Status { :held(Hold { expert_id, until: Moment.epoch() + 1h }) }
+
 fn sample_state() -> State {
   var sample = State {}
   sample.people.insert("sam", Person { name: "sam", is_salesperson: true })
@@ -23,6 +24,7 @@ fn sample_state() -> State {
   sample.questionnaires.insert("acme", questionnaire_of("sam"))
   sample.question_lists.insert("acme", [Question { number: "1", text: "Why?" }])
   sample.tasks.insert("waiting", new_task())
+  sample.tasks.insert("held by eve", Task { ..new_task(), status: held_by("eve") })
   sample
 }
 
@@ -71,4 +73,18 @@ test "a task stays with its question" {
   expect broken_rule("sam", state => state.tasks.remove("waiting")) == rule
   expect broken_by_edit("sam", "waiting", it => { it.position = 1 }) == rule
   expect broken_by_edit("sam", "waiting", it => { it.wording = "How?" }) == rule
+}
+
+test "only an expert in its subject claims a task" {
+  rule = "only an expert in its subject claims a task"
+  expect broken_by_edit("eve", "waiting", it => { it.status = held_by("eve") }) is none
+  expect broken_by_edit("sam", "waiting", it => { it.status = held_by("sam") }) == rule
+  expect broken_by_edit("fay", "waiting", it => { it.status = held_by("eve") }) == rule
+}
+
+test "nobody takes a task from its holder" {
+  rule = "nobody takes a task from its holder"
+  expect broken_by_edit("eve", "held by eve", it => { it.status = :waiting }) is none
+  expect broken_by_edit("fay", "held by eve", it => { it.status = held_by("fay") }) == rule
+  expect broken_by_edit("admin", "held by eve", it => { it.status = :waiting }) == rule
 }

@@ -1,9 +1,10 @@
 // The stored data. rules.stet has the rules that every change to it follows.
+part rules
+
 import error
 import unicode
 import server/saved_state { Tx }
 import server/store
-import ./rules
 import ./task { Task }
 
 // The role that server/members gives the admin.
@@ -41,13 +42,21 @@ pub data Questionnaire { owner_id: Text, buyer: Text, scope: Scope, uploaded_at:
 // A question exactly as the buyer wrote it.
 pub data Question { number: Text, text: Text }
 
+// Each key ends with a task's questionnaire and position. Ids rise with time, so that puts the
+// oldest questionnaire first, and its tasks in the buyer's order.
 pub data TaskIndexes {
-  question: store.Index<(Text, Int)>,  // by questionnaire and position
+  question: store.Index<(Text, Int)>,
+  queue: store.Index<(Text, Text, Int)>,  // the tasks that need an expert, by subject
+  holder: store.Index<(Text, Text, Int)>,
 }
 
 pub TaskIndexes is store.Indexes<Text, Task> {
   fn add_keys(edit self, _id: Text, task: Task) {
     @question.add((task.questionnaire_id, task.position))
+    @queue.add((task.subject, task.questionnaire_id, task.position))
+    if task.status is :held(hold) {
+      @holder.add((hold.expert_id, task.questionnaire_id, task.position))
+    }
   }
 }
 
@@ -75,6 +84,17 @@ pub fn State.is_salesperson(self, person_id: Str) -> Bool {
   @people.get(person_id) is some(person) and person.is_salesperson
 }
 
+pub fn State.subjects_of(self, person_id: Str) -> Subjects {
+  @people.get(person_id)?.subjects else []
+}
+
+pub fn State.is_expert(self, person_id: Str, subject: Str) -> Bool {
+  claim result
+    == (@people.row(person_id) is some(person) and person.subjects.any(it => it == subject))
+
+  @subjects_of(person_id).any(it => it == subject)
+}
+
 // The ids of a questionnaire's tasks, in the order of the buyer's questions.
 pub fn State.task_ids_of(self, questionnaire_id: Str) -> List<Text> {
   @tasks.all_by(it => it.question).under(questionnaire_id).keys()
@@ -86,9 +106,3 @@ pub fn State.question_of(self, task: Task) -> Question {
 }
 
 pub const database = saved_state.Database<State>.new()
-
-pub State is saved_state.Stored {
-  keeps_members = true
-
-  fn rules(before: State, after: State, edit tx: Tx) { rules.check(before, after, edit tx) }
-}

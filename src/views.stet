@@ -30,22 +30,35 @@ pub fn questionnaire(state: State, id: Str) -> QuestionnaireView {
   }
 }
 
+pub type TaskStatus = waiting | claimed
+
 pub data TaskView is Json {
   id: Text,
   questionnaire_id: Text,
   number: Text,
   question: Text,
   subject: Text,
+  status: TaskStatus,
+  holder: Text? = none,
+  held_until: Moment? = none,
 }
 
 // Fails with 404 if there's no such task.
-pub fn task(state: State, id: Str) -> TaskView {
+pub fn task(state: State, id: Str, now: Moment) -> TaskView {
   stored = error.found(state.tasks.get(id))
-  TaskView {
+  var view = TaskView {
     id,
     questionnaire_id: stored.questionnaire_id,
     number: state.question_of(stored).number,
     question: stored.wording,
     subject: stored.subject,
+    status: if stored.is_free(now) { :waiting } else { :claimed },
   }
+
+  if stored.status is :held(hold) {
+    view.holder = state.name_of(hold.expert_id)
+    view.held_until = hold.until
+  }
+
+  view
 }

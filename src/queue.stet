@@ -1,0 +1,103 @@
+// Experts claim bundles of tasks from the queue, and may put them back.
+import json { Json }
+import server/http { Request, Response, SignedIn }
+import server/saved_state { Tx }
+import server/verbs { Verbs }
+import ./access
+import ./state { database, State, SubjectName }
+import ./task { Hold, hold_time }
+import ./views { Paging, QuestionnaireView, TaskView }
+
+pub fn add_routes(edit router: http.Router<Text>) {
+  router.read("GET /queue", count_free)
+  router.write("POST /bundles", claim_bundle)
+  router.read("GET /tasks", list_held)
+  router.write("POST /tasks/:id/release", release)
+}
+
+data SubjectCount { subject: Text, questions: Int }
+data QueueView is Json { subjects: List<SubjectCount> }
+
+// How many questions the caller could claim in each of their subjects.
+fn count_free(caller: SignedIn<Text>, request: Request) -> QueueView {
+  now = Clock.now()
+  database.read(request, state => {
+    var subjects = List<SubjectCount>()
+    for subject in state.subjects_of(caller.id) {
+      var questions = 0
+      for row in state.tasks.all_by(it => it.queue).under(subject) {
+        if row.value().is_free(now) { questions += 1 }
+      }
+
+      subjects.push(SubjectCount { subject, questions })
+    }
+
+    QueueView { subjects }
+  })
+}
+
+type BundleSize = Int where 1 <= it <= 200
+data BundleForm is Json { subject: SubjectName, limit: BundleSize = 25 }
+
+data Bundle { questionnaire: QuestionnaireView?, tasks: List<TaskView> }
+Bundle is Json { writes_null = true }
+
+fn claim_bundle(caller: SignedIn<Text>, request: Request, form: BundleForm) -> Response {
+  database.write(request, caller, (state, tx) => {
+    access.check_expert(state, tx.user_id, form.subject)
+    tasks = hold_bundle(edit state, tx, form).map(id => views.task(state, id, tx.now))
+    questionnaire = tasks.first().map(first => views.questionnaire(state, first.questionnaire_id))
+    http.json_of(200, Bundle { questionnaire, tasks })
+  })
+}
+
+// A bundle comes from just one questionnaire, the oldest that has work in the subject, so that its
+// expert has one buyer, product and region in mind. Returns the ids of its tasks.
+fn hold_bundle(edit state: State, tx: Tx, form: BundleForm) -> List<Text> {
+  var bundle = List<Text>(), questionnaire_id: Text? = none
+  for id in state.tasks.all_by(it => it.queue).under(form.subject).keys() {
+    var task = state.tasks.get(id) else panic("the index has just listed it")
+    if questionnaire_id is some(chosen) and task.questionnaire_id != chosen { break }
+    if task.subject != form.subject or not task.is_free(tx.now) { continue }
+
+    questionnaire_id = task.questionnaire_id
+    task.status = :held(Hold { expert_id: tx.user_id, until: tx.now + hold_time })
+    state.tasks.put(id, task)
+    bundle.push(id)
+    if bundle.size == form.limit { break }
+  }
+
+  bundle
+}
+
+data TaskPage { tasks: List<TaskView>, next: Text? }
+TaskPage is Json { writes_null = true }
+
+fn list_held(caller: SignedIn<Text>, request: Request, paging: Paging) -> TaskPage {
+  now = Clock.now()
+  database.read(request, state => {
+    rows = state.tasks.all_by(it => it.holder).under(caller.id)
+    page = rows.page(paging.from, paging.limit, (id, _) => views.task(state, id, now))
+    TaskPage { tasks: page.items, next: page.next }
+  })
+}
+
+fn release(caller: SignedIn<Text>, request: Request, id: Str) -> Response {
+  database.write(request, caller, (state, tx) => {
+    var task = access.held_task(state, tx, id)
+    task.status = :waiting
+    state.tasks.put(id, task)
+    http.empty(204)
+  })
+}
+
+// Puts back the tasks that someone holds in subjects that are no longer theirs.
+pub fn release_lost_subjects(edit state: State, person_id: Str) {
+  for id in state.tasks.all_by(it => it.holder).under(person_id).keys() {
+    var task = state.tasks.get(id) else panic("the index has just listed it")
+    if task.is_held_by(person_id) and not state.is_expert(person_id, task.subject) {
+      task.status = :waiting
+      state.tasks.put(id, task)
+    }
+  }
+}

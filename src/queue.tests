@@ -1,0 +1,75 @@
+import tasks
+import server/scenarios { wait }
+import ./office { claim_ids, person_id, pluck, with_office }
+
+with scenarios
+
+test "a bundle has one subject's questions from the oldest questionnaire, in the buyer's order" {
+  with_office(team => {
+    (older, newer) = (team.upload(["A?", "B?", "C?"]), team.upload(["D?"]))
+    expect team.eve.get("/queue").json_at("subjects")
+      == `[{"subject":"general","questions":4},{"subject":"security","questions":0}]`
+    expect claim_ids(team.eve, "security").is_empty()
+
+    first = team.eve.post("/bundles", `{"subject":"general","limit":2}`)
+    expect first.text_at("questionnaire.id") == older
+    expect pluck(first, "tasks", "question") == ["A?", "B?"]
+    expect claim_ids(team.fay) == team.column(older, "id")[2..]
+    expect claim_ids(team.fay) == team.column(newer, "id")
+    expect claim_ids(team.fay).is_empty()
+
+    expect pluck(team.fay.get("/tasks"), "tasks", "question") == ["C?", "D?"]
+    expect team.column(older, "holder") == ["eve", "eve", "fay"]
+  })
+}
+
+test "only an expert in the subject can claim its questions" {
+  with_office(team => {
+    _ = team.upload(["A?"])
+    gus = office.expert(team.admin, "gus", ["security"])
+    expect each(gus, team.sam, team.admin).post("/bundles", `{"subject":"general"}`).status() == 403
+  })
+}
+
+test "experts who claim at the same time never get the same question" {
+  with_office(team => {
+    id = team.upload(["A?", "B?", "C?"])
+    experts = [team.eve, team.fay, team.eve]
+    bundles = simulate(only: [], () => tasks.map_index(3, i => claim_ids(experts[i], limit: 2)))
+    expect bundles.flat_map(bundle => bundle).sorted() == team.column(id, "id")
+  })
+}
+
+test "a claim lasts for three days, and then another expert can take the question" {
+  with_office(team => {
+    _ = team.upload(["A?"])
+    ids = claim_ids(team.eve)
+    wait(71h + 59m)
+    expect claim_ids(team.fay).is_empty()
+    wait(1m)
+    expect claim_ids(team.fay) == ids
+    expect team.eve.post("/tasks/{ids[0]}/release", "").status() == 409
+  })
+}
+
+test "a released question can be claimed by anyone, including the same expert" {
+  with_office(team => {
+    _ = team.upload(["A?"])
+    ids = claim_ids(team.eve)
+    expect team.fay.post("/tasks/{ids[0]}/release", "").status() == 409
+    expect team.eve.post("/tasks/{ids[0]}/release", "").status() == 204
+    expect claim_ids(each(team.eve, team.fay)) == ids
+  })
+}
+
+test "an expert's questions go back to the queue when they lose the subject" {
+  with_office(team => {
+    id = team.upload(["A?"])
+    _ = claim_ids(team.eve)
+    eve = "/people/{person_id(team.admin, "eve")}"
+    expect team.admin.put(eve, `{"is_salesperson":false,"subjects":["general"]}`).status() == 204
+    expect team.column(id, "status") == ["claimed"]
+    expect team.admin.delete(eve).status() == 204
+    expect team.column(id, "status") == ["waiting"]
+  })
+}
