@@ -13,8 +13,10 @@ import ./accounts
 import ./people
 import ./questionnaires
 import ./queue
+import ./reply
 import ./state { admin_role, database, Person }
 import ./subjects
+import ./work
 
 fn add_routes(edit router: http.Router<Text>) {
   accounts.add_routes(edit router)
@@ -22,6 +24,8 @@ fn add_routes(edit router: http.Router<Text>) {
   subjects.add_routes(edit router)
   questionnaires.add_routes(edit router)
   queue.add_routes(edit router)
+  work.add_routes(edit router)
+  reply.add_routes(edit router)
   router.health("/healthz", () => true)
 }
 

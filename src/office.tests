@@ -91,3 +91,12 @@ pub fn claim_ids(client: TestClient, subject: Str = "general", limit: Int = 25) 
   form = json.object().put("subject", subject).put("limit", limit)
   pluck(client.post("/bundles", form.finish()), "tasks", "id")
 }
+
+pub fn answer(client: TestClient, task_id: Str, text: Str, days: Int = 365) -> Reply {
+  form = json.object().put("text", text).put("valid_for_days", days)
+  client.post("/tasks/{task_id}/answer", form.finish())
+}
+
+pub fn Office.reply(self, questionnaire_id: Str) -> Reply {
+  @sam.get("/questionnaires/{questionnaire_id}/reply")
+}

@@ -4,8 +4,9 @@ import server/http { Created, Reply, Request, Response, SignedIn }
 import server/saved_state { Tx }
 import server/verbs { Verbs }
 import ./access
+import ./answer { Scope }
 import ./state {
-  database, general, Name, Question, Questionnaire, QuestionText, Scope, State, SubjectName,
+  database, general, Name, Question, Questionnaire, QuestionText, State, SubjectName,
 }
 import ./task { Task }
 import ./views { Paging, QuestionnaireView, TaskView }

@@ -7,7 +7,7 @@ pub State is saved_state.Stored {
 
   fn rules(before: State, after: State, edit tx: Tx) {
     // A new table won't compile until it's listed here.
-    State { subjects, people, questionnaires, question_lists, tasks } = after
+    State { subjects, people, questionnaires, question_lists, tasks, answers } = after
 
     is_admin = tx.role >= admin_role
     by_admin = subjects.all_changes(before.subjects, (_, _, _) => is_admin)
@@ -61,7 +61,37 @@ pub State is saved_state.Stored {
 
     kept_holds_last = tx.keeps_rule("nobody takes a task from its holder", holds_last)
     proved require kept_holds_last
+
+    by_holder = tasks.all_changes(before.tasks, (_, was, now) => {
+      if now is some(task) and task.status is :answered(answer_id) and was?.status != task.status {
+        was is some(held)
+          and held.is_held_by(tx.user_id)
+          and answers.get(answer_id) is some(answer)
+          and answer.written.person_id == tx.user_id
+          and is_for(after, answer, task)
+      } else {
+        true
+      }
+    })
+
+    kept_by_holder = tx.keeps_rule("only its holder answers a task", by_holder)
+    proved require kept_by_holder
+
+    truly_signed = answers.all_changes(before.answers, (_, was, now) => match (was, now) {
+      (none, some(added)) => added.written.person_id == tx.user_id and added.written.at == tx.now
+      else => was == now
+    })
+
+    kept_truly_signed =
+      tx.keeps_rule("an answer keeps its true words, author and date", truly_signed)
+    proved require kept_truly_signed
   }
+}
+
+// Whether this answers exactly the task's question, for its questionnaire's product and region.
+fn is_for(after: State, answer: Answer, task: Task) -> Bool {
+  answer.wording == task.wording
+    and after.questionnaires.get(task.questionnaire_id)?.scope == answer.scope
 }
 
 fn is_open_to(after: State, tx: Tx, task: Task) -> Bool {

@@ -1,5 +1,6 @@
 // These tests break each rule on purpose. The routes never do, so nothing else
 // would notice if a rule were weakened or removed.
+import ./answer { Signature }
 import ./task { Hold, Status }
 
 const cloud_in_eu = Scope { product: "cloud", region: "eu" }
@@ -14,6 +15,17 @@ fn new_task() -> Task {
 
 fn held_by(expert_id: Str) -> Status { :held(Hold { expert_id, until: Moment.epoch() + 1h }) }
 
+fn answer_by(person_id: Str) -> Answer {
+  Answer {
+    scope: cloud_in_eu,
+    wording: "Why?",
+    subject: "general",
+    text: "Because.",
+    written: Signature { person_id, at: Moment.epoch() },
+    expires_at: Moment.epoch() + 1h,
+  }
+}
+
 fn sample_state() -> State {
   var sample = State {}
   sample.people.insert("sam", Person { name: "sam", is_salesperson: true })
@@ -25,6 +37,7 @@ fn sample_state() -> State {
   sample.question_lists.insert("acme", [Question { number: "1", text: "Why?" }])
   sample.tasks.insert("waiting", new_task())
   sample.tasks.insert("held by eve", Task { ..new_task(), status: held_by("eve") })
+  sample.answers.insert("by eve", answer_by("eve"))
   sample
 }
 
@@ -87,4 +100,20 @@ test "nobody takes a task from its holder" {
   expect broken_by_edit("eve", "held by eve", it => { it.status = :waiting }) is none
   expect broken_by_edit("fay", "held by eve", it => { it.status = held_by("fay") }) == rule
   expect broken_by_edit("admin", "held by eve", it => { it.status = :waiting }) == rule
+}
+
+test "only its holder answers a task" {
+  rule = "only its holder answers a task"
+  expect broken_by_edit("eve", "held by eve", it => { it.status = :answered("by eve") }) is none
+  expect broken_by_edit("eve", "waiting", it => { it.status = :answered("by eve") }) == rule
+  expect broken_by_edit("eve", "held by eve", it => { it.status = :answered("missing") }) == rule
+}
+
+test "an answer keeps its true words, author and date" {
+  rule = "an answer keeps its true words, author and date"
+  expect broken_rule("fay", state => state.answers.put("new", answer_by("fay"))) is none
+  expect broken_rule("fay", state => state.answers.put("new", answer_by("eve"))) == rule
+  expect broken_rule("eve", state => state.answers.remove("by eve")) == rule
+  reworded = Answer { ..answer_by("eve"), text: "No reason." }
+  expect broken_rule("eve", state => state.answers.put("by eve", reworded)) == rule
 }

@@ -5,6 +5,7 @@ import error
 import unicode
 import server/saved_state { Tx }
 import server/store
+import ./answer { Answer, Scope }
 import ./task { Task }
 
 // The role that server/members gives the admin.
@@ -34,9 +35,6 @@ pub type QuestionText = Text
   where not unicode.trim(it).is_empty() and it.size <= 4_000,
     "must have 1 to 4,000 bytes, and not be blank"
 
-// What a question is about, and so where its answer applies.
-pub data Scope { product: Text, region: Text }
-
 pub data Questionnaire { owner_id: Text, buyer: Text, scope: Scope, uploaded_at: Moment }
 
 // A question exactly as the buyer wrote it.
@@ -53,7 +51,10 @@ pub data TaskIndexes {
 pub TaskIndexes is store.Indexes<Text, Task> {
   fn add_keys(edit self, _id: Text, task: Task) {
     @question.add((task.questionnaire_id, task.position))
-    @queue.add((task.subject, task.questionnaire_id, task.position))
+    if task.needs_expert() {
+      @queue.add((task.subject, task.questionnaire_id, task.position))
+    }
+
     if task.status is :held(hold) {
       @holder.add((hold.expert_id, task.questionnaire_id, task.position))
     }
@@ -66,6 +67,7 @@ pub type State {
   pub questionnaires: store.Table<Text, Questionnaire> = store.Table(),
   pub question_lists: store.Table<Text, List<Question>> = store.Table(),  // by questionnaire
   pub tasks: store.Table<Text, Task, store.InMemory, TaskIndexes> = store.Table(),
+  pub answers: store.Table<Text, Answer> = store.Table(),
 }
 
 pub State is store.Tables
@@ -98,6 +100,20 @@ pub fn State.is_expert(self, person_id: Str, subject: Str) -> Bool {
 // The ids of a questionnaire's tasks, in the order of the buyer's questions.
 pub fn State.task_ids_of(self, questionnaire_id: Str) -> List<Text> {
   @tasks.all_by(it => it.question).under(questionnaire_id).keys()
+}
+
+// The tasks that make up one of the buyer's questions.
+pub fn State.tasks_at(self, questionnaire_id: Str, position: Int) -> List<Task> {
+  @tasks.all_with_key(it => it.question, (questionnaire_id, position)).values()
+}
+
+pub fn State.scope_of(self, task: Task) -> Scope {
+  @questionnaires.get(task.questionnaire_id)?.scope
+    else panic("a task is deleted with its questionnaire")
+}
+
+pub fn State.answer(self, id: Str) -> Answer {
+  @answers.get(id) else panic("an answer is never removed")
 }
 
 pub fn State.question_of(self, task: Task) -> Question {

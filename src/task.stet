@@ -6,7 +6,7 @@ pub const hold_time = 72h
 // An expert's claim on a task.
 pub data Hold { expert_id: Text, until: Moment }
 
-pub type Status = waiting | held(Hold)
+pub type Status = waiting | held(Hold) | answered(answer_id: Text)
 
 pub data Task {
   questionnaire_id: Text,
@@ -26,5 +26,12 @@ pub fn Task.is_free(self, now: Moment) -> Bool {
   match @status {
     :waiting => true
     :held(hold) => now >= hold.until
+    :answered(_) => false
   }
+}
+
+pub fn Task.needs_expert(self) -> Bool { @status is :waiting | :held(_) }
+
+pub fn Task.answer_id(self) -> Text? {
+  if @status is :answered(id) { id } else { none }
 }

@@ -4,6 +4,7 @@ import error
 import json { Json }
 import server/http
 import ./state { State }
+import ./task { Task }
 
 pub type PageSize = Int where 1 <= it <= 200
 pub data Paging is http.Query { from: Text = "", limit: PageSize = 50 }
@@ -30,7 +31,7 @@ pub fn questionnaire(state: State, id: Str) -> QuestionnaireView {
   }
 }
 
-pub type TaskStatus = waiting | claimed
+pub type TaskStatus = waiting | claimed | answered | outdated
 
 pub data TaskView is Json {
   id: Text,
@@ -52,7 +53,7 @@ pub fn task(state: State, id: Str, now: Moment) -> TaskView {
     number: state.question_of(stored).number,
     question: stored.wording,
     subject: stored.subject,
-    status: if stored.is_free(now) { :waiting } else { :claimed },
+    status: status_of(state, stored, now),
   }
 
   if stored.status is :held(hold) {
@@ -61,4 +62,37 @@ pub fn task(state: State, id: Str, now: Moment) -> TaskView {
   }
 
   view
+}
+
+fn status_of(state: State, stored: Task, now: Moment) -> TaskStatus {
+  if stored.answer_id() is some(id) {
+    if state.answer(id).is_valid(now) { :answered } else { :outdated }
+  } else if stored.is_free(now) {
+    :waiting
+  } else {
+    :claimed
+  }
+}
+
+pub type AnswerStatus = valid | expired
+
+pub data AnswerView is Json {
+  id: Text,
+  text: Text,
+  author: Text,
+  written_at: Moment,
+  expires_at: Moment,
+  status: AnswerStatus,
+}
+
+pub fn answer(state: State, id: Str, now: Moment) -> AnswerView {
+  stored = state.answer(id)
+  AnswerView {
+    id,
+    text: stored.text,
+    author: state.name_of(stored.written.person_id),
+    written_at: stored.written.at,
+    expires_at: stored.expires_at,
+    status: if stored.is_valid(now) { :valid } else { :expired },
+  }
 }

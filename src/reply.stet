@@ -1,0 +1,54 @@
+// The reply to the buyer, which puts the experts' answers back in the buyer's order.
+import error
+import json { Json }
+import server/http { Request, SignedIn }
+import server/verbs { Verbs }
+import ./state { database, State }
+import ./task { Task }
+import ./views { AnswerView, QuestionnaireView }
+
+pub fn add_routes(edit router: http.Router<Text>) {
+  router.with(http.Options { cpu: 10s }, group => group.read("GET /questionnaires/:id/reply", show))
+}
+
+data Part { question: Text, answer: AnswerView? }
+Part is Json { writes_null = true }
+
+// One of the buyer's questions. It has one part, unless an expert has split it.
+data Line { number: Text, question: Text, is_complete: Bool, parts: List<Part> }
+
+data Reply is Json { questionnaire: QuestionnaireView, is_complete: Bool, lines: List<Line> }
+
+fn show(_: SignedIn<Text>, request: Request, id: Str) -> Reply {
+  now = Clock.now()
+  database.read(request, state => assemble(state, id, now))
+}
+
+fn assemble(state: State, id: Str, now: Moment) -> Reply {
+  // Each of the buyer's questions appears exactly once, in its place and under its number.
+  claim if succeeds {
+    state.question_lists.row(id) is some(asked)
+      and result.lines.size == asked.size
+      and every i in 0..asked.size {
+        result.lines[i].number == asked[i].number and result.lines[i].question == asked[i].text
+      }
+  }
+
+  questions = error.found(state.question_lists.get(id))
+  var lines = List<Line>()
+  for position, question in questions {
+    parts = state.tasks_at(id, position).map(task => part(state, task, now))
+    is_complete = parts.all(it => it.answer is some(answer) and answer.status is :valid)
+    lines.push(Line { number: question.number, question: question.text, is_complete, parts })
+  }
+
+  Reply {
+    questionnaire: views.questionnaire(state, id),
+    is_complete: lines.all(line => line.is_complete),
+    lines,
+  }
+}
+
+fn part(state: State, task: Task, now: Moment) -> Part {
+  Part { question: task.wording, answer: task.answer_id().map(id => views.answer(state, id, now)) }
+}

@@ -1,0 +1,42 @@
+// What an expert can do with a task that they hold.
+import json { Json }
+import unicode
+import server/http { Created, Reply, Request, Response, SignedIn }
+import server/verbs { Verbs }
+import ./access
+import ./answer { Answer, Signature }
+import ./state { database }
+import ./views
+
+pub fn add_routes(edit router: http.Router<Text>) {
+  router.write("POST /tasks/:id/answer", write_answer)
+}
+
+type AnswerText = Text
+  where not unicode.trim(it).is_empty() and it.size <= 8_000,
+    "must have 1 to 8,000 bytes, and not be blank"
+
+type Days = Int where 1 <= it <= 3_650
+const usual_days: Days = 365
+
+data AnswerForm is Json { text: AnswerText, valid_for_days: Days = usual_days }
+
+fn write_answer(caller: SignedIn<Text>, request: Request, id: Str, form: AnswerForm) -> Response {
+  database.write(request, caller, (state, tx) => {
+    var task = access.held_task(state, tx, id)
+    answer = Answer {
+      scope: state.scope_of(task),
+      wording: task.wording,
+      subject: task.subject,
+      text: form.text,
+      written: Signature { person_id: tx.user_id, at: tx.now },
+      expires_at: tx.now + 24h * form.valid_for_days,
+    }
+
+    answer_id = tx.new_id()
+    state.answers.insert(answer_id, answer)
+    task.status = :answered(answer_id)
+    state.tasks.put(id, task)
+    Created(views.answer(state, answer_id, tx.now)).respond()
+  })
+}
