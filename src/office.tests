@@ -100,3 +100,7 @@ pub fn answer(client: TestClient, task_id: Str, text: Str, days: Int = 365) -> R
 pub fn Office.reply(self, questionnaire_id: Str) -> Reply {
   @sam.get("/questionnaires/{questionnaire_id}/reply")
 }
+
+pub fn pass(client: TestClient, task_id: Str, form: Str = `{}`) -> Reply {
+  client.post("/tasks/{task_id}/pass", form)
+}

@@ -1,4 +1,5 @@
 // Experts claim bundles of tasks from the queue, and may put them back.
+import error
 import json { Json }
 import server/http { Request, Response, SignedIn }
 import server/saved_state { Tx }
@@ -13,6 +14,7 @@ pub fn add_routes(edit router: http.Router<Text>) {
   router.write("POST /bundles", claim_bundle)
   router.read("GET /tasks", list_held)
   router.write("POST /tasks/:id/release", release)
+  router.write("POST /tasks/:id/move", move)
 }
 
 data SubjectCount { subject: Text, questions: Int }
@@ -26,7 +28,7 @@ fn count_free(caller: SignedIn<Text>, request: Request) -> QueueView {
     for subject in state.subjects_of(caller.id) {
       var questions = 0
       for row in state.tasks.all_by(it => it.queue).under(subject) {
-        if row.value().is_free(now) { questions += 1 }
+        if row.value().is_offered_to(caller.id, now) { questions += 1 }
       }
 
       subjects.push(SubjectCount { subject, questions })
@@ -58,7 +60,7 @@ fn hold_bundle(edit state: State, tx: Tx, form: BundleForm) -> List<Text> {
   for id in state.tasks.all_by(it => it.queue).under(form.subject).keys() {
     var task = state.tasks.get(id) else panic("the index has just listed it")
     if questionnaire_id is some(chosen) and task.questionnaire_id != chosen { break }
-    if task.subject != form.subject or not task.is_free(tx.now) { continue }
+    if task.subject != form.subject or not task.is_offered_to(tx.user_id, tx.now) { continue }
 
     questionnaire_id = task.questionnaire_id
     task.status = :held(Hold { expert_id: tx.user_id, until: tx.now + hold_time })
@@ -85,6 +87,25 @@ fn list_held(caller: SignedIn<Text>, request: Request, paging: Paging) -> TaskPa
 fn release(caller: SignedIn<Text>, request: Request, id: Str) -> Response {
   database.write(request, caller, (state, tx) => {
     var task = access.held_task(state, tx, id)
+    task.status = :waiting
+    state.tasks.put(id, task)
+    http.empty(204)
+  })
+}
+
+data MoveForm is Json { subject: SubjectName }
+
+// This is how a salesperson rescues a question that's stranded, or filed under the wrong subject.
+fn move(caller: SignedIn<Text>, request: Request, id: Str, form: MoveForm) -> Response {
+  database.write(request, caller, (state, tx) => {
+    var task = error.found(state.tasks.get(id))
+    _ = access.own_questionnaire(state, tx, task.questionnaire_id)
+    state.check_subject(form.subject)
+    if not task.is_free(tx.now) {
+      fail error.conflict("Only a waiting question can be moved.", code: "not_waiting")
+    }
+
+    task.subject = form.subject
     task.status = :waiting
     state.tasks.put(id, task)
     http.empty(204)

@@ -62,6 +62,17 @@ pub State is saved_state.Stored {
     kept_holds_last = tx.keeps_rule("nobody takes a task from its holder", holds_last)
     proved require kept_holds_last
 
+    never_returns = tasks.all_changes(before.tasks, (_, was, now) => {
+      task = now else return true
+      is_new_hold = was?.status != task.status
+      if was is some(old_task) and not remembers_passes(task, old_task) { return false }
+      not (task.status is :held(hold) and is_new_hold and task.passed_by.has(hold.expert_id))
+    })
+
+    kept_never_returns =
+      tx.keeps_rule("a task never returns to an expert who passed it on", never_returns)
+    proved require kept_never_returns
+
     by_holder = tasks.all_changes(before.tasks, (_, was, now) => {
       if now is some(task) and task.status is :answered(answer_id) and was?.status != task.status {
         was is some(held)
@@ -99,4 +110,8 @@ fn is_open_to(after: State, tx: Tx, task: Task) -> Bool {
   hold.expert_id == tx.user_id
     or tx.now >= hold.until
     or not after.is_expert(hold.expert_id, task.subject)
+}
+
+fn remembers_passes(task: Task, earlier: Task) -> Bool {
+  earlier.passed_by.all(expert_id => task.passed_by.has(expert_id))
 }

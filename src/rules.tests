@@ -37,6 +37,7 @@ fn sample_state() -> State {
   sample.question_lists.insert("acme", [Question { number: "1", text: "Why?" }])
   sample.tasks.insert("waiting", new_task())
   sample.tasks.insert("held by eve", Task { ..new_task(), status: held_by("eve") })
+  sample.tasks.insert("passed by eve", Task { ..new_task(), passed_by: ["eve"] })
   sample.answers.insert("by eve", answer_by("eve"))
   sample
 }
@@ -116,4 +117,11 @@ test "an answer keeps its true words, author and date" {
   expect broken_rule("eve", state => state.answers.remove("by eve")) == rule
   reworded = Answer { ..answer_by("eve"), text: "No reason." }
   expect broken_rule("eve", state => state.answers.put("by eve", reworded)) == rule
+}
+
+test "a task never returns to an expert who passed it on" {
+  rule = "a task never returns to an expert who passed it on"
+  expect broken_by_edit("fay", "passed by eve", it => { it.status = held_by("fay") }) is none
+  expect broken_by_edit("eve", "passed by eve", it => { it.status = held_by("eve") }) == rule
+  expect broken_by_edit("eve", "passed by eve", it => { it.passed_by = [] }) == rule
 }

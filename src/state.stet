@@ -61,9 +61,18 @@ pub TaskIndexes is store.Indexes<Text, Task> {
   }
 }
 
+pub data PersonIndexes { subject: store.Index<Text> }
+
+pub PersonIndexes is store.Indexes<Text, Person> {
+  fn add_keys(edit self, _id: Text, person: Person) {
+    for subject in person.subjects { @subject.add(subject) }
+  }
+}
+
 pub type State {
   pub subjects: store.Table<Text, Keywords> = store.Table(),
-  pub people: store.Table<Text, Person> = store.Table(),  // by account id
+  // by account id
+  pub people: store.Table<Text, Person, store.InMemory, PersonIndexes> = store.Table(),
   pub questionnaires: store.Table<Text, Questionnaire> = store.Table(),
   pub question_lists: store.Table<Text, List<Question>> = store.Table(),  // by questionnaire
   pub tasks: store.Table<Text, Task, store.InMemory, TaskIndexes> = store.Table(),
@@ -95,6 +104,15 @@ pub fn State.is_expert(self, person_id: Str, subject: Str) -> Bool {
     == (@people.row(person_id) is some(person) and person.subjects.any(it => it == subject))
 
   @subjects_of(person_id).any(it => it == subject)
+}
+
+// Whether its subject has an expert who hasn't passed it on.
+pub fn State.has_expert_for(self, task: Task) -> Bool {
+  for row in @people.all_with_key(it => it.subject, task.subject) {
+    if not task.was_passed_by(row.key()) { return true }
+  }
+
+  false
 }
 
 // The ids of a questionnaire's tasks, in the order of the buyer's questions.

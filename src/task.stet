@@ -14,6 +14,7 @@ pub data Task {
   wording: Text,
   subject: Text,
   status: Status = :waiting,
+  passed_by: List<Text> = [],  // the ids of the experts who have passed it on
 }
 
 // A holder can go on working after their time is up, until someone else claims the task.
@@ -21,13 +22,19 @@ pub fn Task.is_held_by(self, expert_id: Str) -> Bool {
   @status is :held(hold) and hold.expert_id == expert_id
 }
 
-// Whether an expert in its subject could claim it.
+// Whether it needs an expert, and nobody's claim stands in the way.
 pub fn Task.is_free(self, now: Moment) -> Bool {
   match @status {
     :waiting => true
     :held(hold) => now >= hold.until
     :answered(_) => false
   }
+}
+
+pub fn Task.was_passed_by(self, expert_id: Str) -> Bool { @passed_by.any(id => id == expert_id) }
+
+pub fn Task.is_offered_to(self, expert_id: Str, now: Moment) -> Bool {
+  @is_free(now) and not @was_passed_by(expert_id)
 }
 
 pub fn Task.needs_expert(self) -> Bool { @status is :waiting | :held(_) }

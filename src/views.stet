@@ -31,7 +31,8 @@ pub fn questionnaire(state: State, id: Str) -> QuestionnaireView {
   }
 }
 
-pub type TaskStatus = waiting | claimed | answered | outdated
+// A task is stranded if it's waiting, and no expert is left who could claim it.
+pub type TaskStatus = waiting | stranded | claimed | answered | outdated
 
 pub data TaskView is Json {
   id: Text,
@@ -40,6 +41,7 @@ pub data TaskView is Json {
   question: Text,
   subject: Text,
   status: TaskStatus,
+  passed_by: List<Text>,
   holder: Text? = none,
   held_until: Moment? = none,
 }
@@ -54,6 +56,7 @@ pub fn task(state: State, id: Str, now: Moment) -> TaskView {
     question: stored.wording,
     subject: stored.subject,
     status: status_of(state, stored, now),
+    passed_by: stored.passed_by.map(expert_id => state.name_of(expert_id)),
   }
 
   if stored.status is :held(hold) {
@@ -68,7 +71,7 @@ fn status_of(state: State, stored: Task, now: Moment) -> TaskStatus {
   if stored.answer_id() is some(id) {
     if state.answer(id).is_valid(now) { :answered } else { :outdated }
   } else if stored.is_free(now) {
-    :waiting
+    if state.has_expert_for(stored) { :waiting } else { :stranded }
   } else {
     :claimed
   }

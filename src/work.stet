@@ -2,14 +2,16 @@
 import json { Json }
 import unicode
 import server/http { Created, Reply, Request, Response, SignedIn }
+import server/saved_state { Tx }
 import server/verbs { Verbs }
 import ./access
 import ./answer { Answer, Signature }
-import ./state { database }
+import ./state { database, State, SubjectName }
 import ./views
 
 pub fn add_routes(edit router: http.Router<Text>) {
   router.write("POST /tasks/:id/answer", write_answer)
+  router.write("POST /tasks/:id/pass", pass_task)
 }
 
 type AnswerText = Text
@@ -39,4 +41,31 @@ fn write_answer(caller: SignedIn<Text>, request: Request, id: Str, form: AnswerF
     state.tasks.put(id, task)
     Created(views.answer(state, answer_id, tx.now)).respond()
   })
+}
+
+// With no subject, the question is left to the other experts in its present one.
+data PassForm is Json { subject: SubjectName? = none }
+
+fn pass_task(caller: SignedIn<Text>, request: Request, id: Str, form: PassForm) -> Response {
+  database.write(request, caller, (state, tx) => {
+    pass_on(edit state, tx, id, form.subject)
+    http.empty(204)
+  })
+}
+
+fn pass_on(edit state: State, tx: Tx, id: Str, subject: SubjectName?) {
+  // The rules in rules.stet keep a task from those whom it lists.
+  claim if succeeds {
+    state.tasks.row(id) is some(passed) and passed.passed_by.has(tx.user_id)
+  }
+
+  var task = access.held_task(state, tx, id)
+  if subject is some(new_subject) {
+    state.check_subject(new_subject)
+    task.subject = new_subject
+  }
+
+  task.status = :waiting
+  task.passed_by.push(tx.user_id)
+  state.tasks.put(id, task)
 }

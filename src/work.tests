@@ -1,6 +1,6 @@
 import tasks
 import server/scenarios { day, wait }
-import ./office { answer, claim_ids, with_office }
+import ./office { answer, claim_ids, pass, with_office }
 
 with scenarios
 
@@ -34,5 +34,48 @@ test "when a late answer races another expert's claim, just one of them works" {
     }))
 
     expect worked[0] != worked[1]
+  })
+}
+
+test "a question that's passed on doesn't come back, even by way of another subject" {
+  with_office(team => {
+    id = team.upload(["Why?"])
+    task_id = claim_ids(team.eve)[0]
+    expect pass(team.fay, task_id).status() == 409
+    expect pass(team.eve, task_id, `{"subject":"astrology"}`).status() == 400
+    expect pass(team.eve, task_id, `{"subject":"security"}`).status() == 204
+    expect claim_ids(team.eve, "security").is_empty()
+    expect team.eve.get("/queue").int_at("subjects.1.questions") == 0
+    expect answer(team.eve, task_id, "Because.").status() == 409
+
+    // Nor does it when the next expert's claim runs out.
+    expect claim_ids(team.fay, "security") == [task_id]
+    wait(4 * day)
+    expect claim_ids(team.eve, "security").is_empty()
+
+    expect pass(team.fay, task_id, `{"subject":"general"}`).status() == 204
+    expect claim_ids(each(team.eve, team.fay)).is_empty()
+    expect team.sam.get("/questionnaires/{id}").json_at("tasks.0.passed_by") == `["eve","fay"]`
+  })
+}
+
+test "a question that every expert has passed on is stranded, until its salesperson moves it" {
+  with_office(team => {
+    expect team.admin.put("/subjects/legal", `{}`).status() == 204
+    gus = office.expert(team.admin, "gus", ["legal", "legal"])
+    id = team.upload(["Why?"])
+    expect pass(team.eve, claim_ids(team.eve)[0]).status() == 204
+    expect team.column(id, "status") == ["waiting"]
+
+    task_id = claim_ids(team.fay)[0]
+    (move, to_legal) = ("/tasks/{task_id}/move", `{"subject":"legal"}`)
+    expect team.sam.post(move, to_legal).status() == 409
+    expect pass(team.fay, task_id).status() == 204
+    expect team.column(id, "status") == ["stranded"]
+
+    expect gus.post(move, to_legal).status() == 403
+    expect team.sam.post(move, to_legal).status() == 204
+    expect team.column(id, "status") == ["waiting"]
+    expect claim_ids(gus, "legal") == [task_id]
   })
 }
