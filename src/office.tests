@@ -104,3 +104,17 @@ pub fn Office.reply(self, questionnaire_id: Str) -> Reply {
 pub fn pass(client: TestClient, task_id: Str, form: Str = `{}`) -> Reply {
   client.post("/tasks/{task_id}/pass", form)
 }
+
+// Has Eve answer a question, which puts the answer in the library. The queue has to be empty.
+pub fn Office.approve(
+  self,
+  question: Str,
+  text: Str,
+  days: Int = 365,
+  product: Str = "cloud",
+) -> Reply {
+  id = @upload([question], product)
+  reply = answer(@eve, claim_ids(@eve, @column(id, "subject")[0])[0], text, days)
+  expect reply.status() == 201
+  reply
+}

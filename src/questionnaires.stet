@@ -1,10 +1,12 @@
 // Uploading a buyer's questionnaire, following its progress, and deleting it.
+import format { Flat }
 import json { Json }
 import server/http { Created, Reply, Request, Response, SignedIn }
 import server/saved_state { Tx }
 import server/verbs { Verbs }
 import ./access
 import ./answer { Scope }
+import ./sorting
 import ./state {
   database, general, Name, Question, Questionnaire, QuestionText, State, SubjectName,
 }
@@ -31,7 +33,7 @@ fn upload(caller: SignedIn<Text>, request: Request, form: Upload) -> Response {
   database.write(request, caller, (state, tx) => {
     access.check_salesperson(state, tx.user_id)
     id = add(edit state, edit tx, form)
-    Created(views.questionnaire(state, id)).respond()
+    Created(summarize(state, id)).respond()
   })
 }
 
@@ -54,11 +56,28 @@ fn add(edit state: State, edit tx: Tx, form: Upload) -> Text {
   for position, question in form.questions {
     subject = question.subject else general
     state.check_subject(subject)
-    task = Task { questionnaire_id: id, position, wording: wording.tidy(question.text), subject }
+    asked = wording.tidy(question.text)
+    status = sorting.first_status(state, scope, asked, tx.now)
+    task = Task { questionnaire_id: id, position, wording: asked, subject, status }
     state.tasks.insert(tx.new_id(), task)
   }
 
   id
+}
+
+data Tally { reuse: Int = 0, fresh: Int = 0 }
+data Summary is Json { questionnaire: Flat<QuestionnaireView>, sorted: Tally }
+
+fn summarize(state: State, id: Str) -> Summary {
+  var sorted = Tally {}
+  for row in state.tasks.all_by(it => it.question).under(id) {
+    match row.value().sorted_as() {
+      :reuse => sorted.reuse += 1
+      :fresh => sorted.fresh += 1
+    }
+  }
+
+  Summary { questionnaire: Flat(views.questionnaire(state, id)), sorted }
 }
 
 data QuestionnairePage { questionnaires: List<QuestionnaireView>, next: Text? }
@@ -73,12 +92,12 @@ fn list(_: SignedIn<Text>, request: Request, paging: Paging) -> QuestionnairePag
   })
 }
 
-data Progress is Json { questionnaire: QuestionnaireView, tasks: List<TaskView> }
+data Progress is Json { questionnaire: Summary, tasks: List<TaskView> }
 
 fn show(_: SignedIn<Text>, request: Request, id: Str) -> Progress {
   now = Clock.now()
   database.read(request, state => {
-    questionnaire = views.questionnaire(state, id)
+    questionnaire = summarize(state, id)
     tasks = state.task_ids_of(id).map(task_id => views.task(state, task_id, now))
     Progress { questionnaire, tasks }
   })

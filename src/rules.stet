@@ -88,9 +88,27 @@ pub State is saved_state.Stored {
     kept_by_holder = tx.keeps_rule("only its holder answers a task", by_holder)
     proved require kept_by_holder
 
+    fair_reuse = tasks.all_changes(before.tasks, (_, was, now) => {
+      if now is some(task) and task.status is :reused(answer_id) and was?.status != task.status {
+        answers.get(answer_id) is some(answer)
+          and answer.standing is :approved
+          and tx.now < answer.expires_at
+          and is_for(after, answer, task)
+      } else {
+        true
+      }
+    })
+
+    kept_fair_reuse =
+      tx.keeps_rule("only an identical question's valid answer skips an expert", fair_reuse)
+    proved require kept_fair_reuse
+
     truly_signed = answers.all_changes(before.answers, (_, was, now) => match (was, now) {
       (none, some(added)) => added.written.person_id == tx.user_id and added.written.at == tx.now
-      else => was == now
+      (some(old_answer), some(answer)) => answer
+          == Answer { ..old_answer, standing: answer.standing }
+        and (answer.standing is not :approved or old_answer.standing is :approved)
+      (_, none) => was is none
     })
 
     kept_truly_signed =

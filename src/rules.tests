@@ -23,6 +23,7 @@ fn answer_by(person_id: Str) -> Answer {
     text: "Because.",
     written: Signature { person_id, at: Moment.epoch() },
     expires_at: Moment.epoch() + 1h,
+    standing: :approved,
   }
 }
 
@@ -124,4 +125,24 @@ test "a task never returns to an expert who passed it on" {
   expect broken_by_edit("fay", "passed by eve", it => { it.status = held_by("fay") }) is none
   expect broken_by_edit("eve", "passed by eve", it => { it.status = held_by("eve") }) == rule
   expect broken_by_edit("eve", "passed by eve", it => { it.passed_by = [] }) == rule
+}
+
+// Returns the rule that's broken by reusing an answer that differs from a good one by this edit.
+fn broken_by_reuse(make_edit: fn(edit Answer)) -> Text? {
+  var answer = answer_by("fay")
+  make_edit(edit answer)
+  broken_rule("fay", state => {
+    state.add_answer("new", answer)
+    state.tasks.put("waiting", Task { ..new_task(), status: :reused("new") })
+  })
+}
+
+test "only an identical question's valid answer skips an expert" {
+  rule = "only an identical question's valid answer skips an expert"
+  expect broken_by_reuse(_ => {}) is none
+  expect broken_by_reuse(it => { it.wording = "why?" }) == rule
+  expect broken_by_reuse(it => { it.scope.product = "desktop" }) == rule
+  expect broken_by_reuse(it => { it.scope.region = "us" }) == rule
+  expect broken_by_reuse(it => { it.expires_at = Moment.epoch() }) == rule
+  expect broken_by_reuse(it => { it.standing = :one_off }) == rule
 }

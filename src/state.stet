@@ -61,6 +61,18 @@ pub TaskIndexes is store.Indexes<Text, Task> {
   }
 }
 
+pub data AnswerIndexes {
+  library: store.Index<(Text, Text, Text)>,  // the approved answers, by product, region and wording
+}
+
+pub AnswerIndexes is store.Indexes<Text, Answer> {
+  fn add_keys(edit self, _id: Text, answer: Answer) {
+    if answer.standing is :approved {
+      @library.add_unique((answer.scope.product, answer.scope.region, answer.wording))
+    }
+  }
+}
+
 pub data PersonIndexes { subject: store.Index<Text> }
 
 pub PersonIndexes is store.Indexes<Text, Person> {
@@ -76,7 +88,7 @@ pub type State {
   pub questionnaires: store.Table<Text, Questionnaire> = store.Table(),
   pub question_lists: store.Table<Text, List<Question>> = store.Table(),  // by questionnaire
   pub tasks: store.Table<Text, Task, store.InMemory, TaskIndexes> = store.Table(),
-  pub answers: store.Table<Text, Answer> = store.Table(),
+  pub answers: store.Table<Text, Answer, store.InMemory, AnswerIndexes> = store.Table(),
 }
 
 pub State is store.Tables
@@ -132,6 +144,20 @@ pub fn State.scope_of(self, task: Task) -> Scope {
 
 pub fn State.answer(self, id: Str) -> Answer {
   @answers.get(id) else panic("an answer is never removed")
+}
+
+// The approved answer to exactly this question, with its id. It may have expired.
+pub fn State.library_answer(self, scope: Scope, wording: Str) -> (Text, Answer)? {
+  @answers.find(it => it.library, (scope.product, scope.region, wording))
+}
+
+pub fn State.add_answer(edit self, id: Str, take answer: Answer) {
+  if answer.standing is :approved
+      and @library_answer(answer.scope, answer.wording) is some((old_id, _)) {
+    _ = @answers.update(old_id, older => { older.standing = :replaced })
+  }
+
+  @answers.insert(id, answer)
 }
 
 pub fn State.question_of(self, task: Task) -> Question {

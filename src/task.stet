@@ -6,7 +6,7 @@ pub const hold_time = 72h
 // An expert's claim on a task.
 pub data Hold { expert_id: Text, until: Moment }
 
-pub type Status = waiting | held(Hold) | answered(answer_id: Text)
+pub type Status = waiting | held(Hold) | answered(answer_id: Text) | reused(answer_id: Text)
 
 pub data Task {
   questionnaire_id: Text,
@@ -27,7 +27,7 @@ pub fn Task.is_free(self, now: Moment) -> Bool {
   match @status {
     :waiting => true
     :held(hold) => now >= hold.until
-    :answered(_) => false
+    :answered(_) | :reused(_) => false
   }
 }
 
@@ -40,5 +40,12 @@ pub fn Task.is_offered_to(self, expert_id: Str, now: Moment) -> Bool {
 pub fn Task.needs_expert(self) -> Bool { @status is :waiting | :held(_) }
 
 pub fn Task.answer_id(self) -> Text? {
-  if @status is :answered(id) { id } else { none }
+  if @status is :answered(id) | :reused(id) { id } else { none }
+}
+
+// How much of an expert's time a question takes.
+pub type Sorting = reuse | fresh
+
+pub fn Task.sorted_as(self) -> Sorting {
+  if @status is :reused(_) { :reuse } else { :fresh }
 }

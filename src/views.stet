@@ -4,7 +4,7 @@ import error
 import json { Json }
 import server/http
 import ./state { State }
-import ./task { Task }
+import ./task { Sorting, Task }
 
 pub type PageSize = Int where 1 <= it <= 200
 pub data Paging is http.Query { from: Text = "", limit: PageSize = 50 }
@@ -40,6 +40,7 @@ pub data TaskView is Json {
   number: Text,
   question: Text,
   subject: Text,
+  sorted_as: Sorting,
   status: TaskStatus,
   passed_by: List<Text>,
   holder: Text? = none,
@@ -55,6 +56,7 @@ pub fn task(state: State, id: Str, now: Moment) -> TaskView {
     number: state.question_of(stored).number,
     question: stored.wording,
     subject: stored.subject,
+    sorted_as: stored.sorted_as(),
     status: status_of(state, stored, now),
     passed_by: stored.passed_by.map(expert_id => state.name_of(expert_id)),
   }

@@ -21,7 +21,11 @@ type AnswerText = Text
 type Days = Int where 1 <= it <= 3_650
 const usual_days: Days = 365
 
-data AnswerForm is Json { text: AnswerText, valid_for_days: Days = usual_days }
+data AnswerForm is Json {
+  text: AnswerText,
+  valid_for_days: Days = usual_days,
+  is_reusable: Bool = true,
+}
 
 fn write_answer(caller: SignedIn<Text>, request: Request, id: Str, form: AnswerForm) -> Response {
   database.write(request, caller, (state, tx) => {
@@ -33,10 +37,11 @@ fn write_answer(caller: SignedIn<Text>, request: Request, id: Str, form: AnswerF
       text: form.text,
       written: Signature { person_id: tx.user_id, at: tx.now },
       expires_at: tx.now + 24h * form.valid_for_days,
+      standing: if form.is_reusable { :approved } else { :one_off },
     }
 
     answer_id = tx.new_id()
-    state.answers.insert(answer_id, answer)
+    state.add_answer(answer_id, answer)
     task.status = :answered(answer_id)
     state.tasks.put(id, task)
     Created(views.answer(state, answer_id, tx.now)).respond()

@@ -1,0 +1,72 @@
+import server/scenarios { day, wait }
+import ./office { answer, claim_ids, with_office }
+
+with scenarios
+
+const asked: Text = "Is data kept in the US?"
+
+test "an identical question skips the experts, and keeps its answer's author and date" {
+  with_office(team => {
+    approved = team.approve(asked, "No.")
+    wait(day)
+    uploaded = team.sam.post(
+      "/questionnaires",
+      office.upload_form([" Is data kept\nin the US? "], "Cloud", "EU"),
+    )
+    expect uploaded.int_at("sorted.reuse") == 1
+    expect claim_ids(team.fay).is_empty()
+
+    reply = team.reply(uploaded.text_at("id"))
+    expect reply.json_at("is_complete") == "true"
+    expect reply.json_at("lines.0.parts.0.answer") == approved.body
+  })
+}
+
+test "any other wording, product or region needs an expert" {
+  with_office(team => {
+    _ = team.approve(asked, "No.")
+    for id in [
+      team.upload(["Is data kept in the us?"]),
+      team.upload(["Is data kept in the US"]),
+      team.upload(["Is data not kept in the US?"]),
+      team.upload([asked], product: "desktop"),
+      team.upload([asked], region: "us"),
+      team.upload([asked], product: "eu", region: "cloud"),
+    ] {
+      expect team.column(id, "status") == ["waiting"]
+    }
+  })
+}
+
+test "an answer is reused until it expires" {
+  with_office(team => {
+    _ = team.approve(asked, "No.", days: 2)
+    wait(2 * day - 1m)
+    expect team.column(team.upload([asked]), "status") == ["answered"]
+    wait(1m)
+    expect team.column(team.upload([asked]), "status") == ["waiting"]
+  })
+}
+
+test "an answer for just one buyer isn't reused" {
+  with_office(team => {
+    id = team.upload([asked])
+    form = `{"text":"Not Acme's.","is_reusable":false}`
+    expect team.eve.post("/tasks/{claim_ids(team.eve)[0]}/answer", form).status() == 201
+    expect team.reply(id).json_at("is_complete") == "true"
+    expect team.column(team.upload([asked]), "sorted_as") == ["fresh"]
+  })
+}
+
+test "the newest answer replaces an older one, even one that would have outlasted it" {
+  with_office(team => {
+    _ = team.upload([asked, asked])
+    ids = claim_ids(team.eve)
+    expect answer(team.eve, ids[0], "No.").status() == 201
+    expect answer(team.eve, ids[1], "Only backups.", days: 1).status() == 201
+    expect team.reply(team.upload([asked])).text_at("lines.0.parts.0.answer.text")
+      == "Only backups."
+    wait(day)
+    expect team.column(team.upload([asked]), "status") == ["waiting"]
+  })
+}
