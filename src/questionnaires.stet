@@ -6,10 +6,8 @@ import server/saved_state { Tx }
 import server/verbs { Verbs }
 import ./access
 import ./answer { Scope }
-import ./sorting
-import ./state {
-  database, general, Name, Question, Questionnaire, QuestionText, State, SubjectName,
-}
+import ./sorting { Proposal }
+import ./state { database, Name, Question, Questionnaire, QuestionText, State, SubjectName }
 import ./task { Task }
 import ./views { Paging, QuestionnaireView, TaskView }
 import ./wording
@@ -29,18 +27,30 @@ type NewQuestions = List<NewQuestion> where 1 <= it.size <= 2_000, "must have 1 
 
 data Upload is Json { buyer: Name, product: Name, region: Name, questions: NewQuestions }
 
+fn Upload.scope(self) -> Scope {
+  Scope { product: wording.label(@product), region: wording.label(@region) }
+}
+
 fn upload(caller: SignedIn<Text>, request: Request, form: Upload) -> Response {
+  proposals = database.read(request, state => {
+    access.check_salesperson(state, caller.id)
+    sorting.propose(
+      state,
+      form.scope(),
+      form.questions.map(question => wording.tidy(question.text)),
+    )
+  })
+
   database.write(request, caller, (state, tx) => {
     access.check_salesperson(state, tx.user_id)
-    id = add(edit state, edit tx, form)
+    id = add(edit state, edit tx, form, proposals)
     Created(summarize(state, id)).respond()
   })
 }
 
 // Saves the buyer's list, with a task for each question. Returns the questionnaire's id.
-fn add(edit state: State, edit tx: Tx, form: Upload) -> Text {
-  id = tx.new_id()
-  scope = Scope { product: wording.label(form.product), region: wording.label(form.region) }
+fn add(edit state: State, edit tx: Tx, form: Upload, proposals: [Proposal]) -> Text {
+  (id, scope) = (tx.new_id(), form.scope())
   state.questionnaires.insert(id, Questionnaire {
     owner_id: tx.user_id,
     buyer: form.buyer,
@@ -54,18 +64,24 @@ fn add(edit state: State, edit tx: Tx, form: Upload) -> Text {
   }))
 
   for position, question in form.questions {
-    subject = question.subject else general
-    state.check_subject(subject)
+    if question.subject is some(subject) { state.check_subject(subject) }
     asked = wording.tidy(question.text)
-    status = sorting.first_status(state, scope, asked, tx.now)
-    task = Task { questionnaire_id: id, position, wording: asked, subject, status }
+    task = Task {
+      questionnaire_id: id,
+      position,
+      wording: asked,
+      subject: question.subject else proposals[position].subject,
+      suggestion_id: proposals[position].suggestion_id,
+      status: sorting.first_status(state, scope, asked, tx.now),
+    }
+
     state.tasks.insert(tx.new_id(), task)
   }
 
   id
 }
 
-data Tally { reuse: Int = 0, fresh: Int = 0 }
+data Tally { reuse: Int = 0, confirm: Int = 0, fresh: Int = 0 }
 data Summary is Json { questionnaire: Flat<QuestionnaireView>, sorted: Tally }
 
 fn summarize(state: State, id: Str) -> Summary {
@@ -73,6 +89,7 @@ fn summarize(state: State, id: Str) -> Summary {
   for row in state.tasks.all_by(it => it.question).under(id) {
     match row.value().sorted_as() {
       :reuse => sorted.reuse += 1
+      :confirm => sorted.confirm += 1
       :fresh => sorted.fresh += 1
     }
   }

@@ -1,6 +1,7 @@
-// Sorts a question into reuse or work for an expert.
-import ./answer { Scope }
-import ./state { State }
+// Sorts questions into reuse, quick confirmation or fresh work, and picks their subjects.
+import ./answer { Answer, Scope }
+import ./similarity { Finder }
+import ./state { general, State }
 import ./task { Status }
 
 // The status that a question starts with.
@@ -27,4 +28,51 @@ pub fn first_status(state: State, scope: Scope, wording: Str, now: Moment) -> St
 
   (id, answer) = state.library_answer(scope, wording) else return :waiting
   if answer.is_valid(now) { :reused(id) } else { :waiting }
+}
+
+// What to do with a question if it needs an expert.
+pub data Proposal { subject: Text, suggestion_id: Text? = none }
+
+// Returns a proposal for each of `wordings`. This reads the whole library, so call it before a
+// change and not inside one. A proposal is only advice, and does no harm if it's out of date.
+pub fn propose(state: State, scope: Scope, wordings: [Text]) -> List<Proposal> {
+  closest_answers(state, scope, wordings).map(closest => match closest {
+    some(id) => Proposal { subject: state.answer(id).subject, suggestion_id: id }
+    none => Proposal { subject: general }
+  })
+}
+
+// How well an answer suits a question. The earlier fields count for more.
+data Fit is Ordered {
+  percent: Int,
+  is_identical: Bool,
+  is_same_product: Bool,
+  is_same_region: Bool,
+  expires_at: Moment,
+}
+
+fn fit(answer: Answer, percent: Int, scope: Scope, wording: Str) -> Fit {
+  Fit {
+    percent,
+    is_identical: answer.wording == wording,
+    is_same_product: answer.scope.product == scope.product,
+    is_same_region: answer.scope.region == scope.region,
+    expires_at: answer.expires_at,
+  }
+}
+
+// For each wording, the id of the library's best answer to a similar question, if it has one.
+fn closest_answers(state: State, scope: Scope, wordings: [Text]) -> List<Text?> {
+  finder = Finder(wordings)
+  var best: List<(Fit, Text)?> = List.filled(wordings.size, none)
+  for row in state.answers.all_by(it => it.library) {
+    answer = row.value()
+    for similar in finder.similar_to(answer.wording) {
+      its_fit = fit(answer, similar.percent, scope, wordings[similar.position])
+      if best[similar.position] is some((best_fit, _)) and its_fit <= best_fit { continue }
+      best[similar.position] = (its_fit, row.key())
+    }
+  }
+
+  best.map(found => found.map(((_, id)) => id))
 }

@@ -70,3 +70,48 @@ test "the newest answer replaces an older one, even one that would have outlaste
     expect team.column(team.upload([asked]), "status") == ["waiting"]
   })
 }
+
+test "an upload is sorted into reuse, confirmation and fresh work" {
+  with_office(team => {
+    _ = team.approve(asked, "No.")
+    _ = team.approve("Do you run background checks?", "Yes.", product: "desktop")
+    _ = team.approve("Who owns you?", "Our staff.", days: 1)
+    wait(day)
+
+    id = team.upload([
+      asked,
+      "Is our data kept in the US?",
+      "Do you run background checks?",
+      "Who owns you?",
+      "Do you have a status page?",
+    ])
+    expect team.column(id, "sorted_as") == ["reuse", "confirm", "confirm", "confirm", "fresh"]
+    expect team.sam.get("/questionnaires/{id}").json_at("questionnaire.sorted")
+      == `{"reuse":1,"confirm":3,"fresh":1}`
+
+    bundle = team.fay.post("/bundles", `{"subject":"general"}`)
+    expect bundle.text_at("tasks.0.suggestion.question") == asked
+    expect bundle.text_at("tasks.1.suggestion.product") == "desktop"
+    expect bundle.text_at("tasks.2.suggestion.status") == "expired"
+  })
+}
+
+test "the closest wording is suggested, and among equals the one for the same product" {
+  with_office(team => {
+    _ = team.approve("Are backups tested and audited yearly?", "Less close.")
+    _ = team.approve("Are backups tested yearly?", "Same product.")
+    _ = team.approve("Are backups tested yearly?", "Newer.", product: each("appliance", "desktop"))
+    id = team.upload(["Do you test backups yearly?"])
+    expect team.column(id, "suggestion.text") == ["Same product."]
+  })
+}
+
+test "a question goes to the subject in which a similar one was answered" {
+  with_office(team => {
+    _ = team.upload([asked])
+    task_id = claim_ids(team.eve)[0]
+    expect office.pass(team.eve, task_id, `{"subject":"security"}`).status() == 204
+    expect answer(team.fay, claim_ids(team.fay, "security")[0], "No.").status() == 201
+    expect team.column(team.upload([asked], region: "us"), "subject") == ["security"]
+  })
+}

@@ -151,9 +151,13 @@ pub fn State.library_answer(self, scope: Scope, wording: Str) -> (Text, Answer)?
   @answers.find(it => it.library, (scope.product, scope.region, wording))
 }
 
+// The library's answer to the same question as this one, which may have been replaced since.
+pub fn State.current_version(self, answer: Answer) -> (Text, Answer)? {
+  @library_answer(answer.scope, answer.wording)
+}
+
 pub fn State.add_answer(edit self, id: Str, take answer: Answer) {
-  if answer.standing is :approved
-      and @library_answer(answer.scope, answer.wording) is some((old_id, _)) {
+  if answer.standing is :approved and @current_version(answer) is some((old_id, _)) {
     _ = @answers.update(old_id, older => { older.standing = :replaced })
   }
 

@@ -13,6 +13,7 @@ pub data Task {
   position: Size,  // of the buyer's question, from 0
   wording: Text,
   subject: Text,
+  suggestion_id: Text? = none,  // an earlier answer that an expert may only need to confirm
   status: Status = :waiting,
   passed_by: List<Text> = [],  // the ids of the experts who have passed it on
 }
@@ -44,8 +45,8 @@ pub fn Task.answer_id(self) -> Text? {
 }
 
 // How much of an expert's time a question takes.
-pub type Sorting = reuse | fresh
+pub type Sorting = reuse | confirm | fresh
 
 pub fn Task.sorted_as(self) -> Sorting {
-  if @status is :reused(_) { :reuse } else { :fresh }
+  if @status is :reused(_) { :reuse } else if @suggestion_id is none { :fresh } else { :confirm }
 }

@@ -1,6 +1,7 @@
 // The records that several routes send to clients. They're kept apart from the stored rows, so that
 // a new stored field isn't sent by accident.
 import error
+import format { Flat }
 import json { Json }
 import server/http
 import ./state { State }
@@ -45,6 +46,7 @@ pub data TaskView is Json {
   passed_by: List<Text>,
   holder: Text? = none,
   held_until: Moment? = none,
+  suggestion: LibraryEntry? = none,
 }
 
 // Fails with 404 if there's no such task.
@@ -64,6 +66,11 @@ pub fn task(state: State, id: Str, now: Moment) -> TaskView {
   if stored.status is :held(hold) {
     view.holder = state.name_of(hold.expert_id)
     view.held_until = hold.until
+  }
+
+  if stored.needs_expert() and stored.suggestion_id is some(suggestion_id) {
+    current = state.current_version(state.answer(suggestion_id))
+    view.suggestion = current.map(((answer_id, _)) => library_entry(state, answer_id, now))
   }
 
   view
@@ -99,5 +106,25 @@ pub fn answer(state: State, id: Str, now: Moment) -> AnswerView {
     written_at: stored.written.at,
     expires_at: stored.expires_at,
     status: if stored.is_valid(now) { :valid } else { :expired },
+  }
+}
+
+// An answer, with what it was written for.
+pub data LibraryEntry is Json {
+  question: Text,
+  product: Text,
+  region: Text,
+  subject: Text,
+  answer: Flat<AnswerView>,
+}
+
+pub fn library_entry(state: State, id: Str, now: Moment) -> LibraryEntry {
+  stored = state.answer(id)
+  LibraryEntry {
+    question: stored.wording,
+    product: stored.scope.product,
+    region: stored.scope.region,
+    subject: stored.subject,
+    answer: Flat(answer(state, id, now)),
   }
 }
