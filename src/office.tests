@@ -118,3 +118,7 @@ pub fn Office.approve(
   expect reply.status() == 201
   reply
 }
+
+pub fn confirm(client: TestClient, task_id: Str, answer_id: Str) -> Reply {
+  client.post("/tasks/{task_id}/confirm", json.object().put("answer_id", answer_id).finish())
+}

@@ -78,7 +78,7 @@ pub State is saved_state.Stored {
         was is some(held)
           and held.is_held_by(tx.user_id)
           and answers.get(answer_id) is some(answer)
-          and answer.written.person_id == tx.user_id
+          and answer.approval().person_id == tx.user_id
           and is_for(after, answer, task)
       } else {
         true
@@ -104,7 +104,7 @@ pub State is saved_state.Stored {
     proved require kept_fair_reuse
 
     truly_signed = answers.all_changes(before.answers, (_, was, now) => match (was, now) {
-      (none, some(added)) => added.written.person_id == tx.user_id and added.written.at == tx.now
+      (none, some(added)) => is_truly_signed(before, tx, added)
       (some(old_answer), some(answer)) => answer
           == Answer { ..old_answer, standing: answer.standing }
         and (answer.standing is not :approved or old_answer.standing is :approved)
@@ -132,4 +132,14 @@ fn is_open_to(after: State, tx: Tx, task: Task) -> Bool {
 
 fn remembers_passes(task: Task, earlier: Task) -> Bool {
   earlier.passed_by.all(expert_id => task.passed_by.has(expert_id))
+}
+
+// A new answer is either the caller's own work, or their confirmation of someone's exact words.
+fn is_truly_signed(before: State, tx: Tx, answer: Answer) -> Bool {
+  by_caller = Signature { person_id: tx.user_id, at: tx.now }
+  confirmation = answer.confirmation else return answer.written == by_caller
+  source = before.answers.get(confirmation.source_id) else return false
+  confirmation.signature == by_caller
+    and answer.text == source.text
+    and answer.written == source.written
 }

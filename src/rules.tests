@@ -1,6 +1,6 @@
 // These tests break each rule on purpose. The routes never do, so nothing else
 // would notice if a rule were weakened or removed.
-import ./answer { Signature }
+import ./answer { Confirmation }
 import ./task { Hold, Status }
 
 const cloud_in_eu = Scope { product: "cloud", region: "eu" }
@@ -118,6 +118,13 @@ test "an answer keeps its true words, author and date" {
   expect broken_rule("eve", state => state.answers.remove("by eve")) == rule
   reworded = Answer { ..answer_by("eve"), text: "No reason." }
   expect broken_rule("eve", state => state.answers.put("by eve", reworded)) == rule
+
+  confirmation = Confirmation { signature: answer_by("fay").written, source_id: "by eve" }
+  confirmed = Answer { ..answer_by("eve"), confirmation }
+  expect broken_rule("fay", state => state.answers.put("new", confirmed)) is none
+  expect broken_rule("eve", state => state.answers.put("new", confirmed)) == rule
+  expect broken_rule("fay", state => state.answers.put("new", Answer { ..reworded, confirmation }))
+    == rule
 }
 
 test "a task never returns to an expert who passed it on" {

@@ -93,6 +93,8 @@ pub data AnswerView is Json {
   text: Text,
   author: Text,
   written_at: Moment,
+  confirmed_by: Text?,
+  confirmed_at: Moment?,
   expires_at: Moment,
   status: AnswerStatus,
 }
@@ -104,6 +106,8 @@ pub fn answer(state: State, id: Str, now: Moment) -> AnswerView {
     text: stored.text,
     author: state.name_of(stored.written.person_id),
     written_at: stored.written.at,
+    confirmed_by: stored.confirmation.map(it => state.name_of(it.signature.person_id)),
+    confirmed_at: stored.confirmation.map(it => it.signature.at),
     expires_at: stored.expires_at,
     status: if stored.is_valid(now) { :valid } else { :expired },
   }

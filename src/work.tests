@@ -79,3 +79,39 @@ test "a question that every expert has passed on is stranded, until its salesper
     expect claim_ids(gus, "legal") == [task_id]
   })
 }
+
+test "a confirmed answer keeps its author and date, and is then reused for its new question" {
+  with_office(team => {
+    source = team.approve("Is data encrypted?", "Yes.", days: 1)
+    wait(2 * day)
+    id = team.upload(["Do you encrypt data?"], region: "us")
+    task_id = claim_ids(team.fay)[0]
+    expect office.confirm(team.eve, task_id, source.text_at("id")).status() == 409
+    expect office.confirm(team.fay, task_id, team.column(id, "suggestion.id")[0]).status() == 201
+
+    reply = team.reply(team.upload(["Do you encrypt data?"], region: "us"))
+    at = "lines.0.parts.0.answer"
+    expect reply.text_at("{at}.text") == "Yes." and reply.text_at("{at}.author") == "eve"
+    expect reply.text_at("{at}.written_at") == source.text_at("written_at")
+    expect reply.text_at("{at}.confirmed_by") == "fay"
+    expect reply.text_at("{at}.confirmed_at").starts_with("2027-03-03")
+
+    // The source itself is as expired as it was.
+    expect team.column(team.upload(["Is data encrypted?"]), "sorted_as") == ["confirm"]
+  })
+}
+
+test "a suggestion can't be confirmed once it has been replaced by different words" {
+  with_office(team => {
+    old_id = team.approve("Is data encrypted?", "Yes.", days: 1).text_at("id")
+    wait(day)
+    id = team.upload(List.filled(4, "Is data encrypted?"))
+    ids = claim_ids(team.fay)
+    expect office.confirm(team.fay, ids[0], old_id).status() == 201
+    expect office.confirm(team.fay, ids[1], old_id).status() == 201
+    expect answer(team.fay, ids[2], "Only in transit.").status() == 201
+    expect office.confirm(team.fay, ids[3], old_id).text_at("error") == "not_current"
+    expect team.sam.get("/questionnaires/{id}").text_at("tasks.3.suggestion.text")
+      == "Only in transit."
+  })
+}
