@@ -36,10 +36,41 @@ pub data Proposal { subject: Text, suggestion_id: Text? = none }
 // Returns a proposal for each of `wordings`. This reads the whole library, so call it before a
 // change and not inside one. A proposal is only advice, and does no harm if it's out of date.
 pub fn propose(state: State, scope: Scope, wordings: [Text]) -> List<Proposal> {
-  closest_answers(state, scope, wordings).map(closest => match closest {
-    some(id) => Proposal { subject: state.answer(id).subject, suggestion_id: id }
-    none => Proposal { subject: general }
+  topics = topics_of(state)
+  var proposals = List<Proposal>()
+  for position, closest in closest_answers(state, scope, wordings) {
+    proposals.push(match closest {
+      some(id) => Proposal { subject: state.answer(id).subject, suggestion_id: id }
+      none => Proposal { subject: subject_by_keywords(topics, wordings[position]) }
+    })
+  }
+
+  proposals
+}
+
+// A subject, with the terms in each of its keywords.
+data Topic { subject: Text, keywords: List<Set<Text>> }
+
+fn topics_of(state: State) -> List<Topic> {
+  state.subjects.all().map(row => Topic {
+    subject: row.key(),
+    keywords: row.value().map(keyword => similarity.terms(keyword)),
   })
+}
+
+// The subject that has the most keywords in the wording. A tie goes to the first by name.
+fn subject_by_keywords(topics: [Topic], wording: Str) -> Text {
+  terms = similarity.terms(wording)
+  var best: Text = general, most_hits = 0
+  for topic in topics {
+    hits = topic.keywords.count(keyword => terms.has_all(keyword))
+    if hits > most_hits {
+      best = topic.subject
+      most_hits = hits
+    }
+  }
+
+  best
 }
 
 // How well an answer suits a question. The earlier fields count for more.

@@ -115,3 +115,17 @@ test "a question goes to the subject in which a similar one was answered" {
     expect team.column(team.upload([asked], region: "us"), "subject") == ["security"]
   })
 }
+
+test "a fresh question goes to the subject that has most of its keywords" {
+  with_office(team => {
+    expect team.admin.put("/subjects/legal", `{"keywords":["contract"]}`).status() == 204
+    id = team.upload([
+      "Are laptops ENCRYPTED?",
+      "Who controls access to servers?",
+      "Who controls the budget?",
+      "Does the contract cover encryption?",
+      "Does the contract cover encryption and access controls?",
+    ])
+    expect team.column(id, "subject") == ["security", "security", "general", "legal", "security"]
+  })
+}

@@ -85,7 +85,7 @@ test "a confirmed answer keeps its author and date, and is then reused for its n
     source = team.approve("Is data encrypted?", "Yes.", days: 1)
     wait(2 * day)
     id = team.upload(["Do you encrypt data?"], region: "us")
-    task_id = claim_ids(team.fay)[0]
+    task_id = claim_ids(team.fay, "security")[0]
     expect office.confirm(team.eve, task_id, source.text_at("id")).status() == 409
     expect office.confirm(team.fay, task_id, team.column(id, "suggestion.id")[0]).status() == 201
 
@@ -106,7 +106,7 @@ test "a suggestion can't be confirmed once it has been replaced by different wor
     old_id = team.approve("Is data encrypted?", "Yes.", days: 1).text_at("id")
     wait(day)
     id = team.upload(List.filled(4, "Is data encrypted?"))
-    ids = claim_ids(team.fay)
+    ids = claim_ids(team.fay, "security")
     expect office.confirm(team.fay, ids[0], old_id).status() == 201
     expect office.confirm(team.fay, ids[1], old_id).status() == 201
     expect answer(team.fay, ids[2], "Only in transit.").status() == 201
