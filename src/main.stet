@@ -14,6 +14,7 @@ import ./people
 import ./questionnaires
 import ./queue
 import ./reply
+import ./splitting
 import ./state { admin_role, database, Person }
 import ./subjects
 import ./work
@@ -25,6 +26,7 @@ fn add_routes(edit router: http.Router<Text>) {
   questionnaires.add_routes(edit router)
   queue.add_routes(edit router)
   work.add_routes(edit router)
+  splitting.add_routes(edit router)
   reply.add_routes(edit router)
   router.health("/healthz", () => true)
 }

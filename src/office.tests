@@ -122,3 +122,12 @@ pub fn Office.approve(
 pub fn confirm(client: TestClient, task_id: Str, answer_id: Str) -> Reply {
   client.post("/tasks/{task_id}/confirm", json.object().put("answer_id", answer_id).finish())
 }
+
+// Splits a task, and returns the ids of its parts.
+pub fn split_ids(client: TestClient, task_id: Str, parts: List<Text>) -> List<Text> {
+  pluck(
+    client.post("/tasks/{task_id}/split", json.object().put("parts", parts).finish()),
+    "tasks",
+    "id",
+  )
+}

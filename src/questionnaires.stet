@@ -87,7 +87,9 @@ data Summary is Json { questionnaire: Flat<QuestionnaireView>, sorted: Tally }
 fn summarize(state: State, id: Str) -> Summary {
   var sorted = Tally {}
   for row in state.tasks.all_by(it => it.question).under(id) {
-    match row.value().sorted_as() {
+    task = row.value()
+    if task.status is :split { continue }
+    match task.sorted_as() {
       :reuse => sorted.reuse += 1
       :confirm => sorted.confirm += 1
       :fresh => sorted.fresh += 1

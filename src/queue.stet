@@ -6,7 +6,6 @@ import server/saved_state { Tx }
 import server/verbs { Verbs }
 import ./access
 import ./state { database, State, SubjectName }
-import ./task { Hold, hold_time }
 import ./views { Paging, QuestionnaireView, TaskView }
 
 pub fn add_routes(edit router: http.Router<Text>) {
@@ -60,10 +59,9 @@ fn hold_bundle(edit state: State, tx: Tx, form: BundleForm) -> List<Text> {
   for id in state.tasks.all_by(it => it.queue).under(form.subject).keys() {
     var task = state.tasks.get(id) else panic("the index has just listed it")
     if questionnaire_id is some(chosen) and task.questionnaire_id != chosen { break }
-    if task.subject != form.subject or not task.is_offered_to(tx.user_id, tx.now) { continue }
+    if task.subject != form.subject or not task.try_hold(tx.user_id, tx.now) { continue }
 
     questionnaire_id = task.questionnaire_id
-    task.status = :held(Hold { expert_id: tx.user_id, until: tx.now + hold_time })
     state.tasks.put(id, task)
     bundle.push(id)
     if bundle.size == form.limit { break }

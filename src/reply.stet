@@ -37,8 +37,9 @@ fn assemble(state: State, id: Str, now: Moment) -> Reply {
   questions = error.found(state.question_lists.get(id))
   var lines = List<Line>()
   for position, question in questions {
-    parts = state.tasks_at(id, position).map(task => part(state, task, now))
-    is_complete = parts.all(it => it.answer is some(answer) and answer.status is :valid)
+    parts = state.parts_of(id, position).map(task => part(state, task, now))
+    is_complete = not parts.is_empty()
+      and parts.all(it => it.answer is some(answer) and answer.status is :valid)
     lines.push(Line { number: question.number, question: question.text, is_complete, parts })
   }
 

@@ -73,6 +73,36 @@ pub State is saved_state.Stored {
       tx.keeps_rule("a task never returns to an expert who passed it on", never_returns)
     proved require kept_never_returns
 
+    // This is the other half of that rule, since a part is a new task.
+    parts_remember = tasks.all_changes(before.tasks, (_, was, now) => {
+      (none, some(task)) = (was, now) else return true
+      parent_id = task.parent_id else return not before.questionnaires.has(task.questionnaire_id)
+      before.tasks.get(parent_id) is some(whole)
+        and whole.is_held_by(tx.user_id)
+        and (whole.questionnaire_id, whole.position) == (task.questionnaire_id, task.position)
+        and remembers_passes(task, whole)
+    })
+
+    kept_parts_remember = tx.keeps_rule(
+      "a part comes from a held task, and remembers who passed that on",
+      parts_remember,
+    )
+    proved require kept_parts_remember
+
+    split_has_parts = tasks.all_changes(before.tasks, (_, was, now) => {
+      if now is some(task) and task.status is :split and was?.status != task.status {
+        key = (task.questionnaire_id, task.position)
+        was is some(whole)
+          and whole.is_held_by(tx.user_id)
+          and tasks.count_by(it => it.question, key)
+            >= before.tasks.count_by(it => it.question, key) + 2
+      } else {
+        true
+      }
+    })
+
+    tx.guard_rule("only its holder splits a task, and parts take its place", split_has_parts)
+
     by_holder = tasks.all_changes(before.tasks, (_, was, now) => {
       if now is some(task) and task.status is :answered(answer_id) and was?.status != task.status {
         was is some(held)

@@ -37,7 +37,12 @@ fn sample_state() -> State {
   sample.questionnaires.insert("acme", questionnaire_of("sam"))
   sample.question_lists.insert("acme", [Question { number: "1", text: "Why?" }])
   sample.tasks.insert("waiting", new_task())
-  sample.tasks.insert("held by eve", Task { ..new_task(), status: held_by("eve") })
+  sample.tasks.insert("held by eve", Task {
+    ..new_task(),
+    status: held_by("eve"),
+    passed_by: ["gus"],
+  })
+
   sample.tasks.insert("passed by eve", Task { ..new_task(), passed_by: ["eve"] })
   sample.answers.insert("by eve", answer_by("eve"))
   sample
@@ -152,4 +157,20 @@ test "only an identical question's valid answer skips an expert" {
   expect broken_by_reuse(it => { it.scope.region = "us" }) == rule
   expect broken_by_reuse(it => { it.expires_at = Moment.epoch() }) == rule
   expect broken_by_reuse(it => { it.standing = :one_off }) == rule
+}
+
+test "a part comes from a held task, and remembers who passed that on" {
+  rule = "a part comes from a held task, and remembers who passed that on"
+  part = Task { ..new_task(), parent_id: "held by eve", passed_by: ["gus"] }
+  expect broken_rule("eve", state => state.tasks.put("part", part)) is none
+  expect broken_rule("fay", state => state.tasks.put("part", part)) == rule
+  expect broken_rule("eve", state => state.tasks.put("part", Task { ..part, passed_by: [] }))
+    == rule
+  expect broken_rule("eve", state => state.tasks.put("part", Task { ..part, position: 1 })) == rule
+  expect broken_rule("eve", state => state.tasks.put("part", new_task())) == rule
+}
+
+test "only its holder splits a task, and parts take its place" {
+  rule = "only its holder splits a task, and parts take its place"
+  expect broken_by_edit("eve", each("waiting", "held by eve"), it => { it.status = :split }) == rule
 }

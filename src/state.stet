@@ -127,14 +127,22 @@ pub fn State.has_expert_for(self, task: Task) -> Bool {
   false
 }
 
-// The ids of a questionnaire's tasks, in the order of the buyer's questions.
+// The ids of a questionnaire's tasks, in the buyer's order, with each one's parts after it.
 pub fn State.task_ids_of(self, questionnaire_id: Str) -> List<Text> {
-  @tasks.all_by(it => it.question).under(questionnaire_id).keys()
+  rows = @tasks.all_by(it => it.question).under(questionnaire_id)
+  rows
+    .map(row => (row.value().position, row.value().path, row.key()))
+    .sorted()
+    .map(((_, _, id)) => id)
 }
 
-// The tasks that make up one of the buyer's questions.
-pub fn State.tasks_at(self, questionnaire_id: Str, position: Int) -> List<Task> {
-  @tasks.all_with_key(it => it.question, (questionnaire_id, position)).values()
+// The tasks whose answers make up the answer to one of the buyer's questions, in order.
+pub fn State.parts_of(self, questionnaire_id: Str, position: Int) -> List<Task> {
+  @tasks
+    .all_with_key(it => it.question, (questionnaire_id, position))
+    .values()
+    .filter(task => task.status is not :split)
+    .sorted_by(task => task.path)
 }
 
 pub fn State.scope_of(self, task: Task) -> Scope {

@@ -1,16 +1,23 @@
-// A task is the work of getting one question answered.
+// A task is the work of getting one question answered, or one part of a compound question.
 
 // After this long, another expert may claim the task, so that one absence can't stall a reply.
-pub const hold_time = 72h
+const hold_time = 72h
 
 // An expert's claim on a task.
 pub data Hold { expert_id: Text, until: Moment }
 
-pub type Status = waiting | held(Hold) | answered(answer_id: Text) | reused(answer_id: Text)
+pub type Status =
+  | waiting
+  | held(Hold)
+  | answered(answer_id: Text)  // by an expert
+  | reused(answer_id: Text)    // with no expert
+  | split                      // Its parts have tasks of their own.
 
 pub data Task {
   questionnaire_id: Text,
-  position: Size,  // of the buyer's question, from 0
+  position: Size,           // of the buyer's question, from 0
+  parent_id: Text? = none,  // the task that this is a part of
+  path: List<Int> = [],     // [2, 1] is the first part of the question's second part.
   wording: Text,
   subject: Text,
   suggestion_id: Text? = none,  // an earlier answer that an expert may only need to confirm
@@ -28,7 +35,7 @@ pub fn Task.is_free(self, now: Moment) -> Bool {
   match @status {
     :waiting => true
     :held(hold) => now >= hold.until
-    :answered(_) | :reused(_) => false
+    :answered(_) | :reused(_) | :split => false
   }
 }
 
@@ -36,6 +43,13 @@ pub fn Task.was_passed_by(self, expert_id: Str) -> Bool { @passed_by.any(id => i
 
 pub fn Task.is_offered_to(self, expert_id: Str, now: Moment) -> Bool {
   @is_free(now) and not @was_passed_by(expert_id)
+}
+
+// Has the expert claim it, if they may. Returns whether they did.
+pub fn Task.try_hold(edit self, expert_id: Str, now: Moment) -> Bool {
+  if not @is_offered_to(expert_id, now) { return false }
+  @status = :held(Hold { expert_id, until: now + hold_time })
+  true
 }
 
 pub fn Task.needs_expert(self) -> Bool { @status is :waiting | :held(_) }

@@ -33,13 +33,14 @@ pub fn questionnaire(state: State, id: Str) -> QuestionnaireView {
 }
 
 // A task is stranded if it's waiting, and no expert is left who could claim it.
-pub type TaskStatus = waiting | stranded | claimed | answered | outdated
+pub type TaskStatus = waiting | stranded | claimed | answered | outdated | split
 
 pub data TaskView is Json {
   id: Text,
   questionnaire_id: Text,
   number: Text,
   question: Text,
+  whole_question: Text?,  // the buyer's question, if this is a part of it
   subject: Text,
   sorted_as: Sorting,
   status: TaskStatus,
@@ -52,11 +53,13 @@ pub data TaskView is Json {
 // Fails with 404 if there's no such task.
 pub fn task(state: State, id: Str, now: Moment) -> TaskView {
   stored = error.found(state.tasks.get(id))
+  original = state.question_of(stored)
   var view = TaskView {
     id,
     questionnaire_id: stored.questionnaire_id,
-    number: state.question_of(stored).number,
+    number: original.number,
     question: stored.wording,
+    whole_question: if stored.parent_id is none { none } else { original.text },
     subject: stored.subject,
     sorted_as: stored.sorted_as(),
     status: status_of(state, stored, now),
@@ -79,6 +82,8 @@ pub fn task(state: State, id: Str, now: Moment) -> TaskView {
 fn status_of(state: State, stored: Task, now: Moment) -> TaskStatus {
   if stored.answer_id() is some(id) {
     if state.answer(id).is_valid(now) { :answered } else { :outdated }
+  } else if stored.status is :split {
+    :split
   } else if stored.is_free(now) {
     if state.has_expert_for(stored) { :waiting } else { :stranded }
   } else {

@@ -1,0 +1,83 @@
+// Splitting a compound question into parts, which are then answered or passed on one by one.
+import error
+import json { Json }
+import server/http { Created, Reply, Request, Response, SignedIn }
+import server/saved_state { Tx }
+import server/verbs { Verbs }
+import ./access
+import ./sorting { Proposal }
+import ./state { database, QuestionText, State }
+import ./task { Task }
+import ./views { TaskView }
+import ./wording
+
+pub fn add_routes(edit router: http.Router<Text>) {
+  router.with(http.Options { cpu: 10s }, group => group.write("POST /tasks/:id/split", split))
+}
+
+// These keep a reply small enough to send.
+const max_tasks_per_question = 100
+const max_tasks_per_questionnaire = 5_000
+
+type Parts = List<QuestionText> where 2 <= it.size <= 50, "must have 2 to 50 parts"
+data SplitForm is Json { parts: Parts }
+data NewTasks is Json { tasks: List<TaskView> }
+
+fn split(caller: SignedIn<Text>, request: Request, id: Str, form: SplitForm) -> Response {
+  wordings = form.parts.map(text => wording.tidy(text))
+  proposals = database.read(request, state => {
+    whole = error.found(state.tasks.get(id))
+    access.check_expert(state, caller.id, whole.subject)
+    sorting.propose(state, state.scope_of(whole), wordings)
+  })
+
+  database.write(request, caller, (state, tx) => {
+    ids = replace_with_parts(edit state, edit tx, id, wordings, proposals)
+    Created(NewTasks { tasks: ids.map(part_id => views.task(state, part_id, tx.now)) }).respond()
+  })
+}
+
+// The expert goes on holding each part that the library can't answer. Returns the parts' ids.
+fn replace_with_parts(
+  edit state: State,
+  edit tx: Tx,
+  id: Str,
+  wordings: [Text],
+  proposals: [Proposal],
+) -> List<Text> {
+  whole = access.held_task(state, tx, id)
+  check_room(state, whole, wordings.size)
+  scope = state.scope_of(whole)
+  state.tasks.put(id, Task { ..whole, status: :split })
+
+  var ids = List<Text>()
+  for index, asked in wordings {
+    var part = Task {
+      questionnaire_id: whole.questionnaire_id,
+      position: whole.position,
+      parent_id: id,
+      path: whole.path + [index + 1],
+      wording: asked,
+      subject: whole.subject,
+      suggestion_id: proposals[index].suggestion_id,
+      status: sorting.first_status(state, scope, asked, tx.now),
+      passed_by: whole.passed_by,
+    }
+
+    _ = part.try_hold(tx.user_id, tx.now)
+    part_id = tx.new_id()
+    state.tasks.insert(part_id, part)
+    ids.push(part_id)
+  }
+
+  ids
+}
+
+fn check_room(state: State, whole: Task, part_count: Int) {
+  in_question = state.tasks.count_by(it => it.question, (whole.questionnaire_id, whole.position))
+  in_questionnaire = state.tasks.all_by(it => it.question).under(whole.questionnaire_id).count()
+  if in_question + part_count > max_tasks_per_question
+      or in_questionnaire + part_count > max_tasks_per_questionnaire {
+    fail error.conflict("That would make too many parts.", code: "too_many_parts")
+  }
+}
