@@ -1,6 +1,7 @@
 // Who may change what. Everyone who is signed in is a colleague, and may read everything.
 import error
 import server/saved_state { Tx }
+import ./answer { Answer }
 import ./state { admin_role, Questionnaire, State }
 import ./task { Task }
 
@@ -10,11 +11,11 @@ pub fn check_salesperson(state: State, person_id: Str) {
   }
 }
 
-// Returns a questionnaire that the caller may manage. The admin may manage any, so that none is
+// Returns a questionnaire that this person may manage. The admin may manage any, so that none is
 // stuck when its salesperson leaves.
-pub fn own_questionnaire(state: State, tx: Tx, id: Str) -> Questionnaire {
+pub fn own_questionnaire(state: State, person_id: Str, role: Int, id: Str) -> Questionnaire {
   questionnaire = error.found(state.questionnaires.get(id))
-  if questionnaire.owner_id != tx.user_id and tx.role < admin_role {
+  if questionnaire.owner_id != person_id and role < admin_role {
     fail error.forbidden("Only its salesperson or the admin can do that.", code: "not_yours")
   }
 
@@ -36,4 +37,10 @@ pub fn held_task(state: State, tx: Tx, id: Str) -> Task {
   }
 
   task
+}
+
+pub fn check_may_withdraw(state: State, tx: Tx, answer: Answer) {
+  if tx.role < admin_role and answer.approval().person_id != tx.user_id {
+    check_expert(state, tx.user_id, answer.subject)
+  }
 }

@@ -10,15 +10,15 @@ pub data Scope { product: Text, region: Text }
 
 pub data Signature { person_id: Text, at: Moment }
 
-// An expert's word that an earlier answer, the source, is right for another question or is still
-// true.
-pub data Confirmation { signature: Signature, source_id: Text }
+// An expert's word that an earlier answer is right for another question, or is still true.
+pub data Confirmation { signature: Signature, original_id: Text }
 
 // The approved answers make up the library, and only they are reused.
 pub type Standing =
   | approved
-  | one_off   // for just the buyer who asked
-  | replaced  // by a newer answer to the same question
+  | one_off    // for just the buyer who asked
+  | replaced   // by a newer answer to the same question
+  | withdrawn  // because it's wrong
 
 pub data Answer {
   scope: Scope,
@@ -31,7 +31,12 @@ pub data Answer {
   standing: Standing,
 }
 
-pub fn Answer.is_valid(self, now: Moment) -> Bool { now < @expires_at }
+pub fn Answer.is_valid(self, now: Moment) -> Bool {
+  now < @expires_at and @standing is not :withdrawn
+}
 
 // The expert who vouches for it.
 pub fn Answer.approval(self) -> Signature { @confirmation?.signature else @written }
+
+// The id of the answer in which these words were first written, given this one's own.
+pub fn Answer.original_id(self, own_id: Str) -> Text { @confirmation?.original_id else own_id }

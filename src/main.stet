@@ -10,9 +10,11 @@ import server/http
 import server/members
 import server/saved_state
 import ./accounts
+import ./library
 import ./people
 import ./questionnaires
 import ./queue
+import ./recheck
 import ./reply
 import ./splitting
 import ./state { admin_role, database, Person }
@@ -27,7 +29,9 @@ fn add_routes(edit router: http.Router<Text>) {
   queue.add_routes(edit router)
   work.add_routes(edit router)
   splitting.add_routes(edit router)
+  recheck.add_routes(edit router)
   reply.add_routes(edit router)
+  library.add_routes(edit router)
   router.health("/healthz", () => true)
 }
 

@@ -81,10 +81,10 @@ fn add(edit state: State, edit tx: Tx, form: Upload, proposals: [Proposal]) -> T
   id
 }
 
-data Tally { reuse: Int = 0, confirm: Int = 0, fresh: Int = 0 }
-data Summary is Json { questionnaire: Flat<QuestionnaireView>, sorted: Tally }
+pub data Tally { reuse: Int = 0, confirm: Int = 0, fresh: Int = 0 }
+pub data Summary is Json { questionnaire: Flat<QuestionnaireView>, sorted: Tally }
 
-fn summarize(state: State, id: Str) -> Summary {
+pub fn summarize(state: State, id: Str) -> Summary {
   var sorted = Tally {}
   for row in state.tasks.all_by(it => it.question).under(id) {
     task = row.value()
@@ -124,7 +124,7 @@ fn show(_: SignedIn<Text>, request: Request, id: Str) -> Progress {
 
 fn delete(caller: SignedIn<Text>, request: Request, id: Str) -> Response {
   database.write(request, caller, (state, tx) => {
-    _ = access.own_questionnaire(state, tx, id)
+    _ = access.own_questionnaire(state, tx.user_id, tx.role, id)
     for task_id in state.task_ids_of(id) { state.tasks.remove(task_id) }
     state.question_lists.remove(id)
     state.questionnaires.remove(id)

@@ -97,7 +97,7 @@ data MoveForm is Json { subject: SubjectName }
 fn move(caller: SignedIn<Text>, request: Request, id: Str, form: MoveForm) -> Response {
   database.write(request, caller, (state, tx) => {
     var task = error.found(state.tasks.get(id))
-    _ = access.own_questionnaire(state, tx, task.questionnaire_id)
+    _ = access.own_questionnaire(state, tx.user_id, tx.role, task.questionnaire_id)
     state.check_subject(form.subject)
     if not task.is_free(tx.now) {
       fail error.conflict("Only a waiting question can be moved.", code: "not_waiting")

@@ -168,8 +168,8 @@ fn remembers_passes(task: Task, earlier: Task) -> Bool {
 fn is_truly_signed(before: State, tx: Tx, answer: Answer) -> Bool {
   by_caller = Signature { person_id: tx.user_id, at: tx.now }
   confirmation = answer.confirmation else return answer.written == by_caller
-  source = before.answers.get(confirmation.source_id) else return false
+  original = before.answers.get(confirmation.original_id) else return false
   confirmation.signature == by_caller
-    and answer.text == source.text
-    and answer.written == source.written
+    and answer.text == original.text
+    and answer.written == original.written
 }

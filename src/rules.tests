@@ -124,7 +124,7 @@ test "an answer keeps its true words, author and date" {
   reworded = Answer { ..answer_by("eve"), text: "No reason." }
   expect broken_rule("eve", state => state.answers.put("by eve", reworded)) == rule
 
-  confirmation = Confirmation { signature: answer_by("fay").written, source_id: "by eve" }
+  confirmation = Confirmation { signature: answer_by("fay").written, original_id: "by eve" }
   confirmed = Answer { ..answer_by("eve"), confirmation }
   expect broken_rule("fay", state => state.answers.put("new", confirmed)) is none
   expect broken_rule("eve", state => state.answers.put("new", confirmed)) == rule

@@ -63,10 +63,12 @@ pub TaskIndexes is store.Indexes<Text, Task> {
 
 pub data AnswerIndexes {
   library: store.Index<(Text, Text, Text)>,  // the approved answers, by product, region and wording
+  original: store.Index<Text>,               // an answer and all of its confirmations
 }
 
 pub AnswerIndexes is store.Indexes<Text, Answer> {
-  fn add_keys(edit self, _id: Text, answer: Answer) {
+  fn add_keys(edit self, id: Text, answer: Answer) {
+    @original.add(answer.original_id(id))
     if answer.standing is :approved {
       @library.add_unique((answer.scope.product, answer.scope.region, answer.wording))
     }

@@ -91,7 +91,7 @@ fn status_of(state: State, stored: Task, now: Moment) -> TaskStatus {
   }
 }
 
-pub type AnswerStatus = valid | expired
+pub type AnswerStatus = valid | expired | withdrawn
 
 pub data AnswerView is Json {
   id: Text,
@@ -114,7 +114,13 @@ pub fn answer(state: State, id: Str, now: Moment) -> AnswerView {
     confirmed_by: stored.confirmation.map(it => state.name_of(it.signature.person_id)),
     confirmed_at: stored.confirmation.map(it => it.signature.at),
     expires_at: stored.expires_at,
-    status: if stored.is_valid(now) { :valid } else { :expired },
+    status: if stored.is_valid(now) {
+      :valid
+    } else if stored.standing is :withdrawn {
+      :withdrawn
+    } else {
+      :expired
+    },
   }
 }
 

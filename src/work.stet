@@ -45,19 +45,22 @@ fn confirm(caller: SignedIn<Text>, request: Request, id: Str, form: ConfirmForm)
   database.write(request, caller, (state, tx) => {
     task = access.held_task(state, tx, id)
     source = error.found(state.answers.get(form.answer_id))
-    if not (state.current_version(source) is some((_, current)) and current.text == source.text) {
+    is_current = state.current_version(source) is some((_, current)) and current.text == source.text
+    if not is_current or source.standing is :withdrawn {
       fail error.conflict("That answer isn't the library's current one.", code: "not_current")
     }
 
+    original_id = source.original_id(form.answer_id)
+    original = state.answer(original_id)
     copied = AnswerForm {
-      text: source.text,
+      text: original.text,
       valid_for_days: form.valid_for_days,
       is_reusable: form.is_reusable,
     }
 
     var answer = new_answer(state, tx, task, copied)
-    answer.confirmation = Confirmation { signature: answer.written, source_id: form.answer_id }
-    answer.written = source.written
+    answer.confirmation = Confirmation { signature: answer.written, original_id }
+    answer.written = original.written
     settle(edit state, edit tx, id, task, answer)
   })
 }

@@ -1,0 +1,51 @@
+import server/scenarios
+import ./office { claim_ids, confirm, pluck, with_office }
+
+with scenarios
+
+test "the library is searched by its questions and its answers" {
+  with_office(team => {
+    _ = team.approve("Who owns you?", "Our staff.")
+    _ = team.approve("How many staff do you have?", "Ninety.")
+    _ = team.approve("Where are you based?", "In Oslo.")
+    expect team.sam.get("/answers").int_at("answers.size") == 3
+    expect pluck(team.sam.get("/answers?containing=STAFF"), "answers", "text")
+      == ["Ninety.", "Our staff."]
+  })
+}
+
+test "a withdrawn answer isn't reused, suggested or confirmed, and its replies aren't complete" {
+  with_office(team => {
+    answer_id = team.approve("Are you certified?", "Yes.").text_at("id")
+    (reusing, waiting) =
+      (team.upload(["Are you certified?"]), team.upload(["Are you certified?"], region: "us"))
+    path = "/answers/{answer_id}/withdraw"
+    expect each(team.sam, office.expert(team.admin, "gus", ["security"])).post(path, "").status()
+      == 403
+    expect each(team.fay, team.admin).post(path, "").status() == 204
+
+    expect team.sam.get("/answers").int_at("answers.size") == 0
+    expect team.reply(reusing).json_at("is_complete") == "false"
+    expect team.reply(reusing).text_at("lines.0.parts.0.answer.status") == "withdrawn"
+    expect not team.sam.get("/questionnaires/{waiting}").contains("suggestion")
+    expect confirm(team.fay, claim_ids(team.fay)[0], answer_id).status() == 409
+    expect team.column(team.upload(["Are you certified?"]), "sorted_as") == ["fresh"]
+  })
+}
+
+test "withdrawing an answer withdraws its confirmations, but only for its product and region" {
+  with_office(team => {
+    answer_id = team.approve("Are you certified?", "Yes.").text_at("id")
+    _ = team.approve("Do you make backups?", "Yes.")
+    (here, abroad) =
+      (team.upload(["Is it certified?"]), team.upload(["Are you certified?"], region: "us"))
+    for _ in 0..2 {
+      expect confirm(team.fay, claim_ids(team.fay)[0], answer_id).status() == 201
+    }
+
+    expect team.eve.post("/answers/{answer_id}/withdraw", "").status() == 204
+    expect team.column(here, "status") == ["outdated"]
+    expect team.column(abroad, "status") == ["answered"]
+    expect team.column(team.upload(["Do you make backups?"]), "status") == ["answered"]
+  })
+}

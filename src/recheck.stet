@@ -1,0 +1,56 @@
+// Sorting a questionnaire's questions again, since the library changes while it's being answered.
+// A question whose answer has expired or been withdrawn is reopened, and a waiting one may find
+// that it has been answered for another buyer.
+import error
+import server/http { Request, Response, SignedIn }
+import server/saved_state { Tx }
+import server/verbs { Verbs }
+import ./access
+import ./questionnaires
+import ./sorting { Proposal }
+import ./state { database, State }
+import ./task { Task }
+
+pub fn add_routes(edit router: http.Router<Text>) {
+  router.with(
+    http.Options { cpu: 10s },
+    group => group.write("POST /questionnaires/:id/recheck", recheck),
+  )
+}
+
+fn recheck(caller: SignedIn<Text>, request: Request, id: Str) -> Response {
+  now = Clock.now()
+  (task_ids, proposals) = database.read(request, state => {
+    scope = access.own_questionnaire(state, caller.id, caller.role, id).scope
+    due = state.tasks
+      .all_by(it => it.question)
+      .under(id)
+      .to_list()
+      .filter(((_, task)) => is_due(state, task, now))
+    (due.map(row => row.0), sorting.propose(state, scope, due.map(row => row.1.wording)))
+  })
+
+  database.write(request, caller, (state, tx) => {
+    _ = access.own_questionnaire(state, tx.user_id, tx.role, id)
+    for index, task_id in task_ids { sort_again(edit state, tx, task_id, proposals[index]) }
+    http.json_of(200, questionnaires.summarize(state, id))
+  })
+}
+
+fn is_due(state: State, task: Task, now: Moment) -> Bool {
+  if task.answer_id() is some(id) {
+    not state.answer(id).is_valid(now)
+  } else {
+    task.status is :waiting
+  }
+}
+
+// The task keeps its subject, which someone may have chosen.
+fn sort_again(edit state: State, tx: Tx, id: Str, proposal: Proposal) {
+  var task = error.found(state.tasks.get(id))
+  if not is_due(state, task, tx.now) { return }  // An expert has claimed it since it was read.
+
+  task.suggestion_id = proposal.suggestion_id
+  task.status = sorting.first_status(state, state.scope_of(task), task.wording, tx.now)
+  state.tasks.put(id, task)
+}
