@@ -50,6 +50,15 @@ fn upload(caller: SignedIn<Text>, request: Request, form: Upload) -> Response {
 
 // Saves the buyer's list, with a task for each question. Returns the questionnaire's id.
 fn add(edit state: State, edit tx: Tx, form: Upload, proposals: [Proposal]) -> Text {
+  // The list is saved just as the buyer wrote it.
+  claim if succeeds {
+    state.question_lists.row(result) is some(saved)
+      and saved.size == form.questions.size
+      and every i in 0..saved.size {
+        saved[i].number == form.questions[i].number and saved[i].text == form.questions[i].text
+      }
+  }
+
   (id, scope) = (tx.new_id(), form.scope())
   state.questionnaires.insert(id, Questionnaire {
     owner_id: tx.user_id,

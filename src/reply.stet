@@ -34,6 +34,18 @@ fn assemble(state: State, id: Str, now: Moment) -> Reply {
       }
   }
 
+  // A reply that's called complete has a valid answer to every part of every question.
+  claim if succeeds and result.is_complete {
+    every task_id: Text {
+      if state.tasks.row(task_id) is some(task)
+          and task.questionnaire_id == id
+          and task.position < result.lines.size
+          and task.status is not :split {
+        has_valid_answer(state, task, now)
+      }
+    }
+  }
+
   questions = error.found(state.question_lists.get(id))
   var lines = List<Line>()
   for position, question in questions {
@@ -52,4 +64,11 @@ fn assemble(state: State, id: Str, now: Moment) -> Reply {
 
 fn part(state: State, task: Task, now: Moment) -> Part {
   Part { question: task.wording, answer: task.answer_id().map(id => views.answer(state, id, now)) }
+}
+
+spec fn has_valid_answer(state: State, task: Task, now: Moment) -> Bool {
+  task.status is :answered(id) | :reused(id)
+    and state.answers.row(id) is some(answer)
+    and now < answer.expires_at
+    and answer.standing is not :withdrawn
 }
