@@ -5,12 +5,14 @@
   identical question skip an expert, so the expert who answers decides: an answer marked
   `is_reusable: false` is never used again.
 - **What if an answer expires before the reply is sent?** It was good when it was reused, but the
-  buyer would get a stale one. The reply marks it as outdated and isn't complete until the
+  buyer would get a stale one. The reply marks it as expired and isn't complete until the
   salesperson has had it rechecked.
 - **Who approves an answer, and for how long?** The expert who writes or confirms it, with no second
   reviewer. It lasts a year unless they say otherwise.
 - **What if every expert in a subject has passed a question on?** It can't go back to any of them,
   so it's shown as stranded until it's moved to another subject or the subject gets a new expert.
+- **Does passing a question on cover its twins?** No. The same words under another number, or from
+  another buyer, are another question, and may go to that expert.
 - **Are questionnaires confidential within the company?** They're taken not to be. Every colleague
   can read them all, since experts need the questions around their own.
 
@@ -21,6 +23,28 @@
    original number.
 3. A question never returns to an expert who passed it on, and nor does a part of it.
 4. Only the expert who has claimed a question can answer it, and nobody takes it from them while
-   their claim lasts.
+   their claim lasts, unless they lose the subject or the questionnaire is deleted.
 5. An answer's words, author and date are never changed.
 6. A reply isn't called complete while any part of a question lacks a valid answer.
+
+## Other rules
+- Questions are identical if they differ only in spaces and line breaks. Case and punctuation count.
+- Products and regions are free text, compared and shown in lower case. No region includes another.
+- A buyer's numbers are any text, and may repeat, as when each section starts again at 1.
+- Wording is similar if 60% of the meaningful words are shared. Filler words and endings are
+  English ones, and a language without spaces only matches whole phrases.
+- The closest wording is suggested. Ties go to identical wording, the same product, the same region
+  and the latest expiry, in that order.
+- A question's subject is the one in the upload, or else its suggested answer's, or else the one
+  with most of its keywords, or else `general`. A part starts in its whole question's subject.
+- The newest reusable answer to a question replaces the one before, which doesn't come back if the
+  newer one expires or is withdrawn. Replies that already have the older one keep it.
+- A confirmed answer keeps its first author and date, and also shows who confirmed it and when. It
+  has its own expiry, and is reused for its new wording, product and region.
+- An expert may confirm any answer that's in the library, but not one that has been withdrawn, or
+  replaced by different words. A task whose suggestion is withdrawn shows none.
+- An answer may be withdrawn by whoever approved it, an expert in its subject, or the admin.
+- An expert whose three days are up can still answer, until someone else claims or moves the question.
+- An expert who loses a subject or is dismissed gives up their claims in it at once.
+- A split isn't remembered for the next buyer, but the answers to its parts are.
+- Subjects can't be removed, and a dismissed person's name can't be given to anyone else.
