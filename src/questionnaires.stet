@@ -14,7 +14,7 @@ import ./wording
 
 pub fn add_routes(edit router: http.Router<Text>) {
   router.read("GET /questionnaires", list)
-  router.with(http.Options { max_body: 16 << 20, cpu: 10s }, group => {
+  router.with(http.Options { max_body: 16 << 20, cpu: 30s }, group => {
     group.write("POST /questionnaires", upload)
     group.read("GET /questionnaires/:id", show)
     group.write("DELETE /questionnaires/:id", delete)

@@ -13,7 +13,7 @@ import ./task { Task }
 
 pub fn add_routes(edit router: http.Router<Text>) {
   router.with(
-    http.Options { cpu: 10s },
+    http.Options { cpu: 30s },
     group => group.write("POST /questionnaires/:id/recheck", recheck),
   )
 }

@@ -12,7 +12,7 @@ import ./views { TaskView }
 import ./wording
 
 pub fn add_routes(edit router: http.Router<Text>) {
-  router.with(http.Options { cpu: 10s }, group => group.write("POST /tasks/:id/split", split))
+  router.with(http.Options { cpu: 30s }, group => group.write("POST /tasks/:id/split", split))
 }
 
 // These keep a reply small enough to send.
