@@ -78,7 +78,7 @@ pub State is saved_state.Stored {
       (none, some(task)) = (was, now) else return true
       parent_id = task.parent_id else return not before.questionnaires.has(task.questionnaire_id)
       before.tasks.get(parent_id) is some(whole)
-        and whole.is_held_by(tx.user_id)
+        and is_callers(tx, whole)
         and (whole.questionnaire_id, whole.position) == (task.questionnaire_id, task.position)
         and remembers_passes(task, whole)
     })
@@ -93,7 +93,7 @@ pub State is saved_state.Stored {
       if now is some(task) and task.status is :split and was?.status != task.status {
         key = (task.questionnaire_id, task.position)
         was is some(whole)
-          and whole.is_held_by(tx.user_id)
+          and is_callers(tx, whole)
           and tasks.count_by(it => it.question, key)
             >= before.tasks.count_by(it => it.question, key) + 2
       } else {
@@ -106,7 +106,7 @@ pub State is saved_state.Stored {
     by_holder = tasks.all_changes(before.tasks, (_, was, now) => {
       if now is some(task) and task.status is :answered(answer_id) and was?.status != task.status {
         was is some(held)
-          and held.is_held_by(tx.user_id)
+          and is_callers(tx, held)
           and answers.get(answer_id) is some(answer)
           and answer.approval().person_id == tx.user_id
           and is_for(after, answer, task)
@@ -151,6 +151,11 @@ pub State is saved_state.Stored {
 fn is_for(after: State, answer: Answer, task: Task) -> Bool {
   answer.wording == task.wording
     and after.questionnaires.get(task.questionnaire_id)?.scope == answer.scope
+}
+
+// The routes ask `Task.is_held_by`. The rules don't, so that a slip there can't change them too.
+fn is_callers(tx: Tx, task: Task) -> Bool {
+  task.status is :held(hold) and hold.expert_id == tx.user_id
 }
 
 fn is_open_to(after: State, tx: Tx, task: Task) -> Bool {
