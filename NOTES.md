@@ -24,7 +24,8 @@
 3. A question never returns to an expert who passed it on, and nor does a part of it.
 4. Only the expert who has claimed a question can answer it, and nobody takes it from them while
    their claim lasts, unless they lose the subject or the questionnaire is deleted.
-5. An answer's words, author and date are never changed.
+5. An answer's words, author and date are never changed. Once it's withdrawn it stays withdrawn, and
+   once it has left the library it never comes back.
 6. A reply isn't called complete while any part of a question lacks a valid answer.
 
 ## Other rules

@@ -136,14 +136,21 @@ pub State is saved_state.Stored {
     truly_signed = answers.all_changes(before.answers, (_, was, now) => match (was, now) {
       (none, some(added)) => is_truly_signed(before, tx, added)
       (some(old_answer), some(answer)) => answer
-          == Answer { ..old_answer, standing: answer.standing }
-        and (answer.standing is not :approved or old_answer.standing is :approved)
+        == Answer { ..old_answer, standing: answer.standing }
       (_, none) => was is none
     })
 
     kept_truly_signed =
       tx.keeps_rule("an answer keeps its true words, author and date", truly_signed)
     proved require kept_truly_signed
+
+    only_falls = answers.all_changes(before.answers, (_, was, now) => match (was, now) {
+      (some(old_answer), some(answer)) => may_become(old_answer.standing, answer.standing)
+      else => true
+    })
+
+    kept_only_falls = tx.keeps_rule("an answer is only ever replaced or withdrawn", only_falls)
+    proved require kept_only_falls
   }
 }
 
@@ -177,4 +184,10 @@ fn is_truly_signed(before: State, tx: Tx, answer: Answer) -> Bool {
   confirmation.signature == by_caller
     and answer.text == original.text
     and answer.written == original.written
+}
+
+// A withdrawn answer stays withdrawn, since any other standing would make it valid in a reply
+// again.
+fn may_become(was: Standing, now: Standing) -> Bool {
+  was == now or now is :withdrawn or (was is :approved and now is :replaced)
 }

@@ -50,7 +50,10 @@ fn sample_state() -> State {
 
 // Returns the name of the rule that this edit of the sample breaks, if any.
 fn broken_rule(user_id: Str, make_edit: fn(edit State)) -> Text? {
-  before = sample_state()
+  broken_from(sample_state(), user_id, make_edit)
+}
+
+fn broken_from(before: State, user_id: Str, make_edit: fn(edit State)) -> Text? {
   role = if user_id == "admin" { admin_role } else { 0 }
   var after = copy before, tx = saved_state.fake_tx(user_id, Moment.epoch(), role)
   make_edit(edit after)
@@ -130,6 +133,25 @@ test "an answer keeps its true words, author and date" {
   expect broken_rule("eve", state => state.answers.put("new", confirmed)) == rule
   expect broken_rule("fay", state => state.answers.put("new", Answer { ..reworded, confirmation }))
     == rule
+}
+
+// Returns the rule that's broken by changing the standing of the sample's answer.
+fn broken_by_standing(was: Standing, now: Standing) -> Text? {
+  var before = sample_state()
+  before.answers.put("by eve", Answer { ..answer_by("eve"), standing: was })
+  broken_from(before, "eve", state => {
+    state.answers.put("by eve", Answer { ..answer_by("eve"), standing: now })
+  })
+}
+
+test "an answer is only ever replaced or withdrawn" {
+  rule = "an answer is only ever replaced or withdrawn"
+  expect broken_by_standing(:approved, :replaced) is none
+  expect broken_by_standing(each(Standing.all), :withdrawn) is none
+  expect broken_by_standing(:withdrawn, each(:approved, :one_off, :replaced)) == rule
+  expect broken_by_standing(:replaced, each(:approved, :one_off)) == rule
+  expect broken_by_standing(:one_off, each(:approved, :replaced)) == rule
+  expect broken_by_standing(:approved, :one_off) == rule
 }
 
 test "a task never returns to an expert who passed it on" {

@@ -5,7 +5,7 @@ import error
 import unicode
 import server/saved_state { Tx }
 import server/store
-import ./answer { Answer, Scope, Signature }
+import ./answer { Answer, Scope, Signature, Standing }
 import ./task { Task }
 
 // The role that server/members gives the admin.
