@@ -27,6 +27,7 @@
 5. An answer's words, author and date are never changed. Once it's withdrawn it stays withdrawn, and
    once it has left the library it never comes back.
 6. A reply isn't called complete while any part of a question lacks a valid answer.
+7. A question that has a valid answer is never reopened, and nor is one that has been split.
 
 ## Other rules
 - Questions are identical if they differ only in spaces and line breaks. Case and punctuation count.

@@ -12,7 +12,15 @@ pub State is saved_state.Stored {
     is_admin = tx.role >= admin_role
     by_admin = subjects.all_changes(before.subjects, (_, _, _) => is_admin)
       and people.all_changes(before.people, (_, _, _) => is_admin)
-    tx.guard_rule("only the admin edits people and subjects", by_admin)
+    kept_by_admin = tx.keeps_rule("only the admin edits people and subjects", by_admin)
+    proved require kept_by_admin
+
+    // An answer holds its author's id, so renaming someone would change who the reply credits.
+    names_last =
+      people.all_changes(before.people, (_, was, now) => { was is none or was?.name == now?.name })
+
+    kept_names_last = tx.keeps_rule("a person is never removed or renamed", names_last)
+    proved require kept_names_last
 
     by_owner = questionnaires.all_changes(before.questionnaires, (_, was, now) => match (was, now) {
       (none, some(added)) => added.owner_id == tx.user_id and before.is_salesperson(tx.user_id)
@@ -35,11 +43,24 @@ pub State is saved_state.Stored {
       (some(deleted), none) => not questionnaires.has(deleted.questionnaire_id)
       (some(old_task), some(task)) => old_task.questionnaire_id == task.questionnaire_id
         and old_task.position == task.position
+        and old_task.parent_id == task.parent_id
+        and old_task.path == task.path
         and old_task.wording == task.wording
       (none, _) => true
     })
 
-    tx.guard_rule("a task stays with its question", task_stays)
+    kept_task_stays = tx.keeps_rule("a task stays with its question", task_stays)
+    proved require kept_task_stays
+
+    work_lasts = tasks.all_changes(before.tasks, (_, was, now) => match (was, now) {
+      (some(old_task), some(task)) =>
+        old_task.status == task.status or not is_finished(after, tx, old_task)
+      else => true
+    })
+
+    kept_work_lasts =
+      tx.keeps_rule("a task that's split, or has a valid answer, isn't reopened", work_lasts)
+    proved require kept_work_lasts
 
     by_expert = tasks.all_changes(before.tasks, (_, was, now) => {
       if now is some(task) and task.status is :held(hold) and was?.status != task.status {
@@ -170,6 +191,16 @@ fn is_open_to(after: State, tx: Tx, task: Task) -> Bool {
   hold.expert_id == tx.user_id
     or tx.now >= hold.until
     or not after.is_expert(hold.expert_id, task.subject)
+}
+
+fn is_finished(after: State, tx: Tx, task: Task) -> Bool {
+  match task.status {
+    :waiting | :held(_) => false
+    :answered(id) | :reused(id) => after.answers.get(id) is some(answer)
+      and tx.now < answer.expires_at
+      and answer.standing is not :withdrawn
+    :split => true
+  }
 }
 
 fn remembers_passes(task: Task, earlier: Task) -> Bool {

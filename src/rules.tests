@@ -68,6 +68,14 @@ test "only the admin edits people and subjects" {
   expect broken_rule("eve", state => state.people.put("eve", Person { name: "eve" })) == rule
 }
 
+test "a person is never removed or renamed" {
+  rule = "a person is never removed or renamed"
+  expect broken_rule("admin", state => state.people.put("gus", Person { name: "gus" })) is none
+  expect broken_rule("admin", state => state.people.put("eve", Person { name: "eve" })) is none
+  expect broken_rule("admin", state => state.people.put("eve", Person { name: "gus" })) == rule
+  expect broken_rule("admin", state => state.people.remove("eve")) == rule
+}
+
 test "a questionnaire is only added or deleted, by its salesperson" {
   rule = "a questionnaire is only added or deleted, by its salesperson"
   expect broken_rule("sam", state => state.questionnaires.put("new", questionnaire_of("sam")))
@@ -96,6 +104,27 @@ test "a task stays with its question" {
   expect broken_rule("sam", state => state.tasks.remove("waiting")) == rule
   expect broken_by_edit("sam", "waiting", it => { it.position = 1 }) == rule
   expect broken_by_edit("sam", "waiting", it => { it.wording = "How?" }) == rule
+  expect broken_by_edit("sam", "waiting", it => { it.questionnaire_id = "other" }) == rule
+  expect broken_by_edit("sam", "waiting", it => { it.parent_id = "held by eve" }) == rule
+  expect broken_by_edit("sam", "waiting", it => { it.path = [1] }) == rule
+}
+
+// Returns the rule that's broken by putting a task back in the queue, given its status and answer.
+fn broken_by_reopening(status: Status, answer: Answer) -> Text? {
+  var before = sample_state()
+  before.answers.put("by eve", answer)
+  before.tasks.put("done", Task { ..new_task(), status })
+  broken_from(before, "sam", state => state.tasks.put("done", new_task()))
+}
+
+test "a task that's split, or has a valid answer, isn't reopened" {
+  rule = "a task that's split, or has a valid answer, isn't reopened"
+  (status, valid) = (each(Status.answered("by eve"), :reused("by eve")), answer_by("eve"))
+  expect broken_by_reopening(status, Answer { ..valid, expires_at: Moment.epoch() }) is none
+  expect broken_by_reopening(status, Answer { ..valid, standing: :withdrawn }) is none
+  expect broken_by_reopening(status, valid) == rule
+  expect broken_by_reopening(status, Answer { ..valid, standing: :replaced }) == rule
+  expect broken_by_reopening(:split, valid) == rule
 }
 
 test "only an expert in its subject claims a task" {

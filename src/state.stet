@@ -131,11 +131,12 @@ pub fn State.has_expert_for(self, task: Task) -> Bool {
 
 // The ids of a questionnaire's tasks, in the buyer's order, with each one's parts after it.
 pub fn State.task_ids_of(self, questionnaire_id: Str) -> List<Text> {
-  rows = @tasks.all_by(it => it.question).under(questionnaire_id)
-  rows
-    .map(row => (row.value().position, row.value().path, row.key()))
-    .sorted()
-    .map(((_, _, id)) => id)
+  claim every id: Text {
+    result.has(id) == (@tasks.row(id) is some(task) and task.questionnaire_id == questionnaire_id)
+  }
+
+  rows = @tasks.all_by(it => it.question).under(questionnaire_id).to_list()
+  rows.map(((id, task)) => (task.position, task.path, id)).sorted().map(((_, _, id)) => id)
 }
 
 // The tasks whose answers make up the answer to one of the buyer's questions, in order.
