@@ -7,7 +7,9 @@ import server/verbs { Verbs }
 import ./access
 import ./answer { Scope }
 import ./sorting { Proposal }
-import ./state { database, Name, Question, Questionnaire, QuestionText, State, SubjectName }
+import ./state {
+  database, general, Name, Question, Questionnaire, QuestionText, State, SubjectName,
+}
 import ./task { Task }
 import ./views { Paging, QuestionnaireView, TaskView }
 import ./wording
@@ -50,6 +52,11 @@ fn upload(caller: SignedIn<Text>, request: Request, form: Upload) -> Response {
 
 // Saves the buyer's list, with a task for each question. Returns the questionnaire's id.
 fn add(edit state: State, edit tx: Tx, form: Upload, proposals: [Proposal]) -> Text {
+  // An upload is only refused for naming a subject that doesn't exist.
+  claim fails == form.questions.any(
+    it => it.subject is some(subject) and subject != general and state.subjects.row(subject) is none
+  )
+
   // The list is saved just as the buyer wrote it.
   claim if succeeds {
     state.question_lists.row(result) is some(saved)
@@ -57,6 +64,35 @@ fn add(edit state: State, edit tx: Tx, form: Upload, proposals: [Proposal]) -> T
       and every i in 0..saved.size {
         saved[i].number == form.questions[i].number and saved[i].text == form.questions[i].text
       }
+  }
+
+  // It's filed under the product and region that were uploaded.
+  claim if succeeds {
+    state.questionnaires.row(result) is some(saved)
+      and saved.buyer == form.buyer
+      and saved.scope.product == wording.label(form.product)
+      and saved.scope.region == wording.label(form.region)
+  }
+
+  // Each new task has the wording of an uploaded question, and is sorted by that wording.
+  claim every task_id: Text {
+    if succeeds
+        and (old state).tasks.row(task_id) is none
+        and state.tasks.row(task_id) is some(task) {
+      task.questionnaire_id == result
+        and task.parent_id is none
+        and task.position < form.questions.size
+        and task.wording == wording.tidy(form.questions[task.position].text)
+        and state.questionnaires.row(result) is some(saved)
+        and sorting.is_first_status(task.status, state, saved.scope, task.wording, tx.now)
+    }
+  }
+
+  // Each question gets exactly one new task.
+  claim if succeeds {
+    every i in 0..form.questions.size {
+      task_count(state, result, i) == task_count(old state, result, i) + 1
+    }
   }
 
   (id, scope) = (tx.new_id(), form.scope())
@@ -73,6 +109,10 @@ fn add(edit state: State, edit tx: Tx, form: Upload, proposals: [Proposal]) -> T
   }))
 
   for position, question in form.questions {
+    invariant every i in 0..form.questions.size {
+      task_count(state, id, i) == task_count(old state, id, i) + if i < position { 1 } else { 0 }
+    }
+
     if question.subject is some(subject) { state.check_subject(subject) }
     asked = wording.tidy(question.text)
     task = Task {
@@ -88,6 +128,14 @@ fn add(edit state: State, edit tx: Tx, form: Upload, proposals: [Proposal]) -> T
   }
 
   id
+}
+
+spec fn task_count(state: State, id: Str, position: Int) -> Int {
+  state.tasks.sum(task => if task.questionnaire_id == id and task.position == position {
+    1
+  } else {
+    0
+  })
 }
 
 pub data Tally { reuse: Int = 0, confirm: Int = 0, fresh: Int = 0 }

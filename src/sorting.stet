@@ -6,28 +6,33 @@ import ./task { Status }
 
 // The status that a question starts with.
 pub fn first_status(state: State, scope: Scope, wording: Str, now: Moment) -> Status {
-  claim result is :waiting | :reused(_)
-  claim if result is :reused(id) {
-    state.answers.row(id) is some(earlier)
-      and earlier.wording == wording
-      and earlier.scope == scope
-      and earlier.standing is :approved
-      and now < earlier.expires_at
-  }
-
-  // No expert is asked a question that the library has a valid answer to.
-  claim every id: Text {
-    if state.answers.row(id) is some(earlier)
-        and earlier.wording == wording
-        and earlier.scope == scope
-        and earlier.standing is :approved
-        and now < earlier.expires_at {
-      result is :reused(_)
-    }
-  }
+  claim is_first_status(result, state, scope, wording, now)
 
   (id, answer) = state.library_answer(scope, wording) else return :waiting
   if answer.is_valid(now) { :reused(id) } else { :waiting }
+}
+
+// A question is reused if the library has a valid answer to it, and otherwise waits for an expert.
+pub spec fn is_first_status(
+  status: Status,
+  state: State,
+  scope: Scope,
+  wording: Str,
+  now: Moment,
+) -> Bool {
+  match status {
+    :reused(id) => is_reusable(state, id, scope, wording, now)
+    :waiting => every id: Text { not is_reusable(state, id, scope, wording, now) }
+    :held(_) | :answered(_) | :split => false
+  }
+}
+
+pub spec fn is_reusable(state: State, id: Str, scope: Scope, wording: Str, now: Moment) -> Bool {
+  state.answers.row(id) is some(earlier)
+    and earlier.wording == wording
+    and earlier.scope == scope
+    and earlier.standing is :approved
+    and now < earlier.expires_at
 }
 
 // What to do with a question if it needs an expert.
