@@ -34,6 +34,25 @@ fn assemble(state: State, id: Str, now: Moment) -> Reply {
       }
   }
 
+  // Under each question stand its own parts, each with the answer that was given to it.
+  claim if succeeds {
+    every i in 0..result.lines.size {
+      tasks = state.parts_of(id, i)
+      result.lines[i].parts.size == tasks.size
+        and every j in 0..tasks.size { shows_task(result.lines[i].parts[j], state, tasks[j], now) }
+    }
+  }
+
+  // A line or a reply is called complete just when the buyer would find nothing missing from it.
+  claim if succeeds {
+    every line in result.lines { line.is_complete == lacks_nothing(line) }
+      and result.is_complete == every line in result.lines { lacks_nothing(line) }
+  }
+
+  // Every questionnaire has a reply.
+  claim succeeds
+    == (state.question_lists.row(id) is not none and state.questionnaires.row(id) is not none)
+
   // A reply that's called complete has a valid answer to every part of every question.
   claim if succeeds and result.is_complete {
     every task_id: Text {
@@ -64,6 +83,18 @@ fn assemble(state: State, id: Str, now: Moment) -> Reply {
 
 fn part(state: State, task: Task, now: Moment) -> Part {
   Part { question: task.wording, answer: task.answer_id().map(id => views.answer(state, id, now)) }
+}
+
+spec fn shows_task(shown: Part, state: State, task: Task, now: Moment) -> Bool {
+  shown.question == task.wording and match task.status {
+    :answered(id) | :reused(id) =>
+      shown.answer is some(view) and views.shows_answer(view, state, id, now)
+    :waiting | :held(_) | :split => shown.answer is none
+  }
+}
+
+spec fn lacks_nothing(line: Line) -> Bool {
+  line.parts.size > 0 and every shown in line.parts { shown.answer?.status == :valid }
 }
 
 spec fn has_valid_answer(state: State, task: Task, now: Moment) -> Bool {

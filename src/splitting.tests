@@ -30,6 +30,18 @@ test "a split question is in the reply once, with each part's answer and author 
   })
 }
 
+test "ten parts or more stay in order, whichever is split first" {
+  with_office(team => {
+    id = team.upload(["Everything?"])
+    names = List.filled_by(12, i => "Part {i + 1}?")
+    parts = split_ids(team.eve, claim_ids(team.eve)[0], names)
+    _ = split_ids(team.eve, parts[9], ["Y?", "X?"])
+    _ = split_ids(team.eve, parts[0], ["B?", "A?"])
+    expect pluck(team.reply(id), "lines.0.parts", "question").join(" ")
+      == "B? A? {names[1..9].join(" ")} Y? X? Part 11? Part 12?"
+  })
+}
+
 test "no part goes to an expert who passed the whole question on" {
   with_office(team => {
     id = team.upload(["A and B?"])

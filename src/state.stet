@@ -141,6 +141,22 @@ pub fn State.task_ids_of(self, questionnaire_id: Str) -> List<Text> {
 
 // The tasks whose answers make up the answer to one of the buyer's questions, in order.
 pub fn State.parts_of(self, questionnaire_id: Str, position: Int) -> List<Task> {
+  claim every part in result {
+    part.questionnaire_id == questionnaire_id
+      and part.position == position
+      and part.status is not :split
+      and any id: Text { @tasks.row(id) == part }
+  }
+
+  claim every id: Text {
+    if @tasks.row(id) is some(task)
+        and task.questionnaire_id == questionnaire_id
+        and task.position == position
+        and task.status is not :split {
+      result.has(task)
+    }
+  }
+
   @tasks
     .all_with_key(it => it.question, (questionnaire_id, position))
     .values()

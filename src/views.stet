@@ -104,7 +104,32 @@ pub data AnswerView is Json {
   status: AnswerStatus,
 }
 
+// Whether a view shows this stored answer's words, who wrote and confirmed them and when, and
+// whether they can still be sent.
+pub spec fn shows_answer(view: AnswerView, state: State, id: Str, now: Moment) -> Bool {
+  stored = state.answers.row(id) else return false
+  is_withdrawn = stored.standing is :withdrawn
+  view.id == id
+    and view.text == stored.text
+    and state.people.row(stored.written.person_id)?.name == view.author
+    and view.written_at == stored.written.at
+    and match stored.confirmation {
+      some(confirmation) => view.confirmed_by is some(name)
+        and state.people.row(confirmation.signature.person_id)?.name == name
+        and view.confirmed_at == confirmation.signature.at
+      none => view.confirmed_by is none and view.confirmed_at is none
+    }
+    and view.expires_at == stored.expires_at
+    and match view.status {
+      :valid => not is_withdrawn and now < stored.expires_at
+      :expired => not is_withdrawn and now >= stored.expires_at
+      :withdrawn => is_withdrawn
+    }
+}
+
 pub fn answer(state: State, id: Str, now: Moment) -> AnswerView {
+  claim shows_answer(result, state, id, now)
+
   stored = state.answer(id)
   AnswerView {
     id,
