@@ -28,6 +28,8 @@
    once it has left the library it never comes back.
 6. A reply isn't called complete while any part of a question lacks a valid answer.
 7. A question that has a valid answer is never reopened, and nor is one that has been split.
+8. Every question has at least one part in the reply, and a part's answer was approved for exactly
+   its wording, product and region.
 
 ## Other rules
 - Questions are identical if they differ only in spaces and line breaks. Case and punctuation count.

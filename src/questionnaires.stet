@@ -90,9 +90,7 @@ fn add(edit state: State, edit tx: Tx, form: Upload, proposals: [Proposal]) -> T
 
   // Each question gets exactly one new task.
   claim if succeeds {
-    every i in 0..form.questions.size {
-      task_count(state, result, i) == task_count(old state, result, i) + 1
-    }
+    state.has_gained(old state, result, 0, form.questions.size, 1)
   }
 
   (id, scope) = (tx.new_id(), form.scope())
@@ -109,9 +107,7 @@ fn add(edit state: State, edit tx: Tx, form: Upload, proposals: [Proposal]) -> T
   }))
 
   for position, question in form.questions {
-    invariant every i in 0..form.questions.size {
-      task_count(state, id, i) == task_count(old state, id, i) + if i < position { 1 } else { 0 }
-    }
+    invariant state.has_gained(old state, id, 0, position, 1)
 
     if question.subject is some(subject) { state.check_subject(subject) }
     asked = wording.tidy(question.text)
@@ -128,14 +124,6 @@ fn add(edit state: State, edit tx: Tx, form: Upload, proposals: [Proposal]) -> T
   }
 
   id
-}
-
-spec fn task_count(state: State, id: Str, position: Int) -> Int {
-  state.tasks.sum(task => if task.questionnaire_id == id and task.position == position {
-    1
-  } else {
-    0
-  })
 }
 
 pub data Tally { reuse: Int = 0, confirm: Int = 0, fresh: Int = 0 }
@@ -182,9 +170,21 @@ fn show(_: SignedIn<Text>, request: Request, id: Str) -> Progress {
 fn delete(caller: SignedIn<Text>, request: Request, id: Str) -> Response {
   database.write(request, caller, (state, tx) => {
     _ = access.own_questionnaire(state, tx.user_id, tx.role, id)
-    for task_id in state.task_ids_of(id) { state.tasks.remove(task_id) }
-    state.question_lists.remove(id)
-    state.questionnaires.remove(id)
+    remove(edit state, id)
     http.empty(204)
   })
+}
+
+fn remove(edit state: State, id: Str) {
+  // No other questionnaire loses a task.
+  claim state.keeps_others(old state, id)
+
+  for task_id in state.task_ids_of(id) {
+    invariant state.keeps_others(old state, id)
+
+    state.tasks.remove(task_id)
+  }
+
+  state.question_lists.remove(id)
+  state.questionnaires.remove(id)
 }

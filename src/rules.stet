@@ -172,6 +172,15 @@ pub State is saved_state.Stored {
 
     kept_only_falls = tx.keeps_rule("an answer is only ever replaced or withdrawn", only_falls)
     proved require kept_only_falls
+
+    // Only tests skip these proofs, since package.stet doesn't let a route. The last one is what
+    // matters, and the others split up its work.
+    if not tx.skips_proof {
+      proved require if before.is_sound() { after.tasks_have_questions() }
+      proved require if before.is_sound() { after.answers_fit_tasks() }
+      proved require if before.is_sound() { after.no_passer_holds() }
+      proved require if before.is_sound() { after.is_sound() }
+    }
   }
 }
 

@@ -45,13 +45,36 @@ fn replace_with_parts(
   wordings: [Text],
   proposals: [Proposal],
 ) -> List<Text> {
+  require wordings.size >= 2
+
+  // The parts take the whole's place under its question, and no other question gains or loses any.
+  claim if succeeds {
+    (old state).tasks.row(id) is some(was)
+      and state.has_gained(
+        old state,
+        was.questionnaire_id,
+        was.position,
+        was.position + 1,
+        wordings.size - 1,
+      )
+  }
+
   whole = access.held_task(state, tx, id)
   check_room(state, whole, wordings.size)
   scope = state.scope_of(whole)
+  spec before = whole
   state.tasks.put(id, Task { ..whole, status: :split })
 
   var ids = List<Text>()
   for index, asked in wordings {
+    invariant state.has_gained(
+      old state,
+      before.questionnaire_id,
+      before.position,
+      before.position + 1,
+      index - 1,
+    )
+
     var part = Task {
       questionnaire_id: whole.questionnaire_id,
       position: whole.position,

@@ -1,5 +1,5 @@
 // The stored data. rules.stet has the rules that every change to it follows.
-part rules
+part rules, soundness
 
 import error
 import unicode
@@ -7,6 +7,7 @@ import server/saved_state { Tx }
 import server/store
 import ./answer { Answer, Scope, Signature, Standing }
 import ./task { Task }
+import ./wording
 
 // The role that server/members gives the admin.
 pub const admin_role = 1
