@@ -3,6 +3,7 @@ import error
 import json { Json }
 import server/http { Request, SignedIn }
 import server/verbs { Verbs }
+import ./answer { Scope }
 import ./state { database, State }
 import ./task { Task }
 import ./views { AnswerView, QuestionnaireView }
@@ -49,6 +50,18 @@ fn assemble(state: State, id: Str, now: Moment) -> Reply {
       and result.is_complete == every line in result.lines { lacks_nothing(line) }
   }
 
+  // The buyer is never sent an answer that was approved for another question, product or region.
+  claim if succeeds and state.is_sound() {
+    state.questionnaires.row(id) is some(questionnaire) and every line in result.lines {
+      every shown in line.parts { is_own_answer(shown, state, questionnaire.scope) }
+    }
+  }
+
+  // Even a draft has something under each question.
+  claim if succeeds and state.is_sound() {
+    every line in result.lines { line.parts.size > 0 }
+  }
+
   // Every questionnaire has a reply.
   claim succeeds
     == (state.question_lists.row(id) is not none and state.questionnaires.row(id) is not none)
@@ -91,6 +104,13 @@ spec fn shows_task(shown: Part, state: State, task: Task, now: Moment) -> Bool {
       shown.answer is some(view) and views.shows_answer(view, state, id, now)
     :waiting | :held(_) | :split => shown.answer is none
   }
+}
+
+spec fn is_own_answer(shown: Part, state: State, scope: Scope) -> Bool {
+  view = shown.answer else return true
+  state.answers.row(view.id) is some(answer)
+    and answer.wording == shown.question
+    and answer.scope == scope
 }
 
 spec fn lacks_nothing(line: Line) -> Bool {

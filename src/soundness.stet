@@ -58,6 +58,14 @@ spec fn State.questions_have_tasks(self) -> Bool {
 // How many of a question's tasks haven't been split.
 pub spec fn State.part_count(self, id: Str, position: Int) -> Int {
   claim result >= 0
+  claim if result > 0 {
+    any task_id: Text {
+      @tasks.row(task_id) is some(task)
+        and task.questionnaire_id == id
+        and task.position == position
+        and task.status is not :split
+    }
+  }
 
   @tasks.sum(
     task => if task.questionnaire_id == id
