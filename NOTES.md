@@ -45,8 +45,9 @@
   newer one expires or is withdrawn. Replies that already have the older one keep it.
 - A confirmed answer keeps its first author and date, and also shows who confirmed it and when. It
   has its own expiry, and is reused for its new wording, product and region.
-- An expert may confirm any answer that's in the library, but not one that has been withdrawn, or
-  replaced by different words. A task whose suggestion is withdrawn shows none.
+- An expert may confirm any answer that's in the library, but not one that was for a single buyer,
+  or has been withdrawn, or replaced by different words. A task whose suggestion is withdrawn shows
+  none.
 - An answer may be withdrawn by whoever approved it, an expert in its subject, or the admin.
 - An expert whose three days are up can still answer, until someone else claims or moves the question.
 - An expert who loses a subject or is dismissed gives up their claims in it at once.

@@ -45,8 +45,7 @@ fn confirm(caller: SignedIn<Text>, request: Request, id: Str, form: ConfirmForm)
   database.write(request, caller, (state, tx) => {
     task = access.held_task(state, tx, id)
     source = error.found(state.answers.get(form.answer_id))
-    is_current = state.current_version(source) is some((_, current)) and current.text == source.text
-    if not is_current or source.standing is :withdrawn {
+    if not may_be_confirmed(state, source) {
       fail error.conflict("That answer isn't the library's current one.", code: "not_current")
     }
 
@@ -63,6 +62,17 @@ fn confirm(caller: SignedIn<Text>, request: Request, id: Str, form: ConfirmForm)
     answer.written = original.written
     settle(edit state, edit tx, id, task, answer)
   })
+}
+
+fn may_be_confirmed(state: State, source: Answer) -> Bool {
+  // Neither a wrong answer nor one that was for a single buyer ever reaches another buyer this way.
+  claim if result { source.standing is :approved | :replaced }
+
+  match source.standing {
+    :approved => true
+    :replaced => state.current_version(source) is some((_, current)) and current.text == source.text
+    :one_off | :withdrawn => false
+  }
 }
 
 fn new_answer(state: State, tx: Tx, task: Task, form: AnswerForm) -> Answer {

@@ -115,3 +115,15 @@ test "a suggestion can't be confirmed once it has been replaced by different wor
       == "Only in transit."
   })
 }
+
+test "an answer for just one buyer can't be confirmed, even if the library has the same words" {
+  with_office(team => {
+    _ = team.upload(List.filled(3, "Why?"))
+    ids = claim_ids(team.eve)
+    form = `{"text":"Because.","is_reusable":false}`
+    one_off_id = team.eve.post("/tasks/{ids[0]}/answer", form).text_at("id")
+    expect office.confirm(team.eve, ids[2], one_off_id).status() == 409
+    expect answer(team.eve, ids[1], "Because.").status() == 201
+    expect office.confirm(team.eve, ids[2], one_off_id).status() == 409
+  })
+}
