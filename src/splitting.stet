@@ -59,6 +59,17 @@ fn replace_with_parts(
       )
   }
 
+  // Each part has the wording that the expert gave it, and is numbered in their order.
+  claim if succeeds {
+    (old state).tasks.row(id) is some(was)
+      and result.size == wordings.size
+      and every i in 0..result.size {
+        state.tasks.row(result[i]) is some(part)
+          and part.wording == wordings[i]
+          and part.path == was.path + [i + 1]
+      }
+  }
+
   whole = access.held_task(state, tx, id)
   check_room(state, whole, wordings.size)
   scope = state.scope_of(whole)

@@ -27,10 +27,29 @@ data AnswerForm is Json {
 
 fn write_answer(caller: SignedIn<Text>, request: Request, id: Str, form: AnswerForm) -> Response {
   database.write(request, caller, (state, tx) => {
-    task = access.held_task(state, tx, id)
-    answer = new_answer(state, tx, task, form)
-    settle(edit state, edit tx, id, task, answer)
+    answer_id = save_written(edit state, edit tx, id, form)
+    Created(views.answer(state, answer_id, tx.now)).respond()
   })
+}
+
+// Returns the new answer's id.
+fn save_written(edit state: State, edit tx: Tx, id: Str, form: AnswerForm) -> Text {
+  // Its holder can always answer a task.
+  claim succeeds
+    == ((old state).tasks.row(id) is some(task)
+      and task.status is :held(hold)
+      and hold.expert_id == tx.user_id
+      and (old state).is_expert(tx.user_id, task.subject))
+
+  claim if succeeds {
+    answer_to(state, id) is some(saved)
+      and saved.text == form.text
+      and saved.written == Signature { person_id: tx.user_id, at: tx.now }
+      and has_terms(saved, tx.now, form.valid_for_days, form.is_reusable)
+  }
+
+  task = access.held_task(state, tx, id)
+  settle(edit state, edit tx, id, task, new_answer(state, tx, task, form))
 }
 
 data ConfirmForm is Json {
@@ -43,31 +62,58 @@ data ConfirmForm is Json {
 // The form names it, so that an expert can't confirm words that they haven't seen.
 fn confirm(caller: SignedIn<Text>, request: Request, id: Str, form: ConfirmForm) -> Response {
   database.write(request, caller, (state, tx) => {
-    task = access.held_task(state, tx, id)
-    source = error.found(state.answers.get(form.answer_id))
-    if not may_be_confirmed(state, source) {
-      fail error.conflict("That answer isn't the library's current one.", code: "not_current")
-    }
-
-    original_id = source.original_id(form.answer_id)
-    original = state.answer(original_id)
-    copied = AnswerForm {
-      text: original.text,
-      valid_for_days: form.valid_for_days,
-      is_reusable: form.is_reusable,
-    }
-
-    var answer = new_answer(state, tx, task, copied)
-    answer.confirmation = Confirmation { signature: answer.written, original_id }
-    answer.written = original.written
-    settle(edit state, edit tx, id, task, answer)
+    answer_id = save_confirmed(edit state, edit tx, id, form)
+    Created(views.answer(state, answer_id, tx.now)).respond()
   })
 }
 
-fn may_be_confirmed(state: State, source: Answer) -> Bool {
-  // Neither a wrong answer nor one that was for a single buyer ever reaches another buyer this way.
-  claim if result { source.standing is :approved | :replaced }
+// Returns the new answer's id.
+fn save_confirmed(edit state: State, edit tx: Tx, id: Str, form: ConfirmForm) -> Text {
+  // Neither a wrong answer nor one that was for a single buyer is ever confirmed.
+  claim if succeeds {
+    (old state).answers.row(form.answer_id) is some(named)
+      and named.standing is :approved | :replaced
+      and answer_to(state, id) is some(saved)
+      and saved.confirmation?.original_id == (named.confirmation?.original_id else form.answer_id)
+      and has_terms(saved, tx.now, form.valid_for_days, form.is_reusable)
+  }
 
+  task = access.held_task(state, tx, id)
+  source = error.found(state.answers.get(form.answer_id))
+  if not may_be_confirmed(state, source) {
+    fail error.conflict("That answer isn't the library's current one.", code: "not_current")
+  }
+
+  original_id = source.original_id(form.answer_id)
+  original = state.answer(original_id)
+  copied = AnswerForm {
+    text: original.text,
+    valid_for_days: form.valid_for_days,
+    is_reusable: form.is_reusable,
+  }
+
+  var answer = new_answer(state, tx, task, copied)
+  answer.confirmation = Confirmation { signature: answer.written, original_id }
+  answer.written = original.written
+  settle(edit state, edit tx, id, task, answer)
+}
+
+spec fn answer_to(state: State, task_id: Str) -> Answer? {
+  if state.tasks.row(task_id) is some(task) and task.status is :answered(id) {
+    state.answers.row(id)
+  } else {
+    none
+  }
+}
+
+// Whether an answer lasts as long as its expert said, and is in the library only if they allowed
+// it.
+spec fn has_terms(answer: Answer, now: Moment, days: Days, is_reusable: Bool) -> Bool {
+  answer.expires_at == now + 24h * days
+    and answer.standing == if is_reusable { :approved } else { :one_off }
+}
+
+fn may_be_confirmed(state: State, source: Answer) -> Bool {
   match source.standing {
     :approved => true
     :replaced => state.current_version(source) is some((_, current)) and current.text == source.text
@@ -87,17 +133,12 @@ fn new_answer(state: State, tx: Tx, task: Task, form: AnswerForm) -> Answer {
   }
 }
 
-fn settle(
-  edit state: State,
-  edit tx: Tx,
-  task_id: Str,
-  task: Task,
-  take answer: Answer,
-) -> Response {
+// Saves the answer as the task's, and returns its id.
+fn settle(edit state: State, edit tx: Tx, task_id: Str, task: Task, take answer: Answer) -> Text {
   answer_id = tx.new_id()
   state.add_answer(answer_id, answer)
   state.tasks.put(task_id, Task { ..task, status: :answered(answer_id) })
-  Created(views.answer(state, answer_id, tx.now)).respond()
+  answer_id
 }
 
 // With no subject, the question is left to the other experts in its present one.
