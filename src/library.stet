@@ -5,7 +5,7 @@ import text_search
 import server/http { Request, Response, SignedIn }
 import server/verbs { Verbs }
 import ./access
-import ./state { database, Name }
+import ./state { database, Name, State }
 import ./views { LibraryEntry, PageSize }
 
 pub fn add_routes(edit router: http.Router<Text>) {
@@ -37,18 +37,41 @@ fn search(_: SignedIn<Text>, request: Request, wanted: Search) -> AnswerPage {
   })
 }
 
-// Words that are wrong for a product and region are wrong however the question is put. So this also
-// withdraws every confirmation of the same words there, and the answer that they came from.
 fn withdraw(caller: SignedIn<Text>, request: Request, id: Str) -> Response {
   database.write(request, caller, (state, tx) => {
-    wrong = error.found(state.answers.get(id))
-    access.check_may_withdraw(state, tx, wrong)
-    for copy_id in state.answers.all_with_key(it => it.original, wrong.original_id(id)).keys() {
-      _ = state.answers.update(copy_id, answer => {
-        if answer.scope == wrong.scope { answer.standing = :withdrawn }
-      })
-    }
-
+    access.check_may_withdraw(state, tx, error.found(state.answers.get(id)))
+    withdraw_with_copies(edit state, id)
     http.empty(204)
   })
+}
+
+// Words that are wrong for a product and region are wrong however the question is put. So this also
+// withdraws every confirmation of the same words there, and the answer that they came from.
+fn withdraw_with_copies(edit state: State, id: Str) {
+  claim every other_id: Text {
+    if (old state).answers.row(id) is some(named)
+        and (old state).answers.row(other_id) is some(other) {
+      is_copy = other.scope == named.scope
+        and (other.confirmation?.original_id else other_id)
+          == (named.confirmation?.original_id else id)
+      state.answers.row(other_id)?.standing == if is_copy { :withdrawn } else { other.standing }
+    }
+  }
+
+  wrong = state.answer(id)
+  copy_ids = state.answers.all_with_key(it => it.original, wrong.original_id(id)).keys()
+  for done, copy_id in copy_ids {
+    invariant every other_id: Text {
+      if (old state).answers.row(other_id) is some(other) {
+        is_withdrawn = other.scope == wrong.scope and copy_ids[..done].has(other_id)
+        state.answers.row(other_id) is some(current)
+          and current.scope == other.scope
+          and current.standing == if is_withdrawn { :withdrawn } else { other.standing }
+      }
+    }
+
+    _ = state.answers.update(copy_id, answer => {
+      if answer.scope == wrong.scope { answer.standing = :withdrawn }
+    })
+  }
 }

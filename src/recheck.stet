@@ -47,6 +47,18 @@ fn is_due(state: State, task: Task, now: Moment) -> Bool {
 
 // The task keeps its subject, which someone may have chosen.
 fn sort_again(edit state: State, tx: Tx, id: Str, proposal: Proposal) {
+  // It leaves no outdated answer, and no question waiting that the library can answer.
+  claim if succeeds {
+    state.tasks.row(id) is some(checked) and match checked.status {
+      :answered(answer_id) | :reused(answer_id) => state.answers.row(answer_id) is some(answer)
+        and tx.now < answer.expires_at
+        and answer.standing is not :withdrawn
+      :waiting => state.questionnaires.row(checked.questionnaire_id) is some(questionnaire)
+        and sorting.is_first_status(:waiting, state, questionnaire.scope, checked.wording, tx.now)
+      :held(_) | :split => true
+    }
+  }
+
   var task = error.found(state.tasks.get(id))
   if not is_due(state, task, tx.now) { return }  // An expert has claimed it since it was read.
 
