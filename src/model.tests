@@ -1,29 +1,80 @@
-// Compares the server with a plain model of the spec.
-import server/scenarios { day, Reply, TestClient, wait }
-import ./office { answer, claim_ids, Office, pluck, split_ids, with_office }
+// Compares the server with a plain model of the spec. With so few wordings, markets and experts,
+// generated steps often meet on the same question.
+import json { Json }
+import random
+import server/scenarios { day, kill, start, TestClient, wait }
+import ./office { claim_ids, log_in, Office, split_ids, with_office }
 
 with scenarios
 
-// With so few wordings, products and experts, generated steps often meet on the same question.
-
-type Wording = owner | address | backups
-type Product = cloud | desktop
+type Wording = owner | address | backups  // No two of these are similar.
 type Expert = eve | fay
-type Work = answer_briefly | answer_for_long | pass | split(Wording, Wording) | keep
+type Subject = general | security
+
+table Market | product: Str | region: Str {
+  cloud_eu   | "cloud"      | "eu"
+  cloud_us   | "cloud"      | "us"
+  desktop_eu | "desktop"    | "eu"
+}
+
+table Terms | days: Int | is_reusable: Bool {
+  brief     | 1         | true
+  lasting   | 3         | true
+  one_buyer | 3         | false
+}
+
+// Picks an answer, a task or a questionnaire, counting back from the newest and wrapping around.
+type Pick = Int where 0 <= it <= 5
+
+fn picked(pick: Pick, count: Int) -> Int? {
+  if count > 0 { count - 1 - pick % count } else { none }
+}
+
+type Work =
+  | write(Terms)
+  | confirm(Pick, Terms)
+  | pass(Subject)
+  | split(Wording, Wording)
+  | release
+  | keep
 
 // In a turn, an expert claims a bundle, and then works on the first question that they hold.
-type Step = upload(Product, Wording, Wording) | turn(Expert, Work) | wait_a_day
-type Steps = List<Step> where it.size <= 24
+type Step =
+  | upload(Market, Wording, Wording)
+  | turn(Expert, Subject, Work)
+  | withdraw(Pick)
+  | recheck(Pick)
+  | move(Pick, Subject)
+  | delete(Pick)
+  | wait_a_day
+  | crash
 
-data ModelAnswer { wording: Wording, product: Product, text: Text, author: Expert, last_day: Int }
+data Signed { name: Text, date: Text }
+
+// No two written answers have the same text, so those that share one are copies.
+data ModelAnswer {
+  id: Text,
+  wording: Wording,
+  market: Market,
+  text: Text,
+  written: Signed,
+  confirmed: Signed?,
+  last_day: Int,
+  is_reusable: Bool,
+  is_withdrawn: Bool = false,
+}
+
+data ModelUpload { id: Text, market: Market, wordings: List<Wording> }
 
 // A question, or a part of one.
 data ModelPart {
-  upload: Int,
+  id: Text,
+  upload_id: Text,
   line: Int,
-  product: Product,
+  market: Market,
   wording: Wording,
-  answer: ModelAnswer?,
+  subject: Subject = :general,
+  answer: Int?,  // its position in the model's answers
   holder: Expert? = none,
   claimed_on: Int = 0,
   passed_by: List<Expert> = [],
@@ -31,133 +82,395 @@ data ModelPart {
 
 data Model {
   today: Int = 0,
-  uploads: List<(Text, List<Wording>)> = [],
+  uploads: List<ModelUpload> = [],
   parts: List<ModelPart> = [],  // in the order of the replies
   answers: List<ModelAnswer> = [],
+  events: Set<Text> = Set(),  // the rarer things that have happened
 }
 
-fn Model.reusable(self, wording: Wording, product: Product) -> ModelAnswer? {
-  newest = try @answers.last_where(it => it.wording == wording and it.product == product)
-  if @today <= newest.last_day { copy newest } else { none }
+fn Model.status(self, at: Int) -> Text {
+  given = @answers[at]
+  if given.is_withdrawn {
+    "withdrawn"
+  } else if @today > given.last_day {
+    "expired"
+  } else {
+    "valid"
+  }
 }
 
-fn Model.upload(edit self, team: Office, product: Product, wordings: List<Wording>) {
+// The library's answer to a question, which may have expired.
+fn Model.in_library(self, wording: Wording, market: Market) -> Int? {
+  at = try @answers.find_last_where(
+    it => it.is_reusable and it.wording == wording and it.market == market
+  )
+  if @answers[at].is_withdrawn { none } else { at }
+}
+
+fn Model.reusable(self, wording: Wording, market: Market) -> Int? {
+  at = try @in_library(wording, market)
+  if @status(at) == "valid" { at } else { none }
+}
+
+fn Model.is_free(self, part: ModelPart) -> Bool {
+  part.answer is none and (part.holder is none or @today >= part.claimed_on + 3)
+}
+
+// ## The steps
+
+fn Model.upload(edit self, team: Office, market: Market, wordings: List<Wording>) {
+  lines = List.filled_by(wordings.size, i => {
+    json.object()
+      .put("number", number(i))
+      .put("text", as_asked(wordings[i]))
+      .put("subject", "general")
+      .finish()
+  })
+
+  head = json.object()
+    .put("buyer", "Acme")
+    .put("product", market.product)
+    .put("region", market.region)
+    .finish()
+  id = team.sam.post(
+    "/questionnaires",
+    head.trim_suffix("}") + `,"questions":[` + lines.join(",") + "]}",
+  ).text_at("id")
+
+  (ids, sortings) = (team.column(id, "id"), team.column(id, "sorted_as"))
+  expect ids.size == wordings.size
   for line, wording in wordings {
-    @parts.push(ModelPart {
-      upload: @uploads.size,
-      line,
-      product,
-      wording,
-      answer: @reusable(wording, product),
-    })
+    answer = @reusable(wording, market)
+    has_similar = Market.all.any(other => @in_library(wording, other) is not none)
+    expect sortings[line]
+      == if answer is not none { "reuse" } else if has_similar { "confirm" } else { "fresh" }
+    @events.add("sorted as {sortings[line]}")
+    @parts.push(ModelPart { id: ids[line], upload_id: id, line, market, wording, answer })
   }
 
-  @uploads.push((team.upload(wordings.map(it => copy it.name), product.name), wordings))
+  @uploads.push(ModelUpload { id, market, wordings })
 }
 
-// Returns how many questions the bundle has.
-fn Model.claim_bundle(edit self, expert: Expert) -> Int {
-  var upload: Int? = none, count = 0
+// The buyer counts down, and spaces their questions oddly.
+fn number(line: Int) -> Text { "{9 - line}" }
+fn as_asked(wording: Wording) -> Text { " {wording.name}\n" }
+
+// Returns the ids of the bundle's tasks.
+fn Model.claim_bundle(edit self, expert: Expert, subject: Subject, limit: Int) -> List<Text> {
+  offered =
+    @parts.filter(it => @is_free(it) and it.subject == subject and not it.passed_by.has(expert))
+  oldest = offered.first() else return []
+  ids = offered.filter(it => it.upload_id == oldest.upload_id).first_items(limit).map(it => it.id)
   for edit part in @parts {
-    is_held = part.holder is not none and @today < part.claimed_on + 3
-    if part.answer is not none or is_held or part.passed_by.has(expert) { continue }
-    if (upload else part.upload) != part.upload { break }
-    upload = part.upload
+    if not ids.has(part.id) { continue }
+    if part.holder is some(holder) and holder != expert { @events.add("took over") }
     part.holder = expert
     part.claimed_on = @today
-    count += 1
   }
 
-  count
+  ids
 }
 
-fn Model.work(edit self, team: Office, client: TestClient, expert: Expert, work: Work) {
+fn Model.work(edit self, client: TestClient, expert: Expert, work: Work) {
   at = @parts.find_where(it => it.holder == expert) else return
-  var part = @parts[at]
-  progress = team.sam.get("/questionnaires/{@uploads[part.upload].0}")
-  task_id = nth_unsplit_task(progress, @parts[..at].count(it => it.upload == part.upload))
+  part = @parts[at]
+  by_expert = Signed { name: expert.name, date: date_of(Clock.now()) }
   match work {
-    :answer_briefly | :answer_for_long => {
-      (text, days) = ("Answer {@answers.size}", if work is :answer_briefly { 1 } else { 3 })
-      expect answer(client, task_id, text, days).status() == 201
-      given = ModelAnswer {
-        wording: part.wording,
-        product: part.product,
-        text,
-        author: expert,
-        last_day: @today + days - 1,
-      }
-
-      @answers.push(given)
-      @parts[at] = ModelPart { ..part, answer: given, holder: none }
+    :write(terms) => {
+      text = "Answer {@answers.size}"
+      form = json.object()
+        .put("text", text)
+        .put("valid_for_days", terms.days)
+        .put("is_reusable", terms.is_reusable)
+      id = client.post("/tasks/{part.id}/answer", form.finish()).text_at("id")
+      @settle(at, id, text, by_expert, none, terms)
     }
-    :pass => {
-      expect office.pass(client, task_id).status() == 204
-      @parts[at] = ModelPart { ..part, holder: none, passed_by: part.passed_by + [expert] }
+    :confirm(pick, terms) => {
+      source = @answers[picked(pick, @answers.size) else return]
+      form = json.object()
+        .put("answer_id", source.id)
+        .put("valid_for_days", terms.days)
+        .put("is_reusable", terms.is_reusable)
+      reply = client.post("/tasks/{part.id}/confirm", form.finish())
+      is_current = @in_library(source.wording, source.market) is some(current)
+        and @answers[current].text == source.text
+      may_confirm = is_current and source.is_reusable and not source.is_withdrawn
+      expect reply.status() == if may_confirm { 201 } else { 409 }
+      @events.add(if may_confirm { "confirmed" } else { "refused a confirmation" })
+      if may_confirm {
+        @settle(at, reply.text_at("id"), source.text, source.written, by_expert, terms)
+      }
+    }
+    :pass(subject) => {
+      expect office.pass(client, part.id, json.object().put("subject", subject.name).finish())
+          .status()
+        == 204
+      @parts[at] = ModelPart { ..part, subject, holder: none, passed_by: part.passed_by + [expert] }
     }
     :split(first, second) => {
-      expect split_ids(client, task_id, [first.name, second.name]).size == 2
+      ids = split_ids(client, part.id, [as_asked(first), as_asked(second)])
+      expect ids.size == 2
+      if not part.passed_by.is_empty() { @events.add("split after a pass") }
       _ = @parts.remove(at)
-      for wording in [second, first] {
-        reused = @reusable(wording, part.product)
-        holder: Expert? = if reused is none { expert } else { none }
-        @parts.insert(at, ModelPart { ..part, wording, answer: reused, holder, claimed_on: @today })
+      for i, wording in [first, second] {
+        answer = @reusable(wording, part.market)
+        holder: Expert? = if answer is none { expert } else { none }
+        @parts.insert(at + i, ModelPart {
+          ..part,
+          id: ids[i],
+          wording,
+          answer,
+          holder,
+          claimed_on: @today,
+        })
       }
+    }
+    :release => {
+      expect client.post("/tasks/{part.id}/release", "").status() == 204
+      @parts[at].holder = none
     }
     :keep => {}
   }
 }
 
-fn nth_unsplit_task(progress: Reply, n: Int) -> Text {
-  (ids, statuses) = (pluck(progress, "tasks", "id"), pluck(progress, "tasks", "status"))
-  unsplit = List.filled_by(ids.size, i => i).filter(i => statuses[i] != "split")
-  ids[unsplit[n]]
+fn date_of(moment: Moment) -> Text { "{moment}".first_bytes(10) }
+
+fn Model.settle(
+  edit self,
+  at: Int,
+  id: Text,
+  text: Text,
+  written: Signed,
+  confirmed: Signed?,
+  terms: Terms,
+) {
+  @parts[at].answer = @answers.size
+  @parts[at].holder = none
+  @answers.push(ModelAnswer {
+    id,
+    wording: @parts[at].wording,
+    market: @parts[at].market,
+    text,
+    written,
+    confirmed,
+    last_day: @today + terms.days - 1,
+    is_reusable: terms.is_reusable,
+  })
 }
 
-fn Model.expect_reply(self, team: Office, upload: Int) {
-  (id, wordings) = @uploads[upload]
-  (reply, parts) = (team.reply(id), @parts.filter(it => it.upload == upload))
-  is_complete = parts.all(it => it.answer is some(given) and @today <= given.last_day)
-  expect reply.json_at("is_complete") == "{is_complete}"
-  expect pluck(reply, "lines", "number") == List.filled_by(wordings.size, i => "Q{i + 1}")
-
-  for line, wording in wordings {
-    expect reply.text_at("lines.{line}.question") == wording.name
-    in_line = parts.filter(it => it.line == line)
-    expect reply.int_at("lines.{line}.parts.size") == in_line.size
-    for i, part in in_line {
-      at = "lines.{line}.parts.{i}"
-      expect reply.text_at("{at}.question") == part.wording.name
-      if part.answer is some(given) {
-        expect reply.text_at("{at}.answer.text") == given.text
-        expect reply.text_at("{at}.answer.author") == given.author.name
-      } else {
-        expect reply.json_at("{at}.answer") == "null"
-      }
+fn Model.withdraw(edit self, team: Office, at: Int) {
+  wrong = @answers[at]
+  expect team.admin.post("/answers/{wrong.id}/withdraw", "").status() == 204
+  for edit other in @answers {
+    if other.text != wrong.text { continue }
+    if other.market == wrong.market { other.is_withdrawn = true }
+    if other.id != wrong.id {
+      @events.add(if other.market == wrong.market { "withdrew a copy" } else { "spared a copy" })
     }
   }
 }
 
+fn Model.recheck(edit self, team: Office, upload_id: Text) {
+  expect team.sam.post("/questionnaires/{upload_id}/recheck", "").status() == 200
+  for at in 0..@parts.size {
+    part = @parts[at]
+    if part.upload_id != upload_id or part.holder is not none { continue }
+    status = part.answer.map(given => @status(given)) else "waiting"
+    if status == "valid" { continue }
+    @parts[at].answer = @reusable(part.wording, part.market)
+    @events.add(
+      if @parts[at].answer is none { "left {status} open" } else { "reused on a recheck" }
+    )
+  }
+}
+
+fn Model.move(edit self, team: Office, at: Int, subject: Subject) {
+  part = @parts[at]
+  reply =
+    team.sam.post("/tasks/{part.id}/move", json.object().put("subject", subject.name).finish())
+  expect reply.status() == if @is_free(part) { 204 } else { 409 }
+  @events.add(if @is_free(part) { "moved" } else { "refused a move" })
+  if @is_free(part) { @parts[at] = ModelPart { ..part, subject, holder: none } }
+}
+
+fn Model.take_step(edit self, team: Office, step: Step) {
+  match step {
+    :upload(market, first, second) => @upload(team, market, [first, second])
+    :turn(expert, subject, work) => {
+      client = if expert is :eve { team.eve } else { team.fay }
+      expect claim_ids(client, subject.name, limit: 2) == @claim_bundle(expert, subject, 2)
+      @work(client, expert, work)
+    }
+    :withdraw(pick) => @withdraw(team, picked(pick, @answers.size) else return)
+    :recheck(pick) => @recheck(team, @uploads[picked(pick, @uploads.size) else return].id)
+    :move(pick, subject) => @move(team, picked(pick, @parts.size) else return, subject)
+    :delete(pick) => {
+      id = @uploads.remove(picked(pick, @uploads.size) else return).id
+      expect team.sam.delete("/questionnaires/{id}").status() == 204
+      expect team.reply(id).status() == 404
+      @parts.retain(it => it.upload_id != id)
+    }
+    :wait_a_day => {
+      wait(day)
+      @today += 1
+    }
+    :crash => {
+      kill()
+      start([])
+    }
+  }
+}
+
+// ## What the server shows
+
+data SeenAnswer {
+  id: Text,
+  text: Text,
+  author: Text,
+  written_at: Moment,
+  confirmed_by: Text?,
+  confirmed_at: Moment?,
+  status: Text,
+}
+
+data SeenPart { question: Text, answer: SeenAnswer? }
+data SeenLine { number: Text, question: Text, is_complete: Bool, parts: List<SeenPart> }
+data SeenReply is Json { is_complete: Bool, lines: List<SeenLine> }
+
+fn Model.is_complete(self, parts: [ModelPart]) -> Bool {
+  parts.all(it => it.answer is some(at) and @status(at) == "valid")
+}
+
+fn Model.expect_reply(self, team: Office, upload: ModelUpload) {
+  reply = json.decode<SeenReply>(team.reply(upload.id).body)
+  parts = @parts.filter(it => it.upload_id == upload.id)
+  expect reply.is_complete == @is_complete(parts)
+  expect reply.lines.map(it => it.question) == upload.wordings.map(as_asked)
+  for line, seen in reply.lines {
+    in_line = parts.filter(it => it.line == line)
+    expect seen.number == number(line) and seen.is_complete == @is_complete(in_line)
+    expect seen.parts.map(it => it.question) == in_line.map(it => copy it.wording.name)
+    for i, part in in_line {
+      expect seen.parts[i].answer?.id == part.answer.map(at => @answers[at].id)
+      (some(shown), some(at)) = (seen.parts[i].answer, part.answer) else continue
+      given = @answers[at]
+      expect shown.text == given.text and shown.status == @status(at)
+      expect Signed { name: shown.author, date: date_of(shown.written_at) } == given.written
+      expect shown.confirmed_by == given.confirmed?.name
+      expect shown.confirmed_at.map(date_of) == given.confirmed?.date
+    }
+  }
+}
+
+data SeenTask { id: Text, subject: Text, status: Text, holder: Text?, passed_by: List<Text> }
+data SeenProgress is Json { tasks: List<SeenTask> }
+
+fn Model.as_task(self, part: ModelPart) -> SeenTask {
+  status = if part.answer is some(at) {
+    if @status(at) == "valid" { "answered" } else { "outdated" }
+  } else if not @is_free(part) {
+    "claimed"
+  } else if Expert.all.all(expert => part.passed_by.has(expert)) {
+    "stranded"
+  } else {
+    "waiting"
+  }
+
+  SeenTask {
+    id: part.id,
+    subject: part.subject.name,
+    status,
+    holder: part.holder.map(it => copy it.name),
+    passed_by: part.passed_by.map(it => copy it.name),
+  }
+}
+
+fn Model.expect_progress(self, team: Office, upload: ModelUpload) {
+  progress = json.decode<SeenProgress>(team.sam.get("/questionnaires/{upload.id}").body)
+  expect progress.tasks.filter(it => it.status != "split")
+    == @parts.filter(it => it.upload_id == upload.id).map(it => @as_task(it))
+}
+
+// ## The tests
+
+// Takes the steps in both, compares them after each one, and returns the events that happened.
+fn compare(first_day: Office, steps: [Step]) -> Set<Text> {
+  var model = Model {}, team = copy first_day
+  model.upload(team, :cloud_eu, [:owner, :address])
+  for step in steps {
+    model.take_step(team, step)
+    if step is :wait_a_day {  // A long run would outlast their sessions.
+      team = Office {
+        admin: log_in("admin"),
+        sam: log_in("sam"),
+        eve: log_in("eve"),
+        fay: log_in("fay"),
+      }
+    }
+
+    for upload in model.uploads {
+      model.expect_reply(team, upload)
+      model.expect_progress(team, upload)
+    }
+  }
+
+  model.events
+}
+
+type Steps = List<Step> where it.size <= 24
+
 test "the server agrees with a plain model" (steps: Steps) {
   set_time_limit(5m)
-  with_office(team => {
-    var model = Model {}
-    model.upload(team, :cloud, [:owner, :address])
-    for step in steps {
-      match step {
-        :upload(product, first, second) => model.upload(team, product, [first, second])
-        :turn(expert, work) => {
-          client = if expert is :eve { team.eve } else { team.fay }
-          expect claim_ids(client, limit: 200).size == model.claim_bundle(expert)
-          model.work(team, client, expert, work)
-        }
-        :wait_a_day => {
-          wait(day)
-          model.today += 1
-        }
-      }
+  with_office(team => { _ = compare(team, steps) })
+}
 
-      for upload in 0..model.uploads.size { model.expect_reply(team, upload) }
-    }
+// Most of these steps are turns, since it takes several before there's much to withdraw or recheck.
+fn busy_step(edit rng: random.Rng) -> Step {
+  (first, second) = (Wording.all[rng.below(3)], Wording.all[rng.below(3)])
+  (pick, terms) = (rng.below(6), Terms.all[rng.below(3)])
+  subject: Subject = if rng.chance(0.25) { :security } else { :general }
+  work: Work = match rng.below(14) {
+    0..=3 => :write(terms)
+    4..=8 => :confirm(pick, terms)
+    9..=10 => :pass(Subject.all[rng.below(2)])
+    11 => :split(first, second)
+    12 => :release
+    else => :keep
+  }
+
+  match rng.below(40) {
+    0..=4 => :upload(Market.all[rng.below(3)], first, second)
+    5..=6 => :withdraw(pick)
+    7..=10 => :recheck(pick)
+    11..=12 => :move(pick, subject)
+    13..=15 => :delete(pick)
+    16..=19 => :wait_a_day
+    20 => :crash
+    else => :turn(Expert.all[rng.below(2)], subject, work)
+  }
+}
+
+test "it agrees through a long, busy run, in which all of the rarer things happen" {
+  set_time_limit(5m)
+  var rng = random.new(1)
+  steps = List.filled_by(400, _ => busy_step(edit rng))
+  with_office(team => {
+    expect compare(team, steps).keys().sorted() == [
+      "confirmed",
+      "left expired open",
+      "left waiting open",
+      "left withdrawn open",
+      "moved",
+      "refused a confirmation",
+      "refused a move",
+      "reused on a recheck",
+      "sorted as confirm",
+      "sorted as fresh",
+      "sorted as reuse",
+      "spared a copy",
+      "split after a pass",
+      "took over",
+      "withdrew a copy",
+    ]
   })
 }
