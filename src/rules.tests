@@ -82,6 +82,8 @@ test "a questionnaire is only added or deleted, by its salesperson" {
     is none
   expect broken_rule("eve", state => state.questionnaires.put("new", questionnaire_of("eve")))
     == rule
+  expect broken_rule("sam", state => state.questionnaires.put("new", questionnaire_of("eve")))
+    == rule
   expect broken_rule("eve", state => state.questionnaires.remove("acme")) == rule
   expect broken_rule("sam", state => _ =
       state.questionnaires.update("acme", it => { it.scope.region = "us" }))
@@ -141,6 +143,38 @@ test "nobody takes a task from its holder" {
   expect broken_by_edit("admin", "held by eve", it => { it.status = :waiting }) == rule
 }
 
+// Returns the rule that's broken if Fay takes a task that Eve holds for this much longer.
+fn broken_by_taking(time_left: Duration) -> Text? {
+  var before = sample_state()
+  hold = Hold { expert_id: "eve", until: Moment.epoch() + time_left }
+  before.tasks.put("held by eve", Task { ..new_task(), status: :held(hold) })
+  broken_from(before, "fay", state => {
+    state.tasks.put("held by eve", Task { ..new_task(), status: held_by("fay") })
+  })
+}
+
+test "a claim is safe until its last moment" {
+  expect broken_by_taking(1ms) == "nobody takes a task from its holder"
+  expect broken_by_taking(0s) is none
+}
+
+// Returns the rule that's broken if Eve answers her task with this answer.
+fn broken_by_answering(answer: Answer) -> Text? {
+  var before = sample_state()
+  before.answers.put("by eve", answer)
+  broken_from(before, "eve", state => {
+    expect state.tasks.update("held by eve", it => { it.status = :answered("by eve") })
+  })
+}
+
+test "a holder's answer is one that they approved, for that question, product and region" {
+  (rule, own) = ("only its holder answers a task", answer_by("eve"))
+  expect broken_by_answering(own) is none
+  expect broken_by_answering(answer_by("fay")) == rule
+  expect broken_by_answering(Answer { ..own, wording: "How?" }) == rule
+  expect broken_by_answering(Answer { ..own, scope: Scope { ..cloud_in_eu, region: "us" } }) == rule
+}
+
 test "only its holder answers a task" {
   rule = "only its holder answers a task"
   expect broken_by_edit("eve", "held by eve", it => { it.status = :answered("by eve") }) is none
@@ -162,6 +196,26 @@ test "an answer keeps its true words, author and date" {
   expect broken_rule("eve", state => state.answers.put("new", confirmed)) == rule
   expect broken_rule("fay", state => state.answers.put("new", Answer { ..reworded, confirmation }))
     == rule
+}
+
+test "an answer can't be backdated, or confirmed under another author or date" {
+  rule = "an answer keeps its true words, author and date"
+  (by_eve, by_fay) = (answer_by("eve").written, answer_by("fay").written)
+  earlier = Moment.epoch() - 1ms
+  backdated = Answer { ..answer_by("fay"), written: Signature { ..by_fay, at: earlier } }
+  confirmation = Confirmation { signature: by_fay, original_id: "by eve" }
+  confirmed = Answer { ..answer_by("eve"), confirmation }
+  for forged in [
+    backdated,
+    Answer { ..confirmed, written: by_fay },
+    Answer { ..confirmed, written: Signature { ..by_eve, at: earlier } },
+    Answer { ..confirmed, confirmation: Confirmation { ..confirmation, original_id: "missing" } },
+  ] {
+    expect broken_rule("fay", state => state.answers.put("new", forged)) == rule
+  }
+
+  prolonged = Answer { ..answer_by("eve"), expires_at: Moment.epoch() + 2h }
+  expect broken_rule("eve", state => state.answers.put("by eve", prolonged)) == rule
 }
 
 // Returns the rule that's broken by changing the standing of the sample's answer.
@@ -221,7 +275,18 @@ test "a part comes from a held task, and remembers who passed that on" {
   expect broken_rule("eve", state => state.tasks.put("part", new_task())) == rule
 }
 
+// Returns the rule that's broken if Eve marks a task as split, and adds parts of the one she holds.
+fn broken_by_splitting(task_id: Str, part_count: Int) -> Text? {
+  part = Task { ..new_task(), parent_id: "held by eve", passed_by: ["gus"] }
+  broken_rule("eve", state => {
+    expect state.tasks.update(task_id, it => { it.status = :split })
+    for i in 0..part_count { state.tasks.put("part {i}", part) }
+  })
+}
+
 test "only its holder splits a task, and parts take its place" {
   rule = "only its holder splits a task, and parts take its place"
-  expect broken_by_edit("eve", each("waiting", "held by eve"), it => { it.status = :split }) == rule
+  expect broken_by_splitting("held by eve", 2) is none
+  expect broken_by_splitting("held by eve", each(0, 1)) == rule
+  expect broken_by_splitting("waiting", each(0, 2)) == rule
 }
