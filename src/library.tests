@@ -49,3 +49,36 @@ test "withdrawing an answer withdraws its confirmations, but only for its produc
     expect team.column(team.upload(["Do you make backups?"]), "status") == ["answered"]
   })
 }
+
+test "someone who has left an answer's subject can withdraw it only if they approved it" {
+  with_office(team => {
+    original_id = team.approve("Are you certified?", "Yes.").text_at("id")
+    _ = team.upload(["Are you certified?"], region: "us")
+    copy_id = confirm(team.fay, claim_ids(team.fay)[0], original_id).text_at("id")
+    for name in ["eve", "fay"] {
+      path = "/people/{office.person_id(team.admin, name)}"
+      expect team.admin.put(path, `{"is_salesperson":false,"subjects":[]}`).status() == 204
+    }
+
+    expect team.eve.post("/answers/{copy_id}/withdraw", "").status() == 403
+    expect team.fay.post("/answers/{original_id}/withdraw", "").status() == 403
+    expect team.fay.post("/answers/{copy_id}/withdraw", "").status() == 204
+    expect team.eve.post("/answers/{original_id}/withdraw", "").status() == 204
+  })
+}
+
+test "the library lists neither replaced answers nor those for a single buyer" {
+  with_office(team => {
+    _ = team.upload(List.filled(3, "Why?"))
+    ids = claim_ids(team.eve)
+    for i, form in [
+      `{"text":"Old."}`,
+      `{"text":"New."}`,
+      `{"text":"Acme's.","is_reusable":false}`,
+    ] {
+      expect team.eve.post("/tasks/{ids[i]}/answer", form).status() == 201
+    }
+
+    expect pluck(team.sam.get("/answers"), "answers", "text") == ["New."]
+  })
+}

@@ -73,3 +73,19 @@ test "an expert's questions go back to the queue when they lose the subject" {
     expect team.column(id, "status") == ["waiting"]
   })
 }
+
+test "only its own salesperson or the admin moves or rechecks, and only to a subject that exists" {
+  with_office(team => {
+    id = team.upload(["A?"])
+    (move, recheck) = ("/tasks/{team.column(id, "id")[0]}/move", "/questionnaires/{id}/recheck")
+    sue = office.salesperson(team.admin, "sue")
+    expect sue.post(move, `{"subject":"security"}`).status() == 403
+    expect sue.post(recheck, "").status() == 403
+
+    manager = each(team.sam, team.admin)
+    expect manager.post(move, `{"subject":"astrology"}`).status() == 400
+    expect manager.post(move, `{"subject":"security"}`).status() == 204
+    expect manager.post(recheck, "").status() == 200
+    expect team.column(id, "subject") == ["security"]
+  })
+}

@@ -127,3 +127,29 @@ test "an answer for just one buyer can't be confirmed, even if the library has t
     expect office.confirm(team.eve, ids[2], one_off_id).status() == 409
   })
 }
+
+test "an answer or a confirmation lasts a year unless its expert says otherwise" {
+  with_office(team => {
+    _ = team.upload(["Why?", "Why?"])
+    ids = claim_ids(team.eve)
+    written = team.eve.post("/tasks/{ids[0]}/answer", `{"text":"Because."}`)
+    expect written.text_at("expires_at").starts_with("2028-02-29")
+    wait(day)
+    confirmed = office.confirm(team.eve, ids[1], written.text_at("id"))
+    expect confirmed.text_at("expires_at").starts_with("2028-03-01")
+  })
+}
+
+test "a question doesn't return to an expert who passed it on, left and came back" {
+  with_office(team => {
+    _ = team.upload(["Why?"])
+    expect pass(team.eve, claim_ids(team.eve)[0]).status() == 204
+    path = "/people/{office.person_id(team.admin, "eve")}"
+    expect team.admin.delete(path).status() == 204
+    code = team.admin.post("{path}/invitation", "").text_at("code")
+    expect office.join("eve", code).status() == 204
+    expect team.admin.put(path, `{"is_salesperson":false,"subjects":["general"]}`).status() == 204
+    expect claim_ids(office.log_in("eve")).is_empty()
+    expect claim_ids(team.fay).size == 1
+  })
+}
