@@ -13,6 +13,9 @@
   so it's shown as stranded until it's moved to another subject or the subject gets a new expert.
 - **Does passing a question on cover its twins?** No. The same words under another number, or from
   another buyer, are another question, and may go to that expert.
+- **Can withdrawn words come back?** Only by an expert's hand. A withdrawal covers one product and
+  region, so a confirmation of the same words for another stays in the library. It may then be
+  suggested where they were withdrawn, with no warning, and an expert may confirm it.
 - **Are questionnaires confidential within the company?** They're taken not to be. Every colleague
   can read them all, since experts need the questions around their own.
 
@@ -24,8 +27,8 @@
 3. A question never returns to an expert who passed it on, and nor does a part of it.
 4. Only the expert who has claimed a question can answer it, and nobody takes it from them while
    their claim lasts, unless they lose the subject or the questionnaire is deleted.
-5. An answer's words, author and date are never changed. Once it's withdrawn it stays withdrawn, and
-   once it has left the library it never comes back.
+5. An answer's words, author and date are never changed, and nor is a person's name. A withdrawn
+   answer stays withdrawn, and one that's outside the library never enters it later.
 6. A reply isn't called complete while any part of a question lacks a valid answer.
 7. A question that has a valid answer is never reopened, and nor is one that has been split.
 8. Every question has at least one part in the reply, and a part's answer was approved for exactly
