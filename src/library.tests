@@ -50,6 +50,36 @@ test "withdrawing an answer withdraws its confirmations, but only for its produc
   })
 }
 
+test "withdrawn words don't come back from their confirmation for another region" {
+  with_office(team => {
+    asked: Text = "Are you certified?"
+    answer_id = team.approve(asked, "Yes.").text_at("id")
+    _ = team.upload([asked], region: "us")
+    copy_id = confirm(team.fay, claim_ids(team.fay)[0], answer_id).text_at("id")
+    expect team.eve.post("/answers/{answer_id}/withdraw", "").status() == 204
+
+    id = team.upload([asked])
+    task_id = claim_ids(team.fay)[0]
+    expect confirm(team.fay, task_id, copy_id).status() == 409
+    expect team.column(id, "sorted_as") == ["fresh"]
+
+    // An expert can still write them afresh, under their own name, or confirm them elsewhere.
+    expect office.answer(team.fay, task_id, "Yes.").text_at("author") == "fay"
+    _ = team.upload([asked], product: "desktop")
+    expect confirm(team.fay, claim_ids(team.fay)[0], copy_id).status() == 201
+  })
+}
+
+test "a suggestion from another region goes once its words are withdrawn for the task's own" {
+  with_office(team => {
+    answer_id = team.approve("Are you certified?", "Yes.").text_at("id")
+    id = team.upload(["Are you certified?", "Are you certified?"], region: "us")
+    copy_id = confirm(team.fay, claim_ids(team.fay)[0], answer_id).text_at("id")
+    expect team.fay.post("/answers/{copy_id}/withdraw", "").status() == 204
+    expect not team.sam.get("/questionnaires/{id}").contains("suggestion")
+  })
+}
+
 test "someone who has left an answer's subject can withdraw it only if they approved it" {
   with_office(team => {
     original_id = team.approve("Are you certified?", "Yes.").text_at("id")
