@@ -112,6 +112,10 @@ fn Model.reusable(self, wording: Wording, market: Market) -> Int? {
   if @status(at) == "valid" { at } else { none }
 }
 
+fn Model.is_wrong_for(self, market: Market, text: Str) -> Bool {
+  @answers.any(it => it.is_withdrawn and it.market == market and it.text == text)
+}
+
 fn Model.is_free(self, part: ModelPart) -> Bool {
   part.answer is none and (part.holder is none or @today >= part.claimed_on + 3)
 }
@@ -141,7 +145,10 @@ fn Model.upload(edit self, team: Office, market: Market, wordings: List<Wording>
   expect ids.size == wordings.size
   for line, wording in wordings {
     answer = @reusable(wording, market)
-    has_similar = Market.all.any(other => @in_library(wording, other) is not none)
+    has_similar = Market.all.any(
+      other => @in_library(wording, other) is some(at)
+        and not @is_wrong_for(market, @answers[at].text)
+    )
     expect sortings[line]
       == if answer is not none { "reuse" } else if has_similar { "confirm" } else { "fresh" }
     @events.add("sorted as {sortings[line]}")
@@ -194,7 +201,9 @@ fn Model.work(edit self, client: TestClient, expert: Expert, work: Work) {
       reply = client.post("/tasks/{part.id}/confirm", form.finish())
       is_current = @in_library(source.wording, source.market) is some(current)
         and @answers[current].text == source.text
-      may_confirm = is_current and source.is_reusable and not source.is_withdrawn
+      is_in_library = is_current and source.is_reusable and not source.is_withdrawn
+      may_confirm = is_in_library and not @is_wrong_for(part.market, source.text)
+      if is_in_library and not may_confirm { @events.add("kept withdrawn words out") }
       expect reply.status() == if may_confirm { 201 } else { 409 }
       @events.add(if may_confirm { "confirmed" } else { "refused a confirmation" })
       if may_confirm {
@@ -457,6 +466,7 @@ test "it agrees through a long, busy run, in which all of the rarer things happe
   with_office(team => {
     expect compare(team, steps).keys().sorted() == [
       "confirmed",
+      "kept withdrawn words out",
       "left expired open",
       "left waiting open",
       "left withdrawn open",

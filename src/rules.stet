@@ -173,6 +173,16 @@ pub State is saved_state.Stored {
     kept_only_falls = tx.keeps_rule("an answer is only ever replaced or withdrawn", only_falls)
     proved require kept_only_falls
 
+    // A confirmation is a new answer, so that rule alone would let the same words back in.
+    stay_out = answers.all_changes(before.answers, (_, was, now) => {
+      (none, some(added)) = (was, now) else return true
+      confirmation = added.confirmation else return true
+      not before.is_withdrawn_for(added.scope, confirmation.original_id)
+    })
+
+    kept_stay_out = tx.keeps_rule("words aren't confirmed where they were withdrawn", stay_out)
+    proved require kept_stay_out
+
     // Only tests skip these proofs, since package.stet doesn't let a route. The last one is what
     // matters, and the others split up its work.
     if not tx.skips_proof {

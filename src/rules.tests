@@ -237,6 +237,30 @@ test "an answer is only ever replaced or withdrawn" {
   expect broken_by_standing(:approved, :one_off) == rule
 }
 
+// Returns the rule that's broken if Fay confirms Eve's answer for the cloud in the EU, once this
+// copy of it has been withdrawn.
+fn broken_by_confirming(withdrawn_id: Str, withdrawn_for: Scope) -> Text? {
+  confirmation = Confirmation { signature: answer_by("fay").written, original_id: "by eve" }
+  confirmed = Answer { ..answer_by("eve"), wording: "How?", confirmation }
+  var before = sample_state()
+  before.answers.put("copy", Answer { ..confirmed, standing: :replaced })
+  before.answers.put("unrelated", Answer { ..answer_by("eve"), standing: :replaced })
+  expect before.answers.update(withdrawn_id, it => {
+    it.scope = withdrawn_for
+    it.standing = :withdrawn
+  })
+
+  broken_from(before, "fay", state => state.answers.put("new", confirmed))
+}
+
+test "words aren't confirmed where they were withdrawn" {
+  (rule, id) = ("words aren't confirmed where they were withdrawn", each("by eve", "copy"))
+  expect broken_by_confirming(id, cloud_in_eu) == rule
+  expect broken_by_confirming(id, Scope { ..cloud_in_eu, region: "us" }) is none
+  expect broken_by_confirming(id, Scope { ..cloud_in_eu, product: "desktop" }) is none
+  expect broken_by_confirming("unrelated", cloud_in_eu) is none
+}
+
 test "a task never returns to an expert who passed it on" {
   rule = "a task never returns to an expert who passed it on"
   expect broken_by_edit("fay", "passed by eve", it => { it.status = held_by("fay") }) is none

@@ -64,7 +64,8 @@ pub TaskIndexes is store.Indexes<Text, Task> {
 
 pub data AnswerIndexes {
   library: store.Index<(Text, Text, Text)>,  // the approved answers, by product, region and wording
-  original: store.Index<Text>,               // an answer and all of its confirmations
+  original: store.Index<Text>,  // an answer and all of its confirmations
+  withdrawn: store.Index<(Text, Text, Text)>,  // by product, region and original
 }
 
 pub AnswerIndexes is store.Indexes<Text, Answer> {
@@ -72,6 +73,10 @@ pub AnswerIndexes is store.Indexes<Text, Answer> {
     @original.add(answer.original_id(id))
     if answer.standing is :approved {
       @library.add_unique((answer.scope.product, answer.scope.region, answer.wording))
+    }
+
+    if answer.standing is :withdrawn {
+      @withdrawn.add((answer.scope.product, answer.scope.region, answer.original_id(id)))
     }
   }
 }
@@ -182,6 +187,18 @@ pub fn State.library_answer(self, scope: Scope, wording: Str) -> (Text, Answer)?
 // The library's answer to the same question as this one, which may have been replaced since.
 pub fn State.current_version(self, answer: Answer) -> (Text, Answer)? {
   @library_answer(answer.scope, answer.wording)
+}
+
+// Whether an answer, or any confirmation of it, has been withdrawn for this product and region.
+pub fn State.is_withdrawn_for(self, scope: Scope, original_id: Str) -> Bool {
+  claim result == any id: Text {
+    @answers.row(id) is some(wrong)
+      and wrong.standing is :withdrawn
+      and wrong.scope == scope
+      and (wrong.confirmation?.original_id else id) == original_id
+  }
+
+  @answers.count_by(it => it.withdrawn, (scope.product, scope.region, original_id)) > 0
 }
 
 pub fn State.add_answer(edit self, id: Str, take answer: Answer) {
