@@ -13,9 +13,6 @@
   so it's shown as stranded until it's moved to another subject or the subject gets a new expert.
 - **Does passing a question on cover its twins?** No. The same words under another number, or from
   another buyer, are another question, and may go to that expert.
-- **Can withdrawn words come back?** Only by an expert's hand. A withdrawal covers one product and
-  region, so a confirmation of the same words for another stays in the library. It may then be
-  suggested where they were withdrawn, with no warning, and an expert may confirm it.
 - **Are questionnaires confidential within the company?** They're taken not to be. Every colleague
   can read them all, since experts need the questions around their own.
 
@@ -28,7 +25,8 @@
 4. Only the expert who has claimed a question can answer it, and nobody takes it from them while
    their claim lasts, unless they lose the subject or the questionnaire is deleted.
 5. An answer's words, author and date are never changed, and nor is a person's name. A withdrawn
-   answer stays withdrawn, and one that's outside the library never enters it later.
+   answer stays withdrawn, and its words aren't confirmed again for that product and region. One
+   that's outside the library never enters it later.
 6. A reply isn't called complete while any part of a question lacks a valid answer.
 7. A question that has a valid answer is never reopened, and nor is one that has been split.
 8. Every question has at least one part in the reply, and a part's answer was approved for exactly
@@ -49,8 +47,9 @@
 - A confirmed answer keeps its first author and date, and also shows who confirmed it and when. It
   has its own expiry, and is reused for its new wording, product and region.
 - An expert may confirm any answer that's in the library, but not one that was for a single buyer,
-  or has been withdrawn, or replaced by different words. A task whose suggestion is withdrawn shows
-  none.
+  or has been withdrawn, or replaced by different words.
+- Words that were withdrawn for a product and region aren't suggested there, even from another
+  region's confirmation. An expert may still write them afresh, under their own name.
 - An answer may be withdrawn by whoever approved it, an expert in its subject, or the admin.
 - An expert whose three days are up can still answer, until someone else claims or moves the question.
 - An expert who loses a subject or is dismissed gives up their claims in it at once.

@@ -103,6 +103,7 @@ fn closest_answers(state: State, scope: Scope, wordings: [Text]) -> List<Text?> 
   var best: List<(Fit, Text)?> = List.filled(wordings.size, none)
   for row in state.answers.all_by(it => it.library) {
     answer = row.value()
+    if state.is_withdrawn_for(scope, answer.original_id(row.key())) { continue }
     for similar in finder.similar_to(answer.wording) {
       its_fit = fit(answer, similar.percent, scope, wordings[similar.position])
       if best[similar.position] is some((best_fit, _)) and its_fit <= best_fit { continue }

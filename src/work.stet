@@ -85,6 +85,13 @@ fn save_confirmed(edit state: State, edit tx: Tx, id: Str, form: ConfirmForm) ->
   }
 
   original_id = source.original_id(form.answer_id)
+  if state.is_withdrawn_for(state.scope_of(task), original_id) {
+    fail error.conflict(
+      "Those words were withdrawn for this product and region.",
+      code: "withdrawn",
+    )
+  }
+
   original = state.answer(original_id)
   copied = AnswerForm {
     text: original.text,
