@@ -1,5 +1,6 @@
 // Takes the largest questionnaire that's allowed through the built server, with a crash on the way.
 // Its questions all share half of their words, which is hard work for the comparison of wording.
+// It also withdraws an answer that has been confirmed thousands of times.
 import exec
 import json { Json }
 import settings
@@ -56,15 +57,17 @@ fn long_question(number: Int) -> Text {
   words.join(" ").first_bytes(longest_question - 1).pad_end(longest_question, '?')
 }
 
-fn upload(api: web.Client, region: Str, expected_sorting: Str) -> Text {
-  questions =
-    List.filled_by(question_count, i => Question { number: "{i}", text: long_question(i) })
-  form = json.object()
+fn upload_form(region: Str, texts: [Text]) -> Text {
+  json.object()
     .put("buyer", "Acme")
     .put("product", "cloud")
     .put("region", region)
-    .put("questions", questions)
+    .put("questions", List.filled_by(texts.size, i => Question { number: "{i}", text: texts[i] }))
     .finish()
+}
+
+fn upload(api: web.Client, region: Str, expected_sorting: Str) -> Text {
+  form = upload_form(region, List.filled_by(question_count, long_question))
   summary =
     timed("upload, all {expected_sorting}", () => call(api, "POST", "/questionnaires", form))
   check(
@@ -120,6 +123,48 @@ fn check_reply(api: web.Client, id: Str) {
   )
 }
 
+// Uploads the longest question this many times, and confirms the answer for each. Returns the
+// questionnaire's id.
+fn confirm_often(api: web.Client, region: Str, count: Int, answer_id: Str) -> Text {
+  form = upload_form(region, List.filled(count, region.pad_end(longest_question, '?')))
+  id = call(api, "POST", "/questionnaires", form).at("id").text()
+  confirmation = json.object().put("answer_id", answer_id).put("is_reusable", false).finish()
+  _ = tasks.map(claim_all(api), max_tasks: 16, task_id => {
+    _ = call(api, "POST", "/tasks/{task_id}/confirm", confirmation)
+  })
+
+  id
+}
+
+fn answers_in(api: web.Client, id: Str, field: Str) -> List<Text> {
+  var values = List<Text>()
+  reply = call(api, "GET", "/questionnaires/{id}/reply")
+  for line in reply.at("lines").items() {
+    values.push(line.at("parts").item(0).at("answer").at(field).text())
+  }
+
+  values
+}
+
+// Together, the confirmations are larger than the 64 MiB that one change to the store may write.
+fn withdraw_popular_answer(api: web.Client) {
+  first = call(api, "POST", "/questionnaires", upload_form("asia", ["Why?"])).at("id").text()
+  _ = claim_all(api)
+  answer_all(api)
+  answer_id = answers_in(api, first, "id")[0]
+  popular = List.filled_by(3, _ => confirm_often(api, "asia", question_count, answer_id))
+  abroad = confirm_often(api, "africa", 1, answer_id)
+
+  _ = call(api, "POST", "/answers/{answers_in(api, abroad, "id")[0]}/withdraw")
+  check(answers_in(api, abroad, "status") == ["withdrawn"], "a lone copy is withdrawn")
+  check(answers_in(api, first, "status") == ["valid"], "another region's is spared")
+
+  _ = timed("withdrawal", () => call(api, "POST", "/answers/{answer_id}/withdraw"))
+  for id in popular + [first] {
+    check(answers_in(api, id, "status").all(it => it == "withdrawn"), "every copy is withdrawn")
+  }
+}
+
 fn main() {
   url = settings.url("URL") else panic("URL isn't set")
   var api = web.Client { site: web.site(url), timeout: 120s }, server = start()
@@ -131,6 +176,8 @@ fn main() {
     "/people/{admin.at("id").text()}",
     `{"is_salesperson":true,"subjects":["general"]}`,
   )
+
+  withdraw_popular_answer(api)
 
   // This one is left whole, and fills the library.
   _ = upload(api, "eu", "fresh")
