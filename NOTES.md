@@ -51,6 +51,8 @@
 - Words that were withdrawn for a product and region aren't suggested there, even from another
   region's confirmation. An expert may still write them afresh, under their own name.
 - An answer may be withdrawn by whoever approved it, an expert in its subject, or the admin.
+- An answer with more than 500 copies is withdrawn in several steps, itself last. If that's cut
+  short, some copies are already withdrawn, and repeating the request finishes it.
 - An expert whose three days are up can still answer, until someone else claims or moves the question.
 - An expert who loses a subject or is dismissed gives up their claims in it at once.
 - A split isn't remembered for the next buyer, but the answers to its parts are.

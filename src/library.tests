@@ -112,3 +112,27 @@ test "the library lists neither replaced answers nor those for a single buyer" {
     expect pluck(team.sam.get("/answers"), "answers", "text") == ["New."]
   })
 }
+
+test "a withdrawal of more than a batch that's cut short isn't shown as done, and can be repeated" {
+  set_time_limit(2m)
+  with_office(team => {
+    answer_id = team.approve("Are you certified?", "Yes.").text_at("id")
+    id = team.upload(List.filled_by(batch_size + 1, i => "Q{i}?"))
+    for _ in 0..=batch_size / 200 {
+      for task_id in claim_ids(team.fay, limit: 200) {
+        expect confirm(team.fay, task_id, answer_id).status() == 201
+      }
+    }
+
+    path = "/answers/{answer_id}/withdraw"
+    expect team.sam.post(path, "").status() == 403
+    expect not team.reply(id).contains("withdrawn")
+
+    first = simulate(only: [:crash], () => team.eve.post(path, ""))
+    is_listed = team.sam.get("/answers?containing=certified").int_at("answers.size") == 1
+    if first.end is :status(204) { expect not is_listed }
+    if is_listed { expect team.eve.post(path, "").status() == 204 }
+    expect team.sam.get("/answers").int_at("answers.size") == 0
+    expect not team.reply(id).contains(`"valid"`)
+  })
+}

@@ -64,20 +64,20 @@ pub TaskIndexes is store.Indexes<Text, Task> {
 
 pub data AnswerIndexes {
   library: store.Index<(Text, Text, Text)>,  // the approved answers, by product, region and wording
-  original: store.Index<Text>,  // an answer and all of its confirmations
-  withdrawn: store.Index<(Text, Text, Text)>,  // by product, region and original
+
+  // These two group an answer with its confirmations, by product, region and the original's id.
+  withdrawn: store.Index<(Text, Text, Text)>,
+  not_withdrawn: store.Index<(Text, Text, Text)>,
 }
 
 pub AnswerIndexes is store.Indexes<Text, Answer> {
   fn add_keys(edit self, id: Text, answer: Answer) {
-    @original.add(answer.original_id(id))
     if answer.standing is :approved {
       @library.add_unique((answer.scope.product, answer.scope.region, answer.wording))
     }
 
-    if answer.standing is :withdrawn {
-      @withdrawn.add((answer.scope.product, answer.scope.region, answer.original_id(id)))
-    }
+    group = (answer.scope.product, answer.scope.region, answer.original_id(id))
+    if answer.standing is :withdrawn { @withdrawn.add(group) } else { @not_withdrawn.add(group) }
   }
 }
 
