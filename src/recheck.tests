@@ -32,6 +32,23 @@ test "a recheck reuses an answer that came after the upload, unless an expert ho
   })
 }
 
+test "a recheck reuses an answer for a question whose claim has run out" {
+  with_office(team => {
+    id = team.upload(["Why?", "How?", "Why?"])
+    ids = claim_ids(team.eve, limit: 2)
+    expect answer(team.fay, claim_ids(team.fay)[0], "Because.").status() == 201
+    wait(3 * day)
+    expect team.column(id, "status") == ["waiting", "waiting", "answered"]
+
+    expect team.sam.post("/questionnaires/{id}/recheck", "").status() == 200
+    expect team.column(id, "status") == ["answered", "waiting", "answered"]
+    expect answer(team.eve, ids[0], "No reason.").status() == 409
+
+    // The library has no answer to the other one, so its late expert can still give one.
+    expect answer(team.eve, ids[1], "Carefully.").status() == 201
+  })
+}
+
 test "a recheck doesn't take a question from an expert who claims it at the same time" {
   with_office(team => {
     id = team.upload(["Why?"])
