@@ -283,10 +283,12 @@ fn Model.recheck(edit self, team: Office, upload_id: Text) {
   expect team.sam.post("/questionnaires/{upload_id}/recheck", "").status() == 200
   for at in 0..@parts.size {
     part = @parts[at]
-    if part.upload_id != upload_id or part.holder is not none { continue }
+    if part.upload_id != upload_id or (part.answer is none and not @is_free(part)) { continue }
     status = part.answer.map(given => @status(given)) else "waiting"
     if status == "valid" { continue }
     @parts[at].answer = @reusable(part.wording, part.market)
+    if @parts[at].answer is not none { @parts[at].holder = none }
+    if part.holder is not none { @events.add("rechecked a lapsed claim") }
     @events.add(
       if @parts[at].answer is none { "left {status} open" } else { "reused on a recheck" }
     )
@@ -483,4 +485,20 @@ test "it agrees through a long, busy run, in which all of the rarer things happe
       "withdrew a copy",
     ]
   })
+}
+
+// The long run doesn't get here, since its experts are too busy to leave a claim for three days.
+test "it agrees when a recheck meets claims that last, and claims that have run out" {
+  steps: List<Step> = [
+    :turn(:eve, :general, :keep),
+    :wait_a_day,
+    :wait_a_day,
+    :upload(:cloud_eu, :owner, :backups),
+    :turn(:fay, :general, :write(:lasting)),
+    :recheck(1),
+    :wait_a_day,
+    :recheck(1),
+  ]
+
+  with_office(team => { expect compare(team, steps).has("rechecked a lapsed claim") })
 }

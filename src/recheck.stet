@@ -47,15 +47,16 @@ fn is_due(state: State, task: Task, now: Moment) -> Bool {
 
 // The task keeps its subject, which someone may have chosen.
 fn sort_again(edit state: State, tx: Tx, id: Str, proposal: Proposal) {
-  // It leaves no outdated answer, and no question waiting that the library can answer.
+  // It leaves no outdated answer, and no question that the library can answer, unless an expert's
+  // claim on it still lasts.
   claim if succeeds {
     state.tasks.row(id) is some(checked) and match checked.status {
       :answered(answer_id) | :reused(answer_id) => state.answers.row(answer_id) is some(answer)
         and tx.now < answer.expires_at
         and answer.standing is not :withdrawn
-      :waiting => state.questionnaires.row(checked.questionnaire_id) is some(questionnaire)
-        and sorting.is_first_status(:waiting, state, questionnaire.scope, checked.wording, tx.now)
-      :held(_) | :split => true
+      :waiting => has_to_wait(state, checked, tx.now)
+      :held(hold) => tx.now < hold.until or has_to_wait(state, checked, tx.now)
+      :split => true
     }
   }
 
@@ -65,4 +66,9 @@ fn sort_again(edit state: State, tx: Tx, id: Str, proposal: Proposal) {
   task.suggestion_id = proposal.suggestion_id
   task.status = sorting.first_status(state, state.scope_of(task), task.wording, tx.now)
   state.tasks.put(id, task)
+}
+
+spec fn has_to_wait(state: State, task: Task, now: Moment) -> Bool {
+  state.questionnaires.row(task.questionnaire_id) is some(questionnaire)
+    and sorting.is_first_status(:waiting, state, questionnaire.scope, task.wording, now)
 }
