@@ -53,7 +53,8 @@
 - An answer may be withdrawn by whoever approved it, an expert in its subject, or the admin.
 - An answer with more than 500 copies is withdrawn in several steps, itself last. If that's cut
   short, some copies are already withdrawn, and repeating the request finishes it.
-- An expert whose three days are up can still answer, until someone else claims or moves the question.
+- An expert whose three days are up can still answer, until someone else claims or moves the question,
+  or a recheck answers it from the library.
 - An expert who loses a subject or is dismissed gives up their claims in it at once.
 - A split isn't remembered for the next buyer, but the answers to its parts are.
 - Subjects can't be removed, and a dismissed person's name can't be given to anyone else.

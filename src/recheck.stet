@@ -38,11 +38,7 @@ fn recheck(caller: SignedIn<Text>, request: Request, id: Str) -> Response {
 }
 
 fn is_due(state: State, task: Task, now: Moment) -> Bool {
-  if task.answer_id() is some(id) {
-    not state.answer(id).is_valid(now)
-  } else {
-    task.status is :waiting
-  }
+  if task.answer_id() is some(id) { not state.answer(id).is_valid(now) } else { task.is_free(now) }
 }
 
 // The task keeps its subject, which someone may have chosen.
@@ -64,7 +60,10 @@ fn sort_again(edit state: State, tx: Tx, id: Str, proposal: Proposal) {
   if not is_due(state, task, tx.now) { return }  // An expert has claimed it since it was read.
 
   task.suggestion_id = proposal.suggestion_id
-  task.status = sorting.first_status(state, state.scope_of(task), task.wording, tx.now)
+  status = sorting.first_status(state, state.scope_of(task), task.wording, tx.now)
+
+  // If it still needs an expert, the one whose time is up may yet answer it.
+  if status is :reused(_) or not task.needs_expert() { task.status = status }
   state.tasks.put(id, task)
 }
 
