@@ -67,6 +67,22 @@ test "someone can upload only while they're a salesperson" {
   })
 }
 
+test "someone manages their questionnaires only while they're a salesperson" {
+  office.with_office(team => {
+    id = team.upload(["Why?"])
+    (sam, path) = ("/people/{person_id(team.admin, "sam")}", "/questionnaires/{id}")
+    move = "/tasks/{team.column(id, "id")[0]}/move"
+    expect team.admin.put(sam, `{"is_salesperson":false,"subjects":["general"]}`).status() == 204
+    expect team.sam.delete(path).status() == 403
+    expect team.sam.post("{path}/recheck", "").status() == 403
+    expect team.sam.post(move, `{"subject":"security"}`).status() == 403
+    expect team.admin.post(move, `{"subject":"security"}`).status() == 204
+
+    expect team.admin.put(sam, `{"is_salesperson":true,"subjects":[]}`).status() == 204
+    expect team.sam.delete(path).status() == 204
+  })
+}
+
 test "a session ends when its owner logs out or is invited again" {
   with_server(() => {
     admin = log_in("admin")
