@@ -24,7 +24,8 @@ pub State is saved_state.Stored {
 
     by_owner = questionnaires.all_changes(before.questionnaires, (_, was, now) => match (was, now) {
       (none, some(added)) => added.owner_id == tx.user_id and before.is_salesperson(tx.user_id)
-      (some(deleted), none) => deleted.owner_id == tx.user_id or is_admin
+      (some(deleted), none) =>
+        is_admin or (deleted.owner_id == tx.user_id and before.is_salesperson(tx.user_id))
       else => was == now
     })
 
@@ -61,6 +62,18 @@ pub State is saved_state.Stored {
     kept_work_lasts =
       tx.keeps_rule("a task that's split, or has a valid answer, isn't reopened", work_lasts)
     proved require kept_work_lasts
+
+    on_duty = tasks.all_changes(before.tasks, (_, was, now) => {
+      task = was else return true
+      was == now
+        or is_admin
+        or before.is_salesperson(tx.user_id)
+        or before.is_expert(tx.user_id, task.subject)
+    })
+
+    kept_on_duty =
+      tx.keeps_rule("only the admin, a salesperson or its subject's expert edits a task", on_duty)
+    proved require kept_on_duty
 
     by_expert = tasks.all_changes(before.tasks, (_, was, now) => {
       if now is some(task) and task.status is :held(hold) and was?.status != task.status {

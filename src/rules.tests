@@ -90,6 +90,20 @@ test "a questionnaire is only added or deleted, by its salesperson" {
     == rule
 }
 
+test "someone who has left sales can't delete a questionnaire, or edit its tasks" {
+  var before = sample_state()
+  before.people.put("sam", Person { name: "sam", subjects: ["legal"] })
+  expect broken_from(before, "sam", state => state.questionnaires.remove("acme"))
+    == "a questionnaire is only added or deleted, by its salesperson"
+
+  moved = Task { ..new_task(), subject: "legal" }
+  expect broken_from(before, "sam", state => state.tasks.put("waiting", moved))
+    == "only the admin, a salesperson or its subject's expert edits a task"
+  expect broken_from(before, each("admin", "eve"), state => state.tasks.put("waiting", moved))
+    is none
+  expect broken_rule("sam", state => state.tasks.put("waiting", moved)) is none
+}
+
 test "the buyer's list never changes" {
   rule = "the buyer's list never changes"
   expect broken_rule("sam", state => state.question_lists.put("acme", [])) == rule
