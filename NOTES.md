@@ -57,4 +57,5 @@
   or a recheck answers it from the library.
 - An expert who loses a subject or is dismissed gives up their claims in it at once.
 - A split isn't remembered for the next buyer, but the answers to its parts are.
+- Someone who stops being a salesperson can't recheck, move or delete what they uploaded. The admin can.
 - Subjects can't be removed, and a dismissed person's name can't be given to anyone else.

@@ -15,10 +15,12 @@ pub fn check_salesperson(state: State, person_id: Str) {
 // stuck when its salesperson leaves.
 pub fn own_questionnaire(state: State, person_id: Str, role: Int, id: Str) -> Questionnaire {
   questionnaire = error.found(state.questionnaires.get(id))
-  if questionnaire.owner_id != person_id and role < admin_role {
+  if role >= admin_role { return questionnaire }
+  if questionnaire.owner_id != person_id {
     fail error.forbidden("Only its salesperson or the admin can do that.", code: "not_yours")
   }
 
+  check_salesperson(state, person_id)
   questionnaire
 }
 
