@@ -2,68 +2,17 @@
 // Its questions all share half of their words, which is hard work for the comparison of wording.
 // It also withdraws an answer that has been confirmed thousands of times.
 import exec
-import json { Json }
-import settings
+import json
 import tasks
 import web
-
-const question_count = 2_000
-const task_limit = 5_000
-const longest_question = 4_000
-const longest_answer = 8_000
-
-data Question is Json { number: Text, text: Text }
-
-fn start() -> exec.Child {
-  program = settings.program("PROGRAM") else panic("PROGRAM isn't set")
-  options = exec.Start {
-    output: :pipe,
-    overrides: exec.any_environment(),
-    settings: [
-      exec.EnvVar { name: "ADMIN_NAME", value: "admin" },
-      exec.EnvVar { name: "ADMIN_PASSWORD", value: "a long password" },
-    ],
-  }
-
-  :started(server) = exec.start(program, options) else panic("the server didn't start")
-  if Exec.stream(server, :output)?.next() is none { panic("the server didn't start") }
-  server
-}
-
-fn call(api: web.Client, method: Str, path: Url, body: Text = "") -> json.Doc {
-  request = web.Request {
-    method,
-    body: :bytes("application/json", body.bytes),
-    max_body: 200 << 20,
-  }
-
-  response = api.request(path, request)
-  json.parse(if response.body.is_empty() { "null".bytes } else { response.body })
-}
-
-fn timed<T: Owned, E>(what: Str, action: fn() -> T fails E) -> T {
-  began = Clock.monotonic()
-  result = action()
-  Console.print("{what}: {(Clock.monotonic() - began).ms()} ms")
-  result
-}
-
-fn check(holds: Bool, what: Str) {
-  if not holds { panic("it isn't true that {what}") }
+import ./office {
+  answer_all, call, check, claim_all, log_in, longest_question, question_count, start, task_limit,
+  timed, upload_form,
 }
 
 fn long_question(number: Int) -> Text {
   words = List.filled_by(500, i => if i % 2 == 0 { "w{i}" } else { "q{number}x{i}" })
   words.join(" ").first_bytes(longest_question - 1).pad_end(longest_question, '?')
-}
-
-fn upload_form(region: Str, texts: [Text]) -> Text {
-  json.object()
-    .put("buyer", "Acme")
-    .put("product", "cloud")
-    .put("region", region)
-    .put("questions", List.filled_by(texts.size, i => Question { number: "{i}", text: texts[i] }))
-    .finish()
 }
 
 fn upload(api: web.Client, region: Str, expected_sorting: Str) -> Text {
@@ -75,15 +24,6 @@ fn upload(api: web.Client, region: Str, expected_sorting: Str) -> Text {
     "it's sorted as expected",
   )
   summary.at("id").text()
-}
-
-fn claim_all(api: web.Client) -> List<Text> {
-  var ids = List<Text>()
-  loop {
-    bundle = call(api, "POST", "/bundles", `{"subject":"general","limit":200}`)
-    if bundle.at("questionnaire").at("id").opt_text() is none { return ids }
-    for task in bundle.at("tasks").items() { ids.push(task.at("id").text()) }
-  }
 }
 
 // Splits questions until the questionnaire has all the tasks that it may.
@@ -98,17 +38,6 @@ fn split_to_limit(api: web.Client, ids: [Text]) {
       outcome.status() == if i < split_count { 201 } else { 409 },
       "only a split past the limit is refused",
     )
-  }
-}
-
-fn answer_all(api: web.Client) {
-  form = json.object().put("text", "a".repeat(longest_answer)).finish()
-  loop {
-    page = call(api, "GET", "/tasks?limit=200")
-    var ids = List<Text>()
-    for task in page.at("tasks").items() { ids.push(task.at("id").text()) }
-    if ids.is_empty() { return }
-    _ = tasks.map(ids, max_tasks: 16, id => { _ = call(api, "POST", "/tasks/{id}/answer", form) })
   }
 }
 
@@ -166,17 +95,8 @@ fn withdraw_popular_answer(api: web.Client) {
 }
 
 fn main() {
-  url = settings.url("URL") else panic("URL isn't set")
-  var api = web.Client { site: web.site(url), timeout: 120s }, server = start()
-  admin = call(api, "POST", "/login", `{"name":"admin","password":"a long password"}`)
-  api.auth = web.bearer_from_secret(admin.at("token").text(), url)
-  _ = call(
-    api,
-    "PUT",
-    "/people/{admin.at("id").text()}",
-    `{"is_salesperson":true,"subjects":["general"]}`,
-  )
-
+  var server = start()
+  api = log_in()
   withdraw_popular_answer(api)
 
   // This one is left whole, and fills the library.
