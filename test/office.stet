@@ -84,8 +84,8 @@ pub fn claim_all(api: web.Client) -> List<Text> {
   }
 }
 
-pub fn answer_all(api: web.Client) {
-  form = json.object().put("text", "a".repeat(longest_answer)).finish()
+pub fn answer_all(api: web.Client, filler: Str = "a") {
+  form = json.object().put("text", filler.repeat(longest_answer)).finish()
   loop {
     page = call(api, "GET", "/tasks?limit=200")
     var ids = List<Text>()
