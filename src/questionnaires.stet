@@ -16,10 +16,19 @@ import ./wording
 
 pub fn add_routes(edit router: http.Router<Text>) {
   router.read("GET /questionnaires", list)
-  router.with(http.Options { max_body: 16 << 20, cpu: 30s }, group => {
-    group.write("POST /questionnaires", upload)
-    group.read("GET /questionnaires/:id", show)
-    group.write("DELETE /questionnaires/:id", delete)
+  router.with(http.Options { cpu: 30s }, slow => {
+    slow.write("DELETE /questionnaires/:id", delete)
+
+    // The longest list has 8.5 MB of text, and JSON may take six bytes to write each one.
+    slow.with(
+      http.Options { max_body: 52 << 20 },
+      group => group.write("POST /questionnaires", upload),
+    )
+
+    slow.with(
+      http.Options { memory: views.whole_questionnaire_memory },
+      group => group.read("GET /questionnaires/:id", show),
+    )
   })
 }
 

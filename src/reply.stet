@@ -9,7 +9,10 @@ import ./task { Task }
 import ./views { AnswerView, QuestionnaireView }
 
 pub fn add_routes(edit router: http.Router<Text>) {
-  router.with(http.Options { cpu: 10s }, group => group.read("GET /questionnaires/:id/reply", show))
+  router.with(
+    http.Options { cpu: 30s, memory: views.whole_questionnaire_memory },
+    group => group.read("GET /questionnaires/:id/reply", show),
+  )
 }
 
 data Part { question: Text, answer: AnswerView? }

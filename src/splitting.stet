@@ -12,7 +12,11 @@ import ./views { TaskView }
 import ./wording
 
 pub fn add_routes(edit router: http.Router<Text>) {
-  router.with(http.Options { cpu: 30s }, group => group.write("POST /tasks/:id/split", split))
+  // The parts may have 200 KB of text, and JSON may take six bytes to write each one.
+  router.with(
+    http.Options { max_body: 2 << 20, cpu: 30s },
+    group => group.write("POST /tasks/:id/split", split),
+  )
 }
 
 // These keep a reply small enough to send.

@@ -7,6 +7,10 @@ import server/http
 import ./state { State }
 import ./task { Sorting, Task }
 
+// The most that a request may use to show all of a questionnaire. The largest has 90 MB of text,
+// and JSON may take six bytes to write each one.
+pub const whole_questionnaire_memory = 2 << 30
+
 pub type PageSize = Int where 1 <= it <= 200
 pub data Paging is http.Query { from: Text = "", limit: PageSize = 50 }
 
