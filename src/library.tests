@@ -14,6 +14,14 @@ test "the library is searched by its questions and its answers" {
   })
 }
 
+test "a search finds a question as the buyer spaced it, and an answer as it was written" {
+  with_office(team => {
+    _ = team.approve("Who  owns\nyou?", "Our  staff.")
+    words = each("Who++owns%0Ayou", "who+owns+you", "Our++staff")
+    expect pluck(team.sam.get("/answers?containing={words}"), "answers", "text") == ["Our  staff."]
+  })
+}
+
 test "a withdrawn answer isn't reused, suggested or confirmed, and its replies aren't complete" {
   with_office(team => {
     answer_id = team.approve("Are you certified?", "Yes.").text_at("id")
