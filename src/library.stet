@@ -7,6 +7,7 @@ import server/verbs { Verbs }
 import ./access
 import ./state { database, Name, State }
 import ./views { LibraryEntry, PageSize }
+import ./wording
 
 pub fn add_routes(edit router: http.Router<Text>) {
   router.with(http.Options { cpu: 10s }, group => group.read("GET /answers", search))
@@ -25,7 +26,7 @@ fn search(_: SignedIn<Text>, request: Request, wanted: Search) -> AnswerPage {
     page = state.answers.all().reversed().page(wanted.from, wanted.limit, (id, answer) => {
       if answer.standing is not :approved { return none }
       if wanted.containing is some(words)
-          and not text_search.contains(answer.wording, words)
+          and not text_search.contains(answer.wording, wording.tidy(words))
           and not text_search.contains(answer.text, words) {
         return none
       }
