@@ -23,6 +23,15 @@ test "a bundle has one subject's questions from the oldest questionnaire, in the
   })
 }
 
+test "the queue counts each question once, even if the admin gave an expert its subject twice" {
+  with_office(team => {
+    _ = team.upload(["A?"])
+    gus = office.expert(team.admin, "gus", ["security", "general", "security", "general"])
+    expect gus.get("/queue").json_at("subjects")
+      == `[{"subject":"security","questions":0},{"subject":"general","questions":1}]`
+  })
+}
+
 test "only an expert in the subject can claim its questions" {
   with_office(team => {
     _ = team.upload(["A?"])
