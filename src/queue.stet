@@ -24,7 +24,7 @@ fn count_free(caller: SignedIn<Text>, request: Request) -> QueueView {
   now = Clock.now()
   database.read(request, state => {
     var subjects = List<SubjectCount>()
-    for subject in state.subjects_of(caller.id) {
+    for subject in Set.of(state.subjects_of(caller.id)) {
       var questions = 0
       for row in state.tasks.all_by(it => it.queue).under(subject) {
         if row.value().is_offered_to(caller.id, now) { questions += 1 }
