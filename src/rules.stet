@@ -123,19 +123,27 @@ pub State is saved_state.Stored {
     )
     proved require kept_parts_remember
 
-    split_has_parts = tasks.all_changes(before.tasks, (_, was, now) => {
+    split_by_holder = tasks.all_changes(before.tasks, (_, was, now) => {
       if now is some(task) and task.status is :split and was?.status != task.status {
-        key = (task.questionnaire_id, task.position)
-        was is some(whole)
-          and is_callers(tx, whole)
-          and tasks.count_by(it => it.question, key)
-            >= before.tasks.count_by(it => it.question, key) + 2
+        was is some(whole) and is_callers(tx, whole)
       } else {
         true
       }
     })
 
-    tx.guard_rule("only its holder splits a task, and parts take its place", split_has_parts)
+    kept_split_by_holder = tx.keeps_rule("only its holder splits a task", split_by_holder)
+    proved require kept_split_by_holder
+
+    split_has_parts = tasks.all_changes(before.tasks, (_, was, now) => {
+      if now is some(task) and task.status is :split and was?.status != task.status {
+        key = (task.questionnaire_id, task.position)
+        tasks.count_by(it => it.question, key) >= before.tasks.count_by(it => it.question, key) + 2
+      } else {
+        true
+      }
+    })
+
+    tx.guard_rule("parts take the place of a task that's split", split_has_parts)
 
     by_holder = tasks.all_changes(before.tasks, (_, was, now) => {
       if now is some(task) and task.status is :answered(answer_id) and was?.status != task.status {

@@ -323,8 +323,8 @@ fn broken_by_splitting(task_id: Str, part_count: Int) -> Text? {
 }
 
 test "only its holder splits a task, and parts take its place" {
-  rule = "only its holder splits a task, and parts take its place"
   expect broken_by_splitting("held by eve", 2) is none
-  expect broken_by_splitting("held by eve", each(0, 1)) == rule
-  expect broken_by_splitting("waiting", each(0, 2)) == rule
+  expect broken_by_splitting("held by eve", each(0, 1))
+    == "parts take the place of a task that's split"
+  expect broken_by_splitting("waiting", each(0, 2)) == "only its holder splits a task"
 }

@@ -163,11 +163,17 @@ pub fn State.parts_of(self, questionnaire_id: Str, position: Int) -> List<Task> 
     }
   }
 
-  @tasks
-    .all_with_key(it => it.question, (questionnaire_id, position))
-    .values()
-    .filter(task => task.status is not :split)
-    .sorted_by(task => task.path)
+  claim every i in 1..result.size { not (result[i].path < result[i - 1].path) }
+
+  tasks = @tasks.all_with_key(it => it.question, (questionnaire_id, position)).values()
+  in_order(tasks.filter(task => task.status is not :split))
+}
+
+fn in_order(take parts: List<Task>) -> List<Task> {
+  claim is_permutation(result, old parts)
+  claim every i in 1..result.size { not (result[i].path < result[i - 1].path) }
+
+  parts.sorted_by(task => task.path)
 }
 
 pub fn State.scope_of(self, task: Task) -> Scope {

@@ -78,6 +78,20 @@ fn save_confirmed(edit state: State, edit tx: Tx, id: Str, form: ConfirmForm) ->
       and has_terms(saved, tx.now, form.valid_for_days, form.is_reusable)
   }
 
+  // Its holder can always confirm an answer in the library, unless its words were withdrawn there.
+  claim if (old state).tasks.row(id) is some(task)
+      and task.status is :held(hold)
+      and hold.expert_id == tx.user_id
+      and (old state).is_expert(tx.user_id, task.subject)
+      and (old state).questionnaires.row(task.questionnaire_id) is some(questionnaire)
+      and (old state).answers.row(form.answer_id) is some(named)
+      and named.standing is :approved {
+    fails == (old state).is_withdrawn_for(
+      questionnaire.scope,
+      named.confirmation?.original_id else form.answer_id,
+    )
+  }
+
   task = access.held_task(state, tx, id)
   source = error.found(state.answers.get(form.answer_id))
   if not may_be_confirmed(state, source) {
