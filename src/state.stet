@@ -166,6 +166,12 @@ pub fn State.parts_of(self, questionnaire_id: Str, position: Int) -> List<Task> 
   claim every i in 1..result.size { not (result[i].path < result[i - 1].path) }
 
   tasks = @tasks.all_with_key(it => it.question, (questionnaire_id, position)).values()
+  prove every task in tasks {
+    task.questionnaire_id == questionnaire_id
+      and task.position == position
+      and any id: Text { @tasks.row(id) == task }
+  }
+
   in_order(tasks.filter(task => task.status is not :split))
 }
 
