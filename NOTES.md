@@ -1,6 +1,14 @@
 # Notes
 
 ## Open questions
+- **Should a withdrawal cover the same words that were typed twice?** It follows confirmations only.
+  If an expert pastes one answer for two buyers' identical questions, and the library's is withdrawn,
+  the first buyer's reply stays complete until its own is withdrawn too. It could instead cover every
+  answer with the same words, question, product and region.
+- **Should withdrawing a confirmation take its original too?** It does, if they have the same product
+  and region. So an expert who confirms another subject's "Yes." for the wrong question, and then
+  withdraws that, also withdraws a good answer that they couldn't withdraw directly. It could instead
+  stop at the answers that they may withdraw, which would leave wrong words in other subjects.
 - **Can identical words mean different things?** "If yes, please describe" does. The spec lets an
   identical question skip an expert, so the expert who answers decides: an answer marked
   `is_reusable: false` is never used again.
@@ -31,6 +39,8 @@
 7. A question that has a valid answer is never reopened, and nor is one that has been split.
 8. Every question has at least one part in the reply, and a part's answer was approved for exactly
    its wording, product and region.
+9. Only the admin, a salesperson or an expert in its subject changes a question's task. Someone who
+   stops being a salesperson can't recheck, move or delete what they uploaded.
 
 ## Other rules
 - Questions are identical if they differ only in spaces and line breaks. Case and punctuation count.
@@ -48,14 +58,14 @@
   has its own expiry, and is reused for its new wording, product and region.
 - An expert may confirm any answer that's in the library, but not one that was for a single buyer,
   or has been withdrawn, or replaced by different words.
-- Words that were withdrawn for a product and region aren't suggested there, even from another
-  region's confirmation. An expert may still write them afresh, under their own name.
+- Words that were withdrawn for a product and region aren't suggested or confirmed there, even from
+  another region's copy. An expert may still write them afresh, under their own name. A task that had
+  them as its suggestion shows none, and is still sorted as `confirm` until a recheck.
 - An answer may be withdrawn by whoever approved it, an expert in its subject, or the admin.
 - An answer with more than 500 copies is withdrawn in several steps, itself last. If that's cut
   short, some copies are already withdrawn, and repeating the request finishes it.
-- An expert whose three days are up can still answer, until someone else claims or moves the question,
-  or a recheck answers it from the library.
+- An expert whose three days are up can still answer, until someone else claims or moves the
+  question, or a recheck answers it from the library.
 - An expert who loses a subject or is dismissed gives up their claims in it at once.
 - A split isn't remembered for the next buyer, but the answers to its parts are.
-- Someone who stops being a salesperson can't recheck, move or delete what they uploaded. The admin can.
 - Subjects can't be removed, and a dismissed person's name can't be given to anyone else.
