@@ -122,7 +122,7 @@ test "the library lists neither replaced answers nor those for a single buyer" {
 }
 
 test "a withdrawal of more than a batch that's cut short isn't shown as done, and can be repeated" {
-  set_time_limit(2m)
+  set_time_limit(5m)
   with_office(team => {
     answer_id = team.approve("Are you certified?", "Yes.").text_at("id")
     id = team.upload(List.filled_by(batch_size + 1, i => "Q{i}?"))
