@@ -19,6 +19,7 @@ import ./reply
 import ./splitting
 import ./state { admin_role, database, Person }
 import ./subjects
+import ./withdrawal
 import ./work
 
 fn add_routes(edit router: http.Router<Text>) {
@@ -32,6 +33,7 @@ fn add_routes(edit router: http.Router<Text>) {
   recheck.add_routes(edit router)
   reply.add_routes(edit router)
   library.add_routes(edit router)
+  withdrawal.add_routes(edit router)
   router.health("/healthz", () => true)
 }
 
