@@ -1,4 +1,5 @@
-import server/scenarios
+import json { Json }
+import server/scenarios { day, Reply, TestClient, wait }
 import ./office { claim_ids, confirm, with_office }
 
 with scenarios
@@ -107,5 +108,150 @@ test "a withdrawal of more than a batch that's cut short isn't shown as done, an
     if is_listed { expect team.eve.post(path, "").status() == 204 }
     expect team.sam.get("/answers").int_at("answers.size") == 0
     expect not team.reply(id).contains(`"valid"`)
+  })
+}
+
+// ## Which answers a withdrawal reaches
+
+const rest: Text = "Do you encrypt data at rest?"
+const transit: Text = "Do you encrypt data in transit?"
+const stored: Text = "Is stored data encrypted at rest?"
+const words: Text = "Yes, with AES-256."
+
+// Eve is an expert in security only, and Lee in legal only.
+data Firm { admin: TestClient, sam: TestClient, eve: TestClient, lee: TestClient }
+
+fn with_firm(scene: fn(Firm)) {
+  office.with_server(() => {
+    admin = office.log_in("admin")
+    for subject in ["security", "legal"] {
+      expect admin.put("/subjects/{subject}", `{}`).status() == 204
+    }
+
+    scene(Firm {
+      admin,
+      sam: office.salesperson(admin, "sam"),
+      eve: office.expert(admin, "eve", ["security"]),
+      lee: office.expert(admin, "lee", ["legal"]),
+    })
+  })
+}
+
+data Asked is Json { number: Text = "1", text: Text, subject: Text }
+
+// A buyer's questionnaire of one question, and the expert in its subject.
+data Buyer { sam: TestClient, expert: TestClient, path: Text, subject: Text }
+
+fn Firm.ask(self, question: Str, region: Str = "eu", subject: Str = "security") -> Buyer {
+  form = json.object()
+    .put("buyer", "Acme")
+    .put("product", "cloud")
+    .put("region", region)
+    .put("questions", List.filled(1, Asked { text: question, subject }))
+  id = @sam.post("/questionnaires", form.finish()).text_at("id")
+  expert = if subject == "legal" { @lee } else { @eve }
+  Buyer { sam: @sam, expert, path: "/questionnaires/{id}", subject }
+}
+
+fn Buyer.task(self, field: Str) -> Text { @sam.get(@path).text_at("tasks.0.{field}") }
+
+fn Buyer.work(self, action: Str, form: Str) -> Reply {
+  while not claim_ids(@expert, @subject).is_empty() {}
+  @expert.post("/tasks/{@task("id")}/{action}", form)
+}
+
+// Has the expert type an answer, and returns its id.
+fn Buyer.write(self, text: Str = words, is_reusable: Bool = true, days: Int = 365) -> Text {
+  form = json.object().put("text", text).put("is_reusable", is_reusable).put("valid_for_days", days)
+  @work("answer", form.finish()).text_at("id")
+}
+
+fn Buyer.confirm(self, answer_id: Str) -> Reply {
+  @work("confirm", json.object().put("answer_id", answer_id).finish())
+}
+
+fn Buyer.recheck(self) { expect @sam.post("{@path}/recheck", "").status() == 200 }
+
+// The status of the answer in the buyer's reply, which is complete only if that's valid.
+fn Buyer.status(self) -> Text {
+  reply = @sam.get("{@path}/reply")
+  status = reply.text_at("lines.0.parts.0.answer.status")
+  expect reply.json_at("is_complete") == "{status == "valid"}"
+  status
+}
+
+fn all_are(status: Str, buyers: [Buyer]) -> Bool { buyers.all(it => it.status() == status) }
+
+fn take_back(client: TestClient, answer_id: Str, form: Str = "") -> Reply {
+  client.post("/answers/{answer_id}/withdraw", form)
+}
+
+test "a withdrawal reaches the same words typed twice, but a repeat spares them written afresh" {
+  with_firm(firm => {
+    (acme, birch) = (firm.ask(rest), firm.ask(rest))
+    (acmes, birchs) = (acme.write(), birch.write())
+    cedar = firm.ask(stored)
+    expect cedar.confirm(acmes).status() == 201
+    expect take_back(firm.eve, birchs).status() == 204
+    expect all_are("withdrawn", [acme, birch, cedar])
+    expect firm.sam.get("/answers").int_at("answers.size") == 0
+
+    acme.recheck()
+    afresh = acme.write()
+    expect take_back(firm.eve, each(birchs, acmes)).status() == 204
+    expect acme.status() == "valid"
+    expect take_back(firm.eve, afresh).status() == 204
+    expect acme.status() == "withdrawn"
+  })
+}
+
+test "other words, another region's and a single buyer's aren't duplicates" {
+  (text, is_reusable, region) =
+    each(("Yes, with AES-128.", true, "eu"), (words, false, "eu"), (words, true, "us"))
+  with_firm(firm => {
+    (acme, birch) = (firm.ask(rest, region), firm.ask(rest))
+    _ = acme.write(text, is_reusable)
+    expect take_back(firm.eve, birch.write()).status() == 204
+    expect acme.status() == "valid" and birch.status() == "withdrawn"
+  })
+}
+
+test "a single buyer's answer has no duplicates, even once it's withdrawn" {
+  with_firm(firm => {
+    (acme, birch) = (firm.ask(rest), firm.ask(rest))
+    _ = acme.write()
+    birchs = birch.write(is_reusable: false)
+    for _ in 0..2 { expect take_back(firm.eve, birchs).status() == 204 }
+    expect acme.status() == "valid" and birch.status() == "withdrawn"
+  })
+}
+
+test "a duplicate may have expired, and be another expert's" {
+  with_firm(firm => {
+    (acme, birch) = (firm.ask(rest, subject: "legal"), firm.ask(rest))
+    _ = acme.write(days: 1)
+    wait(day)
+    expect take_back(firm.eve, birch.write()).status() == 204
+    expect acme.status() == "withdrawn"
+  })
+}
+
+test "a withdrawal reaches its copies' duplicates and their confirmations, and no further" {
+  with_firm(firm => {
+    (named, copied, twin) = (firm.ask(rest), firm.ask(stored), firm.ask(stored))
+    (twins_copy, beyond, abroad) = (firm.ask(transit), firm.ask(transit), firm.ask(transit, "us"))
+    (named_id, twin_id) = (named.write(), twin.write())
+    expect copied.confirm(named_id).status() == 201
+    last_id = twins_copy.confirm(twin_id).text_at("id")
+    expect abroad.confirm(twin_id).status() == 201
+    _ = beyond.write()
+
+    expect take_back(firm.eve, named_id).status() == 204
+    expect all_are("withdrawn", [named, copied, twin, twins_copy])
+    expect all_are("valid", [beyond, abroad])
+
+    // An answer that went with another still has duplicates of its own.
+    expect take_back(firm.eve, last_id).status() == 204
+    expect beyond.status() == "withdrawn" and abroad.status() == "valid"
   })
 }
