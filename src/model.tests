@@ -31,7 +31,8 @@ fn picked(pick: Pick, count: Int) -> Int? {
 }
 
 type Work =
-  | write(Terms)
+  | write(Terms)  // words that nobody has written before
+  | paste(Terms)  // always the same words
   | confirm(Pick, Terms)
   | pass(Subject)
   | split(Wording, Wording)
@@ -51,7 +52,6 @@ type Step =
 
 data Signed { name: Text, date: Text }
 
-// No two written answers have the same text, so those that share one are copies.
 data ModelAnswer {
   id: Text,
   wording: Wording,
@@ -59,9 +59,22 @@ data ModelAnswer {
   text: Text,
   written: Signed,
   confirmed: Signed?,
+  original: Int,  // the position of the answer in which its words were written
   last_day: Int,
   is_reusable: Bool,
-  is_withdrawn: Bool = false,
+  withdrawn_after: Int? = none,  // how many answers there were when it was withdrawn
+}
+
+fn ModelAnswer.is_withdrawn(self) -> Bool { @withdrawn_after is not none }
+
+fn ModelAnswer.is_copy_of(self, other: ModelAnswer) -> Bool {
+  @original == other.original and @market == other.market
+}
+
+fn ModelAnswer.is_duplicate_of(self, other: ModelAnswer) -> Bool {
+  (@text, @wording, @market) == (other.text, other.wording, other.market)
+    and @is_reusable
+    and other.is_reusable
 }
 
 data ModelUpload { id: Text, market: Market, wordings: List<Wording> }
@@ -90,7 +103,7 @@ data Model {
 
 fn Model.status(self, at: Int) -> Text {
   given = @answers[at]
-  if given.is_withdrawn {
+  if given.is_withdrawn() {
     "withdrawn"
   } else if @today > given.last_day {
     "expired"
@@ -104,7 +117,7 @@ fn Model.in_library(self, wording: Wording, market: Market) -> Int? {
   at = try @answers.find_last_where(
     it => it.is_reusable and it.wording == wording and it.market == market
   )
-  if @answers[at].is_withdrawn { none } else { at }
+  if @answers[at].is_withdrawn() { none } else { at }
 }
 
 fn Model.reusable(self, wording: Wording, market: Market) -> Int? {
@@ -112,8 +125,8 @@ fn Model.reusable(self, wording: Wording, market: Market) -> Int? {
   if @status(at) == "valid" { at } else { none }
 }
 
-fn Model.is_wrong_for(self, market: Market, text: Str) -> Bool {
-  @answers.any(it => it.is_withdrawn and it.market == market and it.text == text)
+fn Model.is_wrong_for(self, market: Market, original: Int) -> Bool {
+  @answers.any(it => it.is_withdrawn() and it.market == market and it.original == original)
 }
 
 fn Model.is_free(self, part: ModelPart) -> Bool {
@@ -147,7 +160,7 @@ fn Model.upload(edit self, team: Office, market: Market, wordings: List<Wording>
     answer = @reusable(wording, market)
     has_similar = Market.all.any(
       other => @in_library(wording, other) is some(at)
-        and not @is_wrong_for(market, @answers[at].text)
+        and not @is_wrong_for(market, @answers[at].original)
     )
     expect sortings[line]
       == if answer is not none { "reuse" } else if has_similar { "confirm" } else { "fresh" }
@@ -183,8 +196,8 @@ fn Model.work(edit self, client: TestClient, expert: Expert, work: Work) {
   part = @parts[at]
   by_expert = Signed { name: expert.name, date: date_of(Clock.now()) }
   match work {
-    :write(terms) => {
-      text = "Answer {@answers.size}"
+    :write(terms) | :paste(terms) => {
+      text: Text = if work is :paste(_) { "Yes." } else { "Answer {@answers.size}" }
       form = json.object()
         .put("text", text)
         .put("valid_for_days", terms.days)
@@ -193,7 +206,8 @@ fn Model.work(edit self, client: TestClient, expert: Expert, work: Work) {
       @settle(at, id, text, by_expert, none, terms)
     }
     :confirm(pick, terms) => {
-      source = @answers[picked(pick, @answers.size) else return]
+      source_at = picked(pick, @answers.size) else return
+      source = @answers[source_at]
       form = json.object()
         .put("answer_id", source.id)
         .put("valid_for_days", terms.days)
@@ -201,13 +215,13 @@ fn Model.work(edit self, client: TestClient, expert: Expert, work: Work) {
       reply = client.post("/tasks/{part.id}/confirm", form.finish())
       is_current = @in_library(source.wording, source.market) is some(current)
         and @answers[current].text == source.text
-      is_in_library = is_current and source.is_reusable and not source.is_withdrawn
-      may_confirm = is_in_library and not @is_wrong_for(part.market, source.text)
+      is_in_library = is_current and source.is_reusable and not source.is_withdrawn()
+      may_confirm = is_in_library and not @is_wrong_for(part.market, source.original)
       if is_in_library and not may_confirm { @events.add("kept withdrawn words out") }
       expect reply.status() == if may_confirm { 201 } else { 409 }
       @events.add(if may_confirm { "confirmed" } else { "refused a confirmation" })
       if may_confirm {
-        @settle(at, reply.text_at("id"), source.text, source.written, by_expert, terms)
+        @settle(at, reply.text_at("id"), source.text, by_expert, source_at, terms)
       }
     }
     :pass(subject) => {
@@ -249,10 +263,11 @@ fn Model.settle(
   at: Int,
   id: Text,
   text: Text,
-  written: Signed,
-  confirmed: Signed?,
+  by_expert: Signed,
+  source_at: Int?,
   terms: Terms,
 ) {
+  source = source_at.map(position => @answers[position])
   @parts[at].answer = @answers.size
   @parts[at].holder = none
   @answers.push(ModelAnswer {
@@ -260,21 +275,42 @@ fn Model.settle(
     wording: @parts[at].wording,
     market: @parts[at].market,
     text,
-    written,
-    confirmed,
+    written: source?.written else by_expert,
+    confirmed: source.map(_ => by_expert),
+    original: source?.original else @answers.size,
     last_day: @today + terms.days - 1,
     is_reusable: terms.is_reusable,
   })
 }
 
 fn Model.withdraw(edit self, team: Office, at: Int) {
-  wrong = @answers[at]
+  all = copy @answers
+  wrong = all[at]
   expect team.admin.post("/answers/{wrong.id}/withdraw", "").status() == 204
-  for edit other in @answers {
-    if other.text != wrong.text { continue }
-    if other.market == wrong.market { other.is_withdrawn = true }
-    if other.id != wrong.id {
-      @events.add(if other.market == wrong.market { "withdrew a copy" } else { "spared a copy" })
+
+  copies = all.filter(it => it.is_copy_of(wrong))
+  is_repeat = copies.all(it => it.is_withdrawn())
+  earlier = all.first_items(if is_repeat { wrong.withdrawn_after else all.size } else { all.size })
+  duplicates = earlier.filter(it => copies.any(other => it.is_duplicate_of(other)))
+  for position, other in all {
+    if other.is_withdrawn() { continue }
+    reason: Text? = if other.is_copy_of(wrong) {
+      "a copy"
+    } else if duplicates.has(other) {
+      "a duplicate"
+    } else if other.market == wrong.market and duplicates.has(all[other.original]) {
+      "a duplicate's confirmation"
+    } else {
+      none
+    }
+
+    if reason is some(what) {
+      @answers[position].withdrawn_after = all.size
+      if position != at { @events.add("withdrew {what}") }
+    } else if other.original == wrong.original {
+      @events.add("spared a copy")
+    } else if other.is_duplicate_of(wrong) {
+      @events.add("spared words written afresh")
     }
   }
 }
@@ -501,4 +537,40 @@ test "it agrees when a recheck meets claims that last, and claims that have run 
   ]
 
   with_office(team => { expect compare(team, steps).has("rechecked a lapsed claim") })
+}
+
+// A day on which the same words are typed and confirmed for several buyers, and then withdrawn.
+fn hasty_day(edit rng: random.Rng) -> List<Step> {
+  var steps = List<Step>()
+  for market in [Market.cloud_eu, Market.all[rng.below(2)], :cloud_eu] {
+    steps.push(:upload(market, Wording.all[rng.below(3)], Wording.all[rng.below(3)]))
+  }
+
+  for turn in 0..10 {
+    terms: Terms = if rng.chance(0.15) { :one_buyer } else { :brief }
+    work: Work = if rng.chance(0.5) { :paste(terms) } else { :confirm(rng.below(3), terms) }
+    steps.push(:turn(:eve, :general, work))
+    if turn >= 7 {
+      steps.append([:withdraw(rng.below(6)), :recheck(rng.below(3))])
+    }
+  }
+
+  steps + [:wait_a_day, :delete(0), :delete(0), :delete(0)]
+}
+
+test "it agrees through a run of hasty answers, in which each kind of answer is withdrawn" {
+  set_time_limit(5m)
+  var rng = random.new(1)
+  var steps = List<Step>()
+  for _ in 0..12 { steps.append(hasty_day(edit rng)) }
+  with_office(team => {
+    events = compare(team, steps).keys().sorted()
+    expect events.filter(it => it.starts_with("spared") or it.starts_with("withdrew")) == [
+      "spared a copy",
+      "spared words written afresh",
+      "withdrew a copy",
+      "withdrew a duplicate",
+      "withdrew a duplicate's confirmation",
+    ]
+  })
 }

@@ -48,6 +48,14 @@ fn withdraw_early_batch(edit state: State, id: Str) -> Bool {
 }
 
 fn withdraw_with_copies(edit state: State, id: Str) {
+  // No buyer is left with the same words for the same question.
+  claim every other_id: Text {
+    if (old state).answers.row(id)?.standing != :withdrawn
+        and is_duplicate(old state, id, other_id) {
+      state.answers.row(other_id)?.standing == :withdrawn
+    }
+  }
+
   claim every other_id: Text {
     if (old state).answers.row(other_id) is some(other) {
       state.answers.row(other_id)?.standing
@@ -64,6 +72,14 @@ spec fn is_copy(state: State, id: Str, other_id: Str) -> Bool {
     and state.answers.row(other_id) is some(other)
     and other.scope == named.scope
     and (other.confirmation?.original_id else other_id) == (named.confirmation?.original_id else id)
+}
+
+spec fn is_duplicate(state: State, id: Str, other_id: Str) -> Bool {
+  state.answers.row(id) is some(one)
+    and state.answers.row(other_id) is some(other)
+    and (one.text, one.wording, one.scope) == (other.text, other.wording, other.scope)
+    and one.standing is not :one_off
+    and other.standing is not :one_off
 }
 
 // The ids of an answer and its copies, apart from those that are already withdrawn.
