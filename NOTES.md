@@ -1,10 +1,9 @@
 # Notes
 
 ## Open questions
-- **Should a withdrawal cover the same words that were typed twice?** It follows confirmations only.
-  If an expert pastes one answer for two buyers' identical questions, and the library's is withdrawn,
-  the first buyer's reply stays complete until its own is withdrawn too. It could instead cover every
-  answer with the same words, question, product and region.
+- **Is it a repeat to withdraw an answer that went with another one?** It's taken to be, if all of
+  its copies have gone too. It reaches the duplicates that there were when it went, and spares words
+  written since. It could instead be a new withdrawal, which would take those too.
 - **Should withdrawing a confirmation take its original too?** It does, if they have the same product
   and region. So an expert who confirms another subject's "Yes." for the wrong question, and then
   withdraws that, also withdraws a good answer that they couldn't withdraw directly. It could instead
@@ -41,6 +40,7 @@
    its wording, product and region.
 9. Only the admin, a salesperson or an expert in its subject changes a question's task. Someone who
    stops being a salesperson can't recheck, move or delete what they uploaded.
+10. Once a withdrawal has finished, no duplicate that the named answer had is valid in any reply.
 
 ## Other rules
 - Questions are identical if they differ only in spaces and line breaks. Case and punctuation count.
@@ -62,8 +62,12 @@
   another region's copy. An expert may still write them afresh, under their own name. A task that had
   them as its suggestion shows none, and is still sorted as `confirm` until a recheck.
 - An answer may be withdrawn by whoever approved it, an expert in its subject, or the admin.
-- An answer with more than 500 copies is withdrawn in several steps, itself last. If that's cut
-  short, some copies are already withdrawn, and repeating the request finishes it.
+- A withdrawal of more than 500 answers is made in several steps, the named one last. If that's cut
+  short, some are already withdrawn, and repeating the request finishes it. A repeat leaves alone
+  words that were written afresh after it had finished.
+- A withdrawal from before duplicates were covered stays as it was until it's repeated. That reaches
+  only the duplicates that are older than the named answer and have left the library, since the data
+  doesn't say when it was made, or whether the answer was for a single buyer.
 - An expert whose three days are up can still answer, until someone else claims or moves the
   question, or a recheck answers it from the library.
 - An expert who loses a subject or is dismissed gives up their claims in it at once.

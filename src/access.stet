@@ -41,8 +41,8 @@ pub fn held_task(state: State, tx: Tx, id: Str) -> Task {
   task
 }
 
-pub fn check_may_withdraw(state: State, tx: Tx, answer: Answer) {
-  if tx.role < admin_role and answer.approval().person_id != tx.user_id {
-    check_expert(state, tx.user_id, answer.subject)
+pub fn check_may_withdraw(state: State, person_id: Str, role: Int, answer: Answer) {
+  if role < admin_role and answer.approval().person_id != person_id {
+    check_expert(state, person_id, answer.subject)
   }
 }

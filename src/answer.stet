@@ -20,6 +20,9 @@ pub type Standing =
   | replaced   // by a newer answer to the same question
   | withdrawn  // because it's wrong
 
+// Ids rise with time, so an answer with a higher id than a withdrawal's came after it.
+pub data Withdrawal { id: Text, was_one_off: Bool }
+
 pub data Answer {
   scope: Scope,
   wording: Text,  // of its question
@@ -29,11 +32,15 @@ pub data Answer {
   confirmation: Confirmation? = none,
   expires_at: Moment,
   standing: Standing,
+  withdrawal: Withdrawal? = none,  // Older releases withdrew an answer without one.
 }
 
 pub fn Answer.is_valid(self, now: Moment) -> Bool {
   now < @expires_at and @standing is not :withdrawn
 }
+
+// Whether it was for a single buyer, even if it has been withdrawn since.
+pub fn Answer.was_one_off(self) -> Bool { @withdrawal?.was_one_off else (@standing is :one_off) }
 
 // The expert who vouches for it.
 pub fn Answer.approval(self) -> Signature { @confirmation?.signature else @written }

@@ -178,7 +178,7 @@ pub State is saved_state.Stored {
     truly_signed = answers.all_changes(before.answers, (_, was, now) => match (was, now) {
       (none, some(added)) => is_truly_signed(before, tx, added)
       (some(old_answer), some(answer)) => answer
-        == Answer { ..old_answer, standing: answer.standing }
+        == Answer { ..old_answer, standing: answer.standing, withdrawal: answer.withdrawal }
       (_, none) => was is none
     })
 

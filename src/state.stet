@@ -64,20 +64,22 @@ pub TaskIndexes is store.Indexes<Text, Task> {
 
 pub data AnswerIndexes {
   library: store.Index<(Text, Text, Text)>,  // the approved answers, by product, region and wording
+  question: store.Index<(Text, Text, Text)>,  // likewise, all that weren't for a single buyer
 
   // These two group an answer with its confirmations, by product, region and the original's id.
+  copies: store.Index<(Text, Text, Text)>,
   withdrawn: store.Index<(Text, Text, Text)>,
-  not_withdrawn: store.Index<(Text, Text, Text)>,
 }
 
 pub AnswerIndexes is store.Indexes<Text, Answer> {
   fn add_keys(edit self, id: Text, answer: Answer) {
-    if answer.standing is :approved {
-      @library.add_unique((answer.scope.product, answer.scope.region, answer.wording))
-    }
+    asked = (answer.scope.product, answer.scope.region, answer.wording)
+    if answer.standing is :approved { @library.add_unique(asked) }
+    if not answer.was_one_off() { @question.add(asked) }
 
     group = (answer.scope.product, answer.scope.region, answer.original_id(id))
-    if answer.standing is :withdrawn { @withdrawn.add(group) } else { @not_withdrawn.add(group) }
+    @copies.add(group)
+    if answer.standing is :withdrawn { @withdrawn.add(group) }
   }
 }
 
