@@ -4,6 +4,9 @@
 - **Is it a repeat to withdraw an answer that went with another one?** It's taken to be, if all of
   its copies have gone too. It reaches the duplicates that there were when it went, and spares words
   written since. It could instead be a new withdrawal, which would take those too.
+- **May a duplicate's original still be confirmed?** If a withdrawn duplicate was a confirmation,
+  its original stays valid, and is still reused. But by rule 5 it's no longer suggested or confirmed
+  for that product and region. It could instead be kept only from the duplicate's question.
 - **Should withdrawing a confirmation take its original too?** It does, if they have the same product
   and region. So an expert who confirms another subject's "Yes." for the wrong question, and then
   withdraws that, also withdraws a good answer that they couldn't withdraw directly. It could instead
@@ -61,6 +64,8 @@
 - Words that were withdrawn for a product and region aren't suggested or confirmed there, even from
   another region's copy. An expert may still write them afresh, under their own name. A task that had
   them as its suggestion shows none, and is still sorted as `confirm` until a recheck.
+- A duplicate's confirmations are those that go back to it as their original, and those for which an
+  expert named it. Confirmations from before the latter was recorded count as their original's.
 - An answer may be withdrawn by whoever approved it, an expert in its subject, or the admin.
 - A withdrawal of more than 500 answers is made in several steps, the named one last. If that's cut
   short, some are already withdrawn, and repeating the request finishes it. A repeat leaves alone

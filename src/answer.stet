@@ -11,7 +11,11 @@ pub data Scope { product: Text, region: Text }
 pub data Signature { person_id: Text, at: Moment }
 
 // An expert's word that an earlier answer is right for another question, or is still true.
-pub data Confirmation { signature: Signature, original_id: Text }
+pub data Confirmation {
+  signature: Signature,
+  original_id: Text,
+  source_id: Text? = none,  // the answer that they named, if that was itself a confirmation
+}
 
 // The approved answers make up the library, and only they are reused.
 pub type Standing =

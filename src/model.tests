@@ -60,6 +60,7 @@ data ModelAnswer {
   written: Signed,
   confirmed: Signed?,
   original: Int,  // the position of the answer in which its words were written
+  source: Int?,   // and of the one that the expert confirmed
   last_day: Int,
   is_reusable: Bool,
   withdrawn_after: Int? = none,  // how many answers there were when it was withdrawn
@@ -278,6 +279,7 @@ fn Model.settle(
     written: source?.written else by_expert,
     confirmed: source.map(_ => by_expert),
     original: source?.original else @answers.size,
+    source: source_at,
     last_day: @today + terms.days - 1,
     is_reusable: terms.is_reusable,
   })
@@ -298,7 +300,9 @@ fn Model.withdraw(edit self, team: Office, at: Int) {
       "a copy"
     } else if duplicates.has(other) {
       "a duplicate"
-    } else if other.market == wrong.market and duplicates.has(all[other.original]) {
+    } else if other.market == wrong.market
+        and other.source is some(source)
+        and (duplicates.has(all[source]) or duplicates.has(all[other.original])) {
       "a duplicate's confirmation"
     } else {
       none

@@ -69,6 +69,8 @@ pub data AnswerIndexes {
   // These two group an answer with its confirmations, by product, region and the original's id.
   copies: store.Index<(Text, Text, Text)>,
   withdrawn: store.Index<(Text, Text, Text)>,
+
+  source: store.Index<(Text, Text, Text)>,  // confirmations, by product, region and source_id
 }
 
 pub AnswerIndexes is store.Indexes<Text, Answer> {
@@ -80,6 +82,9 @@ pub AnswerIndexes is store.Indexes<Text, Answer> {
     group = (answer.scope.product, answer.scope.region, answer.original_id(id))
     @copies.add(group)
     if answer.standing is :withdrawn { @withdrawn.add(group) }
+    if answer.confirmation?.source_id is some(source_id) {
+      @source.add((answer.scope.product, answer.scope.region, source_id))
+    }
   }
 }
 

@@ -95,14 +95,14 @@ fn ids_left(state: State, id: Str) -> List<Text> {
   }
 
   wrong = state.answer(id)
-  copy_ids = ids_from(state, wrong.scope, wrong.original_id(id))
+  group = (wrong.scope.product, wrong.scope.region, wrong.original_id(id))
+  copy_ids = state.answers.all_with_key(it => it.copies, group).keys()
   copies_left = copy_ids.filter(it => not is_withdrawn(state, it))
 
   var others = Set<Text>()
   for duplicate_id in duplicates_of(state, copy_ids) {
     if copies_left.is_empty() and not came_before_withdrawal(state, duplicate_id, id) { continue }
-    others.add(duplicate_id)
-    others.extend(ids_from(state, wrong.scope, duplicate_id))
+    others.extend(with_confirmations(state, wrong.scope, duplicate_id))
   }
 
   // The copies come last, since a request counts as a repeat once they have all gone.
@@ -111,9 +111,12 @@ fn ids_left(state: State, id: Str) -> List<Text> {
 
 fn is_withdrawn(state: State, id: Str) -> Bool { state.answer(id).standing is :withdrawn }
 
-// The ids of the answers for a product and region that go back to this original.
-fn ids_from(state: State, scope: Scope, original_id: Str) -> List<Text> {
-  state.answers.all_with_key(it => it.copies, (scope.product, scope.region, original_id)).keys()
+// An answer's id, and those of its confirmations for a product and region.
+fn with_confirmations(state: State, scope: Scope, id: Text) -> List<Text> {
+  key = (scope.product, scope.region, id)
+  state.answers.all_with_key(it => it.copies, key).keys()
+    + state.answers.all_with_key(it => it.source, key).keys()
+    + [id]
 }
 
 // The ids of these answers' duplicates. An answer that can have any is among its own.
@@ -174,7 +177,8 @@ spec fn is_duplicate(state: State, id: Str, other_id: Str) -> Bool {
 spec fn confirms(state: State, id: Str, earlier_id: Str) -> Bool {
   state.answers.row(id) is some(answer)
     and state.answers.row(earlier_id)?.scope == answer.scope
-    and answer.confirmation?.original_id == earlier_id
+    and answer.confirmation is some(confirmation)
+    and (confirmation.original_id == earlier_id or confirmation.source_id == earlier_id)
 }
 
 // Whether the named answer's withdrawal has finished, and the other may have come after it.

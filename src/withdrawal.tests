@@ -255,3 +255,18 @@ test "a withdrawal reaches its copies' duplicates and their confirmations, and n
     expect beyond.status() == "withdrawn" and abroad.status() == "valid"
   })
 }
+
+test "a duplicate that's a confirmation takes what was confirmed from it, but not its original" {
+  with_firm(firm => {
+    (first, sibling) = (firm.ask(stored), firm.ask(transit))
+    (acme, birch, cedar) = (firm.ask(rest), firm.ask(rest), firm.ask("Is it encrypted?"))
+    original_id = first.write()
+    duplicate_id = acme.confirm(original_id).text_at("id")
+    expect sibling.confirm(original_id).status() == 201
+    expect cedar.confirm(duplicate_id).status() == 201
+
+    expect take_back(firm.eve, birch.write()).status() == 204
+    expect all_are("withdrawn", [acme, birch, cedar])
+    expect all_are("valid", [first, sibling])
+  })
+}

@@ -75,6 +75,7 @@ fn save_confirmed(edit state: State, edit tx: Tx, id: Str, form: ConfirmForm) ->
       and named.standing is :approved | :replaced
       and answer_to(state, id) is some(saved)
       and saved.confirmation?.original_id == (named.confirmation?.original_id else form.answer_id)
+      and (saved.confirmation?.source_id else saved.confirmation?.original_id) == form.answer_id
       and has_terms(saved, tx.now, form.valid_for_days, form.is_reusable)
   }
 
@@ -114,7 +115,8 @@ fn save_confirmed(edit state: State, edit tx: Tx, id: Str, form: ConfirmForm) ->
   }
 
   var answer = new_answer(state, tx, task, copied)
-  answer.confirmation = Confirmation { signature: answer.written, original_id }
+  source_id = source.confirmation.map(_ => form.answer_id)
+  answer.confirmation = Confirmation { signature: answer.written, original_id, source_id }
   answer.written = original.written
   settle(edit state, edit tx, id, task, answer)
 }
