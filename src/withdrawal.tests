@@ -270,3 +270,111 @@ test "a duplicate that's a confirmation takes what was confirmed from it, but no
     expect all_are("valid", [first, sibling])
   })
 }
+
+// ## Withdrawing for only one question
+
+const narrowly: Text = `{"only_this_question": true}`
+
+test "a slip can be undone for its question alone, and a plain withdrawal then reaches the rest" {
+  with_firm(firm => {
+    acme = firm.ask(rest)
+    good_id = acme.write()
+    (birch, cedar) = (firm.ask(rest), firm.ask(transit))
+    slip_id = cedar.confirm(good_id).text_at("id")
+    expect take_back(firm.eve, slip_id, narrowly).status() == 204
+    expect all_are("valid", [acme, birch]) and cedar.status() == "withdrawn"
+
+    cedar.recheck()
+    expect cedar.task("sorted_as") == "fresh"
+    expect not firm.sam.get(cedar.path).contains("suggestion")
+    for answer_id in [good_id, slip_id] {
+      refusal = cedar.confirm(answer_id)
+      expect refusal.status() == 409 and refusal.text_at("error") == "withdrawn"
+    }
+
+    (again, similar) = (firm.ask(rest), firm.ask(stored))
+    expect again.task("sorted_as") == "reuse" and similar.task("suggestion.id") == good_id
+    expect similar.confirm(good_id).status() == 201
+
+    expect take_back(firm.eve, slip_id).status() == 204
+    expect all_are("withdrawn", [acme, birch, again, similar])
+    expect firm.sam.get("{cedar.path}/reply").json_at("is_complete") == "false"
+  })
+}
+
+test "a slip that was made twice is undone for both buyers" {
+  with_firm(firm => {
+    acme = firm.ask(rest)
+    good_id = acme.write()
+    (birch, cedar) = (firm.ask(transit), firm.ask(transit))
+    expect birch.confirm(good_id).status() == 201
+    expect take_back(firm.eve, cedar.confirm(good_id).text_at("id"), narrowly).status() == 204
+    expect all_are("withdrawn", [birch, cedar]) and acme.status() == "valid"
+  })
+}
+
+test "an undone slip is no longer suggested there, but is for another region, and others are" {
+  with_firm(firm => {
+    good_id = firm.ask(rest).write()
+    (birch, cedar) = (firm.ask(transit), firm.ask(transit))
+    expect birch.task("suggestion.id") == good_id
+    expect take_back(firm.eve, cedar.confirm(good_id).text_at("id"), narrowly).status() == 204
+    expect not firm.sam.get(birch.path).contains("suggestion")
+
+    abroad = firm.ask(transit, "us")
+    expect abroad.task("suggestion.id") == good_id
+    copy_id = abroad.confirm(good_id).text_at("id")
+    expect birch.confirm(copy_id).text_at("error") == "withdrawn"
+
+    less_close_id = firm.ask("Do you encrypt data on laptops?").write("Yes, with LUKS.")
+    expect firm.ask(transit).task("suggestion.id") == less_close_id
+  })
+}
+
+test "an original can be withdrawn for its own question, and its confirmations stay in use" {
+  with_firm(firm => {
+    (acme, birch, cedar) = (firm.ask(rest), firm.ask(stored), firm.ask(transit))
+    original_id = acme.write()
+    copy_id = birch.confirm(original_id).text_at("id")
+    expect take_back(firm.eve, original_id, narrowly).status() == 204
+    expect acme.status() == "withdrawn" and all_are("valid", [birch, firm.ask(stored)])
+    expect firm.ask(rest).confirm(copy_id).text_at("error") == "withdrawn"
+    expect cedar.confirm(copy_id).status() == 201
+  })
+}
+
+test "words written after a narrow withdrawal outlast its repeat, but not a first plain one" {
+  with_firm(firm => {
+    acme = firm.ask(rest)
+    wrong_id = acme.write()
+    for form in [narrowly, ""] {
+      expect take_back(firm.eve, wrong_id, form).status() == 204
+      expect acme.status() == "withdrawn"
+      acme.recheck()
+      _ = acme.write()
+      for repeat in [form, narrowly] {
+        expect take_back(firm.eve, wrong_id, repeat).status() == 204
+        expect acme.status() == "valid"
+      }
+    }
+  })
+}
+
+test "no body, an empty one and false all mean a plain withdrawal, and anything else is refused" {
+  with_firm(firm => {
+    (acme, birch) = (firm.ask(rest), firm.ask(stored))
+    copy_id = birch.confirm(acme.write()).text_at("id")
+    for value in [`"yes"`, `"true"`, "1", "0", "null", "[]"] {
+      expect take_back(firm.eve, copy_id, "\{\"only_this_question\": {value}}").status() == 400
+    }
+
+    for form in [`{"only_this_questoin": true}`, "true", "null", "[]", "only_this_question"] {
+      expect take_back(firm.eve, copy_id, form).status() == 400
+    }
+
+    expect all_are("valid", [acme, birch])
+    plainly = each("", `{}`, `{"only_this_question": false}`)
+    expect take_back(firm.eve, copy_id, plainly).status() == 204
+    expect all_are("withdrawn", [acme, birch])
+  })
+}
