@@ -30,6 +30,8 @@ fn picked(pick: Pick, count: Int) -> Int? {
   if count > 0 { count - 1 - pick % count } else { none }
 }
 
+type Reach = plain | narrow
+
 type Work =
   | write(Terms)  // words that nobody has written before
   | paste(Terms)  // always the same words
@@ -43,7 +45,7 @@ type Work =
 type Step =
   | upload(Market, Wording, Wording)
   | turn(Expert, Subject, Work)
-  | withdraw(Pick)
+  | withdraw(Pick, Reach)
   | recheck(Pick)
   | move(Pick, Subject)
   | delete(Pick)
@@ -63,10 +65,14 @@ data ModelAnswer {
   source: Int?,   // and of the one that the expert confirmed
   last_day: Int,
   is_reusable: Bool,
-  withdrawn_after: Int? = none,  // how many answers there were when it was withdrawn
+  withdrawals: Map<Reach, Int> = Map(),  // with how many answers there were at the time
 }
 
-fn ModelAnswer.is_withdrawn(self) -> Bool { @withdrawn_after is not none }
+fn ModelAnswer.is_withdrawn(self) -> Bool { not @withdrawals.is_empty() }
+
+fn ModelAnswer.is_done_with(self, reach: Reach) -> Bool {
+  @withdrawals.has(reach) or @withdrawals.has(:plain)
+}
 
 fn ModelAnswer.is_copy_of(self, other: ModelAnswer) -> Bool {
   @original == other.original and @market == other.market
@@ -126,8 +132,12 @@ fn Model.reusable(self, wording: Wording, market: Market) -> Int? {
   if @status(at) == "valid" { at } else { none }
 }
 
-fn Model.is_wrong_for(self, market: Market, original: Int) -> Bool {
-  @answers.any(it => it.is_withdrawn() and it.market == market and it.original == original)
+fn Model.is_wrong_for(self, wording: Wording, market: Market, original: Int) -> Bool {
+  @answers.any(
+    it => it.market == market
+      and it.original == original
+      and (it.withdrawals.has(:plain) or (it.is_withdrawn() and it.wording == wording))
+  )
 }
 
 fn Model.is_free(self, part: ModelPart) -> Bool {
@@ -161,7 +171,7 @@ fn Model.upload(edit self, team: Office, market: Market, wordings: List<Wording>
     answer = @reusable(wording, market)
     has_similar = Market.all.any(
       other => @in_library(wording, other) is some(at)
-        and not @is_wrong_for(market, @answers[at].original)
+        and not @is_wrong_for(wording, market, @answers[at].original)
     )
     expect sortings[line]
       == if answer is not none { "reuse" } else if has_similar { "confirm" } else { "fresh" }
@@ -217,7 +227,7 @@ fn Model.work(edit self, client: TestClient, expert: Expert, work: Work) {
       is_current = @in_library(source.wording, source.market) is some(current)
         and @answers[current].text == source.text
       is_in_library = is_current and source.is_reusable and not source.is_withdrawn()
-      may_confirm = is_in_library and not @is_wrong_for(part.market, source.original)
+      may_confirm = is_in_library and not @is_wrong_for(part.wording, part.market, source.original)
       if is_in_library and not may_confirm { @events.add("kept withdrawn words out") }
       expect reply.status() == if may_confirm { 201 } else { 409 }
       @events.add(if may_confirm { "confirmed" } else { "refused a confirmation" })
@@ -285,22 +295,25 @@ fn Model.settle(
   })
 }
 
-fn Model.withdraw(edit self, team: Office, at: Int) {
+fn Model.withdraw(edit self, team: Office, at: Int, reach: Reach) {
   all = copy @answers
   wrong = all[at]
-  expect team.admin.post("/answers/{wrong.id}/withdraw", "").status() == 204
+  form = json.object().put("only_this_question", reach is :narrow).finish()
+  expect team.admin.post("/answers/{wrong.id}/withdraw", form).status() == 204
 
-  copies = all.filter(it => it.is_copy_of(wrong))
-  is_repeat = copies.all(it => it.is_withdrawn())
-  earlier = all.first_items(if is_repeat { wrong.withdrawn_after else all.size } else { all.size })
+  copies = all.filter(it => if reach is :plain { it.is_copy_of(wrong) } else { it == wrong })
+  is_repeat = copies.all(it => it.is_done_with(reach))
+  first_time = wrong.withdrawals.get(reach) else wrong.withdrawals.get(:plain)
+  earlier = if is_repeat and first_time is some(count) { all[..count] } else { all[..] }
   duplicates = earlier.filter(it => copies.any(other => it.is_duplicate_of(other)))
   for position, other in all {
-    if other.is_withdrawn() { continue }
-    reason: Text? = if other.is_copy_of(wrong) {
+    if other.is_done_with(reach) { continue }
+    reason: Text? = if copies.has(other) {
       "a copy"
     } else if duplicates.has(other) {
       "a duplicate"
-    } else if other.market == wrong.market
+    } else if reach is :plain
+        and other.market == wrong.market
         and other.source is some(source)
         and (duplicates.has(all[source]) or duplicates.has(all[other.original])) {
       "a duplicate's confirmation"
@@ -309,12 +322,15 @@ fn Model.withdraw(edit self, team: Office, at: Int) {
     }
 
     if reason is some(what) {
-      @answers[position].withdrawn_after = all.size
+      @answers[position].withdrawals[reach] = all.size
+      if other.is_withdrawn() { @events.add("withdrew plainly after narrowly") }
       if position != at { @events.add("withdrew {what}") }
-    } else if other.original == wrong.original {
-      @events.add("spared a copy")
     } else if other.is_duplicate_of(wrong) {
       @events.add("spared words written afresh")
+    } else if other.is_copy_of(wrong) {
+      @events.add("spared another question's copy")
+    } else if other.original == wrong.original {
+      @events.add("spared a copy")
     }
   }
 }
@@ -352,7 +368,7 @@ fn Model.take_step(edit self, team: Office, step: Step) {
       expect claim_ids(client, subject.name, limit: 2) == @claim_bundle(expert, subject, 2)
       @work(client, expert, work)
     }
-    :withdraw(pick) => @withdraw(team, picked(pick, @answers.size) else return)
+    :withdraw(pick, reach) => @withdraw(team, picked(pick, @answers.size) else return, reach)
     :recheck(pick) => @recheck(team, @uploads[picked(pick, @uploads.size) else return].id)
     :move(pick, subject) => @move(team, picked(pick, @parts.size) else return, subject)
     :delete(pick) => {
@@ -491,7 +507,7 @@ fn busy_step(edit rng: random.Rng) -> Step {
 
   match rng.below(40) {
     0..=4 => :upload(Market.all[rng.below(3)], first, second)
-    5..=6 => :withdraw(pick)
+    5..=6 => :withdraw(pick, :plain)
     7..=10 => :recheck(pick)
     11..=12 => :move(pick, subject)
     13..=15 => :delete(pick)
@@ -554,9 +570,8 @@ fn hasty_day(edit rng: random.Rng) -> List<Step> {
     terms: Terms = if rng.chance(0.15) { :one_buyer } else { :brief }
     work: Work = if rng.chance(0.5) { :paste(terms) } else { :confirm(rng.below(3), terms) }
     steps.push(:turn(:eve, :general, work))
-    if turn >= 7 {
-      steps.append([:withdraw(rng.below(6)), :recheck(rng.below(3))])
-    }
+    if turn < 6 { continue }
+    steps.append([:withdraw(rng.below(6), Reach.all[rng.below(2)]), :recheck(rng.below(3))])
   }
 
   steps + [:wait_a_day, :delete(0), :delete(0), :delete(0)]
@@ -571,10 +586,12 @@ test "it agrees through a run of hasty answers, in which each kind of answer is 
     events = compare(team, steps).keys().sorted()
     expect events.filter(it => it.starts_with("spared") or it.starts_with("withdrew")) == [
       "spared a copy",
+      "spared another question's copy",
       "spared words written afresh",
       "withdrew a copy",
       "withdrew a duplicate",
       "withdrew a duplicate's confirmation",
+      "withdrew plainly after narrowly",
     ]
   })
 }
