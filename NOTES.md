@@ -35,8 +35,9 @@
 4. Only the expert who has claimed a question can answer it, and nobody takes it from them while
    their claim lasts, unless they lose the subject or the questionnaire is deleted.
 5. An answer's words, author and date are never changed, and nor is a person's name. A withdrawn
-   answer stays withdrawn, and its words aren't confirmed again for that product and region. One
-   that's outside the library never enters it later.
+   answer stays withdrawn, and its words aren't confirmed again for that product and region, or if
+   it was withdrawn for only one question, for that question there. One that's outside the library
+   never enters it later.
 6. A reply isn't called complete while any part of a question lacks a valid answer.
 7. A question that has a valid answer is never reopened, and nor is one that has been split.
 8. Every question has at least one part in the reply, and a part's answer was approved for exactly
@@ -44,6 +45,8 @@
 9. Only the admin, a salesperson or an expert in its subject changes a question's task. Someone who
    stops being a salesperson can't recheck, move or delete what they uploaded.
 10. Once a withdrawal has finished, no duplicate that the named answer had is valid in any reply.
+11. A withdrawal for only one question changes no answer to another question, and no withdrawal
+    changes an answer for another product or region.
 
 ## Other rules
 - Questions are identical if they differ only in spaces and line breaks. Case and punctuation count.
@@ -61,15 +64,17 @@
   has its own expiry, and is reused for its new wording, product and region.
 - An expert may confirm any answer that's in the library, but not one that was for a single buyer,
   or has been withdrawn, or replaced by different words.
-- Words that were withdrawn for a product and region aren't suggested or confirmed there, even from
-  another region's copy. An expert may still write them afresh, under their own name. A task that had
-  them as its suggestion shows none, and is still sorted as `confirm` until a recheck.
+- Words aren't suggested or confirmed where they were withdrawn, even from another region's copy. An
+  expert may still write them afresh, under their own name. A task that had them as its suggestion
+  shows none, and is still sorted as `confirm` until a recheck.
 - A duplicate's confirmations are those that go back to it as their original, and those for which an
   expert named it. Confirmations from before the latter was recorded count as their original's.
 - An answer may be withdrawn by whoever approved it, an expert in its subject, or the admin.
 - A withdrawal of more than 500 answers is made in several steps, the named one last. If that's cut
   short, some are already withdrawn, and repeating the request finishes it. A repeat leaves alone
   words that were written afresh after it had finished.
+- A plain withdrawal that follows a narrow one isn't a repeat, so it also takes words that were
+  written afresh between them. A narrow one that follows a plain one is a repeat.
 - A withdrawal from before duplicates were covered stays as it was until it's repeated. That reaches
   only the duplicates that are older than the named answer and have left the library, since the data
   doesn't say when it was made, or whether the answer was for a single buyer.

@@ -24,8 +24,13 @@ pub type Standing =
   | replaced   // by a newer answer to the same question
   | withdrawn  // because it's wrong
 
-// Ids rise with time, so an answer with a higher id than a withdrawal's came after it.
-pub data Withdrawal { id: Text, was_one_off: Bool }
+pub type Reach =
+  | narrow  // The words are wrong for one question.
+  | plain   // They're wrong for the product and region, whatever the question.
+
+// This has an id for each way in which an answer was withdrawn. Ids rise with time, so they tell
+// which answers came afterwards.
+pub data Withdrawal { was_one_off: Bool, narrow_id: Text? = none, plain_id: Text? = none }
 
 pub data Answer {
   scope: Scope,
@@ -36,11 +41,29 @@ pub data Answer {
   confirmation: Confirmation? = none,
   expires_at: Moment,
   standing: Standing,
-  withdrawal: Withdrawal? = none,  // Older releases withdrew an answer without one.
+  withdrawal: Withdrawal? = none,  // Older releases withdrew plainly, without one.
 }
 
 pub fn Answer.is_valid(self, now: Moment) -> Bool {
   now < @expires_at and @standing is not :withdrawn
+}
+
+// Whether it has been withdrawn at least this widely.
+pub fn Answer.is_withdrawn(self, reach: Reach) -> Bool {
+  is_only_narrow = @withdrawal?.narrow_id is not none and @withdrawal?.plain_id is none
+  @standing is :withdrawn and (reach is :narrow or not is_only_narrow)
+}
+
+pub fn Answer.withdraw(edit self, reach: Reach, withdrawal_id: Text) {
+  if @is_withdrawn(reach) { return }
+  var withdrawal = @withdrawal else Withdrawal { was_one_off: @standing is :one_off }
+  match reach {
+    :narrow => withdrawal.narrow_id = withdrawal_id
+    :plain => withdrawal.plain_id = withdrawal_id
+  }
+
+  @withdrawal = withdrawal
+  @standing = :withdrawn
 }
 
 // Whether it was for a single buyer, even if it has been withdrawn since.

@@ -187,7 +187,8 @@ pub State is saved_state.Stored {
     proved require kept_truly_signed
 
     only_falls = answers.all_changes(before.answers, (_, was, now) => match (was, now) {
-      (some(old_answer), some(answer)) => may_become(old_answer.standing, answer.standing)
+      (some(old_answer), some(answer)) =>
+        may_become(old_answer.standing, answer.standing) and keeps_withdrawal(old_answer, answer)
       else => true
     })
 
@@ -198,7 +199,7 @@ pub State is saved_state.Stored {
     stay_out = answers.all_changes(before.answers, (_, was, now) => {
       (none, some(added)) = (was, now) else return true
       confirmation = added.confirmation else return true
-      not before.is_withdrawn_for(added.scope, confirmation.original_id)
+      not before.is_barred(added.scope, added.wording, confirmation.original_id)
     })
 
     kept_stay_out = tx.keeps_rule("words aren't confirmed where they were withdrawn", stay_out)
@@ -261,4 +262,10 @@ fn is_truly_signed(before: State, tx: Tx, answer: Answer) -> Bool {
 // again.
 fn may_become(was: Standing, now: Standing) -> Bool {
   was == now or now is :withdrawn or (was is :approved and now is :replaced)
+}
+
+// A withdrawal may be widened, but narrowing or forgetting one would let its words be confirmed.
+fn keeps_withdrawal(was: Answer, now: Answer) -> Bool {
+  (now.is_withdrawn(:plain) or not was.is_withdrawn(:plain))
+    and (now.withdrawal?.narrow_id is not none or was.withdrawal?.narrow_id is none)
 }

@@ -1,6 +1,6 @@
 // These tests break each rule on purpose. The routes never do, so nothing else
 // would notice if a rule were weakened or removed.
-import ./answer { Confirmation }
+import ./answer { Confirmation, Withdrawal }
 import ./task { Hold, Status }
 
 const cloud_in_eu = Scope { product: "cloud", region: "eu" }
@@ -273,6 +273,41 @@ test "words aren't confirmed where they were withdrawn" {
   expect broken_by_confirming(id, Scope { ..cloud_in_eu, region: "us" }) is none
   expect broken_by_confirming(id, Scope { ..cloud_in_eu, product: "desktop" }) is none
   expect broken_by_confirming("unrelated", cloud_in_eu) is none
+}
+
+test "words that were withdrawn for only one question are kept from just that one" {
+  var before = sample_state()
+  expect before.answers.update("by eve", it => it.withdraw(:narrow, "first"))
+  confirmation = Confirmation { signature: answer_by("fay").written, original_id: "by eve" }
+  confirmed = Answer { ..answer_by("eve"), confirmation }
+  expect broken_from(before, "fay", state => state.answers.put("new", confirmed))
+    == "words aren't confirmed where they were withdrawn"
+
+  elsewhere = each(
+    Answer { ..confirmed, wording: "How?" },
+    Answer { ..confirmed, scope: Scope { ..cloud_in_eu, region: "us" } },
+  )
+  expect broken_from(before, "fay", state => state.answers.put("new", elsewhere)) is none
+}
+
+// Returns the rule that's broken by changing how the sample's answer was withdrawn.
+fn broken_by_withdrawal(was: Withdrawal?, now: Withdrawal?) -> Text? {
+  withdrawn = Answer { ..answer_by("eve"), standing: :withdrawn }
+  var before = sample_state()
+  before.answers.put("by eve", Answer { ..withdrawn, withdrawal: was })
+  broken_from(before, "eve", state => {
+    state.answers.put("by eve", Answer { ..withdrawn, withdrawal: now })
+  })
+}
+
+test "a withdrawal is only ever widened" {
+  rule = "an answer is only ever replaced or withdrawn"
+  narrow = Withdrawal { was_one_off: false, narrow_id: "first" }
+  widened = Withdrawal { ..narrow, plain_id: "second" }
+  expect broken_by_withdrawal(narrow, widened) is none
+  expect broken_by_withdrawal(widened, narrow) == rule
+  expect broken_by_withdrawal(none, narrow) == rule
+  expect broken_by_withdrawal(narrow, none) == rule
 }
 
 test "a task never returns to an expert who passed it on" {

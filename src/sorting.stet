@@ -103,10 +103,13 @@ fn closest_answers(state: State, scope: Scope, wordings: [Text]) -> List<Text?> 
   var best: List<(Fit, Text)?> = List.filled(wordings.size, none)
   for row in state.answers.all_by(it => it.library) {
     answer = row.value()
-    if state.is_withdrawn_for(scope, answer.original_id(row.key())) { continue }
+    original_id = answer.original_id(row.key())
+    if state.is_withdrawn_for(scope, original_id) { continue }
     for similar in finder.similar_to(answer.wording) {
-      its_fit = fit(answer, similar.percent, scope, wordings[similar.position])
+      wording = wordings[similar.position]
+      its_fit = fit(answer, similar.percent, scope, wording)
       if best[similar.position] is some((best_fit, _)) and its_fit <= best_fit { continue }
+      if state.is_withdrawn_for_question(scope, wording, original_id) { continue }
       best[similar.position] = (its_fit, row.key())
     }
   }

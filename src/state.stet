@@ -66,9 +66,10 @@ pub data AnswerIndexes {
   library: store.Index<(Text, Text, Text)>,  // the approved answers, by product, region and wording
   question: store.Index<(Text, Text, Text)>,  // likewise, all that weren't for a single buyer
 
-  // These two group an answer with its confirmations, by product, region and the original's id.
+  // These group an answer with its confirmations, by product, region and the original's id.
   copies: store.Index<(Text, Text, Text)>,
-  withdrawn: store.Index<(Text, Text, Text)>,
+  withdrawn: store.Index<(Text, Text, Text)>,                 // plainly
+  withdrawn_narrowly: store.Index<(Text, Text, Text, Text)>,  // and then by wording
 
   source: store.Index<(Text, Text, Text)>,  // confirmations, by product, region and source_id
 }
@@ -81,7 +82,11 @@ pub AnswerIndexes is store.Indexes<Text, Answer> {
 
     group = (answer.scope.product, answer.scope.region, answer.original_id(id))
     @copies.add(group)
-    if answer.standing is :withdrawn { @withdrawn.add(group) }
+    if answer.is_withdrawn(:plain) { @withdrawn.add(group) }
+    if answer.withdrawal?.narrow_id is not none {
+      @withdrawn_narrowly.add((group.0, group.1, group.2, answer.wording))
+    }
+
     if answer.confirmation?.source_id is some(source_id) {
       @source.add((answer.scope.product, answer.scope.region, source_id))
     }
@@ -208,16 +213,36 @@ pub fn State.current_version(self, answer: Answer) -> (Text, Answer)? {
   @library_answer(answer.scope, answer.wording)
 }
 
-// Whether an answer, or any confirmation of it, has been withdrawn for this product and region.
+// Whether an answer, or any confirmation of it, was withdrawn plainly for this product and region.
 pub fn State.is_withdrawn_for(self, scope: Scope, original_id: Str) -> Bool {
   claim result == any id: Text {
     @answers.row(id) is some(wrong)
       and wrong.standing is :withdrawn
+      and (wrong.withdrawal?.plain_id is not none or wrong.withdrawal?.narrow_id is none)
       and wrong.scope == scope
       and (wrong.confirmation?.original_id else id) == original_id
   }
 
   @answers.count_by(it => it.withdrawn, (scope.product, scope.region, original_id)) > 0
+}
+
+// Whether one of them was withdrawn there for only this question.
+pub fn State.is_withdrawn_for_question(self, scope: Scope, wording: Str, original_id: Str) -> Bool {
+  claim result == any id: Text {
+    @answers.row(id) is some(wrong)
+      and wrong.withdrawal?.narrow_id is not none
+      and wrong.scope == scope
+      and wrong.wording == wording
+      and (wrong.confirmation?.original_id else id) == original_id
+  }
+
+  key = (scope.product, scope.region, original_id, wording)
+  @answers.count_by(it => it.withdrawn_narrowly, key) > 0
+}
+
+// Whether either kind of withdrawal keeps an original's words from this question.
+pub fn State.is_barred(self, scope: Scope, wording: Str, original_id: Str) -> Bool {
+  @is_withdrawn_for(scope, original_id) or @is_withdrawn_for_question(scope, wording, original_id)
 }
 
 pub fn State.add_answer(edit self, id: Str, take answer: Answer) {

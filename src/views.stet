@@ -78,7 +78,11 @@ pub fn task(state: State, id: Str, now: Moment) -> TaskView {
   if stored.needs_expert()
       and stored.suggestion_id is some(suggestion_id)
       and state.current_version(state.answer(suggestion_id)) is some((answer_id, current))
-      and not state.is_withdrawn_for(state.scope_of(stored), current.original_id(answer_id)) {
+      and not state.is_barred(
+        state.scope_of(stored),
+        stored.wording,
+        current.original_id(answer_id),
+      ) {
     view.suggestion = library_entry(state, answer_id, now)
   }
 

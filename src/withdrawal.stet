@@ -1,10 +1,11 @@
 // Withdrawing an answer that's wrong.
 import error
+import json { Json }
 import server/http { Request, Response, SignedIn }
 import server/saved_state { Tx }
 import server/verbs { Verbs }
 import ./access
-import ./answer { Scope, Withdrawal }
+import ./answer { Reach, Scope }
 import ./state { database, State }
 
 pub fn add_routes(edit router: http.Router<Text>) {
@@ -16,42 +17,53 @@ pub fn add_routes(edit router: http.Router<Text>) {
 
 const batch_size = 500
 
-fn withdraw(caller: SignedIn<Text>, request: Request, id: Str) -> Response {
+data WithdrawForm is Json { only_this_question: Bool = false }
+
+fn withdraw(
+  caller: SignedIn<Text>,
+  request: Request,
+  id: Str,
+  body: http.Body,
+  form: http.Later<WithdrawForm>,
+) -> Response {
+  is_narrow = not body.bytes.is_empty() and form.read().only_this_question
+  reach: Reach = if is_narrow { :narrow } else { :plain }
+
   // It may cover more answers than one change can write.
   batches = database.read(request, state => {
     access.check_may_withdraw(state, caller.id, caller.role, error.found(state.answers.get(id)))
-    early_batches(state, id, batch_size)
+    early_batches(state, id, reach, batch_size)
   })
 
   for batch in batches {
     database.change(caller, (state, tx) => {
       access.check_may_withdraw(state, tx.user_id, tx.role, state.answer(id))
-      mark_withdrawn(edit state, edit tx, batch)
+      mark_withdrawn(edit state, edit tx, batch, reach)
     })
   }
 
   database.write(request, caller, (state, tx) => {
     access.check_may_withdraw(state, tx.user_id, tx.role, state.answer(id))
-    finish(edit state, edit tx, id)
+    finish(edit state, edit tx, id, reach)
     http.empty(204)
   })
 }
 
 // All but the last batch of a withdrawal. The named answer is left for last, so that a withdrawal
 // that's cut short doesn't look finished.
-fn early_batches(state: State, id: Str, size: Int) -> List<List<Text>> {
+fn early_batches(state: State, id: Str, reach: Reach, size: Int) -> List<List<Text>> {
   require size > 0
 
-  var batches = ids_left(state, id).filter(it => it != id).chunks(size).map(batch => copy batch)
+  others = ids_left(state, id, reach).filter(it => it != id)
+  var batches = others.chunks(size).map(batch => copy batch)
   _ = batches.pop()
   batches
 }
 
-fn finish(edit state: State, edit tx: Tx, id: Str) {
+fn finish(edit state: State, edit tx: Tx, id: Str, reach: Reach) {
   // No buyer is left with the same words for the same question.
   claim every other_id: Text {
-    if (old state).answers.row(id)?.standing != :withdrawn
-        and is_duplicate(old state, id, other_id) {
+    if not is_done(old state, id, reach) and is_duplicate(old state, id, other_id) {
       state.answers.row(other_id)?.standing == :withdrawn
     }
   }
@@ -59,14 +71,14 @@ fn finish(edit state: State, edit tx: Tx, id: Str) {
   claim every other_id: Text {
     if (old state).answers.row(other_id) is some(other) {
       state.answers.row(other_id)?.standing
-        == if covers(old state, id, other_id) { :withdrawn } else { other.standing }
+        == if covers(old state, id, reach, other_id) { :withdrawn } else { other.standing }
     }
   }
 
-  mark_withdrawn(edit state, edit tx, ids_left(state, id))
+  mark_withdrawn(edit state, edit tx, ids_left(state, id, reach), reach)
 }
 
-fn mark_withdrawn(edit state: State, edit tx: Tx, ids: [Text]) {
+fn mark_withdrawn(edit state: State, edit tx: Tx, ids: [Text], reach: Reach) {
   withdrawal_id = tx.new_id()
   for done, id in ids {
     invariant every other_id: Text {
@@ -76,47 +88,49 @@ fn mark_withdrawn(edit state: State, edit tx: Tx, ids: [Text]) {
       }
     }
 
-    _ = state.answers.update(id, answer => {
-      if answer.standing is :withdrawn { return }  // Another request got here first.
-      answer.withdrawal = Withdrawal { id: withdrawal_id, was_one_off: answer.was_one_off() }
-      answer.standing = :withdrawn
-    })
+    _ = state.answers.update(id, answer => answer.withdraw(reach, withdrawal_id))
   }
 }
 
 // ## Finding what a withdrawal covers
 
-// The ids of the answers that it covers, apart from those that are already withdrawn. Words that
-// are wrong for a product and region are wrong however the question is put, and whoever typed them.
-fn ids_left(state: State, id: Str) -> List<Text> {
+// The ids of the answers that it covers, apart from those that are already withdrawn as widely.
+fn ids_left(state: State, id: Str, reach: Reach) -> List<Text> {
   claim every other_id: Text {
     result.has(other_id)
-      == (covers(state, id, other_id) and state.answers.row(other_id)?.standing != :withdrawn)
+      == (covers(state, id, reach, other_id) and not is_done(state, other_id, reach))
   }
 
   wrong = state.answer(id)
   group = (wrong.scope.product, wrong.scope.region, wrong.original_id(id))
-  copy_ids = state.answers.all_with_key(it => it.copies, group).keys()
-  copies_left = copy_ids.filter(it => not is_withdrawn(state, it))
-
-  var others = Set<Text>()
-  for duplicate_id in duplicates_of(state, copy_ids) {
-    if copies_left.is_empty() and not came_before_withdrawal(state, duplicate_id, id) { continue }
-    others.extend(with_confirmations(state, wrong.scope, duplicate_id))
+  root_ids: List<Text> = match reach {
+    :narrow => [id]
+    :plain => state.answers.all_with_key(it => it.copies, group).keys()
   }
 
-  // The copies come last, since a request counts as a repeat once they have all gone.
-  others.difference(Set.of(copy_ids)).keys().filter(it => not is_withdrawn(state, it)) + copies_left
+  roots_left = not_withdrawn(state, root_ids, reach)
+  var others = Set<Text>()
+  for duplicate_id in duplicates_of(state, root_ids) {
+    if roots_left.is_empty() and not was_there(state, duplicate_id, id, reach) { continue }
+    others.add(duplicate_id)
+    if reach is :plain {
+      others.extend(confirmations_of(state, wrong.scope, duplicate_id))
+    }
+  }
+
+  // The roots come last, since a request counts as a repeat once they have all gone.
+  not_withdrawn(state, others.difference(Set.of(root_ids)).keys(), reach) + roots_left
 }
 
-fn is_withdrawn(state: State, id: Str) -> Bool { state.answer(id).standing is :withdrawn }
+fn not_withdrawn(state: State, ids: [Text], reach: Reach) -> List<Text> {
+  ids.filter(id => not state.answer(id).is_withdrawn(reach))
+}
 
-// An answer's id, and those of its confirmations for a product and region.
-fn with_confirmations(state: State, scope: Scope, id: Text) -> List<Text> {
+// The ids of an answer's confirmations for a product and region. An original is among its own.
+fn confirmations_of(state: State, scope: Scope, id: Str) -> List<Text> {
   key = (scope.product, scope.region, id)
   state.answers.all_with_key(it => it.copies, key).keys()
     + state.answers.all_with_key(it => it.source, key).keys()
-    + [id]
 }
 
 // The ids of these answers' duplicates. An answer that can have any is among its own.
@@ -135,9 +149,11 @@ fn duplicates_of(state: State, ids: [Text]) -> Set<Text> {
   found
 }
 
-// Whether a duplicate was already there when the named answer was withdrawn.
-fn came_before_withdrawal(state: State, duplicate_id: Str, id: Str) -> Bool {
-  if state.answer(id).withdrawal is some(withdrawal) { return duplicate_id < withdrawal.id }
+// Whether a duplicate was already there when the named answer was first withdrawn this widely.
+fn was_there(state: State, duplicate_id: Str, id: Str, reach: Reach) -> Bool {
+  withdrawal = state.answer(id).withdrawal
+  narrow_id = if reach is :narrow { withdrawal?.narrow_id } else { none }
+  if (narrow_id else withdrawal?.plain_id) is some(first_id) { return duplicate_id < first_id }
 
   // An older release kept neither when that was, nor whether the answer was for a single buyer.
   // Unless it was, it replaced any duplicate that's older than itself.
@@ -146,15 +162,20 @@ fn came_before_withdrawal(state: State, duplicate_id: Str, id: Str) -> Bool {
 
 // ## What it should cover
 
-// The named answer's copies, their duplicates, and those duplicates' confirmations.
-spec fn covers(state: State, id: Str, other_id: Str) -> Bool {
-  is_copy(state, id, other_id) or any duplicate_id: Text {
-    (other_id == duplicate_id or confirms(state, other_id, duplicate_id))
-      and any copy_id: Text {
-        is_copy(state, id, copy_id) and is_duplicate(state, copy_id, duplicate_id)
+// Its roots, their duplicates, and if it's plain, those duplicates' confirmations.
+spec fn covers(state: State, id: Str, reach: Reach, other_id: Str) -> Bool {
+  is_root(state, id, reach, other_id) or any duplicate_id: Text {
+    (other_id == duplicate_id or (reach is :plain and confirms(state, other_id, duplicate_id)))
+      and any root_id: Text {
+        is_root(state, id, reach, root_id) and is_duplicate(state, root_id, duplicate_id)
       }
-      and not is_afresh(state, id, duplicate_id)
+      and not is_afresh(state, id, reach, duplicate_id)
   }
+}
+
+// A narrow withdrawal starts from the named answer alone, and a plain one from all of its copies.
+spec fn is_root(state: State, id: Str, reach: Reach, other_id: Str) -> Bool {
+  if reach is :narrow { other_id == id } else { is_copy(state, id, other_id) }
 }
 
 // Whether two answers go back to the same original, and are for the same product and region.
@@ -181,14 +202,23 @@ spec fn confirms(state: State, id: Str, earlier_id: Str) -> Bool {
     and (confirmation.original_id == earlier_id or confirmation.source_id == earlier_id)
 }
 
-// Whether the named answer's withdrawal has finished, and the other may have come after it.
-spec fn is_afresh(state: State, id: Str, other_id: Str) -> Bool {
-  named = state.answers.row(id) else return false
-  every copy_id: Text {
-    if is_copy(state, id, copy_id) { state.answers.row(copy_id)?.standing == :withdrawn }
+// Whether an answer has been withdrawn at least this widely.
+spec fn is_done(state: State, id: Str, reach: Reach) -> Bool {
+  state.answers.row(id) is some(answer)
+    and answer.standing is :withdrawn
+    and (reach is :narrow
+      or answer.withdrawal?.plain_id is not none
+      or answer.withdrawal?.narrow_id is none)
+}
+
+// Whether this withdrawal has finished before, and the other answer may have come after it.
+spec fn is_afresh(state: State, id: Str, reach: Reach, other_id: Str) -> Bool {
+  withdrawal = state.answers.row(id)?.withdrawal
+  every root_id: Text {
+    if is_root(state, id, reach, root_id) { is_done(state, root_id, reach) }
   }
-    and match named.withdrawal {
-      some(withdrawal) => other_id >= withdrawal.id
-      none => other_id >= id or state.answers.row(other_id)?.standing == :approved
+    and match (reach, withdrawal?.narrow_id, withdrawal?.plain_id) {
+      (:narrow, some(first_id), _) | (_, _, some(first_id)) => other_id >= first_id
+      else => other_id >= id or state.answers.row(other_id)?.standing == :approved
     }
 }

@@ -87,20 +87,25 @@ fn save_confirmed(edit state: State, edit tx: Tx, id: Str, form: ConfirmForm) ->
       and (old state).questionnaires.row(task.questionnaire_id) is some(questionnaire)
       and (old state).answers.row(form.answer_id) is some(named)
       and named.standing is :approved {
-    fails == (old state).is_withdrawn_for(
+    fails == (old state).is_barred(
       questionnaire.scope,
+      task.wording,
       named.confirmation?.original_id else form.answer_id,
     )
   }
 
   task = access.held_task(state, tx, id)
   source = error.found(state.answers.get(form.answer_id))
+  (scope, original_id) = (state.scope_of(task), source.original_id(form.answer_id))
+  if state.is_withdrawn_for_question(scope, task.wording, original_id) {
+    fail error.conflict("Those words were withdrawn for this question.", code: "withdrawn")
+  }
+
   if not may_be_confirmed(state, source) {
     fail error.conflict("That answer isn't the library's current one.", code: "not_current")
   }
 
-  original_id = source.original_id(form.answer_id)
-  if state.is_withdrawn_for(state.scope_of(task), original_id) {
+  if state.is_withdrawn_for(scope, original_id) {
     fail error.conflict(
       "Those words were withdrawn for this product and region.",
       code: "withdrawn",
