@@ -378,3 +378,49 @@ test "no body, an empty one and false all mean a plain withdrawal, and anything 
     expect all_are("withdrawn", [acme, birch])
   })
 }
+
+// ## Who may withdraw a confirmation
+
+const dpa: Text = "Will you sign our DPA?"
+
+test "confirming another subject's answer only lets an expert withdraw their own confirmation" {
+  with_firm(firm => {
+    (acme, birch) = (firm.ask(rest), firm.ask(dpa, each("eu", "us"), subject: "legal"))
+    good_id = acme.write()
+    copy_id = birch.confirm(good_id).text_at("id")
+    refusal = take_back(firm.lee, copy_id)
+    expect refusal.status() == 403 and refusal.text_at("message").contains("only_this_question")
+    expect take_back(firm.lee, copy_id, `{"only_this_question": "yes"}`).status() == 400
+    expect take_back(firm.lee, good_id, narrowly).status() == 403
+    expect all_are("valid", [acme, birch])
+
+    expect take_back(firm.lee, copy_id, narrowly).status() == 204
+    expect acme.status() == "valid" and birch.status() == "withdrawn"
+    expect take_back(firm.lee, copy_id).status() == 403
+  })
+}
+
+test "nor does it let them withdraw a copy of their own answer from another region" {
+  with_firm(firm => {
+    lees_id = firm.ask(dpa, "us", subject: "legal").write()
+    acme = firm.ask(rest)
+    var copy_id = acme.confirm(lees_id).text_at("id")
+    for question in [dpa, "Will you sign our NDA?"] {
+      copy_id = firm.ask(question, subject: "legal").confirm(copy_id).text_at("id")
+      expect take_back(firm.lee, copy_id).status() == 403
+    }
+
+    expect acme.status() == "valid"
+    expect take_back(firm.admin, copy_id).status() == 204
+    expect acme.status() == "withdrawn"
+  })
+}
+
+test "whoever may withdraw an original may withdraw their copy of a copy of it plainly" {
+  with_firm(firm => {
+    (acme, birch, cedar) = (firm.ask(rest), firm.ask(dpa, subject: "legal"), firm.ask(stored))
+    lees_id = birch.confirm(acme.write()).text_at("id")
+    expect take_back(firm.eve, cedar.confirm(lees_id).text_at("id")).status() == 204
+    expect all_are("withdrawn", [acme, birch, cedar])
+  })
+}
