@@ -6,7 +6,7 @@ import server/saved_state { Tx }
 import server/verbs { Verbs }
 import ./access
 import ./answer { Reach, Scope }
-import ./state { database, State }
+import ./state { admin_role, database, State }
 
 pub fn add_routes(edit router: http.Router<Text>) {
   router.with(
@@ -43,7 +43,6 @@ fn withdraw(
   }
 
   database.write(request, caller, (state, tx) => {
-    access.check_may_withdraw(state, tx.user_id, tx.role, state.answer(id))
     finish(edit state, edit tx, id, reach)
     http.empty(204)
   })
@@ -63,18 +62,31 @@ fn early_batches(state: State, id: Str, reach: Reach, size: Int) -> List<List<Te
 fn finish(edit state: State, edit tx: Tx, id: Str, reach: Reach) {
   // No buyer is left with the same words for the same question.
   claim every other_id: Text {
-    if not is_done(old state, id, reach) and is_duplicate(old state, id, other_id) {
+    if succeeds and not is_done(old state, id, reach) and is_duplicate(old state, id, other_id) {
       state.answers.row(other_id)?.standing == :withdrawn
     }
   }
 
   claim every other_id: Text {
-    if (old state).answers.row(other_id) is some(other) {
+    if succeeds and (old state).answers.row(other_id) is some(other) {
       state.answers.row(other_id)?.standing
         == if covers(old state, id, reach, other_id) { :withdrawn } else { other.standing }
     }
   }
 
+  // An answer goes with a confirmation of it only if the caller could have withdrawn it anyway.
+  claim if succeeds and (old state).answers.row(id)?.confirmation is some(confirmation) {
+    confirmed_id = confirmation.source_id else confirmation.original_id
+    if (old state).answers.row(confirmed_id) is some(confirmed)
+        and (old state).answers.row(id)?.wording != confirmed.wording
+        and state.answers.row(confirmed_id) != confirmed {
+      may_name(old state, tx, confirmed_id)
+        or (may_name(old state, tx, confirmation.original_id)
+          and (old state).answers.row(confirmation.original_id)?.scope == confirmed.scope)
+    }
+  }
+
+  access.check_may_withdraw(state, tx.user_id, tx.role, state.answer(id))
   mark_withdrawn(edit state, edit tx, ids_left(state, id, reach), reach)
 }
 
@@ -221,4 +233,12 @@ spec fn is_afresh(state: State, id: Str, reach: Reach, other_id: Str) -> Bool {
       (:narrow, some(first_id), _) | (_, _, some(first_id)) => other_id >= first_id
       else => other_id >= id or state.answers.row(other_id)?.standing == :approved
     }
+}
+
+// Whether the caller is the admin, approved this answer, or is an expert in its subject.
+spec fn may_name(state: State, tx: Tx, id: Str) -> Bool {
+  answer = state.answers.row(id) else return false
+  tx.role >= admin_role
+    or (answer.confirmation?.signature else answer.written).person_id == tx.user_id
+    or state.is_expert(tx.user_id, answer.subject)
 }

@@ -1,5 +1,9 @@
+import error
 import json { Json }
+import random
+import server/saved_state
 import server/scenarios { day, Reply, TestClient, wait }
+import ./answer { Answer, Confirmation, Signature }
 import ./office { claim_ids, confirm, with_office }
 
 with scenarios
@@ -423,4 +427,65 @@ test "whoever may withdraw an original may withdraw their copy of a copy of it p
     expect take_back(firm.eve, cedar.confirm(lees_id).text_at("id")).status() == 204
     expect all_are("withdrawn", [acme, birch, cedar])
   })
+}
+
+// ## Drawn libraries
+
+// An answer of the usual words, which Eve or Lee types or confirms in a subject of their own.
+fn drawn_answer(edit rng: random.Rng, state: State, by: Text, confirmed_id: Text?) -> Answer {
+  signature = Signature { person_id: by, at: Moment.epoch() }
+  Answer {
+    scope: Scope { product: "cloud", region: if rng.chance(0.7) { "eu" } else { "us" } },
+    wording: "Question {rng.below(3)}?",
+    subject: by,
+    text: words,
+    written: signature,
+    confirmation: confirmed_id.map(id => Confirmation {
+      signature,
+      original_id: state.answer(id).original_id(id),
+      source_id: state.answer(id).confirmation.map(_ => copy id),
+    }),
+    expires_at: Moment.epoch() + 1h,
+    standing: :approved,
+  }
+}
+
+// Its answers' ids count up from "!0", and come before any withdrawal's.
+fn drawn_library(edit rng: random.Rng, size: Int) -> State {
+  var state = State {}
+  for i in 0..size {
+    confirmed_id: Text? = if i > 0 and rng.chance(0.7) { "!{rng.below(i)}" } else { none }
+    by: Text = if rng.chance(0.5) { "eve" } else { "lee" }
+    state.add_answer("!{i}", drawn_answer(edit rng, state, by, confirmed_id))
+  }
+
+  state
+}
+
+// Whether any withdrawal that Lee is allowed would take this answer.
+fn lee_can_take(state: State, id: Str) -> Bool {
+  for named_id in state.answers.all().keys() {
+    for reach in Reach.all {
+      var after = copy state, tx = saved_state.fake_tx("lee", Moment.epoch())
+      finish(edit after, edit tx, named_id, reach) catch error.Error { status: 403, .. } {
+        continue
+      }
+
+      if after.answer(id).standing is :withdrawn { return true }
+    }
+  }
+
+  false
+}
+
+test "confirming an answer for a different question never lets someone withdraw it" {
+  var rng = random.new(1)
+  for _ in 0..1_000 {
+    var state = drawn_library(edit rng, 5)
+    id = "!{rng.below(5)}"
+    confirmation = drawn_answer(edit rng, state, "lee", id)
+    if confirmation.wording == state.answer(id).wording or lee_can_take(state, id) { continue }
+    state.add_answer("!5", confirmation)
+    expect not lee_can_take(state, id)
+  }
 }
