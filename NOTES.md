@@ -7,10 +7,9 @@
 - **May a duplicate's original still be confirmed?** If a withdrawn duplicate was a confirmation,
   its original stays valid, and is still reused. But by rule 5 it's no longer suggested or confirmed
   for that product and region. It could instead be kept only from the duplicate's question.
-- **Should withdrawing a confirmation take its original too?** It does, if they have the same product
-  and region. So an expert who confirms another subject's "Yes." for the wrong question, and then
-  withdraws that, also withdraws a good answer that they couldn't withdraw directly. It could instead
-  stop at the answers that they may withdraw, which would leave wrong words in other subjects.
+- **Is the right to an original enough, if it's for another product or region?** No, by rule 12. To
+  withdraw a confirmation plainly, the caller then also needs the right to each copy in its own
+  product and region that it was confirmed from, directly or not. The ticket only names the original.
 - **Can identical words mean different things?** "If yes, please describe" does. The spec lets an
   identical question skip an expert, so the expert who answers decides: an answer marked
   `is_reusable: false` is never used again.
@@ -47,6 +46,7 @@
 10. Once a withdrawal has finished, no duplicate that the named answer had is valid in any reply.
 11. A withdrawal for only one question changes no answer to another question, and no withdrawal
     changes an answer for another product or region.
+12. Confirming an answer for a different question never lets someone withdraw that answer.
 
 ## Other rules
 - Questions are identical if they differ only in spaces and line breaks. Case and punctuation count.
@@ -69,7 +69,8 @@
   shows none, and is still sorted as `confirm` until a recheck.
 - A duplicate's confirmations are those that go back to it as their original, and those for which an
   expert named it. Confirmations from before the latter was recorded count as their original's.
-- An answer may be withdrawn by whoever approved it, an expert in its subject, or the admin.
+- An answer may be withdrawn by whoever approved it, an expert in its subject, or the admin. They
+  need no right to its duplicates.
 - A withdrawal of more than 500 answers is made in several steps, the named one last. If that's cut
   short, some are already withdrawn, and repeating the request finishes it. A repeat leaves alone
   words that were written afresh after it had finished.

@@ -1,7 +1,7 @@
 // Who may change what. Everyone who is signed in is a colleague, and may read everything.
 import error
 import server/saved_state { Tx }
-import ./answer { Answer }
+import ./answer { Answer, Reach }
 import ./state { admin_role, Questionnaire, State }
 import ./task { Task }
 
@@ -41,8 +41,32 @@ pub fn held_task(state: State, tx: Tx, id: Str) -> Task {
   task
 }
 
-pub fn check_may_withdraw(state: State, person_id: Str, role: Int, answer: Answer) {
-  if role < admin_role and answer.approval().person_id != person_id {
-    check_expert(state, person_id, answer.subject)
+pub fn check_may_withdraw(state: State, person_id: Str, role: Int, id: Str, reach: Reach) {
+  answer = error.found(state.answers.get(id))
+  if role >= admin_role { return }
+  if answer.approval().person_id != person_id { check_expert(state, person_id, answer.subject) }
+  if reach is :narrow { return }
+
+  confirmation = answer.confirmation else return
+  original = state.answer(confirmation.original_id)
+  check_may_take_along(state, person_id, original)
+  if original.scope == answer.scope { return }
+
+  // Withdrawing that original wouldn't reach this product and region. So it gives no right to the
+  // copies here from which the answer was confirmed.
+  var earlier_id = confirmation.source_id
+  while earlier_id is some(source_id) {
+    source = state.answer(source_id)
+    if source.scope == answer.scope { check_may_take_along(state, person_id, source) }
+    earlier_id = source.confirmation?.source_id
+  }
+}
+
+fn check_may_take_along(state: State, person_id: Str, earlier: Answer) {
+  if earlier.approval().person_id != person_id and not state.is_expert(person_id, earlier.subject) {
+    fail error.forbidden(
+      `You can't withdraw the answer that this confirms. Send {"only_this_question": true} instead.`,
+      code: "not_an_expert",
+    )
   }
 }

@@ -1,5 +1,4 @@
 // Withdrawing an answer that's wrong.
-import error
 import json { Json }
 import server/http { Request, Response, SignedIn }
 import server/saved_state { Tx }
@@ -31,13 +30,13 @@ fn withdraw(
 
   // It may cover more answers than one change can write.
   batches = database.read(request, state => {
-    access.check_may_withdraw(state, caller.id, caller.role, error.found(state.answers.get(id)))
+    access.check_may_withdraw(state, caller.id, caller.role, id, reach)
     early_batches(state, id, reach, batch_size)
   })
 
   for batch in batches {
     database.change(caller, (state, tx) => {
-      access.check_may_withdraw(state, tx.user_id, tx.role, state.answer(id))
+      access.check_may_withdraw(state, tx.user_id, tx.role, id, reach)
       mark_withdrawn(edit state, edit tx, batch, reach)
     })
   }
@@ -86,7 +85,7 @@ fn finish(edit state: State, edit tx: Tx, id: Str, reach: Reach) {
     }
   }
 
-  access.check_may_withdraw(state, tx.user_id, tx.role, state.answer(id))
+  access.check_may_withdraw(state, tx.user_id, tx.role, id, reach)
   mark_withdrawn(edit state, edit tx, ids_left(state, id, reach), reach)
 }
 

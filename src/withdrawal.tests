@@ -86,7 +86,8 @@ test "someone who has left an answer's subject can withdraw it only if they appr
 
     expect team.eve.post("/answers/{copy_id}/withdraw", "").status() == 403
     expect team.fay.post("/answers/{original_id}/withdraw", "").status() == 403
-    expect team.fay.post("/answers/{copy_id}/withdraw", "").status() == 204
+    expect team.fay.post("/answers/{copy_id}/withdraw", "").status() == 403
+    expect team.fay.post("/answers/{copy_id}/withdraw", narrowly).status() == 204
     expect team.eve.post("/answers/{original_id}/withdraw", "").status() == 204
   })
 }
