@@ -32,6 +32,26 @@ test "an answer that's withdrawn during an upload or a confirmation is never lef
   })
 }
 
+test "a duplicate that's confirmed or withdrawn during a withdrawal is never left valid" {
+  (form, is_confirmation) = (each("", `{"only_this_question":true}`), each(true, false))
+  with_office(team => {
+    id = team.upload(List.filled(3, "Why?"))
+    task_ids = claim_ids(team.fay)
+    answer_ids = task_ids[..2].map(task_id => answer(team.fay, task_id, "Because.").text_at("id"))
+    statuses = race(i => if i == 0 {
+      team.eve.post("/answers/{answer_ids[0]}/withdraw", form).status()
+    } else if is_confirmation {
+      confirm(team.fay, task_ids[2], answer_ids[1]).status()
+    } else {
+      team.fay.post("/answers/{answer_ids[1]}/withdraw", "").status()
+    })
+
+    expect statuses[0] == 204
+    expect if is_confirmation { statuses[1] is 201 | 409 } else { statuses[1] == 204 }
+    expect not team.reply(id).contains(`"valid"`)
+  })
+}
+
 test "two experts who answer the same words at once both keep their answers, and one is reused" {
   with_office(team => {
     id = team.upload(["Why?", "Why?"])

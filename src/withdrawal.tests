@@ -3,7 +3,7 @@ import json { Json }
 import random
 import server/saved_state
 import server/scenarios { day, Reply, TestClient, wait }
-import ./answer { Answer, Confirmation, Signature }
+import ./answer { Answer, Confirmation, Signature, Standing }
 import ./office { claim_ids, confirm, with_office }
 
 with scenarios
@@ -489,4 +489,68 @@ test "confirming an answer for a different question never lets someone withdraw 
     state.add_answer("!5", confirmation)
     expect not lee_can_take(state, id)
   }
+}
+
+fn withdraw_as_admin(edit state: State, id: Str, reach: Reach) {
+  var tx = saved_state.fake_tx("admin", Moment.epoch(), admin_role)
+  finish(edit state, edit tx, id, reach)
+}
+
+fn withdrawn_ids(state: State, reach: Reach) -> List<Text> {
+  state.answers.all().keys().filter(id => state.answer(id).is_withdrawn(reach))
+}
+
+test "wherever a withdrawal is cut short, repeating it ends as if it hadn't been" {
+  var rng = random.new(1), tx = saved_state.fake_tx("admin", Moment.epoch(), admin_role)
+  for _ in 0..500 {
+    var state = drawn_library(edit rng, 8)
+    withdraw_as_admin(edit state, "!{rng.below(8)}", Reach.all[rng.below(2)])
+
+    // This one comes after that withdrawal.
+    state.add_answer("~", drawn_answer(edit rng, state, "eve", none))
+    (id, reach) = (state.answers.all().keys()[rng.below(9)], Reach.all[rng.below(2)])
+    var whole = copy state
+    withdraw_as_admin(edit whole, id, reach)
+
+    named = copy state.answer(id)
+    for batch in early_batches(state, id, reach, 1) {
+      mark_withdrawn(edit state, edit tx, batch, reach)
+      expect state.answer(id) == named
+      var repeated = copy state
+      withdraw_as_admin(edit repeated, id, reach)
+      expect withdrawn_ids(repeated, reach) == withdrawn_ids(whole, reach)
+    }
+  }
+}
+
+// The answers "!0", "!1" and so on, all to one question, as an older release would have left them.
+fn older_library(standings: [Standing]) -> State {
+  var state = State {}
+  for i, standing in standings {
+    state.answers.insert("!{i}", Answer {
+      scope: Scope { product: "cloud", region: "eu" },
+      wording: rest,
+      subject: "security",
+      text: words,
+      written: Signature { person_id: "eve", at: Moment.epoch() },
+      expires_at: Moment.epoch() + 1h,
+      standing,
+    })
+  }
+
+  state
+}
+
+test "an older release's withdrawal is a plain one, and a repeat reaches only what came before it" {
+  var state = older_library([:replaced, :withdrawn, :approved])
+  expect state.is_barred(state.answer("!1").scope, stored, "!1")
+  withdraw_as_admin(edit state, "!1", each(Reach.all))
+  expect withdrawn_ids(state, :narrow) == ["!0", "!1"]
+  expect state.answer("!1").is_withdrawn(:plain)
+}
+
+test "repeating an older release's withdrawal of a single buyer's answer spares the library's" {
+  var state = older_library([:approved, :withdrawn])
+  withdraw_as_admin(edit state, "!1", each(Reach.all))
+  expect withdrawn_ids(state, :narrow) == ["!1"]
 }

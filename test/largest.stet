@@ -1,6 +1,6 @@
 // Takes the largest questionnaire that's allowed through the built server, with a crash on the way.
 // Its questions all share half of their words, which is hard work for the comparison of wording.
-// It also withdraws an answer that has been confirmed thousands of times.
+// It also withdraws answers that have been confirmed or typed thousands of times.
 import exec
 import json
 import tasks
@@ -94,10 +94,29 @@ fn withdraw_popular_answer(api: web.Client) {
   }
 }
 
+// Each of these withdrawals also covers more than one change may write.
+fn withdraw_duplicates(api: web.Client, region: Str, form: Text) {
+  asked = upload_form(region, List.filled(question_count, "Why?".pad_end(longest_question, '?')))
+  ids = List.filled_by(3, _ => call(api, "POST", "/questionnaires", asked).at("id").text())
+  _ = claim_all(api)
+  answer_all(api)
+
+  path: Url = "/answers/{answers_in(api, ids[0], "id")[0]}/withdraw"
+  _ = timed("withdrawal of duplicates", () => call(api, "POST", path, form))
+  for id in ids {
+    check(
+      answers_in(api, id, "status").all(it => it == "withdrawn"),
+      "every duplicate is withdrawn",
+    )
+  }
+}
+
 fn main() {
   var server = start()
   api = log_in()
   withdraw_popular_answer(api)
+  withdraw_duplicates(api, "arctic", `{"only_this_question":false}`)
+  withdraw_duplicates(api, "pacific", `{"only_this_question":true}`)
 
   // This one is left whole, and fills the library.
   _ = upload(api, "eu", "fresh")
