@@ -103,13 +103,16 @@ fn closest_answers(state: State, scope: Scope, wordings: [Text]) -> List<Text?> 
   var best: List<(Fit, Text)?> = List.filled(wordings.size, none)
   for row in state.answers.all_by(it => it.library) {
     answer = row.value()
-    original_id = answer.original_id(row.key())
-    if state.is_withdrawn_for(scope, original_id) { continue }
-    for similar in finder.similar_to(answer.wording) {
+    (matches, original_id) = (finder.similar_to(answer.wording), answer.original_id(row.key()))
+    if matches.is_empty() or state.is_withdrawn_for(scope, original_id) { continue }
+
+    // This is rare, and a lookup for each similar question would slow down every upload.
+    may_be_barred = state.is_withdrawn_for_some_question(scope, original_id)
+    for similar in matches {
       wording = wordings[similar.position]
       its_fit = fit(answer, similar.percent, scope, wording)
       if best[similar.position] is some((best_fit, _)) and its_fit <= best_fit { continue }
-      if state.is_withdrawn_for_question(scope, wording, original_id) { continue }
+      if may_be_barred and state.is_withdrawn_for_question(scope, wording, original_id) { continue }
       best[similar.position] = (its_fit, row.key())
     }
   }

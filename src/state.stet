@@ -240,6 +240,12 @@ pub fn State.is_withdrawn_for_question(self, scope: Scope, wording: Str, origina
   @answers.count_by(it => it.withdrawn_narrowly, key) > 0
 }
 
+// Whether that's so for any question.
+pub fn State.is_withdrawn_for_some_question(self, scope: Scope, original_id: Str) -> Bool {
+  group = (scope.product, scope.region, original_id)
+  not @answers.all_by(it => it.withdrawn_narrowly).under(group).limit(1).keys().is_empty()
+}
+
 // Whether either kind of withdrawal keeps an original's words from this question.
 pub fn State.is_barred(self, scope: Scope, wording: Str, original_id: Str) -> Bool {
   @is_withdrawn_for(scope, original_id) or @is_withdrawn_for_question(scope, wording, original_id)
