@@ -42,6 +42,25 @@ pub fn held_task(state: State, tx: Tx, id: Str) -> Task {
 }
 
 pub fn check_may_withdraw(state: State, person_id: Str, role: Int, id: Str, reach: Reach) {
+  claim if succeeds { may_name(state, person_id, role, id) }
+  claim if reach is :narrow and may_name(state, person_id, role, id) { succeeds }
+
+  // A plain withdrawal also takes the right to the original. That's enough, unless the answer was
+  // confirmed from a copy, and the original is for another product or region.
+  claim if reach is :plain and state.answers.row(id) is some(named) {
+    original_id = named.confirmation?.original_id else id
+    if state.answers.row(original_id) is some(first) and may_name(state, person_id, role, id) {
+      if first.scope != named.scope and named.confirmation?.source_id is some(source_id) {
+        fails
+          or (may_name(state, person_id, role, original_id)
+            and (state.answers.row(source_id)?.scope != named.scope
+              or may_name(state, person_id, role, source_id)))
+      } else {
+        succeeds == may_name(state, person_id, role, original_id)
+      }
+    }
+  }
+
   answer = error.found(state.answers.get(id))
   if role >= admin_role { return }
   if answer.approval().person_id != person_id { check_expert(state, person_id, answer.subject) }
@@ -56,6 +75,11 @@ pub fn check_may_withdraw(state: State, person_id: Str, role: Int, id: Str, reac
   // copies here from which the answer was confirmed.
   var earlier_id = confirmation.source_id
   while earlier_id is some(source_id) {
+    invariant earlier_id == confirmation.source_id
+      or (confirmation.source_id is some(first_id)
+        and (state.answers.row(first_id)?.scope != answer.scope
+          or may_name(state, person_id, role, first_id)))
+
     source = state.answer(source_id)
     if source.scope == answer.scope { check_may_take_along(state, person_id, source) }
     earlier_id = source.confirmation?.source_id
@@ -69,4 +93,12 @@ fn check_may_take_along(state: State, person_id: Str, earlier: Answer) {
       code: "not_an_expert",
     )
   }
+}
+
+// Whether this person is the admin, approved the answer, or is an expert in its subject.
+pub spec fn may_name(state: State, person_id: Str, role: Int, id: Str) -> Bool {
+  answer = state.answers.row(id) else return false
+  role >= admin_role
+    or (answer.confirmation?.signature else answer.written).person_id == person_id
+    or state.is_expert(person_id, answer.subject)
 }

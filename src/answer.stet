@@ -42,7 +42,7 @@ pub data Answer {
   expires_at: Moment,
   standing: Standing,
   withdrawal: Withdrawal? = none,  // Older releases withdrew plainly, without one.
-}
+} where withdrawal is none or standing is :withdrawn
 
 pub fn Answer.is_valid(self, now: Moment) -> Bool {
   now < @expires_at and @standing is not :withdrawn
@@ -62,8 +62,8 @@ pub fn Answer.withdraw(edit self, reach: Reach, withdrawal_id: Text) {
     :plain => withdrawal.plain_id = withdrawal_id
   }
 
-  @withdrawal = withdrawal
   @standing = :withdrawn
+  @withdrawal = withdrawal
 }
 
 // Whether it was for a single buyer, even if it has been withdrawn since.

@@ -4,8 +4,8 @@ import server/http { Request, Response, SignedIn }
 import server/saved_state { Tx }
 import server/verbs { Verbs }
 import ./access
-import ./answer { Reach, Scope }
-import ./state { admin_role, database, State }
+import ./answer { Reach }
+import ./state { database, State }
 
 pub fn add_routes(edit router: http.Router<Text>) {
   router.with(
@@ -51,6 +51,9 @@ fn withdraw(
 // that's cut short doesn't look finished.
 fn early_batches(state: State, id: Str, reach: Reach, size: Int) -> List<List<Text>> {
   require size > 0
+  claim every batch in result {
+    every other_id in batch { other_id != id and covers(state, id, reach, other_id) }
+  }
 
   others = ids_left(state, id, reach).filter(it => it != id)
   var batches = others.chunks(size).map(batch => copy batch)
@@ -66,10 +69,28 @@ fn finish(edit state: State, edit tx: Tx, id: Str, reach: Reach) {
     }
   }
 
+  // It withdraws what it covers, and leaves every other answer as it was.
   claim every other_id: Text {
-    if succeeds and (old state).answers.row(other_id) is some(other) {
-      state.answers.row(other_id)?.standing
-        == if covers(old state, id, reach, other_id) { :withdrawn } else { other.standing }
+    if succeeds and covers(old state, id, reach, other_id) {
+      is_done(state, other_id, reach)
+    } else {
+      state.answers.row(other_id) == (old state).answers.row(other_id)
+    }
+  }
+
+  // No other product or region loses an answer, and nor does another question if it's narrow.
+  claim every other_id: Text {
+    if (old state).answers.row(id) is some(named)
+        and (old state).answers.row(other_id) is some(other)
+        and (other.scope != named.scope or (reach is :narrow and other.wording != named.wording)) {
+      state.answers.row(other_id) == other
+    }
+  }
+
+  // A narrow one never counts as plain, which would keep good words from other questions.
+  claim every other_id: Text {
+    if reach is :narrow {
+      is_done(state, other_id, :plain) == is_done(old state, other_id, :plain)
     }
   }
 
@@ -77,11 +98,12 @@ fn finish(edit state: State, edit tx: Tx, id: Str, reach: Reach) {
   claim if succeeds and (old state).answers.row(id)?.confirmation is some(confirmation) {
     confirmed_id = confirmation.source_id else confirmation.original_id
     if (old state).answers.row(confirmed_id) is some(confirmed)
+        and (old state).answers.row(confirmation.original_id) is some(original)
         and (old state).answers.row(id)?.wording != confirmed.wording
         and state.answers.row(confirmed_id) != confirmed {
-      may_name(old state, tx, confirmed_id)
-        or (may_name(old state, tx, confirmation.original_id)
-          and (old state).answers.row(confirmation.original_id)?.scope == confirmed.scope)
+      access.may_name(old state, tx.user_id, tx.role, confirmed_id)
+        or (original.scope == confirmed.scope
+          and access.may_name(old state, tx.user_id, tx.role, confirmation.original_id))
     }
   }
 
@@ -90,14 +112,11 @@ fn finish(edit state: State, edit tx: Tx, id: Str, reach: Reach) {
 }
 
 fn mark_withdrawn(edit state: State, edit tx: Tx, ids: [Text], reach: Reach) {
+  claim has_marked(state, old state, ids, reach)
+
   withdrawal_id = tx.new_id()
   for done, id in ids {
-    invariant every other_id: Text {
-      if (old state).answers.row(other_id) is some(other) {
-        state.answers.row(other_id)?.standing
-          == if ids[..done].has(other_id) { :withdrawn } else { other.standing }
-      }
-    }
+    invariant has_marked(state, old state, ids[..done], reach)
 
     _ = state.answers.update(id, answer => answer.withdraw(reach, withdrawal_id))
   }
@@ -112,56 +131,107 @@ fn ids_left(state: State, id: Str, reach: Reach) -> List<Text> {
       == (covers(state, id, reach, other_id) and not is_done(state, other_id, reach))
   }
 
-  wrong = state.answer(id)
-  group = (wrong.scope.product, wrong.scope.region, wrong.original_id(id))
-  root_ids: List<Text> = match reach {
-    :narrow => [id]
-    :plain => state.answers.all_with_key(it => it.copies, group).keys()
+  root_ids = roots_of(state, id, reach)
+  roots_left = not_withdrawn(state, root_ids, reach)
+  all_duplicates = duplicates_of_any(state, root_ids).keys()
+  duplicate_ids = if roots_left.is_empty() {
+    all_duplicates.filter(it => was_there(state, it, id, reach))
+  } else {
+    all_duplicates
   }
 
-  roots_left = not_withdrawn(state, root_ids, reach)
-  var others = Set<Text>()
-  for duplicate_id in duplicates_of(state, root_ids) {
-    if roots_left.is_empty() and not was_there(state, duplicate_id, id, reach) { continue }
-    others.add(duplicate_id)
-    if reach is :plain {
-      others.extend(confirmations_of(state, wrong.scope, duplicate_id))
-    }
+  prove if not roots_left.is_empty() { roots_left.has(roots_left[0]) }
+  prove every other_id: Text {
+    duplicate_ids.has(other_id) == is_reached(state, id, reach, other_id)
+  }
+
+  others = if reach is :plain {
+    with_confirmations(state, duplicate_ids)
+  } else {
+    Set.of(duplicate_ids)
+  }
+
+  prove every other_id: Text {
+    covers(state, id, reach, other_id) == (root_ids.has(other_id) or others.has(other_id))
   }
 
   // The roots come last, since a request counts as a repeat once they have all gone.
   not_withdrawn(state, others.difference(Set.of(root_ids)).keys(), reach) + roots_left
 }
 
+fn roots_of(state: State, id: Str, reach: Reach) -> List<Text> {
+  claim every other_id: Text { result.has(other_id) == is_root(state, id, reach, other_id) }
+
+  wrong = state.answer(id)
+  if reach is :narrow { return [id] }
+  group = (wrong.scope.product, wrong.scope.region, wrong.original_id(id))
+  state.answers.all_with_key(it => it.copies, group).keys()
+}
+
 fn not_withdrawn(state: State, ids: [Text], reach: Reach) -> List<Text> {
+  claim every id: Text {
+    result.has(id) == (ids.has(id) and not is_done(state, id, reach))
+  }
+
   ids.filter(id => not state.answer(id).is_withdrawn(reach))
 }
 
-// The ids of an answer's confirmations for a product and region. An original is among its own.
-fn confirmations_of(state: State, scope: Scope, id: Str) -> List<Text> {
-  key = (scope.product, scope.region, id)
-  state.answers.all_with_key(it => it.copies, key).keys()
-    + state.answers.all_with_key(it => it.source, key).keys()
-}
+// The ids of these answers, and of their confirmations for the same product and region.
+fn with_confirmations(state: State, ids: [Text]) -> Set<Text> {
+  claim every other_id: Text {
+    result.has(other_id) == any id in ids { other_id == id or confirms(state, other_id, id) }
+  }
 
-// The ids of these answers' duplicates. An answer that can have any is among its own.
-fn duplicates_of(state: State, ids: [Text]) -> Set<Text> {
   var found = Set<Text>()
-  for id in ids {
-    if found.has(id) { continue }  // Its duplicates were found along with it.
-    answer = state.answer(id)
-    if answer.was_one_off() { continue }
-    asked = (answer.scope.product, answer.scope.region, answer.wording)
-    for row in state.answers.all_with_key(it => it.question, asked) {
-      if row.value().text == answer.text { found.add(row.key()) }
+  for done, id in ids {
+    invariant every other_id: Text {
+      found.has(other_id)
+        == any i in 0..done { other_id == ids[i] or confirms(state, other_id, ids[i]) }
     }
+
+    scope = state.answer(id).scope
+    key = (scope.product, scope.region, id)
+    found.add(id)
+    found.extend(state.answers.all_with_key(it => it.copies, key).keys())
+    found.extend(state.answers.all_with_key(it => it.source, key).keys())
   }
 
   found
 }
 
+fn duplicates_of_any(state: State, ids: [Text]) -> Set<Text> {
+  claim every other_id: Text {
+    result.has(other_id) == any id in ids { is_duplicate(state, id, other_id) }
+  }
+
+  var found = Set<Text>()
+  for done, id in ids {
+    invariant every other_id: Text {
+      found.has(other_id) == any i in 0..done { is_duplicate(state, ids[i], other_id) }
+    }
+
+    // If it has been found, its own duplicates were found along with it.
+    if not found.has(id) { found.extend(duplicates_of(state, id)) }
+  }
+
+  found
+}
+
+// An answer that can have any duplicates is among its own.
+fn duplicates_of(state: State, id: Str) -> List<Text> {
+  claim every other_id: Text { result.has(other_id) == is_duplicate(state, id, other_id) }
+
+  answer = state.answer(id)
+  if answer.was_one_off() { return [] }
+  asked = (answer.scope.product, answer.scope.region, answer.wording)
+  rival_ids = state.answers.all_with_key(it => it.question, asked).keys()
+  rival_ids.filter(it => state.answers.get(it)?.text == answer.text)
+}
+
 // Whether a duplicate was already there when the named answer was first withdrawn this widely.
 fn was_there(state: State, duplicate_id: Str, id: Str, reach: Reach) -> Bool {
+  claim result == not may_be_later(state, id, reach, duplicate_id)
+
   withdrawal = state.answer(id).withdrawal
   narrow_id = if reach is :narrow { withdrawal?.narrow_id } else { none }
   if (narrow_id else withdrawal?.plain_id) is some(first_id) { return duplicate_id < first_id }
@@ -177,16 +247,24 @@ fn was_there(state: State, duplicate_id: Str, id: Str, reach: Reach) -> Bool {
 spec fn covers(state: State, id: Str, reach: Reach, other_id: Str) -> Bool {
   is_root(state, id, reach, other_id) or any duplicate_id: Text {
     (other_id == duplicate_id or (reach is :plain and confirms(state, other_id, duplicate_id)))
-      and any root_id: Text {
-        is_root(state, id, reach, root_id) and is_duplicate(state, root_id, duplicate_id)
-      }
-      and not is_afresh(state, id, reach, duplicate_id)
+      and is_reached(state, id, reach, duplicate_id)
+  }
+}
+
+// Whether an answer is a duplicate of one of the roots, and wasn't written afresh.
+spec fn is_reached(state: State, id: Str, reach: Reach, other_id: Str) -> Bool {
+  not is_afresh(state, id, reach, other_id) and any root_id: Text {
+    is_root(state, id, reach, root_id) and is_duplicate(state, root_id, other_id)
   }
 }
 
 // A narrow withdrawal starts from the named answer alone, and a plain one from all of its copies.
 spec fn is_root(state: State, id: Str, reach: Reach, other_id: Str) -> Bool {
-  if reach is :narrow { other_id == id } else { is_copy(state, id, other_id) }
+  if reach is :narrow {
+    other_id == id and state.answers.row(id) is not none
+  } else {
+    is_copy(state, id, other_id)
+  }
 }
 
 // Whether two answers go back to the same original, and are for the same product and region.
@@ -224,20 +302,28 @@ spec fn is_done(state: State, id: Str, reach: Reach) -> Bool {
 
 // Whether this withdrawal has finished before, and the other answer may have come after it.
 spec fn is_afresh(state: State, id: Str, reach: Reach, other_id: Str) -> Bool {
-  withdrawal = state.answers.row(id)?.withdrawal
-  every root_id: Text {
+  may_be_later(state, id, reach, other_id) and every root_id: Text {
     if is_root(state, id, reach, root_id) { is_done(state, root_id, reach) }
   }
-    and match (reach, withdrawal?.narrow_id, withdrawal?.plain_id) {
-      (:narrow, some(first_id), _) | (_, _, some(first_id)) => other_id >= first_id
-      else => other_id >= id or state.answers.row(other_id)?.standing == :approved
-    }
 }
 
-// Whether the caller is the admin, approved this answer, or is an expert in its subject.
-spec fn may_name(state: State, tx: Tx, id: Str) -> Bool {
-  answer = state.answers.row(id) else return false
-  tx.role >= admin_role
-    or (answer.confirmation?.signature else answer.written).person_id == tx.user_id
-    or state.is_expert(tx.user_id, answer.subject)
+spec fn may_be_later(state: State, id: Str, reach: Reach, other_id: Str) -> Bool {
+  withdrawal = state.answers.row(id)?.withdrawal
+  match (reach, withdrawal?.narrow_id, withdrawal?.plain_id) {
+    (:narrow, some(first_id), _) | (_, _, some(first_id)) => other_id >= first_id
+    else => other_id >= id or state.answers.row(other_id)?.standing == :approved
+  }
+}
+
+// Whether these answers have been withdrawn this widely since `was`, and no more widely, and all
+// others are as they were.
+spec fn has_marked(state: State, was: State, ids: [Text], reach: Reach) -> Bool {
+  every id: Text {
+    if ids.has(id) and was.answers.row(id) is not none {
+      is_done(state, id, reach)
+        and (reach is :plain or is_done(state, id, :plain) == is_done(was, id, :plain))
+    } else {
+      state.answers.row(id) == was.answers.row(id)
+    }
+  }
 }

@@ -3,8 +3,9 @@ import json { Json }
 import random
 import server/saved_state
 import server/scenarios { day, Reply, TestClient, wait }
-import ./answer { Answer, Confirmation, Signature, Standing }
+import ./answer { Answer, Confirmation, Scope, Signature, Standing }
 import ./office { claim_ids, confirm, with_office }
+import ./state { admin_role }
 
 with scenarios
 

@@ -87,11 +87,13 @@ fn save_confirmed(edit state: State, edit tx: Tx, id: Str, form: ConfirmForm) ->
       and (old state).questionnaires.row(task.questionnaire_id) is some(questionnaire)
       and (old state).answers.row(form.answer_id) is some(named)
       and named.standing is :approved {
-    fails == (old state).is_barred(
-      questionnaire.scope,
-      task.wording,
-      named.confirmation?.original_id else form.answer_id,
-    )
+    first_id = named.confirmation?.original_id else form.answer_id
+    fails == any wrong_id: Text {
+      (old state).answers.row(wrong_id) is some(wrong)
+        and wrong.scope == questionnaire.scope
+        and (wrong.confirmation?.original_id else wrong_id) == first_id
+        and is_kept_from(wrong, task.wording)
+    }
   }
 
   task = access.held_task(state, tx, id)
@@ -124,6 +126,14 @@ fn save_confirmed(edit state: State, edit tx: Tx, id: Str, form: ConfirmForm) ->
   answer.confirmation = Confirmation { signature: answer.written, original_id, source_id }
   answer.written = original.written
   settle(edit state, edit tx, id, task, answer)
+}
+
+// Whether an answer was withdrawn plainly, or for only this question.
+spec fn is_kept_from(answer: Answer, wording: Str) -> Bool {
+  is_narrow = answer.withdrawal?.narrow_id is not none
+  (is_narrow and answer.wording == wording)
+    or (answer.standing is :withdrawn
+      and (not is_narrow or answer.withdrawal?.plain_id is not none))
 }
 
 spec fn answer_to(state: State, task_id: Str) -> Answer? {
