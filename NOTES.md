@@ -10,20 +10,6 @@
 - **Is the right to an original enough, if it's for another product or region?** No, by rule 12. To
   withdraw a confirmation plainly, the caller then also needs the right to each copy in its own
   product and region that it was confirmed from, directly or not. The ticket only names the original.
-- **Can identical words mean different things?** "If yes, please describe" does. The spec lets an
-  identical question skip an expert, so the expert who answers decides: an answer marked
-  `is_reusable: false` is never used again.
-- **What if an answer expires before the reply is sent?** It was good when it was reused, but the
-  buyer would get a stale one. The reply marks it as expired and isn't complete until the
-  salesperson has had it rechecked.
-- **Who approves an answer, and for how long?** The expert who writes or confirms it, with no second
-  reviewer. It lasts a year unless they say otherwise.
-- **What if every expert in a subject has passed a question on?** It can't go back to any of them,
-  so it's shown as stranded until it's moved to another subject or the subject gets a new expert.
-- **Does passing a question on cover its twins?** No. The same words under another number, or from
-  another buyer, are another question, and may go to that expert.
-- **Are questionnaires confidential within the company?** They're taken not to be. Every colleague
-  can read them all, since experts need the questions around their own.
 
 ## Rules that must always hold
 1. A question skips an expert only if an identical one has an unexpired, approved answer for the
@@ -49,6 +35,17 @@
 12. Confirming an answer for a different question never lets someone withdraw that answer.
 
 ## Other rules
+- Identical words can mean different things, as "If yes, please describe" does. The expert who
+  answers decides: an answer marked `is_reusable: false` is never used again.
+- If an answer expires before the reply is sent, the reply marks it as expired, and isn't complete
+  until the salesperson has had it rechecked.
+- An answer is approved by the expert who writes or confirms it, with no second reviewer. It lasts a
+  year unless they say otherwise.
+- A question that every expert in its subject has passed on is shown as stranded, until it's moved
+  to another subject or the subject gets a new expert.
+- Passing a question on doesn't cover the same words under another number or from another buyer.
+  They're another question, and may go to that expert.
+- Every colleague can read every questionnaire, since experts need the questions around their own.
 - Questions are identical if they differ only in spaces and line breaks. Case and punctuation count.
 - Products and regions are free text, compared and shown in lower case. No region includes another.
 - A buyer's numbers are any text, and may repeat, as when each section starts again at 1.
