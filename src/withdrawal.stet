@@ -159,6 +159,7 @@ fn ids_left(state: State, id: Str, reach: Reach) -> List<Text> {
   not_withdrawn(state, others.difference(Set.of(root_ids)).keys(), reach) + roots_left
 }
 
+// The answers that it starts from.
 fn roots_of(state: State, id: Str, reach: Reach) -> List<Text> {
   claim every other_id: Text { result.has(other_id) == is_root(state, id, reach, other_id) }
 
