@@ -1,21 +1,21 @@
 # Notes
 
 ## Open questions
-- **Is it a repeat to withdraw an answer that went with another one?** It's taken to be, if all of
-  its copies have gone too. It reaches the duplicates that there were when it went, and spares words
-  written since. It could instead be a new withdrawal, which would take those too.
-- **May a duplicate's original still be confirmed?** If a withdrawn duplicate was a confirmation,
-  its original stays valid, and is still reused. But by rule 5 it's no longer suggested or confirmed
-  for that product and region. It could instead be kept only from the duplicate's question.
-- **Is the right to an original enough, if it's for another product or region?** No, by rule 12. To
-  withdraw a confirmation plainly, the caller then also needs the right to each copy in its own
-  product and region that it was confirmed from, directly or not. The ticket only names the original.
+- **Should a follow-up's suggestion prefer its own context?** It doesn't, since the ticket's order
+  doesn't. So under "Yes.", the suggestion may be a "Not applicable." that was approved under "No.",
+  if that expires later. A suggestion shows its leads' wordings, but not their answers.
+- **Which leads have to be similar in a longer chain?** Only the two nearest ones are compared. Every
+  lead above them could be too, which would give fewer suggestions.
+- **Can an "If yes" with `"follows": ""` be the lead of the next "If so"?** No. "The nearest earlier
+  question that doesn't" is taken to mean one that doesn't start with those words, whatever its own
+  `follows` says. So a follow-up such as "Which cipher?" can be the lead.
 
 ## Rules that must always hold
 1. A question skips an expert only if an identical one has an unexpired, approved answer for the
-   same product and region.
-2. Each of the buyer's questions is in the reply exactly once, in the buyer's order, under its
-   original number.
+   same product and region. Here and below, questions are identical only if their contexts are the
+   same too, or neither has one.
+2. Each of the buyer's questions, follow-ups too, is in the reply exactly once, in the buyer's order,
+   under its original number.
 3. A question never returns to an expert who passed it on, and nor does a part of it.
 4. Only the expert who has claimed a question can answer it, and nobody takes it from them while
    their claim lasts, unless they lose the subject or the questionnaire is deleted.
@@ -24,7 +24,8 @@
    it was withdrawn for only one question, for that question there. One that's outside the library
    never enters it later.
 6. A reply isn't called complete while any part of a question lacks a valid answer.
-7. A question that has a valid answer is never reopened, and nor is one that has been split.
+7. A question that has a valid answer is never reopened, and nor is one that has been split. A stale
+   answer isn't valid.
 8. Every question has at least one part in the reply, and a part's answer was approved for exactly
    its wording, product and region.
 9. Only the admin, a salesperson or an expert in its subject changes a question's task. Someone who
@@ -33,10 +34,21 @@
 11. A withdrawal for only one question changes no answer to another question, and no withdrawal
     changes an answer for another product or region.
 12. Confirming an answer for a different question never lets someone withdraw that answer.
+13. A follow-up's answer is valid in a reply only if its lead is complete, and an expert approved it
+    in exactly that context.
+14. No follow-up is blocked while its lead is complete.
 
 ## Other rules
-- Identical words can mean different things, as "If yes, please describe" does. The expert who
-  answers decides: an answer marked `is_reusable: false` is never used again.
+- Identical questions can still need different answers. The expert who answers decides: an answer
+  marked `is_reusable: false` is never used again.
+- A context is made of words alone. If a lead is answered again with the same text, by anyone, its
+  follow-ups' answers are valid again, and claims on them can be used again.
+- A follow-up whose claim has run out is `blocked` while its lead is incomplete, and one whose claim
+  lasts stays `claimed`.
+- While a follow-up is blocked it has no context, so no narrow withdrawal keeps a suggestion from it.
+- Only a follow-up has the fields `follows` and `lead_answers`. The latter lists the lead's valid
+  answers as they are now, so it may be short or empty for a task that was claimed earlier.
+- Questionnaires and answers from before there were follow-ups have no leads, whatever their words.
 - If an answer expires before the reply is sent, the reply marks it as expired, and isn't complete
   until the salesperson has had it rechecked.
 - An answer is approved by the expert who writes or confirms it, with no second reviewer. It lasts a
@@ -46,15 +58,16 @@
 - Passing a question on doesn't cover the same words under another number or from another buyer.
   They're another question, and may go to that expert.
 - Every colleague can read every questionnaire, since experts need the questions around their own.
-- Questions are identical if they differ only in spaces and line breaks. Case and punctuation count.
+- Wordings are the same if they differ only in spaces and line breaks. Case and punctuation count.
 - Products and regions are free text, compared and shown in lower case. No region includes another.
 - A buyer's numbers are any text, and may repeat, as when each section starts again at 1.
 - Wording is similar if 60% of the meaningful words are shared. Filler words and endings are
   English ones, and a language without spaces only matches whole phrases.
-- The closest wording is suggested. Ties go to identical wording, the same product, the same region
-  and the latest expiry, in that order.
-- A question's subject is the one in the upload, or else its suggested answer's, or else the one
-  with most of its keywords, or else `general`. A part starts in its whole question's subject.
+- The closest wording is suggested. Ties go to the closest lead, identical wording, the same product,
+  the same region and the latest expiry, in that order.
+- A question's subject is the one in the upload, or else the one that its lead got then, or else its
+  suggested answer's, or else the one with most of its keywords, or else `general`. A part starts in
+  its whole question's subject.
 - The newest reusable answer to a question replaces the one before, which doesn't come back if the
   newer one expires or is withdrawn. Replies that already have the older one keep it.
 - A confirmed answer keeps its first author and date, and also shows who confirmed it and when. It
@@ -68,6 +81,12 @@
   expert named it. Confirmations from before the latter was recorded count as their original's.
 - An answer may be withdrawn by whoever approved it, an expert in its subject, or the admin. They
   need no right to its duplicates.
+- If a confirmation's original is for another product or region, withdrawing it plainly also takes
+  the right to each copy in its own product and region that it was confirmed from, directly or not.
+- If a plainly withdrawn duplicate was a confirmation, its original stays valid, and is still reused.
+  But by rule 5 it's no longer suggested or confirmed for that product and region.
+- Withdrawing an answer that went with another one is a repeat, if all of its copies have gone too.
+  It reaches the duplicates that there were when it went, and spares words written since.
 - A withdrawal of more than 500 answers is made in several steps, the named one last. If that's cut
   short, some are already withdrawn, and repeating the request finishes it. A repeat leaves alone
   words that were written afresh after it had finished.
