@@ -6,6 +6,7 @@ import server/saved_state { Tx }
 import server/verbs { Verbs }
 import ./access
 import ./answer { Scope }
+import ./marking { Marked }
 import ./sorting { Proposal }
 import ./state {
   database, general, Name, Question, Questionnaire, QuestionText, State, SubjectName,
@@ -32,7 +33,12 @@ pub fn add_routes(edit router: http.Router<Text>) {
   })
 }
 
-data NewQuestion { number: Name, text: QuestionText, subject: SubjectName? = none }
+data NewQuestion {
+  number: Name,
+  text: QuestionText,
+  subject: SubjectName? = none,
+  follows: Text? = none,
+}
 
 type NewQuestions = List<NewQuestion> where 1 <= it.size <= 2_000, "must have 1 to 2,000 questions"
 
@@ -43,24 +49,32 @@ fn Upload.scope(self) -> Scope {
 }
 
 fn upload(caller: SignedIn<Text>, request: Request, form: Upload) -> Response {
-  proposals = database.read(request, state => {
+  (lead_positions, proposals) = database.read(request, state => {
     access.check_salesperson(state, caller.id)
-    sorting.propose(
-      state,
-      form.scope(),
-      form.questions.map(question => wording.tidy(question.text)),
-    )
+    marked = form.questions.map(new => Marked {
+      number: new.number,
+      wording: wording.tidy(new.text),
+      follows: new.follows,
+    })
+
+    (marking.find_leads(marked), sorting.propose(state, form.scope(), marked.map(it => it.wording)))
   })
 
   database.write(request, caller, (state, tx) => {
     access.check_salesperson(state, tx.user_id)
-    id = add(edit state, edit tx, form, proposals)
+    id = add(edit state, edit tx, form, lead_positions, proposals)
     Created(summarize(state, id)).respond()
   })
 }
 
 // Saves the buyer's list, with a task for each question. Returns the questionnaire's id.
-fn add(edit state: State, edit tx: Tx, form: Upload, proposals: [Proposal]) -> Text {
+fn add(
+  edit state: State,
+  edit tx: Tx,
+  form: Upload,
+  lead_positions: [Size?],
+  proposals: [Proposal],
+) -> Text {
   // An upload is only refused for naming a subject that doesn't exist.
   claim fails == form.questions.any(
     it => it.subject is some(subject) and subject != general and state.subjects.row(subject) is none
@@ -115,16 +129,21 @@ fn add(edit state: State, edit tx: Tx, form: Upload, proposals: [Proposal]) -> T
     text: new.text,
   }))
 
+  var subjects = List<Text>()
   for position, question in form.questions {
     invariant state.has_gained(old state, id, 0, position, 1)
 
     if question.subject is some(subject) { state.check_subject(subject) }
-    asked = wording.tidy(question.text)
+    (asked, lead) = (wording.tidy(question.text), lead_positions[position])
+    subjects.push(
+      question.subject else lead.map(at => subjects[at]) else proposals[position].subject
+    )
     task = Task {
       questionnaire_id: id,
       position,
+      lead,
       wording: asked,
-      subject: question.subject else proposals[position].subject,
+      subject: subjects[position],
       suggestion_id: proposals[position].suggestion_id,
       status: sorting.first_status(state, scope, asked, tx.now),
     }

@@ -46,6 +46,7 @@ pub State is saved_state.Stored {
         and old_task.position == task.position
         and old_task.parent_id == task.parent_id
         and old_task.path == task.path
+        and old_task.lead == task.lead
         and old_task.wording == task.wording
       (none, _) => true
     })
@@ -114,6 +115,7 @@ pub State is saved_state.Stored {
       before.tasks.get(parent_id) is some(whole)
         and is_callers(tx, whole)
         and (whole.questionnaire_id, whole.position) == (task.questionnaire_id, task.position)
+        and whole.lead == task.lead
         and remembers_passes(task, whole)
     })
 

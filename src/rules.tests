@@ -123,6 +123,7 @@ test "a task stays with its question" {
   expect broken_by_edit("sam", "waiting", it => { it.questionnaire_id = "other" }) == rule
   expect broken_by_edit("sam", "waiting", it => { it.parent_id = "held by eve" }) == rule
   expect broken_by_edit("sam", "waiting", it => { it.path = [1] }) == rule
+  expect broken_by_edit("sam", "waiting", it => { it.lead = 0 }) == rule
 }
 
 // Returns the rule that's broken by putting a task back in the queue, given its status and answer.
@@ -345,6 +346,7 @@ test "a part comes from a held task, and remembers who passed that on" {
   expect broken_rule("eve", state => state.tasks.put("part", Task { ..part, passed_by: [] }))
     == rule
   expect broken_rule("eve", state => state.tasks.put("part", Task { ..part, position: 1 })) == rule
+  expect broken_rule("eve", state => state.tasks.put("part", Task { ..part, lead: 0 })) == rule
   expect broken_rule("eve", state => state.tasks.put("part", new_task())) == rule
 }
 

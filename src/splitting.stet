@@ -95,6 +95,7 @@ fn replace_with_parts(
       position: whole.position,
       parent_id: id,
       path: whole.path + [index + 1],
+      lead: whole.lead,
       wording: asked,
       subject: whole.subject,
       suggestion_id: proposals[index].suggestion_id,

@@ -18,6 +18,7 @@ pub data Task {
   position: Size,           // of the buyer's question, from 0
   parent_id: Text? = none,  // the task that this is a part of
   path: List<Int> = [],     // [2, 1] is the first part of the question's second part.
+  lead: Size? = none,       // the position of the question that it follows
   wording: Text,
   subject: Text,
   suggestion_id: Text? = none,  // an earlier answer that an expert may only need to confirm

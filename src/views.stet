@@ -4,6 +4,7 @@ import error
 import format { Flat }
 import json { Json }
 import server/http
+import ./leads
 import ./state { State }
 import ./task { Sorting, Task }
 
@@ -45,6 +46,7 @@ pub data TaskView is Json {
   number: Text,
   question: Text,
   whole_question: Text?,  // the buyer's question, if this is a part of it
+  follows: List<Text>?,
   subject: Text,
   sorted_as: Sorting,
   status: TaskStatus,
@@ -64,6 +66,7 @@ pub fn task(state: State, id: Str, now: Moment) -> TaskView {
     number: original.number,
     question: stored.wording,
     whole_question: if stored.parent_id is none { none } else { original.text },
+    follows: stored.lead.map(_ => leads.wordings_above(state, stored)),
     subject: stored.subject,
     sorted_as: stored.sorted_as(),
     status: status_of(state, stored, now),
