@@ -16,3 +16,44 @@ pub fn wordings_above(state: State, task: Task) -> List<Text> {
   lead = whole_task(state, task.questionnaire_id, task.lead else return [])
   wordings_above(state, lead) + [lead.wording]
 }
+
+// Works out how leads stand at one moment. It remembers each, since a lead may have a hundred parts
+// and thousands of follow-ups. So don't keep one across an edit to a lead that it has looked at.
+pub type Leads { pub readonly now: Moment, known: Map<(Text, Size), Bool> }
+
+pub fn Leads.new(now: Moment) -> Leads { Leads { now, known: Map() } }
+
+// Whether a task has no lead, or one whose line in the reply is complete.
+pub fn Leads.is_ready(edit self, state: State, task: Task) -> Bool {
+  lead = task.lead else return true
+  if @known.get((task.questionnaire_id, lead)) is some(is_complete) { return is_complete }
+  is_complete = @is_complete(state, task.questionnaire_id, lead)
+  @known[(task.questionnaire_id, lead)] = is_complete
+  is_complete
+}
+
+fn Leads.is_complete(edit self, state: State, questionnaire_id: Str, position: Size) -> Bool {
+  parts = state.parts_of(questionnaire_id, position)
+  for part in parts {
+    if not @has_valid_answer(state, part) { return false }
+  }
+
+  not parts.is_empty()
+}
+
+pub fn Leads.has_valid_answer(edit self, state: State, task: Task) -> Bool {
+  answer = state.answer(task.answer_id() else return false)
+  answer.is_valid(@now) and @is_ready(state, task)
+}
+
+// The texts of the valid answers to a task's lead, in order, if it has a lead.
+pub fn Leads.answers_above(edit self, state: State, task: Task) -> List<Text>? {
+  var texts = List<Text>()
+  for part in state.parts_of(task.questionnaire_id, try task.lead) {
+    if part.answer_id() is some(id) and @has_valid_answer(state, part) {
+      texts.push(state.answer(id).text)
+    }
+  }
+
+  texts
+}

@@ -1,6 +1,6 @@
 import json { Json }
-import server/scenarios { Reply, TestClient }
-import ./office { pluck }
+import server/scenarios { day, Reply, TestClient, wait }
+import ./office { answer, pluck, split_ids }
 
 with scenarios
 
@@ -53,7 +53,7 @@ fn Firm.ask(self, texts: [Text]) -> Buyer {
 
 fn Buyer.column(self, field: Str) -> List<Text> { pluck(@sam.get(@path), "tasks", field) }
 
-data SeenTask { id: Text, question: Text, follows: List<Text>? }
+data SeenTask { id: Text, question: Text, follows: List<Text>?, lead_answers: List<Text>? }
 data SeenTasks is Json { tasks: List<SeenTask> }
 
 fn tasks_in(reply: Reply) -> List<SeenTask> { json.decode<SeenTasks>(reply.body).tasks }
@@ -62,6 +62,27 @@ fn tasks_in(reply: Reply) -> List<SeenTask> { json.decode<SeenTasks>(reply.body)
 fn Buyer.leads(self) -> List<Text> {
   tasks_in(@sam.get(@path)).map(task => task.follows.map(it => it.join("/")) else "-")
 }
+
+fn Buyer.reply(self) -> Reply { @sam.get("{@path}/reply") }
+fn Buyer.is_complete(self) -> Bool { @reply().json_at("is_complete") == "true" }
+
+fn bundle(expert: TestClient, subject: Str = "security") -> List<SeenTask> {
+  tasks_in(expert.post("/bundles", json.object().put("subject", subject).finish()))
+}
+
+// Has Eve claim a bundle, which has to hold just this question.
+fn Firm.next(self, question: Str) -> SeenTask {
+  tasks = bundle(@eve)
+  expect tasks.map(it => it.question) == [question]
+  tasks[0]
+}
+
+// Has her answer it too, and returns the answer's id.
+fn Firm.write(self, question: Str, text: Str, days: Int = 365) -> Text {
+  answer(@eve, @next(question).id, text, days).text_at("id")
+}
+
+fn Firm.queue_size(self) -> Int { @eve.get("/queue").int_at("subjects.0.questions") }
 
 // ## Marking
 
@@ -110,5 +131,83 @@ test "a follow-up's subject is its own, or else the one that its lead got in the
     move = firm.sam.post("/tasks/{acme.column("id")[0]}/move", `{"subject":"legal"}`)
     expect move.status() == 204
     expect acme.column("subject") == ["legal", "security", "legal", "legal", "general", "general"]
+  })
+}
+
+// ## Working
+
+test "a follow-up is blocked until its lead is answered, and then comes with that answer" {
+  with_firm(firm => {
+    acme = firm.ask([rest, describe])
+    expect acme.column("subject") == ["security", "security"] and acme.leads() == ["-", rest]
+    expect acme.column("status") == ["waiting", "blocked"] and firm.queue_size() == 1
+    lead = firm.next(rest)
+    expect lead.lead_answers is none and firm.queue_size() == 0
+    expect answer(firm.eve, lead.id, "Yes.").status() == 201
+    expect acme.column("status") == ["answered", "waiting"] and firm.queue_size() == 1
+
+    follow_up = firm.next(describe)
+    expect follow_up.follows == [rest] and follow_up.lead_answers == ["Yes."]
+    expect tasks_in(firm.eve.get("/tasks")) == [follow_up]
+    expect not firm.sam.get(acme.path).contains("lead_answers")
+    expect answer(firm.eve, follow_up.id, "AES-256.").status() == 201
+    expect acme.is_complete()
+  })
+}
+
+test "a follow-up waits for all of its lead's parts, and its own parts share its lead" {
+  with_firm(firm => {
+    compound: Text = "Do you encrypt data and sign DPAs?"
+    acme = firm.ask([compound, describe])
+    ids = split_ids(firm.eve, firm.next(compound).id, [rest, "Will you sign our DPA?"])
+    expect answer(firm.eve, ids[0], "Yes.").status() == 201
+    expect office.pass(firm.eve, ids[1], `{"subject":"legal"}`).status() == 204
+    expect acme.column("status") == ["split", "answered", "waiting", "blocked"]
+    expect answer(firm.lee, bundle(firm.lee, "legal")[0].id, "We will.").status() == 201
+
+    follow_up = firm.next(describe)
+    expect follow_up.lead_answers == ["Yes.", "We will."]
+    parts = tasks_in(
+      firm.eve.post("/tasks/{follow_up.id}/split", `{"parts":["Which cipher?","Which clauses?"]}`)
+    )
+    expect parts.size == 2
+    for part in parts {
+      expect part.follows == [compound] and not acme.is_complete()
+      expect answer(firm.eve, part.id, "These.").status() == 201
+    }
+
+    expect acme.is_complete() and acme.reply().int_at("lines.size") == 2
+  })
+}
+
+test "a blocked follow-up can be moved, and is only stranded once its lead is complete" {
+  with_firm(firm => {
+    acme = firm.ask([rest, describe])
+    move = firm.sam.post("/tasks/{acme.column("id")[1]}/move", `{"subject":"general"}`)
+    expect move.status() == 204 and acme.column("status") == ["waiting", "blocked"]
+    _ = firm.write(rest, "Yes.")
+    expect acme.column("status") == ["answered", "stranded"]
+  })
+}
+
+test "a bundle skips a questionnaire whose work is all blocked" {
+  with_firm(firm => {
+    _ = firm.upload([Asked { ..plain("1", rest), subject: "legal" }, plain("2", describe)])
+    _ = firm.ask([breach])
+    _ = firm.next(breach)
+  })
+}
+
+test "a claimed follow-up whose lead expires is blocked once the claim runs out" {
+  with_firm(firm => {
+    acme = firm.ask([rest, describe])
+    _ = firm.write(rest, "Yes.", days: 1)
+    _ = firm.next(describe)
+    wait(day)
+    expect acme.column("status") == ["outdated", "claimed"]
+    expect tasks_in(firm.eve.get("/tasks"))[0].lead_answers == List<Text>()
+    wait(2 * day)
+    expect acme.column("status") == ["outdated", "blocked"]
+    expect firm.queue_size() == 0 and bundle(firm.eve).is_empty()
   })
 }

@@ -6,6 +6,7 @@ import server/saved_state { Tx }
 import server/verbs { Verbs }
 import ./access
 import ./answer { Scope }
+import ./leads { Leads }
 import ./marking { Marked }
 import ./sorting { Proposal }
 import ./state {
@@ -190,7 +191,8 @@ fn show(_: SignedIn<Text>, request: Request, id: Str) -> Progress {
   now = Clock.now()
   database.read(request, state => {
     questionnaire = summarize(state, id)
-    tasks = state.task_ids_of(id).map(task_id => views.task(state, task_id, now))
+    var above = Leads(now)
+    tasks = state.task_ids_of(id).map(task_id => views.task(state, edit above, task_id))
     Progress { questionnaire, tasks }
   })
 }

@@ -5,6 +5,7 @@ import server/http { Request, Response, SignedIn }
 import server/saved_state { Tx }
 import server/verbs { Verbs }
 import ./access
+import ./leads { Leads }
 import ./state { database, State, SubjectName }
 import ./views { Paging, QuestionnaireView, TaskView }
 
@@ -23,11 +24,12 @@ data QueueView is Json { subjects: List<SubjectCount> }
 fn count_free(caller: SignedIn<Text>, request: Request) -> QueueView {
   now = Clock.now()
   database.read(request, state => {
-    var subjects = List<SubjectCount>()
+    var subjects = List<SubjectCount>(), above = Leads(now)
     for subject in Set.of(state.subjects_of(caller.id)) {
       var questions = 0
       for row in state.tasks.all_by(it => it.queue).under(subject) {
-        if row.value().is_offered_to(caller.id, now) { questions += 1 }
+        task = row.value()
+        if task.is_offered_to(caller.id, now) and above.is_ready(state, task) { questions += 1 }
       }
 
       subjects.push(SubjectCount { subject, questions })
@@ -46,7 +48,9 @@ Bundle is Json { writes_null = true }
 fn claim_bundle(caller: SignedIn<Text>, request: Request, form: BundleForm) -> Response {
   database.write(request, caller, (state, tx) => {
     access.check_expert(state, tx.user_id, form.subject)
-    tasks = hold_bundle(edit state, tx, form).map(id => views.task(state, id, tx.now))
+    var above = Leads(tx.now)
+    ids = hold_bundle(edit state, edit above, tx, form)
+    tasks = ids.map(id => views.held_task(state, edit above, id))
     questionnaire = tasks.first().map(first => views.questionnaire(state, first.questionnaire_id))
     http.json_of(200, Bundle { questionnaire, tasks })
   })
@@ -54,11 +58,12 @@ fn claim_bundle(caller: SignedIn<Text>, request: Request, form: BundleForm) -> R
 
 // A bundle comes from just one questionnaire, the oldest that has work in the subject, so that its
 // expert has one buyer, product and region in mind. Returns the ids of its tasks.
-fn hold_bundle(edit state: State, tx: Tx, form: BundleForm) -> List<Text> {
+fn hold_bundle(edit state: State, edit above: Leads, tx: Tx, form: BundleForm) -> List<Text> {
   var bundle = List<Text>(), questionnaire_id: Text? = none
   for id in state.tasks.all_by(it => it.queue).under(form.subject).keys() {
     var task = state.tasks.get(id) else panic("the index has just listed it")
     if questionnaire_id is some(chosen) and task.questionnaire_id != chosen { break }
+    if not above.is_ready(state, task) { continue }
     if task.subject != form.subject or not task.try_hold(tx.user_id, tx.now) { continue }
 
     questionnaire_id = task.questionnaire_id
@@ -77,7 +82,8 @@ fn list_held(caller: SignedIn<Text>, request: Request, paging: Paging) -> TaskPa
   now = Clock.now()
   database.read(request, state => {
     rows = state.tasks.all_by(it => it.holder).under(caller.id)
-    page = rows.page(paging.from, paging.limit, (id, _) => views.task(state, id, now))
+    var above = Leads(now)
+    page = rows.page(paging.from, paging.limit, (id, _) => views.held_task(state, edit above, id))
     TaskPage { tasks: page.items, next: page.next }
   })
 }

@@ -5,6 +5,7 @@ import server/http { Created, Reply, Request, Response, SignedIn }
 import server/saved_state { Tx }
 import server/verbs { Verbs }
 import ./access
+import ./leads { Leads }
 import ./sorting { Proposal }
 import ./state { database, QuestionText, State }
 import ./task { Task }
@@ -37,7 +38,9 @@ fn split(caller: SignedIn<Text>, request: Request, id: Str, form: SplitForm) -> 
 
   database.write(request, caller, (state, tx) => {
     ids = replace_with_parts(edit state, edit tx, id, wordings, proposals)
-    Created(NewTasks { tasks: ids.map(part_id => views.task(state, part_id, tx.now)) }).respond()
+    var above = Leads(tx.now)
+    Created(NewTasks { tasks: ids.map(part_id => views.task(state, edit above, part_id)) })
+      .respond()
   })
 }
 

@@ -4,7 +4,7 @@ import error
 import format { Flat }
 import json { Json }
 import server/http
-import ./leads
+import ./leads { Leads }
 import ./state { State }
 import ./task { Sorting, Task }
 
@@ -37,8 +37,9 @@ pub fn questionnaire(state: State, id: Str) -> QuestionnaireView {
   }
 }
 
-// A task is stranded if it's waiting, and no expert is left who could claim it.
-pub type TaskStatus = waiting | stranded | claimed | answered | outdated | split
+// A task is stranded if it's waiting, and no expert is left who could claim it. It's blocked,
+// in place of either, while its lead is incomplete.
+pub type TaskStatus = waiting | stranded | blocked | claimed | answered | outdated | split
 
 pub data TaskView is Json {
   id: Text,
@@ -54,10 +55,11 @@ pub data TaskView is Json {
   holder: Text? = none,
   held_until: Moment? = none,
   suggestion: LibraryEntry? = none,
+  lead_answers: List<Text>? = none,
 }
 
 // Fails with 404 if there's no such task.
-pub fn task(state: State, id: Str, now: Moment) -> TaskView {
+pub fn task(state: State, edit above: Leads, id: Str) -> TaskView {
   stored = error.found(state.tasks.get(id))
   original = state.question_of(stored)
   var view = TaskView {
@@ -69,7 +71,7 @@ pub fn task(state: State, id: Str, now: Moment) -> TaskView {
     follows: stored.lead.map(_ => leads.wordings_above(state, stored)),
     subject: stored.subject,
     sorted_as: stored.sorted_as(),
-    status: status_of(state, stored, now),
+    status: status_of(state, edit above, stored),
     passed_by: stored.passed_by.map(expert_id => state.name_of(expert_id)),
   }
 
@@ -86,18 +88,26 @@ pub fn task(state: State, id: Str, now: Moment) -> TaskView {
         stored.wording,
         current.original_id(answer_id),
       ) {
-    view.suggestion = library_entry(state, answer_id, now)
+    view.suggestion = library_entry(state, answer_id, above.now)
   }
 
   view
 }
 
-fn status_of(state: State, stored: Task, now: Moment) -> TaskStatus {
+// A task as its holder sees it. Only they get its lead's answers, which can be very long.
+pub fn held_task(state: State, edit above: Leads, id: Str) -> TaskView {
+  var view = task(state, edit above, id)
+  view.lead_answers = above.answers_above(state, error.found(state.tasks.get(id)))
+  view
+}
+
+fn status_of(state: State, edit above: Leads, stored: Task) -> TaskStatus {
   if stored.answer_id() is some(id) {
-    if state.answer(id).is_valid(now) { :answered } else { :outdated }
+    if state.answer(id).is_valid(above.now) { :answered } else { :outdated }
   } else if stored.status is :split {
     :split
-  } else if stored.is_free(now) {
+  } else if stored.is_free(above.now) {
+    if not above.is_ready(state, stored) { return :blocked }
     if state.has_expert_for(stored) { :waiting } else { :stranded }
   } else {
     :claimed
