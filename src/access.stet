@@ -2,6 +2,8 @@
 import error
 import server/saved_state { Tx }
 import ./answer { Answer, Reach }
+import ./context { Context }
+import ./leads { Leads }
 import ./state { admin_role, Questionnaire, State }
 import ./task { Task }
 
@@ -39,6 +41,19 @@ pub fn held_task(state: State, tx: Tx, id: Str) -> Task {
   }
 
   task
+}
+
+// Returns a held task's context, which has to be the one in which its expert claimed it.
+pub fn claimed_context(state: State, task: Task, now: Moment) -> Context {
+  var above = Leads(now)
+  if task.status is :held(hold) and above.context_of(state, task) == hold.context {
+    return hold.context
+  }
+
+  fail error.conflict(
+    "The answer to the question that this follows has changed. Release it, or pass it on.",
+    code: "lead_changed",
+  )
 }
 
 pub fn check_may_withdraw(state: State, person_id: Str, role: Int, id: Str, reach: Reach) {

@@ -1,5 +1,6 @@
 // An answer that an expert has approved.
 import unicode
+import ./context { Context, no_context }
 
 pub type AnswerText = Text
   where not unicode.trim(it).is_empty() and it.size <= 8_000,
@@ -35,6 +36,8 @@ pub data Withdrawal { was_one_off: Bool, narrow_id: Text? = none, plain_id: Text
 pub data Answer {
   scope: Scope,
   wording: Text,  // of its question
+  context: Context = no_context,
+  follows: List<Text> = [],  // the wordings of that question's leads, outermost first
   subject: Text,
   text: AnswerText,
   written: Signature,

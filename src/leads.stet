@@ -1,4 +1,5 @@
 // A follow-up only makes sense under its lead, which is an earlier question in its questionnaire.
+import ./context { Context, Exchange, no_context }
 import ./state { State }
 import ./task { Task }
 
@@ -17,19 +18,40 @@ pub fn wordings_above(state: State, task: Task) -> List<Text> {
   wordings_above(state, lead) + [lead.wording]
 }
 
+// The context that a question gives its follow-ups, if it's complete.
+fn context_under(state: State, questionnaire_id: Str, position: Size) -> Context {
+  var parts = List<Exchange>()
+  for part in state.parts_of(questionnaire_id, position) {
+    answer = state.answer(part.answer_id() else panic("each part of a complete lead has an answer"))
+    parts.push(Exchange { wording: part.wording, text: answer.text, context: answer.context })
+  }
+
+  context.under(whole_task(state, questionnaire_id, position).wording, parts)
+}
+
 // Works out how leads stand at one moment. It remembers each, since a lead may have a hundred parts
 // and thousands of follow-ups. So don't keep one across an edit to a lead that it has looked at.
-pub type Leads { pub readonly now: Moment, known: Map<(Text, Size), Bool> }
+pub type Leads { pub readonly now: Moment, known: Map<(Text, Size), Context?> }
 
 pub fn Leads.new(now: Moment) -> Leads { Leads { now, known: Map() } }
 
-// Whether a task has no lead, or one whose line in the reply is complete.
+// A task's context, or none while its lead's line in the reply is incomplete.
+pub fn Leads.context_of(edit self, state: State, task: Task) -> Context? {
+  lead = task.lead else return no_context
+  if @known.get((task.questionnaire_id, lead)) is some(known) { return known }
+  found: Context? = if @is_complete(state, task.questionnaire_id, lead) {
+    context_under(state, task.questionnaire_id, lead)
+  } else {
+    none
+  }
+
+  @known[(task.questionnaire_id, lead)] = found
+  found
+}
+
+// Whether a task has no lead, or a complete one.
 pub fn Leads.is_ready(edit self, state: State, task: Task) -> Bool {
-  lead = task.lead else return true
-  if @known.get((task.questionnaire_id, lead)) is some(is_complete) { return is_complete }
-  is_complete = @is_complete(state, task.questionnaire_id, lead)
-  @known[(task.questionnaire_id, lead)] = is_complete
-  is_complete
+  @context_of(state, task) is not none
 }
 
 fn Leads.is_complete(edit self, state: State, questionnaire_id: Str, position: Size) -> Bool {

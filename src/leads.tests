@@ -84,6 +84,27 @@ fn Firm.write(self, question: Str, text: Str, days: Int = 365) -> Text {
 
 fn Firm.queue_size(self) -> Int { @eve.get("/queue").int_at("subjects.0.questions") }
 
+fn Firm.withdraw(self, answer_id: Str, form: Str = "") {
+  expect @eve.post("/answers/{answer_id}/withdraw", form).status() == 204
+}
+
+fn Firm.library(self, field: Str) -> List<Text> { pluck(@sam.get("/answers"), "answers", field) }
+
+fn Buyer.recheck(self) { expect @sam.post("{@path}/recheck", "").status() == 200 }
+
+// One field of the answer on each line of the reply.
+fn Buyer.answers(self, field: Str) -> List<Text> {
+  pluck(@reply(), "lines", "parts.0.answer.{field}")
+}
+
+// Has a buyer ask about encryption, and Eve answer "Yes." and "AES-256.".
+fn Firm.first_buyer(self, lead_days: Int = 365) -> Buyer {
+  acme = @ask([rest, describe])
+  _ = @write(rest, "Yes.", lead_days)
+  _ = @write(describe, "AES-256.")
+  acme
+}
+
 // ## Marking
 
 test "a follow-up names the nearest earlier question with that number" {
@@ -209,5 +230,120 @@ test "a claimed follow-up whose lead expires is blocked once the claim runs out"
     wait(2 * day)
     expect acme.column("status") == ["outdated", "blocked"]
     expect firm.queue_size() == 0 and bundle(firm.eve).is_empty()
+  })
+}
+
+fn is_lead_changed(reply: Reply) -> Bool {
+  reply.status() == 409 and reply.text_at("error") == "lead_changed"
+}
+
+test "a follow-up whose lead has changed has to be claimed again before it's worked on" {
+  with_firm(firm => {
+    acme = firm.ask([rest, describe])
+    yes_id = firm.write(rest, "Yes.")
+    id = firm.next(describe).id
+    firm.withdraw(yes_id)
+    expect is_lead_changed(answer(firm.eve, id, "AES-256."))
+    expect pluck(firm.eve.get("/tasks"), "tasks", "id") == [id]
+
+    acme.recheck()
+    no_id = firm.write(rest, "No.")
+    expect is_lead_changed(answer(firm.eve, id, "AES-256."))
+    expect is_lead_changed(office.confirm(firm.eve, id, no_id))
+    expect is_lead_changed(firm.eve.post("/tasks/{id}/split", `{"parts":["A?","B?"]}`))
+    expect acme.column("status") == ["answered", "claimed"]
+
+    expect firm.eve.post("/tasks/{id}/release", "").status() == 204
+    expect firm.next(describe).lead_answers == ["No."]
+    expect answer(firm.eve, id, "Not applicable.").status() == 201
+  })
+}
+
+test "such a follow-up can be passed on, or answered once its lead has the same words again" {
+  with_firm(firm => {
+    acme = firm.ask([rest, describe, "If not, why?"])
+    yes_id = firm.write(rest, "Yes.")
+    ids = bundle(firm.eve).map(it => it.id)
+    firm.withdraw(yes_id)
+    expect office.pass(firm.eve, ids[1]).status() == 204
+    acme.recheck()
+    _ = firm.write(rest, "Yes.")
+    expect answer(firm.eve, ids[0], "AES-256.").status() == 201
+  })
+}
+
+// ## Sorting
+
+test "a follow-up is reused only under the same lead" {
+  with_firm(firm => {
+    _ = firm.first_buyer()
+    birch = firm.ask([rest, describe, breach, describe])
+    expect birch.column("status") == ["answered", "answered", "waiting", "blocked"]
+    expect birch.column("sorted_as")[..2] == ["reuse", "reuse"]
+    _ = firm.write(breach, "Yes.")
+    birch.recheck()
+    expect birch.column("status")[3] == "waiting"
+    expect firm.upload([plain("1", rest), under("", "2", describe)]).column("status")[1]
+      == "waiting"
+
+    library = firm.sam.get("/answers")
+    expect library.json_at("answers.1.follows") == json.encode([rest])
+    expect not library.json_at("answers.0").contains("follows")
+  })
+}
+
+test "an answer to a question that had no lead isn't reused for a follow-up" {
+  with_firm(firm => {
+    _ = firm.upload([plain("1", describe), plain("2", rest)])
+    for task in bundle(firm.eve) { expect answer(firm.eve, task.id, "Yes.").status() == 201 }
+    expect firm.ask([rest, describe]).column("status") == ["answered", "waiting"]
+  })
+}
+
+test "one upload or recheck reuses a whole chain, but only if all that's above is the same" {
+  with_firm(firm => {
+    below: List<Asked> = [
+      under("1", "2", "How?"),
+      under("2", "3", "Why?"),
+      under("3", "4", "When?"),
+    ]
+    (_, birch) = (firm.upload([plain("1", rest)] + below), firm.upload([plain("1", rest)] + below))
+    for question in [rest, "How?", "Why?", "When?"] {
+      id = office.claim_ids(firm.eve, "security", limit: 1)[0]
+      expect answer(firm.eve, id, "About {question}").status() == 201
+    }
+
+    birch.recheck()
+    expect birch.is_complete() and firm.upload([plain("1", rest)] + below).is_complete()
+
+    cedar = firm.upload([plain("1", breach)] + below)
+    _ = firm.write(breach, "About {rest}")
+    _ = firm.write("How?", "About How?")
+    cedar.recheck()
+    expect cedar.column("status") == ["answered", "answered", "waiting", "blocked"]
+  })
+}
+
+test "the parts of a follow-up are reused in its context" {
+  with_firm(firm => {
+    _ = firm.first_buyer()
+    birch = firm.ask([rest, "If so, describe it and say since when."])
+    _ = split_ids(firm.eve, bundle(firm.eve)[0].id, [describe, rest])
+    expect birch.column("status") == ["answered", "split", "answered", "claimed"]
+  })
+}
+
+// ## Withdrawing
+
+test "the same words under different leads neither replace nor duplicate each other" {
+  with_firm(firm => {
+    acme = firm.ask([rest, describe, breach, describe])
+    for text in ["No.", "Not applicable."] {
+      for task in bundle(firm.eve) { expect answer(firm.eve, task.id, text).status() == 201 }
+    }
+
+    expect firm.library("text") == ["Not applicable.", "Not applicable.", "No.", "No."]
+    firm.withdraw(acme.answers("id")[1])
+    expect pluck(acme.reply(), "lines", "is_complete") == ["true", "false", "true", "true"]
   })
 }

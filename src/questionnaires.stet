@@ -6,6 +6,7 @@ import server/saved_state { Tx }
 import server/verbs { Verbs }
 import ./access
 import ./answer { Scope }
+import ./context { no_context }
 import ./leads { Leads }
 import ./marking { Marked }
 import ./sorting { Proposal }
@@ -108,7 +109,9 @@ fn add(
         and task.position < form.questions.size
         and task.wording == wording.tidy(form.questions[task.position].text)
         and state.questionnaires.row(result) is some(saved)
-        and sorting.is_first_status(task.status, state, saved.scope, task.wording, tx.now)
+        and if task.lead is none {
+          sorting.is_first_status(task.status, state, saved.scope, task.wording, no_context, tx.now)
+        }
     }
   }
 
@@ -130,7 +133,7 @@ fn add(
     text: new.text,
   }))
 
-  var subjects = List<Text>()
+  var subjects = List<Text>(), above = Leads(tx.now)
   for position, question in form.questions {
     invariant state.has_gained(old state, id, 0, position, 1)
 
@@ -139,16 +142,16 @@ fn add(
     subjects.push(
       question.subject else lead.map(at => subjects[at]) else proposals[position].subject
     )
-    task = Task {
+    var task = Task {
       questionnaire_id: id,
       position,
       lead,
       wording: asked,
       subject: subjects[position],
       suggestion_id: proposals[position].suggestion_id,
-      status: sorting.first_status(state, scope, asked, tx.now),
     }
 
+    task.status = sorting.first_status(state, scope, asked, above.context_of(state, task), tx.now)
     state.tasks.insert(tx.new_id(), task)
   }
 

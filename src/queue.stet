@@ -63,8 +63,8 @@ fn hold_bundle(edit state: State, edit above: Leads, tx: Tx, form: BundleForm) -
   for id in state.tasks.all_by(it => it.queue).under(form.subject).keys() {
     var task = state.tasks.get(id) else panic("the index has just listed it")
     if questionnaire_id is some(chosen) and task.questionnaire_id != chosen { break }
-    if not above.is_ready(state, task) { continue }
-    if task.subject != form.subject or not task.try_hold(tx.user_id, tx.now) { continue }
+    context = above.context_of(state, task) else continue
+    if task.subject != form.subject or not task.try_hold(tx.user_id, context, tx.now) { continue }
 
     questionnaire_id = task.questionnaire_id
     state.tasks.put(id, task)

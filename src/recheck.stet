@@ -6,6 +6,8 @@ import server/http { Request, Response, SignedIn }
 import server/saved_state { Tx }
 import server/verbs { Verbs }
 import ./access
+import ./context { no_context }
+import ./leads { Leads }
 import ./questionnaires
 import ./sorting { Proposal }
 import ./state { database, State }
@@ -32,7 +34,13 @@ fn recheck(caller: SignedIn<Text>, request: Request, id: Str) -> Response {
 
   database.write(request, caller, (state, tx) => {
     _ = access.own_questionnaire(state, tx.user_id, tx.role, id)
-    for index, task_id in task_ids { sort_again(edit state, tx, task_id, proposals[index]) }
+    var above = Leads(tx.now)
+
+    // These are in the buyer's order, so each lead is sorted before its follow-ups look at it.
+    for index, task_id in task_ids {
+      sort_again(edit state, edit above, tx, task_id, proposals[index])
+    }
+
     http.json_of(200, questionnaires.summarize(state, id))
   })
 }
@@ -42,7 +50,7 @@ fn is_due(state: State, task: Task, now: Moment) -> Bool {
 }
 
 // The task keeps its subject, which someone may have chosen.
-fn sort_again(edit state: State, tx: Tx, id: Str, proposal: Proposal) {
+fn sort_again(edit state: State, edit above: Leads, tx: Tx, id: Str, proposal: Proposal) {
   // It leaves no outdated answer, and no question that the library can answer, unless an expert's
   // claim on it still lasts.
   claim if succeeds {
@@ -60,7 +68,8 @@ fn sort_again(edit state: State, tx: Tx, id: Str, proposal: Proposal) {
   if not is_due(state, task, tx.now) { return }  // An expert has claimed it since it was read.
 
   task.suggestion_id = proposal.suggestion_id
-  status = sorting.first_status(state, state.scope_of(task), task.wording, tx.now)
+  context = above.context_of(state, task)
+  status = sorting.first_status(state, state.scope_of(task), task.wording, context, tx.now)
 
   // If it still needs an expert, the one whose time is up may yet answer it.
   if status is :reused(_) or not task.needs_expert() { task.status = status }
@@ -69,5 +78,7 @@ fn sort_again(edit state: State, tx: Tx, id: Str, proposal: Proposal) {
 
 spec fn has_to_wait(state: State, task: Task, now: Moment) -> Bool {
   state.questionnaires.row(task.questionnaire_id) is some(questionnaire)
-    and sorting.is_first_status(:waiting, state, questionnaire.scope, task.wording, now)
+    and if task.lead is none {
+      sorting.is_first_status(:waiting, state, questionnaire.scope, task.wording, no_context, now)
+    }
 }

@@ -1,14 +1,22 @@
 // Sorts questions into reuse, quick confirmation or fresh work, and picks their subjects.
 import ./answer { Answer, Scope }
+import ./context { Context }
 import ./similarity { Finder }
 import ./state { general, State }
 import ./task { Status }
 
-// The status that a question starts with.
-pub fn first_status(state: State, scope: Scope, wording: Str, now: Moment) -> Status {
-  claim is_first_status(result, state, scope, wording, now)
+// The status that a question starts with. It has no context while its lead is incomplete.
+pub fn first_status(
+  state: State,
+  scope: Scope,
+  wording: Str,
+  context: Context?,
+  now: Moment,
+) -> Status {
+  claim is_first_status(result, state, scope, wording, context, now)
 
-  (id, answer) = state.library_answer(scope, wording) else return :waiting
+  (id, answer) =
+    state.library_answer(scope, wording, context else return :waiting) else return :waiting
   if answer.is_valid(now) { :reused(id) } else { :waiting }
 }
 
@@ -18,18 +26,27 @@ pub spec fn is_first_status(
   state: State,
   scope: Scope,
   wording: Str,
+  context: Context?,
   now: Moment,
 ) -> Bool {
   match status {
-    :reused(id) => is_reusable(state, id, scope, wording, now)
-    :waiting => every id: Text { not is_reusable(state, id, scope, wording, now) }
+    :reused(id) => is_reusable(state, id, scope, wording, context, now)
+    :waiting => every id: Text { not is_reusable(state, id, scope, wording, context, now) }
     :held(_) | :answered(_) | :split => false
   }
 }
 
-pub spec fn is_reusable(state: State, id: Str, scope: Scope, wording: Str, now: Moment) -> Bool {
+pub spec fn is_reusable(
+  state: State,
+  id: Str,
+  scope: Scope,
+  wording: Str,
+  context: Context?,
+  now: Moment,
+) -> Bool {
   state.answers.row(id) is some(earlier)
     and earlier.wording == wording
+    and earlier.context == context
     and earlier.scope == scope
     and earlier.standing is :approved
     and now < earlier.expires_at

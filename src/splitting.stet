@@ -78,6 +78,7 @@ fn replace_with_parts(
   }
 
   whole = access.held_task(state, tx, id)
+  context = access.claimed_context(state, whole, tx.now)
   check_room(state, whole, wordings.size)
   scope = state.scope_of(whole)
   spec before = whole
@@ -102,11 +103,11 @@ fn replace_with_parts(
       wording: asked,
       subject: whole.subject,
       suggestion_id: proposals[index].suggestion_id,
-      status: sorting.first_status(state, scope, asked, tx.now),
+      status: sorting.first_status(state, scope, asked, context, tx.now),
       passed_by: whole.passed_by,
     }
 
-    _ = part.try_hold(tx.user_id, tx.now)
+    _ = part.try_hold(tx.user_id, context, tx.now)
     part_id = tx.new_id()
     state.tasks.insert(part_id, part)
     ids.push(part_id)

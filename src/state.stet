@@ -6,6 +6,7 @@ import unicode
 import server/saved_state { Tx }
 import server/store
 import ./answer { Answer, Scope, Signature, Standing }
+import ./context { Context }
 import ./task { Task }
 import ./wording
 
@@ -63,8 +64,9 @@ pub TaskIndexes is store.Indexes<Text, Task> {
 }
 
 pub data AnswerIndexes {
-  library: store.Index<(Text, Text, Text)>,  // the approved answers, by product, region and wording
-  question: store.Index<(Text, Text, Text)>,  // likewise, all that weren't for a single buyer
+  // These group answers by product, region, wording and context.
+  library: store.Index<(Text, Text, Text, Text)>,   // the approved ones
+  question: store.Index<(Text, Text, Text, Text)>,  // all that weren't for a single buyer
 
   // These group an answer with its confirmations, by product, region and the original's id.
   copies: store.Index<(Text, Text, Text)>,
@@ -76,7 +78,7 @@ pub data AnswerIndexes {
 
 pub AnswerIndexes is store.Indexes<Text, Answer> {
   fn add_keys(edit self, id: Text, answer: Answer) {
-    asked = (answer.scope.product, answer.scope.region, answer.wording)
+    asked = (answer.scope.product, answer.scope.region, answer.wording, answer.context)
     if answer.standing is :approved { @library.add_unique(asked) }
     if not answer.was_one_off() { @question.add(asked) }
 
@@ -204,13 +206,13 @@ pub fn State.answer(self, id: Str) -> Answer {
 }
 
 // The approved answer to exactly this question, with its id. It may have expired.
-pub fn State.library_answer(self, scope: Scope, wording: Str) -> (Text, Answer)? {
-  @answers.find(it => it.library, (scope.product, scope.region, wording))
+pub fn State.library_answer(self, scope: Scope, wording: Str, context: Context) -> (Text, Answer)? {
+  @answers.find(it => it.library, (scope.product, scope.region, wording, context))
 }
 
 // The library's answer to the same question as this one, which may have been replaced since.
 pub fn State.current_version(self, answer: Answer) -> (Text, Answer)? {
-  @library_answer(answer.scope, answer.wording)
+  @library_answer(answer.scope, answer.wording, answer.context)
 }
 
 // Whether an answer, or any confirmation of it, was withdrawn plainly for this product and region.

@@ -1,10 +1,11 @@
 // A task is the work of getting one question answered, or one part of a compound question.
+import ./context { Context, no_context }
 
 // After this long, another expert may claim the task, so that one absence can't stall a reply.
 const hold_time = 72h
 
-// An expert's claim on a task.
-pub data Hold { expert_id: Text, until: Moment }
+// An expert's claim on a task, with the context that the task had then.
+pub data Hold { expert_id: Text, until: Moment, context: Context = no_context }
 
 pub type Status =
   | waiting
@@ -47,9 +48,9 @@ pub fn Task.is_offered_to(self, expert_id: Str, now: Moment) -> Bool {
 }
 
 // Has the expert claim it, if they may. Returns whether they did.
-pub fn Task.try_hold(edit self, expert_id: Str, now: Moment) -> Bool {
+pub fn Task.try_hold(edit self, expert_id: Str, context: Context, now: Moment) -> Bool {
   if not @is_offered_to(expert_id, now) { return false }
-  @status = :held(Hold { expert_id, until: now + hold_time })
+  @status = :held(Hold { expert_id, until: now + hold_time, context })
   true
 }
 

@@ -175,6 +175,7 @@ pub fn answer(state: State, id: Str, now: Moment) -> AnswerView {
 // An answer, with what it was written for.
 pub data LibraryEntry is Json {
   question: Text,
+  follows: List<Text>?,
   product: Text,
   region: Text,
   subject: Text,
@@ -185,6 +186,7 @@ pub fn library_entry(state: State, id: Str, now: Moment) -> LibraryEntry {
   stored = state.answer(id)
   LibraryEntry {
     question: stored.wording,
+    follows: if stored.follows.is_empty() { none } else { stored.follows },
     product: stored.scope.product,
     region: stored.scope.region,
     subject: stored.subject,

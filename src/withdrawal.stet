@@ -224,7 +224,7 @@ fn duplicates_of(state: State, id: Str) -> List<Text> {
 
   answer = state.answer(id)
   if answer.was_one_off() { return [] }
-  asked = (answer.scope.product, answer.scope.region, answer.wording)
+  asked = (answer.scope.product, answer.scope.region, answer.wording, answer.context)
   rival_ids = state.answers.all_with_key(it => it.question, asked).keys()
   rival_ids.filter(it => state.answers.get(it)?.text == answer.text)
 }
@@ -280,6 +280,7 @@ spec fn is_duplicate(state: State, id: Str, other_id: Str) -> Bool {
   state.answers.row(id) is some(one)
     and state.answers.row(other_id) is some(other)
     and (one.text, one.wording, one.scope) == (other.text, other.wording, other.scope)
+    and one.context == other.context
     and not (one.withdrawal?.was_one_off else (one.standing is :one_off))
     and not (other.withdrawal?.was_one_off else (other.standing is :one_off))
 }

@@ -6,6 +6,8 @@ import server/saved_state { Tx }
 import server/verbs { Verbs }
 import ./access
 import ./answer { Answer, AnswerText, Confirmation, Signature }
+import ./context { Context }
+import ./leads
 import ./state { database, State, SubjectName }
 import ./task { Task }
 import ./views
@@ -49,7 +51,8 @@ fn save_written(edit state: State, edit tx: Tx, id: Str, form: AnswerForm) -> Te
   }
 
   task = access.held_task(state, tx, id)
-  settle(edit state, edit tx, id, task, new_answer(state, tx, task, form))
+  context = access.claimed_context(state, task, tx.now)
+  settle(edit state, edit tx, id, task, new_answer(state, tx, task, context, form))
 }
 
 data ConfirmForm is Json {
@@ -97,6 +100,7 @@ fn save_confirmed(edit state: State, edit tx: Tx, id: Str, form: ConfirmForm) ->
   }
 
   task = access.held_task(state, tx, id)
+  context = access.claimed_context(state, task, tx.now)
   source = error.found(state.answers.get(form.answer_id))
   (scope, original_id) = (state.scope_of(task), source.original_id(form.answer_id))
   if state.is_withdrawn_for_question(scope, task.wording, original_id) {
@@ -121,7 +125,7 @@ fn save_confirmed(edit state: State, edit tx: Tx, id: Str, form: ConfirmForm) ->
     is_reusable: form.is_reusable,
   }
 
-  var answer = new_answer(state, tx, task, copied)
+  var answer = new_answer(state, tx, task, context, copied)
   source_id = source.confirmation.map(_ => form.answer_id)
   answer.confirmation = Confirmation { signature: answer.written, original_id, source_id }
   answer.written = original.written
@@ -159,10 +163,12 @@ fn may_be_confirmed(state: State, source: Answer) -> Bool {
   }
 }
 
-fn new_answer(state: State, tx: Tx, task: Task, form: AnswerForm) -> Answer {
+fn new_answer(state: State, tx: Tx, task: Task, context: Context, form: AnswerForm) -> Answer {
   Answer {
     scope: state.scope_of(task),
     wording: task.wording,
+    context,
+    follows: leads.wordings_above(state, task),
     subject: task.subject,
     text: form.text,
     written: Signature { person_id: tx.user_id, at: tx.now },
