@@ -63,9 +63,10 @@ fn Leads.is_complete(edit self, state: State, questionnaire_id: Str, position: S
   not parts.is_empty()
 }
 
+// A follow-up's answer also has to have been approved in the context that it has now.
 pub fn Leads.has_valid_answer(edit self, state: State, task: Task) -> Bool {
   answer = state.answer(task.answer_id() else return false)
-  answer.is_valid(@now) and @is_ready(state, task)
+  answer.is_valid(@now) and (task.lead is none or @context_of(state, task) == answer.context)
 }
 
 // The texts of the valid answers to a task's lead, in order, if it has a lead.

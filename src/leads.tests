@@ -347,3 +347,79 @@ test "the same words under different leads neither replace nor duplicate each ot
     expect pluck(acme.reply(), "lines", "is_complete") == ["true", "false", "true", "true"]
   })
 }
+
+// ## When a lead's answer changes
+
+test "a follow-up's answer is stale once its lead's is withdrawn, and a recheck sorts both again" {
+  with_firm(firm => {
+    (acme, birch) = (firm.first_buyer(), firm.ask([rest, describe]))
+    expect birch.column("sorted_as") == ["reuse", "reuse"]
+    firm.withdraw(acme.answers("id")[0], `{"only_this_question":true}`)
+    for buyer in [acme, birch] {
+      expect buyer.answers("status") == ["withdrawn", "stale"]
+      expect pluck(buyer.reply(), "lines", "is_complete") == ["false", "false"]
+      expect buyer.column("status") == ["outdated", "outdated"]
+    }
+
+    acme.recheck()
+    expect acme.column("status") == ["waiting", "blocked"]
+    _ = firm.write(rest, "No.")
+    _ = firm.write(describe, "Not applicable.")
+    birch.recheck()
+    expect birch.answers("text") == ["No.", "Not applicable."] and birch.is_complete()
+    expect firm.library("text") == ["Not applicable.", "No.", "AES-256."]
+    expect firm.library("status") == ["valid", "valid", "valid"]
+  })
+}
+
+test "a follow-up's answer is reused once its expired lead's has been confirmed" {
+  with_firm(firm => {
+    acme = firm.first_buyer(lead_days: 1)
+    yes_id = acme.answers("id")[0]
+    wait(2 * day)
+    expect acme.answers("status") == ["expired", "stale"]
+    acme.recheck()
+    expect office.confirm(firm.eve, firm.next(rest).id, yes_id).status() == 201
+    expect acme.column("status") == ["answered", "waiting"]
+    acme.recheck()
+    expect acme.answers("text") == ["Yes.", "AES-256."] and acme.is_complete()
+  })
+}
+
+test "a recheck keeps a stale answer only if its lead gets the same words again" {
+  text = each("Yes.", "No.")
+  with_firm(firm => {
+    acme = firm.ask([rest, describe])
+    _ = firm.write(rest, "Yes.", days: 1)
+    form = `{"text":"With Acme's own key.","is_reusable":false}`
+    expect firm.eve.post("/tasks/{firm.next(describe).id}/answer", form).status() == 201
+    wait(day)
+    _ = firm.ask([rest])
+    _ = firm.write(rest, text)
+    acme.recheck()
+    expect acme.column("status")
+      == ["answered", if text == "Yes." { "answered" } else { "waiting" }]
+  })
+}
+
+test "a whole chain goes stale, apart from answers that are themselves expired or withdrawn" {
+  with_firm(firm => {
+    acme = firm.upload([
+      plain("1", rest),
+      under("1", "2", "How?"),
+      under("2", "3", "Why?"),
+      under("3", "4", "When?"),
+      under("3", "5", "Where?"),
+      under("3", "6", "Who?"),
+    ])
+    _ = firm.write(rest, "Yes.", days: 2)
+    for question in ["How?", "Why?"] { _ = firm.write(question, "So.") }
+    for i, task in bundle(firm.eve) {
+      expect answer(firm.eve, task.id, "So.", days: i * 5 + 1).status() == 201
+    }
+
+    firm.withdraw(acme.answers("id")[4])
+    wait(2 * day)
+    expect acme.answers("status") == ["expired", "stale", "stale", "expired", "withdrawn", "stale"]
+  })
+}

@@ -1,5 +1,5 @@
 // Sorting a questionnaire's questions again, since the library changes while it's being answered.
-// A question whose answer has expired or been withdrawn is reopened, and a waiting one may find
+// A question whose answer is expired, withdrawn or stale is reopened, and a waiting one may find
 // that it has been answered for another buyer.
 import error
 import server/http { Request, Response, SignedIn }
@@ -24,11 +24,12 @@ fn recheck(caller: SignedIn<Text>, request: Request, id: Str) -> Response {
   now = Clock.now()
   (task_ids, proposals) = database.read(request, state => {
     scope = access.own_questionnaire(state, caller.id, caller.role, id).scope
+    var above = Leads(now)
     due = state.tasks
       .all_by(it => it.question)
       .under(id)
       .to_list()
-      .filter(((_, task)) => is_due(state, task, now))
+      .filter(((_, task)) => is_due(state, edit above, task))
     (due.map(row => row.0), sorting.propose(state, scope, due.map(row => row.1.wording)))
   })
 
@@ -45,8 +46,9 @@ fn recheck(caller: SignedIn<Text>, request: Request, id: Str) -> Response {
   })
 }
 
-fn is_due(state: State, task: Task, now: Moment) -> Bool {
-  if task.answer_id() is some(id) { not state.answer(id).is_valid(now) } else { task.is_free(now) }
+fn is_due(state: State, edit above: Leads, task: Task) -> Bool {
+  if task.answer_id() is none { return task.is_free(above.now) }
+  not above.has_valid_answer(state, task)
 }
 
 // The task keeps its subject, which someone may have chosen.
@@ -65,7 +67,9 @@ fn sort_again(edit state: State, edit above: Leads, tx: Tx, id: Str, proposal: P
   }
 
   var task = error.found(state.tasks.get(id))
-  if not is_due(state, task, tx.now) { return }  // An expert has claimed it since it was read.
+
+  // An expert may have claimed it since it was read, or sorting its lead may have made it valid.
+  if not is_due(state, edit above, task) { return }
 
   task.suggestion_id = proposal.suggestion_id
   context = above.context_of(state, task)

@@ -4,6 +4,7 @@ import json { Json }
 import server/http { Request, SignedIn }
 import server/verbs { Verbs }
 import ./answer { Scope }
+import ./leads { Leads }
 import ./state { database, State }
 import ./task { Task }
 import ./views { AnswerView, QuestionnaireView }
@@ -82,9 +83,9 @@ fn assemble(state: State, id: Str, now: Moment) -> Reply {
   }
 
   questions = error.found(state.question_lists.get(id))
-  var lines = List<Line>()
+  var lines = List<Line>(), above = Leads(now)
   for position, question in questions {
-    parts = state.parts_of(id, position).map(task => part(state, task, now))
+    parts = state.parts_of(id, position).map(task => part(state, edit above, task))
     is_complete = not parts.is_empty()
       and parts.all(it => it.answer is some(answer) and answer.status is :valid)
     lines.push(Line { number: question.number, question: question.text, is_complete, parts })
@@ -97,8 +98,11 @@ fn assemble(state: State, id: Str, now: Moment) -> Reply {
   }
 }
 
-fn part(state: State, task: Task, now: Moment) -> Part {
-  Part { question: task.wording, answer: task.answer_id().map(id => views.answer(state, id, now)) }
+fn part(state: State, edit above: Leads, task: Task) -> Part {
+  id = task.answer_id() else return Part { question: task.wording, answer: none }
+  var answer = views.answer(state, id, above.now)
+  if answer.status is :valid and not above.has_valid_answer(state, task) { answer.status = :stale }
+  Part { question: task.wording, answer }
 }
 
 spec fn shows_task(shown: Part, state: State, task: Task, now: Moment) -> Bool {

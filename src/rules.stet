@@ -55,14 +55,25 @@ pub State is saved_state.Stored {
     proved require kept_task_stays
 
     work_lasts = tasks.all_changes(before.tasks, (_, was, now) => match (was, now) {
-      (some(old_task), some(task)) =>
-        old_task.status == task.status or not is_finished(after, tx, old_task)
+      (some(old_task), some(task)) => old_task.status == task.status
+        or not is_finished(after, tx, old_task)
+        or (old_task.lead is not none and old_task.status is not :split)  // It may be stale.
       else => true
     })
 
     kept_work_lasts =
       tx.keeps_rule("a task that's split, or has a valid answer, isn't reopened", work_lasts)
     proved require kept_work_lasts
+
+    var above = Leads(tx.now)
+    only_stale = tasks.all_changes(before.tasks, (_, was, now) => {
+      (some(old_task), some(task)) = (was, now) else return true
+      old_task.lead is none
+        or old_task.status == task.status
+        or not above.has_valid_answer(after, old_task)
+    })
+
+    tx.guard_rule("a follow-up that has a valid answer isn't reopened", only_stale)
 
     on_duty = tasks.all_changes(before.tasks, (_, was, now) => {
       task = was else return true

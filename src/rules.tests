@@ -365,3 +365,37 @@ test "only its holder splits a task, and parts take its place" {
     == "parts take the place of a task that's split"
   expect broken_by_splitting("waiting", each(0, 2)) == "only its holder splits a task"
 }
+
+// ## Follow-ups
+
+const under_because =
+  context.under("Why?", [context.Exchange { wording: "Why?", text: "Because." }])
+
+fn follow_up(status: Status) -> Task { Task { ..new_task(), position: 1, lead: 0, status } }
+
+// A follow-up, whose lead has this status. The library has an answer to it under "Because.", and
+// another under other words.
+fn state_with_follow_up(lead_status: Status, status: Status) -> State {
+  var sample = sample_state()
+  for id in sample.tasks.all().keys() { sample.tasks.remove(id) }
+  sample.tasks.insert("lead", Task { ..new_task(), status: lead_status })
+  sample.tasks.insert("follow-up", follow_up(status))
+  sample.answers.insert("fits", Answer { ..answer_by("eve"), context: under_because })
+  sample.answers.insert("differs", Answer { ..answer_by("eve"), context: "another" })
+  sample
+}
+
+// Returns the rule that's broken if Eve changes the follow-up's status.
+fn broken_by_follow_up(lead_status: Status, was: Status, now: Status) -> Text? {
+  before = state_with_follow_up(lead_status, was)
+  broken_from(before, "eve", state => state.tasks.put("follow-up", follow_up(now)))
+}
+
+test "a follow-up is reopened if its answer is stale, but not if it's valid" {
+  expect broken_by_follow_up(:waiting, :reused("fits"), :waiting) is none
+  expect broken_by_follow_up(:reused("by eve"), :reused("differs"), :waiting) is none
+  expect broken_by_follow_up(:reused("by eve"), each(:reused("fits"), :answered("fits")), :waiting)
+    == "a follow-up that has a valid answer isn't reopened"
+  expect broken_by_follow_up(:waiting, :split, :waiting)
+    == "a task that's split, or has a valid answer, isn't reopened"
+}

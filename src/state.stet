@@ -6,7 +6,8 @@ import unicode
 import server/saved_state { Tx }
 import server/store
 import ./answer { Answer, Scope, Signature, Standing }
-import ./context { Context }
+import ./context { Context, no_context }
+import ./leads { Leads }
 import ./task { Task }
 import ./wording
 

@@ -102,8 +102,8 @@ pub fn held_task(state: State, edit above: Leads, id: Str) -> TaskView {
 }
 
 fn status_of(state: State, edit above: Leads, stored: Task) -> TaskStatus {
-  if stored.answer_id() is some(id) {
-    if state.answer(id).is_valid(above.now) { :answered } else { :outdated }
+  if stored.answer_id() is not none {
+    if above.has_valid_answer(state, stored) { :answered } else { :outdated }
   } else if stored.status is :split {
     :split
   } else if stored.is_free(above.now) {
@@ -114,7 +114,8 @@ fn status_of(state: State, edit above: Leads, stored: Task) -> TaskStatus {
   }
 }
 
-pub type AnswerStatus = valid | expired | withdrawn
+// An answer is only ever stale in a reply, where it's a follow-up's and doesn't go with its lead's.
+pub type AnswerStatus = valid | stale | expired | withdrawn
 
 pub data AnswerView is Json {
   id: Text,
@@ -144,14 +145,14 @@ pub spec fn shows_answer(view: AnswerView, state: State, id: Str, now: Moment) -
     }
     and view.expires_at == stored.expires_at
     and match view.status {
-      :valid => not is_withdrawn and now < stored.expires_at
+      :valid | :stale => not is_withdrawn and now < stored.expires_at
       :expired => not is_withdrawn and now >= stored.expires_at
       :withdrawn => is_withdrawn
     }
 }
 
 pub fn answer(state: State, id: Str, now: Moment) -> AnswerView {
-  claim shows_answer(result, state, id, now)
+  claim shows_answer(result, state, id, now) and result.status is not :stale
 
   stored = state.answer(id)
   AnswerView {
