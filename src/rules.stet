@@ -165,6 +165,8 @@ pub State is saved_state.Stored {
           and answers.get(answer_id) is some(answer)
           and answer.approval().person_id == tx.user_id
           and is_for(after, answer, task)
+          and held.status is :held(hold)
+          and answer.context == hold.context
       } else {
         true
       }
@@ -187,6 +189,18 @@ pub State is saved_state.Stored {
     kept_fair_reuse =
       tx.keeps_rule("only an identical question's valid answer skips an expert", fair_reuse)
     proved require kept_fair_reuse
+
+    in_context = tasks.all_changes(before.tasks, (_, was, now) => {
+      task = now else return true
+      if task.lead is none or was?.status == task.status { return true }
+      match task.status {
+        :held(hold) => above.context_of(after, task) == hold.context
+        :answered(_) | :reused(_) => above.has_valid_answer(after, task)
+        :waiting | :split => true
+      }
+    })
+
+    tx.guard_rule("a follow-up is only claimed, answered or reused in its context", in_context)
 
     truly_signed = answers.all_changes(before.answers, (_, was, now) => match (was, now) {
       (none, some(added)) => is_truly_signed(before, tx, added)
@@ -230,8 +244,10 @@ pub State is saved_state.Stored {
 }
 
 // Whether this answers exactly the task's question, for its questionnaire's product and region.
+// A follow-up's context has a rule of its own.
 fn is_for(after: State, answer: Answer, task: Task) -> Bool {
   answer.wording == task.wording
+    and (task.lead is not none or answer.context == no_context)
     and after.questionnaires.get(task.questionnaire_id)?.scope == answer.scope
 }
 

@@ -187,6 +187,7 @@ test "a holder's answer is one that they approved, for that question, product an
   expect broken_by_answering(own) is none
   expect broken_by_answering(answer_by("fay")) == rule
   expect broken_by_answering(Answer { ..own, wording: "How?" }) == rule
+  expect broken_by_answering(Answer { ..own, context: under_because }) == rule
   expect broken_by_answering(Answer { ..own, scope: Scope { ..cloud_in_eu, region: "us" } }) == rule
 }
 
@@ -332,6 +333,7 @@ test "only an identical question's valid answer skips an expert" {
   rule = "only an identical question's valid answer skips an expert"
   expect broken_by_reuse(_ => {}) is none
   expect broken_by_reuse(it => { it.wording = "why?" }) == rule
+  expect broken_by_reuse(it => { it.context = under_because }) == rule
   expect broken_by_reuse(it => { it.scope.product = "desktop" }) == rule
   expect broken_by_reuse(it => { it.scope.region = "us" }) == rule
   expect broken_by_reuse(it => { it.expires_at = Moment.epoch() }) == rule
@@ -398,4 +400,27 @@ test "a follow-up is reopened if its answer is stale, but not if it's valid" {
     == "a follow-up that has a valid answer isn't reopened"
   expect broken_by_follow_up(:waiting, :split, :waiting)
     == "a task that's split, or has a valid answer, isn't reopened"
+}
+
+fn held_in(claimed_in: Context) -> Status {
+  :held(Hold { expert_id: "eve", until: Moment.epoch() + 1h, context: claimed_in })
+}
+
+test "a follow-up is only claimed, answered or reused in its context" {
+  rule = "a follow-up is only claimed, answered or reused in its context"
+  (was, good) = each(
+    (Status.waiting, held_in(under_because)),
+    (Status.waiting, Status.reused("fits")),
+    (held_in(under_because), Status.answered("fits")),
+  )
+  complete = Status.reused("by eve")
+  expect broken_by_follow_up(complete, was, good) is none
+  expect broken_by_follow_up(:waiting, was, good) == rule
+  for bad in [held_in("another"), :reused("differs"), :reused("by eve")] {
+    expect broken_by_follow_up(complete, :waiting, bad) == rule
+  }
+
+  expect broken_by_follow_up(complete, held_in("another"), :answered("differs")) == rule
+  expect broken_by_follow_up(complete, held_in("another"), :answered("fits"))
+    == "only its holder answers a task"
 }

@@ -32,6 +32,7 @@ spec fn State.answers_fit_tasks(self) -> Bool {
     if @tasks.row(id) is some(task) and task.status is :answered(answer_id) | :reused(answer_id) {
       @answers.row(answer_id) is some(answer)
         and answer.wording == task.wording
+        and (task.lead is not none or answer.context == no_context)
         and @questionnaires.row(task.questionnaire_id)?.scope == answer.scope
     }
   }
