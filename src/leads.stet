@@ -12,6 +12,10 @@ fn whole_task(state: State, questionnaire_id: Str, position: Size) -> Task {
   panic("each question gets a task when it's uploaded")
 }
 
+pub fn lead_wording(state: State, task: Task) -> Text? {
+  task.lead.map(lead => whole_task(state, task.questionnaire_id, lead).wording)
+}
+
 // The wordings of the leads above a task, outermost first.
 pub fn wordings_above(state: State, task: Task) -> List<Text> {
   lead = whole_task(state, task.questionnaire_id, task.lead else return [])

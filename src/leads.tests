@@ -5,6 +5,7 @@ import ./office { answer, pluck, split_ids }
 with scenarios
 
 const rest: Text = "Do you encrypt data at rest?"
+const stored: Text = "Is stored data encrypted at rest?"
 const breach: Text = "Have you had a data breach?"
 const describe: Text = "If yes, please describe."
 
@@ -279,12 +280,12 @@ test "a follow-up is reused only under the same lead" {
     _ = firm.first_buyer()
     birch = firm.ask([rest, describe, breach, describe])
     expect birch.column("status") == ["answered", "answered", "waiting", "blocked"]
-    expect birch.column("sorted_as")[..2] == ["reuse", "reuse"]
+    expect birch.column("sorted_as") == ["reuse", "reuse", "fresh", "fresh"]
     _ = firm.write(breach, "Yes.")
     birch.recheck()
     expect birch.column("status")[3] == "waiting"
-    expect firm.upload([plain("1", rest), under("", "2", describe)]).column("status")[1]
-      == "waiting"
+    unmarked = firm.upload([plain("1", rest), Asked { ..plain("2", describe), follows: "" }])
+    expect unmarked.column("status")[1] == "waiting" and unmarked.column("sorted_as")[1] == "fresh"
 
     library = firm.sam.get("/answers")
     expect library.json_at("answers.1.follows") == json.encode([rest])
@@ -296,7 +297,8 @@ test "an answer to a question that had no lead isn't reused for a follow-up" {
   with_firm(firm => {
     _ = firm.upload([plain("1", describe), plain("2", rest)])
     for task in bundle(firm.eve) { expect answer(firm.eve, task.id, "Yes.").status() == 201 }
-    expect firm.ask([rest, describe]).column("status") == ["answered", "waiting"]
+    acme = firm.ask([rest, describe])
+    expect acme.column("status")[1] == "waiting" and acme.column("sorted_as") == ["reuse", "fresh"]
   })
 }
 
@@ -330,6 +332,64 @@ test "the parts of a follow-up are reused in its context" {
     birch = firm.ask([rest, "If so, describe it and say since when."])
     _ = split_ids(firm.eve, bundle(firm.eve)[0].id, [describe, rest])
     expect birch.column("status") == ["answered", "split", "answered", "claimed"]
+  })
+}
+
+// ## Suggesting
+
+fn Buyer.suggestion(self, at: Int) -> Text { @sam.get(@path).text_at("tasks.{at}.suggestion.text") }
+
+test "a follow-up's suggestion is an answer that was given under a similar lead" {
+  with_firm(firm => {
+    _ = firm.first_buyer()
+    cedar = firm.ask([stored, describe])
+    for _ in 0..2 {
+      expect cedar.column("sorted_as") == ["confirm", "confirm"]
+      expect cedar.suggestion(1) == "AES-256."
+      expect firm.sam.get(cedar.path).json_at("tasks.1.suggestion.follows") == json.encode([rest])
+      cedar.recheck()
+    }
+
+    _ = firm.write(stored, "Yes.")
+    _ = split_ids(firm.eve, firm.next(describe).id, ["If yes, describe it.", rest])
+    expect cedar.suggestion(2) == "AES-256." and cedar.column("sorted_as")[3] == "fresh"
+  })
+}
+
+test "the closest wording is suggested, then the closest lead, and then the latest expiry" {
+  with_firm(firm => {
+    (exact, longer) = ("If so, are keys rotated?", "If so, are keys rotated yearly?")
+    _ = firm.ask([
+      rest,
+      longer,
+      stored,
+      exact,
+      longer,
+      "Do you encrypt stored data at rest?",
+      exact,
+    ])
+    for task in bundle(firm.eve) { expect answer(firm.eve, task.id, "Yes.").status() == 201 }
+    for i, task in bundle(firm.eve) {
+      expect answer(firm.eve, task.id, "Answer {i}", days: [1, 3, 3, 2][i]).status() == 201
+    }
+
+    birch = firm.ask(["Is data encrypted at rest?", exact, longer])
+    expect birch.suggestion(1) == "Answer 1" and birch.suggestion(2) == "Answer 0"
+  })
+}
+
+test "an expert may confirm any answer for a follow-up, and a follow-up's for any question" {
+  with_firm(firm => {
+    ids = firm.first_buyer().answers("id")
+    questions: List<Text> = [breach, describe]
+    birch = firm.ask(questions)
+    for i, question in questions {
+      expect office.confirm(firm.eve, firm.next(question).id, ids[1 - i]).status() == 201
+    }
+
+    expect birch.is_complete() and firm.ask(questions).answers("text") == ["AES-256.", "Yes."]
+    expect firm.sam.get("/answers").json_at("answers.0.follows") == json.encode([breach])
+    expect not firm.sam.get("/answers").json_at("answers.1").contains("follows")
   })
 }
 

@@ -9,7 +9,7 @@ import ./answer { Scope }
 import ./context { no_context }
 import ./leads { Leads }
 import ./marking { Marked }
-import ./sorting { Proposal }
+import ./sorting { Asked, Proposal }
 import ./state {
   database, general, Name, Question, Questionnaire, QuestionText, State, SubjectName,
 }
@@ -59,7 +59,13 @@ fn upload(caller: SignedIn<Text>, request: Request, form: Upload) -> Response {
       follows: new.follows,
     })
 
-    (marking.find_leads(marked), sorting.propose(state, form.scope(), marked.map(it => it.wording)))
+    found = marking.find_leads(marked)
+    questions = List.filled_by(marked.size, i => Asked {
+      wording: marked[i].wording,
+      lead_wording: found[i].map(lead => marked[lead].wording),
+    })
+
+    (found, sorting.propose(state, form.scope(), questions))
   })
 
   database.write(request, caller, (state, tx) => {

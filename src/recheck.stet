@@ -9,7 +9,7 @@ import ./access
 import ./context { no_context }
 import ./leads { Leads }
 import ./questionnaires
-import ./sorting { Proposal }
+import ./sorting { Asked, Proposal }
 import ./state { database, State }
 import ./task { Task }
 
@@ -30,7 +30,12 @@ fn recheck(caller: SignedIn<Text>, request: Request, id: Str) -> Response {
       .under(id)
       .to_list()
       .filter(((_, task)) => is_due(state, edit above, task))
-    (due.map(row => row.0), sorting.propose(state, scope, due.map(row => row.1.wording)))
+    questions = due.map(((_, task)) => Asked {
+      wording: task.wording,
+      lead_wording: leads.lead_wording(state, task),
+    })
+
+    (due.map(row => row.0), sorting.propose(state, scope, questions))
   })
 
   database.write(request, caller, (state, tx) => {

@@ -91,3 +91,10 @@ pub fn Finder.similar_to(self, text: Str) -> List<Match> {
 
   matches
 }
+
+// The same, with an entry for every question, which is none if that one isn't similar.
+pub fn Finder.percents(self, text: Str) -> List<Int?> {
+  var percents: List<Int?> = List.filled(@term_counts.size, none)
+  for similar in @similar_to(text) { percents[similar.position] = similar.percent }
+  percents
+}

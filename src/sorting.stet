@@ -55,15 +55,18 @@ pub spec fn is_reusable(
 // What to do with a question if it needs an expert.
 pub data Proposal { subject: Text, suggestion_id: Text? = none }
 
-// Returns a proposal for each of `wordings`. This reads the whole library, so call it before a
+// A question that needs a proposal.
+pub data Asked { wording: Text, lead_wording: Text? = none }
+
+// Returns a proposal for each question. This reads the whole library, so call it before a
 // change and not inside one. A proposal is only advice, and does no harm if it's out of date.
-pub fn propose(state: State, scope: Scope, wordings: [Text]) -> List<Proposal> {
+pub fn propose(state: State, scope: Scope, questions: [Asked]) -> List<Proposal> {
   topics = topics_of(state)
   var proposals = List<Proposal>()
-  for position, closest in closest_answers(state, scope, wordings) {
+  for position, closest in closest_answers(state, scope, questions) {
     proposals.push(match closest {
       some(id) => Proposal { subject: state.answer(id).subject, suggestion_id: id }
-      none => Proposal { subject: subject_by_keywords(topics, wordings[position]) }
+      none => Proposal { subject: subject_by_keywords(topics, questions[position].wording) }
     })
   }
 
@@ -98,15 +101,17 @@ fn subject_by_keywords(topics: [Topic], wording: Str) -> Text {
 // How well an answer suits a question. The earlier fields count for more.
 data Fit is Ordered {
   percent: Int,
+  lead_percent: Int,
   is_identical: Bool,
   is_same_product: Bool,
   is_same_region: Bool,
   expires_at: Moment,
 }
 
-fn fit(answer: Answer, percent: Int, scope: Scope, wording: Str) -> Fit {
+fn fit(answer: Answer, percent: Int, lead_percent: Int, scope: Scope, wording: Str) -> Fit {
   Fit {
     percent,
+    lead_percent,
     is_identical: answer.wording == wording,
     is_same_product: answer.scope.product == scope.product,
     is_same_region: answer.scope.region == scope.region,
@@ -114,10 +119,11 @@ fn fit(answer: Answer, percent: Int, scope: Scope, wording: Str) -> Fit {
   }
 }
 
-// For each wording, the id of the library's best answer to a similar question, if it has one.
-fn closest_answers(state: State, scope: Scope, wordings: [Text]) -> List<Text?> {
-  finder = Finder(wordings)
-  var best: List<(Fit, Text)?> = List.filled(wordings.size, none)
+// For each question, the id of the library's best answer to a similar one, if it has one.
+fn closest_answers(state: State, scope: Scope, questions: [Asked]) -> List<Text?> {
+  finder = Finder(questions.map(it => it.wording))
+  lead_finder = Finder(questions.map(it => it.lead_wording else ""))
+  var best: List<(Fit, Text)?> = List.filled(questions.size, none)
   for row in state.answers.all_by(it => it.library) {
     answer = row.value()
     (matches, original_id) = (finder.similar_to(answer.wording), answer.original_id(row.key()))
@@ -125,9 +131,16 @@ fn closest_answers(state: State, scope: Scope, wordings: [Text]) -> List<Text?> 
 
     // This is rare, and a lookup for each similar question would slow down every upload.
     may_be_barred = state.is_withdrawn_for_some_question(scope, original_id)
+    lead_percents = answer.follows.last().map(lead => lead_finder.percents(lead))
     for similar in matches {
-      wording = wordings[similar.position]
-      its_fit = fit(answer, similar.percent, scope, wording)
+      Asked { wording, lead_wording } = questions[similar.position]
+      lead_percent = match (lead_wording, lead_percents) {
+        (none, none) => 100
+        (some(_), some(percents)) => percents[similar.position] else continue
+        else => continue
+      }
+
+      its_fit = fit(answer, similar.percent, lead_percent, scope, wording)
       if best[similar.position] is some((best_fit, _)) and its_fit <= best_fit { continue }
       if may_be_barred and state.is_withdrawn_for_question(scope, wording, original_id) { continue }
       best[similar.position] = (its_fit, row.key())

@@ -6,7 +6,7 @@ import server/saved_state { Tx }
 import server/verbs { Verbs }
 import ./access
 import ./leads { Leads }
-import ./sorting { Proposal }
+import ./sorting { Asked, Proposal }
 import ./state { database, QuestionText, State }
 import ./task { Task }
 import ./views { TaskView }
@@ -33,7 +33,9 @@ fn split(caller: SignedIn<Text>, request: Request, id: Str, form: SplitForm) -> 
   proposals = database.read(request, state => {
     whole = error.found(state.tasks.get(id))
     access.check_expert(state, caller.id, whole.subject)
-    sorting.propose(state, state.scope_of(whole), wordings)
+    lead_wording = leads.lead_wording(state, whole)
+    parts = wordings.map(asked => Asked { wording: asked, lead_wording })
+    sorting.propose(state, state.scope_of(whole), parts)
   })
 
   database.write(request, caller, (state, tx) => {
