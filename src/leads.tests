@@ -408,13 +408,56 @@ test "the same words under different leads neither replace nor duplicate each ot
   })
 }
 
+const narrowly = `{"only_this_question":true}`
+
+test "the same words typed twice in one context are duplicates" {
+  with_firm(firm => {
+    acme = firm.ask([rest, describe, rest, describe])
+    for text in ["Yes.", "AES-256."] {
+      for task in bundle(firm.eve) { expect answer(firm.eve, task.id, text).status() == 201 }
+    }
+
+    firm.withdraw(acme.answers("id")[1], each("", narrowly))
+    expect acme.answers("status") == ["valid", "withdrawn", "valid", "withdrawn"]
+  })
+}
+
+test "a narrow withdrawal keeps words from a follow-up only in that context" {
+  with_firm(firm => {
+    (aes_id, early) = (firm.first_buyer().answers("id")[1], firm.ask([stored, describe]))
+    birch = firm.ask([stored, describe])
+    expect office.pass(firm.eve, firm.next(stored).id).status() == 204
+    _ = firm.write(stored, "No.")
+    firm.withdraw(office.confirm(firm.eve, firm.next(describe).id, aes_id).text_at("id"), narrowly)
+    expect firm.ask([rest, describe]).is_complete()
+
+    // This recheck and this upload only give the follow-up its context as they sort its lead.
+    expect early.suggestion(1) == "AES-256."
+    early.recheck()
+    for buyer in [early, firm.ask([stored, describe])] {
+      expect buyer.column("sorted_as") == ["reuse", "fresh"]
+    }
+
+    id = firm.next(describe).id
+    expect office.confirm(firm.eve, id, aes_id).text_at("error") == "withdrawn"
+    _ = split_ids(firm.eve, id, [describe, "Since when?"])
+    expect early.column("sorted_as")[2] == "fresh"
+
+    firm.withdraw(birch.answers("id")[0])
+    birch.recheck()
+    _ = firm.write(stored, "Yes.")
+    expect birch.suggestion(1) == "AES-256."
+    expect office.confirm(firm.eve, firm.next(describe).id, aes_id).status() == 201
+  })
+}
+
 // ## When a lead's answer changes
 
 test "a follow-up's answer is stale once its lead's is withdrawn, and a recheck sorts both again" {
   with_firm(firm => {
     (acme, birch) = (firm.first_buyer(), firm.ask([rest, describe]))
     expect birch.column("sorted_as") == ["reuse", "reuse"]
-    firm.withdraw(acme.answers("id")[0], `{"only_this_question":true}`)
+    firm.withdraw(acme.answers("id")[0], narrowly)
     for buyer in [acme, birch] {
       expect buyer.answers("status") == ["withdrawn", "stale"]
       expect pluck(buyer.reply(), "lines", "is_complete") == ["false", "false"]

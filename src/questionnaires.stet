@@ -6,7 +6,7 @@ import server/saved_state { Tx }
 import server/verbs { Verbs }
 import ./access
 import ./answer { Scope }
-import ./context { no_context }
+import ./context { Context, Exchange, no_context }
 import ./leads { Leads }
 import ./marking { Marked }
 import ./sorting { Asked, Proposal }
@@ -51,6 +51,7 @@ fn Upload.scope(self) -> Scope {
 }
 
 fn upload(caller: SignedIn<Text>, request: Request, form: Upload) -> Response {
+  now = Clock.now()
   (lead_positions, proposals) = database.read(request, state => {
     access.check_salesperson(state, caller.id)
     marked = form.questions.map(new => Marked {
@@ -60,11 +61,7 @@ fn upload(caller: SignedIn<Text>, request: Request, form: Upload) -> Response {
     })
 
     found = marking.find_leads(marked)
-    questions = List.filled_by(marked.size, i => Asked {
-      wording: marked[i].wording,
-      lead_wording: found[i].map(lead => marked[lead].wording),
-    })
-
+    questions = foresee(state, form.scope(), marked.map(it => it.wording), found, now)
     (found, sorting.propose(state, form.scope(), questions))
   })
 
@@ -73,6 +70,37 @@ fn upload(caller: SignedIn<Text>, request: Request, form: Upload) -> Response {
     id = add(edit state, edit tx, form, lead_positions, proposals)
     Created(summarize(state, id)).respond()
   })
+}
+
+// A follow-up will only have a context if the library answers its lead.
+fn foresee(
+  state: State,
+  scope: Scope,
+  wordings: [Text],
+  lead_positions: [Size?],
+  now: Moment,
+) -> List<Asked> {
+  var questions = List<Asked>()
+  for position, asked in wordings {
+    questions.push(match lead_positions[position] {
+      none => Asked { wording: asked, lead_wording: none, context: no_context }
+      some(at) => Asked {
+        wording: asked,
+        lead_wording: wordings[at],
+        context: context_if_reused(state, scope, questions[at], now),
+      }
+    })
+  }
+
+  questions
+}
+
+fn context_if_reused(state: State, scope: Scope, lead: Asked, now: Moment) -> Context? {
+  :reused(id) = sorting.first_status(state, scope, lead.wording, lead.context, now) else return none
+  answer = state.answer(id)
+  context.under(lead.wording, [
+    Exchange { wording: lead.wording, text: answer.text, context: answer.context },
+  ])
 }
 
 // Saves the buyer's list, with a task for each question. Returns the questionnaire's id.

@@ -3,7 +3,6 @@
 // that it has been answered for another buyer.
 import error
 import server/http { Request, Response, SignedIn }
-import server/saved_state { Tx }
 import server/verbs { Verbs }
 import ./access
 import ./context { no_context }
@@ -30,12 +29,7 @@ fn recheck(caller: SignedIn<Text>, request: Request, id: Str) -> Response {
       .under(id)
       .to_list()
       .filter(((_, task)) => is_due(state, edit above, task))
-    questions = due.map(((_, task)) => Asked {
-      wording: task.wording,
-      lead_wording: leads.lead_wording(state, task),
-    })
-
-    (due.map(row => row.0), sorting.propose(state, scope, questions))
+    (due.map(row => row.0), sorting.propose(state, scope, foresee(state, due, now)))
   })
 
   database.write(request, caller, (state, tx) => {
@@ -44,11 +38,28 @@ fn recheck(caller: SignedIn<Text>, request: Request, id: Str) -> Response {
 
     // These are in the buyer's order, so each lead is sorted before its follow-ups look at it.
     for index, task_id in task_ids {
-      sort_again(edit state, edit above, tx, task_id, proposals[index])
+      sort_again(edit state, edit above, task_id, proposals[index].suggestion_id)
     }
 
     http.json_of(200, questionnaires.summarize(state, id))
   })
+}
+
+// A follow-up's context depends on how its lead is sorted, so this tries the recheck on a copy.
+fn foresee(state: State, due: [(Text, Task)], now: Moment) -> List<Asked> {
+  has_follow_ups = due.any(((_, task)) => task.lead is not none)
+  var draft = copy state, above = Leads(now), questions = List<Asked>()
+  for (id, task) in due {
+    // allow(lost-edit): it's a dry run.
+    if has_follow_ups { sort_again(edit draft, edit above, id, none) }
+    questions.push(Asked {
+      wording: task.wording,
+      lead_wording: leads.lead_wording(state, task),
+      context: above.context_of(draft, task),
+    })
+  }
+
+  questions
 }
 
 fn is_due(state: State, edit above: Leads, task: Task) -> Bool {
@@ -57,16 +68,16 @@ fn is_due(state: State, edit above: Leads, task: Task) -> Bool {
 }
 
 // The task keeps its subject, which someone may have chosen.
-fn sort_again(edit state: State, edit above: Leads, tx: Tx, id: Str, proposal: Proposal) {
+fn sort_again(edit state: State, edit above: Leads, id: Str, suggestion_id: Text?) {
   // It leaves no outdated answer, and no question that the library can answer, unless an expert's
   // claim on it still lasts.
   claim if succeeds {
     state.tasks.row(id) is some(checked) and match checked.status {
       :answered(answer_id) | :reused(answer_id) => state.answers.row(answer_id) is some(answer)
-        and tx.now < answer.expires_at
+        and above.now < answer.expires_at
         and answer.standing is not :withdrawn
-      :waiting => has_to_wait(state, checked, tx.now)
-      :held(hold) => tx.now < hold.until or has_to_wait(state, checked, tx.now)
+      :waiting => has_to_wait(state, checked, above.now)
+      :held(hold) => above.now < hold.until or has_to_wait(state, checked, above.now)
       :split => true
     }
   }
@@ -76,9 +87,9 @@ fn sort_again(edit state: State, edit above: Leads, tx: Tx, id: Str, proposal: P
   // An expert may have claimed it since it was read, or sorting its lead may have made it valid.
   if not is_due(state, edit above, task) { return }
 
-  task.suggestion_id = proposal.suggestion_id
+  task.suggestion_id = suggestion_id
   context = above.context_of(state, task)
-  status = sorting.first_status(state, state.scope_of(task), task.wording, context, tx.now)
+  status = sorting.first_status(state, state.scope_of(task), task.wording, context, above.now)
 
   // If it still needs an expert, the one whose time is up may yet answer it.
   if status is :reused(_) or not task.needs_expert() { task.status = status }

@@ -226,7 +226,7 @@ pub State is saved_state.Stored {
     stay_out = answers.all_changes(before.answers, (_, was, now) => {
       (none, some(added)) = (was, now) else return true
       confirmation = added.confirmation else return true
-      not before.is_barred(added.scope, added.wording, confirmation.original_id)
+      not before.is_barred(added.scope, added.wording, added.context, confirmation.original_id)
     })
 
     kept_stay_out = tx.keeps_rule("words aren't confirmed where they were withdrawn", stay_out)

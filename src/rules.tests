@@ -287,6 +287,7 @@ test "words that were withdrawn for only one question are kept from just that on
 
   elsewhere = each(
     Answer { ..confirmed, wording: "How?" },
+    Answer { ..confirmed, context: under_because },
     Answer { ..confirmed, scope: Scope { ..cloud_in_eu, region: "us" } },
   )
   expect broken_from(before, "fay", state => state.answers.put("new", elsewhere)) is none

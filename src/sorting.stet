@@ -1,6 +1,6 @@
 // Sorts questions into reuse, quick confirmation or fresh work, and picks their subjects.
 import ./answer { Answer, Scope }
-import ./context { Context }
+import ./context { Context, no_context }
 import ./similarity { Finder }
 import ./state { general, State }
 import ./task { Status }
@@ -55,8 +55,8 @@ pub spec fn is_reusable(
 // What to do with a question if it needs an expert.
 pub data Proposal { subject: Text, suggestion_id: Text? = none }
 
-// A question that needs a proposal.
-pub data Asked { wording: Text, lead_wording: Text? = none }
+// A question that needs a proposal, with the context that it's expected to have once it's sorted.
+pub data Asked { wording: Text, lead_wording: Text?, context: Context? }
 
 // Returns a proposal for each question. This reads the whole library, so call it before a
 // change and not inside one. A proposal is only advice, and does no harm if it's out of date.
@@ -133,7 +133,7 @@ fn closest_answers(state: State, scope: Scope, questions: [Asked]) -> List<Text?
     may_be_barred = state.is_withdrawn_for_some_question(scope, original_id)
     lead_percents = answer.follows.last().map(lead => lead_finder.percents(lead))
     for similar in matches {
-      Asked { wording, lead_wording } = questions[similar.position]
+      Asked { wording, lead_wording, context } = questions[similar.position]
       lead_percent = match (lead_wording, lead_percents) {
         (none, none) => 100
         (some(_), some(percents)) => percents[similar.position] else continue
@@ -142,7 +142,10 @@ fn closest_answers(state: State, scope: Scope, questions: [Asked]) -> List<Text?
 
       its_fit = fit(answer, similar.percent, lead_percent, scope, wording)
       if best[similar.position] is some((best_fit, _)) and its_fit <= best_fit { continue }
-      if may_be_barred and state.is_withdrawn_for_question(scope, wording, original_id) { continue }
+      if may_be_barred and state.is_withdrawn_for_question(scope, wording, context, original_id) {
+        continue
+      }
+
       best[similar.position] = (its_fit, row.key())
     }
   }

@@ -30,11 +30,13 @@ data NewTasks is Json { tasks: List<TaskView> }
 
 fn split(caller: SignedIn<Text>, request: Request, id: Str, form: SplitForm) -> Response {
   wordings = form.parts.map(text => wording.tidy(text))
+  now = Clock.now()
   proposals = database.read(request, state => {
     whole = error.found(state.tasks.get(id))
     access.check_expert(state, caller.id, whole.subject)
-    lead_wording = leads.lead_wording(state, whole)
-    parts = wordings.map(asked => Asked { wording: asked, lead_wording })
+    var above = Leads(now)
+    (lead_wording, context) = (leads.lead_wording(state, whole), above.context_of(state, whole))
+    parts = wordings.map(asked => Asked { wording: asked, lead_wording, context })
     sorting.propose(state, state.scope_of(whole), parts)
   })
 

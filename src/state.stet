@@ -71,8 +71,9 @@ pub data AnswerIndexes {
 
   // These group an answer with its confirmations, by product, region and the original's id.
   copies: store.Index<(Text, Text, Text)>,
-  withdrawn: store.Index<(Text, Text, Text)>,                 // plainly
-  withdrawn_narrowly: store.Index<(Text, Text, Text, Text)>,  // and then by wording
+  withdrawn: store.Index<(Text, Text, Text)>,  // plainly
+  // and then by wording and context
+  withdrawn_narrowly: store.Index<(Text, Text, Text, Text, Text)>,
 
   source: store.Index<(Text, Text, Text)>,  // confirmations, by product, region and source_id
 }
@@ -87,7 +88,7 @@ pub AnswerIndexes is store.Indexes<Text, Answer> {
     @copies.add(group)
     if answer.is_withdrawn(:plain) { @withdrawn.add(group) }
     if answer.withdrawal?.narrow_id is not none {
-      @withdrawn_narrowly.add((group.0, group.1, group.2, answer.wording))
+      @withdrawn_narrowly.add((group.0, group.1, group.2, answer.wording, answer.context))
     }
 
     if answer.confirmation?.source_id is some(source_id) {
@@ -229,17 +230,25 @@ pub fn State.is_withdrawn_for(self, scope: Scope, original_id: Str) -> Bool {
   @answers.count_by(it => it.withdrawn, (scope.product, scope.region, original_id)) > 0
 }
 
-// Whether one of them was withdrawn there for only this question.
-pub fn State.is_withdrawn_for_question(self, scope: Scope, wording: Str, original_id: Str) -> Bool {
+// Whether one of them was withdrawn there for only this question. That's never so for a follow-up
+// whose context isn't known yet.
+pub fn State.is_withdrawn_for_question(
+  self,
+  scope: Scope,
+  wording: Str,
+  context: Context?,
+  original_id: Str,
+) -> Bool {
   claim result == any id: Text {
     @answers.row(id) is some(wrong)
       and wrong.withdrawal?.narrow_id is not none
       and wrong.scope == scope
       and wrong.wording == wording
+      and wrong.context == context
       and (wrong.confirmation?.original_id else id) == original_id
   }
 
-  key = (scope.product, scope.region, original_id, wording)
+  key = (scope.product, scope.region, original_id, wording, context else return false)
   @answers.count_by(it => it.withdrawn_narrowly, key) > 0
 }
 
@@ -250,8 +259,15 @@ pub fn State.is_withdrawn_for_some_question(self, scope: Scope, original_id: Str
 }
 
 // Whether either kind of withdrawal keeps an original's words from this question.
-pub fn State.is_barred(self, scope: Scope, wording: Str, original_id: Str) -> Bool {
-  @is_withdrawn_for(scope, original_id) or @is_withdrawn_for_question(scope, wording, original_id)
+pub fn State.is_barred(
+  self,
+  scope: Scope,
+  wording: Str,
+  context: Context?,
+  original_id: Str,
+) -> Bool {
+  @is_withdrawn_for(scope, original_id)
+    or @is_withdrawn_for_question(scope, wording, context, original_id)
 }
 
 pub fn State.add_answer(edit self, id: Str, take answer: Answer) {

@@ -86,6 +86,7 @@ pub fn task(state: State, edit above: Leads, id: Str) -> TaskView {
       and not state.is_barred(
         state.scope_of(stored),
         stored.wording,
+        above.context_of(state, stored),
         current.original_id(answer_id),
       ) {
     view.suggestion = library_entry(state, answer_id, above.now)

@@ -4,7 +4,7 @@ import server/http { Request, Response, SignedIn }
 import server/saved_state { Tx }
 import server/verbs { Verbs }
 import ./access
-import ./answer { Reach }
+import ./answer { Answer, Reach }
 import ./state { database, State }
 
 pub fn add_routes(edit router: http.Router<Text>) {
@@ -82,7 +82,8 @@ fn finish(edit state: State, edit tx: Tx, id: Str, reach: Reach) {
   claim every other_id: Text {
     if (old state).answers.row(id) is some(named)
         and (old state).answers.row(other_id) is some(other)
-        and (other.scope != named.scope or (reach is :narrow and other.wording != named.wording)) {
+        and (other.scope != named.scope
+          or (reach is :narrow and not is_same_question(other, named))) {
       state.answers.row(other_id) == other
     }
   }
@@ -95,11 +96,13 @@ fn finish(edit state: State, edit tx: Tx, id: Str, reach: Reach) {
   }
 
   // An answer goes with a confirmation of it only if the caller could have withdrawn it anyway.
-  claim if succeeds and (old state).answers.row(id)?.confirmation is some(confirmation) {
+  claim if succeeds
+      and (old state).answers.row(id) is some(named)
+      and named.confirmation is some(confirmation) {
     confirmed_id = confirmation.source_id else confirmation.original_id
     if (old state).answers.row(confirmed_id) is some(confirmed)
         and (old state).answers.row(confirmation.original_id) is some(original)
-        and (old state).answers.row(id)?.wording != confirmed.wording
+        and not is_same_question(named, confirmed)
         and state.answers.row(confirmed_id) != confirmed {
       access.may_name(old state, tx.user_id, tx.role, confirmed_id)
         or (original.scope == confirmed.scope
@@ -276,11 +279,15 @@ spec fn is_copy(state: State, id: Str, other_id: Str) -> Bool {
     and (other.confirmation?.original_id else other_id) == (named.confirmation?.original_id else id)
 }
 
+spec fn is_same_question(one: Answer, other: Answer) -> Bool {
+  one.wording == other.wording and one.context == other.context
+}
+
 spec fn is_duplicate(state: State, id: Str, other_id: Str) -> Bool {
   state.answers.row(id) is some(one)
     and state.answers.row(other_id) is some(other)
-    and (one.text, one.wording, one.scope) == (other.text, other.wording, other.scope)
-    and one.context == other.context
+    and (one.text, one.scope) == (other.text, other.scope)
+    and is_same_question(one, other)
     and not (one.withdrawal?.was_one_off else (one.standing is :one_off))
     and not (other.withdrawal?.was_one_off else (other.standing is :one_off))
 }

@@ -4,6 +4,7 @@ import random
 import server/saved_state
 import server/scenarios { day, Reply, TestClient, wait }
 import ./answer { Answer, Confirmation, Scope, Signature, Standing }
+import ./context { no_context }
 import ./office { claim_ids, confirm, with_office }
 import ./state { admin_role }
 
@@ -544,7 +545,7 @@ fn older_library(standings: [Standing]) -> State {
 
 test "an older release's withdrawal is a plain one, and a repeat reaches only what came before it" {
   var state = older_library([:replaced, :withdrawn, :approved])
-  expect state.is_barred(state.answer("!1").scope, stored, "!1")
+  expect state.is_barred(state.answer("!1").scope, stored, no_context, "!1")
   withdraw_as_admin(edit state, "!1", each(Reach.all))
   expect withdrawn_ids(state, :narrow) == ["!0", "!1"]
   expect state.answer("!1").is_withdrawn(:plain)

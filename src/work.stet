@@ -95,7 +95,7 @@ fn save_confirmed(edit state: State, edit tx: Tx, id: Str, form: ConfirmForm) ->
       (old state).answers.row(wrong_id) is some(wrong)
         and wrong.scope == questionnaire.scope
         and (wrong.confirmation?.original_id else wrong_id) == first_id
-        and is_kept_from(wrong, task.wording)
+        and is_kept_from(wrong, task.wording, hold.context)
     }
   }
 
@@ -103,7 +103,7 @@ fn save_confirmed(edit state: State, edit tx: Tx, id: Str, form: ConfirmForm) ->
   context = access.claimed_context(state, task, tx.now)
   source = error.found(state.answers.get(form.answer_id))
   (scope, original_id) = (state.scope_of(task), source.original_id(form.answer_id))
-  if state.is_withdrawn_for_question(scope, task.wording, original_id) {
+  if state.is_withdrawn_for_question(scope, task.wording, context, original_id) {
     fail error.conflict("Those words were withdrawn for this question.", code: "withdrawn")
   }
 
@@ -133,9 +133,9 @@ fn save_confirmed(edit state: State, edit tx: Tx, id: Str, form: ConfirmForm) ->
 }
 
 // Whether an answer was withdrawn plainly, or for only this question.
-spec fn is_kept_from(answer: Answer, wording: Str) -> Bool {
+spec fn is_kept_from(answer: Answer, wording: Str, context: Context) -> Bool {
   is_narrow = answer.withdrawal?.narrow_id is not none
-  (is_narrow and answer.wording == wording)
+  (is_narrow and answer.wording == wording and answer.context == context)
     or (answer.standing is :withdrawn
       and (not is_narrow or answer.withdrawal?.plain_id is not none))
 }
