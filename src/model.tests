@@ -23,6 +23,13 @@ table Terms | days: Int | is_reusable: Bool {
   one_buyer | 3         | false
 }
 
+// The positions of the leads of an upload's second and third questions.
+table Shape | second: Int? | third: Int? {
+  chain     | 0            | 1
+  fork      | 0            | 0
+  late      | none         | 1
+}
+
 // Picks an answer, a task or a questionnaire, counting back from the newest and wrapping around.
 type Pick = Int where 0 <= it <= 5
 
@@ -44,6 +51,7 @@ type Work =
 // In a turn, an expert claims a bundle, and then works on the first question that they hold.
 type Step =
   | upload(Market, Wording, Wording)
+  | upload_follow_ups(Market, Shape, Wording, Wording, Wording)
   | turn(Expert, Subject, Work)
   | withdraw(Pick, Reach)
   | recheck(Pick)
@@ -54,9 +62,13 @@ type Step =
 
 data Signed { name: Text, date: Text }
 
+// A follow-up's context, in full: each lead's wording, with its parts' wordings and answers.
+type Above = List<(Wording, List<(Wording, Text)>)>
+
 data ModelAnswer {
   id: Text,
   wording: Wording,
+  above: Above,
   market: Market,
   text: Text,
   written: Signed,
@@ -80,6 +92,7 @@ fn ModelAnswer.is_copy_of(self, other: ModelAnswer) -> Bool {
 
 fn ModelAnswer.is_duplicate_of(self, other: ModelAnswer) -> Bool {
   (@text, @wording, @market) == (other.text, other.wording, other.market)
+    and @above == other.above
     and @is_reusable
     and other.is_reusable
 }
@@ -91,12 +104,14 @@ data ModelPart {
   id: Text,
   upload_id: Text,
   line: Int,
+  lead: Int?,
   market: Market,
   wording: Wording,
   subject: Subject = :general,
   answer: Int?,  // its position in the model's answers
   holder: Expert? = none,
   claimed_on: Int = 0,
+  claimed_under: Above = [],
   passed_by: List<Expert> = [],
 }
 
@@ -119,25 +134,65 @@ fn Model.status(self, at: Int) -> Text {
   }
 }
 
+// The status of a part's answer in its reply.
+fn Model.status_in_reply(self, part: ModelPart) -> Text {
+  at = part.answer else return "waiting"
+  if @status(at) == "valid" and @above(part) != @answers[at].above { "stale" } else { @status(at) }
+}
+
+fn Model.lead_parts(self, part: ModelPart) -> List<ModelPart> {
+  @parts.filter(it => it.upload_id == part.upload_id and it.line == part.lead)
+}
+
+fn Model.lead_wording(self, part: ModelPart) -> Wording? {
+  upload = try @uploads.first_where(it => it.id == part.upload_id)
+  upload.wordings[try part.lead]
+}
+
+// This is none while the part's lead is incomplete.
+fn Model.above(self, part: ModelPart) -> Above? {
+  wording = @lead_wording(part) else return Above()
+  parts = @lead_parts(part)
+  if not @is_complete(parts) { return none }
+  said = parts.filter_map(it => it.answer.map(at => (it.wording, @answers[at].text)))
+  (try @above(parts[0])) + [(wording, said)]
+}
+
 // The library's answer to a question, which may have expired.
-fn Model.in_library(self, wording: Wording, market: Market) -> Int? {
+fn Model.in_library(self, wording: Wording, above: Above?, market: Market) -> Int? {
   at = try @answers.find_last_where(
-    it => it.is_reusable and it.wording == wording and it.market == market
+    it => it.is_reusable and it.wording == wording and it.above == above and it.market == market
   )
   if @answers[at].is_withdrawn() { none } else { at }
 }
 
-fn Model.reusable(self, wording: Wording, market: Market) -> Int? {
-  at = try @in_library(wording, market)
+fn Model.reusable(self, part: ModelPart) -> Int? {
+  at = try @in_library(part.wording, @above(part), part.market)
   if @status(at) == "valid" { at } else { none }
 }
 
-fn Model.is_wrong_for(self, wording: Wording, market: Market, original: Int) -> Bool {
+fn Model.is_wrong_for(self, part: ModelPart, original: Int) -> Bool {
   @answers.any(
-    it => it.market == market
+    it => it.market == part.market
       and it.original == original
-      and (it.withdrawals.has(:plain) or (it.is_withdrawn() and it.wording == wording))
+      and (it.withdrawals.has(:plain)
+        or (it.is_withdrawn() and it.wording == part.wording and it.above == @above(part)))
   )
+}
+
+// How a part should be sorted, if that has just been done.
+fn Model.sorting(self, part: ModelPart) -> Text {
+  if part.answer is not none { return "reuse" }
+  for at, given in @answers {
+    if given.wording == part.wording
+        and given.above.last().map(it => it.0) == @lead_wording(part)
+        and @in_library(given.wording, given.above, given.market) == at
+        and not @is_wrong_for(part, given.original) {
+      return "confirm"
+    }
+  }
+
+  "fresh"
 }
 
 fn Model.is_free(self, part: ModelPart) -> Bool {
@@ -146,12 +201,19 @@ fn Model.is_free(self, part: ModelPart) -> Bool {
 
 // ## The steps
 
-fn Model.upload(edit self, team: Office, market: Market, wordings: List<Wording>) {
+fn Model.upload(
+  edit self,
+  team: Office,
+  market: Market,
+  wordings: List<Wording>,
+  leads: List<Int?>,
+) {
   lines = List.filled_by(wordings.size, i => {
     json.object()
       .put("number", number(i))
       .put("text", as_asked(wordings[i]))
       .put("subject", "general")
+      .put("follows", leads[i].map(number) else "")
       .finish()
   })
 
@@ -167,36 +229,55 @@ fn Model.upload(edit self, team: Office, market: Market, wordings: List<Wording>
 
   (ids, sortings) = (team.column(id, "id"), team.column(id, "sorted_as"))
   expect ids.size == wordings.size
-  for line, wording in wordings {
-    answer = @reusable(wording, market)
-    has_similar = Market.all.any(
-      other => @in_library(wording, other) is some(at)
-        and not @is_wrong_for(wording, market, @answers[at].original)
-    )
-    expect sortings[line]
-      == if answer is not none { "reuse" } else if has_similar { "confirm" } else { "fresh" }
-    @events.add("sorted as {sortings[line]}")
-    @parts.push(ModelPart { id: ids[line], upload_id: id, line, market, wording, answer })
-  }
-
   @uploads.push(ModelUpload { id, market, wordings })
+  for line, wording in wordings {
+    var part = ModelPart {
+      id: ids[line],
+      upload_id: id,
+      line,
+      lead: leads[line],
+      market,
+      wording,
+      answer: none,
+    }
+
+    part.answer = @reusable(part)
+    expect sortings[line] == @sorting(part)
+    @note(part, "sorted as {sortings[line]}")
+    @parts.push(part)
+  }
+}
+
+fn Model.note(edit self, part: ModelPart, event: Str) {
+  @events.add(if part.lead is none { event } else { "follow-up: {event}" })
 }
 
 // The buyer counts down, and spaces their questions oddly.
 fn number(line: Int) -> Text { "{9 - line}" }
 fn as_asked(wording: Wording) -> Text { " {wording.name}\n" }
 
+fn Model.offered(self, expert: Expert, subject: Subject) -> List<ModelPart> {
+  @parts.filter(
+    it => @is_free(it)
+      and it.subject == subject
+      and not it.passed_by.has(expert)
+      and @above(it) is not none
+  )
+}
+
 // Returns the ids of the bundle's tasks.
 fn Model.claim_bundle(edit self, expert: Expert, subject: Subject, limit: Int) -> List<Text> {
-  offered =
-    @parts.filter(it => @is_free(it) and it.subject == subject and not it.passed_by.has(expert))
+  offered = @offered(expert, subject)
   oldest = offered.first() else return []
   ids = offered.filter(it => it.upload_id == oldest.upload_id).first_items(limit).map(it => it.id)
-  for edit part in @parts {
-    if not ids.has(part.id) { continue }
+  for at in 0..@parts.size {
+    if not ids.has(@parts[at].id) { continue }
+    above = @above(@parts[at]) else panic("it was offered")
+    edit part = @parts[at]
     if part.holder is some(holder) and holder != expert { @events.add("took over") }
     part.holder = expert
     part.claimed_on = @today
+    part.claimed_under = above
   }
 
   ids
@@ -206,6 +287,18 @@ fn Model.work(edit self, client: TestClient, expert: Expert, work: Work) {
   at = @parts.find_where(it => it.holder == expert) else return
   part = @parts[at]
   by_expert = Signed { name: expert.name, date: date_of(Clock.now()) }
+  if @above(part) != part.claimed_under
+      and work is :write(_) | :paste(_) | :confirm(_, _) | :split(_, _) {
+    (action, form) = match work {
+      :confirm(_, _) => ("confirm", json.object().put("answer_id", @answers[0].id).finish())
+      :split(_, _) => ("split", `{"parts":["A?","B?"]}`)
+      else => ("answer", `{"text":"Yes."}`)
+    }
+
+    expect client.post("/tasks/{part.id}/{action}", form).text_at("error") == "lead_changed"
+    return @note(part, if @above(part) is none { "lead incomplete" } else { "lead changed" })
+  }
+
   match work {
     :write(terms) | :paste(terms) => {
       text: Text = if work is :paste(_) { "Yes." } else { "Answer {@answers.size}" }
@@ -224,11 +317,11 @@ fn Model.work(edit self, client: TestClient, expert: Expert, work: Work) {
         .put("valid_for_days", terms.days)
         .put("is_reusable", terms.is_reusable)
       reply = client.post("/tasks/{part.id}/confirm", form.finish())
-      is_current = @in_library(source.wording, source.market) is some(current)
+      is_current = @in_library(source.wording, source.above, source.market) is some(current)
         and @answers[current].text == source.text
       is_in_library = is_current and source.is_reusable and not source.is_withdrawn()
-      may_confirm = is_in_library and not @is_wrong_for(part.wording, part.market, source.original)
-      if is_in_library and not may_confirm { @events.add("kept withdrawn words out") }
+      may_confirm = is_in_library and not @is_wrong_for(part, source.original)
+      if is_in_library and not may_confirm { @note(part, "kept withdrawn words out") }
       expect reply.status() == if may_confirm { 201 } else { 409 }
       @events.add(if may_confirm { "confirmed" } else { "refused a confirmation" })
       if may_confirm {
@@ -245,9 +338,10 @@ fn Model.work(edit self, client: TestClient, expert: Expert, work: Work) {
       ids = split_ids(client, part.id, [as_asked(first), as_asked(second)])
       expect ids.size == 2
       if not part.passed_by.is_empty() { @events.add("split after a pass") }
+      if part.lead is not none { @note(part, "split") }
       _ = @parts.remove(at)
       for i, wording in [first, second] {
-        answer = @reusable(wording, part.market)
+        answer = @reusable(ModelPart { ..part, wording })
         holder: Expert? = if answer is none { expert } else { none }
         @parts.insert(at + i, ModelPart {
           ..part,
@@ -284,6 +378,7 @@ fn Model.settle(
   @answers.push(ModelAnswer {
     id,
     wording: @parts[at].wording,
+    above: @parts[at].claimed_under,
     market: @parts[at].market,
     text,
     written: source?.written else by_expert,
@@ -337,16 +432,23 @@ fn Model.withdraw(edit self, team: Office, at: Int, reach: Reach) {
 
 fn Model.recheck(edit self, team: Office, upload_id: Text) {
   expect team.sam.post("/questionnaires/{upload_id}/recheck", "").status() == 200
+  progress = team.sam.get("/questionnaires/{upload_id}")
+  (ids, sortings) =
+    (office.pluck(progress, "tasks", "id"), office.pluck(progress, "tasks", "sorted_as"))
+  stale_ids = @parts.filter(it => @status_in_reply(it) == "stale").map(it => it.id)
   for at in 0..@parts.size {
     part = @parts[at]
     if part.upload_id != upload_id or (part.answer is none and not @is_free(part)) { continue }
-    status = part.answer.map(given => @status(given)) else "waiting"
+    status = @status_in_reply(part)
+    if status == "valid" and stale_ids.has(part.id) { @note(part, "valid again") }
     if status == "valid" { continue }
-    @parts[at].answer = @reusable(part.wording, part.market)
+    @parts[at].answer = @reusable(part)
+    expect ids.find(part.id).map(i => sortings[i]) == @sorting(@parts[at])
     if @parts[at].answer is not none { @parts[at].holder = none }
     if part.holder is not none { @events.add("rechecked a lapsed claim") }
-    @events.add(
-      if @parts[at].answer is none { "left {status} open" } else { "reused on a recheck" }
+    @note(
+      part,
+      if @parts[at].answer is none { "left {status} open" } else { "reused on a recheck" },
     )
   }
 }
@@ -362,11 +464,14 @@ fn Model.move(edit self, team: Office, at: Int, subject: Subject) {
 
 fn Model.take_step(edit self, team: Office, step: Step) {
   match step {
-    :upload(market, first, second) => @upload(team, market, [first, second])
+    :upload(market, first, second) => @upload(team, market, [first, second], [none, none])
+    :upload_follow_ups(market, shape, first, second, third) =>
+      @upload(team, market, [first, second, third], [none, shape.second, shape.third])
     :turn(expert, subject, work) => {
       client = if expert is :eve { team.eve } else { team.fay }
       expect claim_ids(client, subject.name, limit: 2) == @claim_bundle(expert, subject, 2)
       @work(client, expert, work)
+      @expect_workload(client, expert)
     }
     :withdraw(pick, reach) => @withdraw(team, picked(pick, @answers.size) else return, reach)
     :recheck(pick) => @recheck(team, @uploads[picked(pick, @uploads.size) else return].id)
@@ -405,7 +510,7 @@ data SeenLine { number: Text, question: Text, is_complete: Bool, parts: List<See
 data SeenReply is Json { is_complete: Bool, lines: List<SeenLine> }
 
 fn Model.is_complete(self, parts: [ModelPart]) -> Bool {
-  parts.all(it => it.answer is some(at) and @status(at) == "valid")
+  parts.all(it => @status_in_reply(it) == "valid")
 }
 
 fn Model.expect_reply(self, team: Office, upload: ModelUpload) {
@@ -421,7 +526,7 @@ fn Model.expect_reply(self, team: Office, upload: ModelUpload) {
       expect seen.parts[i].answer?.id == part.answer.map(at => @answers[at].id)
       (some(shown), some(at)) = (seen.parts[i].answer, part.answer) else continue
       given = @answers[at]
-      expect shown.text == given.text and shown.status == @status(at)
+      expect shown.text == given.text and shown.status == @status_in_reply(part)
       expect Signed { name: shown.author, date: date_of(shown.written_at) } == given.written
       expect shown.confirmed_by == given.confirmed?.name
       expect shown.confirmed_at.map(date_of) == given.confirmed?.date
@@ -433,10 +538,12 @@ data SeenTask { id: Text, subject: Text, status: Text, holder: Text?, passed_by:
 data SeenProgress is Json { tasks: List<SeenTask> }
 
 fn Model.as_task(self, part: ModelPart) -> SeenTask {
-  status = if part.answer is some(at) {
-    if @status(at) == "valid" { "answered" } else { "outdated" }
+  status = if part.answer is not none {
+    if @status_in_reply(part) == "valid" { "answered" } else { "outdated" }
   } else if not @is_free(part) {
     "claimed"
+  } else if @above(part) is none {
+    "blocked"
   } else if Expert.all.all(expert => part.passed_by.has(expert)) {
     "stranded"
   } else {
@@ -458,12 +565,27 @@ fn Model.expect_progress(self, team: Office, upload: ModelUpload) {
     == @parts.filter(it => it.upload_id == upload.id).map(it => @as_task(it))
 }
 
+data SeenHeld { id: Text, lead_answers: List<Text>? }
+data SeenHeldPage is Json { tasks: List<SeenHeld> }
+
+fn Model.expect_workload(self, client: TestClient, expert: Expert) {
+  expect office.pluck(client.get("/queue"), "subjects", "questions")
+    == Subject.all.map(subject => "{@offered(expert, subject).size}")
+  held = json.decode<SeenHeldPage>(client.get("/tasks?limit=200").body).tasks
+  expect held.size == @parts.count(it => it.holder == expert)
+  for part in @parts.filter(it => it.holder == expert) {
+    valid = @lead_parts(part).filter(it => @status_in_reply(it) == "valid")
+    texts = valid.filter_map(it => it.answer.map(at => @answers[at].text))
+    expect held.has(SeenHeld { id: part.id, lead_answers: part.lead.map(_ => texts) })
+  }
+}
+
 // ## The tests
 
 // Takes the steps in both, compares them after each one, and returns the events that happened.
 fn compare(first_day: Office, steps: [Step]) -> Set<Text> {
   var model = Model {}, team = copy first_day
-  model.upload(team, :cloud_eu, [:owner, :address])
+  model.upload(team, :cloud_eu, [:owner, :address], [none, none])
   for step in steps {
     model.take_step(team, step)
     if step is :wait_a_day {  // A long run would outlast their sessions.
@@ -592,6 +714,75 @@ test "it agrees through a run of hasty answers, in which each kind of answer is 
       "withdrew a duplicate",
       "withdrew a duplicate's confirmation",
       "withdrew plainly after narrowly",
+    ]
+  })
+}
+
+// Two days on which buyers ask much the same chains, and the answers to their leads keep changing.
+fn unsettled_days(edit rng: random.Rng) -> List<Step> {
+  var steps = List<Step>()
+  for _ in 0..3 {
+    lead: Wording = if rng.chance(0.8) { :owner } else { :address }
+    market: Market = if rng.chance(0.8) { :cloud_eu } else { :cloud_us }
+    steps.push(:upload_follow_ups(market, Shape.all[rng.below(3)], lead, :backups, :backups))
+  }
+
+  for turn in 0..24 {
+    terms = Terms.all[rng.below(3)]
+    work: Work = match rng.below(12) {
+      0 => :write(terms)
+      1..=5 => :paste(terms)
+      6..=8 => :confirm(rng.below(6), terms)
+      9 => :split(:backups, :address)
+      else => :release
+    }
+
+    steps.push(:turn(Expert.all[rng.below(2)], :general, work))
+    if rng.chance(0.15) { steps.push(:withdraw(rng.below(6), Reach.all[rng.below(2)])) }
+    if rng.chance(0.4) { steps.push(:recheck(rng.below(3))) }
+    if turn == 15 { steps.push(:wait_a_day) }
+  }
+
+  steps + [:wait_a_day, :crash, :delete(0), :delete(0), :delete(0)]
+}
+
+test "it agrees through a run of follow-ups, whose leads expire, are withdrawn and are replaced" {
+  set_time_limit(5m)
+  var rng = random.new(1)
+
+  // Drawn steps seldom meet a narrow withdrawal's question again, or leave a claim for long enough.
+  var steps: List<Step> = [
+    :delete(0),
+    :upload_follow_ups(:desktop_eu, :fork, :owner, :backups, :backups),
+    :turn(:eve, :general, :paste(:lasting)),
+    :turn(:eve, :general, :confirm(0, :lasting)),
+    :withdraw(0, :narrow),
+    :turn(:eve, :general, :confirm(1, :lasting)),
+    :withdraw(1, :narrow),
+    :recheck(0),
+    :turn(:fay, :general, :write(:lasting)),
+    :turn(:fay, :general, :write(:lasting)),
+    :turn(:eve, :general, :write(:lasting)),
+    :delete(0),
+  ]
+
+  for _ in 0..14 { steps.append(unsettled_days(edit rng)) }
+  with_office(team => {
+    events = compare(team, steps).keys().sorted()
+    expect events.filter_map(it => it.strip_prefix("follow-up: ")) == [
+      "kept withdrawn words out",
+      "lead changed",
+      "lead incomplete",
+      "left expired open",
+      "left stale open",
+      "left waiting open",
+      "left withdrawn open",
+      "reused on a recheck",
+      "sorted as confirm",
+      "sorted as fresh",
+      "sorted as reuse",
+      "split",
+      "valid again",
     ]
   })
 }
