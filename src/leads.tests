@@ -1,4 +1,5 @@
 import json { Json }
+import tasks
 import server/scenarios { day, Reply, TestClient, wait }
 import ./office { answer, pluck, split_ids }
 
@@ -73,9 +74,9 @@ fn bundle(expert: TestClient, subject: Str = "security") -> List<SeenTask> {
 
 // Has Eve claim a bundle, which has to hold just this question.
 fn Firm.next(self, question: Str) -> SeenTask {
-  tasks = bundle(@eve)
-  expect tasks.map(it => it.question) == [question]
-  tasks[0]
+  claimed = bundle(@eve)
+  expect claimed.map(it => it.question) == [question]
+  claimed[0]
 }
 
 // Has her answer it too, and returns the answer's id.
@@ -524,5 +525,38 @@ test "a whole chain goes stale, apart from answers that are themselves expired o
     firm.withdraw(acme.answers("id")[4])
     wait(2 * day)
     expect acme.answers("status") == ["expired", "stale", "stale", "expired", "withdrawn", "stale"]
+  })
+}
+
+// ## At the same time
+
+test "a follow-up isn't left valid if its lead's answer is withdrawn while it's settled" {
+  action = each("answer", "recheck", "upload")
+  with_firm(firm => {
+    _ = firm.ask([rest, describe, "If not, why?"])
+    yes_id = firm.write(rest, "Yes.")
+    ids = bundle(firm.eve).map(it => it.id)
+    birch = firm.ask([rest, describe])
+    expect answer(firm.eve, ids[0], "AES-256.").status() == 201
+    simulate(only: [], () => {
+      _ = tasks.map_index(3, i => {
+        if i == 0 {
+          firm.withdraw(yes_id)
+        } else if action == "answer" {
+          reply = answer(firm.eve, ids[1], "Not applicable.")
+          expect reply.status() == 201 or reply.text_at("error") is "lead_changed" | "not_held"
+        } else if action == "recheck" {
+          birch.recheck()
+        } else {
+          _ = firm.ask([rest, describe])
+        }
+      })
+    })
+
+    for id in pluck(firm.sam.get("/questionnaires"), "questionnaires", "id") {
+      buyer = Buyer { sam: firm.sam, path: "/questionnaires/{id}" }
+      expect not buyer.reply().contains(`"valid"`)
+      expect buyer.column("status")[1..].all(it => it is "outdated" | "blocked" | "claimed")
+    }
   })
 }
