@@ -11,7 +11,14 @@ import ./views { Paging, QuestionnaireView, TaskView }
 
 pub fn add_routes(edit router: http.Router<Text>) {
   router.read("GET /queue", count_free)
-  router.write("POST /bundles", claim_bundle)
+
+  // Each of 200 follow-ups may come with 800 KB of its lead's answers, and JSON may take six bytes
+  // to write each one.
+  router.with(
+    http.Options { cpu: 30s, memory: 2 << 30 },
+    group => group.write("POST /bundles", claim_bundle),
+  )
+
   router.read("GET /tasks", list_held)
   router.write("POST /tasks/:id/release", release)
   router.write("POST /tasks/:id/move", move)

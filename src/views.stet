@@ -8,7 +8,7 @@ import ./leads { Leads }
 import ./state { State }
 import ./task { Sorting, Task }
 
-// The most that a request may use to show all of a questionnaire. The largest has 90 MB of text,
+// The most that a request may use to show all of a questionnaire. The largest has 220 MB of text,
 // and JSON may take six bytes to write each one.
 pub const whole_questionnaire_memory = 2 << 30
 

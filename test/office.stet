@@ -10,7 +10,7 @@ pub const task_limit = 5_000
 pub const longest_question = 4_000
 pub const longest_answer = 8_000
 
-data Question is Json { number: Text, text: Text }
+data Question is Json { number: Text, text: Text, follows: Text? }
 
 pub fn start() -> exec.Child {
   program = settings.program("PROGRAM") else panic("PROGRAM isn't set")
@@ -66,12 +66,19 @@ pub fn check(holds: Bool, what: Str) {
   if not holds { panic("it isn't true that {what}") }
 }
 
-pub fn upload_form(region: Str, texts: [Text]) -> Text {
+pub fn upload_form(region: Str, texts: [Text]) -> Text { chained_form(region, texts, _ => none) }
+
+// `lead_of` gives the position of each question's lead.
+pub fn chained_form(region: Str, texts: [Text], lead_of: fn(Int) -> Int?) -> Text {
   json.object()
     .put("buyer", "Acme")
     .put("product", "cloud")
     .put("region", region)
-    .put("questions", List.filled_by(texts.size, i => Question { number: "{i}", text: texts[i] }))
+    .put("questions", List.filled_by(texts.size, i => Question {
+      number: "{i}",
+      text: texts[i],
+      follows: lead_of(i).map(lead => "{lead}"),
+    }))
     .finish()
 }
 
