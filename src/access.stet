@@ -45,6 +45,10 @@ pub fn held_task(state: State, tx: Tx, id: Str) -> Task {
 
 // Returns a held task's context, which has to be the one in which its expert claimed it.
 pub fn claimed_context(state: State, task: Task, now: Moment) -> Context {
+  claim succeeds
+    == (task.status is :held(hold) and leads.has_context(state, task, hold.context, now))
+  claim if succeeds { task.status is :held(hold) and result == hold.context }
+
   var above = Leads(now)
   if task.status is :held(hold) and above.context_of(state, task) == hold.context {
     return hold.context

@@ -133,7 +133,8 @@ fn add(
       and saved.scope.region == wording.label(form.region)
   }
 
-  // Each new task has the wording of an uploaded question, and is sorted by that wording.
+  // Each new task has the wording and lead of an uploaded question. If it has no lead, it's sorted
+  // by that wording.
   claim every task_id: Text {
     if succeeds
         and (old state).tasks.row(task_id) is none
@@ -141,6 +142,7 @@ fn add(
       task.questionnaire_id == result
         and task.parent_id is none
         and task.position < form.questions.size
+        and task.lead == lead_positions[task.position]
         and task.wording == wording.tidy(form.questions[task.position].text)
         and state.questionnaires.row(result) is some(saved)
         and if task.lead is none {

@@ -5,7 +5,7 @@ import error
 import server/http { Request, Response, SignedIn }
 import server/verbs { Verbs }
 import ./access
-import ./context { no_context }
+import ./context { Context, no_context }
 import ./leads { Leads }
 import ./questionnaires
 import ./sorting { Asked, Proposal }
@@ -38,6 +38,8 @@ fn recheck(caller: SignedIn<Text>, request: Request, id: Str) -> Response {
 
     // These are in the buyer's order, so each lead is sorted before its follow-ups look at it.
     for index, task_id in task_ids {
+      invariant above.now == tx.now
+
       sort_again(edit state, edit above, task_id, proposals[index].suggestion_id)
     }
 
@@ -69,18 +71,39 @@ fn is_due(state: State, edit above: Leads, task: Task) -> Bool {
 
 // The task keeps its subject, which someone may have chosen.
 fn sort_again(edit state: State, edit above: Leads, id: Str, suggestion_id: Text?) {
-  // It leaves no outdated answer, and no question that the library can answer, unless an expert's
-  // claim on it still lasts.
+  // It leaves no expired or withdrawn answer. Nor does it leave open a question that has no lead
+  // and that the library can answer, unless an expert's claim on it still lasts.
   claim if succeeds {
     state.tasks.row(id) is some(checked) and match checked.status {
       :answered(answer_id) | :reused(answer_id) => state.answers.row(answer_id) is some(answer)
         and above.now < answer.expires_at
         and answer.standing is not :withdrawn
-      :waiting => has_to_wait(state, checked, above.now)
-      :held(hold) => above.now < hold.until or has_to_wait(state, checked, above.now)
+      :waiting => checked.lead is not none or has_to_wait(state, checked, no_context, above.now)
+      :held(hold) => above.now < hold.until
+        or checked.lead is not none
+        or has_to_wait(state, checked, no_context, above.now)
       :split => true
     }
   }
+
+  // The same goes for a follow-up in the context that it has, and its answer isn't left stale.
+  claim every found: Context? {
+    if succeeds
+        and (old above).is_true_of(old state)
+        and (old state).tasks.row(id) is some(was)
+        and leads.has_context(old state, was, found, above.now)
+        and state.tasks.row(id) is some(checked) {
+      match checked.status {
+        :answered(answer_id) | :reused(answer_id) =>
+          was.lead is none or state.answers.row(answer_id)?.context == found
+        :waiting => has_to_wait(state, checked, found, above.now)
+        :held(hold) => above.now < hold.until or has_to_wait(state, checked, found, above.now)
+        :split => true
+      }
+    }
+  }
+
+  claim above.now == old above.now
 
   var task = error.found(state.tasks.get(id))
 
@@ -96,9 +119,7 @@ fn sort_again(edit state: State, edit above: Leads, id: Str, suggestion_id: Text
   state.tasks.put(id, task)
 }
 
-spec fn has_to_wait(state: State, task: Task, now: Moment) -> Bool {
+spec fn has_to_wait(state: State, task: Task, context: Context?, now: Moment) -> Bool {
   state.questionnaires.row(task.questionnaire_id) is some(questionnaire)
-    and if task.lead is none {
-      sorting.is_first_status(:waiting, state, questionnaire.scope, task.wording, no_context, now)
-    }
+    and sorting.is_first_status(:waiting, state, questionnaire.scope, task.wording, context, now)
 }

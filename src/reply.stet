@@ -70,6 +70,26 @@ fn assemble(state: State, id: Str, now: Moment) -> Reply {
   claim succeeds
     == (state.question_lists.row(id) is not none and state.questionnaires.row(id) is not none)
 
+  // A follow-up's answer is only called valid under a complete line, and if it was approved in the
+  // context that this line gives it.
+  claim if succeeds {
+    every i in 0..result.lines.size {
+      tasks = state.parts_of(id, i)
+      every j in 0..tasks.size {
+        if tasks[j].lead is some(lead) and result.lines[i].parts[j].answer?.status == :valid {
+          result.lines[lead].is_complete and leads.was_approved_under(state, tasks[j], lead)
+        }
+      }
+    }
+  }
+
+  // The lines that are called complete are just those that unblock their follow-ups.
+  claim if succeeds {
+    every i in 0..result.lines.size {
+      result.lines[i].is_complete == leads.is_complete_line(state, id, i, now)
+    }
+  }
+
   // A reply that's called complete has a valid answer to every part of every question.
   claim if succeeds and result.is_complete {
     every task_id: Text {
@@ -77,7 +97,7 @@ fn assemble(state: State, id: Str, now: Moment) -> Reply {
           and task.questionnaire_id == id
           and task.position < result.lines.size
           and task.status is not :split {
-        has_valid_answer(state, task, now)
+        leads.is_answered(state, task, now)
       }
     }
   }
@@ -85,9 +105,21 @@ fn assemble(state: State, id: Str, now: Moment) -> Reply {
   questions = error.found(state.question_lists.get(id))
   var lines = List<Line>(), above = Leads(now)
   for position, question in questions {
-    parts = state.parts_of(id, position).map(task => part(state, edit above, task))
+    invariant above.now == now and above.is_true_of(state) and lines.size == position
+    invariant every i in 0..position {
+      lines[i].is_complete == leads.is_complete_line(state, id, i, now)
+    }
+
+    tasks = state.parts_of(id, position)
+    parts = tasks.map(task => part(state, edit above, task))
     is_complete = not parts.is_empty()
       and parts.all(it => it.answer is some(answer) and answer.status is :valid)
+    prove parts.size == tasks.size
+      and every j in 0..tasks.size { shows_task(parts[j], state, tasks[j], now) }
+    prove is_complete
+      == (tasks.size > 0 and every j in 0..tasks.size { leads.is_answered(state, tasks[j], now) })
+    prove if tasks.size > 0 { tasks.has(tasks[0]) }
+    prove is_complete == leads.is_complete_line(state, id, position, now)
     lines.push(Line { number: question.number, question: question.text, is_complete, parts })
   }
 
@@ -99,6 +131,11 @@ fn assemble(state: State, id: Str, now: Moment) -> Reply {
 }
 
 fn part(state: State, edit above: Leads, task: Task) -> Part {
+  claim above.now == old above.now
+  claim if (old above).is_true_of(state) {
+    above.is_true_of(state) and shows_task(result, state, task, above.now)
+  }
+
   id = task.answer_id() else return Part { question: task.wording, answer: none }
   var answer = views.answer(state, id, above.now)
   if answer.status is :valid and not above.has_valid_answer(state, task) { answer.status = :stale }
@@ -107,8 +144,9 @@ fn part(state: State, edit above: Leads, task: Task) -> Part {
 
 spec fn shows_task(shown: Part, state: State, task: Task, now: Moment) -> Bool {
   shown.question == task.wording and match task.status {
-    :answered(id) | :reused(id) =>
-      shown.answer is some(view) and views.shows_answer(view, state, id, now)
+    :answered(id) | :reused(id) => shown.answer is some(view)
+      and views.shows_answer(view, state, id, now)
+      and (view.status is :valid) == leads.is_answered(state, task, now)
     :waiting | :held(_) | :split => shown.answer is none
   }
 }
@@ -122,11 +160,4 @@ spec fn is_own_answer(shown: Part, state: State, scope: Scope) -> Bool {
 
 spec fn lacks_nothing(line: Line) -> Bool {
   line.parts.size > 0 and every shown in line.parts { shown.answer?.status == :valid }
-}
-
-spec fn has_valid_answer(state: State, task: Task, now: Moment) -> Bool {
-  task.status is :answered(id) | :reused(id)
-    and state.answers.row(id) is some(answer)
-    and now < answer.expires_at
-    and answer.standing is not :withdrawn
 }

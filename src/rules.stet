@@ -57,7 +57,7 @@ pub State is saved_state.Stored {
     work_lasts = tasks.all_changes(before.tasks, (_, was, now) => match (was, now) {
       (some(old_task), some(task)) => old_task.status == task.status
         or not is_finished(after, tx, old_task)
-        or (old_task.lead is not none and old_task.status is not :split)  // It may be stale.
+        or (task.lead is not none and old_task.status is not :split)  // It may be stale.
       else => true
     })
 

@@ -123,7 +123,6 @@ test "a task stays with its question" {
   expect broken_by_edit("sam", "waiting", it => { it.questionnaire_id = "other" }) == rule
   expect broken_by_edit("sam", "waiting", it => { it.parent_id = "held by eve" }) == rule
   expect broken_by_edit("sam", "waiting", it => { it.path = [1] }) == rule
-  expect broken_by_edit("sam", "waiting", it => { it.lead = 0 }) == rule
 }
 
 // Returns the rule that's broken by putting a task back in the queue, given its status and answer.
@@ -349,7 +348,6 @@ test "a part comes from a held task, and remembers who passed that on" {
   expect broken_rule("eve", state => state.tasks.put("part", Task { ..part, passed_by: [] }))
     == rule
   expect broken_rule("eve", state => state.tasks.put("part", Task { ..part, position: 1 })) == rule
-  expect broken_rule("eve", state => state.tasks.put("part", Task { ..part, lead: 0 })) == rule
   expect broken_rule("eve", state => state.tasks.put("part", new_task())) == rule
 }
 
@@ -392,6 +390,18 @@ fn state_with_follow_up(lead_status: Status, status: Status) -> State {
 fn broken_by_follow_up(lead_status: Status, was: Status, now: Status) -> Text? {
   before = state_with_follow_up(lead_status, was)
   broken_from(before, "eve", state => state.tasks.put("follow-up", follow_up(now)))
+}
+
+test "a follow-up keeps its lead, and so do its parts" {
+  before = state_with_follow_up(:waiting, held_by("eve"))
+  unmarked = Task { ..follow_up(:waiting), lead: none }
+  expect broken_from(before, "eve", state => state.tasks.put("follow-up", unmarked))
+    == "a task stays with its question"
+
+  part = Task { ..follow_up(:waiting), parent_id: "follow-up" }
+  expect broken_from(before, "eve", state => state.tasks.put("part", part)) is none
+  expect broken_from(before, "eve", state => state.tasks.put("part", Task { ..part, lead: none }))
+    == "a part comes from a held task, and remembers who passed that on"
 }
 
 test "a follow-up is reopened if its answer is stale, but not if it's valid" {

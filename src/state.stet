@@ -158,7 +158,27 @@ pub fn State.task_ids_of(self, questionnaire_id: Str) -> List<Text> {
   }
 
   rows = @tasks.all_by(it => it.question).under(questionnaire_id).to_list()
-  rows.map(((id, task)) => (task.position, task.path, id)).sorted().map(((_, _, id)) => id)
+  prove every row in rows {
+    @tasks.row(row.0) == row.1 and row.1.questionnaire_id == questionnaire_id
+  }
+
+  places = rows.map(((id, task)) => (task.position, task.path, id))
+  prove every place in places { @tasks.row(place.2)?.questionnaire_id == questionnaire_id }
+
+  prove every id: Text {
+    if @tasks.row(id) is some(task) and task.questionnaire_id == questionnaire_id {
+      rows.has((id, task)) and places.has((task.position, task.path, id))
+    }
+  }
+
+  spec unsorted = places
+  sorted = places.sorted()
+  prove every place in unsorted { sorted.has(place) }
+
+  ids = sorted.map(((_, _, id)) => id)
+  prove every place in sorted { ids.has(place.2) }
+
+  ids
 }
 
 // The tasks whose answers make up the answer to one of the buyer's questions, in order.

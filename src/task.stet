@@ -25,7 +25,7 @@ pub data Task {
   suggestion_id: Text? = none,  // an earlier answer that an expert may only need to confirm
   status: Status = :waiting,
   passed_by: List<Text> = [],  // the ids of the experts who have passed it on
-}
+} where lead is none or (lead is some(at) and at < position)
 
 // A holder can go on working after their time is up, until someone else claims the task.
 pub fn Task.is_held_by(self, expert_id: Str) -> Bool {

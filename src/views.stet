@@ -60,6 +60,16 @@ pub data TaskView is Json {
 
 // Fails with 404 if there's no such task.
 pub fn task(state: State, edit above: Leads, id: Str) -> TaskView {
+  claim above.now == old above.now
+  claim if (old above).is_true_of(state) { above.is_true_of(state) }
+
+  // No follow-up is blocked while its lead is complete.
+  claim if succeeds and (old above).is_true_of(state) and result.status is :blocked {
+    state.tasks.row(id) is some(blocked)
+      and blocked.lead is some(lead)
+      and not leads.is_complete_line(state, blocked.questionnaire_id, lead, above.now)
+  }
+
   stored = error.found(state.tasks.get(id))
   original = state.question_of(stored)
   var view = TaskView {
@@ -103,6 +113,14 @@ pub fn held_task(state: State, edit above: Leads, id: Str) -> TaskView {
 }
 
 fn status_of(state: State, edit above: Leads, stored: Task) -> TaskStatus {
+  // A task is blocked just when it's free and its lead is incomplete.
+  claim if (old above).is_true_of(state) {
+    (result is :blocked)
+      == (stored.is_free(above.now)
+        and stored.lead is some(lead)
+        and not leads.is_complete_line(state, stored.questionnaire_id, lead, above.now))
+  }
+
   if stored.answer_id() is not none {
     if above.has_valid_answer(state, stored) { :answered } else { :outdated }
   } else if stored.status is :split {

@@ -36,16 +36,18 @@ fn write_answer(caller: SignedIn<Text>, request: Request, id: Str, form: AnswerF
 
 // Returns the new answer's id.
 fn save_written(edit state: State, edit tx: Tx, id: Str, form: AnswerForm) -> Text {
-  // Its holder can always answer a task.
+  // Its holder can always answer a task, so long as it has the context in which they claimed it.
   claim succeeds
     == ((old state).tasks.row(id) is some(task)
       and task.status is :held(hold)
       and hold.expert_id == tx.user_id
-      and (old state).is_expert(tx.user_id, task.subject))
+      and (old state).is_expert(tx.user_id, task.subject)
+      and leads.has_context(old state, task, hold.context, tx.now))
 
   claim if succeeds {
     answer_to(state, id) is some(saved)
       and saved.text == form.text
+      and is_in_context(saved, old state, id, tx.now)
       and saved.written == Signature { person_id: tx.user_id, at: tx.now }
       and has_terms(saved, tx.now, form.valid_for_days, form.is_reusable)
   }
@@ -77,6 +79,7 @@ fn save_confirmed(edit state: State, edit tx: Tx, id: Str, form: ConfirmForm) ->
     (old state).answers.row(form.answer_id) is some(named)
       and named.standing is :approved | :replaced
       and answer_to(state, id) is some(saved)
+      and is_in_context(saved, old state, id, tx.now)
       and saved.confirmation?.original_id == (named.confirmation?.original_id else form.answer_id)
       and (saved.confirmation?.source_id else saved.confirmation?.original_id) == form.answer_id
       and has_terms(saved, tx.now, form.valid_for_days, form.is_reusable)
@@ -87,6 +90,7 @@ fn save_confirmed(edit state: State, edit tx: Tx, id: Str, form: ConfirmForm) ->
       and task.status is :held(hold)
       and hold.expert_id == tx.user_id
       and (old state).is_expert(tx.user_id, task.subject)
+      and leads.has_context(old state, task, hold.context, tx.now)
       and (old state).questionnaires.row(task.questionnaire_id) is some(questionnaire)
       and (old state).answers.row(form.answer_id) is some(named)
       and named.standing is :approved {
@@ -146,6 +150,11 @@ spec fn answer_to(state: State, task_id: Str) -> Answer? {
   } else {
     none
   }
+}
+
+// Whether an answer records the context that its task has, which takes a complete lead or none.
+spec fn is_in_context(answer: Answer, state: State, task_id: Str, now: Moment) -> Bool {
+  state.tasks.row(task_id) is some(task) and leads.has_context(state, task, answer.context, now)
 }
 
 // Whether an answer lasts as long as its expert said, and is in the library only if they allowed
