@@ -78,7 +78,6 @@ fn Leads.is_complete(edit self, state: State, questionnaire_id: Str, position: S
 
   parts = state.parts_of(questionnaire_id, position)
   for done, part in parts {
-    invariant @now == old @now
     invariant if (old self).is_true_of(state) {
       @is_true_of(state) and every i in 0..done { is_answered(state, parts[i], @now) }
     }

@@ -38,8 +38,6 @@ fn recheck(caller: SignedIn<Text>, request: Request, id: Str) -> Response {
 
     // These are in the buyer's order, so each lead is sorted before its follow-ups look at it.
     for index, task_id in task_ids {
-      invariant above.now == tx.now
-
       sort_again(edit state, edit above, task_id, proposals[index].suggestion_id)
     }
 
