@@ -1,14 +1,9 @@
 # Notes
 
 ## Open questions
-- **Should a follow-up's suggestion prefer its own context?** It doesn't, since the ticket's order
-  doesn't. So under "Yes.", the suggestion may be a "Not applicable." that was approved under "No.",
-  if that expires later. A suggestion shows its leads' wordings, but not their answers.
-- **Which leads have to be similar in a longer chain?** Only the two nearest ones are compared. Every
-  lead above them could be too, which would give fewer suggestions.
-- **Can an "If yes" with `"follows": ""` be the lead of the next "If so"?** No. "The nearest earlier
-  question that doesn't" is taken to mean one that doesn't start with those words, whatever its own
-  `follows` says. So a follow-up such as "Which cipher?" can be the lead.
+- **Is a `stranded` follow-up sorted again when an expert takes the follow-ups?** No. The ticket says
+  `waiting`, which is read as the status that a task shows. So one whose claim has run out is sorted
+  and taken, and a stranded one is left for a recheck, even if the library could answer it.
 
 ## Rules that must always hold
 1. A question skips an expert only if an identical one has an unexpired, approved answer for the
@@ -37,10 +32,18 @@
 13. A follow-up's answer is valid in a reply only if its lead is complete, and an expert approved it
     in exactly that context.
 14. No follow-up is blocked while its lead is complete.
+15. An answer and the claims on follow-ups that come with it are saved together, or not at all.
+16. An expert can answer each task in `follow_ups` straight away, if nothing else has changed.
 
 ## Other rules
 - Identical questions can still need different answers. The expert who answers decides: an answer
   marked `is_reusable: false` is never used again.
+- An "If so" follows the nearest earlier question that doesn't start with such words, whatever that
+  one's own `follows` says. So "Which cipher?" can be its lead, and an "If yes" with `"follows": ""`
+  can't.
+- An expert who takes the follow-ups with their answer gets at most 25, the first in the buyer's
+  order, whatever their depth. All that are waiting in their subjects are sorted again, even those
+  past the 25th, and those that they once passed on, which they don't get.
 - A context is made of words alone. If a lead is answered again with the same text, by anyone, its
   follow-ups' answers are valid again, and claims on them can be used again.
 - A follow-up whose claim has run out is `blocked` while its lead is incomplete, and one whose claim
@@ -63,8 +66,10 @@
 - A buyer's numbers are any text, and may repeat, as when each section starts again at 1.
 - Wording is similar if 60% of the meaningful words are shared. Filler words and endings are
   English ones, and a language without spaces only matches whole phrases.
-- The closest wording is suggested. Ties go to the closest lead, identical wording, the same product,
-  the same region and the latest expiry, in that order.
+- The closest wording is suggested. Ties go to the closest lead, the context that the follow-up has
+  as it's sorted, identical wording, the same product, the same region and the latest expiry, in that
+  order. A blocked follow-up has no context, and keeps its suggestion until it's sorted again.
+- In a longer chain, only the nearest leads have to be similar for an answer to be suggested.
 - A question's subject is the one in the upload, or else the one that its lead got then, or else its
   suggested answer's, or else the one with most of its keywords, or else `general`. A part starts in
   its whole question's subject.
