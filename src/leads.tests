@@ -2,110 +2,11 @@ import json { Json }
 import tasks
 import server/scenarios { day, Reply, TestClient, wait }
 import ./office { answer, pluck, split_ids }
+import ./sample_firm {
+  Asked, breach, bundle, Buyer, describe, plain, rest, stored, tasks_in, under, with_firm,
+}
 
 with scenarios
-
-const rest: Text = "Do you encrypt data at rest?"
-const stored: Text = "Is stored data encrypted at rest?"
-const breach: Text = "Have you had a data breach?"
-const describe: Text = "If yes, please describe."
-
-// Eve is an expert in security only, and Lee in legal only.
-data Firm { sam: TestClient, eve: TestClient, lee: TestClient }
-
-fn with_firm(scene: fn(Firm)) {
-  office.with_server(() => {
-    admin = office.log_in("admin")
-    for subject in ["security", "legal"] {
-      expect admin.put("/subjects/{subject}", `{}`).status() == 204
-    }
-
-    scene(Firm {
-      sam: office.salesperson(admin, "sam"),
-      eve: office.expert(admin, "eve", ["security"]),
-      lee: office.expert(admin, "lee", ["legal"]),
-    })
-  })
-}
-
-data Asked is Json { number: Text, text: Text, subject: Text? = none, follows: Text? = none }
-
-fn plain(number: Str, text: Str) -> Asked { Asked { number, text, subject: "security" } }
-fn under(lead: Str, number: Str, text: Str) -> Asked { Asked { number, text, follows: lead } }
-
-fn Firm.send(self, questions: List<Asked>) -> Reply {
-  form = json.object().put("buyer", "Acme").put("product", "cloud").put("region", "eu")
-  @sam.post("/questionnaires", form.put("questions", questions).finish())
-}
-
-// A buyer's questionnaire.
-data Buyer { sam: TestClient, path: Text }
-
-fn Firm.upload(self, questions: List<Asked>) -> Buyer {
-  Buyer { sam: @sam, path: "/questionnaires/{@send(questions).text_at("id")}" }
-}
-
-// The questions are numbered from 1, and those that start with "If" have no subject.
-fn Firm.ask(self, texts: [Text]) -> Buyer {
-  @upload(List.filled_by(texts.size, i => {
-    is_conditional = texts[i].lower_ascii().starts_with("if ")
-    Asked { ..plain("{i + 1}", texts[i]), subject: if is_conditional { none } else { "security" } }
-  }))
-}
-
-fn Buyer.column(self, field: Str) -> List<Text> { pluck(@sam.get(@path), "tasks", field) }
-
-data SeenTask { id: Text, question: Text, follows: List<Text>?, lead_answers: List<Text>? }
-data SeenTasks is Json { tasks: List<SeenTask> }
-
-fn tasks_in(reply: Reply) -> List<SeenTask> { json.decode<SeenTasks>(reply.body).tasks }
-
-// The wordings above each task, joined by slashes, or "-" if it shows none.
-fn Buyer.leads(self) -> List<Text> {
-  tasks_in(@sam.get(@path)).map(task => task.follows.map(it => it.join("/")) else "-")
-}
-
-fn Buyer.reply(self) -> Reply { @sam.get("{@path}/reply") }
-fn Buyer.is_complete(self) -> Bool { @reply().json_at("is_complete") == "true" }
-
-fn bundle(expert: TestClient, subject: Str = "security") -> List<SeenTask> {
-  tasks_in(expert.post("/bundles", json.object().put("subject", subject).finish()))
-}
-
-// Has Eve claim a bundle, which has to hold just this question.
-fn Firm.next(self, question: Str) -> SeenTask {
-  claimed = bundle(@eve)
-  expect claimed.map(it => it.question) == [question]
-  claimed[0]
-}
-
-// Has her answer it too, and returns the answer's id.
-fn Firm.write(self, question: Str, text: Str, days: Int = 365) -> Text {
-  answer(@eve, @next(question).id, text, days).text_at("id")
-}
-
-fn Firm.queue_size(self) -> Int { @eve.get("/queue").int_at("subjects.0.questions") }
-
-fn Firm.withdraw(self, answer_id: Str, form: Str = "") {
-  expect @eve.post("/answers/{answer_id}/withdraw", form).status() == 204
-}
-
-fn Firm.library(self, field: Str) -> List<Text> { pluck(@sam.get("/answers"), "answers", field) }
-
-fn Buyer.recheck(self) { expect @sam.post("{@path}/recheck", "").status() == 200 }
-
-// One field of the answer on each line of the reply.
-fn Buyer.answers(self, field: Str) -> List<Text> {
-  pluck(@reply(), "lines", "parts.0.answer.{field}")
-}
-
-// Has a buyer ask about encryption, and Eve answer "Yes." and "AES-256.".
-fn Firm.first_buyer(self, lead_days: Int = 365) -> Buyer {
-  acme = @ask([rest, describe])
-  _ = @write(rest, "Yes.", lead_days)
-  _ = @write(describe, "AES-256.")
-  acme
-}
 
 // ## Marking
 
@@ -337,8 +238,6 @@ test "the parts of a follow-up are reused in its context" {
 }
 
 // ## Suggesting
-
-fn Buyer.suggestion(self, at: Int) -> Text { @sam.get(@path).text_at("tasks.{at}.suggestion.text") }
 
 test "a follow-up's suggestion is an answer that was given under a similar lead" {
   with_firm(firm => {
