@@ -278,6 +278,39 @@ test "the closest wording is suggested, then the closest lead, and then the late
   })
 }
 
+test "an answer from a follow-up's own context wins a tie, in a recheck, an upload or a split" {
+  with_firm(firm => {
+    firm.answer_both_ways()
+    phone = firm.ask([rest, describe], product: "phone")
+    expect phone.column("status")[1] == "blocked" and phone.suggestion(1) == "Not applicable."
+    _ = firm.write(rest, "Yes.")
+    expect phone.suggestion(1) == "Not applicable."
+    phone.recheck()
+    expect phone.suggestion(1) == "AES-256."
+
+    _ = split_ids(firm.eve, firm.next(describe).id, [describe, "Since when?"])
+    expect phone.suggestion(2) == "AES-256."
+    expect firm.ask([rest, describe], product: "phone").suggestion(1) == "AES-256."
+  })
+}
+
+test "its own context counts for more than identical wording, and less than closer wording" {
+  exact: Text = "If so, are keys rotated?"
+  (near, expected) = each(
+    ("If so, are the keys rotated?", "Under yes."),
+    ("If so, are keys rotated yearly?", "Under no."),
+  )
+  with_firm(firm => {
+    _ = firm.ask([rest, exact], product: "desk")
+    _ = firm.write(rest, "No.")
+    _ = firm.write(exact, "Under no.")
+    _ = firm.ask([rest, near])
+    _ = firm.write(rest, "Yes.")
+    _ = firm.write(near, "Under yes.")
+    expect firm.ask([rest, exact]).suggestion(1) == expected
+  })
+}
+
 test "an expert may confirm any answer for a follow-up, and a follow-up's for any question" {
   with_firm(firm => {
     ids = firm.first_buyer().answers("id")

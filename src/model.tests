@@ -180,19 +180,34 @@ fn Model.is_wrong_for(self, part: ModelPart, original: Int) -> Bool {
   )
 }
 
-// How a part should be sorted, if that has just been done.
-fn Model.sorting(self, part: ModelPart) -> Text {
-  if part.answer is not none { return "reuse" }
+// The answer that suits a part best. Wordings are either identical here, or not similar at all.
+fn Model.suggestion(self, part: ModelPart) -> Int? {
+  var candidates = List<Int>()
   for at, given in @answers {
     if given.wording == part.wording
         and given.above.last().map(it => it.0) == @lead_wording(part)
         and @in_library(given.wording, given.above, given.market) == at
         and not @is_wrong_for(part, given.original) {
-      return "confirm"
+      candidates.push(at)
     }
   }
 
-  "fresh"
+  candidates.max_by(at => {
+    given = @answers[at]
+    (
+      given.above == @above(part),
+      given.market.product == part.market.product,
+      given.market.region == part.market.region,
+      (given.last_day, at),
+    )
+  })
+}
+
+// How a part should be sorted, if that has just been done.
+fn Model.sorting(self, part: ModelPart) -> SeenSorting {
+  if part.answer is not none { return SeenSorting { id: part.id, sorted_as: "reuse" } }
+  at = @suggestion(part) else return SeenSorting { id: part.id, sorted_as: "fresh" }
+  SeenSorting { id: part.id, sorted_as: "confirm", suggestion: SeenId { id: @answers[at].id } }
 }
 
 fn Model.is_free(self, part: ModelPart) -> Bool {
@@ -227,12 +242,12 @@ fn Model.upload(
     head.trim_suffix("}") + `,"questions":[` + lines.join(",") + "]}",
   ).text_at("id")
 
-  (ids, sortings) = (team.column(id, "id"), team.column(id, "sorted_as"))
-  expect ids.size == wordings.size
+  sortings = sortings_in(team, id)
+  expect sortings.size == wordings.size
   @uploads.push(ModelUpload { id, market, wordings })
   for line, wording in wordings {
     var part = ModelPart {
-      id: ids[line],
+      id: sortings[line].id,
       upload_id: id,
       line,
       lead: leads[line],
@@ -243,7 +258,7 @@ fn Model.upload(
 
     part.answer = @reusable(part)
     expect sortings[line] == @sorting(part)
-    @note(part, "sorted as {sortings[line]}")
+    @note(part, "sorted as {sortings[line].sorted_as}")
     @parts.push(part)
   }
 }
@@ -432,9 +447,7 @@ fn Model.withdraw(edit self, team: Office, at: Int, reach: Reach) {
 
 fn Model.recheck(edit self, team: Office, upload_id: Text) {
   expect team.sam.post("/questionnaires/{upload_id}/recheck", "").status() == 200
-  progress = team.sam.get("/questionnaires/{upload_id}")
-  (ids, sortings) =
-    (office.pluck(progress, "tasks", "id"), office.pluck(progress, "tasks", "sorted_as"))
+  sortings = sortings_in(team, upload_id)
   stale_ids = @parts.filter(it => @status_in_reply(it) == "stale").map(it => it.id)
   for at in 0..@parts.size {
     part = @parts[at]
@@ -443,7 +456,7 @@ fn Model.recheck(edit self, team: Office, upload_id: Text) {
     if status == "valid" and stale_ids.has(part.id) { @note(part, "valid again") }
     if status == "valid" { continue }
     @parts[at].answer = @reusable(part)
-    expect ids.find(part.id).map(i => sortings[i]) == @sorting(@parts[at])
+    expect sortings.first_where(it => it.id == part.id) == @sorting(@parts[at])
     if @parts[at].answer is not none { @parts[at].holder = none }
     if part.holder is not none { @events.add("rechecked a lapsed claim") }
     @note(
@@ -563,6 +576,14 @@ fn Model.expect_progress(self, team: Office, upload: ModelUpload) {
   progress = json.decode<SeenProgress>(team.sam.get("/questionnaires/{upload.id}").body)
   expect progress.tasks.filter(it => it.status != "split")
     == @parts.filter(it => it.upload_id == upload.id).map(it => @as_task(it))
+}
+
+data SeenId { id: Text }
+data SeenSorting { id: Text, sorted_as: Text, suggestion: SeenId? = none }
+data SeenSortings is Json { tasks: List<SeenSorting> }
+
+fn sortings_in(team: Office, upload_id: Str) -> List<SeenSorting> {
+  json.decode<SeenSortings>(team.sam.get("/questionnaires/{upload_id}").body).tasks
 }
 
 data SeenHeld { id: Text, lead_answers: List<Text>? }

@@ -32,24 +32,26 @@ pub data Asked is Json { number: Text, text: Text, subject: Text? = none, follow
 pub fn plain(number: Str, text: Str) -> Asked { Asked { number, text, subject: "security" } }
 pub fn under(lead: Str, number: Str, text: Str) -> Asked { Asked { number, text, follows: lead } }
 
-pub fn Firm.send(self, questions: List<Asked>) -> Reply {
-  form = json.object().put("buyer", "Acme").put("product", "cloud").put("region", "eu")
+pub fn Firm.send(self, questions: List<Asked>, product: Str = "cloud") -> Reply {
+  form = json.object().put("buyer", "Acme").put("product", product).put("region", "eu")
   @sam.post("/questionnaires", form.put("questions", questions).finish())
 }
 
 // A buyer's questionnaire.
 pub data Buyer { sam: TestClient, path: Text }
 
-pub fn Firm.upload(self, questions: List<Asked>) -> Buyer {
-  Buyer { sam: @sam, path: "/questionnaires/{@send(questions).text_at("id")}" }
+pub fn Firm.upload(self, questions: List<Asked>, product: Str = "cloud") -> Buyer {
+  Buyer { sam: @sam, path: "/questionnaires/{@send(questions, product).text_at("id")}" }
 }
 
 // The questions are numbered from 1, and those that start with "If" have no subject.
-pub fn Firm.ask(self, texts: [Text]) -> Buyer {
-  @upload(List.filled_by(texts.size, i => {
+pub fn Firm.ask(self, texts: [Text], product: Str = "cloud") -> Buyer {
+  questions = List.filled_by(texts.size, i => {
     is_conditional = texts[i].lower_ascii().starts_with("if ")
     Asked { ..plain("{i + 1}", texts[i]), subject: if is_conditional { none } else { "security" } }
-  }))
+  })
+
+  @upload(questions, product)
 }
 
 pub fn Buyer.column(self, field: Str) -> List<Text> { pluck(@sam.get(@path), "tasks", field) }
@@ -110,4 +112,15 @@ pub fn Firm.first_buyer(self, lead_days: Int = 365) -> Buyer {
 
 pub fn Buyer.suggestion(self, at: Int) -> Text {
   @sam.get(@path).text_at("tasks.{at}.suggestion.text")
+}
+
+// Has Eve answer "Yes." and "AES-256." for the cloud, and "No." and "Not applicable." for the desk.
+// The second pair lasts longer.
+pub fn Firm.answer_both_ways(self) {
+  _ = @ask([rest, describe])
+  _ = @write(rest, "Yes.", days: 30)
+  _ = @write(describe, "AES-256.", days: 30)
+  _ = @ask([rest, describe], product: "desk")
+  _ = @write(rest, "No.")
+  _ = @write(describe, "Not applicable.")
 }

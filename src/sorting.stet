@@ -102,17 +102,19 @@ fn subject_by_keywords(topics: [Topic], wording: Str) -> Text {
 data Fit is Ordered {
   percent: Int,
   lead_percent: Int,
+  is_same_context: Bool,
   is_identical: Bool,
   is_same_product: Bool,
   is_same_region: Bool,
   expires_at: Moment,
 }
 
-fn fit(answer: Answer, percent: Int, lead_percent: Int, scope: Scope, wording: Str) -> Fit {
+fn fit(answer: Answer, percent: Int, lead_percent: Int, scope: Scope, asked: Asked) -> Fit {
   Fit {
     percent,
     lead_percent,
-    is_identical: answer.wording == wording,
+    is_same_context: answer.context == asked.context,
+    is_identical: answer.wording == asked.wording,
     is_same_product: answer.scope.product == scope.product,
     is_same_region: answer.scope.region == scope.region,
     expires_at: answer.expires_at,
@@ -140,7 +142,7 @@ fn closest_answers(state: State, scope: Scope, questions: [Asked]) -> List<Text?
         else => continue
       }
 
-      its_fit = fit(answer, similar.percent, lead_percent, scope, wording)
+      its_fit = fit(answer, similar.percent, lead_percent, scope, questions[similar.position])
       if best[similar.position] is some((best_fit, _)) and its_fit <= best_fit { continue }
       if may_be_barred and state.is_withdrawn_for_question(scope, wording, context, original_id) {
         continue
