@@ -68,7 +68,7 @@ fn is_due(state: State, edit above: Leads, task: Task) -> Bool {
 }
 
 // The task keeps its subject, which someone may have chosen.
-fn sort_again(edit state: State, edit above: Leads, id: Str, suggestion_id: Text?) {
+pub fn sort_again(edit state: State, edit above: Leads, id: Str, suggestion_id: Text?) {
   // It leaves no expired or withdrawn answer. Nor does it leave open a question that has no lead
   // and that the library can answer, unless an expert's claim on it still lasts.
   claim if succeeds {

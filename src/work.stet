@@ -1,5 +1,6 @@
 // What an expert can do with a task that they hold.
 import error
+import format { Flat }
 import json { Json }
 import server/http { Created, Reply, Request, Response, SignedIn }
 import server/saved_state { Tx }
@@ -7,10 +8,11 @@ import server/verbs { Verbs }
 import ./access
 import ./answer { Answer, AnswerText, Confirmation, Signature }
 import ./context { Context }
-import ./leads
+import ./leads { Leads }
 import ./state { database, State, SubjectName }
+import ./taking
 import ./task { Task }
-import ./views
+import ./views { AnswerView, TaskView }
 
 pub fn add_routes(edit router: http.Router<Text>) {
   router.write("POST /tasks/:id/answer", write_answer)
@@ -25,12 +27,13 @@ data AnswerForm is Json {
   text: AnswerText,
   valid_for_days: Days = usual_days,
   is_reusable: Bool = true,
+  take_follow_ups: Bool = false,
 }
 
 fn write_answer(caller: SignedIn<Text>, request: Request, id: Str, form: AnswerForm) -> Response {
   database.write(request, caller, (state, tx) => {
     answer_id = save_written(edit state, edit tx, id, form)
-    Created(views.answer(state, answer_id, tx.now)).respond()
+    finish(edit state, tx, id, answer_id, form.take_follow_ups)
   })
 }
 
@@ -61,6 +64,7 @@ data ConfirmForm is Json {
   answer_id: Text,
   valid_for_days: Days = usual_days,
   is_reusable: Bool = true,
+  take_follow_ups: Bool = false,
 }
 
 // Answers with the words of an answer in the library, which is usually the one that was suggested.
@@ -68,7 +72,7 @@ data ConfirmForm is Json {
 fn confirm(caller: SignedIn<Text>, request: Request, id: Str, form: ConfirmForm) -> Response {
   database.write(request, caller, (state, tx) => {
     answer_id = save_confirmed(edit state, edit tx, id, form)
-    Created(views.answer(state, answer_id, tx.now)).respond()
+    finish(edit state, tx, id, answer_id, form.take_follow_ups)
   })
 }
 
@@ -192,6 +196,20 @@ fn settle(edit state: State, edit tx: Tx, task_id: Str, task: Task, take answer:
   state.add_answer(answer_id, answer)
   state.tasks.put(task_id, Task { ..task, status: :answered(answer_id) })
   answer_id
+}
+
+data Settled is Json { answer: Flat<AnswerView>, follow_ups: List<TaskView>? = none }
+
+// Ends the change that saves an answer, so that any claims that come with it are saved there too.
+fn finish(edit state: State, tx: Tx, task_id: Str, answer_id: Str, is_taking: Bool) -> Response {
+  var settled = Settled { answer: Flat(views.answer(state, answer_id, tx.now)) }
+  if is_taking {
+    ids = taking.take_follow_ups(edit state, tx, task_id)
+    var above = Leads(tx.now)
+    settled.follow_ups = ids.map(id => views.held_task(state, edit above, id))
+  }
+
+  Created(settled).respond()
 }
 
 // With no subject, the question is left to the other experts in its present one.

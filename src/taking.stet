@@ -1,0 +1,72 @@
+// An expert whose answer completes a lead may take its follow-ups with it.
+import server/saved_state { Tx }
+import ./context { Context }
+import ./leads { Leads }
+import ./recheck
+import ./sorting { Asked }
+import ./state { State }
+import ./task { Task }
+import ./views
+
+const most_taken = 25
+
+// A follow-up that has been sorted again, and still needs an expert.
+data Open { id: Text, context: Context }
+
+// Call this in the change that answers the task. Returns the ids of the tasks that the caller got.
+pub fn take_follow_ups(edit state: State, tx: Tx, task_id: Str) -> List<Text> {
+  answered = task_in(state, task_id)
+  still_open = sort_below(edit state, answered, tx.user_id, tx.now)
+  suggestion_ids = suggest(state, answered, still_open)
+  var taken = List<Text>()
+  for index, open in still_open {
+    var task = task_in(state, open.id)
+    task.suggestion_id = suggestion_ids[index]
+    if taken.size < most_taken and task.try_hold(tx.user_id, open.context, tx.now) {
+      taken.push(open.id)
+    }
+
+    state.tasks.put(open.id, task)
+  }
+
+  taken
+}
+
+// Sorts again the follow-ups that are waiting in the expert's subjects, at any depth below a task
+// that has just been answered. None was waiting before, so each one's lead has just been completed.
+fn sort_below(edit state: State, answered: Task, expert_id: Str, now: Moment) -> List<Open> {
+  var still_open = List<Open>(), positions = Set.of([answered.position]), above = Leads(now)
+
+  // These are in the buyer's order, so each lead is sorted before its follow-ups look at it.
+  for id in state.task_ids_of(answered.questionnaire_id) {
+    task = task_in(state, id)
+    if not positions.has(task.lead else continue) { continue }
+    positions.add(task.position)
+    if not state.is_expert(expert_id, task.subject) { continue }
+    if views.status_of(state, edit above, task) is not :waiting { continue }
+
+    context = above.context_of(state, task) else panic("it isn't blocked")
+    recheck.sort_again(edit state, edit above, id, none)
+    if task_in(state, id).needs_expert() { still_open.push(Open { id, context }) }
+  }
+
+  still_open
+}
+
+fn suggest(state: State, answered: Task, still_open: [Open]) -> List<Text?> {
+  if still_open.is_empty() { return [] }
+  questions = still_open.map(open => {
+    task = task_in(state, open.id)
+    Asked {
+      wording: task.wording,
+      lead_wording: leads.lead_wording(state, task),
+      context: open.context,
+    }
+  })
+
+  sorting.propose(state, state.scope_of(answered), questions).map(it => it.suggestion_id)
+}
+
+fn task_in(state: State, id: Str) -> Task {
+  state.tasks.get(id) else panic("it has just been listed or answered")
+}

@@ -1,0 +1,231 @@
+import json { Json }
+import server/scenarios { day, Reply, TestClient, wait }
+import ./answer { Answer, Scope, Signature }
+import ./office { claim_ids, pluck, split_ids }
+import ./sample_firm {
+  breach, bundle, describe, Firm, plain, rest, SeenTask, tasks_in, under, with_firm,
+}
+import ./state { Person, Questionnaire }
+
+with scenarios
+
+const since_when: Text = "If so, since when?"
+const keys: Text = "Who holds the keys?"
+
+fn answer_taking(expert: TestClient, task_id: Str, text: Str = "Yes.") -> Reply {
+  form = json.object().put("text", text).put("take_follow_ups", true)
+  expert.post("/tasks/{task_id}/answer", form.finish())
+}
+
+fn confirm_taking(expert: TestClient, task_id: Str, answer_id: Str) -> Reply {
+  form = json.object().put("answer_id", answer_id).put("take_follow_ups", true)
+  expert.post("/tasks/{task_id}/confirm", form.finish())
+}
+
+data SeenAnswer is Json { follow_ups: List<SeenTask> }
+
+fn follow_ups(reply: Reply) -> List<SeenTask> {
+  expect reply.status() == 201
+  json.decode<SeenAnswer>(reply.body).follow_ups
+}
+
+fn questions_in(reply: Reply) -> List<Text> { follow_ups(reply).map(it => it.question) }
+
+fn Firm.claim_first(self) -> Text { claim_ids(@eve, "security", limit: 1)[0] }
+
+fn queue_size(expert: TestClient) -> Int { expert.get("/queue").int_at("subjects.0.questions") }
+
+test "an expert takes the follow-ups with their answer, and answers them with no new bundle" {
+  with_firm(firm => {
+    acme = firm.ask([rest, describe, since_when])
+    reply = answer_taking(firm.eve, firm.next(rest).id)
+    expect reply.text_at("text") == "Yes." and questions_in(reply) == [describe, since_when]
+    expect pluck(reply, "follow_ups", "status") == ["claimed", "claimed"]
+    expect pluck(reply, "follow_ups", "holder") == ["eve", "eve"]
+    expect reply.json_at("follow_ups") == firm.eve.get("/tasks").json_at("tasks")
+    expect queue_size(firm.fay) == 0
+    for task in follow_ups(reply) {
+      expect task.lead_answers == ["Yes."]
+      expect office.answer(firm.eve, task.id, "So.").status() == 201
+    }
+
+    expect acme.is_complete()
+  })
+}
+
+test "nothing is taken by a refused answer, without the option, or if nothing follows" {
+  form = each(`{"text":"Yes."}`, `{"text":"Yes.","take_follow_ups":false}`)
+  with_firm(firm => {
+    acme = firm.ask([rest, describe])
+    id = firm.next(rest).id
+    refusal = answer_taking(firm.fay, id)
+    expect refusal.status() == 409 and refusal.text_at("error") == "not_held"
+    expect acme.column("status") == ["claimed", "blocked"]
+
+    reply = firm.eve.post("/tasks/{id}/answer", form)
+    expect reply.status() == 201 and not reply.contains("follow_ups")
+    expect acme.column("status") == ["answered", "waiting"]
+    expect answer_taking(firm.eve, firm.next(describe).id).json_at("follow_ups") == "[]"
+  })
+}
+
+test "a follow-up in another subject goes on waiting" {
+  with_firm(firm => {
+    legal = sample_firm.Asked { ..plain("3", "If so, will you warrant it?"), subject: "legal" }
+    acme = firm.upload([plain("1", rest), plain("2", describe), legal])
+    expect questions_in(answer_taking(firm.eve, firm.next(rest).id)) == [describe]
+    expect acme.column("status")[2] == "waiting" and queue_size(firm.lee) == 1
+  })
+}
+
+test "follow-ups come with the answer to their lead's last part" {
+  with_firm(firm => {
+    compound: Text = "Do you encrypt data at rest and in transit?"
+    acme = firm.ask([compound, describe])
+    ids = split_ids(firm.eve, firm.next(compound).id, [rest, "Do you encrypt data in transit?"])
+    expect answer_taking(firm.eve, ids[0]).json_at("follow_ups") == "[]"
+    expect acme.column("status")[3] == "blocked"
+    [task] = follow_ups(answer_taking(firm.eve, ids[1], "Always.")) else panic("it has one")
+    expect task.question == describe and task.lead_answers == ["Yes.", "Always."]
+  })
+}
+
+test "a follow-up that the library can answer is reused, and its own follow-ups are taken" {
+  with_firm(firm => {
+    _ = firm.ask([rest, describe])
+    birch = firm.upload([plain("1", rest), plain("2", describe), under("2", "3", keys)])
+    yes_id = firm.write(rest, "Yes.")
+    _ = firm.write(describe, "AES-256.")
+    [task] =
+      follow_ups(confirm_taking(firm.eve, firm.next(rest).id, yes_id)) else panic("it has one")
+    expect task.question == keys and task.lead_answers == ["AES-256."]
+    expect birch.column("sorted_as")[1] == "reuse"
+    expect birch.column("status") == ["answered", "answered", "claimed"]
+    expect office.answer(firm.eve, task.id, "We do.").status() == 201 and birch.is_complete()
+  })
+}
+
+test "a follow-up that's taken gets the suggestion for its new context" {
+  with_firm(firm => {
+    firm.answer_both_ways()
+    phone = firm.ask([rest, describe], product: "phone")
+    expect phone.column("status")[1] == "blocked" and phone.suggestion(1) == "Not applicable."
+    reply = answer_taking(firm.eve, firm.next(rest).id)
+    expect pluck(reply, "follow_ups", "suggestion.text") == ["AES-256."]
+  })
+}
+
+fn controls(count: Int) -> List<Text> {
+  List.filled_by(count, i => "If yes, describe control {i + 1}.")
+}
+
+test "an expert takes the first 25, and the rest go on waiting" {
+  with_firm(firm => {
+    acme = firm.ask([rest] + controls(30))
+    reply = answer_taking(firm.eve, firm.next(rest).id)
+    expect pluck(reply, "follow_ups", "number") == List.filled_by(25, i => "{i + 2}")
+    expect acme.column("status")[26..] == List.filled(5, "waiting") and queue_size(firm.fay) == 5
+  })
+}
+
+test "the buyer's order counts for more than depth, and follow-ups past the 25th are sorted too" {
+  with_firm(firm => {
+    _ = firm.ask([rest, describe])
+    first = [plain("1", rest), plain("2", describe), under("2", "3", keys)]
+    birch = firm.upload(first + (controls(26) + [describe]).map(text => under("1", "4", text)))
+    _ = firm.write(rest, "Yes.")
+    _ = firm.write(describe, "AES-256.")
+    expect questions_in(answer_taking(firm.eve, firm.next(rest).id)) == [keys] + controls(24)
+    expect birch.column("status")[27..] == ["waiting", "waiting", "answered"]
+  })
+}
+
+test "the follow-ups of a lead that was complete already aren't taken" {
+  with_firm(firm => {
+    acme = firm.ask([breach, rest, describe, "If not, why?"])
+    ids = bundle(firm.eve).map(it => it.id)
+    expect office.answer(firm.eve, ids[1], "Yes.").status() == 201
+    expect questions_in(answer_taking(firm.eve, ids[0])).is_empty()
+    expect questions_in(answer_taking(firm.eve, firm.claim_first())).is_empty()
+    expect acme.column("status")[3] == "waiting"
+  })
+}
+
+test "a taken follow-up is claimed for three days" {
+  with_firm(firm => {
+    _ = firm.ask([rest, describe])
+    ids = follow_ups(answer_taking(firm.eve, firm.next(rest).id)).map(it => it.id)
+    wait(3 * day - 1m)
+    expect claim_ids(firm.fay, "security").is_empty()
+    wait(1m)
+    expect claim_ids(firm.fay, "security") == ids
+  })
+}
+
+test "a claim that lasts is left alone, and one that has run out is taken in the new context" {
+  (days, is_eves) = (each(0, 3), each(true, false))
+  with_firm(firm => {
+    acme = firm.ask([rest, describe])
+    yes_id = firm.write(rest, "Yes.")
+    id = bundle(if is_eves { firm.eve } else { firm.fay })[0].id
+    firm.withdraw(yes_id)
+    acme.recheck()
+    wait(days * day)
+    taken = questions_in(answer_taking(firm.eve, firm.next(rest).id, "No."))
+    expect taken.size == if days == 3 { 1 } else { 0 }
+    expect office.answer(firm.eve, id, "Not applicable.").status()
+      == if days == 3 { 201 } else { 409 }
+  })
+}
+
+test "a follow-up that the expert passed on is sorted but not taken, and a stranded one is left" {
+  with_firm(firm => {
+    acme = firm.ask([rest, describe, since_when, "If not, why?"])
+    yes_id = firm.write(rest, "Yes.")
+    for task in bundle(firm.eve) { expect office.pass(firm.eve, task.id).status() == 204 }
+    expect office.pass(firm.fay, claim_ids(firm.fay, "security", limit: 1)[0]).status() == 204
+    _ = firm.ask([rest, describe, since_when])
+    for task in bundle(firm.eve) {
+      expect office.answer(firm.eve, task.id, "So.").status() == 201
+    }
+
+    // This recheck reopens the lead, and blocks the others.
+    firm.withdraw(yes_id)
+    acme.recheck()
+    expect questions_in(answer_taking(firm.eve, firm.next(rest).id)).is_empty()
+    expect acme.column("status") == ["answered", "stranded", "answered", "waiting"]
+  })
+}
+
+// A recheck that reopens a lead reopens its follow-ups too, so it takes a race to get here.
+test "an outdated follow-up still waits for a recheck" {
+  (now, scope) = (Moment.epoch(), Scope { product: "cloud", region: "eu" })
+  var sample = State {}
+  sample.people.insert("eve", Person { name: "eve", subjects: ["general"] })
+  sample.questionnaires.insert("acme", Questionnaire {
+    owner_id: "sam",
+    buyer: "Acme",
+    scope,
+    uploaded_at: now,
+  })
+
+  lead = Task { questionnaire_id: "acme", position: 0, wording: rest, subject: "general" }
+  yes = Answer {
+    scope,
+    wording: rest,
+    subject: "general",
+    text: "Yes.",
+    written: Signature { person_id: "eve", at: now },
+    expires_at: now + 1h,
+    standing: :approved,
+  }
+
+  sample.add_answer("yes", yes)
+  sample.add_answer("stale", Answer { ..yes, wording: describe, context: "another" })
+  outdated = Task { ..lead, position: 1, lead: 0, wording: describe, status: :answered("stale") }
+  sample.tasks.insert("lead", Task { ..lead, status: :answered("yes") })
+  sample.tasks.insert("outdated", outdated)
+  sample.tasks.insert("waiting", Task { ..outdated, position: 2, status: :waiting })
+  expect sort_below(edit sample, lead, "eve", now).map(it => it.id) == ["waiting"]
+  expect sample.tasks.get("outdated") == outdated
+}
