@@ -2,7 +2,7 @@
 // generated steps often meet on the same question.
 import json { Json }
 import random
-import server/scenarios { day, kill, start, TestClient, wait }
+import server/scenarios { day, kill, Reply, start, TestClient, wait }
 import ./office { claim_ids, log_in, Office, split_ids, with_office }
 
 with scenarios
@@ -53,6 +53,7 @@ type Step =
   | upload(Market, Wording, Wording)
   | upload_follow_ups(Market, Shape, Wording, Wording, Wording)
   | turn(Expert, Subject, Work)
+  | taking_turn(Expert, Subject, Work)  // If they answer, they take the follow-ups too.
   | withdraw(Pick, Reach)
   | recheck(Pick)
   | move(Pick, Subject)
@@ -285,6 +286,11 @@ fn Model.claim_bundle(edit self, expert: Expert, subject: Subject, limit: Int) -
   offered = @offered(expert, subject)
   oldest = offered.first() else return []
   ids = offered.filter(it => it.upload_id == oldest.upload_id).first_items(limit).map(it => it.id)
+  @hold(expert, ids)
+  ids
+}
+
+fn Model.hold(edit self, expert: Expert, ids: [Text]) {
   for at in 0..@parts.size {
     if not ids.has(@parts[at].id) { continue }
     above = @above(@parts[at]) else panic("it was offered")
@@ -294,11 +300,14 @@ fn Model.claim_bundle(edit self, expert: Expert, subject: Subject, limit: Int) -
     part.claimed_on = @today
     part.claimed_under = above
   }
-
-  ids
 }
 
-fn Model.work(edit self, client: TestClient, expert: Expert, work: Work) {
+fn client_of(team: Office, expert: Expert) -> TestClient {
+  if expert is :eve { team.eve } else { team.fay }
+}
+
+fn Model.work(edit self, team: Office, expert: Expert, work: Work, is_taking: Bool) {
+  client = client_of(team, expert)
   at = @parts.find_where(it => it.holder == expert) else return
   part = @parts[at]
   by_expert = Signed { name: expert.name, date: date_of(Clock.now()) }
@@ -321,8 +330,10 @@ fn Model.work(edit self, client: TestClient, expert: Expert, work: Work) {
         .put("text", text)
         .put("valid_for_days", terms.days)
         .put("is_reusable", terms.is_reusable)
-      id = client.post("/tasks/{part.id}/answer", form.finish()).text_at("id")
-      @settle(at, id, text, by_expert, none, terms)
+        .put("take_follow_ups", is_taking)
+      reply = client.post("/tasks/{part.id}/answer", form.finish())
+      @settle(at, reply.text_at("id"), text, by_expert, none, terms)
+      if is_taking { @take_follow_ups(team, expert, part, reply) }
     }
     :confirm(pick, terms) => {
       source_at = picked(pick, @answers.size) else return
@@ -331,6 +342,7 @@ fn Model.work(edit self, client: TestClient, expert: Expert, work: Work) {
         .put("answer_id", source.id)
         .put("valid_for_days", terms.days)
         .put("is_reusable", terms.is_reusable)
+        .put("take_follow_ups", is_taking)
       reply = client.post("/tasks/{part.id}/confirm", form.finish())
       is_current = @in_library(source.wording, source.above, source.market) is some(current)
         and @answers[current].text == source.text
@@ -341,6 +353,7 @@ fn Model.work(edit self, client: TestClient, expert: Expert, work: Work) {
       @events.add(if may_confirm { "confirmed" } else { "refused a confirmation" })
       if may_confirm {
         @settle(at, reply.text_at("id"), source.text, by_expert, source_at, terms)
+        if is_taking { @take_follow_ups(team, expert, part, reply) }
       }
     }
     :pass(subject) => {
@@ -403,6 +416,49 @@ fn Model.settle(
     last_day: @today + terms.days - 1,
     is_reusable: terms.is_reusable,
   })
+}
+
+// Both experts have both subjects, and no upload here has as many as 25 follow-ups.
+fn Model.take_follow_ups(
+  edit self,
+  team: Office,
+  expert: Expert,
+  answered: ModelPart,
+  reply: Reply,
+) {
+  sortings = sortings_in(team, answered.upload_id)
+  var lines: List<Int> = [answered.line], open_ids = List<Text>()
+  while lines.pop() is some(line) {
+    in_line = @parts.filter(it => it.upload_id == answered.upload_id and it.line == line)
+    if not @is_complete(in_line) { continue }
+    for at in 0..@parts.size {
+      part = @parts[at]
+      if part.upload_id != answered.upload_id or part.lead != line { continue }
+      status = @as_task(part).status
+      if status != "waiting" {
+        @events.add("taking: left one {status}")
+        continue
+      }
+
+      @parts[at].answer = @reusable(part)
+      expect sortings.first_where(it => it.id == part.id) == @sorting(@parts[at])
+      @events.add("taking: sorted as {@sorting(@parts[at]).sorted_as}")
+      if @parts[at].answer is not none {
+        @parts[at].holder = none
+        lines.push_unique(part.line)
+      } else if part.passed_by.has(expert) {
+        @events.add("taking: left one that they had passed on")
+      } else {
+        open_ids.push(part.id)
+        if part.holder is not none { @events.add("taking: took one whose claim had run out") }
+        if line != answered.line { @events.add("taking: took one under a reused answer") }
+      }
+    }
+  }
+
+  @hold(expert, open_ids)
+  expect json.decode<SeenFollowUps>(reply.body).follow_ups
+    == @parts.filter(it => open_ids.has(it.id)).map(it => @as_held(it))
 }
 
 fn Model.withdraw(edit self, team: Office, at: Int, reach: Reach) {
@@ -480,10 +536,10 @@ fn Model.take_step(edit self, team: Office, step: Step) {
     :upload(market, first, second) => @upload(team, market, [first, second], [none, none])
     :upload_follow_ups(market, shape, first, second, third) =>
       @upload(team, market, [first, second, third], [none, shape.second, shape.third])
-    :turn(expert, subject, work) => {
-      client = if expert is :eve { team.eve } else { team.fay }
+    :turn(expert, subject, work) | :taking_turn(expert, subject, work) => {
+      client = client_of(team, expert)
       expect claim_ids(client, subject.name, limit: 2) == @claim_bundle(expert, subject, 2)
-      @work(client, expert, work)
+      @work(team, expert, work, step is :taking_turn(_, _, _))
       @expect_workload(client, expert)
     }
     :withdraw(pick, reach) => @withdraw(team, picked(pick, @answers.size) else return, reach)
@@ -588,17 +644,20 @@ fn sortings_in(team: Office, upload_id: Str) -> List<SeenSorting> {
 
 data SeenHeld { id: Text, lead_answers: List<Text>? }
 data SeenHeldPage is Json { tasks: List<SeenHeld> }
+data SeenFollowUps is Json { follow_ups: List<SeenHeld> }
+
+fn Model.as_held(self, part: ModelPart) -> SeenHeld {
+  valid = @lead_parts(part).filter(it => @status_in_reply(it) == "valid")
+  texts = valid.filter_map(it => it.answer.map(at => @answers[at].text))
+  SeenHeld { id: part.id, lead_answers: part.lead.map(_ => texts) }
+}
 
 fn Model.expect_workload(self, client: TestClient, expert: Expert) {
   expect office.pluck(client.get("/queue"), "subjects", "questions")
     == Subject.all.map(subject => "{@offered(expert, subject).size}")
   held = json.decode<SeenHeldPage>(client.get("/tasks?limit=200").body).tasks
   expect held.size == @parts.count(it => it.holder == expert)
-  for part in @parts.filter(it => it.holder == expert) {
-    valid = @lead_parts(part).filter(it => @status_in_reply(it) == "valid")
-    texts = valid.filter_map(it => it.answer.map(at => @answers[at].text))
-    expect held.has(SeenHeld { id: part.id, lead_answers: part.lead.map(_ => texts) })
-  }
+  for part in @parts.filter(it => it.holder == expert) { expect held.has(@as_held(part)) }
 }
 
 // ## The tests
@@ -804,6 +863,75 @@ test "it agrees through a run of follow-ups, whose leads expire, are withdrawn a
       "sorted as reuse",
       "split",
       "valid again",
+    ]
+  })
+}
+
+// The same days, with most answers taking their follow-ups, and some questions being passed on.
+fn as_taking(step: Step, edit rng: random.Rng) -> Step {
+  :turn(expert, subject, work) = step else return step
+  if work is :release and rng.chance(0.4) { return :turn(expert, subject, :pass(:general)) }
+  if rng.chance(0.8) { :taking_turn(expert, subject, work) } else { step }
+}
+
+test "it agrees through a run in which experts take the follow-ups with their answers" {
+  set_time_limit(5m)
+  var rng = random.new(1)
+
+  // Drawn steps seldom get to these.
+  var steps: List<Step> = [
+    :delete(0),
+
+    // The second buyer's chain is reused halfway.
+    :upload_follow_ups(:desktop_eu, :chain, :owner, :backups, :address),
+    :upload_follow_ups(:desktop_eu, :chain, :owner, :backups, :address),
+    :taking_turn(:eve, :general, :paste(:lasting)),
+    :taking_turn(:eve, :general, :write(:lasting)),
+    :taking_turn(:eve, :general, :write(:one_buyer)),
+    :taking_turn(:eve, :general, :paste(:lasting)),
+    :delete(0),
+    :delete(0),
+
+    // A lead is answered again, after its follow-ups have been passed on.
+    :upload_follow_ups(:desktop_eu, :fork, :backups, :owner, :owner),
+    :taking_turn(:eve, :general, :write(:lasting)),
+    :turn(:eve, :general, :pass(:general)),
+    :turn(:eve, :general, :pass(:general)),
+    :turn(:fay, :general, :pass(:general)),
+    :turn(:fay, :general, :release),
+    :withdraw(0, :plain),
+    :recheck(0),
+    :taking_turn(:eve, :general, :write(:lasting)),
+    :delete(0),
+
+    // In a chain of one wording, a lead's new answer is itself suggested. Then a claim runs out.
+    :upload_follow_ups(:desktop_eu, :chain, :address, :address, :address),
+    :taking_turn(:eve, :general, :write(:lasting)),
+    :taking_turn(:eve, :general, :write(:lasting)),
+    :wait_a_day,
+    :wait_a_day,
+    :wait_a_day,
+    :recheck(0),
+    :taking_turn(:fay, :general, :confirm(1, :lasting)),
+    :taking_turn(:fay, :general, :confirm(1, :lasting)),
+    :delete(0),
+  ]
+
+  for _ in 0..10 {
+    steps.append(unsettled_days(edit rng).map(step => as_taking(step, edit rng)))
+  }
+
+  with_office(team => {
+    events = compare(team, steps).keys().sorted()
+    expect events.filter_map(it => it.strip_prefix("taking: ")) == [
+      "left one claimed",
+      "left one stranded",
+      "left one that they had passed on",
+      "sorted as confirm",
+      "sorted as fresh",
+      "sorted as reuse",
+      "took one under a reused answer",
+      "took one whose claim had run out",
     ]
   })
 }
