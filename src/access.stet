@@ -1,6 +1,5 @@
 // Who may change what. Everyone who is signed in is a colleague, and may read everything.
 import error
-import server/saved_state { Tx }
 import ./answer { Answer, Reach }
 import ./context { Context }
 import ./leads { Leads }
@@ -32,11 +31,11 @@ pub fn check_expert(state: State, person_id: Str, subject: Str) {
   }
 }
 
-// Returns a task that the caller may work on.
-pub fn held_task(state: State, tx: Tx, id: Str) -> Task {
+// Returns a task that this person may work on.
+pub fn held_task(state: State, person_id: Str, id: Str) -> Task {
   task = error.found(state.tasks.get(id))
-  check_expert(state, tx.user_id, task.subject)
-  if not task.is_held_by(tx.user_id) {
+  check_expert(state, person_id, task.subject)
+  if not task.is_held_by(person_id) {
     fail error.conflict("You don't hold that question.", code: "not_held")
   }
 

@@ -97,7 +97,7 @@ fn list_held(caller: SignedIn<Text>, request: Request, paging: Paging) -> TaskPa
 
 fn release(caller: SignedIn<Text>, request: Request, id: Str) -> Response {
   database.write(request, caller, (state, tx) => {
-    var task = access.held_task(state, tx, id)
+    var task = access.held_task(state, tx.user_id, id)
     task.status = :waiting
     state.tasks.put(id, task)
     http.empty(204)

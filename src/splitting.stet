@@ -81,7 +81,7 @@ fn replace_with_parts(
       }
   }
 
-  whole = access.held_task(state, tx, id)
+  whole = access.held_task(state, tx.user_id, id)
   context = access.claimed_context(state, whole, tx.now)
   check_room(state, whole, wordings.size)
   scope = state.scope_of(whole)

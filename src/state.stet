@@ -298,6 +298,12 @@ pub fn State.add_answer(edit self, id: Str, take answer: Answer) {
   @answers.insert(id, answer)
 }
 
+pub fn State.answer_task(edit self, task_id: Str, answer_id: Str, take answer: Answer) {
+  task = @tasks.get(task_id) else panic("an answer is made for a task that's held")
+  @add_answer(answer_id, answer)
+  @tasks.put(task_id, Task { ..task, status: :answered(answer_id) })
+}
+
 pub fn State.question_of(self, task: Task) -> Question {
   @question_lists.read(task.questionnaire_id, questions => questions[task.position])
     else panic("a task is deleted with its questionnaire")

@@ -55,9 +55,13 @@ fn save_written(edit state: State, edit tx: Tx, id: Str, form: AnswerForm) -> Te
       and has_terms(saved, tx.now, form.valid_for_days, form.is_reusable)
   }
 
-  task = access.held_task(state, tx, id)
-  context = access.claimed_context(state, task, tx.now)
-  settle(edit state, edit tx, id, task, new_answer(state, tx, task, context, form))
+  by = Signature { person_id: tx.user_id, at: tx.now }
+  settle(edit state, edit tx, id, written_answer(state, by, id, form))
+}
+
+fn written_answer(state: State, by: Signature, id: Str, form: AnswerForm) -> Answer {
+  task = access.held_task(state, by.person_id, id)
+  new_answer(state, by, task, access.claimed_context(state, task, by.at), form)
 }
 
 data ConfirmForm is Json {
@@ -107,8 +111,13 @@ fn save_confirmed(edit state: State, edit tx: Tx, id: Str, form: ConfirmForm) ->
     }
   }
 
-  task = access.held_task(state, tx, id)
-  context = access.claimed_context(state, task, tx.now)
+  by = Signature { person_id: tx.user_id, at: tx.now }
+  settle(edit state, edit tx, id, confirmed_answer(state, by, id, form))
+}
+
+fn confirmed_answer(state: State, by: Signature, id: Str, form: ConfirmForm) -> Answer {
+  task = access.held_task(state, by.person_id, id)
+  context = access.claimed_context(state, task, by.at)
   source = error.found(state.answers.get(form.answer_id))
   (scope, original_id) = (state.scope_of(task), source.original_id(form.answer_id))
   if state.is_withdrawn_for_question(scope, task.wording, context, original_id) {
@@ -133,11 +142,11 @@ fn save_confirmed(edit state: State, edit tx: Tx, id: Str, form: ConfirmForm) ->
     is_reusable: form.is_reusable,
   }
 
-  var answer = new_answer(state, tx, task, context, copied)
+  var answer = new_answer(state, by, task, context, copied)
   source_id = source.confirmation.map(_ => form.answer_id)
   answer.confirmation = Confirmation { signature: answer.written, original_id, source_id }
   answer.written = original.written
-  settle(edit state, edit tx, id, task, answer)
+  answer
 }
 
 // Whether an answer was withdrawn plainly, or for only this question.
@@ -176,7 +185,13 @@ fn may_be_confirmed(state: State, source: Answer) -> Bool {
   }
 }
 
-fn new_answer(state: State, tx: Tx, task: Task, context: Context, form: AnswerForm) -> Answer {
+fn new_answer(
+  state: State,
+  by: Signature,
+  task: Task,
+  context: Context,
+  form: AnswerForm,
+) -> Answer {
   Answer {
     scope: state.scope_of(task),
     wording: task.wording,
@@ -184,17 +199,16 @@ fn new_answer(state: State, tx: Tx, task: Task, context: Context, form: AnswerFo
     follows: leads.wordings_above(state, task),
     subject: task.subject,
     text: form.text,
-    written: Signature { person_id: tx.user_id, at: tx.now },
-    expires_at: tx.now + 24h * form.valid_for_days,
+    written: by,
+    expires_at: by.at + 24h * form.valid_for_days,
     standing: if form.is_reusable { :approved } else { :one_off },
   }
 }
 
 // Saves the answer as the task's, and returns its id.
-fn settle(edit state: State, edit tx: Tx, task_id: Str, task: Task, take answer: Answer) -> Text {
+fn settle(edit state: State, edit tx: Tx, task_id: Str, take answer: Answer) -> Text {
   answer_id = tx.new_id()
-  state.add_answer(answer_id, answer)
-  state.tasks.put(task_id, Task { ..task, status: :answered(answer_id) })
+  state.answer_task(task_id, answer_id, answer)
   answer_id
 }
 
@@ -228,7 +242,7 @@ fn pass_on(edit state: State, tx: Tx, id: Str, subject: SubjectName?) {
     state.tasks.row(id) is some(passed) and passed.passed_by.has(tx.user_id)
   }
 
-  var task = access.held_task(state, tx, id)
+  var task = access.held_task(state, tx.user_id, id)
   if subject is some(new_subject) {
     state.check_subject(new_subject)
     task.subject = new_subject
