@@ -1,5 +1,6 @@
 // An expert whose answer completes a lead may take its follow-ups with it.
 import server/saved_state { Tx }
+import ./answer { Answer }
 import ./context { Context }
 import ./leads { Leads }
 import ./recheck
@@ -11,17 +12,39 @@ import ./views
 const most_taken = 25
 
 // A follow-up that has been sorted again, and still needs an expert.
-data Open { id: Text, context: Context }
+pub data Open { id: Text, context: Context }
+
+// The id of each such follow-up's suggestion, if it has one.
+pub type Advice = Map<Open, Text?>
+
+// In advice, this stands for the answer that's being given, which may itself be suggested.
+const draft_id = "draft"
+
+// Finding suggestions reads the whole library, which can take too long for a change. So this tries
+// the answer beforehand, on a copy.
+pub fn foresee(state: State, task_id: Str, take answer: Answer) -> Advice {
+  (by, answered) = (answer.approval(), task_in(state, task_id))
+  var draft = copy state
+
+  // allow(lost-edit): it's a dry run.
+  draft.answer_task(task_id, draft_id, answer)
+  still_open = sort_below(edit draft, answered, by.person_id, by.at)
+  suggest(draft, answered, still_open)
+}
 
 // Call this in the change that answers the task. Returns the ids of the tasks that the caller got.
-pub fn take_follow_ups(edit state: State, tx: Tx, task_id: Str) -> List<Text> {
+pub fn take_follow_ups(edit state: State, tx: Tx, task_id: Str, foreseen: Advice) -> List<Text> {
   answered = task_in(state, task_id)
   still_open = sort_below(edit state, answered, tx.user_id, tx.now)
-  suggestion_ids = suggest(state, answered, still_open)
+
+  // There are only any of these after a race, as when a colleague has just answered another part.
+  unforeseen = suggest(state, answered, still_open.filter(open => not foreseen.has(open)))
+
   var taken = List<Text>()
-  for index, open in still_open {
+  for open in still_open {
     var task = task_in(state, open.id)
-    task.suggestion_id = suggestion_ids[index]
+    suggested = foreseen.get(open) else unforeseen.get(open) else panic("it's in one or the other")
+    task.suggestion_id = if suggested == draft_id { answered.answer_id() } else { suggested }
     if taken.size < most_taken and task.try_hold(tx.user_id, open.context, tx.now) {
       taken.push(open.id)
     }
@@ -53,8 +76,9 @@ fn sort_below(edit state: State, answered: Task, expert_id: Str, now: Moment) ->
   still_open
 }
 
-fn suggest(state: State, answered: Task, still_open: [Open]) -> List<Text?> {
-  if still_open.is_empty() { return [] }
+fn suggest(state: State, answered: Task, still_open: [Open]) -> Advice {
+  var advice = Advice()
+  if still_open.is_empty() { return advice }
   questions = still_open.map(open => {
     task = task_in(state, open.id)
     Asked {
@@ -64,7 +88,11 @@ fn suggest(state: State, answered: Task, still_open: [Open]) -> List<Text?> {
     }
   })
 
-  sorting.propose(state, state.scope_of(answered), questions).map(it => it.suggestion_id)
+  for index, proposal in sorting.propose(state, state.scope_of(answered), questions) {
+    advice[still_open[index]] = proposal.suggestion_id
+  }
+
+  advice
 }
 
 fn task_in(state: State, id: Str) -> Task {

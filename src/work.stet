@@ -10,13 +10,18 @@ import ./answer { Answer, AnswerText, Confirmation, Signature }
 import ./context { Context }
 import ./leads { Leads }
 import ./state { database, State, SubjectName }
-import ./taking
+import ./taking { Advice }
 import ./task { Task }
 import ./views { AnswerView, TaskView }
 
 pub fn add_routes(edit router: http.Router<Text>) {
-  router.write("POST /tasks/:id/answer", write_answer)
-  router.write("POST /tasks/:id/confirm", confirm)
+  // Each of 25 follow-ups may come with 800 KB of its lead's answers, and JSON may take six bytes
+  // to write each one.
+  router.with(http.Options { cpu: 30s, memory: 512 << 20 }, group => {
+    group.write("POST /tasks/:id/answer", write_answer)
+    group.write("POST /tasks/:id/confirm", confirm)
+  })
+
   router.write("POST /tasks/:id/pass", pass_task)
 }
 
@@ -31,9 +36,15 @@ data AnswerForm is Json {
 }
 
 fn write_answer(caller: SignedIn<Text>, request: Request, id: Str, form: AnswerForm) -> Response {
+  advice: Advice? = if form.take_follow_ups {
+    advise(caller, request, id, (state, by) => written_answer(state, by, id, form))
+  } else {
+    none
+  }
+
   database.write(request, caller, (state, tx) => {
     answer_id = save_written(edit state, edit tx, id, form)
-    finish(edit state, tx, id, answer_id, form.take_follow_ups)
+    finish(edit state, tx, id, answer_id, advice)
   })
 }
 
@@ -74,9 +85,15 @@ data ConfirmForm is Json {
 // Answers with the words of an answer in the library, which is usually the one that was suggested.
 // The form names it, so that an expert can't confirm words that they haven't seen.
 fn confirm(caller: SignedIn<Text>, request: Request, id: Str, form: ConfirmForm) -> Response {
+  advice: Advice? = if form.take_follow_ups {
+    advise(caller, request, id, (state, by) => confirmed_answer(state, by, id, form))
+  } else {
+    none
+  }
+
   database.write(request, caller, (state, tx) => {
     answer_id = save_confirmed(edit state, edit tx, id, form)
-    finish(edit state, tx, id, answer_id, form.take_follow_ups)
+    finish(edit state, tx, id, answer_id, advice)
   })
 }
 
@@ -212,13 +229,29 @@ fn settle(edit state: State, edit tx: Tx, task_id: Str, take answer: Answer) -> 
   answer_id
 }
 
+// Finds suggestions for the follow-ups that an answer is expected to unblock.
+fn advise(
+  caller: SignedIn<Text>,
+  request: Request,
+  task_id: Str,
+  make_answer: pure fn(State, Signature) -> Answer fails error.Error,
+) -> Advice {
+  by = Signature { person_id: caller.id, at: Clock.now() }
+  database.read(request, state => {
+    // Refusing is left to the write, since this may be a repeat of one that succeeded.
+    answer = make_answer(state, by) catch _ { return Advice() }
+    taking.foresee(state, task_id, answer)
+  })
+}
+
 data Settled is Json { answer: Flat<AnswerView>, follow_ups: List<TaskView>? = none }
 
 // Ends the change that saves an answer, so that any claims that come with it are saved there too.
-fn finish(edit state: State, tx: Tx, task_id: Str, answer_id: Str, is_taking: Bool) -> Response {
+// There's advice just when the expert is taking the follow-ups.
+fn finish(edit state: State, tx: Tx, task_id: Str, answer_id: Str, advice: Advice?) -> Response {
   var settled = Settled { answer: Flat(views.answer(state, answer_id, tx.now)) }
-  if is_taking {
-    ids = taking.take_follow_ups(edit state, tx, task_id)
+  if advice is some(foreseen) {
+    ids = taking.take_follow_ups(edit state, tx, task_id, foreseen)
     var above = Leads(tx.now)
     settled.follow_ups = ids.map(id => views.held_task(state, edit above, id))
   }
