@@ -1,4 +1,5 @@
 import json { Json }
+import tasks
 import server/scenarios { day, Reply, TestClient, wait }
 import ./answer { Answer, Scope, Signature }
 import ./office { claim_ids, pluck, split_ids }
@@ -228,4 +229,78 @@ test "an outdated follow-up still waits for a recheck" {
   sample.tasks.insert("waiting", Task { ..outdated, position: 2, status: :waiting })
   expect sort_below(edit sample, lead, "eve", now).map(it => it.id) == ["waiting"]
   expect sample.tasks.get("outdated") == outdated
+}
+
+// ## At the same time, and when things fail
+
+test "of two experts who answer a lead's last parts at once, one takes its follow-ups" {
+  with_firm(firm => {
+    firm.answer_both_ways()
+    phone = firm.ask([rest, describe], product: "phone")
+    ids = split_ids(firm.eve, firm.next(rest).id, ["On disks?", "On tapes?"])
+    expect firm.eve.post("/tasks/{ids[1]}/release", "").status() == 204
+    expect claim_ids(firm.fay, "security") == [ids[1]]
+
+    // The best suggestion is newer than the upload, so only sorting it again finds that.
+    _ = firm.ask([rest, describe], product: "tablet")
+    _ = firm.write(rest, "Partly.")
+    _ = firm.write(describe, "Only backups.", days: 999)
+
+    experts = [firm.eve, firm.fay]
+    replies = simulate(only: [], () => tasks.map_index(2, i => answer_taking(experts[i], ids[i])))
+    expect replies.map(it => follow_ups(it).size).sorted() == [0, 1]
+    expect phone.suggestion(3) == "Only backups."
+    for i, reply in replies {
+      for task in follow_ups(reply) {
+        expect office.answer(experts[i], task.id, "AES-256.").status() == 201
+      }
+    }
+
+    expect phone.is_complete()
+  })
+}
+
+test "no colleague gets between an answer and its follow-ups" {
+  with_firm(firm => {
+    acme = firm.ask([rest, describe, since_when])
+    id = firm.next(rest).id
+    counts = simulate(only: [], () => tasks.map_index(3, i => match i {
+      0 => follow_ups(answer_taking(firm.eve, id)).size
+      1 => bundle(firm.fay).size
+      else => {
+        acme.recheck()
+        queue_size(firm.fay)
+      }
+    }))
+
+    expect counts == [2, 0, 0] and acme.column("status") == ["answered", "claimed", "claimed"]
+  })
+}
+
+test "whatever fails, an answer and its claims are saved together, and a retry gets them" {
+  set_time_limit(5m)
+  is_confirmation = each(false, true)
+  with_firm(firm => {
+    _ = firm.ask([breach])
+    yes_id = firm.write(breach, "Yes.")
+    acme = firm.ask([rest, describe, since_when])
+    (id, eve) = (firm.next(rest).id, firm.eve.with_header("idempotency-key", "once"))
+    first = simulate(() => settle_taking(eve, id, is_confirmation, yes_id))
+    done: List<Text> = ["answered", "claimed", "claimed"]
+    statuses = acme.column("status")
+    expect statuses == done
+      or (statuses == ["claimed", "blocked", "blocked"] and first.end is not :status(201))
+
+    retry = settle_taking(eve, id, is_confirmation, yes_id)
+    expect questions_in(retry) == [describe, since_when] and acme.column("status") == done
+    if first.end is :status(201) { expect retry.body == first.body }
+  })
+}
+
+fn settle_taking(expert: TestClient, task_id: Str, is_confirmation: Bool, yes_id: Str) -> Reply {
+  if is_confirmation {
+    confirm_taking(expert, task_id, yes_id)
+  } else {
+    answer_taking(expert, task_id)
+  }
 }
