@@ -36,6 +36,10 @@ data AnswerForm is Json {
 }
 
 fn write_answer(caller: SignedIn<Text>, request: Request, id: Str, form: AnswerForm) -> Response {
+  // The answer and any claims are saved in one change.
+  claim saved_state.Database.write.calls.size <= 1
+  claim saved_state.Database.change never called
+
   advice: Advice? = if form.take_follow_ups {
     advise(caller, request, id, (state, by) => written_answer(state, by, id, form))
   } else {
@@ -85,6 +89,10 @@ data ConfirmForm is Json {
 // Answers with the words of an answer in the library, which is usually the one that was suggested.
 // The form names it, so that an expert can't confirm words that they haven't seen.
 fn confirm(caller: SignedIn<Text>, request: Request, id: Str, form: ConfirmForm) -> Response {
+  // The answer and any claims are saved in one change.
+  claim saved_state.Database.write.calls.size <= 1
+  claim saved_state.Database.change never called
+
   advice: Advice? = if form.take_follow_ups {
     advise(caller, request, id, (state, by) => confirmed_answer(state, by, id, form))
   } else {
