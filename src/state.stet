@@ -78,9 +78,13 @@ pub data AnswerIndexes {
   source: store.Index<(Text, Text, Text)>,  // confirmations, by product, region and source_id
 }
 
+pub fn question_key(scope: Scope, asked: Str, context: Context) -> (Text, Text, Text, Text) {
+  (scope.product, scope.region, wording.key(asked), context)
+}
+
 pub AnswerIndexes is store.Indexes<Text, Answer> {
   fn add_keys(edit self, id: Text, answer: Answer) {
-    asked = (answer.scope.product, answer.scope.region, answer.wording, answer.context)
+    asked = question_key(answer.scope, answer.wording, answer.context)
     if answer.standing is :approved { @library.add_unique(asked) }
     if not answer.was_one_off() { @question.add(asked) }
 
@@ -88,7 +92,7 @@ pub AnswerIndexes is store.Indexes<Text, Answer> {
     @copies.add(group)
     if answer.is_withdrawn(:plain) { @withdrawn.add(group) }
     if answer.withdrawal?.narrow_id is not none {
-      @withdrawn_narrowly.add((group.0, group.1, group.2, answer.wording, answer.context))
+      @withdrawn_narrowly.add((group.0, group.1, group.2, asked.2, answer.context))
     }
 
     if answer.confirmation?.source_id is some(source_id) {
@@ -229,7 +233,9 @@ pub fn State.answer(self, id: Str) -> Answer {
 
 // The approved answer to exactly this question, with its id. It may have expired.
 pub fn State.library_answer(self, scope: Scope, wording: Str, context: Context) -> (Text, Answer)? {
-  @answers.find(it => it.library, (scope.product, scope.region, wording, context))
+  found = try @answers.find(it => it.library, question_key(scope, wording, context))
+  if found.1.wording != wording { panic("no two tidy wordings have the same key") }
+  found
 }
 
 // The library's answer to the same question as this one, which may have been replaced since.
@@ -268,8 +274,13 @@ pub fn State.is_withdrawn_for_question(
       and (wrong.confirmation?.original_id else id) == original_id
   }
 
-  key = (scope.product, scope.region, original_id, wording, context else return false)
-  @answers.count_by(it => it.withdrawn_narrowly, key) > 0
+  asked = question_key(scope, wording, context else return false)
+  key = (scope.product, scope.region, original_id, asked.2, asked.3)
+  for row in @answers.all_with_key(it => it.withdrawn_narrowly, key) {
+    if row.value().wording == wording { return true }
+  }
+
+  false
 }
 
 // Whether that's so for any question.

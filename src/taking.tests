@@ -198,6 +198,23 @@ test "a follow-up that the expert passed on is sorted but not taken, and a stran
   })
 }
 
+test "a taken follow-up can be answered, whatever characters it's made of" {
+  with_firm(firm => {
+    odd = ["\u{0}", "\u{1}"].map(it => it.repeat(4_000))
+    questions = [plain("1", rest), under("1", "2", odd[0]), under("1", "3", odd[1])]
+    product = "\u{1}".repeat(200)
+    _ = firm.upload(questions, product)
+    for i, task in follow_ups(answer_taking(firm.eve, firm.next(rest).id)) {
+      expect office.answer(firm.eve, task.id, "Answer {i}").status() == 201
+    }
+
+    birch = firm.upload(questions, product)
+    expect birch.answers("text") == ["Yes.", "Answer 0", "Answer 1"]
+    firm.withdraw(birch.answers("id")[1], `{"only_this_question":true}`)
+    expect birch.answers("status") == ["valid", "withdrawn", "valid"]
+  })
+}
+
 // A recheck that reopens a lead reopens its follow-ups too, so it takes a race to get here.
 test "an outdated follow-up still waits for a recheck" {
   (now, scope) = (Moment.epoch(), Scope { product: "cloud", region: "eu" })

@@ -5,7 +5,7 @@ import server/saved_state { Tx }
 import server/verbs { Verbs }
 import ./access
 import ./answer { Answer, Reach }
-import ./state { database, State }
+import ./state { question_key, database, State }
 
 pub fn add_routes(edit router: http.Router<Text>) {
   router.with(
@@ -227,9 +227,12 @@ fn duplicates_of(state: State, id: Str) -> List<Text> {
 
   answer = state.answer(id)
   if answer.was_one_off() { return [] }
-  asked = (answer.scope.product, answer.scope.region, answer.wording, answer.context)
+  asked = question_key(answer.scope, answer.wording, answer.context)
   rival_ids = state.answers.all_with_key(it => it.question, asked).keys()
-  rival_ids.filter(it => state.answers.get(it)?.text == answer.text)
+  rival_ids.filter(
+    it => state.answers.get(it) is some(rival)
+      and (rival.wording, rival.text) == (answer.wording, answer.text)
+  )
 }
 
 // Whether a duplicate was already there when the named answer was first withdrawn this widely.
