@@ -98,3 +98,10 @@ pub spec fn State.keeps_others(self, was: State, id: Str) -> Bool {
     }
   }
 }
+
+// Whether every question has as many parts as it had in `was`.
+pub spec fn State.keeps_parts(self, was: State) -> Bool {
+  every key: Text {
+    every position: Int { @part_count(key, position) == was.part_count(key, position) }
+  }
+}

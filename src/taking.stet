@@ -145,11 +145,7 @@ spec fn is_available(state: State, id: Str, expert_id: Str, now: Moment) -> Bool
 // or loses a part.
 spec fn is_fair_taking(before: State, after: State, expert_id: Str, now: Moment) -> Bool {
   identical(after, State { ..before, tasks: after.tasks })
-    and every key: Text {
-      every position: Int {
-        after.part_count(key, position) == before.part_count(key, position)
-      }
-    }
+    and after.keeps_parts(before)
     and every id: Text {
       after.tasks.row(id) == before.tasks.row(id)
         or (is_available(before, id, expert_id, now)

@@ -70,6 +70,8 @@ fn save_written(edit state: State, edit tx: Tx, id: Str, form: AnswerForm) -> Te
       and has_terms(saved, tx.now, form.valid_for_days, form.is_reusable)
   }
 
+  claim if succeeds and (old state).is_sound() { state.is_sound() }
+
   by = Signature { person_id: tx.user_id, at: tx.now }
   settle(edit state, edit tx, id, written_answer(state, by, id, form))
 }
@@ -135,6 +137,8 @@ fn save_confirmed(edit state: State, edit tx: Tx, id: Str, form: ConfirmForm) ->
         and is_kept_from(wrong, task.wording, hold.context)
     }
   }
+
+  claim if succeeds and (old state).is_sound() { state.is_sound() }
 
   by = Signature { person_id: tx.user_id, at: tx.now }
   settle(edit state, edit tx, id, confirmed_answer(state, by, id, form))
@@ -257,6 +261,8 @@ data Settled is Json { answer: Flat<AnswerView>, follow_ups: List<TaskView>? = n
 // Ends the change that saves an answer, so that any claims that come with it are saved there too.
 // There's advice just when the expert is taking the follow-ups.
 fn finish(edit state: State, tx: Tx, task_id: Str, answer_id: Str, advice: Advice?) -> Response {
+  claim if succeeds and (old state).is_sound() { state.is_sound() }
+
   var settled = Settled { answer: Flat(views.answer(state, answer_id, tx.now)) }
   if advice is some(foreseen) {
     ids = taking.take_follow_ups(edit state, tx, task_id, foreseen)
