@@ -8,9 +8,9 @@ rest?", BREACH is "Have you had a data breach?", and DESCRIBE is "If yes, please
 
 These showed nothing wrong:
 
-- Over 60,000 random uploads, claims, answers, confirmations, splits, passes, moves, withdrawals,
-  rechecks and deletions, from one caller and from eight at once, with `kill -9` between rounds. I
-  checked the reply's lines, the queue's counts, passes, and that nothing got a 5xx or was lost.
+- About 60,000 random requests, from one caller and from eight at once, with six restarts after
+  `kill -9`. They covered every action on a questionnaire, a task or an answer. I checked the reply's
+  lines, the queue's counts, passes, and that nothing got a 5xx or was lost in a restart.
 - Strangers, dismissed people, cancelled invitations, look-alike names, repeats with an
   `Idempotency-Key`, bad cursors, and text that's all U+0000 or invisible.
 - An answer and a claim that run out under a lead, which is then rechecked and answered, taking the
