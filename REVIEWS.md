@@ -84,3 +84,86 @@ reply that's called complete.
 7. **Should an ordinary bundle refresh a follow-up's suggestion?** Without `take_follow_ups` or a
    recheck, DESCRIBE came with `lead_answers` ["Yes."] and the suggestion "Not applicable.", which was
    approved under "No." A suggestion doesn't show the lead's answer that it was approved under.
+
+## 2027-01-09, second review, of fe6bd87
+
+The code is the same as above, so that review's bugs and questions are still open. I read the source,
+and tried the built server where that review hadn't. The names and defaults are the same, and STORED
+is "Is stored data encrypted at rest?"
+
+These showed nothing wrong:
+
+- Upgrades. I built four earlier releases (72e3b72, aca979b, 1456d5b and f56e719), gave each random
+  work, and opened its data with this one. Replies, tasks, queues and the library's newest 200 answers
+  were unchanged, and more random work got no 5xx.
+- The data folder, when it's linked, in use by another server, or has a file that's missing, cut short
+  or damaged. The server read everything or refused to start, except that a journal that's cut short
+  after `kill -9` loses its last writes. The log says so if the cut is inside one.
+- Full memory. Writes that add data are refused, and a withdrawal and a dismissal still worked. With
+  200 MB, deleting a 6 MB questionnaire got 507 until smaller ones had been deleted.
+- On a simulated machine, a full disk, a clock that's set back between a withdrawal and its repeat,
+  and an invitation that's renewed after 400 days.
+- Inviting people again, names with spaces and accents, an `ADMIN_NAME` that a colleague has, and
+  misspelled, null or repeated fields.
+- An upload of 1,000 near-identical leads and their follow-ups against 50,000 such answers (1 s), one
+  of 2,000 questions of 4,000 bytes against 20,000 as long (3 s), and a queue of 51,000 follow-ups.
+
+### Bugs, worst first
+
+**1. A large withdrawal that's refused still withdraws answers, for good.** This takes a withdrawal of
+more than 500 answers, and a client's slip with `Idempotency-Key`.
+
+- Input: Eve answers Acme's REST with "Yes.", and confirms that for Birch's 600 questions, "Do you
+  encrypt store 0 at rest?" and so on. She also confirms it for "Do you encrypt data in transit?", and
+  withdraws that confirmation with `only_this_question`, and the key `withdraw-` plus its id. She
+  then withdraws it plainly, with the same key.
+- Right: 409 `key_reused`, and nothing changes, which is what happens with 400 questions. A 4xx tells
+  the caller that the request wasn't done, and a withdrawal can't be undone (NOTES.md, rule 5).
+- Seen: 409 `key_reused`, but Acme's answer and 499 of Birch's are `withdrawn`, and the other 101 are
+  `valid`. Repeating the request, as README.md advises for one that's cut short, gets 409 again and
+  doesn't finish it. Sending it with no key does.
+- An empty key does the same on a first request. Withdrawing Acme's answer with one gets 400
+  `odd_key`, and 500 of Birch's answers are withdrawn.
+
+**2. The keyword "cookie" doesn't match "cookies", nor the other way round.** This only misfiles a
+question.
+
+- Input: `PUT /subjects/privacy` with `{"keywords": ["cookie"]}`. Then upload "Which cookies do you
+  set?" with no subject, and with no similar answer in the library.
+- Right: `privacy`. NOTES.md says that the subject is "the one with most of its keywords", and that
+  endings are English ones. "policy" does match "policies".
+- Seen: `general`. Likewise "cookies" misses "Do you show a cookie banner?", "IP" misses "IPs", "log"
+  misses "logging", and "scan" misses "scanning". In the other direction, "IT security" takes "Who
+  runs building security?", and "C++" takes "Do you meet Article 6(1)(c)?"
+
+### For the owner to decide
+
+I tried each of these. The first three leave a wrong answer in a reply that's called complete.
+
+1. **Should a follow-up be reused when its lead's answer was for a single buyer?** Acme asks "Do you
+   already have a contract with us?" and "If yes, give its number." Eve answers "Yes." with
+   `is_reusable: false`, and then "ACME-4471" with the defaults. Birch asks the same two, and she
+   answers its lead in the same way, taking the follow-ups. She gets `[]`, and Birch's reply is
+   complete, with Acme's number. NOTES.md says that a context is made of words alone.
+2. **Should a task show that the library has answered it since it was sorted?** BREACH has "No." for
+   us. Acme and Birch ask it for eu, and Eve answers Acme with "Yes, in May." Fay then claims Birch's,
+   whose suggestion is still the "No." from us, with no sign of Eve's answer. Confirming it replaces
+   Eve's in the library, and the next eu buyer gets "No." with no expert.
+3. **Should a plain withdrawal reach a confirmation of a duplicate's confirmation?** Eve types "With
+   ROT13." for REST in us. In eu she confirms that for REST, that confirmation for STORED, and STORED's
+   for "Are backups encrypted at rest?" She also types the words for a second REST in eu, and
+   withdraws that plainly. Both RESTs and STORED lose their answers, but the one on backups stays
+   `valid`, and the next eu buyer gets it with no expert.
+4. **How is an admin shut out, or their password changed?** Nothing does either, so a leaked password
+   works for good. A new `ADMIN_PASSWORD` is ignored at a restart. A new `ADMIN_NAME` adds a second
+   admin, but `DELETE /people/:id` and `POST /people/:id/invitation` on an admin get 403 `outranked`,
+   whichever of them asks. README.md gives those routes with no such exception.
+5. **Should an expert be able to bar another subject's answer?** Lee, who is in legal only, holds "Will
+   you sign our DPA?" twice. He confirms Eve's answer to REST for one, and gets 403 for withdrawing that
+   plainly. He types her words for the other, and withdraws those plainly. Her answer stays valid, but
+   is no longer suggested for STORED, and she gets 409 `withdrawn` for confirming it.
+6. **Should `?only_this_question=true` in the URL be refused?** It's ignored, so the withdrawal is a
+   plain one, gets 204, and takes the good original too. A misspelled field in the body gets 400.
+7. **Should a dismissed person count as a subject's expert?** `GET /people` doesn't show who was
+   dismissed, and `PUT /people/:id` gives them a subject without letting them back in. Its `stranded`
+   question then shows as `waiting`, though nobody can claim it.
