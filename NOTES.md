@@ -1,9 +1,7 @@
 # Notes
 
 ## Open questions
-- **Is a `stranded` follow-up sorted again when an expert takes the follow-ups?** No. The ticket says
-  `waiting`, which is read as the status that a task shows. So one whose claim has run out is sorted
-  and taken, and a stranded one is left for a recheck, even if the library could answer it.
+None.
 
 ## Rules that must always hold
 1. A question skips an expert only if an identical one has an unexpired, approved answer for the
@@ -44,6 +42,8 @@
 - An expert who takes the follow-ups with their answer gets at most 25, the first in the buyer's
   order, whatever their depth. All that are waiting in their subjects are sorted again, even those
   past the 25th, and those that they once passed on, which they don't get.
+- Taking follow-ups goes by the status that a task shows. So one whose claim has run out is sorted
+  and taken, and a `stranded` one is left for a recheck, even if the library could answer it.
 - A context is made of words alone. If a lead is answered again with the same text, by anyone, its
   follow-ups' answers are valid again, and claims on them can be used again.
 - A follow-up whose claim has run out is `blocked` while its lead is incomplete, and one whose claim
