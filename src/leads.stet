@@ -12,16 +12,39 @@ fn whole_task(state: State, questionnaire_id: Str, position: Size) -> Task {
   panic("each question gets a task when it's uploaded")
 }
 
-pub fn lead_wording(state: State, task: Task) -> Text? {
-  task.lead.map(lead => whole_task(state, task.questionnaire_id, lead).wording)
+fn lead_of(state: State, task: Task) -> Task? {
+  claim (result is none) == (task.lead is none)
+  claim if result is some(lead) {
+    lead.questionnaire_id == task.questionnaire_id and lead.position == task.lead
+  }
+
+  whole_task(state, task.questionnaire_id, try task.lead)
 }
+
+pub fn lead_wording(state: State, task: Task) -> Text? { lead_of(state, task)?.wording }
 
 // The wordings of the leads above a task, outermost first.
 pub fn wordings_above(state: State, task: Task) -> List<Text> {
-  lead = whole_task(state, task.questionnaire_id, task.lead else return [])
+  lead = lead_of(state, task) else return []
 
   // allow(may-not-terminate): an upload is refused if a chain has more than four questions.
   wordings_above(state, lead) + [lead.wording]
+}
+
+// Whether any part of any lead above a task has an answer that was for a single buyer.
+pub fn is_under_one_off(state: State, task: Task) -> Bool {
+  claim result == has_one_off_above(state, task)
+
+  lead = lead_of(state, task) else return false
+  parts = state.parts_of(lead.questionnaire_id, lead.position)
+  for done, part in parts {
+    invariant every i in 0..done { not has_one_off(state, parts[i]) }
+
+    if part.answer_id() is some(id) and state.answer(id).was_one_off() { return true }
+  }
+
+  // allow(may-not-terminate): an upload is refused if a chain has more than four questions.
+  is_under_one_off(state, lead)
 }
 
 // The context that a question gives its follow-ups, if it's complete.
@@ -163,6 +186,23 @@ spec fn is_part(task: Task, questionnaire_id: Str, position: Size) -> Bool {
   task.questionnaire_id == questionnaire_id
     and task.position == position
     and task.status is not :split
+}
+
+pub spec fn has_one_off_above(state: State, task: Task) -> Bool {
+  decreases task.position
+
+  lead = lead_of(state, task) else return false
+  has_one_off_above(state, lead) or any id: Text {
+    state.tasks.row(id) is some(part)
+      and is_part(part, lead.questionnaire_id, lead.position)
+      and has_one_off(state, part)
+  }
+}
+
+spec fn has_one_off(state: State, task: Task) -> Bool {
+  task.status is :answered(id) | :reused(id)
+    and state.answers.row(id) is some(answer)
+    and (answer.withdrawal?.was_one_off else (answer.standing is :one_off))
 }
 
 pub spec fn has_context(state: State, task: Task, found: Context?, now: Moment) -> Bool {

@@ -159,6 +159,11 @@ fn Model.above(self, part: ModelPart) -> Above? {
   (try @above(parts[0])) + [(wording, said)]
 }
 
+fn Model.is_under_one_buyer(self, part: ModelPart) -> Bool {
+  @lead_parts(part)
+    .any(it => (it.answer is some(at) and not @answers[at].is_reusable) or @is_under_one_buyer(it))
+}
+
 // The library's answer to a question, which may have expired.
 fn Model.in_library(self, wording: Wording, above: Above?, market: Market) -> Int? {
   at = try @answers.find_last_where(
@@ -401,6 +406,8 @@ fn Model.settle(
   terms: Terms,
 ) {
   source = source_at.map(position => @answers[position])
+  is_reusable = terms.is_reusable and not @is_under_one_buyer(@parts[at])
+  if is_reusable != terms.is_reusable { @note(@parts[at], "kept for one buyer") }
   @parts[at].answer = @answers.size
   @parts[at].holder = none
   @answers.push(ModelAnswer {
@@ -414,7 +421,7 @@ fn Model.settle(
     original: source?.original else @answers.size,
     source: source_at,
     last_day: @today + terms.days - 1,
-    is_reusable: terms.is_reusable,
+    is_reusable,
   })
 }
 
@@ -850,6 +857,7 @@ test "it agrees through a run of follow-ups, whose leads expire, are withdrawn a
   with_office(team => {
     events = compare(team, steps).keys().sorted()
     expect events.filter_map(it => it.strip_prefix("follow-up: ")) == [
+      "kept for one buyer",
       "kept withdrawn words out",
       "lead changed",
       "lead incomplete",

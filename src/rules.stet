@@ -202,6 +202,18 @@ pub State is saved_state.Stored {
 
     tx.guard_rule("a follow-up is only claimed, answered or reused in its context", in_context)
 
+    stays_private = tasks.all_changes(before.tasks, (_, was, now) => {
+      (some(held), some(task)) = (was, now) else return true
+      :answered(answer_id) = task.status else return true
+      held.status == task.status
+        or answers.get(answer_id)?.standing == :one_off
+        or not leads.is_under_one_off(before, held)
+    })
+
+    kept_stays_private =
+      tx.keeps_rule("what's answered under a single buyer's answer is theirs alone", stays_private)
+    proved require kept_stays_private
+
     truly_signed = answers.all_changes(before.answers, (_, was, now) => match (was, now) {
       (none, some(added)) => is_truly_signed(before, tx, added)
       (some(old_answer), some(answer)) => answer

@@ -435,3 +435,16 @@ test "a follow-up is only claimed, answered or reused in its context" {
   expect broken_by_follow_up(complete, held_in("another"), :answered("fits"))
     == "only its holder answers a task"
 }
+
+test "what's answered under a single buyer's answer is theirs alone" {
+  (lead_standing, standing) = (each(Standing.approved, :one_off), each(Standing.approved, :one_off))
+  var before = state_with_follow_up(:answered("by eve"), held_in(under_because))
+  expect before.answers.update("by eve", it => { it.standing = lead_standing })
+  expect before.answers.update("fits", it => { it.standing = standing })
+  broken = broken_from(before, "eve", it => it.tasks.put("follow-up", follow_up(:answered("fits"))))
+  if lead_standing is :one_off and standing is :approved {
+    expect broken == "what's answered under a single buyer's answer is theirs alone"
+  } else {
+    expect broken is none
+  }
+}

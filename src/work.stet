@@ -67,7 +67,7 @@ fn save_written(edit state: State, edit tx: Tx, id: Str, form: AnswerForm) -> Te
       and saved.text == form.text
       and is_in_context(saved, old state, id, tx.now)
       and saved.written == Signature { person_id: tx.user_id, at: tx.now }
-      and has_terms(saved, tx.now, form.valid_for_days, form.is_reusable)
+      and has_terms(saved, old state, id, tx.now, form.valid_for_days, form.is_reusable)
   }
 
   claim if succeeds and (old state).is_sound() { state.is_sound() }
@@ -117,7 +117,7 @@ fn save_confirmed(edit state: State, edit tx: Tx, id: Str, form: ConfirmForm) ->
       and is_in_context(saved, old state, id, tx.now)
       and saved.confirmation?.original_id == (named.confirmation?.original_id else form.answer_id)
       and (saved.confirmation?.source_id else saved.confirmation?.original_id) == form.answer_id
-      and has_terms(saved, tx.now, form.valid_for_days, form.is_reusable)
+      and has_terms(saved, old state, id, tx.now, form.valid_for_days, form.is_reusable)
   }
 
   // Its holder can always confirm an answer in the library, unless its words were withdrawn there.
@@ -199,11 +199,20 @@ spec fn is_in_context(answer: Answer, state: State, task_id: Str, now: Moment) -
   state.tasks.row(task_id) is some(task) and leads.has_context(state, task, answer.context, now)
 }
 
-// Whether an answer lasts as long as its expert said, and is in the library only if they allowed
-// it.
-spec fn has_terms(answer: Answer, now: Moment, days: Days, is_reusable: Bool) -> Bool {
+// Whether an answer lasts as long as its expert said, and is in the library just if they allowed it
+// and no answer above its task was for a single buyer.
+spec fn has_terms(
+  answer: Answer,
+  state: State,
+  task_id: Str,
+  now: Moment,
+  days: Days,
+  is_reusable: Bool,
+) -> Bool {
+  task = state.tasks.row(task_id) else return false
+  is_shared = is_reusable and not leads.has_one_off_above(state, task)
   answer.expires_at == now + 24h * days
-    and answer.standing == if is_reusable { :approved } else { :one_off }
+    and answer.standing == if is_shared { :approved } else { :one_off }
 }
 
 fn may_be_confirmed(state: State, source: Answer) -> Bool {
