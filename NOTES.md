@@ -1,7 +1,10 @@
 # Notes
 
 ## Open questions
-None.
+- **May the library still answer a follow-up whose lead's answer is for a single buyer?** Yes, if it
+  has an answer for that context, since a context is made of words alone and the ticket only covers
+  what's answered or confirmed. So an "ACME-4471" that entered the library before rule 17 goes on
+  being reused until someone withdraws it.
 
 ## Rules that must always hold
 1. A question skips an expert only if an identical one has an unexpired, approved answer for the
@@ -32,6 +35,7 @@ None.
 14. No follow-up is blocked while its lead is complete.
 15. An answer and the claims on follow-ups that come with it are saved together, or not at all.
 16. An expert can answer each task in `follow_ups` straight away, if nothing else has changed.
+17. An answer that's given under a single buyer's answer never enters the library.
 
 ## Other rules
 - Identical questions can still need different answers. The expert who answers decides: an answer

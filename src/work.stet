@@ -230,6 +230,7 @@ fn new_answer(
   context: Context,
   form: AnswerForm,
 ) -> Answer {
+  is_reusable = form.is_reusable and not leads.is_under_one_off(state, task)
   Answer {
     scope: state.scope_of(task),
     wording: task.wording,
@@ -239,7 +240,7 @@ fn new_answer(
     text: form.text,
     written: by,
     expires_at: by.at + 24h * form.valid_for_days,
-    standing: if form.is_reusable { :approved } else { :one_off },
+    standing: if is_reusable { :approved } else { :one_off },
   }
 }
 
