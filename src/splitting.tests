@@ -1,5 +1,7 @@
-import server/scenarios
+import json
+import server/scenarios { TestClient }
 import ./office { answer, claim_ids, pass, pluck, split_ids, with_office }
+import ./sample_firm { breach, describe, rest, with_firm }
 
 with scenarios
 
@@ -85,5 +87,43 @@ test "a question has at most 100 tasks" {
     expect split_ids(team.eve, parts[0], List.filled(47, "Anything?")).size == 47
     expect team.eve.post("/tasks/{parts[1]}/split", `{"parts":["A?","B?","C?"]}`).status() == 409
     expect split_ids(team.eve, parts[1], ["A?", "B?"]).size == 2
+  })
+}
+
+// ## Parts that don't stand alone
+
+fn expect_dependent(expert: TestClient, task_id: Str, parts: List<Text>, number: Int) {
+  reply = expert.post("/tasks/{task_id}/split", json.object().put("parts", parts).finish())
+  expect reply.status() == 400 and reply.text_at("error") == "dependent_part"
+  message = reply.text_at("message")
+  expect message.starts_with("Part {number} ") and message.contains("stands alone")
+}
+
+test "a split is refused if a part starts as a follow-up does" {
+  with_firm(firm => {
+    compound: Text = "{breach} {describe}"
+    acme = firm.ask([compound])
+    id = firm.next(compound).id
+    expect_dependent(firm.eve, id, [breach, describe], 2)
+    expect_dependent(firm.eve, id, [breach, "IF SO: when?"], 2)
+    expect_dependent(firm.eve, id, [describe, breach], 1)
+    expect_dependent(firm.eve, id, [breach, "If nothing is lost, why?", " if\n not, why?"], 3)
+    expect acme.column("status") == ["claimed"] and acme.column("holder") == ["eve"]
+
+    form = json.object().put("parts", [breach, describe]).finish()
+    expect firm.fay.post("/tasks/{id}/split", form).text_at("error") == "not_held"
+    expect split_ids(firm.eve, id, [breach, "Describe any data breach that you have had."]).size
+      == 2
+  })
+}
+
+test "only the first part of a follow-up may start that way" {
+  with_firm(firm => {
+    compound: Text = "If yes, name the cipher and the key size."
+    _ = firm.ask([rest, compound])
+    _ = firm.write(rest, "Yes.")
+    id = firm.next(compound).id
+    expect_dependent(firm.eve, id, ["If yes, name the cipher.", "If yes, name the key size."], 2)
+    expect split_ids(firm.eve, id, ["If yes, name the cipher.", "Name the key size."]).size == 2
   })
 }
