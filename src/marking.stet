@@ -39,7 +39,8 @@ fn bad_follows(position: Size, problem: Literal) -> error.Error {
   error.bad_request("Question {position + 1} in the list {problem}.", code: "bad_follows")
 }
 
-fn starts_with_condition(wording: Str) -> Bool {
+// Whether a wording starts with the words that mark a follow-up.
+pub fn starts_with_condition(wording: Str) -> Bool {
   start = wording.first_bytes(16).lower_ascii()
   ["if yes", "if no", "if so", "if not"].any(
     words => start.strip_prefix(words) is some(rest) and not continues_word(rest)

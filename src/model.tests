@@ -7,7 +7,14 @@ import ./office { claim_ids, log_in, Office, split_ids, with_office }
 
 with scenarios
 
-type Wording = owner | address | backups  // No two of these are similar.
+// No two of these are similar.
+table Wording | text: Str {
+  owner       | "owner"
+  address     | "address"
+  backups     | "backups"
+  if_so       | "If so, how?"
+}
+
 type Expert = eve | fay
 type Subject = general | security
 
@@ -275,7 +282,7 @@ fn Model.note(edit self, part: ModelPart, event: Str) {
 
 // The buyer counts down, and spaces their questions oddly.
 fn number(line: Int) -> Text { "{9 - line}" }
-fn as_asked(wording: Wording) -> Text { " {wording.name}\n" }
+fn as_asked(wording: Wording) -> Text { " {wording.text}\n" }
 
 fn Model.offered(self, expert: Expert, subject: Subject) -> List<ModelPart> {
   @parts.filter(
@@ -368,7 +375,14 @@ fn Model.work(edit self, team: Office, expert: Expert, work: Work, is_taking: Bo
       @parts[at] = ModelPart { ..part, subject, holder: none, passed_by: part.passed_by + [expert] }
     }
     :split(first, second) => {
-      ids = split_ids(client, part.id, [as_asked(first), as_asked(second)])
+      parts: List<Text> = [as_asked(first), as_asked(second)]
+      if second is :if_so or (first is :if_so and part.lead is none) {
+        reply = client.post("/tasks/{part.id}/split", json.object().put("parts", parts).finish())
+        expect reply.text_at("error") == "dependent_part"
+        return @note(part, "refused a split")
+      }
+
+      ids = split_ids(client, part.id, parts)
       expect ids.size == 2
       if not part.passed_by.is_empty() { @events.add("split after a pass") }
       if part.lead is not none { @note(part, "split") }
@@ -597,7 +611,7 @@ fn Model.expect_reply(self, team: Office, upload: ModelUpload) {
   for line, seen in reply.lines {
     in_line = parts.filter(it => it.line == line)
     expect seen.number == number(line) and seen.is_complete == @is_complete(in_line)
-    expect seen.parts.map(it => it.question) == in_line.map(it => copy it.wording.name)
+    expect seen.parts.map(it => it.question) == in_line.map(it => copy it.wording.text)
     for i, part in in_line {
       expect seen.parts[i].answer?.id == part.answer.map(at => @answers[at].id)
       (some(shown), some(at)) = (seen.parts[i].answer, part.answer) else continue
@@ -766,6 +780,19 @@ test "it agrees when a recheck meets claims that last, and claims that have run 
   ]
 
   with_office(team => { expect compare(team, steps).has("rechecked a lapsed claim") })
+}
+
+test "it agrees on which parts may start with a condition" {
+  work = Work.split(each(:owner, :if_so), each(:owner, :if_so))
+  steps: List<Step> = [
+    :turn(:eve, :general, work),
+    :delete(0),
+    :upload_follow_ups(:cloud_eu, :fork, :owner, :if_so, :if_so),
+    :turn(:eve, :general, :write(:lasting)),
+    :turn(:eve, :general, work),
+  ]
+
+  with_office(team => { _ = compare(team, steps) })
 }
 
 // A day on which the same words are typed and confirmed for several buyers, and then withdrawn.

@@ -136,6 +136,18 @@ pub State is saved_state.Stored {
     )
     proved require kept_parts_remember
 
+    // Any other such part would depend on the one before, but be reused whatever that one said.
+    parts_stand_alone = tasks.all_changes(before.tasks, (_, was, now) => {
+      (none, some(task)) = (was, now) else return true
+      task.parent_id is none
+        or (task.lead is not none and task.path.last() == 1)
+        or not marking.starts_with_condition(task.wording)
+    })
+
+    kept_parts_stand_alone =
+      tx.keeps_rule("only a follow-up's first part starts with a condition", parts_stand_alone)
+    proved require kept_parts_stand_alone
+
     split_by_holder = tasks.all_changes(before.tasks, (_, was, now) => {
       if now is some(task) and task.status is :split and was?.status != task.status {
         was is some(whole) and is_callers(tx, whole)

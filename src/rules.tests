@@ -448,3 +448,16 @@ test "what's answered under a single buyer's answer is theirs alone" {
     expect broken is none
   }
 }
+
+test "only a follow-up's first part starts with a condition" {
+  rule = "only a follow-up's first part starts with a condition"
+  before = state_with_follow_up(held_by("eve"), held_by("eve"))
+  first = Task { ..follow_up(:waiting), parent_id: "follow-up", path: [1], wording: "If so, why?" }
+  expect broken_from(before, "eve", state => state.tasks.put("part", first)) is none
+  for part in [
+    Task { ..first, path: [2] },
+    Task { ..first, parent_id: "lead", position: 0, lead: none },
+  ] {
+    expect broken_from(before, "eve", state => state.tasks.put("part", part)) == rule
+  }
+}

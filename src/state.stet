@@ -8,6 +8,7 @@ import server/store
 import ./answer { Answer, Scope, Signature, Standing }
 import ./context { Context, no_context }
 import ./leads { Leads }
+import ./marking
 import ./task { Task }
 import ./wording
 
