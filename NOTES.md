@@ -36,6 +36,7 @@
 15. An answer and the claims on follow-ups that come with it are saved together, or not at all.
 16. An expert can answer each task in `follow_ups` straight away, if nothing else has changed.
 17. An answer that's given under a single buyer's answer never enters the library.
+18. No new part starts with the words that mark a follow-up, unless it's a follow-up's first part.
 
 ## Other rules
 - Identical questions can still need different answers. The expert who answers decides: an answer
@@ -107,5 +108,6 @@
 - An expert whose three days are up can still answer, until someone else claims or moves the
   question, or a recheck answers it from the library.
 - An expert who loses a subject or is dismissed gives up their claims in it at once.
+- A split gets `dependent_part` only if nothing else refuses it, and that names the first such part.
 - A split isn't remembered for the next buyer, but the answers to its parts are.
 - Subjects can't be removed, and a dismissed person's name can't be given to anyone else.

@@ -6,6 +6,7 @@ import server/saved_state { Tx }
 import server/verbs { Verbs }
 import ./access
 import ./leads { Leads }
+import ./marking
 import ./sorting { Asked, Proposal }
 import ./state { database, QuestionText, State }
 import ./task { Task }
@@ -84,6 +85,7 @@ fn replace_with_parts(
   whole = access.held_task(state, tx.user_id, id)
   context = access.claimed_context(state, whole, tx.now)
   check_room(state, whole, wordings.size)
+  check_stand_alone(whole, wordings)
   scope = state.scope_of(whole)
   spec before = whole
   state.tasks.put(id, Task { ..whole, status: :split })
@@ -126,5 +128,17 @@ fn check_room(state: State, whole: Task, part_count: Int) {
   if in_question + part_count > max_tasks_per_question
       or in_questionnaire + part_count > max_tasks_per_questionnaire {
     fail error.conflict("That would make too many parts.", code: "too_many_parts")
+  }
+}
+
+// A part gets no lead of its own, so an "If yes" can only mean the lead that the whole has.
+fn check_stand_alone(whole: Task, wordings: [Text]) {
+  for index, asked in wordings {
+    if (index > 0 or whole.lead is none) and marking.starts_with_condition(asked) {
+      fail error.bad_request(
+        "Part {index + 1} depends on what comes before it. Give it wording that stands alone.",
+        code: "dependent_part",
+      )
+    }
   }
 }
