@@ -1,6 +1,8 @@
+import json
 import tasks
 import server/scenarios { day, wait }
-import ./office { answer, claim_ids, pass, with_office }
+import ./office { answer, claim_ids, pass, pluck, with_office }
+import ./sample_firm { breach, describe, rest, with_firm }
 
 with scenarios
 
@@ -151,5 +153,98 @@ test "a question doesn't return to an expert who passed it on, left and came bac
     expect team.admin.put(path, `{"is_salesperson":false,"subjects":["general"]}`).status() == 204
     expect claim_ids(office.log_in("eve")).is_empty()
     expect claim_ids(team.fay).size == 1
+  })
+}
+
+// ## When the library has answered a question since it was sorted
+
+test "a task suggests the library's newer answer, and older words can't be confirmed over it" {
+  with_office(team => {
+    _ = team.upload([breach], region: "us")
+    no_id = answer(team.eve, claim_ids(team.eve)[0], "No.").text_at("id")
+    (_, birch) = (team.upload([breach]), team.upload([breach]))
+    (eves, fays) = (claim_ids(team.eve)[0], claim_ids(team.fay)[0])
+    expect pluck(team.fay.get("/tasks"), "tasks", "suggestion.text") == ["No."]
+
+    yes_id = answer(team.eve, eves, "Yes, in May.").text_at("id")
+    expect pluck(team.fay.get("/tasks"), "tasks", "suggestion.id") == [yes_id]
+    expect team.column(birch, "suggestion.id") == [yes_id]
+    refusal = office.confirm(team.fay, fays, no_id)
+    expect refusal.status() == 409 and refusal.text_at("error") == "already_answered"
+    expect team.column(birch, "status") == ["claimed"] and team.column(birch, "holder") == ["fay"]
+
+    expect office.confirm(team.fay, fays, yes_id).status() == 201
+    expect team.reply(team.upload([breach])).text_at("lines.0.parts.0.answer.text")
+      == "Yes, in May."
+  })
+}
+
+test "a fresh task suggests it too, and its expert may still type another answer" {
+  with_office(team => {
+    (_, birch) = (team.upload([breach]), team.upload([breach]))
+    expect answer(team.eve, claim_ids(team.eve)[0], "No.").status() == 201
+    expect team.column(birch, "status") == ["waiting"]
+    bundle = team.fay.post("/bundles", `{"subject":"general"}`)
+    expect pluck(bundle, "tasks", "sorted_as") == ["fresh"]
+    expect pluck(bundle, "tasks", "suggestion.text") == ["No."]
+
+    expect answer(team.fay, bundle.text_at("tasks.0.id"), "Yes, last week.").status() == 201
+    expect team.reply(team.upload([breach])).text_at("lines.0.parts.0.answer.text")
+      == "Yes, last week."
+  })
+}
+
+test "that refusal comes last, spares the same words, and ends when the library's answer expires" {
+  with_office(team => {
+    (no_id, yes_id) = (
+      team.approve(breach, "No.", product: "desk").text_at("id"),
+      team.approve(breach, "Yes.", product: "phone").text_at("id"),
+    )
+    id = team.upload(List.filled(4, breach))
+    ids = claim_ids(team.eve)
+    form = `{"text":"Not Acme's.","is_reusable":false}`
+    one_off_id = team.eve.post("/tasks/{ids[0]}/answer", form).text_at("id")
+    expect answer(team.eve, ids[1], "Yes.", days: 1).status() == 201
+    expect office.confirm(team.fay, ids[2], no_id).text_at("error") == "not_held"
+    expect office.confirm(team.eve, ids[2], one_off_id).text_at("error") == "not_current"
+
+    for_one = json.object().put("answer_id", no_id).put("is_reusable", false).finish()
+    expect team.eve.post("/tasks/{ids[2]}/confirm", for_one).text_at("error") == "already_answered"
+    briefly = json.object().put("answer_id", yes_id).put("valid_for_days", 1).finish()
+    expect team.eve.post("/tasks/{ids[2]}/confirm", briefly).status() == 201
+
+    wait(day)
+    expect team.sam.get("/questionnaires/{id}").text_at("tasks.3.suggestion.id") == yes_id
+    expect office.confirm(team.eve, ids[3], no_id).status() == 201
+  })
+}
+
+test "a follow-up suggests the library's answer once it has that answer's context" {
+  with_firm(firm => {
+    birch = firm.ask([rest, describe])
+    lead_id = firm.next(rest).id
+    ids = firm.first_buyer().answers("id")
+    expect not firm.sam.get(birch.path).json_at("tasks.1").contains("suggestion")
+    expect office.confirm(firm.eve, lead_id, ids[0]).status() == 201
+    expect birch.suggestion(1) == "AES-256."
+    expect office.confirm(firm.eve, firm.next(describe).id, ids[0]).text_at("error")
+      == "already_answered"
+  })
+}
+
+test "older words that are confirmed while a colleague answers never replace that answer" {
+  with_office(team => {
+    no_id = team.approve(breach, "No.", product: "desk").text_at("id")
+    _ = team.upload([breach, breach])
+    (eves, fays) = (claim_ids(team.eve, limit: 1)[0], claim_ids(team.fay)[0])
+    statuses = simulate(only: [], () => tasks.map_index(2, i => if i == 0 {
+      answer(team.eve, eves, "Yes, in May.").status()
+    } else {
+      office.confirm(team.fay, fays, no_id).status()
+    }))
+
+    expect statuses == [201, 201] or statuses == [201, 409]
+    expect team.reply(team.upload([breach])).text_at("lines.0.parts.0.answer.text")
+      == "Yes, in May."
   })
 }
