@@ -193,6 +193,12 @@ fn Model.is_wrong_for(self, part: ModelPart, original: Int) -> Bool {
   )
 }
 
+// The library's valid answer to a part, if that may be confirmed there.
+fn Model.current(self, part: ModelPart) -> ModelAnswer? {
+  given = @answers[try @reusable(part)]
+  if @is_wrong_for(part, given.original) { none } else { given }
+}
+
 // The answer that suits a part best. Wordings are either identical here, or not similar at all.
 fn Model.suggestion(self, part: ModelPart) -> Int? {
   var candidates = List<Int>()
@@ -359,8 +365,11 @@ fn Model.work(edit self, team: Office, expert: Expert, work: Work, is_taking: Bo
       is_current = @in_library(source.wording, source.above, source.market) is some(current)
         and @answers[current].text == source.text
       is_in_library = is_current and source.is_reusable and not source.is_withdrawn()
-      may_confirm = is_in_library and not @is_wrong_for(part, source.original)
-      if is_in_library and not may_confirm { @note(part, "kept withdrawn words out") }
+      is_allowed = is_in_library and not @is_wrong_for(part, source.original)
+      if is_in_library and not is_allowed { @note(part, "kept withdrawn words out") }
+      may_confirm = is_allowed and (@current(part)?.text else source.text) == source.text
+      expect reply.contains("already_answered") == (is_allowed and not may_confirm)
+      if is_allowed and not may_confirm { @note(part, "already answered") }
       expect reply.status() == if may_confirm { 201 } else { 409 }
       @events.add(if may_confirm { "confirmed" } else { "refused a confirmation" })
       if may_confirm {
@@ -650,9 +659,15 @@ fn Model.as_task(self, part: ModelPart) -> SeenTask {
 }
 
 fn Model.expect_progress(self, team: Office, upload: ModelUpload) {
-  progress = json.decode<SeenProgress>(team.sam.get("/questionnaires/{upload.id}").body)
-  expect progress.tasks.filter(it => it.status != "split")
-    == @parts.filter(it => it.upload_id == upload.id).map(it => @as_task(it))
+  body = team.sam.get("/questionnaires/{upload.id}").body
+  parts = @parts.filter(it => it.upload_id == upload.id)
+  expect json.decode<SeenProgress>(body).tasks.filter(it => it.status != "split")
+    == parts.map(it => @as_task(it))
+
+  for seen in json.decode<SeenSortings>(body).tasks {
+    part = parts.first_where(it => it.id == seen.id and it.answer is none) else continue
+    if @current(part) is some(current) { expect seen.suggestion?.id == current.id }
+  }
 }
 
 data SeenId { id: Text }
@@ -746,12 +761,14 @@ test "it agrees through a long, busy run, in which all of the rarer things happe
   steps = List.filled_by(400, _ => busy_step(edit rng))
   with_office(team => {
     expect compare(team, steps).keys().sorted() == [
+      "already answered",
       "confirmed",
       "kept withdrawn words out",
       "left expired open",
       "left waiting open",
       "left withdrawn open",
       "moved",
+      "rechecked a lapsed claim",
       "refused a confirmation",
       "refused a move",
       "reused on a recheck",
@@ -766,7 +783,7 @@ test "it agrees through a long, busy run, in which all of the rarer things happe
   })
 }
 
-// The long run doesn't get here, since its experts are too busy to leave a claim for three days.
+// The long run seldom gets here, since its experts are too busy to leave a claim for three days.
 test "it agrees when a recheck meets claims that last, and claims that have run out" {
   steps: List<Step> = [
     :turn(:eve, :general, :keep),

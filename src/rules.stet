@@ -256,6 +256,19 @@ pub State is saved_state.Stored {
     kept_stay_out = tx.keeps_rule("words aren't confirmed where they were withdrawn", stay_out)
     proved require kept_stay_out
 
+    not_overruled = answers.all_changes(before.answers, (_, was, now) => {
+      (none, some(added)) = (was, now) else return true
+      if added.confirmation is none { return true }
+      (id, current) = before.current_version(added) else return true
+      current.text == added.text
+        or tx.now >= current.expires_at
+        or before.is_barred(added.scope, added.wording, added.context, current.original_id(id))
+    })
+
+    kept_not_overruled =
+      tx.keeps_rule("other words aren't confirmed over the library's valid answer", not_overruled)
+    proved require kept_not_overruled
+
     // Only tests skip these proofs, since package.stet doesn't let a route. The last one is what
     // matters, and the others split up its work.
     if not tx.skips_proof {

@@ -292,6 +292,24 @@ test "words that were withdrawn for only one question are kept from just that on
   expect broken_from(before, "fay", state => state.answers.put("new", elsewhere)) is none
 }
 
+// Returns the rule that's broken if Fay confirms Eve's answer for "How?", which has this answer.
+fn broken_by_overruling(current: Answer) -> Text? {
+  var before = sample_state()
+  before.answers.put("current", Answer { ..current, wording: "How?" })
+  confirmation = Confirmation { signature: answer_by("fay").written, original_id: "by eve" }
+  confirmed = Answer { ..answer_by("eve"), wording: "How?", confirmation }
+  broken_from(before, "fay", state => state.add_answer("new", confirmed))
+}
+
+test "other words aren't confirmed over the library's valid answer" {
+  other = Answer { ..answer_by("eve"), text: "Carefully." }
+  expect broken_by_overruling(other)
+    == "other words aren't confirmed over the library's valid answer"
+  expect broken_by_overruling(answer_by("eve")) is none
+  expect broken_by_overruling(Answer { ..other, expires_at: Moment.epoch() }) is none
+  expect broken_by_overruling(Answer { ..other, standing: :one_off }) is none
+}
+
 // Returns the rule that's broken by changing how the sample's answer was withdrawn.
 fn broken_by_withdrawal(was: Withdrawal?, now: Withdrawal?) -> Text? {
   withdrawn = Answer { ..answer_by("eve"), standing: :withdrawn }

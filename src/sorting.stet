@@ -52,6 +52,43 @@ pub spec fn is_reusable(
     and now < earlier.expires_at
 }
 
+// Whether this is the library's valid answer to exactly that question, and may be confirmed there.
+pub spec fn is_current(
+  state: State,
+  id: Str,
+  scope: Scope,
+  wording: Str,
+  context: Context?,
+  now: Moment,
+) -> Bool {
+  is_reusable(state, id, scope, wording, context, now)
+    and not is_kept_out(state, id, scope, wording, context)
+}
+
+// Whether a copy of this answer was withdrawn there, plainly or for only that question.
+pub spec fn is_kept_out(
+  state: State,
+  id: Str,
+  scope: Scope,
+  wording: Str,
+  context: Context?,
+) -> Bool {
+  original_id = state.answers.row(id)?.confirmation?.original_id else id
+  any wrong_id: Text {
+    state.answers.row(wrong_id) is some(wrong)
+      and wrong.scope == scope
+      and (wrong.confirmation?.original_id else wrong_id) == original_id
+      and is_kept_from(wrong, wording, context)
+  }
+}
+
+spec fn is_kept_from(answer: Answer, wording: Str, context: Context?) -> Bool {
+  is_narrow = answer.withdrawal?.narrow_id is not none
+  (is_narrow and answer.wording == wording and answer.context == context)
+    or (answer.standing is :withdrawn
+      and (not is_narrow or answer.withdrawal?.plain_id is not none))
+}
+
 // What to do with a question if it needs an expert.
 pub data Proposal { subject: Text, suggestion_id: Text? = none }
 

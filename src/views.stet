@@ -4,7 +4,9 @@ import error
 import format { Flat }
 import json { Json }
 import server/http
+import ./context { Context }
 import ./leads { Leads }
+import ./sorting
 import ./state { State }
 import ./task { Sorting, Task }
 
@@ -68,6 +70,21 @@ pub fn task(state: State, edit above: Leads, id: Str) -> TaskView {
     state.tasks.row(id) is some(blocked)
       and blocked.lead is some(lead)
       and not leads.is_complete_line(state, blocked.questionnaire_id, lead, above.now)
+  }
+
+  // An expert is always shown the library's current answer to their question, if it has one.
+  claim every answer_id: Text {
+    every found: Context? {
+      if succeeds
+          and (old above).is_true_of(state)
+          and state.tasks.row(id) is some(open)
+          and open.status is :waiting | :held(_)
+          and state.questionnaires.row(open.questionnaire_id) is some(buyer)
+          and leads.has_context(state, open, found, above.now)
+          and sorting.is_current(state, answer_id, buyer.scope, open.wording, found, above.now) {
+        result.suggestion?.answer.value.id == answer_id
+      }
+    }
   }
 
   stored = error.found(state.tasks.get(id))

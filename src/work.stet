@@ -9,6 +9,7 @@ import ./access
 import ./answer { Answer, AnswerText, Confirmation, Signature }
 import ./context { Context }
 import ./leads { Leads }
+import ./sorting
 import ./state { database, State, SubjectName }
 import ./taking { Advice }
 import ./task { Task }
@@ -120,7 +121,8 @@ fn save_confirmed(edit state: State, edit tx: Tx, id: Str, form: ConfirmForm) ->
       and has_terms(saved, old state, id, tx.now, form.valid_for_days, form.is_reusable)
   }
 
-  // Its holder can always confirm an answer in the library, unless its words were withdrawn there.
+  // Its holder can always confirm an answer in the library, unless its words were withdrawn there,
+  // or the question's current answer has other words.
   claim if (old state).tasks.row(id) is some(task)
       and task.status is :held(hold)
       and hold.expert_id == tx.user_id
@@ -129,13 +131,14 @@ fn save_confirmed(edit state: State, edit tx: Tx, id: Str, form: ConfirmForm) ->
       and (old state).questionnaires.row(task.questionnaire_id) is some(questionnaire)
       and (old state).answers.row(form.answer_id) is some(named)
       and named.standing is :approved {
+    (scope, asked) = (questionnaire.scope, task.wording)
     first_id = named.confirmation?.original_id else form.answer_id
-    fails == any wrong_id: Text {
-      (old state).answers.row(wrong_id) is some(wrong)
-        and wrong.scope == questionnaire.scope
-        and (wrong.confirmation?.original_id else wrong_id) == first_id
-        and is_kept_from(wrong, task.wording, hold.context)
-    }
+    fails
+      == (sorting.is_kept_out(old state, form.answer_id, scope, asked, hold.context)
+        or any current_id: Text {
+          sorting.is_current(old state, current_id, scope, asked, hold.context, tx.now)
+            and (old state).answers.row(current_id)?.text != (old state).answers.row(first_id)?.text
+        })
   }
 
   claim if succeeds and (old state).is_sound() { state.is_sound() }
@@ -176,14 +179,6 @@ fn confirmed_answer(state: State, by: Signature, id: Str, form: ConfirmForm) -> 
   answer.confirmation = Confirmation { signature: answer.written, original_id, source_id }
   answer.written = original.written
   answer
-}
-
-// Whether an answer was withdrawn plainly, or for only this question.
-spec fn is_kept_from(answer: Answer, wording: Str, context: Context) -> Bool {
-  is_narrow = answer.withdrawal?.narrow_id is not none
-  (is_narrow and answer.wording == wording and answer.context == context)
-    or (answer.standing is :withdrawn
-      and (not is_narrow or answer.withdrawal?.plain_id is not none))
 }
 
 spec fn answer_to(state: State, task_id: Str) -> Answer? {
