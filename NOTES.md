@@ -37,6 +37,8 @@
 16. An expert can answer each task in `follow_ups` straight away, if nothing else has changed.
 17. An answer that's given under a single buyer's answer never enters the library.
 18. No new part starts with the words that mark a follow-up, unless it's a follow-up's first part.
+19. While the library has a valid answer to a question, which may be confirmed there, that's the
+    suggestion of every identical task that needs an expert, and no other words are confirmed for one.
 
 ## Other rules
 - Identical questions can still need different answers. The expert who answers decides: an answer
@@ -83,7 +85,8 @@
 - A confirmed answer keeps its first author and date, and also shows who confirmed it and when. It
   has its own expiry, and is reused for its new wording, product and region.
 - An expert may confirm any answer that's in the library, but not one that was for a single buyer,
-  or has been withdrawn, or replaced by different words.
+  or has been withdrawn, or replaced by different words, or that rule 5 or 19 keeps out. Rule 19
+  also refuses a confirmation that would be for a single buyer, and comes after every other refusal.
 - Words aren't suggested or confirmed where they were withdrawn, even from another region's copy. An
   expert may still write them afresh, under their own name. A task that had them as its suggestion
   shows none, and is still sorted as `confirm` until a recheck.

@@ -52,6 +52,23 @@ pub spec fn is_reusable(
     and now < earlier.expires_at
 }
 
+// The id of the library's valid answer to exactly this question, if that may be confirmed there.
+pub fn current_answer(
+  state: State,
+  scope: Scope,
+  wording: Str,
+  context: Context?,
+  now: Moment,
+) -> Text? {
+  claim every id: Text {
+    (result == id) == is_current(state, id, scope, wording, context, now)
+  }
+
+  (id, answer) = try state.library_answer(scope, wording, try context)
+  if not answer.is_valid(now) { return none }
+  if state.is_barred(scope, wording, context, answer.original_id(id)) { none } else { id }
+}
+
 // Whether this is the library's valid answer to exactly that question, and may be confirmed there.
 pub spec fn is_current(
   state: State,

@@ -108,18 +108,20 @@ pub fn task(state: State, edit above: Leads, id: Str) -> TaskView {
   }
 
   if stored.needs_expert()
-      and stored.suggestion_id is some(suggestion_id)
-      and state.current_version(state.answer(suggestion_id)) is some((answer_id, current))
-      and not state.is_barred(
-        state.scope_of(stored),
-        stored.wording,
-        above.context_of(state, stored),
-        current.original_id(answer_id),
-      ) {
+      and suggestion_for(state, stored, above.context_of(state, stored), above.now)
+        is some(answer_id) {
     view.suggestion = library_entry(state, answer_id, above.now)
   }
 
   view
+}
+
+// The library may have changed since the task was sorted, and may even have answered it.
+fn suggestion_for(state: State, stored: Task, context: Context?, now: Moment) -> Text? {
+  scope = state.scope_of(stored)
+  if sorting.current_answer(state, scope, stored.wording, context, now) is some(id) { return id }
+  (id, closest) = try state.current_version(state.answer(try stored.suggestion_id))
+  if state.is_barred(scope, stored.wording, context, closest.original_id(id)) { none } else { id }
 }
 
 // A task as its holder sees it. Only they get its lead's answers, which can be very long.

@@ -168,6 +168,14 @@ fn confirmed_answer(state: State, by: Signature, id: Str, form: ConfirmForm) -> 
   }
 
   original = state.answer(original_id)
+  if sorting.current_answer(state, scope, task.wording, context, by.at) is some(current_id)
+      and state.answer(current_id).text != original.text {
+    fail error.conflict(
+      "The library has a different answer to this question. Confirm that one, or type a new one.",
+      code: "already_answered",
+    )
+  }
+
   copied = AnswerForm {
     text: original.text,
     valid_for_days: form.valid_for_days,
