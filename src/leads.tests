@@ -441,6 +441,24 @@ test "a narrow withdrawal keeps words from a follow-up only in that context" {
   })
 }
 
+test "a follow-up's withdrawn words are kept out only in its context, wherever they were typed" {
+  with_firm(firm => {
+    acme = firm.first_buyer()
+    _ = firm.ask([rest, describe], product: "desk")
+    _ = firm.write(rest, "Yes.")
+    desk_id = firm.write(describe, "AES-256.")
+    firm.withdraw(acme.answers("id")[1], each("", narrowly))
+    acme.recheck()
+    expect acme.column("sorted_as")[1] == "fresh"
+    expect office.confirm(firm.eve, firm.next(describe).id, desk_id).text_at("error") == "withdrawn"
+
+    birch = firm.ask([stored, describe])
+    _ = firm.write(stored, "Yes.")
+    expect birch.suggestion(1) == "AES-256."
+    expect office.confirm(firm.eve, firm.next(describe).id, desk_id).status() == 201
+  })
+}
+
 // ## When a lead's answer changes
 
 test "a follow-up's answer is stale once its lead's is withdrawn, and a recheck sorts both again" {

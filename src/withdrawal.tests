@@ -386,6 +386,88 @@ test "no body, an empty one and false all mean a plain withdrawal, and anything 
   })
 }
 
+// ## The same words, typed separately
+
+const rot13: Text = "Yes, with ROT13."
+
+fn Buyer.has_suggestion(self) -> Bool { @sam.get(@path).contains("suggestion") }
+
+fn is_kept_out(reply: Reply) -> Bool {
+  reply.status() == 409 and reply.text_at("error") == "withdrawn"
+}
+
+test "withdrawn words don't come back from another region, but may be typed afresh" {
+  with_firm(firm => {
+    (acme, birch) = (firm.ask(rest), firm.ask(rest, "us"))
+    (eu_id, us_id) = (acme.write(rot13), birch.write(rot13))
+    expect take_back(firm.eve, eu_id, each("", narrowly)).status() == 204
+    acme.recheck()
+    cedar = firm.ask(rest)
+    expect acme.task("sorted_as") == "fresh" and not acme.has_suggestion()
+    expect is_kept_out(acme.confirm(us_id)) and is_kept_out(acme.confirm(eu_id))
+
+    afresh_id = acme.write(rot13)
+    expect cedar.task("suggestion.id") == afresh_id
+    expect is_kept_out(cedar.confirm(us_id))
+    expect cedar.confirm(afresh_id).status() == 201
+    expect firm.ask(transit).confirm(us_id).status() == 201
+  })
+}
+
+test "a task that had them as its suggestion shows none, and a recheck finds the next best" {
+  with_firm(firm => {
+    same_id = firm.ask(rest, "us").write(rot13)
+    other_id = firm.ask(transit, "asia").write()
+    (acme, birch) = (firm.ask(rest), firm.ask(rest))
+    expect birch.task("suggestion.id") == same_id
+    form = json.object().put("text", rot13).finish()
+    task_id = claim_ids(firm.eve, "security", limit: 1)[0]
+    eu_id = firm.eve.post("/tasks/{task_id}/answer", form).text_at("id")
+    expect take_back(firm.eve, eu_id, each("", narrowly)).status() == 204
+    expect acme.status() == "withdrawn" and not birch.has_suggestion()
+    birch.recheck()
+    expect birch.task("suggestion.id") == other_id
+  })
+}
+
+test "words count as afresh only if they're typed for that question, since they were last withdrawn" {
+  with_firm(firm => {
+    buyers = List.filled_by(5, _ => firm.ask(rest))
+    expect take_back(firm.eve, buyers[0].write(), narrowly).status() == 204
+    expect is_kept_out(buyers[1].confirm(firm.ask(stored).write()))
+
+    afresh_id = buyers[1].write()
+    copy_id = firm.ask(transit, "us").confirm(afresh_id).text_at("id")
+    expect buyers[2].confirm(copy_id).status() == 201
+    expect take_back(firm.eve, buyers[3].write(), narrowly).status() == 204
+    expect is_kept_out(buyers[4].confirm(copy_id))
+  })
+}
+
+test "withdrawing a single buyer's answer keeps out only its own copies" {
+  with_firm(firm => {
+    (acme, us_id) = (firm.ask(rest), firm.ask(rest, "us").write())
+    expect take_back(firm.eve, acme.write(is_reusable: false), each("", narrowly)).status() == 204
+    acme.recheck()
+    expect acme.task("suggestion.id") == us_id and acme.confirm(us_id).status() == 201
+  })
+}
+
+test "the library's own answer is kept out if it's older than the withdrawal, and blocks no other" {
+  with_firm(firm => {
+    (named, twin) = (firm.ask(rest), firm.ask(rest))
+    (copied, spared, last) = (firm.ask(transit), firm.ask(transit), firm.ask(transit))
+    (named_id, twin_id) = (named.write(), twin.write())
+    expect copied.confirm(twin_id).status() == 201
+    spared_id = spared.write()
+    expect take_back(firm.eve, named_id).status() == 204
+    expect copied.status() == "withdrawn" and spared.status() == "valid"
+
+    expect not last.has_suggestion() and is_kept_out(last.confirm(spared_id))
+    expect last.confirm(firm.ask(dpa, "us").write("We will.")).status() == 201
+  })
+}
+
 // ## Who may withdraw a confirmation
 
 const dpa: Text = "Will you sign our DPA?"
