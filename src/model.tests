@@ -185,12 +185,29 @@ fn Model.reusable(self, part: ModelPart) -> Int? {
 }
 
 fn Model.is_wrong_for(self, part: ModelPart, original: Int) -> Bool {
+  @has_lost_copy(part, original) or @has_lost_words(part, original)
+}
+
+fn Model.has_lost_copy(self, part: ModelPart, original: Int) -> Bool {
   @answers.any(
     it => it.market == part.market
       and it.original == original
-      and (it.withdrawals.has(:plain)
-        or (it.is_withdrawn() and it.wording == part.wording and it.above == @above(part)))
+      and (it.withdrawals.has(:plain) or (it.is_withdrawn() and @is_for(part, it)))
   )
+}
+
+fn Model.has_lost_words(self, part: ModelPart, original: Int) -> Bool {
+  typed = @answers[original]
+  @answers.any(
+    it => it.is_reusable
+      and it.text == typed.text
+      and @is_for(part, it)
+      and it.withdrawals.any((_, count) => original < count or not @is_for(part, typed))
+  )
+}
+
+fn Model.is_for(self, part: ModelPart, given: ModelAnswer) -> Bool {
+  (given.market, given.wording) == (part.market, part.wording) and given.above == @above(part)
 }
 
 // The library's valid answer to a part, if that may be confirmed there.
@@ -367,6 +384,10 @@ fn Model.work(edit self, team: Office, expert: Expert, work: Work, is_taking: Bo
       is_in_library = is_current and source.is_reusable and not source.is_withdrawn()
       is_allowed = is_in_library and not @is_wrong_for(part, source.original)
       if is_in_library and not is_allowed { @note(part, "kept withdrawn words out") }
+      if is_in_library and not is_allowed and not @has_lost_copy(part, source.original) {
+        @events.add("kept out the same words")
+      }
+
       may_confirm = is_allowed and (@current(part)?.text else source.text) == source.text
       expect reply.contains("already_answered") == (is_allowed and not may_confirm)
       if is_allowed and not may_confirm { @note(part, "already answered") }
@@ -667,6 +688,8 @@ fn Model.expect_progress(self, team: Office, upload: ModelUpload) {
   for seen in json.decode<SeenSortings>(body).tasks {
     part = parts.first_where(it => it.id == seen.id and it.answer is none) else continue
     if @current(part) is some(current) { expect seen.suggestion?.id == current.id }
+    suggested = @answers.first_where(it => it.id == seen.suggestion?.id) else continue
+    expect not @is_wrong_for(part, suggested.original)
   }
 }
 
@@ -835,8 +858,24 @@ test "it agrees through a run of hasty answers, in which each kind of answer is 
   var rng = random.new(1)
   var steps = List<Step>()
   for _ in 0..12 { steps.append(hasty_day(edit rng)) }
+
+  // Drawn steps seldom get to a duplicate's confirmation, or to a copy for another market.
+  steps.append([
+    :upload(:desktop_eu, :owner, :owner),
+    :upload(:desktop_eu, :address, :backups),
+    :upload(:cloud_us, :backups, :backups),
+    :turn(:eve, :general, :paste(:brief)),
+    :turn(:eve, :general, :paste(:brief)),
+    :turn(:eve, :general, :confirm(0, :brief)),
+    :withdraw(2, :plain),
+    :turn(:eve, :general, :write(:brief)),
+    :turn(:eve, :general, :confirm(0, :brief)),
+    :withdraw(0, :plain),
+  ])
+
   with_office(team => {
     events = compare(team, steps).keys().sorted()
+    expect events.has("kept out the same words")
     expect events.filter(it => it.starts_with("spared") or it.starts_with("withdrew")) == [
       "spared a copy",
       "spared another question's copy",
@@ -898,6 +937,19 @@ test "it agrees through a run of follow-ups, whose leads expire, are withdrawn a
   ]
 
   for _ in 0..14 { steps.append(unsettled_days(edit rng)) }
+
+  // Nor do they often recheck a lead that has expired, and has the same words in the library again.
+  steps.append([
+    :upload_follow_ups(:desktop_eu, :late, :address, :backups, :owner),
+    :turn(:eve, :general, :write(:lasting)),
+    :turn(:eve, :general, :paste(:brief)),
+    :turn(:eve, :general, :write(:lasting)),
+    :wait_a_day,
+    :upload(:desktop_eu, :backups, :backups),
+    :turn(:eve, :general, :paste(:lasting)),
+    :recheck(1),
+  ])
+
   with_office(team => {
     events = compare(team, steps).keys().sorted()
     expect events.filter_map(it => it.strip_prefix("follow-up: ")) == [

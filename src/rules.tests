@@ -292,6 +292,24 @@ test "words that were withdrawn for only one question are kept from just that on
   expect broken_from(before, "fay", state => state.answers.put("new", elsewhere)) is none
 }
 
+// Returns the rule that's broken if Fay confirms this original, once Eve's has been withdrawn.
+fn broken_by_same_words(original_id: Text, original: Answer) -> Text? {
+  var before = sample_state()
+  expect before.answers.update("by eve", it => it.withdraw(each(:narrow, :plain), "2 withdrawal"))
+  before.answers.put(original_id, original)
+  confirmation = Confirmation { signature: answer_by("fay").written, original_id }
+  confirmed = Answer { ..answer_by("eve"), confirmation }
+  broken_from(before, "fay", state => state.add_answer("new", confirmed))
+}
+
+test "nor are the same words confirmed from another original, unless that was typed afresh" {
+  (rule, own) = ("words aren't confirmed where they were withdrawn", answer_by("eve"))
+  elsewhere = Answer { ..own, scope: Scope { ..cloud_in_eu, region: "us" } }
+  expect broken_by_same_words("1 before", own) == rule
+  expect broken_by_same_words("3 after", elsewhere) == rule
+  expect broken_by_same_words("3 after", own) is none
+}
+
 // Returns the rule that's broken if Fay confirms Eve's answer for "How?", which has this answer.
 fn broken_by_overruling(current: Answer) -> Text? {
   var before = sample_state()

@@ -79,26 +79,47 @@ pub spec fn is_current(
   now: Moment,
 ) -> Bool {
   is_reusable(state, id, scope, wording, context, now)
-    and not is_kept_out(state, id, scope, wording, context)
+    and not is_kept_out(state, original_of(state, id), scope, wording, context)
 }
 
-// Whether a copy of this answer was withdrawn there, plainly or for only that question.
+pub spec fn original_of(state: State, id: Str) -> Text {
+  state.answers.row(id)?.confirmation?.original_id else id
+}
+
+// Whether a withdrawal keeps an original, and all of its copies, from a question.
 pub spec fn is_kept_out(
   state: State,
-  id: Str,
+  original_id: Str,
   scope: Scope,
   wording: Str,
   context: Context?,
 ) -> Bool {
-  original_id = state.answers.row(id)?.confirmation?.original_id else id
   any wrong_id: Text {
     state.answers.row(wrong_id) is some(wrong)
       and wrong.scope == scope
-      and (wrong.confirmation?.original_id else wrong_id) == original_id
-      and is_kept_from(wrong, wording, context)
+      and (((wrong.confirmation?.original_id else wrong_id) == original_id
+          and is_kept_from(wrong, wording, context))
+        or (wrong.wording == wording
+          and wrong.context == context
+          and would_bring_back(state, original_id, wrong_id)))
   }
 }
 
+// Whether an original has the words of a withdrawn answer that wasn't for a single buyer, and
+// wasn't typed afresh for that answer's question.
+spec fn would_bring_back(state: State, original_id: Str, wrong_id: Str) -> Bool {
+  state.answers.row(original_id) is some(original)
+    and state.answers.row(wrong_id) is some(wrong)
+    and wrong.standing is :withdrawn
+    and wrong.withdrawal?.was_one_off != true
+    and original.text == wrong.text
+    and not (original.scope == wrong.scope
+      and original.wording == wrong.wording
+      and original.context == wrong.context
+      and original_id > (wrong.withdrawal?.plain_id else wrong.withdrawal?.narrow_id else wrong_id))
+}
+
+// Whether an answer was withdrawn plainly, or for only this question.
 spec fn is_kept_from(answer: Answer, wording: Str, context: Context?) -> Bool {
   is_narrow = answer.withdrawal?.narrow_id is not none
   (is_narrow and answer.wording == wording and answer.context == context)

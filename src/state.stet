@@ -9,6 +9,7 @@ import ./answer { Answer, Scope, Signature, Standing }
 import ./context { Context, no_context }
 import ./leads { Leads }
 import ./marking
+import ./sorting
 import ./task { Task }
 import ./wording
 
@@ -298,6 +299,8 @@ pub fn State.is_barred(
   context: Context?,
   original_id: Str,
 ) -> Bool {
+  claim result == sorting.is_kept_out(self, original_id, scope, wording, context)
+
   @is_withdrawn_for(scope, original_id)
     or @is_withdrawn_for_question(scope, wording, context, original_id)
 }

@@ -72,7 +72,8 @@ pub fn task(state: State, edit above: Leads, id: Str) -> TaskView {
       and not leads.is_complete_line(state, blocked.questionnaire_id, lead, above.now)
   }
 
-  // An expert is always shown the library's current answer to their question, if it has one.
+  // An expert is always shown the library's current answer to their question, if it has one, and
+  // never words that were withdrawn there.
   claim every answer_id: Text {
     every found: Context? {
       if succeeds
@@ -80,9 +81,13 @@ pub fn task(state: State, edit above: Leads, id: Str) -> TaskView {
           and state.tasks.row(id) is some(open)
           and open.status is :waiting | :held(_)
           and state.questionnaires.row(open.questionnaire_id) is some(buyer)
-          and leads.has_context(state, open, found, above.now)
-          and sorting.is_current(state, answer_id, buyer.scope, open.wording, found, above.now) {
-        result.suggestion?.answer.value.id == answer_id
+          and leads.has_context(state, open, found, above.now) {
+        if result.suggestion?.answer.value.id == answer_id {
+          original_id = sorting.original_of(state, answer_id)
+          not sorting.is_kept_out(state, original_id, buyer.scope, open.wording, found)
+        } else {
+          not sorting.is_current(state, answer_id, buyer.scope, open.wording, found, above.now)
+        }
       }
     }
   }

@@ -132,9 +132,9 @@ fn save_confirmed(edit state: State, edit tx: Tx, id: Str, form: ConfirmForm) ->
       and (old state).answers.row(form.answer_id) is some(named)
       and named.standing is :approved {
     (scope, asked) = (questionnaire.scope, task.wording)
-    first_id = named.confirmation?.original_id else form.answer_id
+    first_id = sorting.original_of(old state, form.answer_id)
     fails
-      == (sorting.is_kept_out(old state, form.answer_id, scope, asked, hold.context)
+      == (sorting.is_kept_out(old state, first_id, scope, asked, hold.context)
         or any current_id: Text {
           sorting.is_current(old state, current_id, scope, asked, hold.context, tx.now)
             and (old state).answers.row(current_id)?.text != (old state).answers.row(first_id)?.text
