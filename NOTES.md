@@ -16,7 +16,7 @@
 4. Only the expert who has claimed a question can answer it, and nobody takes it from them while
    their claim lasts, unless they lose the subject or the questionnaire is deleted.
 5. An answer's words, author and date are never changed, and nor is a person's name. A withdrawn
-   answer stays withdrawn, and its words aren't confirmed again for that product and region, or if
+   answer stays withdrawn, and its copies aren't confirmed again for that product and region, or if
    it was withdrawn for only one question, for that question there. One that's outside the library
    never enters it later.
 6. A reply isn't called complete while any part of a question lacks a valid answer.
@@ -39,6 +39,8 @@
 18. No new part starts with the words that mark a follow-up, unless it's a follow-up's first part.
 19. While the library has a valid answer to a question, which may be confirmed there, that's the
     suggestion of every identical task that needs an expert, and no other words are confirmed for one.
+20. Confirming never brings back words that were withdrawn for that question, unless they were for a
+    single buyer, or have been typed afresh for it.
 
 ## Other rules
 - Identical questions can still need different answers. The expert who answers decides: an answer
@@ -55,7 +57,8 @@
   follow-ups' answers are valid again, and claims on them can be used again.
 - A follow-up whose claim has run out is `blocked` while its lead is incomplete, and one whose claim
   lasts stays `claimed`.
-- While a follow-up is blocked it has no context, so no narrow withdrawal keeps a suggestion from it.
+- While a follow-up is blocked it has no context, so only a plain withdrawal of a copy keeps a
+  suggestion from it.
 - Only a follow-up has the fields `follows` and `lead_answers`. The latter lists the lead's valid
   answers as they are now, so it may be short or empty for a task that was claimed earlier.
 - Questionnaires and answers from before there were follow-ups have no leads, whatever their words.
@@ -85,11 +88,15 @@
 - A confirmed answer keeps its first author and date, and also shows who confirmed it and when. It
   has its own expiry, and is reused for its new wording, product and region.
 - An expert may confirm any answer that's in the library, but not one that was for a single buyer,
-  or has been withdrawn, or replaced by different words, or that rule 5 or 19 keeps out. Rule 19
+  or has been withdrawn, or replaced by different words, or that rule 5, 19 or 20 keeps out. Rule 19
   also refuses a confirmation that would be for a single buyer, and comes after every other refusal.
-- Words aren't suggested or confirmed where they were withdrawn, even from another region's copy. An
-  expert may still write them afresh, under their own name. A task that had them as its suggestion
-  shows none, and is still sorted as `confirm` until a recheck.
+- Words aren't suggested where rule 5 or 20 keeps them out. A task that had them as its suggestion
+  shows none, unless rule 19 gives it one, and is still sorted as `confirm` until a recheck.
+- Words are afresh if they were typed for that very question, product and region, after their latest
+  withdrawal there. That lets in only the new answer and its copies. An older answer with those words
+  that the withdrawal spared is still reused, but is neither suggested nor confirmed there.
+- Confirming words that rule 20 keeps out gets `withdrawn` and not `not_current`, even if it names the
+  withdrawn answer itself.
 - A duplicate's confirmations are those that go back to it as their original, and those for which an
   expert named it. Confirmations from before the latter was recorded count as their original's.
 - An answer may be withdrawn by whoever approved it, an expert in its subject, or the admin. They
@@ -107,7 +114,8 @@
   written afresh between them. A narrow one that follows a plain one is a repeat.
 - A withdrawal from before duplicates were covered stays as it was until it's repeated. That reaches
   only the duplicates that are older than the named answer and have left the library, since the data
-  doesn't say when it was made, or whether the answer was for a single buyer.
+  doesn't say when it was made, or whether the answer was for a single buyer. For rule 20, it counts
+  as a reusable answer that was withdrawn as soon as it was given.
 - An expert whose three days are up can still answer, until someone else claims or moves the
   question, or a recheck answers it from the library.
 - An expert who loses a subject or is dismissed gives up their claims in it at once.

@@ -72,6 +72,11 @@ pub fn Answer.withdraw(edit self, reach: Reach, withdrawal_id: Text) {
 // Whether it was for a single buyer, even if it has been withdrawn since.
 pub fn Answer.was_one_off(self) -> Bool { @withdrawal?.was_one_off else (@standing is :one_off) }
 
+// The id of its latest withdrawal. An older release kept none, so the answer's own id stands in.
+pub fn Answer.withdrawal_id(self, own_id: Str) -> Text {
+  @withdrawal?.plain_id else @withdrawal?.narrow_id else own_id
+}
+
 // The expert who vouches for it.
 pub fn Answer.approval(self) -> Signature { @confirmation?.signature else @written }
 

@@ -2,7 +2,7 @@
 import ./answer { Answer, Scope }
 import ./context { Context, no_context }
 import ./similarity { Finder }
-import ./state { general, State }
+import ./state { digest, general, State }
 import ./task { Status }
 
 // The status that a question starts with. It has no context while its lead is incomplete.
@@ -201,13 +201,22 @@ fn closest_answers(state: State, scope: Scope, questions: [Asked]) -> List<Text?
   finder = Finder(questions.map(it => it.wording))
   lead_finder = Finder(questions.map(it => it.lead_wording else ""))
   var best: List<(Fit, Text)?> = List.filled(questions.size, none)
+
+  // By a text's digest and a question's position, since thousands of answers may share a text.
+  var withdrawals = Map<(Text, Size), Text?>()
   for row in state.answers.all_by(it => it.library) {
     answer = row.value()
     (matches, original_id) = (finder.similar_to(answer.wording), answer.original_id(row.key()))
     if matches.is_empty() or state.is_withdrawn_for(scope, original_id) { continue }
 
-    // This is rare, and a lookup for each similar question would slow down every upload.
+    // These are rare, and a lookup for each similar question would slow down every upload.
     may_be_barred = state.is_withdrawn_for_some_question(scope, original_id)
+    lost_words: Text? = if state.has_withdrawn_words(scope, answer.text) {
+      digest(answer.text)
+    } else {
+      none
+    }
+
     lead_percents = answer.follows.last().map(lead => lead_finder.percents(lead))
     for similar in matches {
       Asked { wording, lead_wording, context } = questions[similar.position]
@@ -219,6 +228,16 @@ fn closest_answers(state: State, scope: Scope, questions: [Asked]) -> List<Text?
 
       its_fit = fit(answer, similar.percent, lead_percent, scope, questions[similar.position])
       if best[similar.position] is some((best_fit, _)) and its_fit <= best_fit { continue }
+      if lost_words is some(words) {
+        last = withdrawals.get_or_insert_by(
+          (words, similar.position),
+          () => state.last_withdrawal(scope, answer.text, wording, context),
+        )
+        if last is some(id) and not state.is_afresh(scope, wording, context, original_id, id) {
+          continue
+        }
+      }
+
       if may_be_barred and state.is_withdrawn_for_question(scope, wording, context, original_id) {
         continue
       }

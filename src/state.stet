@@ -1,7 +1,9 @@
 // The stored data. rules.stet has the rules that every change to it follows.
 part rules, soundness
 
+import codec
 import error
+import sha256
 import unicode
 import server/saved_state { Tx }
 import server/store
@@ -78,10 +80,25 @@ pub data AnswerIndexes {
   withdrawn_narrowly: store.Index<(Text, Text, Text, Text, Text)>,
 
   source: store.Index<(Text, Text, Text)>,  // confirmations, by product, region and source_id
+
+  // The withdrawn ones that weren't for a single buyer, by `words_key` and then withdrawal id.
+  withdrawn_words: store.Index<(Text, Text, Text, Text, Text, Text)>,
 }
 
 pub fn question_key(scope: Scope, asked: Str, context: Context) -> (Text, Text, Text, Text) {
   (scope.product, scope.region, wording.key(asked), context)
+}
+
+// An answer's text is too long for a key.
+pub fn digest(text: Str) -> Text { codec.hex(sha256.sha256(text)) }
+
+fn words_key(
+  scope: Scope,
+  text: Str,
+  asked: Str,
+  context: Context,
+) -> (Text, Text, Text, Text, Text) {
+  (scope.product, scope.region, digest(text), wording.key(asked), context)
 }
 
 pub AnswerIndexes is store.Indexes<Text, Answer> {
@@ -95,6 +112,11 @@ pub AnswerIndexes is store.Indexes<Text, Answer> {
     if answer.is_withdrawn(:plain) { @withdrawn.add(group) }
     if answer.withdrawal?.narrow_id is not none {
       @withdrawn_narrowly.add((group.0, group.1, group.2, asked.2, answer.context))
+    }
+
+    if answer.standing is :withdrawn and not answer.was_one_off() {
+      key = words_key(answer.scope, answer.text, answer.wording, answer.context)
+      @withdrawn_words.add((key.0, key.1, key.2, key.3, key.4, answer.withdrawal_id(id)))
     }
 
     if answer.confirmation?.source_id is some(source_id) {
@@ -291,6 +313,88 @@ pub fn State.is_withdrawn_for_some_question(self, scope: Scope, original_id: Str
   not @answers.all_by(it => it.withdrawn_narrowly).under(group).limit(1).keys().is_empty()
 }
 
+// Whether an answer with exactly this text was withdrawn there, for any question.
+pub fn State.has_withdrawn_words(self, scope: Scope, text: Str) -> Bool {
+  group = (scope.product, scope.region, digest(text))
+  not @answers.all_by(it => it.withdrawn_words).under(group).limit(1).keys().is_empty()
+}
+
+// The id of that text's latest withdrawal for this question. A single buyer's answer doesn't count.
+pub fn State.last_withdrawal(
+  self,
+  scope: Scope,
+  text: Str,
+  wording: Str,
+  context: Context?,
+) -> Text? {
+  claim if result is some(found) {
+    any id: Text {
+      @answers.row(id) is some(wrong)
+        and has_lost(wrong, scope, text, wording, context)
+        and wrong.withdrawal_id(id) == found
+    }
+  }
+
+  claim every id: Text {
+    if @answers.row(id) is some(wrong) and has_lost(wrong, scope, text, wording, context) {
+      result is some(found) and wrong.withdrawal_id(id) <= found
+    }
+  }
+
+  key = words_key(scope, text, wording, try context)
+  latest = @answers.all_by(it => it.withdrawn_words).under(key).reversed().limit(1).to_list()
+  (id, wrong) = try latest.first()
+  prove @answers.row(id) == wrong and wrong.standing is :withdrawn
+  prove words_key(wrong.scope, wrong.text, wrong.wording, wrong.context) == key
+  prove every other_id: Text {
+    if @answers.row(other_id) is some(other) and has_lost(other, scope, text, wording, context) {
+      other.withdrawal_id(other_id) <= wrong.withdrawal_id(id)
+    }
+  }
+
+  if (wrong.text, wrong.wording) != (text, wording) { panic("no two texts have the same key") }
+  wrong.withdrawal_id(id)
+}
+
+spec fn has_lost(wrong: Answer, scope: Scope, text: Str, wording: Str, context: Context?) -> Bool {
+  wrong.standing is :withdrawn
+    and wrong.withdrawal?.was_one_off != true
+    and wrong.scope == scope
+    and wrong.text == text
+    and wrong.wording == wording
+    and wrong.context == context
+}
+
+// Whether an original was typed for this question after that withdrawal.
+pub fn State.is_afresh(
+  self,
+  scope: Scope,
+  wording: Str,
+  context: Context?,
+  original_id: Str,
+  withdrawal_id: Str,
+) -> Bool {
+  original_id > withdrawal_id
+    and @answers.read(
+      original_id,
+      it => it.scope == scope and it.wording == wording and it.context == context,
+    ) == true
+}
+
+// Whether an original's text was withdrawn for this question, even from an answer that isn't one of
+// its copies, and it wasn't typed afresh.
+pub fn State.are_words_withdrawn(
+  self,
+  scope: Scope,
+  wording: Str,
+  context: Context?,
+  original_id: Str,
+) -> Bool {
+  @answers.get(original_id) is some(original)
+    and @last_withdrawal(scope, original.text, wording, context) is some(withdrawal_id)
+    and not @is_afresh(scope, wording, context, original_id, withdrawal_id)
+}
+
 // Whether either kind of withdrawal keeps an original's words from this question.
 pub fn State.is_barred(
   self,
@@ -303,6 +407,7 @@ pub fn State.is_barred(
 
   @is_withdrawn_for(scope, original_id)
     or @is_withdrawn_for_question(scope, wording, context, original_id)
+    or @are_words_withdrawn(scope, wording, context, original_id)
 }
 
 pub fn State.add_answer(edit self, id: Str, take answer: Answer) {

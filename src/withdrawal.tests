@@ -638,3 +638,10 @@ test "repeating an older release's withdrawal of a single buyer's answer spares 
   withdraw_as_admin(edit state, "!1", each(Reach.all))
   expect withdrawn_ids(state, :narrow) == ["!1"]
 }
+
+test "an older release's withdrawal keeps out the same words, unless they came after its answer" {
+  state = older_library([:replaced, :withdrawn, :approved])
+  scope = state.answer("!1").scope
+  expect state.is_barred(scope, rest, no_context, "!0")
+  expect not state.is_barred(scope, rest, no_context, "!2")
+}

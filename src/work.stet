@@ -152,7 +152,8 @@ fn confirmed_answer(state: State, by: Signature, id: Str, form: ConfirmForm) -> 
   context = access.claimed_context(state, task, by.at)
   source = error.found(state.answers.get(form.answer_id))
   (scope, original_id) = (state.scope_of(task), source.original_id(form.answer_id))
-  if state.is_withdrawn_for_question(scope, task.wording, context, original_id) {
+  if state.is_withdrawn_for_question(scope, task.wording, context, original_id)
+      or state.are_words_withdrawn(scope, task.wording, context, original_id) {
     fail error.conflict("Those words were withdrawn for this question.", code: "withdrawn")
   }
 
