@@ -1,11 +1,12 @@
 import error
 import json { Json }
 import random
+import tasks
 import server/saved_state
 import server/scenarios { day, Reply, TestClient, wait }
 import ./answer { Answer, Confirmation, Scope, Signature, Standing }
 import ./context { no_context }
-import ./office { claim_ids, confirm, with_office }
+import ./office { claim_ids, confirm, Office, with_office }
 import ./state { admin_role }
 
 with scenarios
@@ -465,6 +466,118 @@ test "the library's own answer is kept out if it's older than the withdrawal, an
 
     expect not last.has_suggestion() and is_kept_out(last.confirm(spared_id))
     expect last.confirm(firm.ask(dpa, "us").write("We will.")).status() == 201
+  })
+}
+
+// ## A large withdrawal that's refused
+
+// Eve has answered Acme's question, and confirmed that for each of Birch's.
+data Popular { team: Office, answer_id: Text, acme: Text, birch: Text }
+
+fn with_popular_answer(count: Int, scene: fn(Popular)) {
+  with_office(team => {
+    acme = team.upload([rest])
+    answer_id = office.answer(team.eve, claim_ids(team.eve, "security")[0], "Yes.").text_at("id")
+    birch = team.upload(List.filled_by(count, i => "Do you encrypt store {i} at rest?"))
+    for _ in 0..count.ceil_div(200) {
+      for task_id in claim_ids(team.eve, "security", limit: 200) {
+        expect confirm(team.eve, task_id, answer_id).status() == 201
+      }
+    }
+
+    scene(Popular { team, answer_id, acme, birch })
+  })
+}
+
+fn Popular.withdrawn_count(self) -> Int {
+  [@acme, @birch].sum(id => @team.reply(id).body.count(`"withdrawn"`))
+}
+
+fn Popular.eve_with(self, key: Str) -> TestClient { @team.eve.with_header("idempotency-key", key) }
+
+test "a large withdrawal with an empty or a used key changes nothing" {
+  set_time_limit(5m)
+  with_popular_answer(600, popular => {
+    team = popular.team
+
+    // The test client won't send an empty header, but HTTP trims this one.
+    odd = take_back(popular.eve_with(" "), popular.answer_id)
+    expect odd.status() == 400 and odd.text_at("error") == "odd_key"
+    expect popular.withdrawn_count() == 0
+
+    _ = team.upload([transit])
+    copy_id = confirm(team.eve, claim_ids(team.eve, "security")[0], popular.answer_id).text_at("id")
+    expect take_back(popular.eve_with("k1"), copy_id, narrowly).status() == 204
+    reused = take_back(popular.eve_with("k1"), copy_id)
+    expect reused.status() == 409 and reused.text_at("error") == "key_reused"
+    for id in [popular.acme, popular.birch] {
+      expect team.reply(id).json_at("is_complete") == "true"
+    }
+
+    for _ in 0..2 {
+      expect take_back(popular.eve_with("k2"), copy_id).status() == 204
+      expect popular.withdrawn_count() == 601
+    }
+  })
+}
+
+test "a large withdrawal that races another request for its key is done whole, or not at all" {
+  set_time_limit(5m)
+  with_popular_answer(batch_size + 1, popular => {
+    eve = popular.eve_with("k")
+    statuses = simulate(only: [], () => tasks.map_index(2, i => if i == 0 {
+      take_back(eve, popular.answer_id).status()
+    } else {
+      eve.post("/bundles", `{"subject":"general"}`).status()
+    }))
+
+    expect (statuses == [204, 409] and popular.withdrawn_count() == batch_size + 2)
+      or (statuses == [409, 200] and popular.withdrawn_count() == 0)
+  })
+}
+
+type Upset = loses_right | logs_out | is_dismissed
+
+test "a large withdrawal whose caller is stopped on the way gets a 5xx, and a repeat finishes it" {
+  set_time_limit(5m)
+  upset = each(Upset.all)
+  with_popular_answer(batch_size + 1, popular => {
+    (admin, fay) = (popular.team.admin, popular.team.fay)
+    path = "/people/{office.person_id(admin, "fay")}"
+
+    // The second request arrives while the first step is being saved.
+    scenarios.set_disk_fault(:slow(100ms))
+    statuses = tasks.map_index(2, i => {
+      if i == 0 {
+        return take_back(fay.with_header("idempotency-key", "k"), popular.answer_id).status()
+      }
+
+      wait(50ms)
+      match upset {
+        :loses_right => admin.put(path, `{"is_salesperson":false,"subjects":[]}`).status()
+        :logs_out => fay.post("/logout", "").status()
+        :is_dismissed => admin.delete(path).status()
+      }
+    })
+
+    expect statuses == [500, 204] and popular.withdrawn_count() == batch_size
+
+    expect office.join("fay", admin.post("{path}/invitation", "").text_at("code")).status() == 204
+    expect admin.put(path, `{"is_salesperson":false,"subjects":["security"]}`).status() == 204
+    again = office.log_in("fay").with_header("idempotency-key", "k")
+    expect take_back(again, popular.answer_id).status() == 204
+    expect popular.withdrawn_count() == batch_size + 2
+  })
+}
+
+test "repeating a large withdrawal with its key finishes it, wherever it was cut short" {
+  set_time_limit(5m)
+  with_popular_answer(batch_size + 1, popular => {
+    eve = popular.eve_with("k")
+    first = simulate(only: [:crash], () => take_back(eve, popular.answer_id))
+    if first.end is :status(204) { expect popular.withdrawn_count() == batch_size + 2 }
+    expect take_back(eve, popular.answer_id).status() == 204
+    expect popular.withdrawn_count() == batch_size + 2
   })
 }
 
