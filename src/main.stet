@@ -23,6 +23,9 @@ import ./withdrawal
 import ./work
 
 fn add_routes(edit router: http.Router<Text>) {
+  // A route that saves in several steps has to take the care that a withdrawal does.
+  claim never uses saved_state.Database.change except [withdrawal.add_routes]
+
   accounts.add_routes(edit router)
   people.add_routes(edit router)
   subjects.add_routes(edit router)

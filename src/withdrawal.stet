@@ -1,4 +1,5 @@
 // Withdrawing an answer that's wrong.
+import error
 import json { Json }
 import server/http { Request, Response, SignedIn }
 import server/saved_state { Tx }
@@ -25,6 +26,11 @@ fn withdraw(
   body: http.Body,
   form: http.Later<WithdrawForm>,
 ) -> Response {
+  // Once anything has been saved, it never gets a 4xx, which would say that nothing was.
+  claim if saved_state.Database.write returned _ or saved_state.Database.change returned _ {
+    if fails error.Error(failure) { failure.status >= 500 }
+  }
+
   is_narrow = not body.bytes.is_empty() and form.read().only_this_question
   reach: Reach = if is_narrow { :narrow } else { :plain }
 
