@@ -41,6 +41,7 @@
     suggestion of every identical task that needs an expert, and no other words are confirmed for one.
 20. Confirming never brings back words that were withdrawn for that question, unless they were for a
     single buyer, or have been typed afresh for it.
+21. A refused withdrawal withdraws nothing.
 
 ## Other rules
 - Identical questions can still need different answers. The expert who answers decides: an answer
@@ -107,9 +108,10 @@
   But by rule 5 it's no longer suggested or confirmed for that product and region.
 - Withdrawing an answer that went with another one is a repeat, if all of its copies have gone too.
   It reaches the duplicates that there were when it went, and spares words written since.
-- A withdrawal of more than 500 answers is made in several steps, the named one last. If that's cut
-  short, some are already withdrawn, and repeating the request finishes it. A repeat leaves alone
-  words that were written afresh after it had finished.
+- A withdrawal of more than 500 answers is made in several steps, the named one last. Its first step
+  uses up its `Idempotency-Key`. A repeat, with that key or without, takes the steps that are left,
+  and leaves alone words that were written afresh after it had finished.
+- A withdrawal gets a 5xx if its caller loses the right, or their session, after its first step.
 - A plain withdrawal that follows a narrow one isn't a repeat, so it also takes words that were
   written afresh between them. A narrow one that follows a plain one is a repeat.
 - A withdrawal from before duplicates were covered stays as it was until it's repeated. That reaches

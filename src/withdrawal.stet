@@ -40,17 +40,37 @@ fn withdraw(
     early_batches(state, id, reach, batch_size)
   })
 
-  for batch in batches {
-    database.change(caller, (state, tx) => {
-      access.check_may_withdraw(state, tx.user_id, tx.role, id, reach)
-      mark_withdrawn(edit state, edit tx, batch, reach)
-    })
-  }
+  // The first step takes the idempotency key, so a bad one is refused before anything has changed.
+  response = database.write(request, caller, (state, tx) => {
+    match batches.first() {
+      some(batch) => withdraw_batch(edit state, edit tx, id, reach, batch)
+      none => finish(edit state, edit tx, id, reach)
+    }
 
-  database.write(request, caller, (state, tx) => {
-    finish(edit state, edit tx, id, reach)
     http.empty(204)
   })
+
+  // The request that's being repeated may have been cut short after that step.
+  if response.is_repeat or not batches.is_empty() {
+    carry_on(caller, request, id, reach) catch e { fail e.as_partly_done() }
+  }
+
+  response
+}
+
+// Takes whatever steps are left of a withdrawal that has begun.
+fn carry_on(caller: SignedIn<Text>, request: Request, id: Str, reach: Reach) {
+  if database.read(request, state => ids_left(state, id, reach).is_empty()) { return }
+  for batch in database.read(request, state => early_batches(state, id, reach, batch_size)) {
+    database.change(caller, (state, tx) => withdraw_batch(edit state, edit tx, id, reach, batch))
+  }
+
+  database.change(caller, (state, tx) => finish(edit state, edit tx, id, reach))
+}
+
+fn withdraw_batch(edit state: State, edit tx: Tx, id: Str, reach: Reach, batch: [Text]) {
+  access.check_may_withdraw(state, tx.user_id, tx.role, id, reach)
+  mark_withdrawn(edit state, edit tx, batch, reach)
 }
 
 // All but the last batch of a withdrawal. The named answer is left for last, so that a withdrawal
