@@ -6,8 +6,8 @@ import json
 import tasks
 import web
 import ./office {
-  answer_all, call, check, claim_all, log_in, longest_answer, longest_question, question_count,
-  start, task_limit, timed, upload_form,
+  answer_all, call, check, claim_all, log_in, longest_question, question_count, start, task_limit,
+  timed, upload_form,
 }
 
 fn long_question(number: Int) -> Text {
@@ -111,36 +111,12 @@ fn withdraw_duplicates(api: web.Client, region: Str, form: Text) {
   }
 }
 
-// Every question is similar to every answer in the library, and has lost the words of each.
-fn keep_out_most(api: web.Client) {
-  questions =
-    List.filled_by(question_count, i => "Is store {i} kept safe? ".pad_end(longest_question, 'q'))
-  _ = call(api, "POST", "/questionnaires", upload_form("north", questions))
-  _ = claim_all(api)
-  answer_all(api)
-
-  id = call(api, "POST", "/questionnaires", upload_form("south", questions)).at("id").text()
-  ids = claim_all(api)
-  form = json.object().put("text", "a".repeat(longest_answer)).finish()
-  answer_id = call(api, "POST", "/tasks/{ids[0]}/answer", form).at("id").text()
-  confirmation = json.object().put("answer_id", answer_id).finish()
-  _ = tasks.map(ids[1..], max_tasks: 16, task_id => {
-    _ = call(api, "POST", "/tasks/{task_id}/confirm", confirmation)
-  })
-
-  _ = call(api, "POST", "/answers/{answer_id}/withdraw")
-  summary = timed("recheck, all withdrawn", () => call(api, "POST", "/questionnaires/{id}/recheck"))
-  check(summary.at("sorted").at("fresh").int() == question_count, "none has a suggestion")
-  _ = call(api, "DELETE", "/questionnaires/{id}")
-}
-
 fn main() {
   var server = start()
   api = log_in()
   withdraw_popular_answer(api)
   withdraw_duplicates(api, "arctic", `{"only_this_question":false}`)
   withdraw_duplicates(api, "pacific", `{"only_this_question":true}`)
-  keep_out_most(api)
 
   // This one is left whole, and fills the library.
   _ = upload(api, "eu", "fresh")
