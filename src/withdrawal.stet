@@ -50,18 +50,28 @@ fn withdraw(
     http.empty(204)
   })
 
-  // The request that's being repeated may have been cut short after that step.
+  // A repeat skips that step, though the request that it repeats may have been cut short.
   if response.is_repeat or not batches.is_empty() {
-    carry_on(caller, request, id, reach) catch e { fail e.as_partly_done() }
+    later = if response.is_repeat { batches[..] } else { batches[1..] }
+    carry_on(caller, request, id, reach, later) catch e { fail e.as_partly_done() }
   }
 
   response
 }
 
 // Takes whatever steps are left of a withdrawal that has begun.
-fn carry_on(caller: SignedIn<Text>, request: Request, id: Str, reach: Reach) {
-  if database.read(request, state => ids_left(state, id, reach).is_empty()) { return }
-  for batch in database.read(request, state => early_batches(state, id, reach, batch_size)) {
+fn carry_on(
+  caller: SignedIn<Text>,
+  request: Request,
+  id: Str,
+  reach: Reach,
+  batches: [List<Text>],
+) {
+  if batches.is_empty() and database.read(request, state => ids_left(state, id, reach).is_empty()) {
+    return
+  }
+
+  for batch in batches {
     database.change(caller, (state, tx) => withdraw_batch(edit state, edit tx, id, reach, batch))
   }
 
