@@ -331,21 +331,16 @@ test "an expert may confirm any answer for a follow-up, and a follow-up's for an
 const contract: Text = "Do you already have a contract with us?"
 const its_number: Text = "If yes, give its number."
 
-fn answer_for_one(expert: TestClient, task_id: Str, is_taking: Bool = false) -> Reply {
-  form =
-    json.object().put("text", "Yes.").put("is_reusable", false).put("take_follow_ups", is_taking)
-  expert.post("/tasks/{task_id}/answer", form.finish())
-}
-
 test "what's answered under a single buyer's answer isn't reused or suggested for the next buyer" {
   with_firm(firm => {
     acme = firm.ask([contract, its_number])
-    expect answer_for_one(firm.eve, firm.next(contract).id).status() == 201
+    expect answer(firm.eve, firm.next(contract).id, "Yes.", is_reusable: false).status() == 201
     _ = firm.write(its_number, "ACME-4471")
     expect acme.is_complete() and firm.library("text").is_empty()
 
     birch = firm.ask([contract, its_number])
-    reply = answer_for_one(firm.eve, firm.next(contract).id, is_taking: true)
+    reply =
+      answer(firm.eve, firm.next(contract).id, "Yes.", is_reusable: false, take_follow_ups: true)
     expect pluck(reply, "follow_ups", "question") == [its_number]
     expect not reply.contains("suggestion") and not birch.is_complete()
   })
@@ -358,11 +353,10 @@ test "one part of a lead that's for a single buyer is enough, however far above 
     (compound, signer) = ("Do you have a contract with us and a named contact?", "Who signed it?")
     acme = firm.upload([plain("1", compound), plain("2", describe), under("2", "3", signer)])
     ids = split_ids(firm.eve, firm.next(compound).id, parts.map(it => copy it))
-    expect answer_for_one(firm.eve, ids[private_at]).status() == 201
-    form = `{"text":"So.","is_reusable":true}`
-    expect firm.eve.post("/tasks/{ids[1 - private_at]}/answer", form).status() == 201
+    expect answer(firm.eve, ids[private_at], "Yes.", is_reusable: false).status() == 201
+    expect answer(firm.eve, ids[1 - private_at], "So.", is_reusable: true).status() == 201
     for question in [describe[..], signer] {
-      expect firm.eve.post("/tasks/{firm.next(question).id}/answer", form).status() == 201
+      expect answer(firm.eve, firm.next(question).id, "So.", is_reusable: true).status() == 201
     }
 
     expect acme.is_complete() and firm.library("question") == [parts[1 - private_at]]
@@ -374,7 +368,7 @@ test "a confirmation there is for a single buyer too, even if the lead in betwee
     birch = firm.upload([plain("1", rest), plain("2", describe), under("2", "3", "Which keys?")])
     lead_id = firm.next(rest).id
     aes_id = firm.first_buyer().answers("id")[1]
-    expect answer_for_one(firm.eve, lead_id).status() == 201
+    expect answer(firm.eve, lead_id, "Yes.", is_reusable: false).status() == 201
     birch.recheck()
     expect birch.column("sorted_as")[1] == "reuse"
 
@@ -502,8 +496,8 @@ test "a recheck keeps a stale answer only if its lead gets the same words again"
   with_firm(firm => {
     acme = firm.ask([rest, describe])
     _ = firm.write(rest, "Yes.", days: 1)
-    form = `{"text":"With Acme's own key.","is_reusable":false}`
-    expect firm.eve.post("/tasks/{firm.next(describe).id}/answer", form).status() == 201
+    id = firm.next(describe).id
+    expect answer(firm.eve, id, "With Acme's own key.", is_reusable: false).status() == 201
     wait(day)
     _ = firm.ask([rest])
     _ = firm.write(rest, text)

@@ -1,5 +1,5 @@
 // Helpers for the tests that run the real server on a simulated network, disk and clock.
-import json
+import json { Json }
 import server/scenarios { Reply, TestClient, anonymous, as_user }
 import ./main
 
@@ -56,7 +56,7 @@ pub fn with_office(scene: fn(Office)) {
   })
 }
 
-data Line is json.Json { number: Text, text: Text }
+data Line is Json { number: Text, text: Text }
 
 // The questions are numbered Q1, Q2 and so on.
 pub fn upload_form(questions: [Text], product: Str = "cloud", region: Str = "eu") -> Text {
@@ -92,9 +92,37 @@ pub fn claim_ids(client: TestClient, subject: Str = "general", limit: Int = 25) 
   pluck(client.post("/bundles", form.finish()), "tasks", "id")
 }
 
-pub fn answer(client: TestClient, task_id: Str, text: Str, days: Int = 365) -> Reply {
-  form = json.object().put("text", text).put("valid_for_days", days)
-  client.post("/tasks/{task_id}/answer", form.finish())
+// A field that's none isn't sent, so the server's default applies.
+data SentAnswer is Json {
+  text: Text? = none,
+  answer_id: Text? = none,
+  valid_for_days: Int?,
+  is_reusable: Bool?,
+  take_follow_ups: Bool?,
+}
+
+pub fn answer(
+  client: TestClient,
+  task_id: Str,
+  text: Text,
+  days: Int? = none,
+  is_reusable: Bool? = none,
+  take_follow_ups: Bool? = none,
+) -> Reply {
+  form = SentAnswer { text, valid_for_days: days, is_reusable, take_follow_ups }
+  client.post("/tasks/{task_id}/answer", json.encode(form))
+}
+
+pub fn confirm(
+  client: TestClient,
+  task_id: Str,
+  answer_id: Text,
+  days: Int? = none,
+  is_reusable: Bool? = none,
+  take_follow_ups: Bool? = none,
+) -> Reply {
+  form = SentAnswer { answer_id, valid_for_days: days, is_reusable, take_follow_ups }
+  client.post("/tasks/{task_id}/confirm", json.encode(form))
 }
 
 pub fn Office.reply(self, questionnaire_id: Str) -> Reply {
@@ -117,10 +145,6 @@ pub fn Office.approve(
   reply = answer(@eve, claim_ids(@eve, @column(id, "subject")[0])[0], text, days)
   expect reply.status() == 201
   reply
-}
-
-pub fn confirm(client: TestClient, task_id: Str, answer_id: Str) -> Reply {
-  client.post("/tasks/{task_id}/confirm", json.object().put("answer_id", answer_id).finish())
 }
 
 // Splits a task, and returns the ids of its parts.

@@ -51,8 +51,8 @@ test "an answer is reused until it expires" {
 test "an answer for just one buyer isn't reused" {
   with_office(team => {
     id = team.upload([asked])
-    form = `{"text":"Not Acme's.","is_reusable":false}`
-    expect team.eve.post("/tasks/{claim_ids(team.eve)[0]}/answer", form).status() == 201
+    expect answer(team.eve, claim_ids(team.eve)[0], "Not Acme's.", is_reusable: false).status()
+      == 201
     expect team.reply(id).json_at("is_complete") == "true"
     expect team.column(team.upload([asked]), "sorted_as") == ["fresh"]
   })

@@ -2,7 +2,7 @@ import json { Json }
 import tasks
 import server/scenarios { day, Reply, TestClient, wait }
 import ./answer { Answer, Scope, Signature }
-import ./office { claim_ids, pluck, split_ids }
+import ./office { claim_ids, confirm, pluck, split_ids }
 import ./sample_firm {
   breach, bundle, describe, Firm, plain, rest, SeenTask, tasks_in, under, with_firm,
 }
@@ -12,16 +12,6 @@ with scenarios
 
 const since_when: Text = "If so, since when?"
 const keys: Text = "Who holds the keys?"
-
-fn answer_taking(expert: TestClient, task_id: Str, text: Str = "Yes.") -> Reply {
-  form = json.object().put("text", text).put("take_follow_ups", true)
-  expert.post("/tasks/{task_id}/answer", form.finish())
-}
-
-fn confirm_taking(expert: TestClient, task_id: Str, answer_id: Str) -> Reply {
-  form = json.object().put("answer_id", answer_id).put("take_follow_ups", true)
-  expert.post("/tasks/{task_id}/confirm", form.finish())
-}
 
 data SeenAnswer is Json { follow_ups: List<SeenTask> }
 
@@ -39,7 +29,7 @@ fn queue_size(expert: TestClient) -> Int { expert.get("/queue").int_at("subjects
 test "an expert takes the follow-ups with their answer, and answers them with no new bundle" {
   with_firm(firm => {
     acme = firm.ask([rest, describe, since_when])
-    reply = answer_taking(firm.eve, firm.next(rest).id)
+    reply = office.answer(firm.eve, firm.next(rest).id, "Yes.", take_follow_ups: true)
     expect reply.text_at("text") == "Yes." and questions_in(reply) == [describe, since_when]
     expect pluck(reply, "follow_ups", "status") == ["claimed", "claimed"]
     expect pluck(reply, "follow_ups", "holder") == ["eve", "eve"]
@@ -59,14 +49,16 @@ test "nothing is taken by a refused answer, without the option, or if nothing fo
   with_firm(firm => {
     acme = firm.ask([rest, describe])
     id = firm.next(rest).id
-    refusal = answer_taking(firm.fay, id)
+    refusal = office.answer(firm.fay, id, "Yes.", take_follow_ups: true)
     expect refusal.status() == 409 and refusal.text_at("error") == "not_held"
     expect acme.column("status") == ["claimed", "blocked"]
 
     reply = firm.eve.post("/tasks/{id}/answer", form)
     expect reply.status() == 201 and not reply.contains("follow_ups")
     expect acme.column("status") == ["answered", "waiting"]
-    expect answer_taking(firm.eve, firm.next(describe).id).json_at("follow_ups") == "[]"
+    expect office.answer(firm.eve, firm.next(describe).id, "Yes.", take_follow_ups: true)
+        .json_at("follow_ups")
+      == "[]"
   })
 }
 
@@ -74,7 +66,8 @@ test "a follow-up in another subject goes on waiting" {
   with_firm(firm => {
     legal = sample_firm.Asked { ..plain("3", "If so, will you warrant it?"), subject: "legal" }
     acme = firm.upload([plain("1", rest), plain("2", describe), legal])
-    expect questions_in(answer_taking(firm.eve, firm.next(rest).id)) == [describe]
+    expect questions_in(office.answer(firm.eve, firm.next(rest).id, "Yes.", take_follow_ups: true))
+      == [describe]
     expect acme.column("status")[2] == "waiting" and queue_size(firm.lee) == 1
   })
 }
@@ -84,9 +77,11 @@ test "follow-ups come with the answer to their lead's last part" {
     compound: Text = "Do you encrypt data at rest and in transit?"
     acme = firm.ask([compound, describe])
     ids = split_ids(firm.eve, firm.next(compound).id, [rest, "Do you encrypt data in transit?"])
-    expect answer_taking(firm.eve, ids[0]).json_at("follow_ups") == "[]"
+    expect office.answer(firm.eve, ids[0], "Yes.", take_follow_ups: true).json_at("follow_ups")
+      == "[]"
     expect acme.column("status")[3] == "blocked"
-    [task] = follow_ups(answer_taking(firm.eve, ids[1], "Always.")) else panic("it has one")
+    [task] = follow_ups(office.answer(firm.eve, ids[1], "Always.", take_follow_ups: true))
+      else panic("it has one")
     expect task.question == describe and task.lead_answers == ["Yes.", "Always."]
   })
 }
@@ -97,8 +92,8 @@ test "a follow-up that the library can answer is reused, and its own follow-ups 
     birch = firm.upload([plain("1", rest), plain("2", describe), under("2", "3", keys)])
     yes_id = firm.write(rest, "Yes.")
     _ = firm.write(describe, "AES-256.")
-    [task] =
-      follow_ups(confirm_taking(firm.eve, firm.next(rest).id, yes_id)) else panic("it has one")
+    [task] = follow_ups(confirm(firm.eve, firm.next(rest).id, yes_id, take_follow_ups: true))
+      else panic("it has one")
     expect task.question == keys and task.lead_answers == ["AES-256."]
     expect birch.column("sorted_as")[1] == "reuse"
     expect birch.column("status") == ["answered", "answered", "claimed"]
@@ -111,7 +106,7 @@ test "a follow-up that's taken gets the suggestion for its new context" {
     firm.answer_both_ways()
     phone = firm.ask([rest, describe], product: "phone")
     expect phone.column("status")[1] == "blocked" and phone.suggestion(1) == "Not applicable."
-    reply = answer_taking(firm.eve, firm.next(rest).id)
+    reply = office.answer(firm.eve, firm.next(rest).id, "Yes.", take_follow_ups: true)
     expect pluck(reply, "follow_ups", "suggestion.text") == ["AES-256."]
   })
 }
@@ -123,7 +118,7 @@ fn controls(count: Int) -> List<Text> {
 test "an expert takes the first 25, and the rest go on waiting" {
   with_firm(firm => {
     acme = firm.ask([rest] + controls(30))
-    reply = answer_taking(firm.eve, firm.next(rest).id)
+    reply = office.answer(firm.eve, firm.next(rest).id, "Yes.", take_follow_ups: true)
     expect pluck(reply, "follow_ups", "number") == List.filled_by(25, i => "{i + 2}")
     expect acme.column("status")[26..] == List.filled(5, "waiting") and queue_size(firm.fay) == 5
   })
@@ -136,7 +131,8 @@ test "the buyer's order counts for more than depth, and follow-ups past the 25th
     birch = firm.upload(first + (controls(26) + [describe]).map(text => under("1", "4", text)))
     _ = firm.write(rest, "Yes.")
     _ = firm.write(describe, "AES-256.")
-    expect questions_in(answer_taking(firm.eve, firm.next(rest).id)) == [keys] + controls(24)
+    expect questions_in(office.answer(firm.eve, firm.next(rest).id, "Yes.", take_follow_ups: true))
+      == [keys] + controls(24)
     expect birch.column("status")[27..] == ["waiting", "waiting", "answered"]
   })
 }
@@ -146,8 +142,9 @@ test "the follow-ups of a lead that was complete already aren't taken" {
     acme = firm.ask([breach, rest, describe, "If not, why?"])
     ids = bundle(firm.eve).map(it => it.id)
     expect office.answer(firm.eve, ids[1], "Yes.").status() == 201
-    expect questions_in(answer_taking(firm.eve, ids[0])).is_empty()
-    expect questions_in(answer_taking(firm.eve, firm.claim_first())).is_empty()
+    expect questions_in(office.answer(firm.eve, ids[0], "Yes.", take_follow_ups: true)).is_empty()
+    expect questions_in(office.answer(firm.eve, firm.claim_first(), "Yes.", take_follow_ups: true))
+      .is_empty()
     expect acme.column("status")[3] == "waiting"
   })
 }
@@ -155,7 +152,8 @@ test "the follow-ups of a lead that was complete already aren't taken" {
 test "a taken follow-up is claimed for three days" {
   with_firm(firm => {
     _ = firm.ask([rest, describe])
-    ids = follow_ups(answer_taking(firm.eve, firm.next(rest).id)).map(it => it.id)
+    ids = follow_ups(office.answer(firm.eve, firm.next(rest).id, "Yes.", take_follow_ups: true))
+      .map(it => it.id)
     wait(3 * day - 1m)
     expect claim_ids(firm.fay, "security").is_empty()
     wait(1m)
@@ -172,7 +170,7 @@ test "a claim that lasts is left alone, and one that has run out is taken in the
     firm.withdraw(yes_id)
     acme.recheck()
     wait(days * day)
-    taken = questions_in(answer_taking(firm.eve, firm.next(rest).id, "No."))
+    taken = questions_in(office.answer(firm.eve, firm.next(rest).id, "No.", take_follow_ups: true))
     expect taken.size == if days == 3 { 1 } else { 0 }
     expect office.answer(firm.eve, id, "Not applicable.").status()
       == if days == 3 { 201 } else { 409 }
@@ -193,7 +191,8 @@ test "a follow-up that the expert passed on is sorted but not taken, and a stran
     // This recheck reopens the lead, and blocks the others.
     firm.withdraw(yes_id)
     acme.recheck()
-    expect questions_in(answer_taking(firm.eve, firm.next(rest).id)).is_empty()
+    expect questions_in(office.answer(firm.eve, firm.next(rest).id, "Yes.", take_follow_ups: true))
+      .is_empty()
     expect acme.column("status") == ["answered", "stranded", "answered", "waiting"]
   })
 }
@@ -204,7 +203,9 @@ test "a taken follow-up can be answered, whatever characters it's made of" {
     questions = [plain("1", rest), under("1", "2", odd[0]), under("1", "3", odd[1])]
     product = "\u{1}".repeat(200)
     _ = firm.upload(questions, product)
-    for i, task in follow_ups(answer_taking(firm.eve, firm.next(rest).id)) {
+    for i, task in follow_ups(
+      office.answer(firm.eve, firm.next(rest).id, "Yes.", take_follow_ups: true)
+    ) {
       expect office.answer(firm.eve, task.id, "Answer {i}").status() == 201
     }
 
@@ -264,7 +265,13 @@ test "of two experts who answer a lead's last parts at once, one takes its follo
     _ = firm.write(describe, "Only backups.", days: 999)
 
     experts = [firm.eve, firm.fay]
-    replies = simulate(only: [], () => tasks.map_index(2, i => answer_taking(experts[i], ids[i])))
+    replies = simulate(
+      only: [],
+      () => tasks.map_index(
+        2,
+        i => office.answer(experts[i], ids[i], "Yes.", take_follow_ups: true),
+      ),
+    )
     expect replies.map(it => follow_ups(it).size).sorted() == [0, 1]
     expect phone.suggestion(3) == "Only backups."
     for i, reply in replies {
@@ -282,7 +289,7 @@ test "no colleague gets between an answer and its follow-ups" {
     acme = firm.ask([rest, describe, since_when])
     id = firm.next(rest).id
     counts = simulate(only: [], () => tasks.map_index(3, i => match i {
-      0 => follow_ups(answer_taking(firm.eve, id)).size
+      0 => follow_ups(office.answer(firm.eve, id, "Yes.", take_follow_ups: true)).size
       1 => bundle(firm.fay).size
       else => {
         acme.recheck()
@@ -316,8 +323,8 @@ test "whatever fails, an answer and its claims are saved together, and a retry g
 
 fn settle_taking(expert: TestClient, task_id: Str, is_confirmation: Bool, yes_id: Str) -> Reply {
   if is_confirmation {
-    confirm_taking(expert, task_id, yes_id)
+    confirm(expert, task_id, yes_id, take_follow_ups: true)
   } else {
-    answer_taking(expert, task_id)
+    office.answer(expert, task_id, "Yes.", take_follow_ups: true)
   }
 }

@@ -1,4 +1,3 @@
-import json
 import tasks
 import server/scenarios { day, wait }
 import ./office { answer, claim_ids, pass, pluck, with_office }
@@ -122,8 +121,7 @@ test "an answer for just one buyer can't be confirmed, even if the library has t
   with_office(team => {
     _ = team.upload(List.filled(3, "Why?"))
     ids = claim_ids(team.eve)
-    form = `{"text":"Because.","is_reusable":false}`
-    one_off_id = team.eve.post("/tasks/{ids[0]}/answer", form).text_at("id")
+    one_off_id = answer(team.eve, ids[0], "Because.", is_reusable: false).text_at("id")
     expect office.confirm(team.eve, ids[2], one_off_id).status() == 409
     expect answer(team.eve, ids[1], "Because.").status() == 201
     expect office.confirm(team.eve, ids[2], one_off_id).status() == 409
@@ -134,7 +132,7 @@ test "an answer or a confirmation lasts a year unless its expert says otherwise"
   with_office(team => {
     _ = team.upload(["Why?", "Why?"])
     ids = claim_ids(team.eve)
-    written = team.eve.post("/tasks/{ids[0]}/answer", `{"text":"Because."}`)
+    written = answer(team.eve, ids[0], "Because.")
     expect written.text_at("expires_at").starts_with("2028-02-29")
     wait(day)
     confirmed = office.confirm(team.eve, ids[1], written.text_at("id"))
@@ -202,16 +200,14 @@ test "that refusal comes last, spares the same words, and ends when the library'
     )
     id = team.upload(List.filled(4, breach))
     ids = claim_ids(team.eve)
-    form = `{"text":"Not Acme's.","is_reusable":false}`
-    one_off_id = team.eve.post("/tasks/{ids[0]}/answer", form).text_at("id")
+    one_off_id = answer(team.eve, ids[0], "Not Acme's.", is_reusable: false).text_at("id")
     expect answer(team.eve, ids[1], "Yes.", days: 1).status() == 201
     expect office.confirm(team.fay, ids[2], no_id).text_at("error") == "not_held"
     expect office.confirm(team.eve, ids[2], one_off_id).text_at("error") == "not_current"
 
-    for_one = json.object().put("answer_id", no_id).put("is_reusable", false).finish()
-    expect team.eve.post("/tasks/{ids[2]}/confirm", for_one).text_at("error") == "already_answered"
-    briefly = json.object().put("answer_id", yes_id).put("valid_for_days", 1).finish()
-    expect team.eve.post("/tasks/{ids[2]}/confirm", briefly).status() == 201
+    expect office.confirm(team.eve, ids[2], no_id, is_reusable: false).text_at("error")
+      == "already_answered"
+    expect office.confirm(team.eve, ids[2], yes_id, days: 1).status() == 201
 
     wait(day)
     expect team.sam.get("/questionnaires/{id}").text_at("tasks.3.suggestion.id") == yes_id
