@@ -1,14 +1,17 @@
 import json { Json }
 import tasks
 import server/scenarios { day, Reply, TestClient, wait }
-import ./office { answer, pluck, split_ids }
-import ./sample_firm {
-  Asked, breach, bundle, Buyer, describe, plain, rest, stored, tasks_in, under, with_firm,
-}
+import ./office { answer, Asked, Buyer, plain, pluck, split_ids, under }
+import ./sample_firm { breach, bundle, describe, rest, stored, tasks_in, with_firm }
 
 with scenarios
 
 // ## Marking
+
+// The wordings above each task, joined by slashes, or "-" if it shows none.
+fn Buyer.leads(self) -> List<Text> {
+  tasks_in(@progress()).map(task => task.follows.map(it => it.join("/")) else "-")
+}
 
 test "a follow-up names the nearest earlier question with that number" {
   with_firm(firm => {
@@ -73,7 +76,7 @@ test "a follow-up is blocked until its lead is answered, and then comes with tha
     follow_up = firm.next(describe)
     expect follow_up.follows == [rest] and follow_up.lead_answers == ["Yes."]
     expect tasks_in(firm.eve.get("/tasks")) == [follow_up]
-    expect not firm.sam.get(acme.path).contains("lead_answers")
+    expect not acme.progress().contains("lead_answers")
     expect answer(firm.eve, follow_up.id, "AES-256.").status() == 201
     expect acme.is_complete()
   })
@@ -213,7 +216,7 @@ test "one upload or recheck reuses a whole chain, but only if all that's above i
     ]
     (_, birch) = (firm.upload([plain("1", rest)] + below), firm.upload([plain("1", rest)] + below))
     for question in [rest, "How?", "Why?", "When?"] {
-      id = office.claim_ids(firm.eve, "security", limit: 1)[0]
+      id = office.claim_ids(firm.eve, limit: 1)[0]
       expect answer(firm.eve, id, "About {question}").status() == 201
     }
 
@@ -246,7 +249,7 @@ test "a follow-up's suggestion is an answer that was given under a similar lead"
     for _ in 0..2 {
       expect cedar.column("sorted_as") == ["confirm", "confirm"]
       expect cedar.suggestion(1) == "AES-256."
-      expect firm.sam.get(cedar.path).json_at("tasks.1.suggestion.follows") == json.encode([rest])
+      expect cedar.progress().json_at("tasks.1.suggestion.follows") == json.encode([rest])
       cedar.recheck()
     }
 
@@ -555,7 +558,7 @@ test "a follow-up isn't left valid if its lead's answer is withdrawn while it's 
     })
 
     for id in pluck(firm.sam.get("/questionnaires"), "questionnaires", "id") {
-      buyer = Buyer { sam: firm.sam, path: "/questionnaires/{id}" }
+      buyer = Buyer { sam: firm.sam, id }
       expect not buyer.reply().contains(`"valid"`)
       expect buyer.column("status")[1..].all(it => it is "outdated" | "blocked" | "claimed")
     }

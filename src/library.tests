@@ -24,7 +24,7 @@ test "a search finds a question as the buyer spaced it, and an answer as it was 
 
 test "the library lists neither replaced answers nor those for a single buyer" {
   with_office(team => {
-    _ = team.upload(List.filled(3, "Why?"))
+    _ = team.ask(List.filled(3, "Why?"))
     ids = claim_ids(team.eve)
     for i, form in [
       `{"text":"Old."}`,

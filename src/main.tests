@@ -4,7 +4,7 @@ import tasks
 import server/access_test { Customer }
 import server/request_search
 import server/scenarios { day, Reply, TestClient, wait }
-import ./office { answer, claim_ids, log_in, Office, pluck, split_ids, with_office, with_server }
+import ./office { answer, claim_ids, log_in, Office, split_ids, with_office, with_server }
 
 with scenarios
 
@@ -59,7 +59,7 @@ fn post_once(client: TestClient, path: Str, body: Str) -> Reply {
 test "whatever fails, acknowledged work is kept, and a retry doesn't do it twice" {
   set_time_limit(5m)
   with_office(team => {
-    id = team.upload(["A?", "B and C?", "D?"])
+    acme = team.ask(["A?", "B and C?", "D?"])
     ids = claim_ids(team.eve)
     writes: List<(TestClient, Text, Text)> = [
       (team.sam, "/questionnaires", office.upload_form(["E?", "F?"])),
@@ -76,9 +76,9 @@ test "whatever fails, acknowledged work is kept, and a retry doesn't do it twice
       if firsts[i].end is :status(201) { expect retry.body == firsts[i].body }
     }
 
-    listed = pluck(team.sam.get("/questionnaires"), "questionnaires", "id")
-    expect listed.size == 2 and team.column(listed[0], "question") == ["E?", "F?"]
-    expect team.column(id, "status") == ["answered", "split", "claimed", "claimed", "waiting"]
-    expect team.sam.get("/questionnaires/{id}").json_at("tasks.4.passed_by") == `["eve"]`
+    listed = team.buyers()
+    expect listed.size == 2 and listed[0].column("question") == ["E?", "F?"]
+    expect acme.column("status") == ["answered", "split", "claimed", "claimed", "waiting"]
+    expect acme.progress().json_at("tasks.4.passed_by") == `["eve"]`
   })
 }

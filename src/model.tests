@@ -599,7 +599,7 @@ fn Model.take_step(edit self, team: Office, step: Step) {
     :delete(pick) => {
       id = @uploads.remove(picked(pick, @uploads.size) else return).id
       expect team.sam.delete("/questionnaires/{id}").status() == 204
-      expect team.reply(id).status() == 404
+      expect team.buyer(id).reply().status() == 404
       @parts.retain(it => it.upload_id != id)
     }
     :wait_a_day => {
@@ -634,7 +634,7 @@ fn Model.is_complete(self, parts: [ModelPart]) -> Bool {
 }
 
 fn Model.expect_reply(self, team: Office, upload: ModelUpload) {
-  reply = json.decode<SeenReply>(team.reply(upload.id).body)
+  reply = json.decode<SeenReply>(team.buyer(upload.id).reply().body)
   parts = @parts.filter(it => it.upload_id == upload.id)
   expect reply.is_complete == @is_complete(parts)
   expect reply.lines.map(it => it.question) == upload.wordings.map(as_asked)

@@ -56,23 +56,93 @@ pub fn with_office(scene: fn(Office)) {
   })
 }
 
-data Line is Json { number: Text, text: Text }
+// ## Uploading
 
-// The questions are numbered Q1, Q2 and so on.
-pub fn upload_form(questions: [Text], product: Str = "cloud", region: Str = "eu") -> Text {
-  lines = List.filled_by(questions.size, i => Line { number: "Q{i + 1}", text: questions[i] })
+pub data Asked is Json { number: Text, text: Text, subject: Text? = none, follows: Text? = none }
+
+pub fn plain(number: Str, text: Str) -> Asked { Asked { number, text, subject: "security" } }
+pub fn under(lead: Str, number: Str, text: Str) -> Asked { Asked { number, text, follows: lead } }
+
+// The questions are numbered Q1, Q2 and so on. Those that start with "If" have no subject.
+fn numbered(texts: [Text], subject: Text?) -> List<Asked> {
+  List.filled_by(texts.size, i => Asked {
+    number: "Q{i + 1}",
+    text: texts[i],
+    subject: if texts[i].lower_ascii().starts_with("if ") { none } else { subject },
+  })
+}
+
+fn form_of(questions: List<Asked>, product: Str, region: Str) -> Text {
   json.object()
     .put("buyer", "Acme")
     .put("product", product)
     .put("region", region)
-    .put("questions", lines)
+    .put("questions", questions)
     .finish()
 }
 
-// Returns the new questionnaire's id.
-pub fn Office.upload(self, questions: [Text], product: Str = "cloud", region: Str = "eu") -> Text {
-  @sam.post("/questionnaires", upload_form(questions, product, region)).text_at("id")
+// For a test that sends an upload itself. The questions have no subject.
+pub fn upload_form(texts: [Text], product: Str = "cloud", region: Str = "eu") -> Text {
+  form_of(numbered(texts, none), product, region)
 }
+
+pub fn Office.send(
+  self,
+  questions: List<Asked>,
+  product: Str = "cloud",
+  region: Str = "eu",
+) -> Reply {
+  @sam.post("/questionnaires", form_of(questions, product, region))
+}
+
+pub fn Office.upload(
+  self,
+  questions: List<Asked>,
+  product: Str = "cloud",
+  region: Str = "eu",
+) -> Buyer {
+  @buyer(@send(questions, product, region).text_at("id"))
+}
+
+// The usual way to upload. With no subject, the server chooses one for each question.
+pub fn Office.ask(
+  self,
+  texts: [Text],
+  product: Str = "cloud",
+  region: Str = "eu",
+  subject: Text? = "security",
+) -> Buyer {
+  @upload(numbered(texts, subject), product, region)
+}
+
+// ## A buyer's questionnaire
+
+pub data Buyer { sam: TestClient, id: Text }
+
+pub fn Office.buyer(self, questionnaire_id: Str) -> Buyer {
+  Buyer { sam: @sam, id: questionnaire_id }
+}
+
+// The newest come first.
+pub fn Office.buyers(self) -> List<Buyer> {
+  pluck(@sam.get("/questionnaires"), "questionnaires", "id").map(id => @buyer(id))
+}
+
+pub fn Buyer.path(self) -> Text { "/questionnaires/{@id}" }
+pub fn Buyer.progress(self) -> Reply { @sam.get(@path()) }
+pub fn Buyer.reply(self) -> Reply { @sam.get("{@path()}/reply") }
+pub fn Buyer.recheck(self) { expect @sam.post("{@path()}/recheck", "").status() == 200 }
+pub fn Buyer.is_complete(self) -> Bool { @reply().json_at("is_complete") == "true" }
+
+// One field of each of its tasks.
+pub fn Buyer.column(self, field: Str) -> List<Text> { pluck(@progress(), "tasks", field) }
+
+// One field of the answer on each line of the reply.
+pub fn Buyer.answers(self, field: Str) -> List<Text> {
+  pluck(@reply(), "lines", "parts.0.answer.{field}")
+}
+
+pub fn Buyer.suggestion(self, at: Int) -> Text { @progress().text_at("tasks.{at}.suggestion.text") }
 
 // One field of each item in a list.
 pub fn pluck(reply: Reply, list: Str, field: Str) -> List<Text> {
@@ -81,13 +151,10 @@ pub fn pluck(reply: Reply, list: Str, field: Str) -> List<Text> {
   values
 }
 
-// One field of each of a questionnaire's tasks.
-pub fn Office.column(self, questionnaire_id: Str, field: Str) -> List<Text> {
-  pluck(@sam.get("/questionnaires/{questionnaire_id}"), "tasks", field)
-}
+// ## An expert's requests
 
 // Claims a bundle, and returns the ids of its tasks.
-pub fn claim_ids(client: TestClient, subject: Str = "general", limit: Int = 25) -> List<Text> {
+pub fn claim_ids(client: TestClient, subject: Str = "security", limit: Int = 25) -> List<Text> {
   form = json.object().put("subject", subject).put("limit", limit)
   pluck(client.post("/bundles", form.finish()), "tasks", "id")
 }
@@ -125,10 +192,6 @@ pub fn confirm(
   client.post("/tasks/{task_id}/confirm", json.encode(form))
 }
 
-pub fn Office.reply(self, questionnaire_id: Str) -> Reply {
-  @sam.get("/questionnaires/{questionnaire_id}/reply")
-}
-
 pub fn pass(client: TestClient, task_id: Str, form: Str = `{}`) -> Reply {
   client.post("/tasks/{task_id}/pass", form)
 }
@@ -141,8 +204,8 @@ pub fn Office.approve(
   days: Int = 365,
   product: Str = "cloud",
 ) -> Reply {
-  id = @upload([question], product)
-  reply = answer(@eve, claim_ids(@eve, @column(id, "subject")[0])[0], text, days)
+  _ = @ask([question], product)
+  reply = answer(@eve, claim_ids(@eve)[0], text, days)
   expect reply.status() == 201
   reply
 }

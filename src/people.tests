@@ -69,9 +69,9 @@ test "someone can upload only while they're a salesperson" {
 
 test "someone manages their questionnaires only while they're a salesperson" {
   office.with_office(team => {
-    id = team.upload(["Why?"])
-    (sam, path) = ("/people/{person_id(team.admin, "sam")}", "/questionnaires/{id}")
-    move = "/tasks/{team.column(id, "id")[0]}/move"
+    acme = team.ask(["Why?"], subject: "general")
+    (sam, path) = ("/people/{person_id(team.admin, "sam")}", acme.path())
+    move = "/tasks/{acme.column("id")[0]}/move"
     expect team.admin.put(sam, `{"is_salesperson":false,"subjects":["general"]}`).status() == 204
     expect team.sam.delete(path).status() == 403
     expect team.sam.post("{path}/recheck", "").status() == 403

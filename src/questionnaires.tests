@@ -17,10 +17,10 @@ test "an upload gets a task for each question, in the buyer's order and under th
     expect uploaded.status() == 201
     expect uploaded.text_at("product") == "cloud" and uploaded.text_at("salesperson") == "sam"
 
-    id = uploaded.text_at("id")
-    expect team.column(id, "number") == ["9", "1.a", "9"]
-    expect team.column(id, "subject") == ["security", "general", "general"]
-    expect team.column(id, "question")[0] == "Do you encrypt data?"
+    acme = team.buyer(uploaded.text_at("id"))
+    expect acme.column("number") == ["9", "1.a", "9"]
+    expect acme.column("subject") == ["security", "general", "general"]
+    expect acme.column("question")[0] == "Do you encrypt data?"
   })
 }
 
@@ -44,20 +44,20 @@ test "a bad upload saves nothing" {
 test "only a salesperson uploads, and only they or the admin delete" {
   with_office(team => {
     expect team.eve.post("/questionnaires", office.upload_form(["Why?"])).status() == 403
-    id = team.upload(["Why?"])
-    expect office.salesperson(team.admin, "sue").delete("/questionnaires/{id}").status() == 403
-    expect each(team.sam, team.admin).delete("/questionnaires/{id}").status() == 204
-    expect team.sam.get("/questionnaires/{id}").status() == 404
+    acme = team.ask(["Why?"])
+    expect office.salesperson(team.admin, "sue").delete(acme.path()).status() == 403
+    expect each(team.sam, team.admin).delete(acme.path()).status() == 204
+    expect acme.progress().status() == 404
     expect scenarios.stored_rows("tasks").is_empty()
   })
 }
 
 test "questionnaires are listed newest first, in pages" {
   with_office(team => {
-    (older, newer) = (team.upload(["Why?"]), team.upload(["How?"]))
+    (older, newer) = (team.ask(["Why?"]), team.ask(["How?"]))
     first = team.eve.get("/questionnaires?limit=1")
-    expect first.text_at("questionnaires.0.id") == newer
+    expect first.text_at("questionnaires.0.id") == newer.id
     second = team.eve.get("/questionnaires?limit=1&from={first.text_at("next")}")
-    expect second.text_at("questionnaires.0.id") == older and second.json_at("next") == "null"
+    expect second.text_at("questionnaires.0.id") == older.id and second.json_at("next") == "null"
   })
 }

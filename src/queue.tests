@@ -6,26 +6,26 @@ with scenarios
 
 test "a bundle has one subject's questions from the oldest questionnaire, in the buyer's order" {
   with_office(team => {
-    (older, newer) = (team.upload(["A?", "B?", "C?"]), team.upload(["D?"]))
+    (older, newer) = (team.ask(["A?", "B?", "C?"]), team.ask(["D?"]))
     expect team.eve.get("/queue").json_at("subjects")
-      == `[{"subject":"general","questions":4},{"subject":"security","questions":0}]`
-    expect claim_ids(team.eve, "security").is_empty()
+      == `[{"subject":"general","questions":0},{"subject":"security","questions":4}]`
+    expect claim_ids(team.eve, "general").is_empty()
 
-    first = team.eve.post("/bundles", `{"subject":"general","limit":2}`)
-    expect first.text_at("questionnaire.id") == older
+    first = team.eve.post("/bundles", `{"subject":"security","limit":2}`)
+    expect first.text_at("questionnaire.id") == older.id
     expect pluck(first, "tasks", "question") == ["A?", "B?"]
-    expect claim_ids(team.fay) == team.column(older, "id")[2..]
-    expect claim_ids(team.fay) == team.column(newer, "id")
+    expect claim_ids(team.fay) == older.column("id")[2..]
+    expect claim_ids(team.fay) == newer.column("id")
     expect claim_ids(team.fay).is_empty()
 
     expect pluck(team.fay.get("/tasks"), "tasks", "question") == ["C?", "D?"]
-    expect team.column(older, "holder") == ["eve", "eve", "fay"]
+    expect older.column("holder") == ["eve", "eve", "fay"]
   })
 }
 
 test "the queue counts each question once, even if the admin gave an expert its subject twice" {
   with_office(team => {
-    _ = team.upload(["A?"])
+    _ = team.ask(["A?"], subject: "general")
     gus = office.expert(team.admin, "gus", ["security", "general", "security", "general"])
     expect gus.get("/queue").json_at("subjects")
       == `[{"subject":"security","questions":0},{"subject":"general","questions":1}]`
@@ -34,24 +34,25 @@ test "the queue counts each question once, even if the admin gave an expert its 
 
 test "only an expert in the subject can claim its questions" {
   with_office(team => {
-    _ = team.upload(["A?"])
-    gus = office.expert(team.admin, "gus", ["security"])
-    expect each(gus, team.sam, team.admin).post("/bundles", `{"subject":"general"}`).status() == 403
+    _ = team.ask(["A?"])
+    gus = office.expert(team.admin, "gus", ["general"])
+    expect each(gus, team.sam, team.admin).post("/bundles", `{"subject":"security"}`).status()
+      == 403
   })
 }
 
 test "experts who claim at the same time never get the same question" {
   with_office(team => {
-    id = team.upload(["A?", "B?", "C?"])
+    acme = team.ask(["A?", "B?", "C?"])
     experts = [team.eve, team.fay, team.eve]
     bundles = simulate(only: [], () => tasks.map_index(3, i => claim_ids(experts[i], limit: 2)))
-    expect bundles.flat_map(bundle => bundle).sorted() == team.column(id, "id")
+    expect bundles.flat_map(bundle => bundle).sorted() == acme.column("id")
   })
 }
 
 test "a claim lasts for three days, and then another expert can take the question" {
   with_office(team => {
-    _ = team.upload(["A?"])
+    _ = team.ask(["A?"])
     ids = claim_ids(team.eve)
     wait(71h + 59m)
     expect claim_ids(team.fay).is_empty()
@@ -63,7 +64,7 @@ test "a claim lasts for three days, and then another expert can take the questio
 
 test "a released question can be claimed by anyone, including the same expert" {
   with_office(team => {
-    _ = team.upload(["A?"])
+    _ = team.ask(["A?"])
     ids = claim_ids(team.eve)
     expect team.fay.post("/tasks/{ids[0]}/release", "").status() == 409
     expect team.eve.post("/tasks/{ids[0]}/release", "").status() == 204
@@ -73,20 +74,20 @@ test "a released question can be claimed by anyone, including the same expert" {
 
 test "an expert's questions go back to the queue when they lose the subject" {
   with_office(team => {
-    id = team.upload(["A?"])
+    acme = team.ask(["A?"])
     _ = claim_ids(team.eve)
     eve = "/people/{person_id(team.admin, "eve")}"
-    expect team.admin.put(eve, `{"is_salesperson":false,"subjects":["general"]}`).status() == 204
-    expect team.column(id, "status") == ["claimed"]
+    expect team.admin.put(eve, `{"is_salesperson":false,"subjects":["security"]}`).status() == 204
+    expect acme.column("status") == ["claimed"]
     expect team.admin.delete(eve).status() == 204
-    expect team.column(id, "status") == ["waiting"]
+    expect acme.column("status") == ["waiting"]
   })
 }
 
 test "only its own salesperson or the admin moves or rechecks, and only to a subject that exists" {
   with_office(team => {
-    id = team.upload(["A?"])
-    (move, recheck) = ("/tasks/{team.column(id, "id")[0]}/move", "/questionnaires/{id}/recheck")
+    acme = team.ask(["A?"], subject: "general")
+    (move, recheck) = ("/tasks/{acme.column("id")[0]}/move", "{acme.path()}/recheck")
     sue = office.salesperson(team.admin, "sue")
     expect sue.post(move, `{"subject":"security"}`).status() == 403
     expect sue.post(recheck, "").status() == 403
@@ -95,6 +96,6 @@ test "only its own salesperson or the admin moves or rechecks, and only to a sub
     expect manager.post(move, `{"subject":"astrology"}`).status() == 400
     expect manager.post(move, `{"subject":"security"}`).status() == 204
     expect manager.post(recheck, "").status() == 200
-    expect team.column(id, "subject") == ["security"]
+    expect acme.column("subject") == ["security"]
   })
 }

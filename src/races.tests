@@ -14,7 +14,7 @@ test "an answer that's withdrawn during an upload or a confirmation is never lef
   is_upload = each(true, false)
   with_office(team => {
     answer_id = team.approve("Are you certified?", "Yes.").text_at("id")
-    _ = team.upload(["Is it certified?"])
+    _ = team.ask(["Is it certified?"])
     task_id = claim_ids(team.fay)[0]
     statuses = race(i => if i == 0 {
       team.eve.post("/answers/{answer_id}/withdraw", "").status()
@@ -26,16 +26,14 @@ test "an answer that's withdrawn during an upload or a confirmation is never lef
 
     expect statuses == [204, 201] or (not is_upload and statuses == [204, 409])
     expect team.sam.get("/answers").int_at("answers.size") == 0
-    for id in pluck(team.sam.get("/questionnaires"), "questionnaires", "id") {
-      expect team.reply(id).json_at("is_complete") == "false"
-    }
+    for buyer in team.buyers() { expect not buyer.is_complete() }
   })
 }
 
 test "a duplicate that's confirmed or withdrawn during a withdrawal is never left valid" {
   (form, is_confirmation) = (each("", `{"only_this_question":true}`), each(true, false))
   with_office(team => {
-    id = team.upload(List.filled(3, "Why?"))
+    acme = team.ask(List.filled(3, "Why?"))
     task_ids = claim_ids(team.fay)
     answer_ids = task_ids[..2].map(task_id => answer(team.fay, task_id, "Because.").text_at("id"))
     statuses = race(i => if i == 0 {
@@ -48,27 +46,27 @@ test "a duplicate that's confirmed or withdrawn during a withdrawal is never lef
 
     expect statuses[0] == 204
     expect if is_confirmation { statuses[1] is 201 | 409 } else { statuses[1] == 204 }
-    expect not team.reply(id).contains(`"valid"`)
+    expect not acme.reply().contains(`"valid"`)
   })
 }
 
 test "two experts who answer the same words at once both keep their answers, and one is reused" {
   with_office(team => {
-    id = team.upload(["Why?", "Why?"])
+    acme = team.ask(["Why?", "Why?"])
     experts = [team.eve, team.fay]
     ids = experts.map(expert => claim_ids(expert, limit: 1)[0])
     expect race(i => answer(experts[i], ids[i], "Reason {i}.").status()) == [201, 201]
-    expect pluck(team.reply(id), "lines", "parts.0.answer.text") == ["Reason 0.", "Reason 1."]
+    expect acme.answers("text") == ["Reason 0.", "Reason 1."]
 
-    newest = pluck(team.reply(id), "lines", "parts.0.answer.id").sorted()[1]
+    newest = acme.answers("id").sorted()[1]
     expect pluck(team.sam.get("/answers"), "answers", "id") == [newest]
-    expect team.reply(team.upload(["Why?"])).text_at("lines.0.parts.0.answer.id") == newest
+    expect team.ask(["Why?"]).reply().text_at("lines.0.parts.0.answer.id") == newest
   })
 }
 
 test "a late split either leaves its parts with their expert, or the whole with the next one" {
   with_office(team => {
-    id = team.upload(["A and B?"])
+    acme = team.ask(["A and B?"])
     task_id = claim_ids(team.eve)[0]
     wait(4 * day)
     outcomes = race(i => if i == 0 {
@@ -77,7 +75,7 @@ test "a late split either leaves its parts with their expert, or the whole with 
       claim_ids(team.fay).size
     })
 
-    parts = pluck(team.reply(id), "lines.0.parts", "question")
+    parts = pluck(acme.reply(), "lines.0.parts", "question")
     expect (outcomes == [201, 0] and parts == ["A?", "B?"])
       or (outcomes == [409, 1] and parts == ["A and B?"])
   })
@@ -85,10 +83,10 @@ test "a late split either leaves its parts with their expert, or the whole with 
 
 test "a questionnaire that's deleted during a split leaves no task behind" {
   with_office(team => {
-    id = team.upload(["A and B?"])
+    acme = team.ask(["A and B?"])
     task_id = claim_ids(team.eve)[0]
     statuses = race(i => if i == 0 {
-      team.sam.delete("/questionnaires/{id}").status()
+      team.sam.delete(acme.path()).status()
     } else {
       team.eve.post("/tasks/{task_id}/split", `{"parts":["A?","B?"]}`).status()
     })

@@ -1,7 +1,7 @@
 // Helpers for the tests of follow-ups.
 import json { Json }
 import server/scenarios { Reply, TestClient }
-import ./office { answer, pluck }
+import ./office { answer, Asked, Buyer, plain, pluck }
 
 pub const rest: Text = "Do you encrypt data at rest?"
 pub const stored: Text = "Is stored data encrypted at rest?"
@@ -27,21 +27,13 @@ pub fn with_firm(scene: fn(Firm)) {
   })
 }
 
-pub data Asked is Json { number: Text, text: Text, subject: Text? = none, follows: Text? = none }
-
-pub fn plain(number: Str, text: Str) -> Asked { Asked { number, text, subject: "security" } }
-pub fn under(lead: Str, number: Str, text: Str) -> Asked { Asked { number, text, follows: lead } }
-
 pub fn Firm.send(self, questions: List<Asked>, product: Str = "cloud") -> Reply {
   form = json.object().put("buyer", "Acme").put("product", product).put("region", "eu")
   @sam.post("/questionnaires", form.put("questions", questions).finish())
 }
 
-// A buyer's questionnaire.
-pub data Buyer { sam: TestClient, path: Text }
-
 pub fn Firm.upload(self, questions: List<Asked>, product: Str = "cloud") -> Buyer {
-  Buyer { sam: @sam, path: "/questionnaires/{@send(questions, product).text_at("id")}" }
+  Buyer { sam: @sam, id: @send(questions, product).text_at("id") }
 }
 
 // The questions are numbered from 1, and those that start with "If" have no subject.
@@ -54,20 +46,10 @@ pub fn Firm.ask(self, texts: [Text], product: Str = "cloud") -> Buyer {
   @upload(questions, product)
 }
 
-pub fn Buyer.column(self, field: Str) -> List<Text> { pluck(@sam.get(@path), "tasks", field) }
-
 pub data SeenTask { id: Text, question: Text, follows: List<Text>?, lead_answers: List<Text>? }
 data SeenTasks is Json { tasks: List<SeenTask> }
 
 pub fn tasks_in(reply: Reply) -> List<SeenTask> { json.decode<SeenTasks>(reply.body).tasks }
-
-// The wordings above each task, joined by slashes, or "-" if it shows none.
-pub fn Buyer.leads(self) -> List<Text> {
-  tasks_in(@sam.get(@path)).map(task => task.follows.map(it => it.join("/")) else "-")
-}
-
-pub fn Buyer.reply(self) -> Reply { @sam.get("{@path}/reply") }
-pub fn Buyer.is_complete(self) -> Bool { @reply().json_at("is_complete") == "true" }
 
 pub fn bundle(expert: TestClient, subject: Str = "security") -> List<SeenTask> {
   tasks_in(expert.post("/bundles", json.object().put("subject", subject).finish()))
@@ -95,23 +77,12 @@ pub fn Firm.library(self, field: Str) -> List<Text> {
   pluck(@sam.get("/answers"), "answers", field)
 }
 
-pub fn Buyer.recheck(self) { expect @sam.post("{@path}/recheck", "").status() == 200 }
-
-// One field of the answer on each line of the reply.
-pub fn Buyer.answers(self, field: Str) -> List<Text> {
-  pluck(@reply(), "lines", "parts.0.answer.{field}")
-}
-
 // Has a buyer ask about encryption, and Eve answer "Yes." and "AES-256.".
 pub fn Firm.first_buyer(self, lead_days: Int = 365) -> Buyer {
   acme = @ask([rest, describe])
   _ = @write(rest, "Yes.", lead_days)
   _ = @write(describe, "AES-256.")
   acme
-}
-
-pub fn Buyer.suggestion(self, at: Int) -> Text {
-  @sam.get(@path).text_at("tasks.{at}.suggestion.text")
 }
 
 // Has Eve answer "Yes." and "AES-256." for the cloud, and "No." and "Not applicable." for the desk.

@@ -16,7 +16,7 @@ test "an identical question skips the experts, and keeps its answer's author and
     expect uploaded.int_at("sorted.reuse") == 1
     expect claim_ids(team.fay).is_empty()
 
-    reply = team.reply(uploaded.text_at("id"))
+    reply = team.buyer(uploaded.text_at("id")).reply()
     expect reply.json_at("is_complete") == "true"
     expect reply.json_at("lines.0.parts.0.answer") == approved.body
   })
@@ -25,15 +25,15 @@ test "an identical question skips the experts, and keeps its answer's author and
 test "any other wording, product or region needs an expert" {
   with_office(team => {
     _ = team.approve(asked, "No.")
-    for id in [
-      team.upload(["Is data kept in the us?"]),
-      team.upload(["Is data kept in the US"]),
-      team.upload(["Is data not kept in the US?"]),
-      team.upload([asked], product: "desktop"),
-      team.upload([asked], region: "us"),
-      team.upload([asked], product: "eu", region: "cloud"),
+    for buyer in [
+      team.ask(["Is data kept in the us?"]),
+      team.ask(["Is data kept in the US"]),
+      team.ask(["Is data not kept in the US?"]),
+      team.ask([asked], product: "desktop"),
+      team.ask([asked], region: "us"),
+      team.ask([asked], product: "eu", region: "cloud"),
     ] {
-      expect team.column(id, "status") == ["waiting"]
+      expect buyer.column("status") == ["waiting"]
     }
   })
 }
@@ -42,32 +42,31 @@ test "an answer is reused until it expires" {
   with_office(team => {
     _ = team.approve(asked, "No.", days: 2)
     wait(2 * day - 1m)
-    expect team.column(team.upload([asked]), "status") == ["answered"]
+    expect team.ask([asked]).column("status") == ["answered"]
     wait(1m)
-    expect team.column(team.upload([asked]), "status") == ["waiting"]
+    expect team.ask([asked]).column("status") == ["waiting"]
   })
 }
 
 test "an answer for just one buyer isn't reused" {
   with_office(team => {
-    id = team.upload([asked])
+    acme = team.ask([asked])
     expect answer(team.eve, claim_ids(team.eve)[0], "Not Acme's.", is_reusable: false).status()
       == 201
-    expect team.reply(id).json_at("is_complete") == "true"
-    expect team.column(team.upload([asked]), "sorted_as") == ["fresh"]
+    expect acme.is_complete()
+    expect team.ask([asked]).column("sorted_as") == ["fresh"]
   })
 }
 
 test "the newest answer replaces an older one, even one that would have outlasted it" {
   with_office(team => {
-    _ = team.upload([asked, asked])
+    _ = team.ask([asked, asked])
     ids = claim_ids(team.eve)
     expect answer(team.eve, ids[0], "No.").status() == 201
     expect answer(team.eve, ids[1], "Only backups.", days: 1).status() == 201
-    expect team.reply(team.upload([asked])).text_at("lines.0.parts.0.answer.text")
-      == "Only backups."
+    expect team.ask([asked]).reply().text_at("lines.0.parts.0.answer.text") == "Only backups."
     wait(day)
-    expect team.column(team.upload([asked]), "status") == ["waiting"]
+    expect team.ask([asked]).column("status") == ["waiting"]
   })
 }
 
@@ -78,18 +77,17 @@ test "an upload is sorted into reuse, confirmation and fresh work" {
     _ = team.approve("Who owns you?", "Our staff.", days: 1)
     wait(day)
 
-    id = team.upload([
+    acme = team.ask([
       asked,
       "Is our data kept in the US?",
       "Do you run background checks?",
       "Who owns you?",
       "Do you have a status page?",
     ])
-    expect team.column(id, "sorted_as") == ["reuse", "confirm", "confirm", "confirm", "fresh"]
-    expect team.sam.get("/questionnaires/{id}").json_at("questionnaire.sorted")
-      == `{"reuse":1,"confirm":3,"fresh":1}`
+    expect acme.column("sorted_as") == ["reuse", "confirm", "confirm", "confirm", "fresh"]
+    expect acme.progress().json_at("questionnaire.sorted") == `{"reuse":1,"confirm":3,"fresh":1}`
 
-    bundle = team.fay.post("/bundles", `{"subject":"general"}`)
+    bundle = team.fay.post("/bundles", `{"subject":"security"}`)
     expect bundle.text_at("tasks.0.suggestion.question") == asked
     expect bundle.text_at("tasks.1.suggestion.product") == "desktop"
     expect bundle.text_at("tasks.2.suggestion.status") == "expired"
@@ -101,31 +99,34 @@ test "the closest wording is suggested, and among equals the one for the same pr
     _ = team.approve("Are backups tested and audited yearly?", "Less close.")
     _ = team.approve("Are backups tested yearly?", "Same product.")
     _ = team.approve("Are backups tested yearly?", "Newer.", product: each("appliance", "desktop"))
-    id = team.upload(["Do you test backups yearly?"])
-    expect team.column(id, "suggestion.text") == ["Same product."]
+    acme = team.ask(["Do you test backups yearly?"])
+    expect acme.column("suggestion.text") == ["Same product."]
   })
 }
 
 test "a question goes to the subject in which a similar one was answered" {
   with_office(team => {
-    _ = team.upload([asked])
-    task_id = claim_ids(team.eve)[0]
+    _ = team.ask([asked], subject: none)
+    task_id = claim_ids(team.eve, "general")[0]
     expect office.pass(team.eve, task_id, `{"subject":"security"}`).status() == 204
-    expect answer(team.fay, claim_ids(team.fay, "security")[0], "No.").status() == 201
-    expect team.column(team.upload([asked], region: "us"), "subject") == ["security"]
+    expect answer(team.fay, claim_ids(team.fay)[0], "No.").status() == 201
+    expect team.ask([asked], region: "us", subject: none).column("subject") == ["security"]
   })
 }
 
 test "a fresh question goes to the subject that has most of its keywords" {
   with_office(team => {
     expect team.admin.put("/subjects/legal", `{"keywords":["contract"]}`).status() == 204
-    id = team.upload([
-      "Are laptops ENCRYPTED?",
-      "Who controls access to servers?",
-      "Who controls the budget?",
-      "Does the contract cover encryption?",
-      "Does the contract cover encryption and access controls?",
-    ])
-    expect team.column(id, "subject") == ["security", "security", "general", "legal", "security"]
+    acme = team.ask(
+      [
+        "Are laptops ENCRYPTED?",
+        "Who controls access to servers?",
+        "Who controls the budget?",
+        "Does the contract cover encryption?",
+        "Does the contract cover encryption and access controls?",
+      ],
+      subject: none,
+    )
+    expect acme.column("subject") == ["security", "security", "general", "legal", "security"]
   })
 }

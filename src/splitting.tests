@@ -7,23 +7,23 @@ with scenarios
 
 test "a split question is in the reply once, with each part's answer and author in order" {
   with_office(team => {
-    id = team.upload(["A, B and C?", "D?"])
+    acme = team.ask(["A, B and C?", "D?"])
     ids = claim_ids(team.eve)
     halves = split_ids(team.eve, ids[0], ["A and B?", "C?"])
     quarters = split_ids(team.eve, halves[0], ["A?", "B?"])
-    expect team.column(id, "question") == ["A, B and C?", "A and B?", "A?", "B?", "C?", "D?"]
-    expect team.sam.get("/questionnaires/{id}").text_at("tasks.3.whole_question") == "A, B and C?"
+    expect acme.column("question") == ["A, B and C?", "A and B?", "A?", "B?", "C?", "D?"]
+    expect acme.progress().text_at("tasks.3.whole_question") == "A, B and C?"
 
     expect pass(team.eve, quarters[1]).status() == 204
     for task_id in [ids[1], halves[1], quarters[0]] {
       expect answer(team.eve, task_id, "Yes.").status() == 201
     }
 
-    expect team.reply(id).json_at("is_complete") == "false"
+    expect not acme.is_complete()
     expect claim_ids(team.fay) == [quarters[1]]
     expect answer(team.fay, quarters[1], "No.").status() == 201
 
-    reply = team.reply(id)
+    reply = acme.reply()
     expect reply.json_at("is_complete") == "true"
     expect pluck(reply, "lines", "number") == ["Q1", "Q2"]
     expect pluck(reply, "lines", "question") == ["A, B and C?", "D?"]
@@ -34,32 +34,32 @@ test "a split question is in the reply once, with each part's answer and author 
 
 test "ten parts or more stay in order, whichever is split first" {
   with_office(team => {
-    id = team.upload(["Everything?"])
+    acme = team.ask(["Everything?"])
     names = List.filled_by(12, i => "Part {i + 1}?")
     parts = split_ids(team.eve, claim_ids(team.eve)[0], names)
     _ = split_ids(team.eve, parts[9], ["Y?", "X?"])
     _ = split_ids(team.eve, parts[0], ["B?", "A?"])
-    expect pluck(team.reply(id), "lines.0.parts", "question").join(" ")
+    expect pluck(acme.reply(), "lines.0.parts", "question").join(" ")
       == "B? A? {names[1..9].join(" ")} Y? X? Part 11? Part 12?"
   })
 }
 
 test "no part goes to an expert who passed the whole question on" {
   with_office(team => {
-    id = team.upload(["A and B?"])
+    acme = team.ask(["A and B?"])
     expect pass(team.eve, claim_ids(team.eve)[0]).status() == 204
     parts = split_ids(team.fay, claim_ids(team.fay)[0], ["A?", "B?"])
     expect pass(team.fay, parts[0]).status() == 204
     expect team.fay.post("/tasks/{parts[1]}/release", "").status() == 204
     expect claim_ids(team.eve).is_empty()
-    expect team.column(id, "status") == ["split", "stranded", "waiting"]
+    expect acme.column("status") == ["split", "stranded", "waiting"]
   })
 }
 
 test "parts are sorted as an upload's questions are" {
   with_office(team => {
     _ = team.approve("Who owns you?", "Our staff.")
-    _ = team.upload(["Tell us about your owners, and where you're based."])
+    _ = team.ask(["Tell us about your owners, and where you're based."])
     form = `{"parts":["Who  owns you?","By whom are you owned?","Where are you based?"]}`
     parts = team.eve.post("/tasks/{claim_ids(team.eve)[0]}/split", form)
     expect pluck(parts, "tasks", "sorted_as") == ["reuse", "confirm", "fresh"]
@@ -69,7 +69,7 @@ test "parts are sorted as an upload's questions are" {
 
 test "only its holder splits a question, into two parts or more, and the whole is then closed" {
   with_office(team => {
-    _ = team.upload(["A and B?"])
+    _ = team.ask(["A and B?"])
     task_id = claim_ids(team.eve)[0]
     (path, two) = ("/tasks/{task_id}/split", `{"parts":["A?","B?"]}`)
     expect team.fay.post(path, two).status() == 409
@@ -82,7 +82,7 @@ test "only its holder splits a question, into two parts or more, and the whole i
 
 test "a question has at most 100 tasks" {
   with_office(team => {
-    _ = team.upload(["Everything?"])
+    _ = team.ask(["Everything?"])
     parts = split_ids(team.eve, claim_ids(team.eve)[0], List.filled(50, "Something?"))
     expect split_ids(team.eve, parts[0], List.filled(47, "Anything?")).size == 47
     expect team.eve.post("/tasks/{parts[1]}/split", `{"parts":["A?","B?","C?"]}`).status() == 409

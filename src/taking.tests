@@ -2,10 +2,8 @@ import json { Json }
 import tasks
 import server/scenarios { day, Reply, TestClient, wait }
 import ./answer { Answer, Scope, Signature }
-import ./office { claim_ids, confirm, pluck, split_ids }
-import ./sample_firm {
-  breach, bundle, describe, Firm, plain, rest, SeenTask, tasks_in, under, with_firm,
-}
+import ./office { claim_ids, confirm, plain, pluck, split_ids, under }
+import ./sample_firm { breach, bundle, describe, Firm, rest, SeenTask, tasks_in, with_firm }
 import ./state { Person, Questionnaire }
 
 with scenarios
@@ -22,7 +20,7 @@ fn follow_ups(reply: Reply) -> List<SeenTask> {
 
 fn questions_in(reply: Reply) -> List<Text> { follow_ups(reply).map(it => it.question) }
 
-fn Firm.claim_first(self) -> Text { claim_ids(@eve, "security", limit: 1)[0] }
+fn Firm.claim_first(self) -> Text { claim_ids(@eve, limit: 1)[0] }
 
 fn queue_size(expert: TestClient) -> Int { expert.get("/queue").int_at("subjects.0.questions") }
 
@@ -64,7 +62,7 @@ test "nothing is taken by a refused answer, without the option, or if nothing fo
 
 test "a follow-up in another subject goes on waiting" {
   with_firm(firm => {
-    legal = sample_firm.Asked { ..plain("3", "If so, will you warrant it?"), subject: "legal" }
+    legal = office.Asked { ..plain("3", "If so, will you warrant it?"), subject: "legal" }
     acme = firm.upload([plain("1", rest), plain("2", describe), legal])
     expect questions_in(office.answer(firm.eve, firm.next(rest).id, "Yes.", take_follow_ups: true))
       == [describe]
@@ -155,9 +153,9 @@ test "a taken follow-up is claimed for three days" {
     ids = follow_ups(office.answer(firm.eve, firm.next(rest).id, "Yes.", take_follow_ups: true))
       .map(it => it.id)
     wait(3 * day - 1m)
-    expect claim_ids(firm.fay, "security").is_empty()
+    expect claim_ids(firm.fay).is_empty()
     wait(1m)
-    expect claim_ids(firm.fay, "security") == ids
+    expect claim_ids(firm.fay) == ids
   })
 }
 
@@ -182,7 +180,7 @@ test "a follow-up that the expert passed on is sorted but not taken, and a stran
     acme = firm.ask([rest, describe, since_when, "If not, why?"])
     yes_id = firm.write(rest, "Yes.")
     for task in bundle(firm.eve) { expect office.pass(firm.eve, task.id).status() == 204 }
-    expect office.pass(firm.fay, claim_ids(firm.fay, "security", limit: 1)[0]).status() == 204
+    expect office.pass(firm.fay, claim_ids(firm.fay, limit: 1)[0]).status() == 204
     _ = firm.ask([rest, describe, since_when])
     for task in bundle(firm.eve) {
       expect office.answer(firm.eve, task.id, "So.").status() == 201
@@ -257,7 +255,7 @@ test "of two experts who answer a lead's last parts at once, one takes its follo
     phone = firm.ask([rest, describe], product: "phone")
     ids = split_ids(firm.eve, firm.next(rest).id, ["On disks?", "On tapes?"])
     expect firm.eve.post("/tasks/{ids[1]}/release", "").status() == 204
-    expect claim_ids(firm.fay, "security") == [ids[1]]
+    expect claim_ids(firm.fay) == [ids[1]]
 
     // The best suggestion is newer than the upload, so only sorting it again finds that.
     _ = firm.ask([rest, describe], product: "tablet")

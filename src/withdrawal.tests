@@ -15,18 +15,18 @@ test "a withdrawn answer isn't reused, suggested or confirmed, and its replies a
   with_office(team => {
     answer_id = team.approve("Are you certified?", "Yes.").text_at("id")
     (reusing, waiting) =
-      (team.upload(["Are you certified?"]), team.upload(["Are you certified?"], region: "us"))
+      (team.ask(["Are you certified?"]), team.ask(["Are you certified?"], region: "us"))
     path = "/answers/{answer_id}/withdraw"
-    expect each(team.sam, office.expert(team.admin, "gus", ["security"])).post(path, "").status()
+    expect each(team.sam, office.expert(team.admin, "gus", ["general"])).post(path, "").status()
       == 403
     expect each(team.fay, team.admin).post(path, "").status() == 204
 
     expect team.sam.get("/answers").int_at("answers.size") == 0
-    expect team.reply(reusing).json_at("is_complete") == "false"
-    expect team.reply(reusing).text_at("lines.0.parts.0.answer.status") == "withdrawn"
-    expect not team.sam.get("/questionnaires/{waiting}").contains("suggestion")
+    expect not reusing.is_complete()
+    expect reusing.reply().text_at("lines.0.parts.0.answer.status") == "withdrawn"
+    expect not waiting.progress().contains("suggestion")
     expect confirm(team.fay, claim_ids(team.fay)[0], answer_id).status() == 409
-    expect team.column(team.upload(["Are you certified?"]), "sorted_as") == ["fresh"]
+    expect team.ask(["Are you certified?"]).column("sorted_as") == ["fresh"]
   })
 }
 
@@ -35,15 +35,15 @@ test "withdrawing an answer withdraws its confirmations, but only for its produc
     answer_id = team.approve("Are you certified?", "Yes.").text_at("id")
     _ = team.approve("Do you make backups?", "Yes.")
     (here, abroad) =
-      (team.upload(["Is it certified?"]), team.upload(["Are you certified?"], region: "us"))
+      (team.ask(["Is it certified?"]), team.ask(["Are you certified?"], region: "us"))
     for _ in 0..2 {
       expect confirm(team.fay, claim_ids(team.fay)[0], answer_id).status() == 201
     }
 
     expect team.eve.post("/answers/{answer_id}/withdraw", "").status() == 204
-    expect team.column(here, "status") == ["outdated"]
-    expect team.column(abroad, "status") == ["answered"]
-    expect team.column(team.upload(["Do you make backups?"]), "status") == ["answered"]
+    expect here.column("status") == ["outdated"]
+    expect abroad.column("status") == ["answered"]
+    expect team.ask(["Do you make backups?"]).column("status") == ["answered"]
   })
 }
 
@@ -51,18 +51,18 @@ test "withdrawn words don't come back from their confirmation for another region
   with_office(team => {
     asked: Text = "Are you certified?"
     answer_id = team.approve(asked, "Yes.").text_at("id")
-    _ = team.upload([asked], region: "us")
+    _ = team.ask([asked], region: "us")
     copy_id = confirm(team.fay, claim_ids(team.fay)[0], answer_id).text_at("id")
     expect team.eve.post("/answers/{answer_id}/withdraw", "").status() == 204
 
-    id = team.upload([asked])
+    acme = team.ask([asked])
     task_id = claim_ids(team.fay)[0]
     expect confirm(team.fay, task_id, copy_id).status() == 409
-    expect team.column(id, "sorted_as") == ["fresh"]
+    expect acme.column("sorted_as") == ["fresh"]
 
     // An expert can still write them afresh, under their own name, or confirm them elsewhere.
     expect office.answer(team.fay, task_id, "Yes.").text_at("author") == "fay"
-    _ = team.upload([asked], product: "desktop")
+    _ = team.ask([asked], product: "desktop")
     expect confirm(team.fay, claim_ids(team.fay)[0], copy_id).status() == 201
   })
 }
@@ -70,17 +70,17 @@ test "withdrawn words don't come back from their confirmation for another region
 test "a suggestion from another region goes once its words are withdrawn for the task's own" {
   with_office(team => {
     answer_id = team.approve("Are you certified?", "Yes.").text_at("id")
-    id = team.upload(["Are you certified?", "Are you certified?"], region: "us")
+    acme = team.ask(["Are you certified?", "Are you certified?"], region: "us")
     copy_id = confirm(team.fay, claim_ids(team.fay)[0], answer_id).text_at("id")
     expect team.fay.post("/answers/{copy_id}/withdraw", "").status() == 204
-    expect not team.sam.get("/questionnaires/{id}").contains("suggestion")
+    expect not acme.progress().contains("suggestion")
   })
 }
 
 test "someone who has left an answer's subject can withdraw it only if they approved it" {
   with_office(team => {
     original_id = team.approve("Are you certified?", "Yes.").text_at("id")
-    _ = team.upload(["Are you certified?"], region: "us")
+    _ = team.ask(["Are you certified?"], region: "us")
     copy_id = confirm(team.fay, claim_ids(team.fay)[0], original_id).text_at("id")
     for name in ["eve", "fay"] {
       path = "/people/{office.person_id(team.admin, name)}"
@@ -99,7 +99,7 @@ test "a withdrawal of more than a batch that's cut short isn't shown as done, an
   set_time_limit(5m)
   with_office(team => {
     answer_id = team.approve("Are you certified?", "Yes.").text_at("id")
-    id = team.upload(List.filled_by(batch_size + 1, i => "Q{i}?"))
+    acme = team.ask(List.filled_by(batch_size + 1, i => "Q{i}?"))
     for _ in 0..=batch_size / 200 {
       for task_id in claim_ids(team.fay, limit: 200) {
         expect confirm(team.fay, task_id, answer_id).status() == 201
@@ -108,14 +108,14 @@ test "a withdrawal of more than a batch that's cut short isn't shown as done, an
 
     path = "/answers/{answer_id}/withdraw"
     expect team.sam.post(path, "").status() == 403
-    expect not team.reply(id).contains("withdrawn")
+    expect not acme.reply().contains("withdrawn")
 
     first = simulate(only: [:crash], () => team.eve.post(path, ""))
     is_listed = team.sam.get("/answers?containing=certified").int_at("answers.size") == 1
     if first.end is :status(204) { expect not is_listed }
     if is_listed { expect team.eve.post(path, "").status() == 204 }
     expect team.sam.get("/answers").int_at("answers.size") == 0
-    expect not team.reply(id).contains(`"valid"`)
+    expect not acme.reply().contains(`"valid"`)
   })
 }
 
@@ -422,7 +422,7 @@ test "a task that had them as its suggestion shows none, and a recheck finds the
     (acme, birch) = (firm.ask(rest), firm.ask(rest))
     expect birch.task("suggestion.id") == same_id
     form = json.object().put("text", rot13).finish()
-    task_id = claim_ids(firm.eve, "security", limit: 1)[0]
+    task_id = claim_ids(firm.eve, limit: 1)[0]
     eu_id = firm.eve.post("/tasks/{task_id}/answer", form).text_at("id")
     expect take_back(firm.eve, eu_id, each("", narrowly)).status() == 204
     expect acme.status() == "withdrawn" and not birch.has_suggestion()
@@ -472,15 +472,15 @@ test "the library's own answer is kept out if it's older than the withdrawal, an
 // ## A large withdrawal that's refused
 
 // Eve has answered Acme's question, and confirmed that for each of Birch's.
-data Popular { team: Office, answer_id: Text, acme: Text, birch: Text }
+data Popular { team: Office, answer_id: Text, acme: office.Buyer, birch: office.Buyer }
 
 fn with_popular_answer(count: Int, scene: fn(Popular)) {
   with_office(team => {
-    acme = team.upload([rest])
-    answer_id = office.answer(team.eve, claim_ids(team.eve, "security")[0], "Yes.").text_at("id")
-    birch = team.upload(List.filled_by(count, i => "Do you encrypt store {i} at rest?"))
+    acme = team.ask([rest])
+    answer_id = office.answer(team.eve, claim_ids(team.eve)[0], "Yes.").text_at("id")
+    birch = team.ask(List.filled_by(count, i => "Do you encrypt store {i} at rest?"))
     for _ in 0..count.ceil_div(200) {
-      for task_id in claim_ids(team.eve, "security", limit: 200) {
+      for task_id in claim_ids(team.eve, limit: 200) {
         expect confirm(team.eve, task_id, answer_id).status() == 201
       }
     }
@@ -490,7 +490,7 @@ fn with_popular_answer(count: Int, scene: fn(Popular)) {
 }
 
 fn Popular.withdrawn_count(self) -> Int {
-  [@acme, @birch].sum(id => @team.reply(id).body.count(`"withdrawn"`))
+  [@acme, @birch].sum(buyer => buyer.reply().body.count(`"withdrawn"`))
 }
 
 fn Popular.eve_with(self, key: Str) -> TestClient { @team.eve.with_header("idempotency-key", key) }
@@ -505,14 +505,12 @@ test "a large withdrawal with an empty or a used key changes nothing" {
     expect odd.status() == 400 and odd.text_at("error") == "odd_key"
     expect popular.withdrawn_count() == 0
 
-    _ = team.upload([transit])
-    copy_id = confirm(team.eve, claim_ids(team.eve, "security")[0], popular.answer_id).text_at("id")
+    _ = team.ask([transit])
+    copy_id = confirm(team.eve, claim_ids(team.eve)[0], popular.answer_id).text_at("id")
     expect take_back(popular.eve_with("k1"), copy_id, narrowly).status() == 204
     reused = take_back(popular.eve_with("k1"), copy_id)
     expect reused.status() == 409 and reused.text_at("error") == "key_reused"
-    for id in [popular.acme, popular.birch] {
-      expect team.reply(id).json_at("is_complete") == "true"
-    }
+    expect popular.acme.is_complete() and popular.birch.is_complete()
 
     for _ in 0..2 {
       expect take_back(popular.eve_with("k2"), copy_id).status() == 204

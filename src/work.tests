@@ -7,7 +7,7 @@ with scenarios
 
 test "only its holder can answer a question, and only once" {
   with_office(team => {
-    task_id = team.column(team.upload(["Why?"]), "id")[0]
+    task_id = team.ask(["Why?"]).column("id")[0]
     expect answer(team.eve, task_id, "Because.").status() == 409
     expect claim_ids(team.eve) == [task_id]
     expect answer(team.fay, task_id, "Because.").status() == 409
@@ -23,7 +23,7 @@ test "only its holder can answer a question, and only once" {
 
 test "when a late answer races another expert's claim, just one of them works" {
   with_office(team => {
-    _ = team.upload(["Why?"])
+    _ = team.ask(["Why?"])
     task_id = claim_ids(team.eve)[0]
     wait(4 * day)
     worked = simulate(only: [], () => tasks.map_index(2, i => {
@@ -40,23 +40,23 @@ test "when a late answer races another expert's claim, just one of them works" {
 
 test "a question that's passed on doesn't come back, even by way of another subject" {
   with_office(team => {
-    id = team.upload(["Why?"])
+    acme = team.ask(["Why?"])
     task_id = claim_ids(team.eve)[0]
     expect pass(team.fay, task_id).status() == 409
     expect pass(team.eve, task_id, `{"subject":"astrology"}`).status() == 400
-    expect pass(team.eve, task_id, `{"subject":"security"}`).status() == 204
-    expect claim_ids(team.eve, "security").is_empty()
-    expect team.eve.get("/queue").int_at("subjects.1.questions") == 0
+    expect pass(team.eve, task_id, `{"subject":"general"}`).status() == 204
+    expect claim_ids(team.eve, "general").is_empty()
+    expect team.eve.get("/queue").int_at("subjects.0.questions") == 0
     expect answer(team.eve, task_id, "Because.").status() == 409
 
     // Nor does it when the next expert's claim runs out.
-    expect claim_ids(team.fay, "security") == [task_id]
+    expect claim_ids(team.fay, "general") == [task_id]
     wait(4 * day)
-    expect claim_ids(team.eve, "security").is_empty()
+    expect claim_ids(team.eve, "general").is_empty()
 
-    expect pass(team.fay, task_id, `{"subject":"general"}`).status() == 204
+    expect pass(team.fay, task_id, `{"subject":"security"}`).status() == 204
     expect claim_ids(each(team.eve, team.fay)).is_empty()
-    expect team.sam.get("/questionnaires/{id}").json_at("tasks.0.passed_by") == `["eve","fay"]`
+    expect acme.progress().json_at("tasks.0.passed_by") == `["eve","fay"]`
   })
 }
 
@@ -64,19 +64,19 @@ test "a question that every expert has passed on is stranded, until its salesper
   with_office(team => {
     expect team.admin.put("/subjects/legal", `{}`).status() == 204
     gus = office.expert(team.admin, "gus", ["legal", "legal"])
-    id = team.upload(["Why?"])
+    acme = team.ask(["Why?"])
     expect pass(team.eve, claim_ids(team.eve)[0]).status() == 204
-    expect team.column(id, "status") == ["waiting"]
+    expect acme.column("status") == ["waiting"]
 
     task_id = claim_ids(team.fay)[0]
     (move, to_legal) = ("/tasks/{task_id}/move", `{"subject":"legal"}`)
     expect team.sam.post(move, to_legal).status() == 409
     expect pass(team.fay, task_id).status() == 204
-    expect team.column(id, "status") == ["stranded"]
+    expect acme.column("status") == ["stranded"]
 
     expect gus.post(move, to_legal).status() == 403
     expect team.sam.post(move, to_legal).status() == 204
-    expect team.column(id, "status") == ["waiting"]
+    expect acme.column("status") == ["waiting"]
     expect claim_ids(gus, "legal") == [task_id]
   })
 }
@@ -85,12 +85,12 @@ test "a confirmed answer keeps its author and date, and is then reused for its n
   with_office(team => {
     source = team.approve("Is data encrypted?", "Yes.", days: 1)
     wait(2 * day)
-    id = team.upload(["Do you encrypt data?"], region: "us")
-    task_id = claim_ids(team.fay, "security")[0]
+    acme = team.ask(["Do you encrypt data?"], region: "us")
+    task_id = claim_ids(team.fay)[0]
     expect office.confirm(team.eve, task_id, source.text_at("id")).status() == 409
-    expect office.confirm(team.fay, task_id, team.column(id, "suggestion.id")[0]).status() == 201
+    expect office.confirm(team.fay, task_id, acme.column("suggestion.id")[0]).status() == 201
 
-    reply = team.reply(team.upload(["Do you encrypt data?"], region: "us"))
+    reply = team.ask(["Do you encrypt data?"], region: "us").reply()
     at = "lines.0.parts.0.answer"
     expect reply.text_at("{at}.text") == "Yes." and reply.text_at("{at}.author") == "eve"
     expect reply.text_at("{at}.written_at") == source.text_at("written_at")
@@ -98,7 +98,7 @@ test "a confirmed answer keeps its author and date, and is then reused for its n
     expect reply.text_at("{at}.confirmed_at").starts_with("2027-03-03")
 
     // The source itself is as expired as it was.
-    expect team.column(team.upload(["Is data encrypted?"]), "sorted_as") == ["confirm"]
+    expect team.ask(["Is data encrypted?"]).column("sorted_as") == ["confirm"]
   })
 }
 
@@ -106,20 +106,19 @@ test "a suggestion can't be confirmed once it has been replaced by different wor
   with_office(team => {
     old_id = team.approve("Is data encrypted?", "Yes.", days: 1).text_at("id")
     wait(day)
-    id = team.upload(List.filled(4, "Is data encrypted?"))
-    ids = claim_ids(team.fay, "security")
+    acme = team.ask(List.filled(4, "Is data encrypted?"))
+    ids = claim_ids(team.fay)
     expect office.confirm(team.fay, ids[0], old_id).status() == 201
     expect office.confirm(team.fay, ids[1], old_id).status() == 201
     expect answer(team.fay, ids[2], "Only in transit.").status() == 201
     expect office.confirm(team.fay, ids[3], old_id).text_at("error") == "not_current"
-    expect team.sam.get("/questionnaires/{id}").text_at("tasks.3.suggestion.text")
-      == "Only in transit."
+    expect acme.progress().text_at("tasks.3.suggestion.text") == "Only in transit."
   })
 }
 
 test "an answer for just one buyer can't be confirmed, even if the library has the same words" {
   with_office(team => {
-    _ = team.upload(List.filled(3, "Why?"))
+    _ = team.ask(List.filled(3, "Why?"))
     ids = claim_ids(team.eve)
     one_off_id = answer(team.eve, ids[0], "Because.", is_reusable: false).text_at("id")
     expect office.confirm(team.eve, ids[2], one_off_id).status() == 409
@@ -130,7 +129,7 @@ test "an answer for just one buyer can't be confirmed, even if the library has t
 
 test "an answer or a confirmation lasts a year unless its expert says otherwise" {
   with_office(team => {
-    _ = team.upload(["Why?", "Why?"])
+    _ = team.ask(["Why?", "Why?"])
     ids = claim_ids(team.eve)
     written = answer(team.eve, ids[0], "Because.")
     expect written.text_at("expires_at").starts_with("2028-02-29")
@@ -142,13 +141,13 @@ test "an answer or a confirmation lasts a year unless its expert says otherwise"
 
 test "a question doesn't return to an expert who passed it on, left and came back" {
   with_office(team => {
-    _ = team.upload(["Why?"])
+    _ = team.ask(["Why?"])
     expect pass(team.eve, claim_ids(team.eve)[0]).status() == 204
     path = "/people/{office.person_id(team.admin, "eve")}"
     expect team.admin.delete(path).status() == 204
     code = team.admin.post("{path}/invitation", "").text_at("code")
     expect office.join("eve", code).status() == 204
-    expect team.admin.put(path, `{"is_salesperson":false,"subjects":["general"]}`).status() == 204
+    expect team.admin.put(path, `{"is_salesperson":false,"subjects":["security"]}`).status() == 204
     expect claim_ids(office.log_in("eve")).is_empty()
     expect claim_ids(team.fay).size == 1
   })
@@ -158,37 +157,35 @@ test "a question doesn't return to an expert who passed it on, left and came bac
 
 test "a task suggests the library's newer answer, and older words can't be confirmed over it" {
   with_office(team => {
-    _ = team.upload([breach], region: "us")
+    _ = team.ask([breach], region: "us")
     no_id = answer(team.eve, claim_ids(team.eve)[0], "No.").text_at("id")
-    (_, birch) = (team.upload([breach]), team.upload([breach]))
+    (_, birch) = (team.ask([breach]), team.ask([breach]))
     (eves, fays) = (claim_ids(team.eve)[0], claim_ids(team.fay)[0])
     expect pluck(team.fay.get("/tasks"), "tasks", "suggestion.text") == ["No."]
 
     yes_id = answer(team.eve, eves, "Yes, in May.").text_at("id")
     expect pluck(team.fay.get("/tasks"), "tasks", "suggestion.id") == [yes_id]
-    expect team.column(birch, "suggestion.id") == [yes_id]
+    expect birch.column("suggestion.id") == [yes_id]
     refusal = office.confirm(team.fay, fays, no_id)
     expect refusal.status() == 409 and refusal.text_at("error") == "already_answered"
-    expect team.column(birch, "status") == ["claimed"] and team.column(birch, "holder") == ["fay"]
+    expect birch.column("status") == ["claimed"] and birch.column("holder") == ["fay"]
 
     expect office.confirm(team.fay, fays, yes_id).status() == 201
-    expect team.reply(team.upload([breach])).text_at("lines.0.parts.0.answer.text")
-      == "Yes, in May."
+    expect team.ask([breach]).reply().text_at("lines.0.parts.0.answer.text") == "Yes, in May."
   })
 }
 
 test "a fresh task suggests it too, and its expert may still type another answer" {
   with_office(team => {
-    (_, birch) = (team.upload([breach]), team.upload([breach]))
+    (_, birch) = (team.ask([breach]), team.ask([breach]))
     expect answer(team.eve, claim_ids(team.eve)[0], "No.").status() == 201
-    expect team.column(birch, "status") == ["waiting"]
-    bundle = team.fay.post("/bundles", `{"subject":"general"}`)
+    expect birch.column("status") == ["waiting"]
+    bundle = team.fay.post("/bundles", `{"subject":"security"}`)
     expect pluck(bundle, "tasks", "sorted_as") == ["fresh"]
     expect pluck(bundle, "tasks", "suggestion.text") == ["No."]
 
     expect answer(team.fay, bundle.text_at("tasks.0.id"), "Yes, last week.").status() == 201
-    expect team.reply(team.upload([breach])).text_at("lines.0.parts.0.answer.text")
-      == "Yes, last week."
+    expect team.ask([breach]).reply().text_at("lines.0.parts.0.answer.text") == "Yes, last week."
   })
 }
 
@@ -198,7 +195,7 @@ test "that refusal comes last, spares the same words, and ends when the library'
       team.approve(breach, "No.", product: "desk").text_at("id"),
       team.approve(breach, "Yes.", product: "phone").text_at("id"),
     )
-    id = team.upload(List.filled(4, breach))
+    acme = team.ask(List.filled(4, breach))
     ids = claim_ids(team.eve)
     one_off_id = answer(team.eve, ids[0], "Not Acme's.", is_reusable: false).text_at("id")
     expect answer(team.eve, ids[1], "Yes.", days: 1).status() == 201
@@ -210,7 +207,7 @@ test "that refusal comes last, spares the same words, and ends when the library'
     expect office.confirm(team.eve, ids[2], yes_id, days: 1).status() == 201
 
     wait(day)
-    expect team.sam.get("/questionnaires/{id}").text_at("tasks.3.suggestion.id") == yes_id
+    expect acme.progress().text_at("tasks.3.suggestion.id") == yes_id
     expect office.confirm(team.eve, ids[3], no_id).status() == 201
   })
 }
@@ -220,7 +217,7 @@ test "a follow-up suggests the library's answer once it has that answer's contex
     birch = firm.ask([rest, describe])
     lead_id = firm.next(rest).id
     ids = firm.first_buyer().answers("id")
-    expect not firm.sam.get(birch.path).json_at("tasks.1").contains("suggestion")
+    expect not birch.progress().json_at("tasks.1").contains("suggestion")
     expect office.confirm(firm.eve, lead_id, ids[0]).status() == 201
     expect birch.suggestion(1) == "AES-256."
     expect office.confirm(firm.eve, firm.next(describe).id, ids[0]).text_at("error")
@@ -231,7 +228,7 @@ test "a follow-up suggests the library's answer once it has that answer's contex
 test "older words that are confirmed while a colleague answers never replace that answer" {
   with_office(team => {
     no_id = team.approve(breach, "No.", product: "desk").text_at("id")
-    _ = team.upload([breach, breach])
+    _ = team.ask([breach, breach])
     (eves, fays) = (claim_ids(team.eve, limit: 1)[0], claim_ids(team.fay)[0])
     statuses = simulate(only: [], () => tasks.map_index(2, i => if i == 0 {
       answer(team.eve, eves, "Yes, in May.").status()
@@ -240,7 +237,6 @@ test "older words that are confirmed while a colleague answers never replace tha
     }))
 
     expect statuses == [201, 201] or statuses == [201, 409]
-    expect team.reply(team.upload([breach])).text_at("lines.0.parts.0.answer.text")
-      == "Yes, in May."
+    expect team.ask([breach]).reply().text_at("lines.0.parts.0.answer.text") == "Yes, in May."
   })
 }
