@@ -733,6 +733,7 @@ fn compare(first_day: Office, steps: [Step]) -> Set<Text> {
         sam: log_in("sam"),
         eve: log_in("eve"),
         fay: log_in("fay"),
+        lee: log_in("lee"),
       }
     }
 

@@ -38,25 +38,39 @@ pub fn person_id(client: TestClient, name: Str) -> Text {
 
 pub fn salesperson(admin: TestClient, name: Str) -> TestClient { hire(admin, name, true, []) }
 
-// Sam sells. Eve and Fay are both experts in the subjects "general" and "security".
-pub data Office { admin: TestClient, sam: TestClient, eve: TestClient, fay: TestClient }
+// Sam sells. Eve and Fay are experts in "general" and "security", and Lee in "legal".
+pub data Office {
+  admin: TestClient,
+  sam: TestClient,
+  eve: TestClient,
+  fay: TestClient,
+  lee: TestClient,
+}
 
 pub fn with_office(scene: fn(Office)) {
   with_server(() => {
     admin = log_in("admin")
     expect admin.put("/subjects/security", `{"keywords":["encryption","access control"]}`).status()
       == 204
+    expect admin.put("/subjects/legal", `{}`).status() == 204
     subjects: List<Text> = ["general", "security"]
     scene(Office {
       admin,
       sam: salesperson(admin, "sam"),
       eve: expert(admin, "eve", subjects),
       fay: expert(admin, "fay", subjects),
+      lee: expert(admin, "lee", ["legal"]),
     })
   })
 }
 
 // ## Uploading
+
+pub const rest: Text = "Do you encrypt data at rest?"
+pub const transit: Text = "Do you encrypt data in transit?"
+pub const stored: Text = "Is stored data encrypted at rest?"
+pub const breach: Text = "Have you had a data breach?"
+pub const describe: Text = "If yes, please describe."
 
 pub data Asked is Json { number: Text, text: Text, subject: Text? = none, follows: Text? = none }
 
@@ -132,7 +146,7 @@ pub fn Buyer.path(self) -> Text { "/questionnaires/{@id}" }
 pub fn Buyer.progress(self) -> Reply { @sam.get(@path()) }
 pub fn Buyer.reply(self) -> Reply { @sam.get("{@path()}/reply") }
 pub fn Buyer.recheck(self) { expect @sam.post("{@path()}/recheck", "").status() == 200 }
-pub fn Buyer.is_complete(self) -> Bool { @reply().json_at("is_complete") == "true" }
+pub fn Buyer.is_complete(self) -> Bool { json.decode<Bool>(@reply().json_at("is_complete")) }
 
 // One field of each of its tasks.
 pub fn Buyer.column(self, field: Str) -> List<Text> { pluck(@progress(), "tasks", field) }
@@ -153,10 +167,30 @@ pub fn pluck(reply: Reply, list: Str, field: Str) -> List<Text> {
 
 // ## An expert's requests
 
-// Claims a bundle, and returns the ids of its tasks.
-pub fn claim_ids(client: TestClient, subject: Str = "security", limit: Int = 25) -> List<Text> {
-  form = json.object().put("subject", subject).put("limit", limit)
-  pluck(client.post("/bundles", form.finish()), "tasks", "id")
+pub data SeenTask { id: Text, question: Text, follows: List<Text>?, lead_answers: List<Text>? }
+data SeenTasks is Json { tasks: List<SeenTask> }
+
+pub fn tasks_in(reply: Reply) -> List<SeenTask> { json.decode<SeenTasks>(reply.body).tasks }
+
+data SentClaim is Json { subject: Text, limit: Int? }
+
+fn send_claim(client: TestClient, subject: Text, limit: Int?) -> Reply {
+  client.post("/bundles", json.encode(SentClaim { subject, limit }))
+}
+
+// Claims a bundle, and returns its tasks.
+pub fn bundle(client: TestClient, subject: Text = "security") -> List<SeenTask> {
+  tasks_in(send_claim(client, subject, none))
+}
+
+// Claims a bundle, and returns just the ids of its tasks.
+pub fn claim_ids(client: TestClient, subject: Text = "security", limit: Int? = none) -> List<Text> {
+  pluck(send_claim(client, subject, limit), "tasks", "id")
+}
+
+// How many questions they could claim, in all of their subjects.
+pub fn queue_size(client: TestClient) -> Int {
+  pluck(client.get("/queue"), "subjects", "questions").sum(count => json.decode<Int>(count))
 }
 
 // A field that's none isn't sent, so the server's default applies.
@@ -196,12 +230,41 @@ pub fn pass(client: TestClient, task_id: Str, form: Str = `{}`) -> Reply {
   client.post("/tasks/{task_id}/pass", form)
 }
 
+// Splits a task, and returns the ids of its parts.
+pub fn split_ids(client: TestClient, task_id: Str, parts: List<Text>) -> List<Text> {
+  pluck(
+    client.post("/tasks/{task_id}/split", json.object().put("parts", parts).finish()),
+    "tasks",
+    "id",
+  )
+}
+
+pub const narrowly: Text = `{"only_this_question":true}`
+
+pub fn take_back(client: TestClient, answer_id: Str, form: Str = "") -> Reply {
+  client.post("/answers/{answer_id}/withdraw", form)
+}
+
+// ## Eve's everyday work, which has to succeed
+
+// Has her claim a bundle, which has to hold just this question.
+pub fn Office.next(self, question: Str) -> SeenTask {
+  claimed = bundle(@eve)
+  expect claimed.map(it => it.question) == [question]
+  claimed[0]
+}
+
+// Has her answer it too, and returns the answer's id.
+pub fn Office.write(self, question: Str, text: Str, days: Int? = none) -> Text {
+  answer(@eve, @next(question).id, text, days).text_at("id")
+}
+
 // Has Eve answer a question, which puts the answer in the library. The queue has to be empty.
 pub fn Office.approve(
   self,
   question: Str,
   text: Str,
-  days: Int = 365,
+  days: Int? = none,
   product: Str = "cloud",
 ) -> Reply {
   _ = @ask([question], product)
@@ -210,11 +273,30 @@ pub fn Office.approve(
   reply
 }
 
-// Splits a task, and returns the ids of its parts.
-pub fn split_ids(client: TestClient, task_id: Str, parts: List<Text>) -> List<Text> {
-  pluck(
-    client.post("/tasks/{task_id}/split", json.object().put("parts", parts).finish()),
-    "tasks",
-    "id",
-  )
+pub fn Office.withdraw(self, answer_id: Str, form: Str = "") {
+  expect take_back(@eve, answer_id, form).status() == 204
+}
+
+// One field of each answer in the library, newest first.
+pub fn Office.library(self, field: Str) -> List<Text> {
+  pluck(@sam.get("/answers"), "answers", field)
+}
+
+// Has a buyer ask about encryption, and Eve answer "Yes." and "AES-256.".
+pub fn Office.first_buyer(self, lead_days: Int? = none) -> Buyer {
+  acme = @ask([rest, describe])
+  _ = @write(rest, "Yes.", lead_days)
+  _ = @write(describe, "AES-256.")
+  acme
+}
+
+// Has Eve answer "Yes." and "AES-256." for the cloud, and "No." and "Not applicable." for the desk.
+// The second pair lasts longer.
+pub fn Office.answer_both_ways(self) {
+  _ = @ask([rest, describe])
+  _ = @write(rest, "Yes.", days: 30)
+  _ = @write(describe, "AES-256.", days: 30)
+  _ = @ask([rest, describe], product: "desk")
+  _ = @write(rest, "No.")
+  _ = @write(describe, "Not applicable.")
 }

@@ -1,7 +1,7 @@
 // Requests that touch the same question at the same time, in each order that they can take.
 import tasks
 import server/scenarios { day, wait }
-import ./office { answer, claim_ids, confirm, pluck, with_office }
+import ./office { answer, claim_ids, confirm, narrowly, pluck, take_back, with_office }
 
 with scenarios
 
@@ -17,7 +17,7 @@ test "an answer that's withdrawn during an upload or a confirmation is never lef
     _ = team.ask(["Is it certified?"])
     task_id = claim_ids(team.fay)[0]
     statuses = race(i => if i == 0 {
-      team.eve.post("/answers/{answer_id}/withdraw", "").status()
+      take_back(team.eve, answer_id).status()
     } else if is_upload {
       team.sam.post("/questionnaires", office.upload_form(["Are you certified?"])).status()
     } else {
@@ -31,17 +31,17 @@ test "an answer that's withdrawn during an upload or a confirmation is never lef
 }
 
 test "a duplicate that's confirmed or withdrawn during a withdrawal is never left valid" {
-  (form, is_confirmation) = (each("", `{"only_this_question":true}`), each(true, false))
+  (form, is_confirmation) = (each("", narrowly), each(true, false))
   with_office(team => {
     acme = team.ask(List.filled(3, "Why?"))
     task_ids = claim_ids(team.fay)
     answer_ids = task_ids[..2].map(task_id => answer(team.fay, task_id, "Because.").text_at("id"))
     statuses = race(i => if i == 0 {
-      team.eve.post("/answers/{answer_ids[0]}/withdraw", form).status()
+      take_back(team.eve, answer_ids[0], form).status()
     } else if is_confirmation {
       confirm(team.fay, task_ids[2], answer_ids[1]).status()
     } else {
-      team.fay.post("/answers/{answer_ids[1]}/withdraw", "").status()
+      take_back(team.fay, answer_ids[1]).status()
     })
 
     expect statuses[0] == 204

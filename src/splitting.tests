@@ -1,7 +1,6 @@
 import json
 import server/scenarios { TestClient }
-import ./office { answer, claim_ids, pass, pluck, split_ids, with_office }
-import ./sample_firm { breach, describe, rest, with_firm }
+import ./office { answer, breach, claim_ids, describe, pass, pluck, rest, split_ids, with_office }
 
 with scenarios
 
@@ -100,30 +99,30 @@ fn expect_dependent(expert: TestClient, task_id: Str, parts: List<Text>, number:
 }
 
 test "a split is refused if a part starts as a follow-up does" {
-  with_firm(firm => {
+  with_office(team => {
     compound: Text = "{breach} {describe}"
-    acme = firm.ask([compound])
-    id = firm.next(compound).id
-    expect_dependent(firm.eve, id, [breach, describe], 2)
-    expect_dependent(firm.eve, id, [breach, "IF SO: when?"], 2)
-    expect_dependent(firm.eve, id, [describe, breach], 1)
-    expect_dependent(firm.eve, id, [breach, "If nothing is lost, why?", " if\n not, why?"], 3)
+    acme = team.ask([compound])
+    id = team.next(compound).id
+    expect_dependent(team.eve, id, [breach, describe], 2)
+    expect_dependent(team.eve, id, [breach, "IF SO: when?"], 2)
+    expect_dependent(team.eve, id, [describe, breach], 1)
+    expect_dependent(team.eve, id, [breach, "If nothing is lost, why?", " if\n not, why?"], 3)
     expect acme.column("status") == ["claimed"] and acme.column("holder") == ["eve"]
 
     form = json.object().put("parts", [breach, describe]).finish()
-    expect firm.fay.post("/tasks/{id}/split", form).text_at("error") == "not_held"
-    expect split_ids(firm.eve, id, [breach, "Describe any data breach that you have had."]).size
+    expect team.fay.post("/tasks/{id}/split", form).text_at("error") == "not_held"
+    expect split_ids(team.eve, id, [breach, "Describe any data breach that you have had."]).size
       == 2
   })
 }
 
 test "only the first part of a follow-up may start that way" {
-  with_firm(firm => {
+  with_office(team => {
     compound: Text = "If yes, name the cipher and the key size."
-    _ = firm.ask([rest, compound])
-    _ = firm.write(rest, "Yes.")
-    id = firm.next(compound).id
-    expect_dependent(firm.eve, id, ["If yes, name the cipher.", "If yes, name the key size."], 2)
-    expect split_ids(firm.eve, id, ["If yes, name the cipher.", "Name the key size."]).size == 2
+    _ = team.ask([rest, compound])
+    _ = team.write(rest, "Yes.")
+    id = team.next(compound).id
+    expect_dependent(team.eve, id, ["If yes, name the cipher.", "If yes, name the key size."], 2)
+    expect split_ids(team.eve, id, ["If yes, name the cipher.", "Name the key size."]).size == 2
   })
 }

@@ -2,8 +2,10 @@ import json { Json }
 import tasks
 import server/scenarios { day, Reply, TestClient, wait }
 import ./answer { Answer, Scope, Signature }
-import ./office { claim_ids, confirm, plain, pluck, split_ids, under }
-import ./sample_firm { breach, bundle, describe, Firm, rest, SeenTask, tasks_in, with_firm }
+import ./office {
+  breach, bundle, claim_ids, confirm, describe, narrowly, plain, pluck, queue_size, rest, SeenTask,
+  split_ids, under, with_office,
+}
 import ./state { Person, Questionnaire }
 
 with scenarios
@@ -20,22 +22,18 @@ fn follow_ups(reply: Reply) -> List<SeenTask> {
 
 fn questions_in(reply: Reply) -> List<Text> { follow_ups(reply).map(it => it.question) }
 
-fn Firm.claim_first(self) -> Text { claim_ids(@eve, limit: 1)[0] }
-
-fn queue_size(expert: TestClient) -> Int { expert.get("/queue").int_at("subjects.0.questions") }
-
 test "an expert takes the follow-ups with their answer, and answers them with no new bundle" {
-  with_firm(firm => {
-    acme = firm.ask([rest, describe, since_when])
-    reply = office.answer(firm.eve, firm.next(rest).id, "Yes.", take_follow_ups: true)
+  with_office(team => {
+    acme = team.ask([rest, describe, since_when])
+    reply = office.answer(team.eve, team.next(rest).id, "Yes.", take_follow_ups: true)
     expect reply.text_at("text") == "Yes." and questions_in(reply) == [describe, since_when]
     expect pluck(reply, "follow_ups", "status") == ["claimed", "claimed"]
     expect pluck(reply, "follow_ups", "holder") == ["eve", "eve"]
-    expect reply.json_at("follow_ups") == firm.eve.get("/tasks").json_at("tasks")
-    expect queue_size(firm.fay) == 0
+    expect reply.json_at("follow_ups") == team.eve.get("/tasks").json_at("tasks")
+    expect queue_size(team.fay) == 0
     for task in follow_ups(reply) {
       expect task.lead_answers == ["Yes."]
-      expect office.answer(firm.eve, task.id, "So.").status() == 201
+      expect office.answer(team.eve, task.id, "So.").status() == 201
     }
 
     expect acme.is_complete()
@@ -44,67 +42,67 @@ test "an expert takes the follow-ups with their answer, and answers them with no
 
 test "nothing is taken by a refused answer, without the option, or if nothing follows" {
   form = each(`{"text":"Yes."}`, `{"text":"Yes.","take_follow_ups":false}`)
-  with_firm(firm => {
-    acme = firm.ask([rest, describe])
-    id = firm.next(rest).id
-    refusal = office.answer(firm.fay, id, "Yes.", take_follow_ups: true)
+  with_office(team => {
+    acme = team.ask([rest, describe])
+    id = team.next(rest).id
+    refusal = office.answer(team.fay, id, "Yes.", take_follow_ups: true)
     expect refusal.status() == 409 and refusal.text_at("error") == "not_held"
     expect acme.column("status") == ["claimed", "blocked"]
 
-    reply = firm.eve.post("/tasks/{id}/answer", form)
+    reply = team.eve.post("/tasks/{id}/answer", form)
     expect reply.status() == 201 and not reply.contains("follow_ups")
     expect acme.column("status") == ["answered", "waiting"]
-    expect office.answer(firm.eve, firm.next(describe).id, "Yes.", take_follow_ups: true)
+    expect office.answer(team.eve, team.next(describe).id, "Yes.", take_follow_ups: true)
         .json_at("follow_ups")
       == "[]"
   })
 }
 
 test "a follow-up in another subject goes on waiting" {
-  with_firm(firm => {
+  with_office(team => {
     legal = office.Asked { ..plain("3", "If so, will you warrant it?"), subject: "legal" }
-    acme = firm.upload([plain("1", rest), plain("2", describe), legal])
-    expect questions_in(office.answer(firm.eve, firm.next(rest).id, "Yes.", take_follow_ups: true))
+    acme = team.upload([plain("1", rest), plain("2", describe), legal])
+    expect questions_in(office.answer(team.eve, team.next(rest).id, "Yes.", take_follow_ups: true))
       == [describe]
-    expect acme.column("status")[2] == "waiting" and queue_size(firm.lee) == 1
+    expect acme.column("status")[2] == "waiting" and queue_size(team.lee) == 1
   })
 }
 
 test "follow-ups come with the answer to their lead's last part" {
-  with_firm(firm => {
+  with_office(team => {
     compound: Text = "Do you encrypt data at rest and in transit?"
-    acme = firm.ask([compound, describe])
-    ids = split_ids(firm.eve, firm.next(compound).id, [rest, "Do you encrypt data in transit?"])
-    expect office.answer(firm.eve, ids[0], "Yes.", take_follow_ups: true).json_at("follow_ups")
+    acme = team.ask([compound, describe])
+    ids = split_ids(team.eve, team.next(compound).id, [rest, "Do you encrypt data in transit?"])
+    expect office.answer(team.eve, ids[0], "Yes.", take_follow_ups: true).json_at("follow_ups")
       == "[]"
     expect acme.column("status")[3] == "blocked"
-    [task] = follow_ups(office.answer(firm.eve, ids[1], "Always.", take_follow_ups: true))
+    [task] = follow_ups(office.answer(team.eve, ids[1], "Always.", take_follow_ups: true))
       else panic("it has one")
     expect task.question == describe and task.lead_answers == ["Yes.", "Always."]
   })
 }
 
 test "a follow-up that the library can answer is reused, and its own follow-ups are taken" {
-  with_firm(firm => {
-    _ = firm.ask([rest, describe])
-    birch = firm.upload([plain("1", rest), plain("2", describe), under("2", "3", keys)])
-    yes_id = firm.write(rest, "Yes.")
-    _ = firm.write(describe, "AES-256.")
-    [task] = follow_ups(confirm(firm.eve, firm.next(rest).id, yes_id, take_follow_ups: true))
+  with_office(team => {
+    _ = team.ask([rest, describe])
+    birch = team.upload([plain("1", rest), plain("2", describe), under("2", "3", keys)])
+    yes_id = team.write(rest, "Yes.")
+    _ = team.write(describe, "AES-256.")
+    [task] = follow_ups(confirm(team.eve, team.next(rest).id, yes_id, take_follow_ups: true))
       else panic("it has one")
     expect task.question == keys and task.lead_answers == ["AES-256."]
     expect birch.column("sorted_as")[1] == "reuse"
     expect birch.column("status") == ["answered", "answered", "claimed"]
-    expect office.answer(firm.eve, task.id, "We do.").status() == 201 and birch.is_complete()
+    expect office.answer(team.eve, task.id, "We do.").status() == 201 and birch.is_complete()
   })
 }
 
 test "a follow-up that's taken gets the suggestion for its new context" {
-  with_firm(firm => {
-    firm.answer_both_ways()
-    phone = firm.ask([rest, describe], product: "phone")
+  with_office(team => {
+    team.answer_both_ways()
+    phone = team.ask([rest, describe], product: "phone")
     expect phone.column("status")[1] == "blocked" and phone.suggestion(1) == "Not applicable."
-    reply = office.answer(firm.eve, firm.next(rest).id, "Yes.", take_follow_ups: true)
+    reply = office.answer(team.eve, team.next(rest).id, "Yes.", take_follow_ups: true)
     expect pluck(reply, "follow_ups", "suggestion.text") == ["AES-256."]
   })
 }
@@ -114,102 +112,103 @@ fn controls(count: Int) -> List<Text> {
 }
 
 test "an expert takes the first 25, and the rest go on waiting" {
-  with_firm(firm => {
-    acme = firm.ask([rest] + controls(30))
-    reply = office.answer(firm.eve, firm.next(rest).id, "Yes.", take_follow_ups: true)
-    expect pluck(reply, "follow_ups", "number") == List.filled_by(25, i => "{i + 2}")
-    expect acme.column("status")[26..] == List.filled(5, "waiting") and queue_size(firm.fay) == 5
+  with_office(team => {
+    acme = team.ask([rest] + controls(30))
+    reply = office.answer(team.eve, team.next(rest).id, "Yes.", take_follow_ups: true)
+    expect pluck(reply, "follow_ups", "number") == List.filled_by(25, i => "Q{i + 2}")
+    expect acme.column("status")[26..] == List.filled(5, "waiting") and queue_size(team.fay) == 5
   })
 }
 
 test "the buyer's order counts for more than depth, and follow-ups past the 25th are sorted too" {
-  with_firm(firm => {
-    _ = firm.ask([rest, describe])
+  with_office(team => {
+    _ = team.ask([rest, describe])
     first = [plain("1", rest), plain("2", describe), under("2", "3", keys)]
-    birch = firm.upload(first + (controls(26) + [describe]).map(text => under("1", "4", text)))
-    _ = firm.write(rest, "Yes.")
-    _ = firm.write(describe, "AES-256.")
-    expect questions_in(office.answer(firm.eve, firm.next(rest).id, "Yes.", take_follow_ups: true))
+    birch = team.upload(first + (controls(26) + [describe]).map(text => under("1", "4", text)))
+    _ = team.write(rest, "Yes.")
+    _ = team.write(describe, "AES-256.")
+    expect questions_in(office.answer(team.eve, team.next(rest).id, "Yes.", take_follow_ups: true))
       == [keys] + controls(24)
     expect birch.column("status")[27..] == ["waiting", "waiting", "answered"]
   })
 }
 
 test "the follow-ups of a lead that was complete already aren't taken" {
-  with_firm(firm => {
-    acme = firm.ask([breach, rest, describe, "If not, why?"])
-    ids = bundle(firm.eve).map(it => it.id)
-    expect office.answer(firm.eve, ids[1], "Yes.").status() == 201
-    expect questions_in(office.answer(firm.eve, ids[0], "Yes.", take_follow_ups: true)).is_empty()
-    expect questions_in(office.answer(firm.eve, firm.claim_first(), "Yes.", take_follow_ups: true))
-      .is_empty()
+  with_office(team => {
+    acme = team.ask([breach, rest, describe, "If not, why?"])
+    ids = bundle(team.eve).map(it => it.id)
+    expect office.answer(team.eve, ids[1], "Yes.").status() == 201
+    expect questions_in(office.answer(team.eve, ids[0], "Yes.", take_follow_ups: true)).is_empty()
+    expect questions_in(
+      office.answer(team.eve, claim_ids(team.eve, limit: 1)[0], "Yes.", take_follow_ups: true)
+    ).is_empty()
     expect acme.column("status")[3] == "waiting"
   })
 }
 
 test "a taken follow-up is claimed for three days" {
-  with_firm(firm => {
-    _ = firm.ask([rest, describe])
-    ids = follow_ups(office.answer(firm.eve, firm.next(rest).id, "Yes.", take_follow_ups: true))
+  with_office(team => {
+    _ = team.ask([rest, describe])
+    ids = follow_ups(office.answer(team.eve, team.next(rest).id, "Yes.", take_follow_ups: true))
       .map(it => it.id)
     wait(3 * day - 1m)
-    expect claim_ids(firm.fay).is_empty()
+    expect claim_ids(team.fay).is_empty()
     wait(1m)
-    expect claim_ids(firm.fay) == ids
+    expect claim_ids(team.fay) == ids
   })
 }
 
 test "a claim that lasts is left alone, and one that has run out is taken in the new context" {
   (days, is_eves) = (each(0, 3), each(true, false))
-  with_firm(firm => {
-    acme = firm.ask([rest, describe])
-    yes_id = firm.write(rest, "Yes.")
-    id = bundle(if is_eves { firm.eve } else { firm.fay })[0].id
-    firm.withdraw(yes_id)
+  with_office(team => {
+    acme = team.ask([rest, describe])
+    yes_id = team.write(rest, "Yes.")
+    id = bundle(if is_eves { team.eve } else { team.fay })[0].id
+    team.withdraw(yes_id)
     acme.recheck()
     wait(days * day)
-    taken = questions_in(office.answer(firm.eve, firm.next(rest).id, "No.", take_follow_ups: true))
+    taken = questions_in(office.answer(team.eve, team.next(rest).id, "No.", take_follow_ups: true))
     expect taken.size == if days == 3 { 1 } else { 0 }
-    expect office.answer(firm.eve, id, "Not applicable.").status()
+    expect office.answer(team.eve, id, "Not applicable.").status()
       == if days == 3 { 201 } else { 409 }
   })
 }
 
 test "a follow-up that the expert passed on is sorted but not taken, and a stranded one is left" {
-  with_firm(firm => {
-    acme = firm.ask([rest, describe, since_when, "If not, why?"])
-    yes_id = firm.write(rest, "Yes.")
-    for task in bundle(firm.eve) { expect office.pass(firm.eve, task.id).status() == 204 }
-    expect office.pass(firm.fay, claim_ids(firm.fay, limit: 1)[0]).status() == 204
-    _ = firm.ask([rest, describe, since_when])
-    for task in bundle(firm.eve) {
-      expect office.answer(firm.eve, task.id, "So.").status() == 201
+  with_office(team => {
+    acme = team.ask([rest, describe, since_when, "If not, why?"])
+    yes_id = team.write(rest, "Yes.")
+    for task in bundle(team.eve) { expect office.pass(team.eve, task.id).status() == 204 }
+    expect office.pass(team.fay, claim_ids(team.fay, limit: 1)[0]).status() == 204
+    _ = team.ask([rest, describe, since_when])
+    for task in bundle(team.eve) {
+      expect office.answer(team.eve, task.id, "So.").status() == 201
     }
 
     // This recheck reopens the lead, and blocks the others.
-    firm.withdraw(yes_id)
+    team.withdraw(yes_id)
     acme.recheck()
-    expect questions_in(office.answer(firm.eve, firm.next(rest).id, "Yes.", take_follow_ups: true))
+    expect questions_in(office.answer(team.eve, team.next(rest).id, "Yes.", take_follow_ups: true))
       .is_empty()
     expect acme.column("status") == ["answered", "stranded", "answered", "waiting"]
   })
 }
 
 test "a taken follow-up can be answered, whatever characters it's made of" {
-  with_firm(firm => {
+  with_office(team => {
     odd = ["\u{0}", "\u{1}"].map(it => it.repeat(4_000))
     questions = [plain("1", rest), under("1", "2", odd[0]), under("1", "3", odd[1])]
     product = "\u{1}".repeat(200)
-    _ = firm.upload(questions, product)
+    _ = team.upload(questions, product)
     for i, task in follow_ups(
-      office.answer(firm.eve, firm.next(rest).id, "Yes.", take_follow_ups: true)
+      office.answer(team.eve, team.next(rest).id, "Yes.", take_follow_ups: true)
     ) {
-      expect office.answer(firm.eve, task.id, "Answer {i}").status() == 201
+      expect office.answer(team.eve, task.id, "Answer {i}").status() == 201
     }
 
-    birch = firm.upload(questions, product)
+    birch = team.upload(questions, product)
     expect birch.answers("text") == ["Yes.", "Answer 0", "Answer 1"]
-    firm.withdraw(birch.answers("id")[1], `{"only_this_question":true}`)
+    team.withdraw(birch.answers("id")[1], narrowly)
     expect birch.answers("status") == ["valid", "withdrawn", "valid"]
   })
 }
@@ -250,19 +249,19 @@ test "an outdated follow-up still waits for a recheck" {
 // ## At the same time, and when things fail
 
 test "of two experts who answer a lead's last parts at once, one takes its follow-ups" {
-  with_firm(firm => {
-    firm.answer_both_ways()
-    phone = firm.ask([rest, describe], product: "phone")
-    ids = split_ids(firm.eve, firm.next(rest).id, ["On disks?", "On tapes?"])
-    expect firm.eve.post("/tasks/{ids[1]}/release", "").status() == 204
-    expect claim_ids(firm.fay) == [ids[1]]
+  with_office(team => {
+    team.answer_both_ways()
+    phone = team.ask([rest, describe], product: "phone")
+    ids = split_ids(team.eve, team.next(rest).id, ["On disks?", "On tapes?"])
+    expect team.eve.post("/tasks/{ids[1]}/release", "").status() == 204
+    expect claim_ids(team.fay) == [ids[1]]
 
     // The best suggestion is newer than the upload, so only sorting it again finds that.
-    _ = firm.ask([rest, describe], product: "tablet")
-    _ = firm.write(rest, "Partly.")
-    _ = firm.write(describe, "Only backups.", days: 999)
+    _ = team.ask([rest, describe], product: "tablet")
+    _ = team.write(rest, "Partly.")
+    _ = team.write(describe, "Only backups.", days: 999)
 
-    experts = [firm.eve, firm.fay]
+    experts = [team.eve, team.fay]
     replies = simulate(
       only: [],
       () => tasks.map_index(
@@ -283,15 +282,15 @@ test "of two experts who answer a lead's last parts at once, one takes its follo
 }
 
 test "no colleague gets between an answer and its follow-ups" {
-  with_firm(firm => {
-    acme = firm.ask([rest, describe, since_when])
-    id = firm.next(rest).id
+  with_office(team => {
+    acme = team.ask([rest, describe, since_when])
+    id = team.next(rest).id
     counts = simulate(only: [], () => tasks.map_index(3, i => match i {
-      0 => follow_ups(office.answer(firm.eve, id, "Yes.", take_follow_ups: true)).size
-      1 => bundle(firm.fay).size
+      0 => follow_ups(office.answer(team.eve, id, "Yes.", take_follow_ups: true)).size
+      1 => bundle(team.fay).size
       else => {
         acme.recheck()
-        queue_size(firm.fay)
+        queue_size(team.fay)
       }
     }))
 
@@ -302,11 +301,11 @@ test "no colleague gets between an answer and its follow-ups" {
 test "whatever fails, an answer and its claims are saved together, and a retry gets them" {
   set_time_limit(5m)
   is_confirmation = each(false, true)
-  with_firm(firm => {
-    _ = firm.ask([breach])
-    yes_id = firm.write(breach, "Yes.")
-    acme = firm.ask([rest, describe, since_when])
-    (id, eve) = (firm.next(rest).id, firm.eve.with_header("idempotency-key", "once"))
+  with_office(team => {
+    _ = team.ask([breach])
+    yes_id = team.write(breach, "Yes.")
+    acme = team.ask([rest, describe, since_when])
+    (id, eve) = (team.next(rest).id, team.eve.with_header("idempotency-key", "once"))
     first = simulate(() => settle_taking(eve, id, is_confirmation, yes_id))
     done: List<Text> = ["answered", "claimed", "claimed"]
     statuses = acme.column("status")

@@ -1,7 +1,6 @@
 import tasks
 import server/scenarios { day, wait }
-import ./office { answer, claim_ids, pass, pluck, with_office }
-import ./sample_firm { breach, describe, rest, with_firm }
+import ./office { answer, breach, claim_ids, describe, pass, pluck, rest, with_office }
 
 with scenarios
 
@@ -62,7 +61,6 @@ test "a question that's passed on doesn't come back, even by way of another subj
 
 test "a question that every expert has passed on is stranded, until its salesperson moves it" {
   with_office(team => {
-    expect team.admin.put("/subjects/legal", `{}`).status() == 204
     gus = office.expert(team.admin, "gus", ["legal", "legal"])
     acme = team.ask(["Why?"])
     expect pass(team.eve, claim_ids(team.eve)[0]).status() == 204
@@ -213,14 +211,14 @@ test "that refusal comes last, spares the same words, and ends when the library'
 }
 
 test "a follow-up suggests the library's answer once it has that answer's context" {
-  with_firm(firm => {
-    birch = firm.ask([rest, describe])
-    lead_id = firm.next(rest).id
-    ids = firm.first_buyer().answers("id")
+  with_office(team => {
+    birch = team.ask([rest, describe])
+    lead_id = team.next(rest).id
+    ids = team.first_buyer().answers("id")
     expect not birch.progress().json_at("tasks.1").contains("suggestion")
-    expect office.confirm(firm.eve, lead_id, ids[0]).status() == 201
+    expect office.confirm(team.eve, lead_id, ids[0]).status() == 201
     expect birch.suggestion(1) == "AES-256."
-    expect office.confirm(firm.eve, firm.next(describe).id, ids[0]).text_at("error")
+    expect office.confirm(team.eve, team.next(describe).id, ids[0]).text_at("error")
       == "already_answered"
   })
 }
