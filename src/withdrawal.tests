@@ -1,12 +1,13 @@
 import error
-import json { Json }
 import random
 import tasks
 import server/saved_state
 import server/scenarios { day, Reply, TestClient, wait }
 import ./answer { Answer, Confirmation, Scope, Signature, Standing }
 import ./context { no_context }
-import ./office { claim_ids, confirm, Office, with_office }
+import ./office {
+  Buyer, claim_ids, confirm, narrowly, Office, rest, stored, take_back, transit, with_office,
+}
 import ./state { admin_role }
 
 with scenarios
@@ -17,14 +18,13 @@ test "a withdrawn answer isn't reused, suggested or confirmed, and its replies a
     (reusing, waiting) =
       (team.ask(["Are you certified?"]), team.ask(["Are you certified?"], region: "us"))
     path = "/answers/{answer_id}/withdraw"
-    expect each(team.sam, office.expert(team.admin, "gus", ["general"])).post(path, "").status()
-      == 403
+    expect each(team.sam, team.lee).post(path, "").status() == 403
     expect each(team.fay, team.admin).post(path, "").status() == 204
 
     expect team.sam.get("/answers").int_at("answers.size") == 0
     expect not reusing.is_complete()
     expect reusing.reply().text_at("lines.0.parts.0.answer.status") == "withdrawn"
-    expect not waiting.progress().contains("suggestion")
+    expect not waiting.has_suggestion()
     expect confirm(team.fay, claim_ids(team.fay)[0], answer_id).status() == 409
     expect team.ask(["Are you certified?"]).column("sorted_as") == ["fresh"]
   })
@@ -40,7 +40,7 @@ test "withdrawing an answer withdraws its confirmations, but only for its produc
       expect confirm(team.fay, claim_ids(team.fay)[0], answer_id).status() == 201
     }
 
-    expect team.eve.post("/answers/{answer_id}/withdraw", "").status() == 204
+    team.withdraw(answer_id)
     expect here.column("status") == ["outdated"]
     expect abroad.column("status") == ["answered"]
     expect team.ask(["Do you make backups?"]).column("status") == ["answered"]
@@ -53,7 +53,7 @@ test "withdrawn words don't come back from their confirmation for another region
     answer_id = team.approve(asked, "Yes.").text_at("id")
     _ = team.ask([asked], region: "us")
     copy_id = confirm(team.fay, claim_ids(team.fay)[0], answer_id).text_at("id")
-    expect team.eve.post("/answers/{answer_id}/withdraw", "").status() == 204
+    team.withdraw(answer_id)
 
     acme = team.ask([asked])
     task_id = claim_ids(team.fay)[0]
@@ -72,8 +72,8 @@ test "a suggestion from another region goes once its words are withdrawn for the
     answer_id = team.approve("Are you certified?", "Yes.").text_at("id")
     acme = team.ask(["Are you certified?", "Are you certified?"], region: "us")
     copy_id = confirm(team.fay, claim_ids(team.fay)[0], answer_id).text_at("id")
-    expect team.fay.post("/answers/{copy_id}/withdraw", "").status() == 204
-    expect not acme.progress().contains("suggestion")
+    expect take_back(team.fay, copy_id).status() == 204
+    expect not acme.has_suggestion()
   })
 }
 
@@ -87,11 +87,11 @@ test "someone who has left an answer's subject can withdraw it only if they appr
       expect team.admin.put(path, `{"is_salesperson":false,"subjects":[]}`).status() == 204
     }
 
-    expect team.eve.post("/answers/{copy_id}/withdraw", "").status() == 403
-    expect team.fay.post("/answers/{original_id}/withdraw", "").status() == 403
-    expect team.fay.post("/answers/{copy_id}/withdraw", "").status() == 403
-    expect team.fay.post("/answers/{copy_id}/withdraw", narrowly).status() == 204
-    expect team.eve.post("/answers/{original_id}/withdraw", "").status() == 204
+    expect take_back(team.eve, copy_id).status() == 403
+    expect take_back(team.fay, original_id).status() == 403
+    expect take_back(team.fay, copy_id).status() == 403
+    expect take_back(team.fay, copy_id, narrowly).status() == 204
+    team.withdraw(original_id)
   })
 }
 
@@ -121,94 +121,60 @@ test "a withdrawal of more than a batch that's cut short isn't shown as done, an
 
 // ## Which answers a withdrawal reaches
 
-const rest: Text = "Do you encrypt data at rest?"
-const transit: Text = "Do you encrypt data in transit?"
-const stored: Text = "Is stored data encrypted at rest?"
 const words: Text = "Yes, with AES-256."
 
-// Eve is an expert in security only, and Lee in legal only.
-data Firm { admin: TestClient, sam: TestClient, eve: TestClient, lee: TestClient }
-
-fn with_firm(scene: fn(Firm)) {
-  office.with_server(() => {
-    admin = office.log_in("admin")
-    for subject in ["security", "legal"] {
-      expect admin.put("/subjects/{subject}", `{}`).status() == 204
-    }
-
-    scene(Firm {
-      admin,
-      sam: office.salesperson(admin, "sam"),
-      eve: office.expert(admin, "eve", ["security"]),
-      lee: office.expert(admin, "lee", ["legal"]),
-    })
-  })
-}
-
-data Asked is Json { number: Text = "1", text: Text, subject: Text }
-
-// A buyer's questionnaire of one question, and the expert in its subject.
-data Buyer { sam: TestClient, expert: TestClient, path: Text, subject: Text }
-
-fn Firm.ask(self, question: Str, region: Str = "eu", subject: Str = "security") -> Buyer {
-  form = json.object()
-    .put("buyer", "Acme")
-    .put("product", "cloud")
-    .put("region", region)
-    .put("questions", List.filled(1, Asked { text: question, subject }))
-  id = @sam.post("/questionnaires", form.finish()).text_at("id")
+// From here on, most buyers ask one question. This has an expert in its subject claim all that they
+// can, and returns that expert and the question's task.
+fn Office.holder_for(self, buyer: Buyer) -> (TestClient, Text) {
+  subject = buyer.column("subject")[0]
   expert = if subject == "legal" { @lee } else { @eve }
-  Buyer { sam: @sam, expert, path: "/questionnaires/{id}", subject }
+  while not claim_ids(expert, subject).is_empty() {}
+  (expert, buyer.column("id")[0])
 }
 
-fn Buyer.task(self, field: Str) -> Text { @sam.get(@path).text_at("tasks.0.{field}") }
-
-fn Buyer.work(self, action: Str, form: Str) -> Reply {
-  while not claim_ids(@expert, @subject).is_empty() {}
-  @expert.post("/tasks/{@task("id")}/{action}", form)
+// Returns the answer's id.
+fn Office.answer_for(
+  self,
+  buyer: Buyer,
+  text: Str = words,
+  days: Int? = none,
+  is_reusable: Bool? = none,
+) -> Text {
+  (expert, task_id) = @holder_for(buyer)
+  office.answer(expert, task_id, text, days, is_reusable).text_at("id")
 }
 
-// Has the expert type an answer, and returns its id.
-fn Buyer.write(self, text: Str = words, is_reusable: Bool = true, days: Int = 365) -> Text {
-  form = json.object().put("text", text).put("is_reusable", is_reusable).put("valid_for_days", days)
-  @work("answer", form.finish()).text_at("id")
+fn Office.confirm_for(self, buyer: Buyer, answer_id: Str) -> Reply {
+  (expert, task_id) = @holder_for(buyer)
+  confirm(expert, task_id, answer_id)
 }
-
-fn Buyer.confirm(self, answer_id: Str) -> Reply {
-  @work("confirm", json.object().put("answer_id", answer_id).finish())
-}
-
-fn Buyer.recheck(self) { expect @sam.post("{@path}/recheck", "").status() == 200 }
 
 // The status of the answer in the buyer's reply, which is complete only if that's valid.
 fn Buyer.status(self) -> Text {
-  reply = @sam.get("{@path}/reply")
-  status = reply.text_at("lines.0.parts.0.answer.status")
-  expect reply.json_at("is_complete") == "{status == "valid"}"
+  status = @answers("status")[0]
+  expect @is_complete() == (status == "valid")
   status
 }
 
 fn all_are(status: Str, buyers: [Buyer]) -> Bool { buyers.all(it => it.status() == status) }
 
-fn take_back(client: TestClient, answer_id: Str, form: Str = "") -> Reply {
-  client.post("/answers/{answer_id}/withdraw", form)
-}
+fn Buyer.has_suggestion(self) -> Bool { @progress().contains("suggestion") }
 
 test "a withdrawal reaches the same words typed twice, but a repeat spares them written afresh" {
-  with_firm(firm => {
-    (acme, birch) = (firm.ask(rest), firm.ask(rest))
-    (acmes, birchs) = (acme.write(), birch.write())
-    cedar = firm.ask(stored)
-    expect cedar.confirm(acmes).status() == 201
-    expect take_back(firm.eve, birchs).status() == 204
+  with_office(team => {
+    (acme, birch) = (team.ask([rest]), team.ask([rest]))
+    (acmes, birchs) = (team.answer_for(acme), team.answer_for(birch))
+    cedar = team.ask([stored])
+    expect team.confirm_for(cedar, acmes).status() == 201
+    team.withdraw(birchs)
     expect all_are("withdrawn", [acme, birch, cedar])
-    expect firm.sam.get("/answers").int_at("answers.size") == 0
+    expect team.sam.get("/answers").int_at("answers.size") == 0
 
     acme.recheck()
-    afresh = acme.write()
-    expect take_back(firm.eve, each(birchs, acmes)).status() == 204
+    afresh = team.answer_for(acme)
+    team.withdraw(each(birchs, acmes))
     expect acme.status() == "valid"
-    expect take_back(firm.eve, afresh).status() == 204
+    team.withdraw(afresh)
     expect acme.status() == "withdrawn"
   })
 }
@@ -216,64 +182,65 @@ test "a withdrawal reaches the same words typed twice, but a repeat spares them 
 test "other words, another region's and a single buyer's aren't duplicates" {
   (text, is_reusable, region) =
     each(("Yes, with AES-128.", true, "eu"), (words, false, "eu"), (words, true, "us"))
-  with_firm(firm => {
-    (acme, birch) = (firm.ask(rest, region), firm.ask(rest))
-    _ = acme.write(text, is_reusable)
-    expect take_back(firm.eve, birch.write()).status() == 204
+  with_office(team => {
+    (acme, birch) = (team.ask([rest], region: region), team.ask([rest]))
+    _ = team.answer_for(acme, text, is_reusable: is_reusable)
+    team.withdraw(team.answer_for(birch))
     expect acme.status() == "valid" and birch.status() == "withdrawn"
   })
 }
 
 test "a single buyer's answer has no duplicates, even once it's withdrawn" {
-  with_firm(firm => {
-    (acme, birch) = (firm.ask(rest), firm.ask(rest))
-    _ = acme.write()
-    birchs = birch.write(is_reusable: false)
-    for _ in 0..2 { expect take_back(firm.eve, birchs).status() == 204 }
+  with_office(team => {
+    (acme, birch) = (team.ask([rest]), team.ask([rest]))
+    _ = team.answer_for(acme)
+    birchs = team.answer_for(birch, is_reusable: false)
+    for _ in 0..2 { team.withdraw(birchs) }
     expect acme.status() == "valid" and birch.status() == "withdrawn"
   })
 }
 
 test "a duplicate may have expired, and be another expert's" {
-  with_firm(firm => {
-    (acme, birch) = (firm.ask(rest, subject: "legal"), firm.ask(rest))
-    _ = acme.write(days: 1)
+  with_office(team => {
+    (acme, birch) = (team.ask([rest], subject: "legal"), team.ask([rest]))
+    _ = team.answer_for(acme, days: 1)
     wait(day)
-    expect take_back(firm.eve, birch.write()).status() == 204
+    team.withdraw(team.answer_for(birch))
     expect acme.status() == "withdrawn"
   })
 }
 
 test "a withdrawal reaches its copies' duplicates and their confirmations, and no further" {
-  with_firm(firm => {
-    (named, copied, twin) = (firm.ask(rest), firm.ask(stored), firm.ask(stored))
-    (twins_copy, beyond, abroad) = (firm.ask(transit), firm.ask(transit), firm.ask(transit, "us"))
-    (named_id, twin_id) = (named.write(), twin.write())
-    expect copied.confirm(named_id).status() == 201
-    last_id = twins_copy.confirm(twin_id).text_at("id")
-    expect abroad.confirm(twin_id).status() == 201
-    _ = beyond.write()
+  with_office(team => {
+    (named, copied, twin) = (team.ask([rest]), team.ask([stored]), team.ask([stored]))
+    (twins_copy, beyond, abroad) =
+      (team.ask([transit]), team.ask([transit]), team.ask([transit], region: "us"))
+    (named_id, twin_id) = (team.answer_for(named), team.answer_for(twin))
+    expect team.confirm_for(copied, named_id).status() == 201
+    last_id = team.confirm_for(twins_copy, twin_id).text_at("id")
+    expect team.confirm_for(abroad, twin_id).status() == 201
+    _ = team.answer_for(beyond)
 
-    expect take_back(firm.eve, named_id).status() == 204
+    team.withdraw(named_id)
     expect all_are("withdrawn", [named, copied, twin, twins_copy])
     expect all_are("valid", [beyond, abroad])
 
     // An answer that went with another still has duplicates of its own.
-    expect take_back(firm.eve, last_id).status() == 204
+    team.withdraw(last_id)
     expect beyond.status() == "withdrawn" and abroad.status() == "valid"
   })
 }
 
 test "a duplicate that's a confirmation takes what was confirmed from it, but not its original" {
-  with_firm(firm => {
-    (first, sibling) = (firm.ask(stored), firm.ask(transit))
-    (acme, birch, cedar) = (firm.ask(rest), firm.ask(rest), firm.ask("Is it encrypted?"))
-    original_id = first.write()
-    duplicate_id = acme.confirm(original_id).text_at("id")
-    expect sibling.confirm(original_id).status() == 201
-    expect cedar.confirm(duplicate_id).status() == 201
+  with_office(team => {
+    (first, sibling) = (team.ask([stored]), team.ask([transit]))
+    (acme, birch, cedar) = (team.ask([rest]), team.ask([rest]), team.ask(["Is it encrypted?"]))
+    original_id = team.answer_for(first)
+    duplicate_id = team.confirm_for(acme, original_id).text_at("id")
+    expect team.confirm_for(sibling, original_id).status() == 201
+    expect team.confirm_for(cedar, duplicate_id).status() == 201
 
-    expect take_back(firm.eve, birch.write()).status() == 204
+    team.withdraw(team.answer_for(birch))
     expect all_are("withdrawn", [acme, birch, cedar])
     expect all_are("valid", [first, sibling])
   })
@@ -281,87 +248,86 @@ test "a duplicate that's a confirmation takes what was confirmed from it, but no
 
 // ## Withdrawing for only one question
 
-const narrowly: Text = `{"only_this_question": true}`
-
 test "a slip can be undone for its question alone, and a plain withdrawal then reaches the rest" {
-  with_firm(firm => {
-    acme = firm.ask(rest)
-    good_id = acme.write()
-    (birch, cedar) = (firm.ask(rest), firm.ask(transit))
-    slip_id = cedar.confirm(good_id).text_at("id")
-    expect take_back(firm.eve, slip_id, narrowly).status() == 204
+  with_office(team => {
+    acme = team.ask([rest])
+    good_id = team.answer_for(acme)
+    (birch, cedar) = (team.ask([rest]), team.ask([transit]))
+    slip_id = team.confirm_for(cedar, good_id).text_at("id")
+    team.withdraw(slip_id, narrowly)
     expect all_are("valid", [acme, birch]) and cedar.status() == "withdrawn"
 
     cedar.recheck()
-    expect cedar.task("sorted_as") == "fresh"
-    expect not firm.sam.get(cedar.path).contains("suggestion")
+    expect cedar.column("sorted_as")[0] == "fresh"
+    expect not cedar.has_suggestion()
     for answer_id in [good_id, slip_id] {
-      refusal = cedar.confirm(answer_id)
+      refusal = team.confirm_for(cedar, answer_id)
       expect refusal.status() == 409 and refusal.text_at("error") == "withdrawn"
     }
 
-    (again, similar) = (firm.ask(rest), firm.ask(stored))
-    expect again.task("sorted_as") == "reuse" and similar.task("suggestion.id") == good_id
-    expect similar.confirm(good_id).status() == 201
+    (again, similar) = (team.ask([rest]), team.ask([stored]))
+    expect again.column("sorted_as")[0] == "reuse" and similar.column("suggestion.id")[0] == good_id
+    expect team.confirm_for(similar, good_id).status() == 201
 
-    expect take_back(firm.eve, slip_id).status() == 204
+    team.withdraw(slip_id)
     expect all_are("withdrawn", [acme, birch, again, similar])
-    expect firm.sam.get("{cedar.path}/reply").json_at("is_complete") == "false"
+    expect not cedar.is_complete()
   })
 }
 
 test "a slip that was made twice is undone for both buyers" {
-  with_firm(firm => {
-    acme = firm.ask(rest)
-    good_id = acme.write()
-    (birch, cedar) = (firm.ask(transit), firm.ask(transit))
-    expect birch.confirm(good_id).status() == 201
-    expect take_back(firm.eve, cedar.confirm(good_id).text_at("id"), narrowly).status() == 204
+  with_office(team => {
+    acme = team.ask([rest])
+    good_id = team.answer_for(acme)
+    (birch, cedar) = (team.ask([transit]), team.ask([transit]))
+    expect team.confirm_for(birch, good_id).status() == 201
+    team.withdraw(team.confirm_for(cedar, good_id).text_at("id"), narrowly)
     expect all_are("withdrawn", [birch, cedar]) and acme.status() == "valid"
   })
 }
 
 test "an undone slip is no longer suggested there, but is for another region, and others are" {
-  with_firm(firm => {
-    good_id = firm.ask(rest).write()
-    (birch, cedar) = (firm.ask(transit), firm.ask(transit))
-    expect birch.task("suggestion.id") == good_id
-    expect take_back(firm.eve, cedar.confirm(good_id).text_at("id"), narrowly).status() == 204
-    expect not firm.sam.get(birch.path).contains("suggestion")
+  with_office(team => {
+    good_id = team.answer_for(team.ask([rest]))
+    (birch, cedar) = (team.ask([transit]), team.ask([transit]))
+    expect birch.column("suggestion.id")[0] == good_id
+    team.withdraw(team.confirm_for(cedar, good_id).text_at("id"), narrowly)
+    expect not birch.has_suggestion()
 
-    abroad = firm.ask(transit, "us")
-    expect abroad.task("suggestion.id") == good_id
-    copy_id = abroad.confirm(good_id).text_at("id")
-    expect birch.confirm(copy_id).text_at("error") == "withdrawn"
+    abroad = team.ask([transit], region: "us")
+    expect abroad.column("suggestion.id")[0] == good_id
+    copy_id = team.confirm_for(abroad, good_id).text_at("id")
+    expect team.confirm_for(birch, copy_id).text_at("error") == "withdrawn"
 
-    less_close_id = firm.ask("Do you encrypt data on laptops?").write("Yes, with LUKS.")
-    expect firm.ask(transit).task("suggestion.id") == less_close_id
+    less_close_id =
+      team.answer_for(team.ask(["Do you encrypt data on laptops?"]), "Yes, with LUKS.")
+    expect team.ask([transit]).column("suggestion.id")[0] == less_close_id
   })
 }
 
 test "an original can be withdrawn for its own question, and its confirmations stay in use" {
-  with_firm(firm => {
-    (acme, birch, cedar) = (firm.ask(rest), firm.ask(stored), firm.ask(transit))
-    original_id = acme.write()
-    copy_id = birch.confirm(original_id).text_at("id")
-    expect take_back(firm.eve, original_id, narrowly).status() == 204
-    expect acme.status() == "withdrawn" and all_are("valid", [birch, firm.ask(stored)])
-    expect firm.ask(rest).confirm(copy_id).text_at("error") == "withdrawn"
-    expect cedar.confirm(copy_id).status() == 201
+  with_office(team => {
+    (acme, birch, cedar) = (team.ask([rest]), team.ask([stored]), team.ask([transit]))
+    original_id = team.answer_for(acme)
+    copy_id = team.confirm_for(birch, original_id).text_at("id")
+    team.withdraw(original_id, narrowly)
+    expect acme.status() == "withdrawn" and all_are("valid", [birch, team.ask([stored])])
+    expect team.confirm_for(team.ask([rest]), copy_id).text_at("error") == "withdrawn"
+    expect team.confirm_for(cedar, copy_id).status() == 201
   })
 }
 
 test "words written after a narrow withdrawal outlast its repeat, but not a first plain one" {
-  with_firm(firm => {
-    acme = firm.ask(rest)
-    wrong_id = acme.write()
+  with_office(team => {
+    acme = team.ask([rest])
+    wrong_id = team.answer_for(acme)
     for form in [narrowly, ""] {
-      expect take_back(firm.eve, wrong_id, form).status() == 204
+      team.withdraw(wrong_id, form)
       expect acme.status() == "withdrawn"
       acme.recheck()
-      _ = acme.write()
+      _ = team.answer_for(acme)
       for repeat in [form, narrowly] {
-        expect take_back(firm.eve, wrong_id, repeat).status() == 204
+        team.withdraw(wrong_id, repeat)
         expect acme.status() == "valid"
       }
     }
@@ -369,20 +335,20 @@ test "words written after a narrow withdrawal outlast its repeat, but not a firs
 }
 
 test "no body, an empty one and false all mean a plain withdrawal, and anything else is refused" {
-  with_firm(firm => {
-    (acme, birch) = (firm.ask(rest), firm.ask(stored))
-    copy_id = birch.confirm(acme.write()).text_at("id")
+  with_office(team => {
+    (acme, birch) = (team.ask([rest]), team.ask([stored]))
+    copy_id = team.confirm_for(birch, team.answer_for(acme)).text_at("id")
     for value in [`"yes"`, `"true"`, "1", "0", "null", "[]"] {
-      expect take_back(firm.eve, copy_id, "\{\"only_this_question\": {value}}").status() == 400
+      expect take_back(team.eve, copy_id, "\{\"only_this_question\": {value}}").status() == 400
     }
 
     for form in [`{"only_this_questoin": true}`, "true", "null", "[]", "only_this_question"] {
-      expect take_back(firm.eve, copy_id, form).status() == 400
+      expect take_back(team.eve, copy_id, form).status() == 400
     }
 
     expect all_are("valid", [acme, birch])
     plainly = each("", `{}`, `{"only_this_question": false}`)
-    expect take_back(firm.eve, copy_id, plainly).status() == 204
+    team.withdraw(copy_id, plainly)
     expect all_are("withdrawn", [acme, birch])
   })
 }
@@ -391,88 +357,88 @@ test "no body, an empty one and false all mean a plain withdrawal, and anything 
 
 const rot13: Text = "Yes, with ROT13."
 
-fn Buyer.has_suggestion(self) -> Bool { @sam.get(@path).contains("suggestion") }
-
 fn is_kept_out(reply: Reply) -> Bool {
   reply.status() == 409 and reply.text_at("error") == "withdrawn"
 }
 
 test "withdrawn words don't come back from another region, but may be typed afresh" {
-  with_firm(firm => {
-    (acme, birch) = (firm.ask(rest), firm.ask(rest, "us"))
-    (eu_id, us_id) = (acme.write(rot13), birch.write(rot13))
-    expect take_back(firm.eve, eu_id, each("", narrowly)).status() == 204
+  with_office(team => {
+    (acme, birch) = (team.ask([rest]), team.ask([rest], region: "us"))
+    (eu_id, us_id) = (team.answer_for(acme, rot13), team.answer_for(birch, rot13))
+    team.withdraw(eu_id, each("", narrowly))
     acme.recheck()
-    cedar = firm.ask(rest)
-    expect acme.task("sorted_as") == "fresh" and not acme.has_suggestion()
-    expect is_kept_out(acme.confirm(us_id)) and is_kept_out(acme.confirm(eu_id))
+    cedar = team.ask([rest])
+    expect acme.column("sorted_as")[0] == "fresh" and not acme.has_suggestion()
+    expect is_kept_out(team.confirm_for(acme, us_id)) and is_kept_out(team.confirm_for(acme, eu_id))
 
-    afresh_id = acme.write(rot13)
-    expect cedar.task("suggestion.id") == afresh_id
-    expect is_kept_out(cedar.confirm(us_id))
-    expect cedar.confirm(afresh_id).status() == 201
-    expect firm.ask(transit).confirm(us_id).status() == 201
+    afresh_id = team.answer_for(acme, rot13)
+    expect cedar.column("suggestion.id")[0] == afresh_id
+    expect is_kept_out(team.confirm_for(cedar, us_id))
+    expect team.confirm_for(cedar, afresh_id).status() == 201
+    expect team.confirm_for(team.ask([transit]), us_id).status() == 201
   })
 }
 
 test "a task that had them as its suggestion shows none, and a recheck finds the next best" {
-  with_firm(firm => {
-    same_id = firm.ask(rest, "us").write(rot13)
-    other_id = firm.ask(transit, "asia").write()
-    (acme, birch) = (firm.ask(rest), firm.ask(rest))
-    expect birch.task("suggestion.id") == same_id
-    form = json.object().put("text", rot13).finish()
-    task_id = claim_ids(firm.eve, limit: 1)[0]
-    eu_id = firm.eve.post("/tasks/{task_id}/answer", form).text_at("id")
-    expect take_back(firm.eve, eu_id, each("", narrowly)).status() == 204
+  with_office(team => {
+    same_id = team.answer_for(team.ask([rest], region: "us"), rot13)
+    other_id = team.answer_for(team.ask([transit], region: "asia"))
+    (acme, birch) = (team.ask([rest]), team.ask([rest]))
+    expect birch.column("suggestion.id")[0] == same_id
+    task_id = claim_ids(team.eve, limit: 1)[0]
+    eu_id = office.answer(team.eve, task_id, rot13).text_at("id")
+    team.withdraw(eu_id, each("", narrowly))
     expect acme.status() == "withdrawn" and not birch.has_suggestion()
     birch.recheck()
-    expect birch.task("suggestion.id") == other_id
+    expect birch.column("suggestion.id")[0] == other_id
   })
 }
 
 test "words count as afresh only if they're typed for that question, since they were last withdrawn" {
-  with_firm(firm => {
-    buyers = List.filled_by(5, _ => firm.ask(rest))
-    expect take_back(firm.eve, buyers[0].write(), narrowly).status() == 204
-    expect is_kept_out(buyers[1].confirm(firm.ask(stored).write()))
+  with_office(team => {
+    buyers = List.filled_by(5, _ => team.ask([rest]))
+    team.withdraw(team.answer_for(buyers[0]), narrowly)
+    expect is_kept_out(team.confirm_for(buyers[1], team.answer_for(team.ask([stored]))))
 
-    afresh_id = buyers[1].write()
-    copy_id = firm.ask(transit, "us").confirm(afresh_id).text_at("id")
-    expect buyers[2].confirm(copy_id).status() == 201
-    expect take_back(firm.eve, buyers[3].write(), narrowly).status() == 204
-    expect is_kept_out(buyers[4].confirm(copy_id))
+    afresh_id = team.answer_for(buyers[1])
+    copy_id = team.confirm_for(team.ask([transit], region: "us"), afresh_id).text_at("id")
+    expect team.confirm_for(buyers[2], copy_id).status() == 201
+    team.withdraw(team.answer_for(buyers[3]), narrowly)
+    expect is_kept_out(team.confirm_for(buyers[4], copy_id))
   })
 }
 
 test "withdrawing a single buyer's answer keeps out only its own copies" {
-  with_firm(firm => {
-    (acme, us_id) = (firm.ask(rest), firm.ask(rest, "us").write())
-    expect take_back(firm.eve, acme.write(is_reusable: false), each("", narrowly)).status() == 204
+  with_office(team => {
+    (acme, us_id) = (team.ask([rest]), team.answer_for(team.ask([rest], region: "us")))
+    team.withdraw(team.answer_for(acme, is_reusable: false), each("", narrowly))
     acme.recheck()
-    expect acme.task("suggestion.id") == us_id and acme.confirm(us_id).status() == 201
+    expect acme.column("suggestion.id")[0] == us_id
+      and team.confirm_for(acme, us_id).status() == 201
   })
 }
 
 test "the library's own answer is kept out if it's older than the withdrawal, and blocks no other" {
-  with_firm(firm => {
-    (named, twin) = (firm.ask(rest), firm.ask(rest))
-    (copied, spared, last) = (firm.ask(transit), firm.ask(transit), firm.ask(transit))
-    (named_id, twin_id) = (named.write(), twin.write())
-    expect copied.confirm(twin_id).status() == 201
-    spared_id = spared.write()
-    expect take_back(firm.eve, named_id).status() == 204
+  with_office(team => {
+    (named, twin) = (team.ask([rest]), team.ask([rest]))
+    (copied, spared, last) = (team.ask([transit]), team.ask([transit]), team.ask([transit]))
+    (named_id, twin_id) = (team.answer_for(named), team.answer_for(twin))
+    expect team.confirm_for(copied, twin_id).status() == 201
+    spared_id = team.answer_for(spared)
+    team.withdraw(named_id)
     expect copied.status() == "withdrawn" and spared.status() == "valid"
 
-    expect not last.has_suggestion() and is_kept_out(last.confirm(spared_id))
-    expect last.confirm(firm.ask(dpa, "us").write("We will.")).status() == 201
+    expect not last.has_suggestion() and is_kept_out(team.confirm_for(last, spared_id))
+    expect team.confirm_for(last, team.answer_for(team.ask([dpa], region: "us"), "We will."))
+        .status()
+      == 201
   })
 }
 
 // ## A large withdrawal that's refused
 
 // Eve has answered Acme's question, and confirmed that for each of Birch's.
-data Popular { team: Office, answer_id: Text, acme: office.Buyer, birch: office.Buyer }
+data Popular { team: Office, answer_id: Text, acme: Buyer, birch: Buyer }
 
 fn with_popular_answer(count: Int, scene: fn(Popular)) {
   with_office(team => {
@@ -584,43 +550,43 @@ test "repeating a large withdrawal with its key finishes it, wherever it was cut
 const dpa: Text = "Will you sign our DPA?"
 
 test "confirming another subject's answer only lets an expert withdraw their own confirmation" {
-  with_firm(firm => {
-    (acme, birch) = (firm.ask(rest), firm.ask(dpa, each("eu", "us"), subject: "legal"))
-    good_id = acme.write()
-    copy_id = birch.confirm(good_id).text_at("id")
-    refusal = take_back(firm.lee, copy_id)
+  with_office(team => {
+    (acme, birch) = (team.ask([rest]), team.ask([dpa], region: each("eu", "us"), subject: "legal"))
+    good_id = team.answer_for(acme)
+    copy_id = team.confirm_for(birch, good_id).text_at("id")
+    refusal = take_back(team.lee, copy_id)
     expect refusal.status() == 403 and refusal.text_at("message").contains("only_this_question")
-    expect take_back(firm.lee, copy_id, `{"only_this_question": "yes"}`).status() == 400
-    expect take_back(firm.lee, good_id, narrowly).status() == 403
+    expect take_back(team.lee, copy_id, `{"only_this_question": "yes"}`).status() == 400
+    expect take_back(team.lee, good_id, narrowly).status() == 403
     expect all_are("valid", [acme, birch])
 
-    expect take_back(firm.lee, copy_id, narrowly).status() == 204
+    expect take_back(team.lee, copy_id, narrowly).status() == 204
     expect acme.status() == "valid" and birch.status() == "withdrawn"
-    expect take_back(firm.lee, copy_id).status() == 403
+    expect take_back(team.lee, copy_id).status() == 403
   })
 }
 
 test "nor does it let them withdraw a copy of their own answer from another region" {
-  with_firm(firm => {
-    lees_id = firm.ask(dpa, "us", subject: "legal").write()
-    acme = firm.ask(rest)
-    var copy_id = acme.confirm(lees_id).text_at("id")
+  with_office(team => {
+    lees_id = team.answer_for(team.ask([dpa], region: "us", subject: "legal"))
+    acme = team.ask([rest])
+    var copy_id = team.confirm_for(acme, lees_id).text_at("id")
     for question in [dpa, "Will you sign our NDA?"] {
-      copy_id = firm.ask(question, subject: "legal").confirm(copy_id).text_at("id")
-      expect take_back(firm.lee, copy_id).status() == 403
+      copy_id = team.confirm_for(team.ask([question], subject: "legal"), copy_id).text_at("id")
+      expect take_back(team.lee, copy_id).status() == 403
     }
 
     expect acme.status() == "valid"
-    expect take_back(firm.admin, copy_id).status() == 204
+    expect take_back(team.admin, copy_id).status() == 204
     expect acme.status() == "withdrawn"
   })
 }
 
 test "whoever may withdraw an original may withdraw their copy of a copy of it plainly" {
-  with_firm(firm => {
-    (acme, birch, cedar) = (firm.ask(rest), firm.ask(dpa, subject: "legal"), firm.ask(stored))
-    lees_id = birch.confirm(acme.write()).text_at("id")
-    expect take_back(firm.eve, cedar.confirm(lees_id).text_at("id")).status() == 204
+  with_office(team => {
+    (acme, birch, cedar) = (team.ask([rest]), team.ask([dpa], subject: "legal"), team.ask([stored]))
+    lees_id = team.confirm_for(birch, team.answer_for(acme)).text_at("id")
+    team.withdraw(team.confirm_for(cedar, lees_id).text_at("id"))
     expect all_are("withdrawn", [acme, birch, cedar])
   })
 }
