@@ -1,11 +1,10 @@
 // The limits on text count its own bytes, and JSON may take six to write one. This takes the
 // largest questionnaire through the built server with every text made of such a character.
 import exec
-import json
 import web
 import ./office {
   answer_all, call, check, claim_all, log_in, longest_answer, longest_question, question_count,
-  start, task_limit, timed, upload_form,
+  split, start, task_limit, timed, upload_form,
 }
 
 const costly = "\u{1}"
@@ -28,10 +27,7 @@ fn main() {
 
   id = call(api, "POST", "/questionnaires", upload_form("us", questions)).at("id").text()
   split_count = (task_limit - question_count) / 50
-  form = json.object().put("parts", copy questions[..50]).finish()
-  for task_id in claim_all(api)[..split_count] {
-    _ = call(api, "POST", "/tasks/{task_id}/split", form)
-  }
+  for task_id in claim_all(api)[..split_count] { _ = split(api, task_id, copy questions[..50]) }
 
   timed("progress", () => check_page(api, "/questionnaires/{id}", task_limit - split_count))
   answer_all(api, costly)

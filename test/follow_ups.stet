@@ -3,22 +3,18 @@ import exec
 import json
 import web
 import ./office {
-  answer_all, call, chained_form, check, claim_all, log_in, longest_question, question_count, start,
-  timed,
+  answer_all, call, chained_form, check, claim_all, log_in, longest_question, question_count, split,
+  start, timed,
 }
 
-fn long_question(number: Int) -> Text { "{number} ".pad_end(longest_question, 'q') }
+// Each is a number, and then one word that fills the longest question.
+fn padded_questions(first_number: Int, count: Int) -> List<Text> {
+  List.filled_by(count, i => "{first_number + i} ".pad_end(longest_question, 'q'))
+}
 
 fn upload(api: web.Client, region: Str, lead_of: fn(Int) -> Int?) -> Text {
-  form = chained_form(region, List.filled_by(question_count, long_question), lead_of)
+  form = chained_form(region, padded_questions(0, question_count), lead_of)
   timed("upload", () => call(api, "POST", "/questionnaires", form)).at("id").text()
-}
-
-// Splits a task, and returns the id of its first part.
-fn split(api: web.Client, id: Str, first_number: Int, count: Int) -> Text {
-  parts = List.filled_by(count, i => long_question(first_number + i))
-  form = json.object().put("parts", parts).finish()
-  call(api, "POST", "/tasks/{id}/split", form).at("tasks").item(0).at("id").text()
 }
 
 fn count_tasks(api: web.Client, id: Str, status: Str) -> Int {
@@ -44,7 +40,8 @@ fn recheck(api: web.Client, id: Str) {
 fn share_largest_context(api: web.Client) {
   id = upload(api, "eu", i => if i > 0 { min(i - 1, 2) } else { none })
   for _ in 0..3 {
-    _ = split(api, split(api, claim_all(api)[0], 0, 50), 50, 49)
+    first_part = split(api, claim_all(api)[0], padded_questions(0, 50))
+    _ = split(api, first_part, padded_questions(50, 49))
     answer_all(api)
   }
 

@@ -1,18 +1,12 @@
 // Takes the largest questionnaire that's allowed through the built server, with a crash on the way.
-// Its questions all share half of their words, which is hard work for the comparison of wording.
 // It also withdraws answers that have been confirmed or typed thousands of times.
 import exec
 import json
 import tasks
 import web
 import ./office {
-  answer_all, call, check, claim_all, log_in, longest_question, question_count, start, task_limit,
-  timed, upload_form,
-}
-
-fn long_question(number: Int) -> Text {
-  words = List.filled_by(500, i => if i % 2 == 0 { "w{i}" } else { "q{number}x{i}" })
-  words.join(" ").first_bytes(longest_question - 1).pad_end(longest_question, '?')
+  answer_all, call, check, claim_all, log_in, long_question, longest_question, question_count,
+  start, task_limit, timed, upload_form,
 }
 
 fn upload(api: web.Client, region: Str, expected_sorting: Str) -> Text {

@@ -66,6 +66,12 @@ pub fn check(holds: Bool, what: Str) {
   if not holds { panic("it isn't true that {what}") }
 }
 
+// These all share half of their words, which is hard work for the comparison of wording.
+pub fn long_question(number: Int) -> Text {
+  words = List.filled_by(500, i => if i % 2 == 0 { "w{i}" } else { "q{number}x{i}" })
+  words.join(" ").first_bytes(longest_question - 1).pad_end(longest_question, '?')
+}
+
 pub fn upload_form(region: Str, texts: [Text]) -> Text { chained_form(region, texts, _ => none) }
 
 // `lead_of` gives the position of each question's lead.
@@ -100,4 +106,10 @@ pub fn answer_all(api: web.Client, filler: Str = "a") {
     if ids.is_empty() { return }
     _ = tasks.map(ids, max_tasks: 16, id => { _ = call(api, "POST", "/tasks/{id}/answer", form) })
   }
+}
+
+// Splits a task, and returns the id of its first part.
+pub fn split(api: web.Client, id: Str, parts: List<Text>) -> Text {
+  form = json.object().put("parts", parts).finish()
+  call(api, "POST", "/tasks/{id}/split", form).at("tasks").item(0).at("id").text()
 }

@@ -3,14 +3,8 @@ import exec
 import json
 import web
 import ./office {
-  answer_all, call, chained_form, check, claim_all, log_in, longest_answer, longest_question,
-  question_count, start, task_limit, timed,
-}
-
-// These all share half of their words, which is hard work for the comparison of wording.
-fn long_question(number: Int) -> Text {
-  words = List.filled_by(500, i => if i % 2 == 0 { "w{i}" } else { "q{number}x{i}" })
-  words.join(" ").first_bytes(longest_question - 1).pad_end(longest_question, '?')
+  answer_all, call, chained_form, check, claim_all, log_in, long_question, longest_answer,
+  question_count, split, start, task_limit, timed,
 }
 
 // Every question follows the first.
@@ -20,11 +14,7 @@ fn upload(api: web.Client, region: Str, count: Int) -> Text {
   call(api, "POST", "/questionnaires", form).at("id").text()
 }
 
-// Splits a task, and returns the id of its first part.
-fn split(api: web.Client, id: Str, count: Int) -> Text {
-  form = json.object().put("parts", List.filled_by(count, i => long_question(i + 1))).finish()
-  call(api, "POST", "/tasks/{id}/split", form).at("tasks").item(0).at("id").text()
-}
+fn parts(count: Int) -> List<Text> { List.filled_by(count, i => long_question(i + 1)) }
 
 // Claims the only question that isn't blocked, and answers it.
 fn answer_lead(api: web.Client, text: Str, is_taking: Bool) -> json.Doc {
@@ -62,7 +52,7 @@ fn suggest_most(api: web.Client) {
   id = upload(api, "us", question_count)
   first = answer_lead(api, "No.", false)
   split_count = (task_limit - question_count) / 50
-  for task_id in claim_all(api)[..split_count] { _ = split(api, task_id, 50) }
+  for task_id in claim_all(api)[..split_count] { _ = split(api, task_id, parts(50)) }
   release_all(api)
   reopen(api, id, first)
 
@@ -84,7 +74,7 @@ fn reuse_most(api: web.Client) {
 // escapes.
 fn send_most(api: web.Client) {
   _ = upload(api, "asia", 26)
-  last_id = split(api, split(api, claim_all(api)[0], 50), 49)
+  last_id = split(api, split(api, claim_all(api)[0], parts(50)), parts(49))
   _ = call(api, "POST", "/tasks/{last_id}/release")
   answer_all(api, "\u{1}")
   last = answer_lead(api, "\u{1}".repeat(longest_answer), true).at("follow_ups").item(24)
