@@ -1,5 +1,5 @@
 import server/scenarios
-import ./office { claim_ids, pluck, with_office }
+import ./office { answer, breach, claim_ids, pluck, rest, transit, with_office }
 
 with scenarios
 
@@ -35,5 +35,16 @@ test "the library lists neither replaced answers nor those for a single buyer" {
     }
 
     expect pluck(team.sam.get("/answers"), "answers", "text") == ["New."]
+  })
+}
+
+test "the library is listed newest first, in pages" {
+  with_office(team => {
+    _ = team.ask([rest, breach, transit])
+    for id in claim_ids(team.eve) { expect answer(team.eve, id, "Yes.").status() == 201 }
+    first = team.eve.get("/answers?limit=2")
+    expect pluck(first, "answers", "question") == [transit, breach]
+    second = team.eve.get("/answers?limit=2&from={first.text_at("next")}")
+    expect pluck(second, "answers", "question") == [rest] and second.json_at("next") == "null"
   })
 }

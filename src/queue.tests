@@ -1,6 +1,6 @@
 import tasks
 import server/scenarios { wait }
-import ./office { claim_ids, person_id, pluck, with_office }
+import ./office { breach, claim_ids, person_id, pluck, rest, transit, with_office }
 
 with scenarios
 
@@ -20,6 +20,17 @@ test "a bundle has one subject's questions from the oldest questionnaire, in the
 
     expect pluck(team.fay.get("/tasks"), "tasks", "question") == ["C?", "D?"]
     expect older.column("holder") == ["eve", "eve", "fay"]
+  })
+}
+
+test "an expert's tasks are listed in the buyer's order, in pages" {
+  with_office(team => {
+    _ = team.ask([rest, breach, transit])
+    _ = claim_ids(team.eve)
+    first = team.eve.get("/tasks?limit=2")
+    expect pluck(first, "tasks", "question") == [rest, breach]
+    second = team.eve.get("/tasks?limit=2&from={first.text_at("next")}")
+    expect pluck(second, "tasks", "question") == [transit] and second.json_at("next") == "null"
   })
 }
 

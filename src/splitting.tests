@@ -126,3 +126,15 @@ test "only the first part of a follow-up may start that way" {
     expect split_ids(team.eve, id, ["If yes, name the cipher.", "Name the key size."]).size == 2
   })
 }
+
+test "too many parts are refused before one that doesn't stand alone" {
+  with_office(team => {
+    _ = team.ask([rest])
+    parts = List.filled_by(50, i => "Part {i}?")
+    id = split_ids(team.eve, team.next(rest).id, parts)[0]
+    form = json.object().put("parts", parts[..49] + [describe]).finish()
+    refusal = team.eve.post("/tasks/{id}/split", form)
+    expect refusal.status() == 409 and refusal.text_at("error") == "too_many_parts"
+    expect_dependent(team.eve, id, parts[..48] + [describe], 49)
+  })
+}

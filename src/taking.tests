@@ -58,6 +58,25 @@ test "nothing is taken by a refused answer, without the option, or if nothing fo
   })
 }
 
+test "a refused confirmation takes nothing, and one for a single buyer takes its follow-ups" {
+  with_office(team => {
+    _ = team.ask([breach], region: "us")
+    no_id = team.write(breach, "No.")
+    (_, birch) = (team.ask([breach]), team.ask([breach, describe]))
+    yes_id = team.write(breach, "Yes, in May.")
+    id = claim_ids(team.fay)[0]
+    refusal = confirm(team.fay, id, no_id, take_follow_ups: true)
+    expect refusal.status() == 409 and refusal.text_at("error") == "already_answered"
+    expect birch.column("status") == ["claimed", "blocked"]
+
+    reply = confirm(team.fay, id, yes_id, is_reusable: false, take_follow_ups: true)
+    [task] = follow_ups(reply) else panic("it has one")
+    expect task.question == describe and task.lead_answers == ["Yes, in May."]
+    expect office.answer(team.fay, task.id, "A laptop was stolen.").status() == 201
+    expect team.library("id") == [yes_id, no_id]
+  })
+}
+
 test "a follow-up in another subject goes on waiting" {
   with_office(team => {
     legal = office.Asked { ..plain("3", "If so, will you warrant it?"), subject: "legal" }

@@ -179,6 +179,18 @@ test "a withdrawal reaches the same words typed twice, but a repeat spares them 
   })
 }
 
+test "a repeat with the same key spares them too" {
+  with_office(team => {
+    (acme, eve) = (team.ask([rest]), team.eve.with_header("idempotency-key", "k1"))
+    wrong_id = team.write(rest, "Yes.")
+    expect take_back(eve, wrong_id).status() == 204
+    acme.recheck()
+    _ = team.write(rest, "Yes.")
+    expect take_back(eve, wrong_id).status() == 204
+    expect acme.is_complete()
+  })
+}
+
 test "other words, another region's and a single buyer's aren't duplicates" {
   (text, is_reusable, region) =
     each(("Yes, with AES-128.", true, "eu"), (words, false, "eu"), (words, true, "us"))
@@ -432,6 +444,29 @@ test "the library's own answer is kept out if it's older than the withdrawal, an
     expect team.confirm_for(last, team.answer_for(team.ask([dpa], region: "us"), "We will."))
         .status()
       == 201
+  })
+}
+
+test "a confirmation hears of its own question's withdrawal first, and of its region's last" {
+  with_office(team => {
+    acmes = team.answer_for(team.ask([rest]), "Yes.")
+    birchs = team.confirm_for(team.ask([rest], region: "us"), acmes).text_at("id")
+    team.withdraw(acmes)
+    _ = team.ask([rest, transit])
+    [rest_id, transit_id] = claim_ids(team.eve) else panic("Cedar asks two questions")
+
+    for (task_id, answer_id, code, message) in [
+      (rest_id, acmes, "withdrawn", "Those words were withdrawn for this question."),
+      (rest_id, birchs, "withdrawn", "Those words were withdrawn for this question."),
+      (transit_id, acmes, "not_current", "That answer isn't the library's current one."),
+      (transit_id, birchs, "withdrawn", "Those words were withdrawn for this product and region."),
+    ] {
+      refusal = confirm(team.eve, task_id, answer_id)
+      expect refusal.status() == 409 and refusal.text_at("error") == code
+      expect refusal.text_at("message") == message
+    }
+
+    expect confirm(team.eve, each(rest_id, transit_id), "nope").status() == 404
   })
 }
 

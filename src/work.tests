@@ -137,6 +137,31 @@ test "an answer or a confirmation lasts a year unless its expert says otherwise"
   })
 }
 
+test "an answer or a confirmation may last 1 to 3,650 days, and neither takes the other's field" {
+  with_office(team => {
+    _ = team.ask([rest, rest])
+    ids = claim_ids(team.eve)
+    for days in [0, 3_651] {
+      expect answer(team.eve, ids[0], "Yes.", days).status() == 400
+    }
+
+    written = answer(team.eve, ids[0], "Yes.", days: 3_650)
+    expect written.status() == 201
+
+    yes_id = written.text_at("id")
+    both = json.object().put("text", "Yes.").put("answer_id", yes_id).finish()
+    for action in ["answer", "confirm"] {
+      expect team.eve.post("/tasks/{ids[1]}/{action}", both).status() == 400
+    }
+
+    for days in [0, 3_651] {
+      expect office.confirm(team.eve, ids[1], yes_id, days).status() == 400
+    }
+
+    expect office.confirm(team.eve, ids[1], yes_id, days: 3_650).status() == 201
+  })
+}
+
 test "a question doesn't return to an expert who passed it on, left and came back" {
   with_office(team => {
     _ = team.ask(["Why?"])
