@@ -250,7 +250,9 @@ pub State is saved_state.Stored {
     stay_out = answers.all_changes(before.answers, (_, was, now) => {
       (none, some(added)) = (was, now) else return true
       confirmation = added.confirmation else return true
-      not before.is_barred(added.scope, added.wording, added.context, confirmation.original_id)
+      not bars.is_barred(
+        before, confirmation.original_id, added.scope, added.wording, added.context,
+      )
     })
 
     kept_stay_out = tx.keeps_rule("words aren't confirmed where they were withdrawn", stay_out)
@@ -262,7 +264,13 @@ pub State is saved_state.Stored {
       (id, current) = before.current_version(added) else return true
       current.text == added.text
         or tx.now >= current.expires_at
-        or before.is_barred(added.scope, added.wording, added.context, current.original_id(id))
+        or bars.is_barred(
+          before,
+          current.original_id(id),
+          added.scope,
+          added.wording,
+          added.context,
+        )
     })
 
     kept_not_overruled =

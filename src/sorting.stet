@@ -1,8 +1,9 @@
 // Sorts questions into reuse, quick confirmation or fresh work, and picks their subjects.
 import ./answer { Answer, Scope }
+import ./bars { Screen }
 import ./context { Context, no_context }
 import ./similarity { Finder }
-import ./state { digest, general, State }
+import ./state { general, State }
 import ./task { Status }
 
 // The status that a question starts with. It has no context while its lead is incomplete.
@@ -66,7 +67,7 @@ pub fn current_answer(
 
   (id, answer) = try state.library_answer(scope, wording, try context)
   if not answer.is_valid(now) { return none }
-  if state.is_barred(scope, wording, context, answer.original_id(id)) { none } else { id }
+  if bars.is_barred(state, answer.original_id(id), scope, wording, context) { none } else { id }
 }
 
 // Whether this is the library's valid answer to exactly that question, and may be confirmed there.
@@ -79,52 +80,7 @@ pub spec fn is_current(
   now: Moment,
 ) -> Bool {
   is_reusable(state, id, scope, wording, context, now)
-    and not is_kept_out(state, original_of(state, id), scope, wording, context)
-}
-
-pub spec fn original_of(state: State, id: Str) -> Text {
-  state.answers.row(id)?.confirmation?.original_id else id
-}
-
-// Whether a withdrawal keeps an original, and all of its copies, from a question.
-pub spec fn is_kept_out(
-  state: State,
-  original_id: Str,
-  scope: Scope,
-  wording: Str,
-  context: Context?,
-) -> Bool {
-  any wrong_id: Text {
-    state.answers.row(wrong_id) is some(wrong)
-      and wrong.scope == scope
-      and (((wrong.confirmation?.original_id else wrong_id) == original_id
-          and is_kept_from(wrong, wording, context))
-        or (wrong.wording == wording
-          and wrong.context == context
-          and would_bring_back(state, original_id, wrong_id)))
-  }
-}
-
-// Whether an original has the words of a withdrawn answer that wasn't for a single buyer, and
-// wasn't typed afresh for that answer's question.
-spec fn would_bring_back(state: State, original_id: Str, wrong_id: Str) -> Bool {
-  state.answers.row(original_id) is some(original)
-    and state.answers.row(wrong_id) is some(wrong)
-    and wrong.standing is :withdrawn
-    and wrong.withdrawal?.was_one_off != true
-    and original.text == wrong.text
-    and not (original.scope == wrong.scope
-      and original.wording == wrong.wording
-      and original.context == wrong.context
-      and original_id > (wrong.withdrawal?.plain_id else wrong.withdrawal?.narrow_id else wrong_id))
-}
-
-// Whether an answer was withdrawn plainly, or for only this question.
-spec fn is_kept_from(answer: Answer, wording: Str, context: Context?) -> Bool {
-  is_narrow = answer.withdrawal?.narrow_id is not none
-  (is_narrow and answer.wording == wording and answer.context == context)
-    or (answer.standing is :withdrawn
-      and (not is_narrow or answer.withdrawal?.plain_id is not none))
+    and not bars.should_be_barred(state, bars.original_of(state, id), scope, wording, context)
 }
 
 // What to do with a question if it needs an expert.
@@ -201,22 +157,12 @@ fn closest_answers(state: State, scope: Scope, questions: [Asked]) -> List<Text?
   finder = Finder(questions.map(it => it.wording))
   lead_finder = Finder(questions.map(it => it.lead_wording else ""))
   var best: List<(Fit, Text)?> = List.filled(questions.size, none)
-
-  // By a text's digest and a question's position, since thousands of answers may share a text.
-  var withdrawals = Map<(Text, Size), Text?>()
+  var screen = Screen(scope)
   for row in state.answers.all_by(it => it.library) {
     answer = row.value()
-    (matches, original_id) = (finder.similar_to(answer.wording), answer.original_id(row.key()))
-    if matches.is_empty() or state.is_withdrawn_for(scope, original_id) { continue }
-
-    // These are rare, and a lookup for each similar question would slow down every upload.
-    may_be_barred = state.is_withdrawn_for_some_question(scope, original_id)
-    lost_words: Text? = if state.has_withdrawn_words(scope, answer.text) {
-      digest(answer.text)
-    } else {
-      none
-    }
-
+    matches = finder.similar_to(answer.wording)
+    if matches.is_empty() { continue }
+    candidate = bars.candidate(state, row.key(), answer, scope) else continue
     lead_percents = answer.follows.last().map(lead => lead_finder.percents(lead))
     for similar in matches {
       Asked { wording, lead_wording, context } = questions[similar.position]
@@ -228,20 +174,7 @@ fn closest_answers(state: State, scope: Scope, questions: [Asked]) -> List<Text?
 
       its_fit = fit(answer, similar.percent, lead_percent, scope, questions[similar.position])
       if best[similar.position] is some((best_fit, _)) and its_fit <= best_fit { continue }
-      if lost_words is some(words) {
-        last = withdrawals.get_or_insert_by(
-          (words, similar.position),
-          () => state.last_withdrawal(scope, answer.text, wording, context),
-        )
-        if last is some(id) and not state.is_afresh(scope, wording, context, original_id, id) {
-          continue
-        }
-      }
-
-      if may_be_barred and state.is_withdrawn_for_question(scope, wording, context, original_id) {
-        continue
-      }
-
+      if screen.is_barred(state, candidate, similar.position, wording, context) { continue }
       best[similar.position] = (its_fit, row.key())
     }
   }

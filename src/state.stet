@@ -8,10 +8,10 @@ import unicode
 import server/saved_state { Tx }
 import server/store
 import ./answer { Answer, Scope, Signature, Standing }
+import ./bars
 import ./context { Context, no_context }
 import ./leads { Leads }
 import ./marking
-import ./sorting
 import ./task { Task }
 import ./wording
 
@@ -92,7 +92,7 @@ pub fn question_key(scope: Scope, asked: Str, context: Context) -> (Text, Text, 
 // An answer's text is too long for a key.
 pub fn digest(text: Str) -> Text { codec.hex(sha256.sha256(text)) }
 
-fn words_key(
+pub fn words_key(
   scope: Scope,
   text: Str,
   asked: Str,
@@ -265,149 +265,6 @@ pub fn State.library_answer(self, scope: Scope, wording: Str, context: Context) 
 // The library's answer to the same question as this one, which may have been replaced since.
 pub fn State.current_version(self, answer: Answer) -> (Text, Answer)? {
   @library_answer(answer.scope, answer.wording, answer.context)
-}
-
-// Whether an answer, or any confirmation of it, was withdrawn plainly for this product and region.
-pub fn State.is_withdrawn_for(self, scope: Scope, original_id: Str) -> Bool {
-  claim result == any id: Text {
-    @answers.row(id) is some(wrong)
-      and wrong.standing is :withdrawn
-      and (wrong.withdrawal?.plain_id is not none or wrong.withdrawal?.narrow_id is none)
-      and wrong.scope == scope
-      and (wrong.confirmation?.original_id else id) == original_id
-  }
-
-  @answers.count_by(it => it.withdrawn, (scope.product, scope.region, original_id)) > 0
-}
-
-// Whether one of them was withdrawn there for only this question. That's never so for a follow-up
-// whose context isn't known yet.
-pub fn State.is_withdrawn_for_question(
-  self,
-  scope: Scope,
-  wording: Str,
-  context: Context?,
-  original_id: Str,
-) -> Bool {
-  claim result == any id: Text {
-    @answers.row(id) is some(wrong)
-      and wrong.withdrawal?.narrow_id is not none
-      and wrong.scope == scope
-      and wrong.wording == wording
-      and wrong.context == context
-      and (wrong.confirmation?.original_id else id) == original_id
-  }
-
-  asked = question_key(scope, wording, context else return false)
-  key = (scope.product, scope.region, original_id, asked.2, asked.3)
-  for row in @answers.all_with_key(it => it.withdrawn_narrowly, key) {
-    if row.value().wording == wording { return true }
-  }
-
-  false
-}
-
-// Whether that's so for any question.
-pub fn State.is_withdrawn_for_some_question(self, scope: Scope, original_id: Str) -> Bool {
-  group = (scope.product, scope.region, original_id)
-  not @answers.all_by(it => it.withdrawn_narrowly).under(group).limit(1).keys().is_empty()
-}
-
-// Whether an answer with exactly this text was withdrawn there, for any question.
-pub fn State.has_withdrawn_words(self, scope: Scope, text: Str) -> Bool {
-  group = (scope.product, scope.region, digest(text))
-  not @answers.all_by(it => it.withdrawn_words).under(group).limit(1).keys().is_empty()
-}
-
-// The id of that text's latest withdrawal for this question. A single buyer's answer doesn't count.
-pub fn State.last_withdrawal(
-  self,
-  scope: Scope,
-  text: Str,
-  wording: Str,
-  context: Context?,
-) -> Text? {
-  claim if result is some(found) {
-    any id: Text {
-      @answers.row(id) is some(wrong)
-        and has_lost(wrong, scope, text, wording, context)
-        and wrong.withdrawal_id(id) == found
-    }
-  }
-
-  claim every id: Text {
-    if @answers.row(id) is some(wrong) and has_lost(wrong, scope, text, wording, context) {
-      result is some(found) and wrong.withdrawal_id(id) <= found
-    }
-  }
-
-  key = words_key(scope, text, wording, try context)
-  latest = @answers.all_by(it => it.withdrawn_words).under(key).reversed().limit(1).to_list()
-  (id, wrong) = try latest.first()
-  prove @answers.row(id) == wrong and wrong.standing is :withdrawn
-  prove words_key(wrong.scope, wrong.text, wrong.wording, wrong.context) == key
-  prove every other_id: Text {
-    if @answers.row(other_id) is some(other) and has_lost(other, scope, text, wording, context) {
-      other.withdrawal_id(other_id) <= wrong.withdrawal_id(id)
-    }
-  }
-
-  if (wrong.text, wrong.wording) != (text, wording) { panic("no two texts have the same key") }
-  wrong.withdrawal_id(id)
-}
-
-spec fn has_lost(wrong: Answer, scope: Scope, text: Str, wording: Str, context: Context?) -> Bool {
-  wrong.standing is :withdrawn
-    and wrong.withdrawal?.was_one_off != true
-    and wrong.scope == scope
-    and wrong.text == text
-    and wrong.wording == wording
-    and wrong.context == context
-}
-
-// Whether an original was typed for this question after that withdrawal.
-pub fn State.is_afresh(
-  self,
-  scope: Scope,
-  wording: Str,
-  context: Context?,
-  original_id: Str,
-  withdrawal_id: Str,
-) -> Bool {
-  original_id > withdrawal_id
-    and @answers.read(
-      original_id,
-      it => it.scope == scope and it.wording == wording and it.context == context,
-    ) == true
-}
-
-// Whether an original's text was withdrawn for this question, even from an answer that isn't one of
-// its copies, and it wasn't typed afresh.
-pub fn State.are_words_withdrawn(
-  self,
-  scope: Scope,
-  wording: Str,
-  context: Context?,
-  original_id: Str,
-) -> Bool {
-  @answers.get(original_id) is some(original)
-    and @last_withdrawal(scope, original.text, wording, context) is some(withdrawal_id)
-    and not @is_afresh(scope, wording, context, original_id, withdrawal_id)
-}
-
-// Whether either kind of withdrawal keeps an original's words from this question.
-pub fn State.is_barred(
-  self,
-  scope: Scope,
-  wording: Str,
-  context: Context?,
-  original_id: Str,
-) -> Bool {
-  claim result == sorting.is_kept_out(self, original_id, scope, wording, context)
-
-  @is_withdrawn_for(scope, original_id)
-    or @is_withdrawn_for_question(scope, wording, context, original_id)
-    or @are_words_withdrawn(scope, wording, context, original_id)
 }
 
 pub fn State.add_answer(edit self, id: Str, take answer: Answer) {

@@ -4,6 +4,7 @@ import error
 import format { Flat }
 import json { Json }
 import server/http
+import ./bars
 import ./context { Context }
 import ./leads { Leads }
 import ./sorting
@@ -83,8 +84,8 @@ pub fn task(state: State, edit above: Leads, id: Str) -> TaskView {
           and state.questionnaires.row(open.questionnaire_id) is some(buyer)
           and leads.has_context(state, open, found, above.now) {
         if result.suggestion?.answer.value.id == answer_id {
-          original_id = sorting.original_of(state, answer_id)
-          not sorting.is_kept_out(state, original_id, buyer.scope, open.wording, found)
+          original_id = bars.original_of(state, answer_id)
+          not bars.should_be_barred(state, original_id, buyer.scope, open.wording, found)
         } else {
           not sorting.is_current(state, answer_id, buyer.scope, open.wording, found, above.now)
         }
@@ -126,7 +127,11 @@ fn suggestion_for(state: State, stored: Task, context: Context?, now: Moment) ->
   scope = state.scope_of(stored)
   if sorting.current_answer(state, scope, stored.wording, context, now) is some(id) { return id }
   (id, closest) = try state.current_version(state.answer(try stored.suggestion_id))
-  if state.is_barred(scope, stored.wording, context, closest.original_id(id)) { none } else { id }
+  if bars.is_barred(state, closest.original_id(id), scope, stored.wording, context) {
+    none
+  } else {
+    id
+  }
 }
 
 // A task as its holder sees it. Only they get its lead's answers, which can be very long.

@@ -1,4 +1,5 @@
-// Withdrawing an answer that's wrong.
+// Withdrawing an answer that's wrong. bars.stet says what can't be suggested or confirmed
+// afterwards.
 import error
 import json { Json }
 import server/http { Request, Response, SignedIn }
@@ -294,9 +295,9 @@ spec fn covers(state: State, id: Str, reach: Reach, other_id: Str) -> Bool {
   }
 }
 
-// Whether an answer is a duplicate of one of the roots, and wasn't written afresh.
+// Whether an answer is a duplicate of one of the roots, and isn't spared by a repeat.
 spec fn is_reached(state: State, id: Str, reach: Reach, other_id: Str) -> Bool {
-  not is_afresh(state, id, reach, other_id) and any root_id: Text {
+  not is_spared_by_repeat(state, id, reach, other_id) and any root_id: Text {
     is_root(state, id, reach, root_id) and is_duplicate(state, root_id, other_id)
   }
 }
@@ -349,7 +350,7 @@ spec fn is_done(state: State, id: Str, reach: Reach) -> Bool {
 }
 
 // Whether this withdrawal has finished before, and the other answer may have come after it.
-spec fn is_afresh(state: State, id: Str, reach: Reach, other_id: Str) -> Bool {
+spec fn is_spared_by_repeat(state: State, id: Str, reach: Reach, other_id: Str) -> Bool {
   may_be_later(state, id, reach, other_id) and every root_id: Text {
     if is_root(state, id, reach, root_id) { is_done(state, root_id, reach) }
   }

@@ -4,6 +4,7 @@ import tasks
 import server/saved_state
 import server/scenarios { day, Reply, TestClient, wait }
 import ./answer { Answer, Confirmation, Scope, Signature, Standing }
+import ./bars
 import ./context { no_context }
 import ./office {
   Buyer, claim_ids, confirm, narrowly, Office, rest, stored, take_back, transit, with_office,
@@ -719,6 +720,37 @@ test "wherever a withdrawal is cut short, repeating it ends as if it hadn't been
   }
 }
 
+test "a screen bars just what is_barred does" {
+  context: Text? = each(some(no_context), none)
+  var rng = random.new(1), verdicts = Set<Bool>()
+  for _ in 0..500 {
+    var state = drawn_library(edit rng, 8)
+    for _ in 0..2 {
+      withdraw_as_admin(edit state, "!{rng.below(8)}", Reach.all[rng.below(2)])
+    }
+
+    // This one comes after those withdrawals.
+    state.add_answer("~", drawn_answer(edit rng, state, "eve", none))
+    scope = state.answer("~").scope
+    var screen = bars.Screen(scope)
+    for (id, answer) in state.answers.all().to_list() {
+      candidate = bars.candidate(state, id, answer, scope)
+      for position in 0..3 {
+        asked = "Question {position}?"
+        is_barred = bars.is_barred(state, answer.original_id(id), scope, asked, context)
+        expect is_barred == match candidate {
+          some(it) => screen.is_barred(state, it, position, asked, context)
+          none => true
+        }
+
+        verdicts.add(is_barred)
+      }
+    }
+  }
+
+  expect verdicts.size == 2
+}
+
 // The answers "!0", "!1" and so on, all to one question, as an older release would have left them.
 fn older_library(standings: [Standing]) -> State {
   var state = State {}
@@ -739,7 +771,7 @@ fn older_library(standings: [Standing]) -> State {
 
 test "an older release's withdrawal is a plain one, and a repeat reaches only what came before it" {
   var state = older_library([:replaced, :withdrawn, :approved])
-  expect state.is_barred(state.answer("!1").scope, stored, no_context, "!1")
+  expect bars.is_barred(state, "!1", state.answer("!1").scope, stored, no_context)
   withdraw_as_admin(edit state, "!1", each(Reach.all))
   expect withdrawn_ids(state, :narrow) == ["!0", "!1"]
   expect state.answer("!1").is_withdrawn(:plain)
@@ -754,6 +786,6 @@ test "repeating an older release's withdrawal of a single buyer's answer spares 
 test "an older release's withdrawal keeps out the same words, unless they came after its answer" {
   state = older_library([:replaced, :withdrawn, :approved])
   scope = state.answer("!1").scope
-  expect state.is_barred(scope, rest, no_context, "!0")
-  expect not state.is_barred(scope, rest, no_context, "!2")
+  expect bars.is_barred(state, "!0", scope, rest, no_context)
+  expect not bars.is_barred(state, "!2", scope, rest, no_context)
 }

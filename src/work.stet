@@ -7,6 +7,7 @@ import server/saved_state { Tx }
 import server/verbs { Verbs }
 import ./access
 import ./answer { Answer, AnswerText, Confirmation, Signature }
+import ./bars { Bar }
 import ./context { Context }
 import ./leads { Leads }
 import ./sorting
@@ -132,9 +133,9 @@ fn save_confirmed(edit state: State, edit tx: Tx, id: Str, form: ConfirmForm) ->
       and (old state).answers.row(form.answer_id) is some(named)
       and named.standing is :approved {
     (scope, asked) = (questionnaire.scope, task.wording)
-    first_id = sorting.original_of(old state, form.answer_id)
+    first_id = bars.original_of(old state, form.answer_id)
     fails
-      == (sorting.is_kept_out(old state, first_id, scope, asked, hold.context)
+      == (bars.should_be_barred(old state, first_id, scope, asked, hold.context)
         or any current_id: Text {
           sorting.is_current(old state, current_id, scope, asked, hold.context, tx.now)
             and (old state).answers.row(current_id)?.text != (old state).answers.row(first_id)?.text
@@ -152,21 +153,10 @@ fn confirmed_answer(state: State, by: Signature, id: Str, form: ConfirmForm) -> 
   context = access.claimed_context(state, task, by.at)
   source = error.found(state.answers.get(form.answer_id))
   (scope, original_id) = (state.scope_of(task), source.original_id(form.answer_id))
-  if state.is_withdrawn_for_question(scope, task.wording, context, original_id)
-      or state.are_words_withdrawn(scope, task.wording, context, original_id) {
-    fail error.conflict("Those words were withdrawn for this question.", code: "withdrawn")
-  }
-
-  if not may_be_confirmed(state, source) {
-    fail error.conflict("That answer isn't the library's current one.", code: "not_current")
-  }
-
-  if state.is_withdrawn_for(scope, original_id) {
-    fail error.conflict(
-      "Those words were withdrawn for this product and region.",
-      code: "withdrawn",
-    )
-  }
+  check_usable(
+    bars.find(state, original_id, scope, task.wording, context),
+    may_be_confirmed(state, source),
+  )
 
   original = state.answer(original_id)
   if sorting.current_answer(state, scope, task.wording, context, by.at) is some(current_id)
@@ -188,6 +178,24 @@ fn confirmed_answer(state: State, by: Signature, id: Str, form: ConfirmForm) -> 
   answer.confirmation = Confirmation { signature: answer.written, original_id, source_id }
   answer.written = original.written
   answer
+}
+
+// The order tells the expert what to try next. `not_current` sends them to look for a current
+// answer with the same words, which is no use if those were withdrawn for this very question. It
+// may be if the bar is only on one original's copies, so that comes last, for a copy that's current
+// elsewhere.
+fn check_usable(bar: Bar?, is_current: Bool) {
+  match (bar, is_current) {
+    (some(:this_question), _) =>
+      fail error.conflict("Those words were withdrawn for this question.", code: "withdrawn")
+    (_, false) =>
+      fail error.conflict("That answer isn't the library's current one.", code: "not_current")
+    (some(:every_question), true) => fail error.conflict(
+      "Those words were withdrawn for this product and region.",
+      code: "withdrawn",
+    )
+    (none, true) => {}
+  }
 }
 
 spec fn answer_to(state: State, task_id: Str) -> Answer? {
