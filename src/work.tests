@@ -162,6 +162,15 @@ test "an answer or a confirmation may last 1 to 3,650 days, and neither takes th
   })
 }
 
+test "a refusal of either form names its first bad field" {
+  with_office(team => {
+    (action, field) = each(("answer", `"text":1`), ("confirm", `"answer_id":1`))
+    path = "/tasks/{team.ask([rest]).column("id")[0]}/{action}"
+    refusal = team.eve.post(path, `{"valid_for_days":0,` + field + "}")
+    expect refusal.status() == 400 and refusal.text_at("field") == "valid_for_days"
+  })
+}
+
 test "a question doesn't return to an expert who passed it on, left and came back" {
   with_office(team => {
     _ = team.ask(["Why?"])
