@@ -133,8 +133,8 @@ fn broken_by_reopening(status: Status, answer: Answer) -> Text? {
   broken_from(before, "sam", state => state.tasks.put("done", new_task()))
 }
 
-test "a task that's split, or has a valid answer, isn't reopened" {
-  rule = "a task that's split, or has a valid answer, isn't reopened"
+test "a task that's split, or has a valid answer and no lead, isn't reopened" {
+  rule = "a task that's split, or has a valid answer and no lead, isn't reopened"
   (status, valid) = (each(Status.answered("by eve"), :reused("by eve")), answer_by("eve"))
   expect broken_by_reopening(status, Answer { ..valid, expires_at: Moment.epoch() }) is none
   expect broken_by_reopening(status, Answer { ..valid, standing: :withdrawn }) is none
@@ -446,7 +446,7 @@ test "a follow-up is reopened if its answer is stale, but not if it's valid" {
   expect broken_by_follow_up(:reused("by eve"), each(:reused("fits"), :answered("fits")), :waiting)
     == "a follow-up that has a valid answer isn't reopened"
   expect broken_by_follow_up(:waiting, :split, :waiting)
-    == "a task that's split, or has a valid answer, isn't reopened"
+    == "a task that's split, or has a valid answer and no lead, isn't reopened"
 }
 
 fn held_in(claimed_in: Context) -> Status {
