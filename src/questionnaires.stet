@@ -6,10 +6,11 @@ import server/saved_state { Tx }
 import server/verbs { Verbs }
 import ./access
 import ./answer { Scope }
-import ./context { Context, Exchange, no_context }
+import ./context { no_context }
 import ./leads { Leads }
 import ./marking { Marked }
-import ./sorting { Asked, Proposal }
+import ./proposals { Proposal }
+import ./sorting
 import ./state {
   database, general, Name, Question, Questionnaire, QuestionText, State, SubjectName,
 }
@@ -52,7 +53,7 @@ fn Upload.scope(self) -> Scope {
 
 fn upload(caller: SignedIn<Text>, request: Request, form: Upload) -> Response {
   now = Clock.now()
-  (lead_positions, proposals) = database.read(request, state => {
+  (lead_positions, proposed) = database.read(request, state => {
     access.check_salesperson(state, caller.id)
     marked = form.questions.map(new => Marked {
       number: new.number,
@@ -61,46 +62,14 @@ fn upload(caller: SignedIn<Text>, request: Request, form: Upload) -> Response {
     })
 
     found = marking.find_leads(marked)
-    questions = foresee(state, form.scope(), marked.map(it => it.wording), found, now)
-    (found, sorting.propose(state, form.scope(), questions))
+    (found, proposals.for_upload(state, form.scope(), marked.map(it => it.wording), found, now))
   })
 
   database.write(request, caller, (state, tx) => {
     access.check_salesperson(state, tx.user_id)
-    id = add(edit state, edit tx, form, lead_positions, proposals)
+    id = add(edit state, edit tx, form, lead_positions, proposed)
     Created(summarize(state, id)).respond()
   })
-}
-
-// A follow-up will only have a context if the library answers its lead.
-fn foresee(
-  state: State,
-  scope: Scope,
-  wordings: [Text],
-  lead_positions: [Size?],
-  now: Moment,
-) -> List<Asked> {
-  var questions = List<Asked>()
-  for position, asked in wordings {
-    questions.push(match lead_positions[position] {
-      none => Asked { wording: asked, lead_wording: none, context: no_context }
-      some(at) => Asked {
-        wording: asked,
-        lead_wording: wordings[at],
-        context: context_if_reused(state, scope, questions[at], now),
-      }
-    })
-  }
-
-  questions
-}
-
-fn context_if_reused(state: State, scope: Scope, lead: Asked, now: Moment) -> Context? {
-  :reused(id) = sorting.first_status(state, scope, lead.wording, lead.context, now) else return none
-  answer = state.answer(id)
-  context.under(lead.wording, [
-    Exchange { wording: lead.wording, text: answer.text, context: answer.context },
-  ])
 }
 
 // Saves the buyer's list, with a task for each question. Returns the questionnaire's id.
@@ -109,7 +78,7 @@ fn add(
   edit tx: Tx,
   form: Upload,
   lead_positions: [Size?],
-  proposals: [Proposal],
+  proposed: [Proposal],
 ) -> Text {
   // An upload is only refused for naming a subject that doesn't exist.
   claim fails == form.questions.any(
@@ -176,7 +145,7 @@ fn add(
     if question.subject is some(subject) { state.check_subject(subject) }
     (asked, lead) = (wording.tidy(question.text), lead_positions[position])
     subjects.push(
-      question.subject else lead.map(at => subjects[at]) else proposals[position].subject
+      question.subject else lead.map(at => subjects[at]) else proposed[position].subject
     )
     var task = Task {
       questionnaire_id: id,
@@ -184,7 +153,7 @@ fn add(
       lead,
       wording: asked,
       subject: subjects[position],
-      suggestion_id: proposals[position].suggestion_id,
+      suggestion_id: proposed[position].suggestion_id,
     }
 
     task.status = sorting.first_status(state, scope, asked, above.context_of(state, task), tx.now)

@@ -1,10 +1,12 @@
-// Sorts questions into reuse, quick confirmation or fresh work, and picks their subjects.
-import ./answer { Answer, Scope }
-import ./bars { Screen }
+// Decides whether the library answers a question, or it needs an expert. proposals.stet finds the
+// suggestion and the subject that it has in that case.
+import error
+import ./answer { Scope }
+import ./bars
 import ./context { Context, no_context }
-import ./similarity { Finder }
-import ./state { general, State }
-import ./task { Status }
+import ./leads { Leads }
+import ./state { State }
+import ./task { Status, Task }
 
 // The status that a question starts with. It has no context while its lead is incomplete.
 pub fn first_status(
@@ -83,101 +85,69 @@ pub spec fn is_current(
     and not bars.should_be_barred(state, bars.original_of(state, id), scope, wording, context)
 }
 
-// What to do with a question if it needs an expert.
-pub data Proposal { subject: Text, suggestion_id: Text? = none }
+// ## Sorting again, in a recheck or when an expert takes the follow-ups
 
-// A question that needs a proposal, with the context that it's expected to have once it's sorted.
-pub data Asked { wording: Text, lead_wording: Text?, context: Context? }
-
-// Returns a proposal for each question. This reads the whole library, so call it before a
-// change and not inside one. A proposal is only advice, and does no harm if it's out of date.
-pub fn propose(state: State, scope: Scope, questions: [Asked]) -> List<Proposal> {
-  topics = topics_of(state)
-  var proposals = List<Proposal>()
-  for position, closest in closest_answers(state, scope, questions) {
-    proposals.push(match closest {
-      some(id) => Proposal { subject: state.answer(id).subject, suggestion_id: id }
-      none => Proposal { subject: subject_by_keywords(topics, questions[position].wording) }
-    })
-  }
-
-  proposals
+// Whether it has an outdated answer, or none and no claim that lasts.
+pub fn is_due(state: State, edit above: Leads, task: Task) -> Bool {
+  if task.answer_id() is none { return task.is_free(above.now) }
+  not above.has_valid_answer(state, task)
 }
 
-// A subject, with the terms in each of its keywords.
-data Topic { subject: Text, keywords: List<Set<Text>> }
-
-fn topics_of(state: State) -> List<Topic> {
-  state.subjects.all().map(row => Topic {
-    subject: row.key(),
-    keywords: row.value().map(keyword => similarity.terms(keyword)),
-  })
-}
-
-// The subject that has the most keywords in the wording. A tie goes to the first by name.
-fn subject_by_keywords(topics: [Topic], wording: Str) -> Text {
-  terms = similarity.terms(wording)
-  var best: Text = general, most_hits = 0
-  for topic in topics {
-    hits = topic.keywords.count(keyword => terms.has_all(keyword))
-    if hits > most_hits {
-      best = topic.subject
-      most_hits = hits
+// Changes only a task's status, and only if it's due. Returns true if it was, and it still needs an
+// expert, so that the caller can give it a new suggestion. It keeps its subject, which someone may
+// have chosen.
+pub fn sort_again(edit state: State, edit above: Leads, id: Str) -> Bool {
+  // It leaves no expired or withdrawn answer. Nor does it leave open a question that has no lead
+  // and that the library can answer, unless an expert's claim on it still lasts.
+  claim if succeeds {
+    state.tasks.row(id) is some(checked) and match checked.status {
+      :answered(answer_id) | :reused(answer_id) => state.answers.row(answer_id) is some(answer)
+        and above.now < answer.expires_at
+        and answer.standing is not :withdrawn
+      :waiting => checked.lead is not none or has_to_wait(state, checked, no_context, above.now)
+      :held(hold) => above.now < hold.until
+        or checked.lead is not none
+        or has_to_wait(state, checked, no_context, above.now)
+      :split => true
     }
   }
 
-  best
-}
-
-// How well an answer suits a question. The earlier fields count for more.
-data Fit is Ordered {
-  percent: Int,
-  lead_percent: Int,
-  is_same_context: Bool,
-  is_identical: Bool,
-  is_same_product: Bool,
-  is_same_region: Bool,
-  expires_at: Moment,
-}
-
-fn fit(answer: Answer, percent: Int, lead_percent: Int, scope: Scope, asked: Asked) -> Fit {
-  Fit {
-    percent,
-    lead_percent,
-    is_same_context: answer.context == asked.context,
-    is_identical: answer.wording == asked.wording,
-    is_same_product: answer.scope.product == scope.product,
-    is_same_region: answer.scope.region == scope.region,
-    expires_at: answer.expires_at,
-  }
-}
-
-// For each question, the id of the library's best answer to a similar one, if it has one.
-fn closest_answers(state: State, scope: Scope, questions: [Asked]) -> List<Text?> {
-  finder = Finder(questions.map(it => it.wording))
-  lead_finder = Finder(questions.map(it => it.lead_wording else ""))
-  var best: List<(Fit, Text)?> = List.filled(questions.size, none)
-  var screen = Screen(scope)
-  for row in state.answers.all_by(it => it.library) {
-    answer = row.value()
-    matches = finder.similar_to(answer.wording)
-    if matches.is_empty() { continue }
-    candidate = bars.candidate(state, row.key(), answer, scope) else continue
-    lead_percents = answer.follows.last().map(lead => lead_finder.percents(lead))
-    for similar in matches {
-      Asked { wording, lead_wording, context } = questions[similar.position]
-      lead_percent = match (lead_wording, lead_percents) {
-        (none, none) => 100
-        (some(_), some(percents)) => percents[similar.position] else continue
-        else => continue
+  // The same goes for a follow-up in the context that it has, and its answer isn't left stale.
+  claim every found: Context? {
+    if succeeds
+        and (old above).is_true_of(old state)
+        and (old state).tasks.row(id) is some(was)
+        and leads.has_context(old state, was, found, above.now)
+        and state.tasks.row(id) is some(checked) {
+      match checked.status {
+        :answered(answer_id) | :reused(answer_id) =>
+          was.lead is none or state.answers.row(answer_id)?.context == found
+        :waiting => has_to_wait(state, checked, found, above.now)
+        :held(hold) => above.now < hold.until or has_to_wait(state, checked, found, above.now)
+        :split => true
       }
-
-      its_fit = fit(answer, similar.percent, lead_percent, scope, questions[similar.position])
-      if best[similar.position] is some((best_fit, _)) and its_fit <= best_fit { continue }
-      if screen.is_barred(state, candidate, similar.position, wording, context) { continue }
-      best[similar.position] = (its_fit, row.key())
     }
   }
 
-  best.map(found => found.map(((_, id)) => id))
+  claim above.now == old above.now
+
+  var task = error.found(state.tasks.get(id))
+
+  // An expert may have claimed it since it was read, or sorting its lead may have made it valid.
+  if not is_due(state, edit above, task) { return false }
+
+  context = above.context_of(state, task)
+  status = first_status(state, state.scope_of(task), task.wording, context, above.now)
+  needs_expert = status is :waiting
+
+  // If it still needs one, an expert whose time is up may yet answer it.
+  if needs_expert and task.needs_expert() { return true }
+  task.status = status
+  state.tasks.put(id, task)
+  needs_expert
+}
+
+spec fn has_to_wait(state: State, task: Task, context: Context?, now: Moment) -> Bool {
+  state.questionnaires.row(task.questionnaire_id) is some(questionnaire)
+    and is_first_status(:waiting, state, questionnaire.scope, task.wording, context, now)
 }

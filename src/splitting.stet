@@ -7,7 +7,8 @@ import server/verbs { Verbs }
 import ./access
 import ./leads { Leads }
 import ./marking
-import ./sorting { Asked, Proposal }
+import ./proposals { Proposal }
+import ./sorting
 import ./state { database, QuestionText, State }
 import ./task { Task }
 import ./views { TaskView }
@@ -32,17 +33,14 @@ data NewTasks is Json { tasks: List<TaskView> }
 fn split(caller: SignedIn<Text>, request: Request, id: Str, form: SplitForm) -> Response {
   wordings = form.parts.map(text => wording.tidy(text))
   now = Clock.now()
-  proposals = database.read(request, state => {
+  proposed = database.read(request, state => {
     whole = error.found(state.tasks.get(id))
     access.check_expert(state, caller.id, whole.subject)
-    var above = Leads(now)
-    (lead_wording, context) = (leads.lead_wording(state, whole), above.context_of(state, whole))
-    parts = wordings.map(asked => Asked { wording: asked, lead_wording, context })
-    sorting.propose(state, state.scope_of(whole), parts)
+    proposals.for_parts(state, whole, wordings, now)
   })
 
   database.write(request, caller, (state, tx) => {
-    ids = replace_with_parts(edit state, edit tx, id, wordings, proposals)
+    ids = replace_with_parts(edit state, edit tx, id, wordings, proposed)
     var above = Leads(tx.now)
     Created(NewTasks { tasks: ids.map(part_id => views.task(state, edit above, part_id)) })
       .respond()
@@ -55,7 +53,7 @@ fn replace_with_parts(
   edit tx: Tx,
   id: Str,
   wordings: [Text],
-  proposals: [Proposal],
+  proposed: [Proposal],
 ) -> List<Text> {
   require wordings.size >= 2
 
@@ -108,7 +106,7 @@ fn replace_with_parts(
       lead: whole.lead,
       wording: asked,
       subject: whole.subject,
-      suggestion_id: proposals[index].suggestion_id,
+      suggestion_id: proposed[index].suggestion_id,
       status: sorting.first_status(state, scope, asked, context, tx.now),
       passed_by: whole.passed_by,
     }

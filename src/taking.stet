@@ -3,11 +3,10 @@ import server/saved_state { Tx }
 import ./answer { Answer }
 import ./context { Context }
 import ./leads { Leads }
-import ./recheck
-import ./sorting { Asked }
+import ./proposals
+import ./sorting
 import ./state { State }
 import ./task { Task }
-import ./views
 
 const most_taken = 25
 
@@ -22,7 +21,7 @@ const draft_id = "draft"
 
 // Finding suggestions reads the whole library, which can take too long for a change. So this tries
 // the answer beforehand, on a copy.
-pub fn foresee(state: State, task_id: Str, take answer: Answer) -> Advice {
+pub fn advise(state: State, task_id: Str, take answer: Answer) -> Advice {
   (by, answered) = (answer.approval(), task_in(state, task_id))
   var draft = copy state
 
@@ -33,7 +32,7 @@ pub fn foresee(state: State, task_id: Str, take answer: Answer) -> Advice {
 }
 
 // Call this in the change that answers the task. Returns the ids of the tasks that the caller got.
-pub fn take_follow_ups(edit state: State, tx: Tx, task_id: Str, foreseen: Advice) -> List<Text> {
+pub fn take_follow_ups(edit state: State, tx: Tx, task_id: Str, advice: Advice) -> List<Text> {
   claim if succeeds { result.size <= 25 }
   claim if succeeds { is_fair_taking(old state, state, tx.user_id, tx.now) }
 
@@ -47,7 +46,7 @@ pub fn take_follow_ups(edit state: State, tx: Tx, task_id: Str, foreseen: Advice
   still_open = sort_below(edit state, answered, tx.user_id, tx.now)
 
   // There are only any of these after a race, as when a colleague has just answered another part.
-  unforeseen = suggest(state, answered, still_open.filter(open => not foreseen.has(open)))
+  late_advice = suggest(state, answered, still_open.filter(open => not advice.has(open)))
 
   var taken = List<Text>()
   for open in still_open {
@@ -55,7 +54,7 @@ pub fn take_follow_ups(edit state: State, tx: Tx, task_id: Str, foreseen: Advice
     invariant every id in taken { is_claimed_by(state, id, tx.user_id, tx.now) }
 
     var task = task_in(state, open.id)
-    suggested = foreseen.get(open) else unforeseen.get(open) else panic("it's in one or the other")
+    suggested = advice.get(open) else late_advice.get(open) else panic("it's in one or the other")
     task.suggestion_id = if suggested == draft_id { answered.answer_id() } else { suggested }
     if taken.size < most_taken and task.try_hold(tx.user_id, open.context, tx.now) {
       taken.push(open.id)
@@ -86,11 +85,13 @@ fn sort_below(edit state: State, answered: Task, expert_id: Str, now: Moment) ->
     if not positions.has(task.lead else continue) { continue }
     positions.add(task.position)
     if not state.is_expert(expert_id, task.subject) { continue }
-    if views.status_of(state, edit above, task) is not :waiting { continue }
 
-    context = above.context_of(state, task) else panic("it isn't blocked")
-    recheck.sort_again(edit state, edit above, id, none)
-    if task_in(state, id).needs_expert() { still_open.push(Open { id, context }) }
+    // One that's answered, claimed, blocked or stranded is left alone.
+    if not task.is_free(now) { continue }
+    context = above.context_of(state, task) else continue
+    if not state.has_expert_for(task) { continue }
+
+    if sorting.sort_again(edit state, edit above, id) { still_open.push(Open { id, context }) }
   }
 
   still_open
@@ -99,16 +100,8 @@ fn sort_below(edit state: State, answered: Task, expert_id: Str, now: Moment) ->
 fn suggest(state: State, answered: Task, still_open: [Open]) -> Advice {
   var advice = Advice()
   if still_open.is_empty() { return advice }
-  questions = still_open.map(open => {
-    task = task_in(state, open.id)
-    Asked {
-      wording: task.wording,
-      lead_wording: leads.lead_wording(state, task),
-      context: open.context,
-    }
-  })
-
-  for index, proposal in sorting.propose(state, state.scope_of(answered), questions) {
+  contexts = still_open.map(open => (open.id, some(open.context)))
+  for index, proposal in proposals.for_tasks(state, state.scope_of(answered), contexts) {
     advice[still_open[index]] = proposal.suggestion_id
   }
 

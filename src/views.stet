@@ -141,7 +141,7 @@ pub fn held_task(state: State, edit above: Leads, id: Str) -> TaskView {
   view
 }
 
-pub fn status_of(state: State, edit above: Leads, stored: Task) -> TaskStatus {
+fn status_of(state: State, edit above: Leads, stored: Task) -> TaskStatus {
   // A task is blocked just when it's free and its lead is incomplete.
   claim if (old above).is_true_of(state) {
     (result is :blocked)

@@ -87,7 +87,7 @@ fn settle(
   options: Options,
 ) -> Response {
   advice = if options.take_follow_ups {
-    advise(caller, request, id, words, options)
+    get_advice(caller, request, id, words, options)
   } else {
     Advice()
   }
@@ -104,7 +104,7 @@ fn settle(
 }
 
 // Finds suggestions for the follow-ups that an answer is expected to unblock.
-fn advise(
+fn get_advice(
   caller: SignedIn<Text>,
   request: Request,
   id: Str,
@@ -115,7 +115,7 @@ fn advise(
   database.read(request, state => {
     // Refusing is left to the write, since this may be a repeat of one that succeeded.
     answer = new_answer(state, by, id, words, options) catch _ { return Advice() }
-    taking.foresee(state, id, answer)
+    taking.advise(state, id, answer)
   })
 }
 
