@@ -35,70 +35,78 @@ fn withdraw(
   is_narrow = not body.bytes.is_empty() and form.read().only_this_question
   reach: Reach = if is_narrow { :narrow } else { :plain }
 
-  // It may cover more answers than one change can write.
-  batches = database.read(request, state => {
+  steps = database.read(request, state => {
     access.check_may_withdraw(state, caller.id, caller.role, id, reach)
-    early_batches(state, id, reach, batch_size)
+    plan(state, id, reach, batch_size)
   })
 
   // The first step takes the idempotency key, so a bad one is refused before anything has changed.
   response = database.write(request, caller, (state, tx) => {
-    match batches.first() {
-      some(batch) => withdraw_batch(edit state, edit tx, id, reach, batch)
-      none => finish(edit state, edit tx, id, reach)
-    }
-
+    take_step(edit state, edit tx, id, reach, steps[0])
     http.empty(204)
   })
 
-  // A repeat skips that step, though the request that it repeats may have been cut short.
-  if response.is_repeat or not batches.is_empty() {
-    later = if response.is_repeat { batches[..] } else { batches[1..] }
-    carry_on(caller, request, id, reach, later) catch e { fail e.as_partly_done() }
+  {
+    for step in steps_left(request, id, reach, steps, response.is_repeat) {
+      database.change(caller, (state, tx) => take_step(edit state, edit tx, id, reach, step))
+    }
+  } catch e {
+    fail e.as_partly_done()
   }
 
   response
 }
 
-// Takes whatever steps are left of a withdrawal that has begun.
-fn carry_on(
-  caller: SignedIn<Text>,
-  request: Request,
-  id: Str,
-  reach: Reach,
-  batches: [List<Text>],
-) {
-  if batches.is_empty() and database.read(request, state => ids_left(state, id, reach).is_empty()) {
-    return
-  }
+// ## The steps
 
-  for batch in batches {
-    database.change(caller, (state, tx) => withdraw_batch(edit state, edit tx, id, reach, batch))
-  }
+// A withdrawal may cover more answers than one change can write, so each step is a change of its
+// own.
+type Step =
+  | batch(ids: List<Text>)
+  | remainder  // whatever it still covers by then
 
-  database.change(caller, (state, tx) => finish(edit state, edit tx, id, reach))
-}
-
-fn withdraw_batch(edit state: State, edit tx: Tx, id: Str, reach: Reach, batch: [Text]) {
-  access.check_may_withdraw(state, tx.user_id, tx.role, id, reach)
-  mark_withdrawn(edit state, edit tx, batch, reach)
-}
-
-// All but the last batch of a withdrawal. The named answer is left for last, so that a withdrawal
-// that's cut short doesn't look finished.
-fn early_batches(state: State, id: Str, reach: Reach, size: Int) -> List<List<Text>> {
+// Some batches, and then the remainder, which is the only step of most withdrawals. The named
+// answer is in that, so that a withdrawal that's cut short doesn't look finished.
+fn plan(state: State, id: Str, reach: Reach, size: Int) -> List<Step> {
   require size > 0
-  claim every batch in result {
-    every other_id in batch { other_id != id and covers(state, id, reach, other_id) }
+  claim result.last() is some(:remainder)
+  claim every step in result {
+    if step is :batch(ids) {
+      every other_id in ids { other_id != id and covers(state, id, reach, other_id) }
+    }
   }
 
   others = ids_left(state, id, reach).filter(it => it != id)
-  var batches = others.chunks(size).map(batch => copy batch)
-  _ = batches.pop()
-  batches
+  var steps = others.chunks(size).map(ids => Step.batch(copy ids))
+
+  // The remainder takes the last batch's place, so that a small withdrawal is a single change.
+  _ = steps.pop()
+  steps.push(:remainder)
+  steps
 }
 
-fn finish(edit state: State, edit tx: Tx, id: Str, reach: Reach) {
+// The steps that are still to be taken once `database.write` has returned.
+fn steps_left(request: Request, id: Str, reach: Reach, steps: [Step], is_repeat: Bool) -> [Step] {
+  if not is_repeat { return steps[1..] }
+
+  // It takes no step for a repeat. If the first request was cut short, this plan is what that one
+  // left undone. If it finished, the plan is just an empty remainder, which needs no change.
+  is_finished =
+    steps.size == 1 and database.read(request, state => ids_left(state, id, reach).is_empty())
+  if is_finished { [] } else { steps }
+}
+
+fn take_step(edit state: State, edit tx: Tx, id: Str, reach: Reach, step: Step) {
+  match step {
+    :batch(ids) => {
+      access.check_may_withdraw(state, tx.user_id, tx.role, id, reach)
+      mark_withdrawn(edit state, edit tx, ids, reach)
+    }
+    :remainder => withdraw_remainder(edit state, edit tx, id, reach)
+  }
+}
+
+fn withdraw_remainder(edit state: State, edit tx: Tx, id: Str, reach: Reach) {
   // No buyer is left with the same words for the same question.
   claim every other_id: Text {
     if succeeds and not is_done(old state, id, reach) and is_duplicate(old state, id, other_id) {

@@ -665,7 +665,12 @@ fn lee_can_take(state: State, id: Str) -> Bool {
   for named_id in state.answers.all().keys() {
     for reach in Reach.all {
       var after = copy state, tx = saved_state.fake_tx("lee", Moment.epoch())
-      finish(edit after, edit tx, named_id, reach) catch error.Error { status: 403, .. } {
+      withdraw_remainder(
+        edit after,
+        edit tx,
+        named_id,
+        reach,
+      ) catch error.Error { status: 403, .. } {
         continue
       }
 
@@ -690,7 +695,7 @@ test "confirming an answer for a different question never lets someone withdraw 
 
 fn withdraw_as_admin(edit state: State, id: Str, reach: Reach) {
   var tx = saved_state.fake_tx("admin", Moment.epoch(), admin_role)
-  finish(edit state, edit tx, id, reach)
+  withdraw_remainder(edit state, edit tx, id, reach)
 }
 
 fn withdrawn_ids(state: State, reach: Reach) -> List<Text> {
@@ -710,8 +715,9 @@ test "wherever a withdrawal is cut short, repeating it ends as if it hadn't been
     withdraw_as_admin(edit whole, id, reach)
 
     named = copy state.answer(id)
-    for batch in early_batches(state, id, reach, 1) {
-      mark_withdrawn(edit state, edit tx, batch, reach)
+    for step in plan(state, id, reach, 1) {
+      if step is :remainder { break }
+      take_step(edit state, edit tx, id, reach, step)
       expect state.answer(id) == named
       var repeated = copy state
       withdraw_as_admin(edit repeated, id, reach)
