@@ -15,9 +15,9 @@ import ./task { Task }
 pub data Proposal { subject: Text, suggestion_id: Text? = none }
 
 // A question that needs a proposal, with the context that it's expected to have once it's sorted.
-data Asked { wording: Text, lead_wording: Text?, context: Context? }
+pub data Asked { wording: Text, lead_wording: Text?, context: Context? }
 
-fn asked_by(state: State, task: Task, context: Context?) -> Asked {
+pub fn asked_by(state: State, task: Task, context: Context?) -> Asked {
   Asked { wording: task.wording, lead_wording: leads.lead_wording(state, task), context }
 }
 
@@ -41,7 +41,7 @@ pub fn for_upload(
     })
   }
 
-  propose(state, scope, questions)
+  for_questions(state, scope, questions)
 }
 
 fn context_if_reused(state: State, scope: Scope, lead: Asked, now: Moment) -> Context? {
@@ -56,19 +56,10 @@ fn context_if_reused(state: State, scope: Scope, lead: Asked, now: Moment) -> Co
 pub fn for_parts(state: State, whole: Task, wordings: [Text], now: Moment) -> List<Proposal> {
   var above = Leads(now)
   asked = asked_by(state, whole, above.context_of(state, whole))
-  propose(state, state.scope_of(whole), wordings.map(wording => Asked { ..asked, wording }))
+  for_questions(state, state.scope_of(whole), wordings.map(wording => Asked { ..asked, wording }))
 }
 
-// For the tasks with these ids, each in the context that it has once it's sorted again.
-pub fn for_tasks(state: State, scope: Scope, contexts: [(Text, Context?)]) -> List<Proposal> {
-  questions = contexts.map(((id, context)) => {
-    asked_by(state, state.tasks.get(id) else panic("it has just been sorted"), context)
-  })
-
-  propose(state, scope, questions)
-}
-
-fn propose(state: State, scope: Scope, questions: [Asked]) -> List<Proposal> {
+pub fn for_questions(state: State, scope: Scope, questions: [Asked]) -> List<Proposal> {
   topics = topics_of(state)
   var proposals = List<Proposal>()
   for position, closest in closest_answers(state, scope, questions) {

@@ -4,9 +4,8 @@
 import server/http { Request, Response, SignedIn }
 import server/verbs { Verbs }
 import ./access
-import ./context { Context }
 import ./leads { Leads }
-import ./proposals
+import ./proposals { Asked }
 import ./questionnaires
 import ./sorting
 import ./state { database, State }
@@ -29,7 +28,10 @@ fn recheck(caller: SignedIn<Text>, request: Request, id: Str) -> Response {
       .under(id)
       .to_list()
       .filter(((_, task)) => sorting.is_due(state, edit above, task))
-    (due.map(row => row.0), proposals.for_tasks(state, scope, contexts_afterwards(state, due, now)))
+    (
+      due.map(row => row.0),
+      proposals.for_questions(state, scope, asked_afterwards(state, due, now)),
+    )
   })
 
   database.write(request, caller, (state, tx) => {
@@ -38,11 +40,7 @@ fn recheck(caller: SignedIn<Text>, request: Request, id: Str) -> Response {
 
     // These are in the buyer's order, so each lead is sorted before its follow-ups look at it.
     for index, task_id in task_ids {
-      if sorting.sort_again(edit state, edit above, task_id) {
-        _ = state.tasks.update(task_id, task => {
-          task.suggestion_id = proposed[index].suggestion_id
-        })
-      }
+      _ = sorting.sort_again(edit state, edit above, task_id, proposed[index].suggestion_id)
     }
 
     http.json_of(200, questionnaires.summarize(state, id))
@@ -50,14 +48,17 @@ fn recheck(caller: SignedIn<Text>, request: Request, id: Str) -> Response {
 }
 
 // A follow-up's context depends on how its lead is sorted, so this tries the recheck on a copy.
-fn contexts_afterwards(state: State, due: [(Text, Task)], now: Moment) -> List<(Text, Context?)> {
+fn asked_afterwards(state: State, due: [(Text, Task)], now: Moment) -> List<Asked> {
   has_follow_ups = due.any(((_, task)) => task.lead is not none)
-  var draft = copy state, above = Leads(now), contexts = List<(Text, Context?)>()
+  var draft = copy state, above = Leads(now), questions = List<Asked>()
   for (id, task) in due {
     // allow(lost-edit): it's a dry run.
-    if has_follow_ups { _ = sorting.sort_again(edit draft, edit above, id) }
-    contexts.push((id, above.context_of(draft, task)))
+    if has_follow_ups {
+      _ = sorting.sort_again(edit draft, edit above, id, task.suggestion_id)
+    }
+
+    questions.push(proposals.asked_by(state, task, above.context_of(draft, task)))
   }
 
-  contexts
+  questions
 }

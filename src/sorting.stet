@@ -93,10 +93,9 @@ pub fn is_due(state: State, edit above: Leads, task: Task) -> Bool {
   not above.has_valid_answer(state, task)
 }
 
-// Changes only a task's status, and only if it's due. Returns true if it was, and it still needs an
-// expert, so that the caller can give it a new suggestion. It keeps its subject, which someone may
-// have chosen.
-pub fn sort_again(edit state: State, edit above: Leads, id: Str) -> Bool {
+// If the task is due, this gives it a new status and that suggestion. It keeps its subject, which
+// someone may have chosen. Returns whether it was due, and still needs an expert.
+pub fn sort_again(edit state: State, edit above: Leads, id: Str, suggestion_id: Text?) -> Bool {
   // It leaves no expired or withdrawn answer. Nor does it leave open a question that has no lead
   // and that the library can answer, unless an expert's claim on it still lasts.
   claim if succeeds {
@@ -140,9 +139,9 @@ pub fn sort_again(edit state: State, edit above: Leads, id: Str) -> Bool {
   status = first_status(state, state.scope_of(task), task.wording, context, above.now)
   needs_expert = status is :waiting
 
-  // If it still needs one, an expert whose time is up may yet answer it.
-  if needs_expert and task.needs_expert() { return true }
-  task.status = status
+  // If it still needs an expert, the one whose time is up may yet answer it.
+  if not needs_expert or not task.needs_expert() { task.status = status }
+  task.suggestion_id = suggestion_id
   state.tasks.put(id, task)
   needs_expert
 }

@@ -91,7 +91,10 @@ fn sort_below(edit state: State, answered: Task, expert_id: Str, now: Moment) ->
     context = above.context_of(state, task) else continue
     if not state.has_expert_for(task) { continue }
 
-    if sorting.sort_again(edit state, edit above, id) { still_open.push(Open { id, context }) }
+    // It keeps its suggestion here, and `take_follow_ups` gives it the one for its new context.
+    if sorting.sort_again(edit state, edit above, id, task.suggestion_id) {
+      still_open.push(Open { id, context })
+    }
   }
 
   still_open
@@ -100,8 +103,9 @@ fn sort_below(edit state: State, answered: Task, expert_id: Str, now: Moment) ->
 fn suggest(state: State, answered: Task, still_open: [Open]) -> Advice {
   var advice = Advice()
   if still_open.is_empty() { return advice }
-  contexts = still_open.map(open => (open.id, some(open.context)))
-  for index, proposal in proposals.for_tasks(state, state.scope_of(answered), contexts) {
+  questions =
+    still_open.map(open => proposals.asked_by(state, task_in(state, open.id), open.context))
+  for index, proposal in proposals.for_questions(state, state.scope_of(answered), questions) {
     advice[still_open[index]] = proposal.suggestion_id
   }
 
