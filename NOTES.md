@@ -64,6 +64,7 @@ README.md explains the terms.
   order.
 - A blocked follow-up has no context, so only a plain withdrawal of a copy bars a suggestion from it.
   It keeps its suggestion until it's sorted again.
+- A task that gets its suggestion by rule 10 keeps its `sorted_as`, status and holder.
 - A task whose suggestion a withdrawal has barred shows none, unless rule 10 gives it one, and is
   still sorted as `confirm` until a recheck.
 
@@ -80,6 +81,11 @@ README.md explains the terms.
   4. `already_answered`, by rule 10, even if the confirmation would be for a single buyer.
 
 ### Follow-ups
+- Without `follows`, only a question's first two words count. So other languages, "(If yes) …" and
+  "a) If yes, …" are missed, and "If no one is on call, who answers?" is taken for a follow-up.
+- No numbers in the text are read, so "If yes to 3, …" follows the question before it. Several in a
+  row all follow the same lead, and never each other.
+- Nor is the lead's answer read, so an expert still has to write "Not applicable."
 - An "If so" takes its lead by that question's words, whatever its `follows` says. So "Which cipher?"
   can be its lead, and an "If yes" with `"follows": ""` can't.
 - A context is made of words alone. If a lead is answered again with the same text, by anyone, its
