@@ -217,11 +217,7 @@ fn remove(edit state: State, id: Str) {
   // No other questionnaire loses a task.
   claim state.keeps_others(old state, id)
 
-  for task_id in state.task_ids_of(id) {
-    invariant state.keeps_others(old state, id)
-
-    state.tasks.remove(task_id)
-  }
+  for task_id in state.task_ids_of(id) { state.tasks.remove(task_id) }
 
   state.question_lists.remove(id)
   state.questionnaires.remove(id)

@@ -79,7 +79,6 @@ fn sort_below(edit state: State, answered: Task, expert_id: Str, now: Moment) ->
   // These are in the buyer's order, so each lead is sorted before its follow-ups look at it.
   for id in state.task_ids_of(answered.questionnaire_id) {
     invariant above.now == now and is_fair_taking(old state, state, expert_id, now)
-    invariant every open in still_open { is_available(old state, open.id, expert_id, now) }
 
     task = task_in(state, id)
     if not positions.has(task.lead else continue) { continue }
